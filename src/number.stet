@@ -1,0 +1,158 @@
+// Decimal numbers of any length. An operation that can't keep every digit is told which way to
+// round, so that its result is a bound on the exact one.
+import big { Integer }
+
+// This is far beyond any calculator, and keeps sums of exponents well inside an Int.
+pub const max_exponent = 1_000_000_000
+
+pub type Exponent = Int where -max_exponent <= it <= max_exponent
+
+// A count of significant digits.
+pub type Digits = Int where 1 <= it <= max_exponent
+
+// The number `mantissa * 10^exponent`. A value has many spellings, so use `compare` and not `==`.
+pub data Number { mantissa: Integer, exponent: Exponent }
+
+pub type Direction = floor | ceiling
+
+// A result's exponent would be beyond `max_exponent`.
+pub data OutOfRange {}
+
+pub fn Number.new(mantissa: Int, exponent: Exponent = 0) -> Number {
+  Number { mantissa: Integer.from_int(mantissa), exponent }
+}
+
+pub fn Number.of(take mantissa: Integer, exponent: Int) -> Number {
+  if mantissa.is_zero() { return Number { mantissa, exponent: 0 } }
+  Number { mantissa, exponent: Exponent.of(exponent) else fail OutOfRange {} }
+}
+
+pub fn Number.sign(self) -> Int { @mantissa.sign() }
+
+pub fn Number.is_zero(self) -> Bool { @mantissa.is_zero() }
+
+pub fn Number.neg(self) -> Number { Number { mantissa: @mantissa.neg(), exponent: @exponent } }
+
+pub fn Number.abs(self) -> Number { Number { mantissa: @mantissa.abs(), exponent: @exponent } }
+
+// Returns -1, 0 or 1 as this number is less than, equal to or greater than `other`.
+pub fn Number.compare(self, other: Number) -> Int {
+  if @exponent >= other.exponent {
+    compare_aligned(self, other)
+  } else {
+    -compare_aligned(other, self)
+  }
+}
+
+fn compare_aligned(coarse: Number, fine: Number) -> Int {
+  require coarse.exponent >= fine.exponent
+
+  if coarse.is_zero() { return -fine.sign() }
+  gap = coarse.exponent - fine.exponent
+  if gap >= fine.mantissa.magnitude.bit_length() { return coarse.sign() }
+  shifted(coarse.mantissa, gap).compare(fine.mantissa)
+}
+
+pub fn Number.is_below(self, other: Number) -> Bool { @compare(other) < 0 }
+
+pub fn Number.is_at_most(self, other: Number) -> Bool { @compare(other) <= 0 }
+
+pub fn lesser(take a: Number, take b: Number) -> Number {
+  if a.is_at_most(b) { a } else { b }
+}
+
+pub fn greater(take a: Number, take b: Number) -> Number {
+  if a.is_at_most(b) { b } else { a }
+}
+
+// Each operation below keeps at least `digits` significant digits, and is exact if those are
+// enough.
+
+pub fn Number.add(self, other: Number, digits: Digits, toward: Direction) -> Number {
+  if @is_zero() { return other }
+  if other.is_zero() { return self }
+  if @exponent >= other.exponent {
+    add_aligned(self, other, digits, toward)
+  } else {
+    add_aligned(other, self, digits, toward)
+  }
+}
+
+fn add_aligned(coarse: Number, fine: Number, digits: Digits, toward: Direction) -> Number {
+  require coarse.exponent >= fine.exponent
+
+  gap = coarse.exponent - fine.exponent
+  if gap - digits < fine.mantissa.magnitude.bit_length() {
+    return shorten(shifted(coarse.mantissa, gap).add(fine.mantissa), fine.exponent, digits, toward)
+  }
+
+  // The exact sum might have a billion digits, but `fine` is less than one in the last place kept.
+  last_place = match toward {
+    :floor => min(fine.sign(), 0)
+    :ceiling => max(fine.sign(), 0)
+  }
+
+  sum = shifted(coarse.mantissa, digits).add_int(last_place)
+  shorten(sum, coarse.exponent - digits, digits, toward)
+}
+
+pub fn Number.sub(self, other: Number, digits: Digits, toward: Direction) -> Number {
+  @add(other.neg(), digits, toward)
+}
+
+pub fn Number.mul(self, other: Number, digits: Digits, toward: Direction) -> Number {
+  shorten(@mantissa.mul(other.mantissa), @exponent + other.exponent, digits, toward)
+}
+
+pub fn Number.div(self, divisor: Number, digits: Digits, toward: Direction) -> Number {
+  require not divisor.is_zero()
+
+  places = max(digits + 2 + rough_length(divisor.mantissa) - rough_length(@mantissa), 0)
+  quotient = divided(shifted(@mantissa, places), divisor.mantissa, toward)
+  Number.of(quotient, @exponent - places - divisor.exponent)
+}
+
+pub fn Number.sqrt(self, digits: Digits, toward: Direction) -> Number {
+  require @sign() >= 0
+
+  wanted = max(2 * digits + 1 - rough_length(@mantissa), 0)
+  exponent = (@exponent - wanted).floor_div(2)
+  Number.of(whole_root(shifted(@mantissa, @exponent - 2 * exponent), toward), exponent)
+}
+
+fn whole_root(square: Integer, toward: Direction) -> Integer {
+  below = square.magnitude.sqrt().to_integer()
+  above = below.add_int(1)
+  side = below.mul(below).compare(square)
+
+  // The library's square root isn't proved, so its answer is checked.
+  if side > 0 or above.mul(above).compare(square) <= 0 { panic("a square root is wrong") }
+  if side == 0 or toward == :floor { below } else { above }
+}
+
+fn shorten(take mantissa: Integer, exponent: Int, digits: Digits, toward: Direction) -> Number {
+  excess = rough_length(mantissa) - digits
+  if excess <= 0 { return Number.of(mantissa, exponent) }
+  Number.of(divided(mantissa, power_of_ten(excess), toward), exponent + excess)
+}
+
+fn divided(dividend: Integer, divisor: Integer, toward: Direction) -> Integer {
+  rounding: Round = match toward {
+    :floor => :floor
+    :ceiling => :ceiling
+  }
+
+  dividend.div_rounded(divisor, rounding) else panic("the divisor isn't zero")
+}
+
+// Returns `whole * 10^places`.
+fn shifted(whole: Integer, places: Size) -> Integer {
+  if places == 0 { whole } else { whole.mul(power_of_ten(places)) }
+}
+
+fn power_of_ten(places: Size) -> Integer { Integer.from_int(10).pow(places) }
+
+// Returns how many digits `whole` has, or one fewer. It's quick, as it only counts bits.
+fn rough_length(whole: Integer) -> Size {
+  Int(i128(whole.magnitude.bit_length()) * 30_102_999_566 / 100_000_000_000)
+}
