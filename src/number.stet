@@ -13,7 +13,10 @@ pub type Digits = Int where 1 <= it <= max_exponent
 // The number `mantissa * 10^exponent`. A value has many spellings, so use `compare` and not `==`.
 pub data Number { mantissa: Integer, exponent: Exponent }
 
-pub type Direction = floor | ceiling
+pub table Direction | rounding: Round {
+  floor             | :floor
+  ceiling           | :ceiling
+}
 
 // A result's exponent would be beyond `max_exponent`.
 pub data OutOfRange {}
@@ -65,6 +68,20 @@ pub fn greater(take a: Number, take b: Number) -> Number {
   if a.is_at_most(b) { b } else { a }
 }
 
+// Returns the power of ten of the first digit, which is 2 for 345 and -1 for 0.5.
+pub fn Number.order(self) -> Int {
+  require not @is_zero()
+
+  @exponent + length(@mantissa) - 1
+}
+
+// Rounds to exactly `digits` significant digits, as a calculator or a printed figure does.
+pub fn Number.rounded(self, digits: Digits, rounding: Round) -> Number {
+  excess = length(@mantissa) - digits
+  if excess <= 0 { return self }
+  Number.of(divided(@mantissa, power_of_ten(excess), rounding), @exponent + excess)
+}
+
 // Each operation below keeps at least `digits` significant digits, and is exact if those are
 // enough.
 
@@ -108,7 +125,7 @@ pub fn Number.div(self, divisor: Number, digits: Digits, toward: Direction) -> N
   require not divisor.is_zero()
 
   places = max(digits + 2 + rough_length(divisor.mantissa) - rough_length(@mantissa), 0)
-  quotient = divided(shifted(@mantissa, places), divisor.mantissa, toward)
+  quotient = divided(shifted(@mantissa, places), divisor.mantissa, toward.rounding)
   Number.of(quotient, @exponent - places - divisor.exponent)
 }
 
@@ -133,15 +150,10 @@ fn whole_root(square: Integer, toward: Direction) -> Integer {
 fn shorten(take mantissa: Integer, exponent: Int, digits: Digits, toward: Direction) -> Number {
   excess = rough_length(mantissa) - digits
   if excess <= 0 { return Number.of(mantissa, exponent) }
-  Number.of(divided(mantissa, power_of_ten(excess), toward), exponent + excess)
+  Number.of(divided(mantissa, power_of_ten(excess), toward.rounding), exponent + excess)
 }
 
-fn divided(dividend: Integer, divisor: Integer, toward: Direction) -> Integer {
-  rounding: Round = match toward {
-    :floor => :floor
-    :ceiling => :ceiling
-  }
-
+fn divided(dividend: Integer, divisor: Integer, rounding: Round) -> Integer {
   dividend.div_rounded(divisor, rounding) else panic("the divisor isn't zero")
 }
 
@@ -151,6 +163,12 @@ fn shifted(whole: Integer, places: Size) -> Integer {
 }
 
 fn power_of_ten(places: Size) -> Integer { Integer.from_int(10).pow(places) }
+
+fn length(whole: Integer) -> Size {
+  var count = rough_length(whole)
+  while whole.magnitude.compare(power_of_ten(count).magnitude) >= 0 { count += 1 }
+  count
+}
 
 // Returns how many digits `whole` has, or one fewer. It's quick, as it only counts bits.
 fn rough_length(whole: Integer) -> Size {

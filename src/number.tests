@@ -62,3 +62,19 @@ test "an exponent that's out of range is a failure" {
   extreme = Number(1, each(max_exponent, -max_exponent))
   expect extreme.mul(extreme, 5, :floor) fails OutOfRange {}
 }
+
+test "the order is right on both sides of each power of ten" {
+  for places in 1..400 {
+    expect Number.of(power_of_ten(places), -3).order() == places - 3
+    expect Number.of(power_of_ten(places).sub_int(1).neg(), 0).order() == places - 1
+  }
+}
+
+test "rounding keeps exactly the digits that were asked for" {
+  expect is_same(Number(1245).rounded(3, :half_even), Number(1240))
+  expect is_same(Number(1245).rounded(3, :half_up), Number(1250))
+  expect is_same(Number(-1249).rounded(3, :down), Number(-1240))
+  expect is_same(Number(-1241).rounded(3, :floor), Number(-1250))
+  expect is_same(Number(9991).rounded(3, :ceiling), Number(10_000))
+  expect is_same(Number(999).rounded(3, :ceiling), Number(999))
+}
