@@ -1,0 +1,130 @@
+// Closed ranges of numbers. Each operation rounds its ends outward, keeping at least `digits`
+// digits, so its result holds every value that the exact operation could give.
+import ./notation
+import ./number { Digits, Number, greater, lesser }
+
+pub type Interval { pub readonly low: Number, pub readonly high: Number }
+
+pub Interval is Shown {
+  fn text(self) -> Text { "[{notation.write(@low)}, {notation.write(@high)}]" }
+}
+
+pub fn Interval.new(take low: Number, take high: Number) -> Interval {
+  require low.is_at_most(high)
+
+  Interval { low, high }
+}
+
+pub fn Interval.point(take value: Number) -> Interval { Interval { low: value, high: value } }
+
+pub fn Interval.whole(value: Int) -> Interval { Interval.point(Number(value)) }
+
+pub fn Interval.plus_or_minus(radius: Number) -> Interval {
+  Interval { low: radius.abs().neg(), high: radius.abs() }
+}
+
+pub fn Interval.has(self, value: Number) -> Bool {
+  @low.is_at_most(value) and value.is_at_most(@high)
+}
+
+pub fn Interval.has_zero(self) -> Bool { @low.sign() <= 0 <= @high.sign() }
+
+pub fn Interval.is_zero(self) -> Bool { @low.is_zero() and @high.is_zero() }
+
+pub fn Interval.is_point(self) -> Bool { @low.compare(@high) == 0 }
+
+// The largest absolute value in the range.
+pub fn Interval.magnitude(self) -> Number {
+  if @low.sign() >= 0 { @high } else { greater(@low.neg(), @high) }
+}
+
+// The smallest absolute value in the range.
+pub fn Interval.least_magnitude(self) -> Number {
+  if @low.sign() > 0 { @low } else if @high.sign() < 0 { @high.neg() } else { Number(0) }
+}
+
+pub fn Interval.width(self, digits: Digits) -> Number { @high.sub(@low, digits, :ceiling) }
+
+// Returns a value in the range that's halfway along it, as nearly as `digits` allows.
+pub fn Interval.middle(self, digits: Digits) -> Number {
+  halfway = @low.add(@high, digits, :ceiling).mul(Number(5, -1), digits, :ceiling)
+  lesser(halfway, @high)
+}
+
+pub fn Interval.hull(self, other: Interval) -> Interval {
+  Interval { low: lesser(@low, other.low), high: greater(@high, other.high) }
+}
+
+// Combines two ranges that are known to hold the same value.
+pub fn Interval.intersect(self, other: Interval) -> Interval {
+  Interval(greater(@low, other.low), lesser(@high, other.high))
+}
+
+// Widens the range until each end has no more than `digits` digits.
+pub fn Interval.widened(self, digits: Digits) -> Interval {
+  Interval { low: @low.rounded(digits, :floor), high: @high.rounded(digits, :ceiling) }
+}
+
+pub fn Interval.neg(self) -> Interval { Interval { low: @high.neg(), high: @low.neg() } }
+
+pub fn Interval.abs(self) -> Interval { Interval { low: @least_magnitude(), high: @magnitude() } }
+
+pub fn Interval.add(self, other: Interval, digits: Digits) -> Interval {
+  Interval {
+    low: @low.add(other.low, digits, :floor),
+    high: @high.add(other.high, digits, :ceiling),
+  }
+}
+
+pub fn Interval.sub(self, other: Interval, digits: Digits) -> Interval { @add(other.neg(), digits) }
+
+pub fn Interval.mul(self, other: Interval, digits: Digits) -> Interval {
+  if @low.sign() >= 0 { return scaled(other, self, digits) }
+  if other.low.sign() >= 0 { return scaled(self, other, digits) }
+  if @high.sign() <= 0 { return scaled(other, @neg(), digits).neg() }
+  above = Interval { low: Number(0), high: @high }
+  below = Interval { low: Number(0), high: @low.neg() }
+  scaled(other, above, digits).hull(scaled(other, below, digits).neg())
+}
+
+// Multiplies by a range that has no negative numbers.
+fn scaled(range: Interval, factor: Interval, digits: Digits) -> Interval {
+  for_low = if range.low.sign() >= 0 { factor.low } else { factor.high }
+  for_high = if range.high.sign() >= 0 { factor.high } else { factor.low }
+  Interval {
+    low: range.low.mul(for_low, digits, :floor),
+    high: range.high.mul(for_high, digits, :ceiling),
+  }
+}
+
+// This is narrower than `mul` of the range with itself, which lets the two factors differ.
+pub fn Interval.square(self, digits: Digits) -> Interval {
+  size = @abs()
+  size.mul(size, digits)
+}
+
+pub fn Interval.div(self, divisor: Interval, digits: Digits) -> Interval {
+  require not divisor.has_zero()
+
+  if divisor.low.sign() > 0 {
+    divided(self, divisor, digits)
+  } else {
+    divided(@neg(), divisor.neg(), digits)
+  }
+}
+
+// Divides by a range of positive numbers.
+fn divided(range: Interval, divisor: Interval, digits: Digits) -> Interval {
+  for_low = if range.low.sign() >= 0 { divisor.high } else { divisor.low }
+  for_high = if range.high.sign() >= 0 { divisor.low } else { divisor.high }
+  Interval {
+    low: range.low.div(for_low, digits, :floor),
+    high: range.high.div(for_high, digits, :ceiling),
+  }
+}
+
+pub fn Interval.sqrt(self, digits: Digits) -> Interval {
+  require @low.sign() >= 0
+
+  Interval { low: @low.sqrt(digits, :floor), high: @high.sqrt(digits, :ceiling) }
+}
