@@ -1,0 +1,53 @@
+import ./interval { Interval }
+
+// Reads an expression in x and y.
+fn formula_of(text: Str) -> Formula {
+  var builder = Builder.new(), source = scan.new(text)
+  for name in ["x", "y"] {
+    builder.declare(Input { name, range: Interval.whole(1), digits: none })
+  }
+
+  builder.define("result", edit source)
+  source.expect_end()
+  builder.finish() else panic("a result was defined")
+}
+
+fn steps_of(text: Str) -> Text { formula_of(text).steps.map(step => step.text).join("; ") }
+
+test steps_of {
+  "x + y * 2"         => "x; y; 2; y * 2; x + y * 2"
+  "x - y - 1e-3"      => "x; y; x - y; 1e-3; x - y - 1e-3"
+  "x / y*x"           => "x; y; x / y; x / y*x"
+  "-x * (y + .5)"     => "x; y; -x; .5; y + .5; -x * (y + .5)"
+  "sqrt(abs(y))"      => "y; abs(y); sqrt(abs(y))"
+  "(x + 1) * (x+1.0)" => "x; 1; x + 1; (x + 1) * (x+1.0)"
+}
+
+test "an input that isn't used is left out" {
+  formula = formula_of("2 - y")
+  expect formula.inputs.map(input => input.name) == ["y"]
+  expect formula.steps.map(step => step.operation)
+    == [:input(0), :constant(Number(2)), :binary(:subtract, 1, 0)]
+}
+
+test "a long step is shortened in the middle" {
+  formula = formula_of("x{" + 1".repeat(40)} - y")
+  expect formula.steps.last()?.text == "x + 1 + 1 + ... + 1 + 1 + 1 + 1 + 1 + 1 + 1 - y"
+}
+
+fn mistake_in(text: Str) -> Text {
+  _ = formula_of(text) catch e { return "{e.column}: {e.message}" }
+  "none"
+}
+
+test mistake_in {
+  "x +"          => "4: expected a number, a name or ("
+  "x + z"        => "5: z hasn't been defined"
+  "sin(x)"       => "1: sin isn't a function. There are sqrt and abs"
+  "(x y)"        => "4: expected an operator or )"
+  "x ^ 2"        => "3: write a power as a product, such as x*x, so that its roundings are known"
+  "1.2.3"        => "1: expected a number"
+  "1e9999999999" => "1: this number's exponent is beyond 1,000,000,000"
+}
+
+expect mistake_in("(".repeat(5000)) == "501: this is nested too deeply"

@@ -1,0 +1,60 @@
+// A formula as the calculator runs it: a list of steps, each of which uses earlier ones.
+import ./interval { Interval }
+import ./number { Digits, Number }
+
+// Without `digits`, an input is any real number in its range.
+pub data Input { name: Text, range: Interval, digits: Digits? }
+
+pub type Unary = negate | abs | sqrt
+pub type Binary = add | subtract | multiply | divide
+
+// An operand is the position of an earlier step.
+pub type Operation =
+  | input(Size)
+  | constant(Number)
+  | unary(Unary, Size)
+  | binary(Binary, Size, Size)
+
+// `line` and `text` are where and how the step was first written.
+pub data Step { operation: Operation, line: Int, text: Text }
+
+// The last step gives the result.
+pub data Formula { inputs: List<Input>, steps: List<Step> } where steps.size > 0
+
+pub fn Operation.operands(self) -> List<Size> {
+  match self {
+    :input(_) | :constant(_) => []
+    :unary(_, operand) => [operand]
+    :binary(_, left, right) => [left, right]
+  }
+}
+
+// Returns the formula whose result is the step at `last`, with only the steps and inputs it uses.
+pub fn Formula.leading_to(self, last: Size) -> Formula {
+  var is_used = List.filled(last + 1, false)
+  is_used[last] = true
+  for at in reverse 0..=last {
+    if is_used[at] {
+      for operand in @steps[at].operation.operands() { is_used[operand] = true }
+    }
+  }
+
+  var inputs = List<Input>(), steps = List<Step>(), moved_to = List<Size>()
+  for at, step in @steps[..=last] {
+    moved_to.push(steps.size)
+    if not is_used[at] { continue }
+    operation: Operation = match step.operation {
+      :input(input) => {
+        inputs.push(@inputs[input])
+        :input(inputs.size - 1)
+      }
+      :constant(value) => :constant(value)
+      :unary(operator, operand) => :unary(operator, moved_to[operand])
+      :binary(operator, left, right) => :binary(operator, moved_to[left], moved_to[right])
+    }
+
+    steps.push(Step { ..step, operation })
+  }
+
+  Formula { inputs, steps }
+}
