@@ -1,0 +1,64 @@
+import ./number { Number, OutOfRange }
+
+const sample = """
+  # Every kind of line.
+  precision 14
+  rounding half-up
+  goal relative 1e-10  # a comment
+
+  input x in [-0.5, 1e6]
+  input n in [1.234, 5.678] digits 2
+  unused = 1 / x
+  t = x + n
+  y = t * t
+  """
+
+test "a file with every kind of line is read" {
+  routine = parse(each(sample, "\u{FEFF}{sample.replace("\n", "\r\n")}"))
+  expect routine.name == "y"
+  expect routine.machine == Machine { precision: 14, rounding: :half_up }
+  expect routine.goal == :at_most(:relative, Number(1, -10))
+  expect routine.formula.inputs.map(input => "{input.name} {input.range} {input.digits else 0}")
+    == ["x [-0.5, 1e6] 0", "n [1.3, 5.6] 2"]
+  expect routine.formula.steps.map(step => "{step.line} {step.text}")
+    == ["6 x", "7 n", "9 x + n", "10 t * t"]
+}
+
+test "a goal in digits is half a unit in the last of them" {
+  routine = parse("precision 14\ngoal 10 digits\ny = 1")
+  expect routine.machine.rounding == :half_even
+  expect routine.goal.measure() == :relative
+  expect routine.goal.limit() == Number(5, -11)
+}
+
+fn mistake_in(text: Str) -> Text {
+  _ = parse(text) catch e {
+    return match e {
+      ParseError(error) => "{error.line}:{error.column}: {error.message}"
+      Missing(missing) => "no {missing.name}"
+      OutOfRange(_) => "out of range"
+    }
+  }
+
+  "none"
+}
+
+test mistake_in {
+  ""                               => "no formula"
+  "y = 1\ngoal 1 digit"            => "no precision"
+  "y = 1\nprecision 3"             => "no goal"
+  "\n  y = 1 2"                    => "2:9: expected the end of the line"
+  "y = 1\ny = 2"                   => "2:1: y is already defined"
+  "y = y"                          => "1:5: y hasn't been defined"
+  "y = 1\ninput y in [1, 2]"       => "2:7: y is already defined"
+  "input x [1, 2]"                 => "1:9: expected in [LOW, HIGH]"
+  "input x in [2, 1]"              => "1:12: the low end is above the high end"
+  "input x in [1.1, 1.2] digits 1" => "1:12: every number in this range has more digits than 1"
+  "precision 0"                    => "1:11: expected a number of digits from 1 to 1000"
+  "precision 99999999999999999999" => "1:11: expected a number of digits from 1 to 1000"
+  "precision 5\nprecision 6"       => "2:1: the precision is already set"
+  "rounding up"                    => "1:10: expected half-even, half-up or truncate"
+  "goal absolute -1"               => "1:15: an error bound can't be negative"
+  "goal 10"                        => "1:6: expected a goal such as 10 digits, relative 1e-9 or absolute 1e-9"
+  "x + 1"                          => "1:1: expected input, precision, rounding, goal or NAME ="
+}
