@@ -1,0 +1,73 @@
+// The range of each step of a formula, when its inputs range over a box.
+import ./formula { Formula, Operation }
+import ./interval { Interval }
+import ./number { Digits, Number, OutOfRange }
+
+// A range for each of a formula's inputs.
+pub type Box = List<Interval>
+
+// Whether a value is the formula's own, or what the calculator gets for it.
+pub type World = exact | computed
+
+pub type Hazard = zero_divisor | negative_root | zero_result | out_of_range
+
+// What couldn't be ruled out at a step, so that a box has no bound. `spread` is the width of the
+// range that's at fault, which shows whether a narrower box comes closer to ruling it out.
+pub data Obstacle { hazard: Hazard, step: Size, world: World, spread: Number }
+
+pub fn whole_box(formula: Formula) -> Box { formula.inputs.map(input => input.range) }
+
+// Returns the range of the next step's exact answer, given the ranges of the steps before it.
+pub fn next_range(
+  operation: Operation,
+  earlier: [Interval],
+  box: [Interval],
+  world: World,
+  digits: Digits,
+) -> Interval {
+  step = earlier.size
+  match operation {
+    :input(input) => box[input]
+    :constant(value) => Interval.point(value)
+    :unary(:negate, operand) => earlier[operand].neg()
+    :unary(:abs, operand) => earlier[operand].abs()
+    :unary(:sqrt, operand) => {
+      square = earlier[operand]
+      if square.low.sign() < 0 {
+        fail Obstacle { hazard: :negative_root, step, world, spread: square.width(digits) }
+      }
+
+      square.sqrt(digits)
+    }
+    :binary(:add, left, right) => earlier[left].add(earlier[right], digits)
+    :binary(:subtract, left, right) => earlier[left].sub(earlier[right], digits)
+    :binary(:multiply, left, right) if left == right => earlier[left].square(digits)
+    :binary(:multiply, left, right) => earlier[left].mul(earlier[right], digits)
+    :binary(:divide, left, right) => {
+      divisor = earlier[right]
+      if divisor.has_zero() {
+        fail Obstacle { hazard: :zero_divisor, step, world, spread: divisor.width(digits) }
+      }
+
+      earlier[left].div(divisor, digits)
+    }
+  }
+}
+
+pub fn out_of_range(step: Size, world: World) -> Obstacle {
+  Obstacle { hazard: :out_of_range, step, world, spread: Number(0) }
+}
+
+// Returns a range for the true value of each step, or fails with an Obstacle.
+pub fn exact_ranges(formula: Formula, box: [Interval], digits: Digits) -> List<Interval> {
+  var ranges = List<Interval>()
+  for at, step in formula.steps {
+    range = next_range(step.operation, ranges, box, :exact, digits) catch OutOfRange {} {
+      fail out_of_range(at, :exact)
+    }
+
+    ranges.push(range)
+  }
+
+  ranges
+}
