@@ -75,6 +75,13 @@ pub fn Number.order(self) -> Int {
   @exponent + length(@mantissa) - 1
 }
 
+// Returns the least n for which the number is within 10^n of zero, which is 3 for 345 and for 1000.
+pub fn Number.ceiling_order(self) -> Int {
+  require not @is_zero()
+
+  @exponent + length(@mantissa.abs().sub_int(1))
+}
+
 // Rounds to exactly `digits` significant digits, as a calculator or a printed figure does.
 pub fn Number.rounded(self, digits: Digits, rounding: Round) -> Number {
   excess = length(@mantissa) - digits
