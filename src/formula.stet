@@ -58,3 +58,14 @@ pub fn Formula.leading_to(self, last: Size) -> Formula {
 
   Formula { inputs, steps }
 }
+
+// Returns, for each step, the last step that uses it, or itself if none does.
+pub fn Formula.last_uses(self) -> List<Size> {
+  var last_uses = List<Size>()
+  for at, step in @steps {
+    last_uses.push(at)
+    for operand in step.operation.operands() { last_uses[operand] = at }
+  }
+
+  last_uses
+}

@@ -56,7 +56,7 @@ pub fn Interval.hull(self, other: Interval) -> Interval {
 }
 
 // Combines two ranges that are known to hold the same value.
-pub fn Interval.intersect(self, other: Interval) -> Interval {
+pub fn Interval.intersect(take self, other: Interval) -> Interval {
   Interval(greater(@low, other.low), lesser(@high, other.high))
 }
 

@@ -1,0 +1,34 @@
+import ./notation
+import ./samples { formula_of }
+
+// Describes the absolute error at 4 digits, with what each step adds to it.
+fn absolute_error(lines: Str) -> Text {
+  formula = formula_of(lines)
+  machine = Machine { precision: 4, rounding: :half_even }
+  errors = errors_over(formula, ranges.whole_box(formula), machine, 30) catch obstacle {
+    return "{obstacle.world} {obstacle.hazard} in {formula.steps[obstacle.step].text}"
+  }
+
+  parts = errors.absolute.by_step()
+    .map((at, size) => "{formula.steps[at].text}: {notation.write_bound(size)}")
+  parts.join(", ")
+}
+
+test absolute_error {
+  "input x in [1, 2]; y = -abs(x)"                    => "x: 5e-4"
+  "input x in [1, 2]; input z in [20, 30]; y = x * z" => "x: 0.015, z: 0.01, x * z: 0.005"
+  "input x in [1, 2]; input z in [4, 5]; y = x / z"   => "x: 1.25e-4, z: 6.25e-5, x / z: 5e-5"
+  "input x in [4, 9]; y = sqrt(x)"                    => "x: 1.25e-4, sqrt(x): 5e-4"
+  "input x in [0, 1]; y = sqrt(x)"                    => "sqrt(x): 0.00713"
+}
+
+test "an error that reaches a step by two routes cancels" {
+  expect absolute_error("input x in [1, 2]; input z in [3, 4]; y = (x + z) - x")
+    == "z: 5e-4, x + z: 5e-4, (x + z) - x: 5e-4"
+}
+
+test "a hazard that only the calculator meets is an obstacle" {
+  expect absolute_error("y = 1 / (1.00001 - 1)") == "computed zero_divisor in 1 / (1.00001 - 1)"
+  expect absolute_error("y = sqrt(1.0004 - 1 - 0.0003)")
+    == "computed negative_root in sqrt(1.0004 - 1 - 0.0003)"
+}
