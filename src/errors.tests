@@ -1,3 +1,6 @@
+import random
+import ./model { fraction }
+import ./routine
 import ./notation
 import ./samples { formula_of }
 
@@ -31,4 +34,19 @@ test "a hazard that only the calculator meets is an obstacle" {
   expect absolute_error("y = 1 / (1.00001 - 1)") == "computed zero_divisor in 1 / (1.00001 - 1)"
   expect absolute_error("y = sqrt(1.0004 - 1 - 0.0003)")
     == "computed negative_root in sqrt(1.0004 - 1 - 0.0003)"
+}
+
+test "no run of a random routine is outside its bounds" (seed: u32) {
+  var rng = random.new(seed)
+  case = model.random_case(edit rng)
+  parsed = routine.parse(case.text())
+  box = ranges.whole_box(parsed.formula)
+  errors = errors_over(parsed.formula, box, parsed.machine, 30) catch _ { return }
+  for _ in 0..10 {
+    run = case.run(edit rng)
+    exact = run.exact else panic("there's a bound, but no true result")
+    computed = run.computed else panic("there's a bound, but the calculator fails")
+    expect exact.is_in(errors.exact)
+    expect computed.sub(exact).abs().is_at_most(fraction(errors.absolute.total))
+  }
 }

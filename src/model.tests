@@ -1,0 +1,188 @@
+// Random routines, and a plain calculator to run them on. It works in exact fractions, and shares
+// no arithmetic with the analyzer.
+import big { Integer }
+import random { Rng }
+import ./interval { Interval }
+import ./number { Number }
+
+// The denominator is positive.
+pub data Fraction { top: Integer, bottom: Integer }
+
+fn quotient(a: Integer, b: Integer) -> Integer {
+  (a.div_rem_floor(b) else panic("b isn't 0")).quotient
+}
+
+fn Fraction.new(top: Integer, bottom: Integer) -> Fraction {
+  common = top.magnitude.gcd(bottom.magnitude).to_integer().mul_int(bottom.sign())
+  Fraction { top: quotient(top, common), bottom: quotient(bottom, common) }
+}
+
+fn decimal(mantissa: Integer, exponent: Int) -> Fraction {
+  scale = Integer.from_int(10).pow(exponent.abs())
+  if exponent < 0 {
+    Fraction(mantissa, scale)
+  } else {
+    Fraction(mantissa.mul(scale), Integer.from_int(1))
+  }
+}
+
+fn small(mantissa: Int, exponent: Int = 0) -> Fraction {
+  decimal(Integer.from_int(mantissa), exponent)
+}
+
+pub fn fraction(value: Number) -> Fraction { decimal(value.mantissa, value.exponent) }
+
+fn Fraction.neg(self) -> Fraction { Fraction { top: @top.neg(), bottom: @bottom } }
+
+pub fn Fraction.abs(self) -> Fraction { Fraction { top: @top.abs(), bottom: @bottom } }
+
+fn Fraction.add(self, other: Fraction) -> Fraction {
+  Fraction(@top.mul(other.bottom).add(other.top.mul(@bottom)), @bottom.mul(other.bottom))
+}
+
+pub fn Fraction.sub(self, other: Fraction) -> Fraction { @add(other.neg()) }
+
+pub fn Fraction.mul(self, other: Fraction) -> Fraction {
+  Fraction(@top.mul(other.top), @bottom.mul(other.bottom))
+}
+
+fn Fraction.div(self, other: Fraction) -> Fraction {
+  Fraction(@top.mul(other.bottom), @bottom.mul(other.top))
+}
+
+// This is exact if the root is a fraction, and otherwise good to far more digits than the tests
+// use.
+fn Fraction.sqrt(self) -> Fraction {
+  scale = Integer.from_int(10).pow(80)
+  Fraction(
+    @top.mul(@bottom).mul(scale).mul(scale).magnitude.sqrt().to_integer(),
+    @bottom.mul(scale),
+  )
+}
+
+pub fn Fraction.is_at_most(self, other: Fraction) -> Bool {
+  @top.mul(other.bottom).compare(other.top.mul(@bottom)) <= 0
+}
+
+pub fn Fraction.is_in(self, range: Interval) -> Bool {
+  fraction(range.low).is_at_most(self) and @is_at_most(fraction(range.high))
+}
+
+fn Fraction.rounded(self, digits: Int, rounding: Round) -> Fraction {
+  if @top.is_zero() { return self }
+  var place = @top.magnitude.decimal().size - @bottom.magnitude.decimal().size - digits
+  if small(1, place + digits).is_at_most(@abs()) { place += 1 }
+  units = @mul(small(1, -place))
+  decimal(units.top.div_rounded(units.bottom, rounding) else panic("the bottom isn't 0"), place)
+}
+
+// An input's range is `low..=high` times 10^exponent.
+type Line =
+  | input(low: Int, high: Int, exponent: Int, digits: Int?)
+  | constant(mantissa: Int, exponent: Int)
+  | call(function: Text, Size)
+  | operator(Size, symbol: Text, Size)
+
+pub data Case { lines: List<Line>, precision: Int, rounding: Round }
+
+fn pick(edit rng: Rng, choices: [Int]) -> Int { choices[rng.below(choices.size)] }
+
+fn random_input(edit rng: Rng) -> Line {
+  low = pick(edit rng, [0, 1, 1, 5, 9, 10, 10, 20, -1, -10, -30])
+  high = low + pick(edit rng, [0, 1, 1, 2, 5, 10, 60])
+  digits = if rng.below(2) == 0 { none } else { some(2 + rng.below(3)) }
+  :input(low, high, pick(edit rng, [-4, -1, -1, 0, 2]), digits)
+}
+
+// Operands are mostly recent lines, so that the result depends on many of them.
+fn random_operand(edit rng: Rng, count: Int) -> Size { max(rng.below(count), rng.below(count)) }
+
+pub fn random_case(edit rng: Rng) -> Case {
+  var lines = List<Line>()
+  for _ in 0..=rng.below(3) { lines.push(random_input(edit rng)) }
+  mantissa = pick(edit rng, [1, 1, 2, 3, 5, 8, 15, 999, 1005, 31_415_927])
+  lines.push(:constant(mantissa, -rng.below(4)))
+  for _ in 0..=rng.below(7) {
+    left = if rng.below(3) > 0 { lines.size - 1 } else { rng.below(lines.size) }
+    right = random_operand(edit rng, lines.size)
+    symbol = ["+", "-", "*", "/"][rng.below(4)]
+    lines.push(match rng.below(8) {
+      0 | 1 => :call(["-", "abs", "sqrt", "sqrt"][rng.below(4)], left)
+      2..=4 => :operator(left, symbol, rng.below(lines.size))
+      else => :operator(right, symbol, left)
+    })
+  }
+
+  rounding = [Round.half_even, :half_up, :down][rng.below(3)]
+  Case { lines, precision: 1 + rng.below(6), rounding }
+}
+
+pub fn Case.text(self, goal: Str = "2 digits") -> Text {
+  rounding = match @rounding {
+    :half_even => "half-even"
+    :half_up => "half-up"
+    else => "truncate"
+  }
+
+  var text = "precision {@precision}\nrounding {rounding}\ngoal {goal}\n"
+  for at, line in @lines {
+    text.add(match line {
+      :input(low, high, exponent, digits) => {
+        limit = if digits is some(count) { " digits {count}" } else { "" }
+        "input v{at} in [{low}e{exponent}, {high}e{exponent}]{limit}\n"
+      }
+      :constant(mantissa, exponent) => "v{at} = {mantissa}e{exponent}\n"
+      :call(function, operand) => "v{at} = {function}(v{operand})\n"
+      :operator(left, symbol, right) => "v{at} = v{left} {symbol} v{right}\n"
+    })
+  }
+
+  text
+}
+
+// Either is none if a step that it depends on divides by zero or takes a negative root.
+pub data Run { exact: Fraction?, computed: Fraction? }
+
+// Runs the routine on random inputs, which are often at or near the ends of their ranges.
+pub fn Case.run(self, edit rng: Rng) -> Run {
+  var exact = List<Fraction?>(), computed = List<Fraction?>()
+  for line in @lines {
+    if line is :input(low, high, exponent, digits) {
+      along =
+        pick(edit rng, [0, 1_000_000, rng.below(1000), rng.below(1_000_000), rng.below(1_000_000)])
+      real = small(low * 1_000_000 + (high - low) * along, exponent - 6)
+      value = if digits is some(count) { real.rounded(count, :half_even) } else { real }
+      exact.push(value)
+      computed.push(value.rounded(@precision, @rounding))
+    } else {
+      exact.push(answer(line, exact))
+      computed.push(answer(line, computed)?.rounded(@precision, @rounding))
+    }
+  }
+
+  Run { exact: exact[exact.size - 1], computed: computed[computed.size - 1] }
+}
+
+fn answer(line: Line, values: [Fraction?]) -> Fraction? {
+  match line {
+    :input(_, _, _, _) => panic("the caller chooses the inputs")
+    :constant(mantissa, exponent) => small(mantissa, exponent)
+    :call(function, operand) => {
+      x = try values[operand]
+      match function {
+        "-" => x.neg()
+        "abs" => x.abs()
+        else => if x.top.negative { none } else { x.sqrt() }
+      }
+    }
+    :operator(left, symbol, right) => {
+      (x, y) = (try values[left], try values[right])
+      match symbol {
+        "+" => x.add(y)
+        "-" => x.sub(y)
+        "*" => x.mul(y)
+        else => if y.top.is_zero() { none } else { x.div(y) }
+      }
+    }
+  }
+}
