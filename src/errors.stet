@@ -2,10 +2,11 @@
 //
 // No step drops a higher-order term. Each rule is an identity between the true and the computed
 // values, which is then evaluated over their ranges.
+import ./exactness { Registers }
 import ./formula { Formula, Operation }
 import ./interval { Interval }
 import ./machine { Machine }
-import ./number { Digits, Number, OutOfRange }
+import ./number { Digits, Number, OutOfRange, lesser }
 import ./ranges
 import ./terms { Source, Terms, term_digits }
 
@@ -19,7 +20,7 @@ type Trace {
   machine: Machine,
   digits: Digits,
   exact: List<Interval>,
-  computed: List<Interval> = [],
+  computed: Registers = Registers {},
   absolute: List<Terms> = [],
 }
 
@@ -50,19 +51,27 @@ pub fn errors_over(formula: Formula, box: [Interval], machine: Machine, digits: 
 }
 
 fn Trace.advance(edit self, at: Size, operation: Operation) {
-  var unrounded = ranges.next_range(operation, @computed, @box, :computed, @digits)
-  var absolute = @carried_absolute(at, operation, unrounded)
+  var unrounded = ranges.next_range(operation, @computed.ranges, @box, :computed, @digits)
+  absolute = @carried_absolute(at, operation, unrounded)
   unrounded = unrounded.intersect(@exact[at].add(absolute.range(), @digits))
 
-  if operation is :unary(:negate | :abs, _) {
-    @computed.push(unrounded)
-  } else {
-    error = @machine.absolute_error(unrounded)
-    absolute = absolute.plus(Terms.single(Source { step: at, kind: :absolute }, error))
-    @computed.push(@machine.round(unrounded))
+  error = @store(operation, unrounded)
+  @absolute.push(absolute.plus(Terms.single(Source { step: at, kind: :absolute }, error)))
+}
+
+// Puts a step's answer in the calculator's next register, and returns the most that changes it.
+fn Trace.store(edit self, operation: Operation, answer: Interval) -> Number {
+  is_constant = @computed.gives_constant(@formula, operation)
+  if @computed.answer_length(@formula, operation, answer, @digits) is some(length)
+      and length <= @machine.precision {
+    @computed.push(answer, length, is_constant)
+    return Number(0)
   }
 
-  @absolute.push(absolute)
+  rounded = @machine.round(answer)
+  @computed.push(rounded, @machine.precision, is_constant)
+  error = @machine.absolute_error(answer)
+  if is_constant { lesser(error, rounded.sub(answer, term_digits).magnitude()) } else { error }
 }
 
 // Returns the error that a step has from its operands, before its own rounding. In the comments,
@@ -71,15 +80,16 @@ fn Trace.carried_absolute(self, at: Size, operation: Operation, unrounded: Inter
   match operation {
     :input(_) | :constant(_) => Terms.zero()
     :unary(:negate, x) => @absolute[x].neg()
-    :unary(:abs, x) => @absolute[x].times(slope_of_abs(@exact[x].hull(@computed[x])))
+    :unary(:abs, x) => @absolute[x].times(slope_of_abs(@exact[x].hull(@computed.ranges[x])))
     :unary(:sqrt, x) => error_of_root(at, @absolute[x], @exact[at].add(unrounded, term_digits))
     :binary(:add, x, y) => @absolute[x].plus(@absolute[y])
     :binary(:subtract, x, y) => @absolute[y].neg().plus(@absolute[x])
     // XY - xy = (X - x) Y + (Y - y) x
-    :binary(:multiply, x, y) => @absolute[x].times(@computed[y]).plus(@absolute[y].times(@exact[x]))
+    :binary(:multiply, x, y) =>
+      @absolute[x].times(@computed.ranges[y]).plus(@absolute[y].times(@exact[x]))
     // X/Y - x/y = ((X - x) - (Y - y) x/y) / Y
     :binary(:divide, x, y) =>
-      @absolute[y].times(@exact[at].neg()).plus(@absolute[x]).over(@computed[y])
+      @absolute[y].times(@exact[at].neg()).plus(@absolute[x]).over(@computed.ranges[y])
   }
 }
 

@@ -26,8 +26,24 @@ test absolute_error {
 }
 
 test "an error that reaches a step by two routes cancels" {
-  expect absolute_error("input x in [1, 2]; input z in [3, 4]; y = (x + z) - x")
-    == "z: 5e-4, x + z: 5e-4, (x + z) - x: 5e-4"
+  expect absolute_error("input x in [1, 2]; input z in [30, 40]; y = (x + z) - x")
+    == "z: 0.005, x + z: 0.005, (x + z) - x: 0.005"
+}
+
+test "a step whose answer fits doesn't round" {
+  short = "input x in [0.5, 2] digits 4; input z in [-9, 9] digits 2"
+  expect absolute_error(
+    "{short}; y = {each("x - 1", "x * 1000", "x / 0.1", "z * z", "z / 4", "0.1 + 0.2")}"
+  ) == ""
+  expect absolute_error("{short}; y = x + 1") == "x + 1: 5e-4"
+  expect absolute_error("{short}; y = x / 2") == "x / 2: 5e-5"
+  expect absolute_error("{short}; y = z + 1") == "z + 1: 5e-4"
+}
+
+test "a constant's error is what its rounding really changes" {
+  expect absolute_error("y = 3.14159265") == "3.14159265: 4.08e-4"
+  expect absolute_error("y = 1 / 3") == "1 / 3: 3.34e-5"
+  expect absolute_error("y = 1.{"0".repeat(99)}1") == "1.0000000000 ... {"0".repeat(30)}1: 1e-100"
 }
 
 test "a hazard that only the calculator meets is an obstacle" {

@@ -82,6 +82,12 @@ pub fn Number.ceiling_order(self) -> Int {
   @exponent + length(@mantissa.abs().sub_int(1))
 }
 
+pub fn Number.without_trailing_zeros(self) -> Number {
+  digits = @mantissa.magnitude.decimal()
+  zeros = digits.size - digits.trim_chars("0").size
+  Number.of(divided(@mantissa, power_of_ten(zeros), :down), @exponent + zeros)
+}
+
 // Rounds to exactly `digits` significant digits, as a calculator or a printed figure does.
 pub fn Number.rounded(self, digits: Digits, rounding: Round) -> Number {
   excess = length(@mantissa) - digits
