@@ -10,8 +10,12 @@ import ./number { Digits, Number, OutOfRange, lesser }
 import ./ranges
 import ./terms { Source, Terms, term_digits }
 
-// The result's true range, and its error, which is the computed value minus the true one.
-pub data Errors { exact: Interval, absolute: Terms }
+// The result's true range, and its error. The absolute error is the computed value minus the true
+// one, and the relative error is that over the true value, so it's none if the true value may be
+// zero.
+//
+// Both are carried, since working out either from the other loses much over a wide range.
+pub data Errors { exact: Interval, absolute: Terms, relative: Terms? }
 
 // `exact` has a range for every step, and the other lists grow a step at a time.
 type Trace {
@@ -22,6 +26,7 @@ type Trace {
   exact: List<Interval>,
   computed: Registers = Registers {},
   absolute: List<Terms> = [],
+  relative: List<Terms?> = [],
 }
 
 // `digits` is the analyzer's own precision. Fails with an Obstacle if there's no bound.
@@ -42,21 +47,65 @@ pub fn errors_over(formula: Formula, box: [Interval], machine: Machine, digits: 
 
     // Keeping every step's terms would take memory in proportion to the square of their number.
     for operand in step.operation.operands() {
-      if last_uses[operand] == at { trace.absolute[operand] = Terms.zero() }
+      if last_uses[operand] == at {
+        trace.absolute[operand] = Terms.zero()
+        trace.relative[operand] = none
+      }
     }
   }
 
   last = formula.steps.size - 1
-  Errors { exact: trace.exact[last], absolute: trace.absolute[last] }
+  Errors {
+    exact: trace.exact[last],
+    absolute: trace.absolute[last],
+    relative: trace.relative[last],
+  }
 }
 
 fn Trace.advance(edit self, at: Size, operation: Operation) {
-  var unrounded = ranges.next_range(operation, @computed.ranges, @box, :computed, @digits)
-  absolute = @carried_absolute(at, operation, unrounded)
-  unrounded = unrounded.intersect(@exact[at].add(absolute.range(), @digits))
+  exact = @exact[at]
+  var answer = ranges.next_range(operation, @computed.ranges, @box, :computed, @digits)
+  var absolute = @carried_absolute(at, operation, answer)
+  var relative = if exact.has_zero() { none } else { @carried_relative(at, operation) }
+  answer = answer.intersect(exact.add(absolute.range(), @digits))
+  if relative is some(carried) {
+    answer = answer.intersect(exact.mul(ratio_of(carried, @digits), @digits))
+  }
 
-  error = @store(operation, unrounded)
-  @absolute.push(absolute.plus(Terms.single(Source { step: at, kind: :absolute }, error)))
+  error = @store(operation, answer)
+  absolute = absolute.plus(Terms.single(Source { step: at, kind: :absolute }, error))
+  relative = relative.map(carried => @with_rounding(carried, at, answer, error))
+  @relative.push(tighter_relative(relative, absolute, exact))
+  @absolute.push(absolute)
+}
+
+// The range of the computed value over the true one, given the relative error.
+fn ratio_of(relative: Terms, digits: Digits) -> Interval {
+  Interval.whole(1).add(relative.range(), digits)
+}
+
+// Adds the step's own rounding, which changes `answer` by at most `error`, to its relative error.
+fn Trace.with_rounding(self, carried: Terms, at: Size, answer: Interval, error: Number) -> Terms {
+  if error.is_zero() { return carried }
+  var part = @machine.relative_error()
+  if not answer.has_zero() {
+    part = lesser(part, error.div(answer.least_magnitude(), term_digits, :ceiling))
+  }
+
+  carried.plus(
+    Terms.single(Source { step: at, kind: :relative }, part).times(ratio_of(carried, term_digits))
+  )
+}
+
+// Returns the smaller of `relative` and the relative error that follows from `absolute`.
+fn tighter_relative(take relative: Terms?, absolute: Terms, exact: Interval) -> Terms? {
+  if exact.has_zero() { return none }
+  implied = absolute.total.div(exact.least_magnitude(), term_digits, :ceiling)
+  if relative is some(terms) and terms.total.is_at_most(implied) {
+    relative
+  } else {
+    absolute.over(exact)
+  }
 }
 
 // Puts a step's answer in the calculator's next register, and returns the most that changes it.
@@ -91,6 +140,44 @@ fn Trace.carried_absolute(self, at: Size, operation: Operation, unrounded: Inter
     :binary(:divide, x, y) =>
       @absolute[y].times(@exact[at].neg()).plus(@absolute[x]).over(@computed.ranges[y])
   }
+}
+
+// Does the same for the relative error, of a step whose true value isn't zero. In the comments, r
+// and s are the operands' relative errors. Returns none if one that's needed isn't known.
+fn Trace.carried_relative(self, at: Size, operation: Operation) -> Terms? {
+  match operation {
+    :input(_) | :constant(_) => Terms.zero()
+    :unary(:negate, x) => @relative[x]
+    :unary(:abs, x) => (try @relative[x]).times(slope_of_abs(@ratio(x).hull(Interval.whole(1))))
+    // sqrt(1 + r) - 1 = r / (sqrt(1 + r) + 1)
+    :unary(:sqrt, x) =>
+      (try @relative[x]).over(@ratio(x).sqrt(term_digits).add(Interval.whole(1), term_digits))
+    :binary(:add, x, y) =>
+      @part_of_sum(x, @exact[y], @exact[at]).plus(@part_of_sum(y, @exact[x], @exact[at]))
+    :binary(:subtract, x, y) => @part_of_sum(x, @exact[y].neg(), @exact[at])
+      .plus(@part_of_sum(y, @exact[x].neg(), @exact[at].neg()))
+    // (1 + r) (1 + s) - 1 = r (1 + s) + s
+    :binary(:multiply, x, y) => {
+      (r, s) = (try @relative[x], try @relative[y])
+      r.times(@ratio(y)).plus(s)
+    }
+    // (1 + r) / (1 + s) - 1 = (r - s) / (1 + s)
+    :binary(:divide, x, y) => (try @relative[y]).neg().plus(try @relative[x]).over(@ratio(y))
+  }
+}
+
+// The range of an earlier step's computed value over its true one, which mustn't be zero.
+fn Trace.ratio(self, step: Size) -> Interval {
+  relative = @relative[step] else panic("the step's true value isn't zero")
+  @computed.ranges[step].div(@exact[step], term_digits).intersect(ratio_of(relative, term_digits))
+}
+
+// Returns an operand's error over `sum`, which is the true value of that operand plus `other`.
+fn Trace.part_of_sum(self, operand: Size, other: Interval, sum: Interval) -> Terms {
+  weighted = @relative[operand].map(
+    relative => relative.times(ranges.weight(@exact[operand], other, sum, term_digits))
+  )
+  tighter_relative(weighted, @absolute[operand], sum) else panic("the sum isn't zero")
 }
 
 // The range of (|a| - |b|) / (a - b), for any a and b in `range`.

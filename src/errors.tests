@@ -52,6 +52,27 @@ test "a hazard that only the calculator meets is an obstacle" {
     == "computed negative_root in sqrt(1.0004 - 1 - 0.0003)"
 }
 
+fn relative_error(lines: Str) -> Text? {
+  formula = formula_of(lines)
+  machine = Machine { precision: 10, rounding: :half_even }
+  errors = errors_over(formula, ranges.whole_box(formula), machine, 30)
+  notation.write_bound((try errors.relative).total)
+}
+
+test "a relative bound is tight over a range of any width" {
+  wide = "input x in [1e-99, 1e99] digits 10; input z in [1e-99, 1e99] digits 10"
+  expect relative_error("{wide}; y = x * z") == "5e-10"
+  expect relative_error("{wide}; y = -abs(x / z * x)") == "1.01e-9"
+  expect relative_error("{wide}; y = sqrt(x + z)") == "7.51e-10"
+  expect relative_error("{wide}; y = x * x + 1") == "1.01e-9"
+}
+
+test "there's no relative bound where the true result may be zero" {
+  expect relative_error(each("y = 0", "input x in [0, 1]; y = x", "input x in [1, 2]; y = x - 2"))
+    is none
+  expect relative_error("input x in [-1, 1] digits 10; y = x + 2") == "5e-10"
+}
+
 test "no run of a random routine is outside its bounds" (seed: u32) {
   var rng = random.new(seed)
   case = model.random_case(edit rng)
@@ -64,5 +85,9 @@ test "no run of a random routine is outside its bounds" (seed: u32) {
     computed = run.computed else panic("there's a bound, but the calculator fails")
     expect exact.is_in(errors.exact)
     expect computed.sub(exact).abs().is_at_most(fraction(errors.absolute.total))
+    if errors.relative is some(relative) {
+      expect not exact.top.is_zero()
+      expect computed.sub(exact).abs().is_at_most(fraction(relative.total).mul(exact.abs()))
+    }
   }
 }

@@ -71,3 +71,15 @@ pub fn exact_ranges(formula: Formula, box: [Interval], digits: Digits) -> List<I
 
   ranges
 }
+
+// Returns the range of `part / sum`, where `sum` is `part + other` and isn't zero. That's how much
+// a sum magnifies the relative error of its part.
+pub fn weight(part: Interval, other: Interval, sum: Interval, digits: Digits) -> Interval {
+  direct = part.div(sum, digits)
+  if part.has_zero() { return direct }
+
+  // 1 / (1 + other / part) is the same, and stays narrow over a wide range as it has `part` once.
+  one = Interval.whole(1)
+  inverse = one.add(other.div(part, digits), digits)
+  if inverse.has_zero() { direct } else { direct.intersect(one.div(inverse, digits)) }
+}
