@@ -1,10 +1,8 @@
 // The range of each step of a formula, when its inputs range over a box.
+import ./boxes { InputBox }
 import ./formula { Formula, Operation }
 import ./interval { Interval }
 import ./number { Digits, Number, OutOfRange }
-
-// A range for each of a formula's inputs.
-pub type Box = List<Interval>
 
 // Whether a value is the formula's own, or what the calculator gets for it.
 pub type World = exact | computed
@@ -15,7 +13,7 @@ pub type Hazard = zero_divisor | negative_root | zero_result | out_of_range
 // range that's at fault, which shows whether a narrower box comes closer to ruling it out.
 pub data Obstacle { hazard: Hazard, step: Size, world: World, spread: Number }
 
-pub fn whole_box(formula: Formula) -> Box { formula.inputs.map(input => input.range) }
+pub fn whole_box(formula: Formula) -> InputBox { formula.inputs.map(input => input.range) }
 
 // Returns the range of the next step's exact answer, given the ranges of the steps before it.
 pub fn next_range(

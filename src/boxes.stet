@@ -1,0 +1,63 @@
+// Cutting a box in two, and choosing points in it.
+import big { Integer }
+import ./interval { Interval }
+import ./number { Number }
+
+// A range for each of a formula's inputs.
+pub type InputBox = List<Interval>
+
+// A range isn't cut once its ends agree to about this many digits.
+const cut_digits = 20
+
+// Returns where to cut a range, or none if it's too narrow. Errors change with a value's size, so a
+// range that covers several powers of ten is cut at the middle one.
+pub fn cut_point(range: Interval) -> Number? {
+  if range.low.sign() < 0 < range.high.sign() { return Number(0) }
+  if range.low.sign() < 0 { return cut_point(range.neg())?.neg() }
+  if range.is_point() { return none }
+  top = range.high.ceiling_order()
+  bottom = if range.low.is_zero() { top - 2 } else { range.low.order() }
+  if top - bottom >= 2 {
+    return Number.of(Integer.from_int(1), (top + bottom).floor_div(2))
+  }
+
+  // A short number near the middle is cheaper to work with, and easier to read.
+  digits = top - range.width(cut_digits).order() + 1
+  if digits > cut_digits { return none }
+  range.middle(cut_digits + 2).rounded(digits, :half_even)
+}
+
+// Cuts one side of a box at a value in it.
+pub fn halves(box: InputBox, side: Size, cut: Number) -> (InputBox, InputBox) {
+  require box[side].has(cut)
+
+  (
+    with_side(box, side, Interval(box[side].low, cut)),
+    with_side(box, side, Interval(cut, box[side].high)),
+  )
+}
+
+pub fn with_side(take box: InputBox, side: Size, take range: Interval) -> InputBox {
+  box[side] = range
+  box
+}
+
+// Errors tend to be worst at the ends of ranges, or at zero.
+pub type Spot = middle | nearest_zero | farthest_from_zero
+
+pub fn spot_in(range: Interval, spot: Spot) -> Interval {
+  Interval.point(match spot {
+    :middle => cut_point(range) else range.low
+    :nearest_zero => if range.has_zero() {
+      Number(0)
+    } else if range.low.sign() > 0 {
+      range.low
+    } else {
+      range.high
+    }
+    :farthest_from_zero => if range.low.abs().is_below(range.high) { range.high } else { range.low }
+  })
+}
+
+// Returns a box that's a single point of this one.
+pub fn point_in(box: InputBox, spot: Spot) -> InputBox { box.map(range => spot_in(range, spot)) }
