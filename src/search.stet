@@ -1,0 +1,151 @@
+// Bounds a quantity over a box, by cutting the box wherever its bound is worst.
+//
+// The answer is the worst bound of any piece, and the pieces always cover the box. The rest only
+// decides where to cut and when to stop, so it affects how tight that bound is and not whether it
+// holds.
+import ./boxes { InputBox, Spot }
+import ./number { Number }
+import ./ranges { Obstacle }
+
+pub type Outcome = bounded(Number) | blocked(Obstacle)
+
+pub fn Outcome.is_within(self, limit: Number) -> Bool {
+  self is :bounded(bound) and bound.is_at_most(limit)
+}
+
+// Of two obstacles, the worse is at the earlier step, or else has the wider range.
+fn Outcome.is_worse_than(self, other: Outcome) -> Bool {
+  match (self, other) {
+    (:bounded(a), :bounded(b)) => b.is_below(a)
+    (:bounded(_), :blocked(_)) => false
+    (:blocked(_), :bounded(_)) => true
+    (:blocked(a), :blocked(b)) => if a.step == b.step {
+      b.spread.is_below(a.spread)
+    } else {
+      a.step < b.step
+    }
+  }
+}
+
+// Whether this is better than `before` by enough to show that a cut helped.
+fn Outcome.improves_on(self, before: Outcome) -> Bool {
+  with_margin: Outcome = match self {
+    :bounded(bound) => :bounded(percent_of(101, bound))
+    :blocked(obstacle) =>
+      :blocked(Obstacle { ..obstacle, spread: percent_of(101, obstacle.spread) })
+  }
+
+  before.is_worse_than(with_margin)
+}
+
+fn percent_of(percent: Int, value: Number) -> Number { value.mul(Number(percent, -2), 9, :ceiling) }
+
+pub data Finding { box: InputBox, outcome: Outcome }
+
+// `futile` lists the sides that have been cut since the piece's outcome last improved.
+data Piece { found: Finding, depth: Int, futile: List<Int> }
+
+// A blocked piece is followed down before its neighbors, since one that stays blocked ends the
+// search.
+fn is_more_urgent(a: Piece, b: Piece) -> Bool {
+  if a.found.outcome is :blocked(_) and b.found.outcome is :blocked(_) { return a.depth > b.depth }
+  a.found.outcome.is_worse_than(b.found.outcome)
+}
+
+pub data Options {
+  max_boxes: Int,
+  // A bound above this is tightened for as long as it might still get under it.
+  target: Number? = none,
+  // A bound that's no more than this needn't be tightened at all.
+  negligible: Number = Number(0),
+}
+
+pub data Search {
+  worst: Finding,
+  // The worst single point that was tried. No amount of cutting would give a better bound.
+  sample: Finding,
+  boxes: List<InputBox>,
+  ran_out_of_boxes: Bool,
+}
+
+// A bound is tight enough when it's within this percentage of the one at a single point.
+const tight_percent = 105
+
+fn is_settled(worst: Outcome, sample: Outcome, options: Options) -> Bool {
+  :bounded(least) = sample else return true
+  if options.target is some(target) and least.is_at_most(target) and not worst.is_within(target) {
+    return false
+  }
+
+  worst.is_within(options.negligible) or worst.is_within(percent_of(tight_percent, least))
+}
+
+pub fn maximize(whole: InputBox, options: Options, measure: fn(InputBox) -> Outcome) -> Search {
+  var pieces = Heap<Piece>(), sample = find(boxes.point_in(whole, :middle), measure)
+  pieces.push(Piece { found: find(whole, measure), depth: 0, futile: [] }, is_more_urgent)
+  var ran_out_of_boxes = false
+  loop {
+    worst = pieces.peek() else panic("there's always a piece")
+    for spot in Spot.all {
+      tried = find(boxes.point_in(worst.found.box, spot), measure)
+      if tried.outcome.is_worse_than(sample.outcome) { sample = tried }
+    }
+
+    if is_settled(worst.found.outcome, sample.outcome, options) { break }
+    ran_out_of_boxes = pieces.size >= options.max_boxes
+    if ran_out_of_boxes { break }
+    (low, high) = split(worst, measure) else break
+    pieces.replace_first(low, is_more_urgent)
+    pieces.push(high, is_more_urgent)
+  }
+
+  findings = pieces.into_list().map(piece => piece.found)
+  worst = if sample.outcome is :blocked(_) { sample } else { worst_of(findings) }
+  Search { worst, sample, boxes: findings.map(found => found.box), ran_out_of_boxes }
+}
+
+fn find(take box: InputBox, measure: fn(InputBox) -> Outcome) -> Finding {
+  outcome = measure(box)
+  Finding { box, outcome }
+}
+
+fn worst_of(findings: [Finding]) -> Finding {
+  require findings.size > 0
+
+  var worst = 0
+  for at, found in findings {
+    if found.outcome.is_worse_than(findings[worst].outcome) { worst = at }
+  }
+
+  findings[worst]
+}
+
+// Returns none if the piece is too small to cut.
+fn split(piece: Piece, measure: fn(InputBox) -> Outcome) -> (Piece, Piece)? {
+  box = piece.found.box
+  cuts = List.filled_by(box.size, side => boxes.cut_point(box[side]))
+  cuttable = List.filled_by(box.size, side => side).filter(side => cuts[side] is not none)
+  untried = cuttable.filter(side => not piece.futile.has(side))
+  side = try most_telling(box, if untried.is_empty() { cuttable } else { untried }, measure)
+  futile = if untried.is_empty() { [side] } else { piece.futile + [side] }
+  (low, high) = boxes.halves(box, side, try cuts[side])
+  (piece.child(find(low, measure), futile), piece.child(find(high, measure), futile))
+}
+
+fn Piece.child(self, take found: Finding, futile: [Int]) -> Piece {
+  has_improved = found.outcome.improves_on(@found.outcome)
+  Piece { found, depth: @depth + 1, futile: if has_improved { [] } else { futile } }
+}
+
+// Returns the side whose width matters most: the one that gives the best outcome if it's a point.
+fn most_telling(box: InputBox, sides: [Int], measure: fn(InputBox) -> Outcome) -> Int? {
+  if sides.size <= 1 { return sides.first() }
+  outcomes =
+    sides.map(side => measure(boxes.with_side(box, side, boxes.spot_in(box[side], :middle))))
+  var best = 0
+  for at, outcome in outcomes {
+    if outcomes[best].is_worse_than(outcome) { best = at }
+  }
+
+  sides[best]
+}

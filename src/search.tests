@@ -1,0 +1,53 @@
+import ./interval { Interval }
+import ./notation
+import ./samples { formula_of, number_of }
+
+// Searches for the largest absolute value of a formula.
+fn largest(lines: Str, options: Options = Options { max_boxes: 500 }) -> Search {
+  formula = formula_of(lines)
+  maximize(ranges.whole_box(formula), options, box => {
+    values = ranges.exact_ranges(formula, box, 30) catch obstacle { return :blocked(obstacle) }
+    :bounded(values[values.size - 1].magnitude())
+  })
+}
+
+// Its largest value is 0.25, but over the whole range it seems to reach 1.
+const hump = "input x in [0, 1]; y = x * (1 - x)"
+
+test "cutting tightens a bound to within 5% of the truth" {
+  outcome = largest(hump).worst.outcome
+  expect outcome.is_within(number_of("0.2625")) and not outcome.is_within(number_of("0.2499"))
+}
+
+test "a target that's in reach is reached" {
+  target = number_of("0.2501")
+  expect largest(hump, Options { max_boxes: 500, target }).worst.outcome.is_within(target)
+}
+
+test "a search that runs out of boxes says so" {
+  search = largest(hump, Options { max_boxes: 3 })
+  expect search.ran_out_of_boxes and search.boxes.size == 3
+  expect not largest(hump).ran_out_of_boxes
+}
+
+test "an input that doesn't matter isn't cut" {
+  search = largest("input z in [1, 2]; input x in [0, 1]; y = x * (1 - x) + 0 * z")
+  expect search.boxes.all(box => "{box[0]}" == "[1, 2]")
+}
+
+test "cutting clears a false obstacle, and closes in on a real one" {
+  expect largest("input x in [0, 1]; y = 1 / (x * x - x + 1)").worst.outcome
+    .is_within(number_of("1.4"))
+  search = largest("input x in [0, 1]; y = 1 / (3 * x - 1)")
+  expect search.worst.outcome is :blocked(_) and not search.ran_out_of_boxes
+  expect "{search.worst.box[0].widened(6)}" == "[0.333333, 0.333334]"
+}
+
+type Tenths = Int where -30 <= it <= 30
+type Budget = Int where 1 <= it <= 20
+
+test "every input is in some box" (x: Tenths, z: Tenths, max_boxes: Budget) {
+  search =
+    largest("input x in [-3, 3]; input z in [-3, 3]; y = x * z - z * x", Options { max_boxes })
+  expect search.boxes.any(box => box[0].has(Number(x, -1)) and box[1].has(Number(z, -1)))
+}
