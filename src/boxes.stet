@@ -37,9 +37,10 @@ pub fn halves(box: InputBox, side: Size, cut: Number) -> (InputBox, InputBox) {
   )
 }
 
-pub fn with_side(take box: InputBox, side: Size, take range: Interval) -> InputBox {
-  box[side] = range
-  box
+pub fn with_side(box: InputBox, side: Size, take range: Interval) -> InputBox {
+  var changed = copy box
+  changed[side] = range
+  changed
 }
 
 // Errors tend to be worst at the ends of ranges, or at zero.

@@ -143,6 +143,8 @@ pub fn Case.text(self, goal: Str = "2 digits") -> Text {
 // Either is none if a step that it depends on divides by zero or takes a negative root.
 pub data Run { exact: Fraction?, computed: Fraction? }
 
+pub fn Run.error(self) -> Fraction? { (try @computed).sub(try @exact).abs() }
+
 // Runs the routine on random inputs, which are often at or near the ends of their ranges.
 pub fn Case.run(self, edit rng: Rng) -> Run {
   var exact = List<Fraction?>(), computed = List<Fraction?>()

@@ -56,6 +56,10 @@ pub fn out_of_range(step: Size, world: World) -> Obstacle {
   Obstacle { hazard: :out_of_range, step, world, spread: Number(0) }
 }
 
+pub fn zero_result(step: Size, range: Interval, digits: Digits) -> Obstacle {
+  Obstacle { hazard: :zero_result, step, world: :exact, spread: range.width(digits) }
+}
+
 // Returns a range for the true value of each step, or fails with an Obstacle.
 pub fn exact_ranges(formula: Formula, box: [Interval], digits: Digits) -> List<Interval> {
   var ranges = List<Interval>()

@@ -4,7 +4,7 @@
 // decides where to cut and when to stop, so it affects how tight that bound is and not whether it
 // holds.
 import ./boxes { InputBox, Spot }
-import ./number { Number }
+import ./number { Number, OutOfRange }
 import ./ranges { Obstacle }
 
 pub type Outcome = bounded(Number) | blocked(Obstacle)
@@ -80,7 +80,12 @@ fn is_settled(worst: Outcome, sample: Outcome, options: Options) -> Bool {
   worst.is_within(options.negligible) or worst.is_within(percent_of(tight_percent, least))
 }
 
-pub fn maximize(whole: InputBox, options: Options, measure: fn(InputBox) -> Outcome) -> Search {
+// `measure` returns a bound on the quantity over a box, or fails with what prevents one.
+pub fn maximize(
+  whole: InputBox,
+  options: Options,
+  measure: fn(InputBox) -> Number fails Obstacle | OutOfRange,
+) -> Search {
   var pieces = Heap<Piece>(), sample = find(boxes.point_in(whole, :middle), measure)
   pieces.push(Piece { found: find(whole, measure), depth: 0, futile: [] }, is_more_urgent)
   var ran_out_of_boxes = false
@@ -104,9 +109,15 @@ pub fn maximize(whole: InputBox, options: Options, measure: fn(InputBox) -> Outc
   Search { worst, sample, boxes: findings.map(found => found.box), ran_out_of_boxes }
 }
 
-fn find(take box: InputBox, measure: fn(InputBox) -> Outcome) -> Finding {
-  outcome = measure(box)
-  Finding { box, outcome }
+fn find(
+  take box: InputBox,
+  measure: fn(InputBox) -> Number fails Obstacle | OutOfRange,
+) -> Finding {
+  bound = measure(box) catch Obstacle(obstacle) {
+    return Finding { box, outcome: :blocked(obstacle) }
+  }
+
+  Finding { box, outcome: :bounded(bound) }
 }
 
 fn worst_of(findings: [Finding]) -> Finding {
@@ -121,7 +132,10 @@ fn worst_of(findings: [Finding]) -> Finding {
 }
 
 // Returns none if the piece is too small to cut.
-fn split(piece: Piece, measure: fn(InputBox) -> Outcome) -> (Piece, Piece)? {
+fn split(
+  piece: Piece,
+  measure: fn(InputBox) -> Number fails Obstacle | OutOfRange,
+) -> (Piece, Piece)? {
   box = piece.found.box
   cuts = List.filled_by(box.size, side => boxes.cut_point(box[side]))
   cuttable = List.filled_by(box.size, side => side).filter(side => cuts[side] is not none)
@@ -138,10 +152,15 @@ fn Piece.child(self, take found: Finding, futile: [Int]) -> Piece {
 }
 
 // Returns the side whose width matters most: the one that gives the best outcome if it's a point.
-fn most_telling(box: InputBox, sides: [Int], measure: fn(InputBox) -> Outcome) -> Int? {
+fn most_telling(
+  box: InputBox,
+  sides: [Int],
+  measure: fn(InputBox) -> Number fails Obstacle | OutOfRange,
+) -> Int? {
   if sides.size <= 1 { return sides.first() }
-  outcomes =
-    sides.map(side => measure(boxes.with_side(box, side, boxes.spot_in(box[side], :middle))))
+  outcomes = sides.map(
+    side => find(boxes.with_side(box, side, boxes.spot_in(box[side], :middle)), measure).outcome
+  )
   var best = 0
   for at, outcome in outcomes {
     if outcomes[best].is_worse_than(outcome) { best = at }

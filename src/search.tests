@@ -6,8 +6,8 @@ import ./samples { formula_of, number_of }
 fn largest(lines: Str, options: Options = Options { max_boxes: 500 }) -> Search {
   formula = formula_of(lines)
   maximize(ranges.whole_box(formula), options, box => {
-    values = ranges.exact_ranges(formula, box, 30) catch obstacle { return :blocked(obstacle) }
-    :bounded(values[values.size - 1].magnitude())
+    values = ranges.exact_ranges(formula, box, 30)
+    values[values.size - 1].magnitude()
   })
 }
 

@@ -1,0 +1,110 @@
+// Everything that the report says about a routine.
+import ./boxes { InputBox }
+import ./errors { errors_over }
+import ./formula { Formula }
+import ./goal { Goal, Measure }
+import ./interval { Interval }
+import ./machine { Machine }
+import ./number { Digits, Number }
+import ./ranges { Obstacle }
+import ./routine { Routine }
+import ./search { Search }
+import ./terms { Terms }
+
+// `digits` is the analyzer's own precision, and `max_boxes` is for each bound that it looks for.
+pub data Effort { digits: Digits, max_boxes: Int }
+
+// How much one step's rounding adds to a bound.
+pub data Share { step: Size, size: Number }
+
+// What makes up a bound, in the box where it's worst. The largest share is first.
+pub data Breakdown { measure: Measure, box: InputBox, total: Number, shares: List<Share> }
+
+pub data Analysis {
+  range: Interval?,  // of the true result
+  absolute: Search,
+  relative: Search,
+  meets_goal: Bool,
+  breakdown: Breakdown?,
+}
+
+pub fn analyze(routine: Routine, effort: Effort) -> Analysis {
+  Routine { formula, machine, goal, .. } = routine
+  absolute = bound_error(formula, machine, :absolute, goal, effort)
+  relative = bound_error(formula, machine, :relative, goal, effort)
+  for_goal = if goal.measure() == :absolute { absolute } else { relative }
+  Analysis {
+    range: result_range(formula, [absolute, relative], effort),
+    absolute,
+    relative,
+    meets_goal: proves(for_goal, goal),
+    breakdown: breakdown_of(for_goal, routine, goal.measure(), effort)
+      else breakdown_of(absolute, routine, :absolute, effort),
+  }
+}
+
+fn proves(search: Search, goal: Goal) -> Bool { search.worst.outcome.is_within(goal.limit()) }
+
+fn bound_error(
+  formula: Formula,
+  machine: Machine,
+  measure: Measure,
+  goal: Goal,
+  effort: Effort,
+) -> Search {
+  target = if goal.measure() == measure { some(goal.limit()) } else { none }
+  options = search.Options { max_boxes: effort.max_boxes, target }
+  search.maximize(
+    ranges.whole_box(formula),
+    options,
+    box => error_in(box, formula, machine, measure, effort).total,
+  )
+}
+
+fn error_in(
+  box: InputBox,
+  formula: Formula,
+  machine: Machine,
+  measure: Measure,
+  effort: Effort,
+) -> Terms {
+  found = errors_over(formula, box, machine, effort.digits)
+  match measure {
+    :absolute => found.absolute
+    :relative => found.relative
+      else fail ranges.zero_result(formula.steps.size - 1, found.exact, effort.digits)
+  }
+}
+
+fn breakdown_of(search: Search, routine: Routine, measure: Measure, effort: Effort) -> Breakdown? {
+  :bounded(total) = search.worst.outcome else return none
+  box = search.worst.box
+  terms = error_in(box, routine.formula, routine.machine, measure, effort) catch Obstacle(_) {
+    panic("the search found a bound for this box")
+  }
+
+  var shares = terms.by_step().map((step, size) => Share { step, size })
+  shares.sort_with((a, b) => b.size.is_below(a.size))
+  Breakdown { measure, box, total, shares }
+}
+
+// Each search's boxes cover all the inputs, so each may give a range for the true result.
+fn result_range(formula: Formula, searches: [Search], effort: Effort) -> Interval? {
+  var narrowest: Interval? = none
+  for range in searches.filter_map(search => range_over(search.boxes, formula, effort)) {
+    narrowest = narrowest?.intersect(range) else range
+  }
+
+  narrowest
+}
+
+fn range_over(boxes: [InputBox], formula: Formula, effort: Effort) -> Interval? {
+  var hull: Interval? = none
+  for box in boxes {
+    values = ranges.exact_ranges(formula, box, effort.digits) catch Obstacle(_) { return none }
+    result = values[values.size - 1]
+    hull = hull?.hull(result) else result
+  }
+
+  hull
+}

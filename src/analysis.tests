@@ -1,0 +1,58 @@
+import random
+import ./model { fraction }
+import ./notation
+
+const effort = Effort { digits: 30, max_boxes: 200 }
+
+fn routine_of(lines: Str) -> Routine { routine.parse(lines.replace(";", "\n")) }
+
+fn bound_of(search: Search) -> Text {
+  match search.worst.outcome {
+    :bounded(bound) => notation.write_bound(bound)
+    :blocked(obstacle) => "{obstacle.world} {obstacle.hazard}"
+  }
+}
+
+test "a goal is met by a bound that equals it, and not by one just above it" {
+  product = "precision 10; input x in [1, 9] digits 10; y = x * x"
+  expect analyze(routine_of("{product}; goal absolute 5e-9"), effort).meets_goal
+  expect not analyze(routine_of("{product}; goal absolute 4.99999e-9"), effort).meets_goal
+  expect analyze(routine_of("{product}; goal 9 digits"), effort).meets_goal
+  expect not analyze(routine_of("{product}; goal 10 digits"), effort).meets_goal
+}
+
+test "a zero anywhere in the range leaves only an absolute bound" {
+  formula = each("x", "x - 1", "3 * x - 1", "x * x - 0.5", "(3 * x - 1) * (3 * x - 1)", "x - x")
+  found =
+    analyze(routine_of("precision 10; goal 1 digit; input x in [0, 1]; y = {formula}"), effort)
+  expect bound_of(found.relative) == "exact zero_result"
+  expect found.absolute.worst.outcome.is_within(Number(1, -7))
+  expect not found.meets_goal and found.breakdown?.measure == :absolute
+}
+
+test "the largest share of a bound is listed first" {
+  lines = "precision 4; goal absolute 1; input x in [1, 2] digits 4; y = x / 3 + 1000 / x"
+  parsed = routine_of(lines)
+  breakdown = analyze(parsed, effort).breakdown else panic("there's a bound")
+  expect breakdown.shares.map(share => parsed.formula.steps[share.step].text)
+    == ["x / 3 + 1000 / x", "1000 / x", "x / 3"]
+}
+
+test "no run of a random routine is outside what's reported" (seed: u32) {
+  var rng = random.new(seed)
+  case = model.random_case(edit rng)
+  found = analyze(routine.parse(case.text()), Effort { digits: 30, max_boxes: 6 })
+  for _ in 0..10 {
+    run = case.run(edit rng)
+    if found.range is some(range) { expect run.exact?.is_in(range) == true }
+    if found.absolute.worst.outcome is :bounded(bound) {
+      expect run.error()?.is_at_most(fraction(bound)) == true
+    }
+
+    if found.relative.worst.outcome is :bounded(bound) {
+      exact = run.exact else panic("there's a bound, but no true result")
+      expect not exact.top.is_zero()
+      expect run.error()?.is_at_most(fraction(bound).mul(exact.abs())) == true
+    }
+  }
+}
