@@ -21,3 +21,11 @@ pub fn Goal.limit(self) -> Number {
     :digits(count) => Number(5, -count - 1)
   }
 }
+
+// Returns the most digits whose goal this relative error meets.
+pub fn digits_within(relative_error: Number) -> Size {
+  require relative_error.sign() > 0
+
+  // Rounding up to one digit never takes a number past a power of ten.
+  max(-relative_error.add(relative_error, 1, :ceiling).ceiling_order(), 0)
+}

@@ -1,5 +1,3 @@
-import ./interval { Interval }
-import ./notation
 import ./samples { formula_of, number_of }
 
 // Searches for the largest absolute value of a formula.

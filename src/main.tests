@@ -1,0 +1,65 @@
+// These tests run the real main on a simulated machine.
+import server/scenarios { CommandResult, run_command }
+
+const product = "precision 10\ngoal 9 digits\ninput x in [1, 9] digits 10\ny = x * x\n"
+
+fn with_tool(scene: fn()) {
+  scenarios.run(main, autostart: false, files: [("in", product)], scene)
+}
+
+// Returns the report on a formula whose lines are separated by semicolons.
+fn report_on(lines: Str, arguments: Str = "") -> Text {
+  run_command(arguments, input: "precision 10\ngoal 8 digits\n{lines.replace(";", "\n")}").stdout
+}
+
+test "the exit code says whether the goal is proved" with scenarios {
+  with_tool(() => {
+    expect run_command("in").exit_code == 0
+    expect run_command("in --precision 9").exit_code == 1
+    expect run_command("", input: product) == run_command("in")
+  })
+}
+
+test "each kind of obstacle is explained" with scenarios {
+  with_tool(() => {
+    expect report_on("input x in [0, 1]; y = x * x - 0.5").contains(
+      "Relative error  no bound: the true result may be zero for x in [0.707106, 0.707107]\n"
+    )
+    expect report_on("input x in [-1, 1]; y = 1 / x")
+      .contains("Absolute error  no bound: 1 / x on line 4 may divide by zero for x = 0\n")
+    expect report_on("y = sqrt(-1)")
+      .contains("sqrt(-1) on line 3 may be the root of a negative number\n")
+    expect report_on("y = 1 / (1 + 1e-12 - 1)")
+      .contains("no bound: after rounding, 1 / (1 + 1e-12 - 1) on line 3 may divide by zero\n")
+    expect report_on("x = 1e999999999; y = x * x")
+      .contains("x * x on line 4 may be too large or too small to analyze\n")
+  })
+}
+
+test "constants are read exactly" with scenarios {
+  with_tool(() => {
+    text = report_on("y = 0.1 + 0.2 - 0.3")
+    expect text.contains("True result     within [0, 0]\n  Absolute error  at most 0\n")
+    expect text.contains("no bound: the true result may be zero\n")
+  })
+}
+
+test "a bound that was cut short says so" with scenarios {
+  with_tool(() => {
+    expect report_on("input x in [0, 1]; y = 1 / (3 * x - 1)", "--boxes 2").contains("more --boxes")
+  })
+}
+
+test "a mistake exits with 2, and says where it is" with scenarios {
+  with_tool(() => {
+    expect run_command("", input: "\ny = 1 +") == CommandResult {
+      exit_code: 2,
+      stderr: "digits: stdin:2:8: expected a number, a name or (\n",
+    }
+
+    expect run_command("", input: "").stderr.starts_with("digits: stdin: there's no formula")
+    expect run_command("nowhere")
+      == CommandResult { exit_code: 2, stderr: "digits: nowhere: no such file or folder\n" }
+    expect run_command("in {each("-p 0", "-p 1001", "--boxes 0")}").exit_code == 2
+  })
+}

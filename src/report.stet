@@ -1,0 +1,144 @@
+// Words an analysis for the people who wrote the routine.
+import unicode
+import ./analysis { Analysis, Breakdown }
+import ./boxes { InputBox }
+import ./formula { Formula, Step }
+import ./goal { Goal }
+import ./interval { Interval }
+import ./notation { write, write_bound }
+import ./number { Number }
+import ./ranges { Hazard, World }
+import ./routine { Routine }
+import ./search { Search }
+
+const listed_roundings = 5
+const range_digits = 6
+
+pub fn report(routine: Routine, found: Analysis) -> Text {
+  var sections: List<Text> = [summary(routine, found)]
+  if found.breakdown is some(breakdown) and not breakdown.shares.is_empty() {
+    sections.push(roundings(routine.formula, breakdown))
+  }
+
+  sections.join("\n")
+}
+
+fn summary(routine: Routine, found: Analysis) -> Text {
+  Routine { name, formula, machine, goal } = routine
+  verdict = if found.meets_goal { "proved" } else { "not proved" }
+  range = if found.range is some(range) {
+    "within {range.widened(range_digits)}"
+  } else {
+    "no range found"
+  }
+
+  rows: List<List<Text>> = [
+    ["True result", range],
+    ["Absolute error", bound_text(found.absolute, formula, _ => "")],
+    ["Relative error", bound_text(found.relative, formula, bound => digits_note(bound))],
+    ["Goal", "{goal_text(goal)}: {verdict}"],
+  ]
+
+  section(
+    "{name} at {machine.precision.with_noun("digit", "digits")}, rounding {machine.rounding.word}",
+    rows,
+    [],
+  )
+}
+
+fn section(title: Str, rows: [List<Text>], alignments: [unicode.Align]) -> Text {
+  var text = "{title}\n"
+  for line in unicode.format_table(rows, alignments).lines() { text.add("  {line}\n") }
+  text
+}
+
+fn goal_text(goal: Goal) -> Text {
+  limit = "{goal.measure().name} error at most {write(goal.limit())}"
+  match goal {
+    :at_most(_, _) => limit
+    :digits(count) => "{count.with_noun("digit", "digits")} ({limit})"
+  }
+}
+
+fn bound_text(
+  search: Search,
+  formula: Formula,
+  note: fn(Number) -> Text fails number.OutOfRange,
+) -> Text {
+  text = match search.worst.outcome {
+    :bounded(bound) => "at most {write_bound(bound)}{note(bound)}"
+    :blocked(obstacle) => {
+      hazard = hazard_text(obstacle.hazard, obstacle.world, formula.steps[obstacle.step])
+      "no bound: {hazard}{place(" for ", formula, search.worst.box)}"
+    }
+  }
+
+  if search.ran_out_of_boxes { "{text} (more --boxes may improve on this)" } else { text }
+}
+
+fn digits_note(relative_error: Number) -> Text {
+  if relative_error.is_zero() { return "" }
+  " ({goal.digits_within(relative_error).with_noun("good digit", "good digits")})"
+}
+
+fn hazard_text(hazard: Hazard, world: World, step: Step) -> Text {
+  subject = "{step.text} on line {step.line}"
+  cause = if world == :computed { "after rounding, " } else { "" }
+  match hazard {
+    :zero_divisor => "{cause}{subject} may divide by zero"
+    :negative_root => "{cause}{subject} may be the root of a negative number"
+    :zero_result => "the true result may be zero"
+    :out_of_range => "{subject} may be too large or too small to analyze"
+  }
+}
+
+// Describes a box after `lead`, or returns nothing if the formula has no inputs.
+fn place(lead: Str, formula: Formula, box: InputBox) -> Text {
+  if box.is_empty() { return "" }
+  var sides = List<Text>()
+  for at, input in formula.inputs { sides.push(side_text(input.name, box[at])) }
+  "{lead}{sides.join(", ")}"
+}
+
+fn side_text(name: Str, range: Interval) -> Text {
+  shown = range.widened(range_digits)
+  if shown.is_point() { "{name} = {write(shown.low)}" } else { "{name} in {shown}" }
+}
+
+fn roundings(formula: Formula, breakdown: Breakdown) -> Text {
+  var rows: List<List<Text>> = [["share", "at most", "line", "rounding of"]]
+  for share in breakdown.shares.first_items(listed_roundings) {
+    step = formula.steps[share.step]
+    rows.push([
+      percentage(share.size, breakdown.total),
+      write_bound(share.size),
+      "{step.line}",
+      step.text,
+    ])
+  }
+
+  if breakdown.shares.size > listed_roundings {
+    others = breakdown.shares[listed_roundings..]
+    var rest = Number(0)
+    for share in others { rest = rest.add(share.size, 9, :ceiling) }
+    rows.push([
+      percentage(rest, breakdown.total),
+      write_bound(rest),
+      "",
+      others.size.with_noun("other", "others"),
+    ])
+  }
+
+  title = "Roundings that add most to the {breakdown.measure.name} bound"
+  section("{title}{place(", which is worst for ", formula, breakdown.box)}", rows, [
+    :right,
+    :left,
+    :right,
+  ])
+}
+
+fn percentage(part: Number, whole: Number) -> Text {
+  percent = part.mul(Number(100), 9, :floor).div(whole, 9, :floor)
+  if percent.is_below(Number(1)) { return "<1%" }
+  "{write(percent.rounded(percent.order() + 1, :half_up))}%"
+}
