@@ -46,7 +46,9 @@ test "constants are read exactly" with scenarios {
 
 test "a bound that was cut short says so" with scenarios {
   with_tool(() => {
-    expect report_on("input x in [0, 1]; y = 1 / (3 * x - 1)", "--boxes 2").contains("more --boxes")
+    formula = "input x in [1, 100]; y = (x + 1) / (x + 2) - 0.5"
+    expect report_on(formula, "--boxes 2").contains("more --boxes")
+    expect not report_on(formula).contains("more --boxes")
   })
 }
 

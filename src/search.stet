@@ -62,13 +62,13 @@ pub data Options {
 
 pub data Search {
   worst: Finding,
-  // The worst single point that was tried. No amount of cutting would give a better bound.
+  // The worst point or tiny box that was tried. No amount of cutting would improve on it.
   sample: Finding,
   boxes: List<InputBox>,
   ran_out_of_boxes: Bool,
 }
 
-// A bound is tight enough when it's within this percentage of the one at a single point.
+// A bound is tight enough when it's within this percentage of the sample's.
 const tight_percent = 105
 
 fn is_settled(worst: Outcome, sample: Outcome, options: Options) -> Bool {
@@ -88,12 +88,14 @@ pub fn maximize(
 ) -> Search {
   var pieces = Heap<Piece>(), sample = find(boxes.point_in(whole, :middle), measure)
   pieces.push(Piece { found: find(whole, measure), depth: 0, futile: [] }, is_more_urgent)
-  var ran_out_of_boxes = false
+  var ran_out_of_boxes = false, next_dive = 1
   loop {
     worst = pieces.peek() else panic("there's always a piece")
-    for spot in Spot.all {
-      tried = find(boxes.point_in(worst.found.box, spot), measure)
-      if tried.outcome.is_worse_than(sample.outcome) { sample = tried }
+
+    // A dive costs as much as many cuts, so there's one each time that the boxes double.
+    if pieces.size >= next_dive {
+      sample = worse_of(sample, dive(worst.found, measure))
+      next_dive *= 2
     }
 
     if is_settled(worst.found.outcome, sample.outcome, options) { break }
@@ -118,6 +120,33 @@ fn find(
   }
 
   Finding { box, outcome: :bounded(bound) }
+}
+
+fn worse_of(take a: Finding, take b: Finding) -> Finding {
+  if b.outcome.is_worse_than(a.outcome) { b } else { a }
+}
+
+// That's enough to make any side too narrow to cut, unless it ends at zero.
+const max_dive_rounds = 100
+
+// Looks for the worst spot in a box, by keeping the worse half of each side in turn. It mostly ends
+// at a point. But along an edge where a value gains a digit, even a tiny box has the errors of both
+// sides, and so is worse than any of its points.
+fn dive(start: Finding, measure: fn(InputBox) -> Number fails Obstacle | OutOfRange) -> Finding {
+  var here = copy start, points = List<Finding>()
+  for _ in 0..max_dive_rounds {
+    for spot in Spot.all { points.push(find(boxes.point_in(here.box, spot), measure)) }
+    point = worst_of(points)
+    if point.outcome is :blocked(_) or not point.outcome.improves_on(here.outcome) { return point }
+    if here.box.all(range => boxes.cut_point(range) is none) { break }
+    for side in 0..here.box.size {
+      cut = boxes.cut_point(here.box[side]) else continue
+      (low, high) = boxes.halves(here.box, side, cut)
+      here = worse_of(find(low, measure), find(high, measure))
+    }
+  }
+
+  worse_of(worst_of(points), here)
 }
 
 fn worst_of(findings: [Finding]) -> Finding {
