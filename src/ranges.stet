@@ -3,6 +3,7 @@ import ./boxes { InputBox }
 import ./formula { Formula, Operation }
 import ./interval { Interval }
 import ./number { Digits, Number, OutOfRange }
+import ./taylor { Model }
 
 // Whether a value is the formula's own, or what the calculator gets for it.
 pub type World = exact | computed
@@ -62,16 +63,57 @@ pub fn zero_result(step: Size, range: Interval, digits: Digits) -> Obstacle {
 
 // Returns a range for the true value of each step, or fails with an Obstacle.
 pub fn exact_ranges(formula: Formula, box: [Interval], digits: Digits) -> List<Interval> {
-  var ranges = List<Interval>()
+  var ranges = List<Interval>(), models = List<Model>()
+  is_point = box.all(side => side.is_point())
   for at, step in formula.steps {
-    range = next_range(step.operation, ranges, box, :exact, digits) catch OutOfRange {} {
+    {
+      var range = next_range(step.operation, ranges, box, :exact, digits)
+      if not is_point {
+        model =
+          next_model(step.operation, models, ranges, range, taylor.degree_for(box.size), digits)
+        range = range.intersect(model.range())
+        models.push(model)
+      }
+
+      ranges.push(range)
+    } catch OutOfRange {} {
       fail out_of_range(at, :exact)
     }
-
-    ranges.push(range)
   }
 
   ranges
+}
+
+// Returns a model of the next step, whose value is known to be in `range`.
+fn next_model(
+  operation: Operation,
+  models: [Model],
+  ranges: [Interval],
+  range: Interval,
+  degree: Size,
+  digits: Digits,
+) -> Model {
+  model: Model? = match operation {
+    :input(input) => Model.input(input, range, degree, digits)
+    :constant(_) => none
+    :unary(:negate, operand) => models[operand].neg()
+    :unary(:abs, operand) if ranges[operand].low.sign() >= 0 => models[operand]
+    :unary(:abs, operand) if ranges[operand].high.sign() <= 0 => models[operand].neg()
+    :unary(:abs, _) => none
+    :unary(:sqrt, operand) => models[operand].sqrt(range)
+    :binary(:add, left, right) => models[left].add(models[right])
+    :binary(:subtract, left, right) => models[right].neg().add(models[left])
+    :binary(:multiply, left, right) => models[left].mul(models[right])
+    :binary(:divide, left, right) => models[left].div(models[right], ranges[right])
+  }
+
+  // Over a wide box, a model may leave out more than the plain range does.
+  if take model is some(found)
+      and found.constant_term().width(digits).is_at_most(range.width(digits)) {
+    return found
+  }
+
+  Model.constant(range, degree, digits)
 }
 
 // Returns the range of `part / sum`, where `sum` is `part + other` and isn't zero. That's how much

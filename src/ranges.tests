@@ -17,3 +17,11 @@ test range_of {
   "input x in [0, 2]; y = sqrt(x - 1e-99)"    => "negative_root in sqrt(x - 1e-99)"
   "x = 1e999999999; y = x * x"                => "out_of_range in x * x"
 }
+
+test "a range follows what two operands have in common" {
+  expect range_of("input x in [1e-9, 1]; y = (1 + x) - 1") == "[1e-9, 1]"
+  expect range_of("input x in [1, 2]; input z in [3, 4]; y = (x + z) * (x - z) - x * x + z * z")
+    == "[0, 0]"
+  expect range_of("input x in [1e6, 1.01e6]; y = sqrt(x + 1) - sqrt(x)") == "[4.975e-4, 5e-4]"
+  expect range_of("input x in [1000, 1001]; y = 1 / x - 1 / (x + 1)") == "[9.97e-7, 9.991e-7]"
+}

@@ -1,10 +1,15 @@
+import ./interval { Interval }
 import ./samples { formula_of, number_of }
 
-// Searches for the largest absolute value of a formula.
+// Searches for the largest absolute value of a formula. Plain intervals leave it plenty to cut.
 fn largest(lines: Str, options: Options = Options { max_boxes: 500 }) -> Search {
   formula = formula_of(lines)
   maximize(ranges.whole_box(formula), options, box => {
-    values = ranges.exact_ranges(formula, box, 30)
+    var values = List<Interval>()
+    for step in formula.steps {
+      values.push(ranges.next_range(step.operation, values, box, :exact, 30))
+    }
+
     values[values.size - 1].magnitude()
   })
 }
