@@ -59,6 +59,7 @@ test "no run of a random routine is outside what's reported" (seed: u32) {
 
 test "a search settles when the bound is worst along an edge where a value gains a digit" {
   inputs = "input b in [100, 101] digits 10; input c in [1, 9] digits 10"
-  parsed = routine_of("precision 14; goal 10 digits; {inputs}; y = c / (sqrt(b * b - c) + b)")
-  expect not analyze(parsed, Effort { digits: 30, max_boxes: 500 }).relative.ran_out_of_boxes
+  parsed = routine_of("precision 14; goal 10 digits; {inputs}; y = 1 / (sqrt(b * b - c) + b)")
+  found = analyze(parsed, Effort { digits: 30, max_boxes: 100 })
+  expect not found.absolute.ran_out_of_boxes and not found.relative.ran_out_of_boxes
 }

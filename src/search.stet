@@ -129,24 +129,40 @@ fn worse_of(take a: Finding, take b: Finding) -> Finding {
 // That's enough to make any side too narrow to cut, unless it ends at zero.
 const max_dive_rounds = 100
 
+// A bound that has lasted through this many rounds of a dive is taken to be as tight as it gets.
+const max_futile_rounds = 12
+
 // Looks for the worst spot in a box, by keeping the worse half of each side in turn. It mostly ends
 // at a point. But along an edge where a value gains a digit, even a tiny box has the errors of both
 // sides, and so is worse than any of its points.
 fn dive(start: Finding, measure: fn(InputBox) -> Number fails Obstacle | OutOfRange) -> Finding {
-  var here = copy start, points = List<Finding>()
+  var here = copy start, point = worst_point(start.box, measure), futile_rounds = 0
   for _ in 0..max_dive_rounds {
-    for spot in Spot.all { points.push(find(boxes.point_in(here.box, spot), measure)) }
-    point = worst_of(points)
     if point.outcome is :blocked(_) or not point.outcome.improves_on(here.outcome) { return point }
-    if here.box.all(range => boxes.cut_point(range) is none) { break }
+    if futile_rounds == max_futile_rounds or here.box.all(range => boxes.cut_point(range) is none) {
+      break
+    }
+
+    before = copy here.outcome
     for side in 0..here.box.size {
       cut = boxes.cut_point(here.box[side]) else continue
       (low, high) = boxes.halves(here.box, side, cut)
       here = worse_of(find(low, measure), find(high, measure))
     }
+
+    is_futile = here.outcome is :bounded(_) and not here.outcome.improves_on(before)
+    futile_rounds = if is_futile { futile_rounds + 1 } else { 0 }
+    point = worse_of(point, worst_point(here.box, measure))
   }
 
-  worse_of(worst_of(points), here)
+  worse_of(point, here)
+}
+
+fn worst_point(
+  box: InputBox,
+  measure: fn(InputBox) -> Number fails Obstacle | OutOfRange,
+) -> Finding {
+  worst_of(Spot.all.map(spot => find(boxes.point_in(box, spot), measure)))
 }
 
 fn worst_of(findings: [Finding]) -> Finding {
