@@ -30,17 +30,47 @@ pub data Analysis {
 
 pub fn analyze(routine: Routine, effort: Effort) -> Analysis {
   Routine { formula, machine, goal, .. } = routine
+  range = result_range(formula, effort) catch Undefined { search } {
+    return Analysis {
+      range: none,
+      absolute: search,
+      relative: search,
+      meets_goal: false,
+      breakdown: none,
+    }
+  }
+
   absolute = bound_error(formula, machine, :absolute, goal, effort)
   relative = bound_error(formula, machine, :relative, goal, effort)
   for_goal = if goal.measure() == :absolute { absolute } else { relative }
   Analysis {
-    range: result_range(formula, [absolute, relative], effort),
+    range,
     absolute,
     relative,
     meets_goal: proves(for_goal, goal),
     breakdown: breakdown_of(for_goal, routine, goal.measure(), effort)
       else breakdown_of(absolute, routine, :absolute, effort),
   }
+}
+
+// The formula may have no true result for some input, so no precision can help.
+data Undefined { search: Search }
+
+fn result_range(formula: Formula, effort: Effort) -> Interval {
+  high = upper_bound(formula, effort, range => range.high)
+  low = upper_bound(formula, effort, range => range.low.neg()).neg()
+  Interval(low, high)
+}
+
+// Bounds something that's worked out from the true result's range.
+fn upper_bound(formula: Formula, effort: Effort, quantity: fn(Interval) -> Number) -> Number {
+  options = search.Options { max_boxes: effort.max_boxes }
+  found = search.maximize(ranges.whole_box(formula), options, box => {
+    quantity(ranges.exact_ranges(formula, box, effort.digits)[formula.steps.size - 1])
+  })
+
+  :bounded(bound) = found.worst.outcome else fail Undefined { search: found }
+  bound
 }
 
 fn proves(search: Search, goal: Goal) -> Bool { search.worst.outcome.is_within(goal.limit()) }
@@ -86,25 +116,4 @@ fn breakdown_of(search: Search, routine: Routine, measure: Measure, effort: Effo
   var shares = terms.by_step().map((step, size) => Share { step, size })
   shares.sort_with((a, b) => b.size.is_below(a.size))
   Breakdown { measure, box, total, shares }
-}
-
-// Each search's boxes cover all the inputs, so each may give a range for the true result.
-fn result_range(formula: Formula, searches: [Search], effort: Effort) -> Interval? {
-  var narrowest: Interval? = none
-  for range in searches.filter_map(search => range_over(search.boxes, formula, effort)) {
-    narrowest = narrowest?.intersect(range) else range
-  }
-
-  narrowest
-}
-
-fn range_over(boxes: [InputBox], formula: Formula, effort: Effort) -> Interval? {
-  var hull: Interval? = none
-  for box in boxes {
-    values = ranges.exact_ranges(formula, box, effort.digits) catch Obstacle(_) { return none }
-    result = values[values.size - 1]
-    hull = hull?.hull(result) else result
-  }
-
-  hull
 }

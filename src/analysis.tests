@@ -63,3 +63,19 @@ test "a search settles when the bound is worst along an edge where a value gains
   found = analyze(parsed, Effort { digits: 30, max_boxes: 100 })
   expect not found.absolute.ran_out_of_boxes and not found.relative.ran_out_of_boxes
 }
+
+test "the true result's range is tight, even where the error bounds needed no cuts" {
+  found = analyze(
+    routine_of("precision 9; goal 1 digit; input x in [1, 1e6]; y = sqrt(x + 1) - sqrt(x)"),
+    effort,
+  )
+  range = found.range else panic("there's a range")
+  expect "{range.widened(1)}" == "[4e-4, 0.5]"
+}
+
+test "a hazard in the formula itself isn't blamed on rounding" {
+  found =
+    analyze(routine_of("precision 5; goal 1 digit; input x in [0, 1]; y = 1 / (3 * x - 1)"), effort)
+  expect bound_of(found.absolute) == "exact zero_divisor"
+  expect bound_of(found.relative) == "exact zero_divisor"
+}

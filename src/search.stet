@@ -30,15 +30,17 @@ fn Outcome.is_worse_than(self, other: Outcome) -> Bool {
 // Whether this is better than `before` by enough to show that a cut helped.
 fn Outcome.improves_on(self, before: Outcome) -> Bool {
   with_margin: Outcome = match self {
-    :bounded(bound) => :bounded(percent_of(101, bound))
+    :bounded(bound) => :bounded(plus_percent(bound, 1))
     :blocked(obstacle) =>
-      :blocked(Obstacle { ..obstacle, spread: percent_of(101, obstacle.spread) })
+      :blocked(Obstacle { ..obstacle, spread: plus_percent(obstacle.spread, 1) })
   }
 
   before.is_worse_than(with_margin)
 }
 
-fn percent_of(percent: Int, value: Number) -> Number { value.mul(Number(percent, -2), 9, :ceiling) }
+fn plus_percent(value: Number, percent: Int) -> Number {
+  value.mul(Number(100 + value.sign() * percent, -2), 9, :ceiling)
+}
 
 pub data Finding { box: InputBox, outcome: Outcome }
 
@@ -57,7 +59,7 @@ pub data Options {
   // A bound above this is tightened for as long as it might still get under it.
   target: Number? = none,
   // A bound that's no more than this needn't be tightened at all.
-  negligible: Number = Number(0),
+  negligible: Number? = none,
 }
 
 pub data Search {
@@ -69,7 +71,7 @@ pub data Search {
 }
 
 // A bound is tight enough when it's within this percentage of the sample's.
-const tight_percent = 105
+const tight_percent = 5
 
 fn is_settled(worst: Outcome, sample: Outcome, options: Options) -> Bool {
   :bounded(least) = sample else return true
@@ -77,7 +79,8 @@ fn is_settled(worst: Outcome, sample: Outcome, options: Options) -> Bool {
     return false
   }
 
-  worst.is_within(options.negligible) or worst.is_within(percent_of(tight_percent, least))
+  if options.negligible is some(enough) and worst.is_within(enough) { return true }
+  worst.is_within(plus_percent(least, tight_percent))
 }
 
 // `measure` returns a bound on the quantity over a box, or fails with what prevents one.
