@@ -1,18 +1,16 @@
 // Everything that the report says about a routine.
 import ./boxes { InputBox }
+import ./cancellation { Cancellation, cancellations }
 import ./errors { errors_over }
 import ./formula { Formula }
 import ./goal { Goal, Measure }
 import ./interval { Interval }
 import ./machine { Machine }
-import ./number { Digits, Number }
+import ./number { Number }
 import ./ranges { Obstacle }
 import ./routine { Routine }
-import ./search { Search }
+import ./search { Effort, Search }
 import ./terms { Terms }
-
-// `digits` is the analyzer's own precision, and `max_boxes` is for each bound that it looks for.
-pub data Effort { digits: Digits, max_boxes: Int }
 
 // How much one step's rounding adds to a bound.
 pub data Share { step: Size, size: Number }
@@ -25,19 +23,14 @@ pub data Analysis {
   absolute: Search,
   relative: Search,
   meets_goal: Bool,
-  breakdown: Breakdown?,
+  breakdown: Breakdown? = none,
+  cancellations: List<Cancellation> = [],
 }
 
 pub fn analyze(routine: Routine, effort: Effort) -> Analysis {
   Routine { formula, machine, goal, .. } = routine
   range = result_range(formula, effort) catch Undefined { search } {
-    return Analysis {
-      range: none,
-      absolute: search,
-      relative: search,
-      meets_goal: false,
-      breakdown: none,
-    }
+    return Analysis { range: none, absolute: search, relative: search, meets_goal: false }
   }
 
   absolute = bound_error(formula, machine, :absolute, goal, effort)
@@ -50,6 +43,7 @@ pub fn analyze(routine: Routine, effort: Effort) -> Analysis {
     meets_goal: proves(for_goal, goal),
     breakdown: breakdown_of(for_goal, routine, goal.measure(), effort)
       else breakdown_of(absolute, routine, :absolute, effort),
+    cancellations: cancellations(formula, machine, effort),
   }
 }
 

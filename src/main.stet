@@ -5,11 +5,12 @@ import cli
 import io
 import scan { ParseError }
 import system
-import ./analysis { Effort }
+import ./analysis
 import ./machine { Precision }
 import ./number { OutOfRange }
 import ./report
 import ./routine { Missing }
+import ./search { Effort }
 
 type BoxCount = Int where it >= 1
 

@@ -2,7 +2,8 @@
 import unicode
 import ./analysis { Analysis, Breakdown }
 import ./boxes { InputBox }
-import ./formula { Formula, Step }
+import ./cancellation { Cancellation }
+import ./formula { Formula, Input, Step }
 import ./goal { Goal }
 import ./interval { Interval }
 import ./notation { write, write_bound }
@@ -20,6 +21,7 @@ pub fn report(routine: Routine, found: Analysis) -> Text {
     sections.push(roundings(routine.formula, breakdown))
   }
 
+  if found.range is not none { sections.push(subtractions(routine, found.cancellations)) }
   sections.join("\n")
 }
 
@@ -69,7 +71,7 @@ fn bound_text(
     :bounded(bound) => "at most {write_bound(bound)}{note(bound)}"
     :blocked(obstacle) => {
       hazard = hazard_text(obstacle.hazard, obstacle.world, formula.steps[obstacle.step])
-      "no bound: {hazard}{place(" for ", formula, search.worst.box)}"
+      "no bound: {hazard}{place(" for ", formula.inputs, search.worst.box)}"
     }
   }
 
@@ -92,11 +94,11 @@ fn hazard_text(hazard: Hazard, world: World, step: Step) -> Text {
   }
 }
 
-// Describes a box after `lead`, or returns nothing if the formula has no inputs.
-fn place(lead: Str, formula: Formula, box: InputBox) -> Text {
+// Describes a box after `lead`, or returns nothing if there are no inputs.
+fn place(lead: Str, inputs: [Input], box: InputBox) -> Text {
   if box.is_empty() { return "" }
   var sides = List<Text>()
-  for at, input in formula.inputs { sides.push(side_text(input.name, box[at])) }
+  for at, input in inputs { sides.push(side_text(input.name, box[at])) }
   "{lead}{sides.join(", ")}"
 }
 
@@ -130,7 +132,7 @@ fn roundings(formula: Formula, breakdown: Breakdown) -> Text {
   }
 
   title = "Roundings that add most to the {breakdown.measure.name} bound"
-  section("{title}{place(", which is worst for ", formula, breakdown.box)}", rows, [
+  section("{title}{place(", which is worst for ", formula.inputs, breakdown.box)}", rows, [
     :right,
     :left,
     :right,
@@ -141,4 +143,34 @@ fn percentage(part: Number, whole: Number) -> Text {
   percent = part.mul(Number(100), 9, :floor).div(whole, 9, :floor)
   if percent.is_below(Number(1)) { return "<1%" }
   "{write(percent.rounded(percent.order() + 1, :half_up))}%"
+}
+
+fn subtractions(routine: Routine, cancellations: [Cancellation]) -> Text {
+  if cancellations.is_empty() { return "No subtraction was found to magnify error.\n" }
+  var rows: List<List<Text>> = [["digits lost", "factor", "line", "operation", "worst seen near"]]
+  for found in cancellations {
+    step = routine.formula.steps[found.step]
+    rows.push([
+      digits_lost(found.factor, routine.machine.precision),
+      if found.factor is some(factor) { write(factor.rounded(2, :half_up)) } else { "no limit" },
+      "{step.line}",
+      step.text,
+      rough_point(found.inputs, found.box),
+    ])
+  }
+
+  section("Subtractions that magnify error", rows, [:right, :left, :right])
+}
+
+// This is the factor's logarithm. It's only a guide, so a float will do.
+fn digits_lost(factor: Number?, precision: Int) -> Text {
+  known = factor else return "all"
+  if known.order() >= precision { return "all" }
+  short = known.rounded(9, :half_up)
+  mantissa = short.mantissa.to_float() else panic("nine digits fit in a float")
+  (mantissa.log10() + F64(short.exponent)).to_fixed(1)
+}
+
+fn rough_point(inputs: [Input], box: InputBox) -> Text {
+  place("", inputs, box.map(side => Interval.point(side.low.rounded(range_digits, :half_even))))
 }

@@ -4,7 +4,7 @@
 // decides where to cut and when to stop, so it affects how tight that bound is and not whether it
 // holds.
 import ./boxes { InputBox, Spot }
-import ./number { Number, OutOfRange }
+import ./number { Digits, Number, OutOfRange }
 import ./ranges { Obstacle }
 
 pub type Outcome = bounded(Number) | blocked(Obstacle)
@@ -53,6 +53,9 @@ fn is_more_urgent(a: Piece, b: Piece) -> Bool {
   if a.found.outcome is :blocked(_) and b.found.outcome is :blocked(_) { return a.depth > b.depth }
   a.found.outcome.is_worse_than(b.found.outcome)
 }
+
+// `digits` is the analyzer's own precision, and `max_boxes` is for each bound that it looks for.
+pub data Effort { digits: Digits, max_boxes: Int }
 
 pub data Options {
   max_boxes: Int,

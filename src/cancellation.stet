@@ -1,0 +1,96 @@
+// Finds the subtractions that magnify error. A sum of numbers with opposite signs counts as one.
+//
+// When a difference is n times smaller than its operands, their relative errors grow n times. This
+// is a diagnosis and not a bound: it reports the worst case that a search came across.
+import ./boxes { InputBox }
+import ./errors { errors_over }
+import ./formula { Formula, Input }
+import ./machine { Machine }
+import ./number { Digits, Number, greater }
+import ./ranges { Obstacle }
+import ./search { Effort }
+
+// `factor` is none if the operands cancel completely. `box` has a range for each of `inputs`.
+pub data Cancellation { step: Size, factor: Number?, inputs: List<Input>, box: InputBox }
+
+// A subtraction that magnifies error no more than this isn't reported.
+const harmless_factor = 2
+
+// Returns them with the worst first.
+pub fn cancellations(formula: Formula, machine: Machine, effort: Effort) -> List<Cancellation> {
+  var found = List<Cancellation>()
+  for at, step in formula.steps {
+    :binary(:add | :subtract, left, right) = step.operation else continue
+    cancellation = worst_cancellation(formula, at, effort) else continue
+    if not is_exact(formula, left, machine, effort)
+        or not is_exact(formula, right, machine, effort) {
+      found.push(cancellation)
+    }
+  }
+
+  found.sort_with((a, b) => match (a.factor, b.factor) {
+    (_, none) => false
+    (none, some(_)) => true
+    (some(first), some(second)) => second.is_below(first)
+  })
+
+  found
+}
+
+// Subtracting exact values is harmless, however much cancels.
+fn is_exact(formula: Formula, step: Size, machine: Machine, effort: Effort) -> Bool {
+  part = formula.leading_to(step)
+  found = errors_over(part, ranges.whole_box(part), machine, effort.digits) catch Obstacle(_) {
+    return false
+  }
+
+  found.absolute.is_zero()
+}
+
+fn worst_cancellation(formula: Formula, step: Size, effort: Effort) -> Cancellation? {
+  part = formula.leading_to(step)
+  options = search.Options { max_boxes: effort.max_boxes, negligible: Number(harmless_factor) }
+  found =
+    search.maximize(ranges.whole_box(part), options, box => magnification(part, box, effort.digits))
+
+  // A search that ran out of boxes may be blocked by nothing but their width.
+  is_cornered = found.worst.outcome is :blocked(_) and not found.ran_out_of_boxes
+  seen = if is_cornered { found.worst } else { found.sample }
+  factor: Number? = match seen.outcome {
+    :bounded(factor) if Number(harmless_factor).is_below(factor) => factor
+    :blocked(obstacle) if obstacle.hazard == :zero_result => none
+    :bounded(_) | :blocked(_) => return none
+  }
+
+  Cancellation { step, factor, inputs: part.inputs, box: seen.box }
+}
+
+// Returns how many times larger an operand of the last step can be than its result.
+fn magnification(formula: Formula, box: InputBox, digits: Digits) -> Number {
+  last = formula.steps.size - 1
+  :binary(operator, left, right) = formula.steps[last].operation else panic("the step is a sum")
+  values = ranges.exact_ranges(formula, box, digits)
+  (a, sum) = (values[left], values[last])
+  b = if operator == :subtract { values[right].neg() } else { values[right] }
+  if a.mul(b, 1).low.sign() >= 0 { return Number(1) }
+  if sum.has_zero() {
+    if a.has_zero() and b.has_zero() and is_sliver(formula, box) { return Number(1) }
+    fail ranges.zero_result(last, sum, digits)
+  }
+
+  greater(
+    ranges.weight(a, b, sum, digits).magnitude(),
+    ranges.weight(b, a, sum, digits).magnitude(),
+  )
+}
+
+// In x - x*x*x/6, the difference only vanishes because its operands do. No box around such a zero
+// can show that, so the search passes over one that's a sliver of an input's range.
+fn is_sliver(formula: Formula, box: InputBox) -> Bool {
+  for at, side in box {
+    limit = formula.inputs[at].range.magnitude().mul(Number(1, -15), 1, :floor)
+    if not side.is_point() and side.width(1).is_at_most(limit) { return true }
+  }
+
+  false
+}

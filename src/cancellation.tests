@@ -1,0 +1,38 @@
+import ./notation
+import ./samples { formula_of }
+
+fn found_in(lines: Str) -> Text {
+  formula = formula_of(lines)
+  machine = Machine { precision: 10, rounding: :half_even }
+  var descriptions = List<Text>()
+  for found in cancellations(formula, machine, Effort { digits: 35, max_boxes: 500 }) {
+    factor = if found.factor is some(factor) {
+      notation.write(factor.rounded(1, :half_up))
+    } else {
+      "all"
+    }
+
+    descriptions.push("{formula.steps[found.step].text}: {factor}")
+  }
+
+  descriptions.join(", ")
+}
+
+test "a cancellation is found however it's written" {
+  expect found_in("input x in [1, 1e6]; y = sqrt(x + 1) - sqrt(x)") == "sqrt(x + 1) - sqrt(x): 2e6"
+  expect found_in("input x in [-0.999, 0]; y = 1 + x") == "1 + x: 1000"
+  expect found_in("y = 22 / 7 - 3.14159") == "22 / 7 - 3.14159: 2000"
+}
+
+test "every one is listed, with the worst first" {
+  expect found_in("input x in [1.01, 3]; y = (x - 1) * (x - 2) * (3 * x - 4)")
+    == "x - 2: all, 3 * x - 4: all, x - 1: 100"
+}
+
+test "a harmless subtraction isn't listed" {
+  expect found_in("input x in [1, 1e9]; y = x - -x * x") == ""
+  expect found_in("input x in [1, 1e9]; y = x - x / 10") == ""
+  expect found_in("input x in [-1, 1]; y = x - x * x * x / 6") == ""
+  expect found_in("input x in [0, 1]; t = 3 * x - 1; y = t - t / 4") == "3 * x - 1: all"
+  expect found_in("input x in [0, 2] digits 10; y = x - 1") == ""
+}
