@@ -1,16 +1,16 @@
 // Everything that the report says about a routine.
+import ./bounds { bound_error, error_in, proves }
 import ./boxes { InputBox }
 import ./cancellation { Cancellation, cancellations }
-import ./errors { errors_over }
 import ./formula { Formula }
-import ./goal { Goal, Measure }
+import ./goal { Measure }
 import ./interval { Interval }
-import ./machine { Machine }
+import ./machine { Precision }
 import ./number { Number }
 import ./ranges { Obstacle }
 import ./routine { Routine }
 import ./search { Effort, Search }
-import ./terms { Terms }
+import ./sweep { Sweep, sweep }
 
 // How much one step's rounding adds to a bound.
 pub data Share { step: Size, size: Number }
@@ -23,11 +23,13 @@ pub data Analysis {
   absolute: Search,
   relative: Search,
   meets_goal: Bool,
+  sweep: Sweep = Sweep { lowest: :unbounded },
   breakdown: Breakdown? = none,
   cancellations: List<Cancellation> = [],
 }
 
-pub fn analyze(routine: Routine, effort: Effort) -> Analysis {
+// `highest` is the highest precision to test.
+pub fn analyze(routine: Routine, highest: Precision, effort: Effort) -> Analysis {
   Routine { formula, machine, goal, .. } = routine
   range = result_range(formula, effort) catch Undefined { search } {
     return Analysis { range: none, absolute: search, relative: search, meets_goal: false }
@@ -41,6 +43,7 @@ pub fn analyze(routine: Routine, effort: Effort) -> Analysis {
     absolute,
     relative,
     meets_goal: proves(for_goal, goal),
+    sweep: sweep(routine, for_goal, highest, effort),
     breakdown: breakdown_of(for_goal, routine, goal.measure(), effort)
       else breakdown_of(absolute, routine, :absolute, effort),
     cancellations: cancellations(formula, machine, effort),
@@ -65,39 +68,6 @@ fn upper_bound(formula: Formula, effort: Effort, quantity: fn(Interval) -> Numbe
 
   :bounded(bound) = found.worst.outcome else fail Undefined { search: found }
   bound
-}
-
-fn proves(search: Search, goal: Goal) -> Bool { search.worst.outcome.is_within(goal.limit()) }
-
-fn bound_error(
-  formula: Formula,
-  machine: Machine,
-  measure: Measure,
-  goal: Goal,
-  effort: Effort,
-) -> Search {
-  target = if goal.measure() == measure { some(goal.limit()) } else { none }
-  options = search.Options { max_boxes: effort.max_boxes, target }
-  search.maximize(
-    ranges.whole_box(formula),
-    options,
-    box => error_in(box, formula, machine, measure, effort).total,
-  )
-}
-
-fn error_in(
-  box: InputBox,
-  formula: Formula,
-  machine: Machine,
-  measure: Measure,
-  effort: Effort,
-) -> Terms {
-  found = errors_over(formula, box, machine, effort.digits)
-  match measure {
-    :absolute => found.absolute
-    :relative => found.relative
-      else fail ranges.zero_result(formula.steps.size - 1, found.exact, effort.digits)
-  }
 }
 
 fn breakdown_of(search: Search, routine: Routine, measure: Measure, effort: Effort) -> Breakdown? {

@@ -15,16 +15,16 @@ fn bound_of(search: Search) -> Text {
 
 test "a goal is met by a bound that equals it, and not by one just above it" {
   product = "precision 10; input x in [1, 9] digits 10; y = x * x"
-  expect analyze(routine_of("{product}; goal absolute 5e-9"), effort).meets_goal
-  expect not analyze(routine_of("{product}; goal absolute 4.99999e-9"), effort).meets_goal
-  expect analyze(routine_of("{product}; goal 9 digits"), effort).meets_goal
-  expect not analyze(routine_of("{product}; goal 10 digits"), effort).meets_goal
+  expect analyze(routine_of("{product}; goal absolute 5e-9"), 1, effort).meets_goal
+  expect not analyze(routine_of("{product}; goal absolute 4.99999e-9"), 1, effort).meets_goal
+  expect analyze(routine_of("{product}; goal 9 digits"), 1, effort).meets_goal
+  expect not analyze(routine_of("{product}; goal 10 digits"), 1, effort).meets_goal
 }
 
 test "a zero anywhere in the range leaves only an absolute bound" {
   formula = each("x", "x - 1", "3 * x - 1", "x * x - 0.5", "(3 * x - 1) * (3 * x - 1)", "x - x")
   found =
-    analyze(routine_of("precision 10; goal 1 digit; input x in [0, 1]; y = {formula}"), effort)
+    analyze(routine_of("precision 10; goal 1 digit; input x in [0, 1]; y = {formula}"), 1, effort)
   expect bound_of(found.relative) == "exact zero_result"
   expect found.absolute.worst.outcome.is_within(Number(1, -7))
   expect not found.meets_goal and found.breakdown?.measure == :absolute
@@ -33,7 +33,7 @@ test "a zero anywhere in the range leaves only an absolute bound" {
 test "the largest share of a bound is listed first" {
   lines = "precision 4; goal absolute 1; input x in [1, 2] digits 4; y = x / 3 + 1000 / x"
   parsed = routine_of(lines)
-  breakdown = analyze(parsed, effort).breakdown else panic("there's a bound")
+  breakdown = analyze(parsed, 1, effort).breakdown else panic("there's a bound")
   expect breakdown.shares.map(share => parsed.formula.steps[share.step].text)
     == ["x / 3 + 1000 / x", "1000 / x", "x / 3"]
 }
@@ -41,7 +41,7 @@ test "the largest share of a bound is listed first" {
 test "no run of a random routine is outside what's reported" (seed: u32) {
   var rng = random.new(seed)
   case = model.random_case(edit rng)
-  found = analyze(routine.parse(case.text()), Effort { digits: 30, max_boxes: 6 })
+  found = analyze(routine.parse(case.text()), 1, Effort { digits: 30, max_boxes: 6 })
   for _ in 0..10 {
     run = case.run(edit rng)
     if found.range is some(range) { expect run.exact?.is_in(range) == true }
@@ -60,13 +60,14 @@ test "no run of a random routine is outside what's reported" (seed: u32) {
 test "a search settles when the bound is worst along an edge where a value gains a digit" {
   inputs = "input b in [100, 101] digits 10; input c in [1, 9] digits 10"
   parsed = routine_of("precision 14; goal 10 digits; {inputs}; y = 1 / (sqrt(b * b - c) + b)")
-  found = analyze(parsed, Effort { digits: 30, max_boxes: 100 })
+  found = analyze(parsed, 1, Effort { digits: 30, max_boxes: 100 })
   expect not found.absolute.ran_out_of_boxes and not found.relative.ran_out_of_boxes
 }
 
 test "the true result's range is tight, even where the error bounds needed no cuts" {
   found = analyze(
     routine_of("precision 9; goal 1 digit; input x in [1, 1e6]; y = sqrt(x + 1) - sqrt(x)"),
+    1,
     effort,
   )
   range = found.range else panic("there's a range")
@@ -74,8 +75,11 @@ test "the true result's range is tight, even where the error bounds needed no cu
 }
 
 test "a hazard in the formula itself isn't blamed on rounding" {
-  found =
-    analyze(routine_of("precision 5; goal 1 digit; input x in [0, 1]; y = 1 / (3 * x - 1)"), effort)
+  found = analyze(
+    routine_of("precision 5; goal 1 digit; input x in [0, 1]; y = 1 / (3 * x - 1)"),
+    1,
+    effort,
+  )
   expect bound_of(found.absolute) == "exact zero_divisor"
   expect bound_of(found.relative) == "exact zero_divisor"
 }

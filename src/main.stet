@@ -18,11 +18,15 @@ type BoxCount = Int where it >= 1
 // if there's no FILE, and exits with 0 if the goal is proved, 1 if it isn't and 2 for a mistake.
 data Options {
   file: cli.File?,
-  precision: Precision?,   // work to N digits, in place of the file's precision
-  boxes: BoxCount = 2000,  // cut the input ranges into at most N boxes for each bound
+  precision: Precision?,          // work to N digits, in place of the file's precision
+  max_precision: Precision = 40,  // test up to N digits, or to the working precision if that's more
+  boxes: BoxCount = 2000,         // cut the input ranges into at most N boxes for each bound
 }
 
 Options is cli.Cli { file as "FILE", precision as "-p --precision" }
+
+// How many more digits the analyzer works with than any calculator that it tests.
+const spare_digits = 25
 
 const goal_proved: u8 = 0
 const goal_not_proved: u8 = 1
@@ -32,11 +36,9 @@ fn run(options: Options) -> u8 {
   contents = io.reader_or_stdin(options.file?.path()).read_all()
   var parsed = routine.parse(contents.utf8_lossy())
   if options.precision is some(precision) { parsed.machine.precision = precision }
-  found = analysis.analyze(parsed, Effort {
-    digits: parsed.machine.precision + 25,
-    max_boxes: options.boxes,
-  })
-
+  highest = max(options.max_precision, parsed.machine.precision)
+  effort = Effort { digits: highest + spare_digits, max_boxes: options.boxes }
+  found = analysis.analyze(parsed, highest, effort)
   text = report.report(parsed, found)
   io.with_stdout(add => add(text))
   if found.meets_goal { goal_proved } else { goal_not_proved }

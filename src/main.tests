@@ -23,10 +23,10 @@ test "the exit code says whether the goal is proved" with scenarios {
 test "each kind of obstacle is explained" with scenarios {
   with_tool(() => {
     expect report_on("input x in [0, 1]; y = x * x - 0.5").contains(
-      "Relative error  no bound: the true result may be zero for x in [0.707106, 0.707107]\n"
+      "Relative error    no bound: the true result may be zero for x in [0.707106, 0.707107]\n"
     )
     expect report_on("input x in [-1, 1]; y = 1 / x")
-      .contains("Absolute error  no bound: 1 / x on line 4 may divide by zero for x = 0\n")
+      .contains("Absolute error    no bound: 1 / x on line 4 may divide by zero for x = 0\n")
     expect report_on("y = sqrt(-1)")
       .contains("sqrt(-1) on line 3 may be the root of a negative number\n")
     expect report_on("y = 1 / (1 + 1e-12 - 1)")
@@ -36,10 +36,23 @@ test "each kind of obstacle is explained" with scenarios {
   })
 }
 
+test "the lowest precision is the first at which the command itself proves the goal"
+    with scenarios {
+  with_tool(() => {
+    formula = "input x in [1, 1e6] digits 10; y = sqrt(x + 1) - sqrt(x)"
+    expect report_on(formula).contains("Lowest precision  16 digits (8 hidden), with relative")
+    expect report_on(formula, "-p 16").contains("5e-9): proved")
+    expect report_on(formula, "-p 15").contains("5e-9): not proved")
+    expect report_on(formula, "--max-precision 15")
+      .contains("none up to 15 digits proves the goal\n")
+    expect report_on("y = 0").contains("none, since more digits wouldn't give a bound\n")
+  })
+}
+
 test "constants are read exactly" with scenarios {
   with_tool(() => {
     text = report_on("y = 0.1 + 0.2 - 0.3")
-    expect text.contains("True result     within [0, 0]\n  Absolute error  at most 0\n")
+    expect text.contains("True result       within [0, 0]\n  Absolute error    at most 0\n")
     expect text.contains("no bound: the true result may be zero\n")
   })
 }

@@ -11,6 +11,7 @@ import ./number { Number }
 import ./ranges { Hazard, World }
 import ./routine { Routine }
 import ./search { Search }
+import ./sweep { Sweep }
 
 const listed_roundings = 5
 const range_digits = 6
@@ -39,13 +40,10 @@ fn summary(routine: Routine, found: Analysis) -> Text {
     ["Absolute error", bound_text(found.absolute, formula, _ => "")],
     ["Relative error", bound_text(found.relative, formula, bound => digits_note(bound))],
     ["Goal", "{goal_text(goal)}: {verdict}"],
+    ["Lowest precision", sweep_text(found.sweep, goal)],
   ]
 
-  section(
-    "{name} at {machine.precision.with_noun("digit", "digits")}, rounding {machine.rounding.word}",
-    rows,
-    [],
-  )
+  section("{name} at {digits_text(machine.precision)}, rounding {machine.rounding.word}", rows, [])
 }
 
 fn section(title: Str, rows: [List<Text>], alignments: [unicode.Align]) -> Text {
@@ -58,7 +56,7 @@ fn goal_text(goal: Goal) -> Text {
   limit = "{goal.measure().name} error at most {write(goal.limit())}"
   match goal {
     :at_most(_, _) => limit
-    :digits(count) => "{count.with_noun("digit", "digits")} ({limit})"
+    :digits(count) => "{digits_text(count)} ({limit})"
   }
 }
 
@@ -75,8 +73,27 @@ fn bound_text(
     }
   }
 
-  if search.ran_out_of_boxes { "{text} (more --boxes may improve on this)" } else { text }
+  with_advice(text, search.ran_out_of_boxes)
 }
+
+fn with_advice(text: Str, ran_out_of_boxes: Bool) -> Text {
+  if ran_out_of_boxes { "{text} (more --boxes may improve on this)" } else { text }
+}
+
+fn sweep_text(sweep: Sweep, goal: Goal) -> Text {
+  text = match sweep.lowest {
+    :found(precision, bound) => {
+      hidden = if goal is :digits(shown) { " ({max(precision - shown, 0)} hidden)" } else { "" }
+      "{digits_text(precision)}{hidden}, with {goal.measure().name} error at most {write_bound(bound)}"
+    }
+    :none_up_to(highest) => "none up to {digits_text(highest)} proves the goal"
+    :unbounded => "none, since more digits wouldn't give a bound"
+  }
+
+  with_advice(text, sweep.ran_out_of_boxes)
+}
+
+fn digits_text(count: Int) -> Text { count.with_noun("digit", "digits") }
 
 fn digits_note(relative_error: Number) -> Text {
   if relative_error.is_zero() { return "" }

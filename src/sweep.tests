@@ -1,0 +1,38 @@
+import random
+import ./model
+import ./notation
+
+const effort = Effort { digits: 40, max_boxes: 20 }
+
+fn search_at(routine: Routine, precision: Precision) -> Search {
+  machine = Machine { ..routine.machine, precision }
+  bound_error(routine.formula, machine, routine.goal.measure(), routine.goal, effort)
+}
+
+fn lowest_for(lines: Str) -> Text {
+  parsed = routine.parse(lines.replace(";", "\n"))
+  match sweep(parsed, search_at(parsed, parsed.machine.precision), 15, effort).lowest {
+    :found(precision, bound) => "{precision}: {notation.write_bound(bound)}"
+    :none_up_to(highest) => "none up to {highest}"
+    :unbounded => "unbounded"
+  }
+}
+
+test lowest_for {
+  "precision 3; goal absolute 0; input x in [1, 9] digits 4; y = x * x" => "8: 0"
+  "precision 3; goal absolute 0; y = 1 / 3"                             => "none up to 15"
+  "precision 3; goal 5 digits; y = 1 / (1.00000001 - 1)"                => "9: 0"
+  "precision 3; goal 1 digit; input x in [0, 1]; y = x"                 => "unbounded"
+}
+
+test "no lower precision would have proved a random routine's goal" (seed: u32) {
+  var rng = random.new(seed)
+  goal = ["2 digits", "absolute 0.001"][rng.below(2)]
+  parsed = routine.parse(model.random_case(edit rng).text(goal))
+  first =
+    [1, 2, 3, 4, 5, 6].first_where(precision => proves(search_at(parsed, precision), parsed.goal))
+  match sweep(parsed, search_at(parsed, parsed.machine.precision), 6, effort).lowest {
+    :found(precision, _) => expect first == precision
+    :none_up_to(_) | :unbounded => expect first is none
+  }
+}
