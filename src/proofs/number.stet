@@ -1,0 +1,84 @@
+// Lemmas about powers of ten.
+part of number
+
+// Moving powers of ten from the exponent to the mantissa keeps the value.
+proof fn rescale(mantissa: Int, exponent: Int, places: Int) {
+  require exponent >= -2 * max_exponent, places >= 0
+  claim mantissa * scale(exponent + places) == mantissa * power(10, places) * scale(exponent)
+
+  unfold scale(exponent + places)
+  unfold scale(exponent)
+  big.exponents_add(10, places, exponent + 2 * max_exponent)
+}
+
+proof fn scale_of_sum(a: Int, b: Int, c: Int, places: Int) {
+  require a >= -2 * max_exponent, b >= -2 * max_exponent, c >= -2 * max_exponent
+  require places >= 0, c == a + b + places
+  claim scale(c) * scale(0) == scale(a) * scale(b) * power(10, places)
+
+  unfold scale(a)
+  unfold scale(b)
+  unfold scale(c)
+  unfold scale(0)
+  offset = 2 * max_exponent
+  big.exponents_add(10, a + offset, b + offset)
+  big.exponents_add(10, a + b + 2 * offset, places)
+  big.exponents_add(10, c + offset, offset)
+}
+
+proof fn product_of_values(a: Int, a_exponent: Int, b: Int, b_exponent: Int) {
+  require a_exponent >= -max_exponent, b_exponent >= -max_exponent
+  claim (a * scale(a_exponent)) * (b * scale(b_exponent))
+    == a * b * scale(a_exponent + b_exponent) * scale(0)
+
+  scale_of_sum(a_exponent, b_exponent, a_exponent + b_exponent, 0)
+  multiply_both_sides(
+    scale(a_exponent + b_exponent) * scale(0),
+    scale(a_exponent) * scale(b_exponent),
+    a * b,
+  )
+}
+
+// A product of two numbers compares with a third as their mantissas do, once that one's is shifted.
+proof fn unshift_product(
+  toward: Direction,
+  a: Int,
+  a_exponent: Int,
+  b: Int,
+  b_exponent: Int,
+  c: Int,
+  c_exponent: Int,
+) {
+  require c_exponent >= -max_exponent, c_exponent >= a_exponent + b_exponent
+  claim if is_toward(toward, a * b, c * power(10, c_exponent - a_exponent - b_exponent))
+      and (a == 0 or a_exponent >= -max_exponent and b_exponent >= -max_exponent) {
+    is_toward(
+      toward,
+      (a * scale(a_exponent)) * (b * scale(b_exponent)),
+      c * scale(c_exponent) * scale(0),
+    )
+  }
+
+  places = c_exponent - a_exponent - b_exponent
+  if a_exponent >= -max_exponent and b_exponent >= -max_exponent {
+    both = scale(a_exponent) * scale(b_exponent)
+    scale_of_sum(a_exponent, b_exponent, c_exponent, places)
+    multiply_both_sides(scale(c_exponent) * scale(0), both * power(10, places), c)
+    scaling_keeps_order(a * b, c * power(10, places), both)
+  }
+}
+
+// A number is below 10 to the power of its count of bits.
+proof fn below_power_of_ten(whole: Int, bits: Int, places: Int) {
+  require bits >= 0, -power(2, bits) < whole < power(2, bits)
+  claim if places >= bits { -power(10, places) < whole < power(10, places) }
+
+  if places >= bits { tens_outgrow_twos(bits, places) }
+}
+
+proof fn tens_outgrow_twos(twos: Int, tens: Int) {
+  require 0 <= twos <= tens
+  claim power(2, twos) <= power(10, tens)
+
+  if twos > 0 { tens_outgrow_twos(twos - 1, tens - 1) }
+}
