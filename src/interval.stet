@@ -1,9 +1,31 @@
 // Closed ranges of numbers. Each operation rounds its ends outward, keeping at least `digits`
 // digits, so its result holds every value that the exact operation could give.
 import ./notation
-import ./number { Digits, Number, greater, lesser }
+import ./number { Digits, Number, greater, lesser, scale }
+
+part proofs/interval
 
 pub type Interval { pub readonly low: Number, pub readonly high: Number }
+  claim @low.value() <= @high.value()
+
+// Values in claims are in the unit of `Number.value`, so a product of two has an extra `scale(0)`.
+pub spec fn Interval.holds(self, x: Int) -> Bool { @low.value() <= x <= @high.value() }
+
+pub spec fn Interval.holds_product(self, x: Int, y: Int) -> Bool {
+  @low.value() * scale(0) <= x * y <= @high.value() * scale(0)
+}
+
+pub spec fn Interval.holds_quotient(self, x: Int, y: Int) -> Bool {
+  if y > 0 {
+    @low.value() * y <= x * scale(0) <= @high.value() * y
+  } else {
+    y < 0 and @high.value() * y <= x * scale(0) <= @low.value() * y
+  }
+}
+
+pub spec fn Interval.holds_root(self, x: Int) -> Bool {
+  @low.value() >= 0 and @low.value() * @low.value() <= x * scale(0) <= @high.value() * @high.value()
+}
 
 pub Interval is Shown {
   fn text(self) -> Text { "[{notation.write(@low)}, {notation.write(@high)}]" }
@@ -24,10 +46,16 @@ pub fn Interval.plus_or_minus(radius: Number) -> Interval {
 }
 
 pub fn Interval.has(self, value: Number) -> Bool {
+  claim result == @holds(value.value())
+
   @low.is_at_most(value) and value.is_at_most(@high)
 }
 
-pub fn Interval.has_zero(self) -> Bool { @low.sign() <= 0 <= @high.sign() }
+pub fn Interval.has_zero(self) -> Bool {
+  claim result == @holds(0)
+
+  @low.sign() <= 0 <= @high.sign()
+}
 
 pub fn Interval.is_zero(self) -> Bool { @low.is_zero() and @high.is_zero() }
 
@@ -35,11 +63,15 @@ pub fn Interval.is_point(self) -> Bool { @low.compare(@high) == 0 }
 
 // The largest absolute value in the range.
 pub fn Interval.magnitude(self) -> Number {
+  claim result.value() == max(-@low.value(), @high.value())
+
   if @low.sign() >= 0 { @high } else { greater(@low.neg(), @high) }
 }
 
 // The smallest absolute value in the range.
 pub fn Interval.least_magnitude(self) -> Number {
+  claim result.value() == max(max(@low.value(), -@high.value()), 0)
+
   if @low.sign() > 0 { @low } else if @high.sign() < 0 { @high.neg() } else { Number(0) }
 }
 
@@ -52,33 +84,79 @@ pub fn Interval.middle(self, digits: Digits) -> Number {
 }
 
 pub fn Interval.hull(self, other: Interval) -> Interval {
+  claim result.low.value() == min(@low.value(), other.low.value())
+  claim result.high.value() == max(@high.value(), other.high.value())
+
   Interval { low: lesser(@low, other.low), high: greater(@high, other.high) }
 }
 
 // Combines two ranges that are known to hold the same value.
 pub fn Interval.intersect(take self, other: Interval) -> Interval {
+  claim every x: Number {
+    result.holds(x.value()) == ((old self).holds(x.value()) and other.holds(x.value()))
+  }
+
   Interval(greater(@low, other.low), lesser(@high, other.high))
 }
 
 // Widens the range until each end has no more than `digits` digits.
 pub fn Interval.widened(self, digits: Digits) -> Interval {
+  claim if succeeds {
+    every x: Number {
+      if @holds(x.value()) { result.holds(x.value()) }
+    }
+  }
+
   Interval { low: @low.rounded(digits, :floor), high: @high.rounded(digits, :ceiling) }
 }
 
-pub fn Interval.neg(self) -> Interval { Interval { low: @high.neg(), high: @low.neg() } }
+pub fn Interval.neg(self) -> Interval {
+  claim result.low.value() == -@high.value(), result.high.value() == -@low.value()
 
-pub fn Interval.abs(self) -> Interval { Interval { low: @least_magnitude(), high: @magnitude() } }
+  Interval { low: @high.neg(), high: @low.neg() }
+}
+
+pub fn Interval.abs(self) -> Interval {
+  claim every x: Number {
+    if @holds(x.value()) { result.holds(x.value().abs()) }
+  }
+
+  Interval { low: @least_magnitude(), high: @magnitude() }
+}
 
 pub fn Interval.add(self, other: Interval, digits: Digits) -> Interval {
+  claim if succeeds {
+    every x: Number, y: Number {
+      if @holds(x.value()) and other.holds(y.value()) { result.holds(x.value() + y.value()) }
+    }
+  }
+
   Interval {
     low: @low.add(other.low, digits, :floor),
     high: @high.add(other.high, digits, :ceiling),
   }
 }
 
-pub fn Interval.sub(self, other: Interval, digits: Digits) -> Interval { @add(other.neg(), digits) }
+pub fn Interval.sub(self, other: Interval, digits: Digits) -> Interval {
+  claim if succeeds {
+    every x: Number, y: Number {
+      if @holds(x.value()) and other.holds(y.value()) { result.holds(x.value() - y.value()) }
+    }
+  }
+
+  @add(other.neg(), digits)
+}
 
 pub fn Interval.mul(self, other: Interval, digits: Digits) -> Interval {
+  claim if succeeds { holds_corners(result, self, other) }
+  claim if succeeds {
+    every x: Number, y: Number {
+      if @holds(x.value()) and other.holds(y.value()) { result.holds_product(x.value(), y.value()) }
+    }
+  } by {
+    product_is_between_corners(result, self, other, x.value(), y.value())
+  }
+
   if @low.sign() >= 0 { return scaled(other, self, digits) }
   if other.low.sign() >= 0 { return scaled(self, other, digits) }
   if @high.sign() <= 0 { return scaled(other, @neg(), digits).neg() }
@@ -89,6 +167,9 @@ pub fn Interval.mul(self, other: Interval, digits: Digits) -> Interval {
 
 // Multiplies by a range that has no negative numbers.
 fn scaled(range: Interval, factor: Interval, digits: Digits) -> Interval {
+  proved require factor.low.value() >= 0
+  claim if succeeds { holds_corners(result, range, factor) }
+
   for_low = if range.low.sign() >= 0 { factor.low } else { factor.high }
   for_high = if range.high.sign() >= 0 { factor.high } else { factor.low }
   Interval {
@@ -99,12 +180,31 @@ fn scaled(range: Interval, factor: Interval, digits: Digits) -> Interval {
 
 // This is narrower than `mul` of the range with itself, which lets the two factors differ.
 pub fn Interval.square(self, digits: Digits) -> Interval {
+  claim if succeeds {
+    every x: Number {
+      if @holds(x.value()) { result.holds_product(x.value(), x.value()) }
+    }
+  } by {
+    product_is_between_corners(result, @abs(), @abs(), x.value().abs(), x.value().abs())
+  }
+
   size = @abs()
   size.mul(size, digits)
 }
 
 pub fn Interval.div(self, divisor: Interval, digits: Digits) -> Interval {
   require not divisor.has_zero()
+
+  claim if succeeds {
+    every x: Number, y: Number {
+      if @holds(x.value()) and divisor.holds(y.value()) {
+        result.holds_quotient(x.value(), y.value())
+      }
+    }
+  } by {
+    quotient_is_between_extremes(result, self, divisor, x.value(), y.value())
+    quotient_is_between_extremes(result, @neg(), divisor.neg(), -x.value(), -y.value())
+  }
 
   if divisor.low.sign() > 0 {
     divided(self, divisor, digits)
@@ -115,6 +215,9 @@ pub fn Interval.div(self, divisor: Interval, digits: Digits) -> Interval {
 
 // Divides by a range of positive numbers.
 fn divided(range: Interval, divisor: Interval, digits: Digits) -> Interval {
+  proved require divisor.low.value() > 0
+  claim if succeeds { holds_extremes(result, range, divisor) }
+
   for_low = if range.low.sign() >= 0 { divisor.high } else { divisor.low }
   for_high = if range.high.sign() >= 0 { divisor.low } else { divisor.high }
   Interval {
@@ -125,6 +228,12 @@ fn divided(range: Interval, divisor: Interval, digits: Digits) -> Interval {
 
 pub fn Interval.sqrt(self, digits: Digits) -> Interval {
   require @low.sign() >= 0
+
+  claim if succeeds {
+    every x: Number {
+      if @holds(x.value()) { result.holds_root(x.value()) }
+    }
+  }
 
   Interval { low: @low.sqrt(digits, :floor), high: @high.sqrt(digits, :ceiling) }
 }
