@@ -6,6 +6,11 @@ import ./number { Number }
 // A range for each of a formula's inputs.
 pub type InputBox = List<Interval>
 
+// Whether each of the inputs is in its range.
+pub spec fn holds(box: [Interval], inputs: [Number]) -> Bool {
+  inputs.size == box.size and every at in 0..box.size { box[at].holds(inputs[at].value()) }
+}
+
 // A range isn't cut once its ends agree to about this many digits.
 const cut_digits = 20
 
@@ -30,6 +35,10 @@ pub fn cut_point(range: Interval) -> Number? {
 // Cuts one side of a box at a value in it.
 pub fn halves(box: InputBox, side: Size, cut: Number) -> (InputBox, InputBox) {
   require box[side].has(cut)
+
+  claim every inputs: List<Number> {
+    if holds(box, inputs) { holds(result.0, inputs) or holds(result.1, inputs) }
+  }
 
   (
     with_side(box, side, Interval(box[side].low, cut)),

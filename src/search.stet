@@ -9,7 +9,13 @@ import ./ranges { Obstacle }
 
 pub type Outcome = bounded(Number) | blocked(Obstacle)
 
+pub spec fn Outcome.is_bounded_by(self, limit: Number) -> Bool {
+  self is :bounded(bound) and bound.value() <= limit.value()
+}
+
 pub fn Outcome.is_within(self, limit: Number) -> Bool {
+  claim result == @is_bounded_by(limit)
+
   self is :bounded(bound) and bound.is_at_most(limit)
 }
 
@@ -69,7 +75,7 @@ pub data Search {
   worst: Finding,
   // The worst point or tiny box that was tried. No amount of cutting would improve on it.
   sample: Finding,
-  boxes: List<InputBox>,
+  pieces: List<Finding>,
   ran_out_of_boxes: Bool,
 }
 
@@ -92,10 +98,30 @@ pub fn maximize(
   options: Options,
   measure: fn(InputBox) -> Number fails Obstacle | OutOfRange,
 ) -> Search {
+  // Every input is in some piece.
+  claim if succeeds {
+    every inputs: List<Number> {
+      if boxes.holds(whole, inputs) {
+        any found in result.pieces { boxes.holds(found.box, inputs) }
+      }
+    }
+  }
+
+  // There's only a bound if every piece has one, and none of theirs is above it.
+  claim if succeeds and result.worst.outcome is :bounded(bound) {
+    every found in result.pieces { found.outcome.is_bounded_by(bound) }
+  }
+
   var pieces = Heap<Piece>(), sample = find(boxes.point_in(whole, :middle), measure)
   pieces.push(Piece { found: find(whole, measure), depth: 0, futile: [] }, is_more_urgent)
   var ran_out_of_boxes = false, next_dive = 1
   loop {
+    invariant every inputs: List<Number> {
+      if boxes.holds(whole, inputs) {
+        any piece in pieces.items() { boxes.holds(piece.found.box, inputs) }
+      }
+    }
+
     worst = pieces.peek() else panic("there's always a piece")
 
     // A dive costs as much as many cuts, so there's one each time that the boxes double.
@@ -114,13 +140,15 @@ pub fn maximize(
 
   findings = pieces.into_list().map(piece => piece.found)
   worst = if sample.outcome is :blocked(_) { sample } else { worst_of(findings) }
-  Search { worst, sample, boxes: findings.map(found => found.box), ran_out_of_boxes }
+  Search { worst, sample, pieces: findings, ran_out_of_boxes }
 }
 
 fn find(
   take box: InputBox,
   measure: fn(InputBox) -> Number fails Obstacle | OutOfRange,
 ) -> Finding {
+  claim if succeeds { identical(result.box, old box) }
+
   bound = measure(box) catch Obstacle(obstacle) {
     return Finding { box, outcome: :blocked(obstacle) }
   }
@@ -174,8 +202,16 @@ fn worst_point(
 fn worst_of(findings: [Finding]) -> Finding {
   require findings.size > 0
 
+  claim if result.outcome is :bounded(bound) {
+    every found in findings { found.outcome.is_bounded_by(bound) }
+  }
+
   var worst = 0
   for at, found in findings {
+    invariant if findings[worst].outcome is :bounded(bound) {
+      every earlier in findings[..at] { earlier.outcome.is_bounded_by(bound) }
+    }
+
     if found.outcome.is_worse_than(findings[worst].outcome) { worst = at }
   }
 
@@ -187,6 +223,14 @@ fn split(
   piece: Piece,
   measure: fn(InputBox) -> Number fails Obstacle | OutOfRange,
 ) -> (Piece, Piece)? {
+  claim if succeeds and result is some((low, high)) {
+    every inputs: List<Number> {
+      if boxes.holds(piece.found.box, inputs) {
+        boxes.holds(low.found.box, inputs) or boxes.holds(high.found.box, inputs)
+      }
+    }
+  }
+
   box = piece.found.box
   cuts = List.filled_by(box.size, side => boxes.cut_point(box[side]))
   cuttable = List.filled_by(box.size, side => side).filter(side => cuts[side] is not none)

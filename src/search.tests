@@ -29,13 +29,13 @@ test "a target that's in reach is reached" {
 
 test "a search that runs out of boxes says so" {
   search = largest(hump, Options { max_boxes: 3 })
-  expect search.ran_out_of_boxes and search.boxes.size == 3
+  expect search.ran_out_of_boxes and search.pieces.size == 3
   expect not largest(hump).ran_out_of_boxes
 }
 
 test "an input that doesn't matter isn't cut" {
   search = largest("input z in [1, 2]; input x in [0, 1]; y = x * (1 - x) + 0 * z")
-  expect search.boxes.all(box => "{box[0]}" == "[1, 2]")
+  expect search.pieces.all(found => "{found.box[0]}" == "[1, 2]")
 }
 
 test "cutting clears a false obstacle, and closes in on a real one" {
@@ -52,5 +52,7 @@ type Budget = Int where 1 <= it <= 20
 test "every input is in some box" (x: Tenths, z: Tenths, max_boxes: Budget) {
   search =
     largest("input x in [-3, 3]; input z in [-3, 3]; y = x * z - z * x", Options { max_boxes })
-  expect search.boxes.any(box => box[0].has(Number(x, -1)) and box[1].has(Number(z, -1)))
+  expect search.pieces.any(
+    found => found.box[0].has(Number(x, -1)) and found.box[1].has(Number(z, -1))
+  )
 }
