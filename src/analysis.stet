@@ -30,6 +30,12 @@ pub data Analysis {
 
 // `highest` is the highest precision to test.
 pub fn analyze(routine: Routine, highest: Precision, effort: Effort) -> Analysis {
+  // The verdict follows from the bound that's reported beside it.
+  claim if succeeds {
+    reported = if routine.goal.measure() == :absolute { result.absolute } else { result.relative }
+    result.meets_goal == (reported.worst.outcome is :bounded(bound) and routine.goal.allows(bound))
+  }
+
   Routine { formula, machine, goal, .. } = routine
   range = result_range(formula, effort) catch Undefined { search } {
     return Analysis { range: none, absolute: search, relative: search, meets_goal: false }
@@ -51,7 +57,7 @@ pub fn analyze(routine: Routine, highest: Precision, effort: Effort) -> Analysis
 }
 
 // The formula may have no true result for some input, so no precision can help.
-data Undefined { search: Search }
+data Undefined { search: Search } where search.worst.outcome is :blocked(_)
 
 fn result_range(formula: Formula, effort: Effort) -> Interval {
   high = upper_bound(formula, effort, range => range.high)

@@ -8,7 +8,11 @@ import ./ranges
 import ./search { Effort, Search }
 import ./terms { Terms }
 
-pub fn proves(search: Search, goal: Goal) -> Bool { search.worst.outcome.is_within(goal.limit()) }
+pub fn proves(search: Search, goal: Goal) -> Bool {
+  claim result == (search.worst.outcome is :bounded(bound) and goal.allows(bound))
+
+  search.worst.outcome.is_within(goal.limit())
+}
 
 pub fn bound_error(
   formula: Formula,

@@ -17,13 +17,14 @@ import ./terms { Source, Terms, term_digits }
 // Both are carried, since working out either from the other loses much over a wide range.
 pub data Errors { exact: Interval, absolute: Terms, relative: Terms? }
 
-// `exact` has a range for every step, and the other lists grow a step at a time.
+// `exact` and `last_uses` cover every step, and the other lists grow a step at a time.
 type Trace {
   formula: read Formula,
   box: [Interval],
   machine: Machine,
   digits: Digits,
   exact: List<Interval>,
+  last_uses: List<Size>,
   computed: Registers = Registers {},
   absolute: List<Terms> = [],
   relative: List<Terms?> = [],
@@ -31,26 +32,23 @@ type Trace {
 
 // `digits` is the analyzer's own precision. Fails with an Obstacle if there's no bound.
 pub fn errors_over(formula: Formula, box: [Interval], machine: Machine, digits: Digits) -> Errors {
+  claim if succeeds { (result.relative is none) == result.exact.holds(0) }
+
   var trace = Trace {
     formula,
     box,
     machine,
     digits,
     exact: ranges.exact_ranges(formula, box, digits),
+    last_uses: formula.last_uses(),
   }
 
-  last_uses = formula.last_uses()
   for at, step in formula.steps {
+    invariant trace.relative.size == at
+    invariant at == 0 or (trace.relative[at - 1] is none) == trace.exact[at - 1].holds(0)
+
     trace.advance(at, step.operation) catch OutOfRange {} {
       fail ranges.out_of_range(at, :computed)
-    }
-
-    // Keeping every step's terms would take memory in proportion to the square of their number.
-    for operand in step.operation.operands() {
-      if last_uses[operand] == at {
-        trace.absolute[operand] = Terms.zero()
-        trace.relative[operand] = none
-      }
     }
   }
 
@@ -63,6 +61,12 @@ pub fn errors_over(formula: Formula, box: [Interval], machine: Machine, digits: 
 }
 
 fn Trace.advance(edit self, at: Size, operation: Operation) {
+  claim identical(@exact, old @exact)
+  claim if succeeds { @relative.size == old @relative.size + 1 }
+  claim if succeeds {
+    (@relative[@relative.size - 1] is none) == @exact[at].holds(0)
+  }
+
   exact = @exact[at]
   var answer = ranges.next_range(operation, @computed.ranges, @box, :computed, @digits)
   var absolute = @carried_absolute(at, operation, answer)
@@ -75,8 +79,19 @@ fn Trace.advance(edit self, at: Size, operation: Operation) {
   error = @store(operation, answer)
   absolute = absolute.plus(Terms.single(Source { step: at, kind: :absolute }, error))
   relative = relative.map(carried => @with_rounding(carried, at, answer, error))
+  @forget_operands(at, operation)
   @relative.push(tighter_relative(relative, absolute, exact))
   @absolute.push(absolute)
+}
+
+// Keeping every step's terms would take memory in proportion to the square of their number.
+fn Trace.forget_operands(edit self, at: Size, operation: Operation) {
+  for operand in operation.operands() {
+    if @last_uses[operand] == at {
+      @absolute[operand] = Terms.zero()
+      @relative[operand] = none
+    }
+  }
 }
 
 // The range of the computed value over the true one, given the relative error.
@@ -99,6 +114,8 @@ fn Trace.with_rounding(self, carried: Terms, at: Size, answer: Interval, error: 
 
 // Returns the smaller of `relative` and the relative error that follows from `absolute`.
 fn tighter_relative(take relative: Terms?, absolute: Terms, exact: Interval) -> Terms? {
+  claim if succeeds { (result is none) == exact.holds(0) }
+
   if exact.has_zero() { return none }
   implied = absolute.total.div(exact.least_magnitude(), term_digits, :ceiling)
   if relative is some(terms) and terms.total.is_at_most(implied) {

@@ -1,6 +1,6 @@
 // How accurate a routine has to be.
 import ./machine { Precision }
-import ./number { Number }
+import ./number { Number, scale }
 
 pub type Measure = absolute | relative
 
@@ -13,9 +13,18 @@ pub fn Goal.measure(self) -> Measure {
   }
 }
 
+pub spec fn Goal.allows(self, error: Number) -> Bool {
+  match self {
+    :at_most(_, limit) => error.value() <= limit.value()
+    :digits(count) => error.value() <= 5 * scale(-count - 1)
+  }
+}
+
 // The largest error that meets the goal. For a number of digits, that's half a unit in the last of
 // them, at 9.99..., where a unit is the smallest part of the result.
 pub fn Goal.limit(self) -> Number {
+  claim every error: Number { @allows(error) == (error.value() <= result.value()) }
+
   match self {
     :at_most(_, limit) => limit
     :digits(count) => Number(5, -count - 1)

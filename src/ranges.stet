@@ -24,6 +24,9 @@ pub fn next_range(
   world: World,
   digits: Digits,
 ) -> Interval {
+  claim if succeeds and operation is :binary(:divide, _, divisor) { not earlier[divisor].holds(0) }
+  claim if succeeds and operation is :unary(:sqrt, square) { earlier[square].low.value() >= 0 }
+
   step = earlier.size
   match operation {
     :input(input) => box[input]

@@ -20,6 +20,8 @@ pub data Sweep { lowest: Lowest, ran_out_of_boxes: Bool = false }
 
 // `working` is the search that was made for the goal at the routine's own precision.
 pub fn sweep(routine: Routine, working: Search, highest: Precision, effort: Effort) -> Sweep {
+  claim if succeeds and result.lowest is :found(_, bound) { routine.goal.allows(bound) }
+
   Routine { formula, machine, goal, .. } = routine
   if is_hopeless(working) { return Sweep { lowest: :unbounded } }
 
