@@ -3,6 +3,7 @@
 // The answer is the worst bound of any piece, and the pieces always cover the box. The rest only
 // decides where to cut and when to stop, so it affects how tight that bound is and not whether it
 // holds.
+import parallel
 import ./boxes { InputBox, Spot }
 import ./number { Digits, Number, OutOfRange }
 import ./ranges { Obstacle }
@@ -96,7 +97,7 @@ fn is_settled(worst: Outcome, sample: Outcome, options: Options) -> Bool {
 pub fn maximize(
   whole: InputBox,
   options: Options,
-  measure: fn(InputBox) -> Number fails Obstacle | OutOfRange,
+  measure: pure fn(InputBox) -> Number fails Obstacle | OutOfRange,
 ) -> Search {
   // Every input is in some piece.
   claim if succeeds {
@@ -145,7 +146,7 @@ pub fn maximize(
 
 fn find(
   take box: InputBox,
-  measure: fn(InputBox) -> Number fails Obstacle | OutOfRange,
+  measure: pure fn(InputBox) -> Number fails Obstacle | OutOfRange,
 ) -> Finding {
   claim if succeeds { identical(result.box, old box) }
 
@@ -169,7 +170,10 @@ const max_futile_rounds = 12
 // Looks for the worst spot in a box, by keeping the worse half of each side in turn. It mostly ends
 // at a point. But along an edge where a value gains a digit, even a tiny box has the errors of both
 // sides, and so is worse than any of its points.
-fn dive(start: Finding, measure: fn(InputBox) -> Number fails Obstacle | OutOfRange) -> Finding {
+fn dive(
+  start: Finding,
+  measure: pure fn(InputBox) -> Number fails Obstacle | OutOfRange,
+) -> Finding {
   var here = copy start, point = worst_point(start.box, measure), futile_rounds = 0
   for _ in 0..max_dive_rounds {
     if point.outcome is :blocked(_) or not point.outcome.improves_on(here.outcome) { return point }
@@ -181,7 +185,7 @@ fn dive(start: Finding, measure: fn(InputBox) -> Number fails Obstacle | OutOfRa
     for side in 0..here.box.size {
       cut = boxes.cut_point(here.box[side]) else continue
       (low, high) = boxes.halves(here.box, side, cut)
-      here = worse_of(find(low, measure), find(high, measure))
+      here = worst_of(parallel.map([low, high], half => find(half, measure)))
     }
 
     is_futile = here.outcome is :bounded(_) and not here.outcome.improves_on(before)
@@ -194,9 +198,9 @@ fn dive(start: Finding, measure: fn(InputBox) -> Number fails Obstacle | OutOfRa
 
 fn worst_point(
   box: InputBox,
-  measure: fn(InputBox) -> Number fails Obstacle | OutOfRange,
+  measure: pure fn(InputBox) -> Number fails Obstacle | OutOfRange,
 ) -> Finding {
-  worst_of(Spot.all.map(spot => find(boxes.point_in(box, spot), measure)))
+  worst_of(parallel.map(Spot.all, spot => find(boxes.point_in(box, spot), measure)))
 }
 
 fn worst_of(findings: [Finding]) -> Finding {
@@ -221,7 +225,7 @@ fn worst_of(findings: [Finding]) -> Finding {
 // Returns none if the piece is too small to cut.
 fn split(
   piece: Piece,
-  measure: fn(InputBox) -> Number fails Obstacle | OutOfRange,
+  measure: pure fn(InputBox) -> Number fails Obstacle | OutOfRange,
 ) -> (Piece, Piece)? {
   claim if succeeds and result is some((low, high)) {
     every inputs: List<Number> {
@@ -238,7 +242,8 @@ fn split(
   side = try most_telling(box, if untried.is_empty() { cuttable } else { untried }, measure)
   futile = if untried.is_empty() { [side] } else { piece.futile + [side] }
   (low, high) = boxes.halves(box, side, try cuts[side])
-  (piece.child(find(low, measure), futile), piece.child(find(high, measure), futile))
+  (below, above) = parallel.both_complete(() => find(low, measure), () => find(high, measure))
+  (piece.child(below, futile), piece.child(above, futile))
 }
 
 fn Piece.child(self, take found: Finding, futile: [Int]) -> Piece {
@@ -250,11 +255,12 @@ fn Piece.child(self, take found: Finding, futile: [Int]) -> Piece {
 fn most_telling(
   box: InputBox,
   sides: [Int],
-  measure: fn(InputBox) -> Number fails Obstacle | OutOfRange,
+  measure: pure fn(InputBox) -> Number fails Obstacle | OutOfRange,
 ) -> Int? {
   if sides.size <= 1 { return sides.first() }
-  outcomes = sides.map(
-    side => find(boxes.with_side(box, side, boxes.spot_in(box[side], :middle)), measure).outcome
+  outcomes = parallel.map(
+    sides,
+    side => find(boxes.with_side(box, side, boxes.spot_in(box[side], :middle)), measure).outcome,
   )
   var best = 0
   for at, outcome in outcomes {
