@@ -78,3 +78,14 @@ test "a mistake exits with 2, and says where it is" with scenarios {
     expect run_command("in {each("-p 0", "-p 1001", "--boxes 0")}").exit_code == 2
   })
 }
+
+const quadratic: [u8] = embed "../examples/quadratic.txt"
+const quadratic_report: [u8] = embed "../examples/quadratic.report"
+
+test "the README's example gives the whole report that it shows" with scenarios {
+  set_time_limit(120s)
+  with_tool(() => {
+    expect run_command("", input: quadratic.utf8_lossy())
+      == CommandResult { exit_code: 1, stdout: quadratic_report.utf8_lossy() }
+  })
+}

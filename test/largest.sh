@@ -1,0 +1,43 @@
+#!/bin/sh
+# Runs the built program on routines that are at its limits, or far larger than a calculator's.
+set -eu
+
+# Analyzes the file `routine`, and checks the exit code and a piece of the output.
+expect() {
+  code=0
+  "$PROGRAM" routine > out 2>&1 || code=$?
+  if [ "$code" != "$1" ] || ! grep -qF -- "$2" out; then
+    echo "expected exit code $1 and '$2', but got $code:"
+    cat out
+    exit 1
+  fi
+}
+
+repeat() { printf "%0${2}d" 0 | sed "s/0/$1/g"; }
+
+routine() { printf '%s\n' "$@" > routine; }
+
+# The highest precision.
+routine 'precision 1000' 'goal 900 digits' 'input x in [1, 1e10]' 'y = sqrt(x + 1) - sqrt(x)'
+expect 0 'Lowest precision  912 digits (12 hidden)'
+
+# Two constants that differ only in their 10,002nd digit.
+routine 'precision 14' 'goal absolute 0' "y = 1.$(repeat 0 10000)1 - 1"
+expect 1 'within [1e-10001, 1e-10001]'
+
+# A very wide range, and then the widest.
+routine 'precision 14' 'goal 10 digits' 'input x in [1e-999999, 1e999999]' 'y = sqrt(x*x + 1) / x'
+expect 0 'Lowest precision  12 digits (2 hidden)'
+routine 'precision 14' 'goal 10 digits' 'input x in [1, 1e1000000000]' 'y = x * x'
+expect 1 'x * x on line 4 may be too large or too small to analyze'
+
+# The deepest nesting, and one level more.
+routine 'precision 14' 'goal 10 digits' "y = $(repeat '(' 499)1$(repeat ')' 499)"
+expect 0 'Relative error    at most 0'
+routine 'precision 14' 'goal 10 digits' "y = $(repeat '(' 500)1$(repeat ')' 500)"
+expect 2 'this is nested too deeply'
+
+# A series of 150 operations.
+routine 'precision 14' 'goal 10 digits' 'input x in [0.01, 0.9] digits 10' 'p50 = 1'
+for n in $(seq 50 -1 1); do echo "p$((n - 1)) = 1 - x * p$n / $((n + 1))" >> routine; done
+expect 0 'Lowest precision  11 digits (1 hidden)'
