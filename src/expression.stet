@@ -7,7 +7,7 @@ import ./number { Number, OutOfRange, max_exponent }
 const name_characters = ascii_set_where(c => c.is_letter() or c.is_digit() or c == '_')
 const mantissa_characters = ascii_set("0123456789.")
 
-// A step's text is shortened in the middle if it's longer than this.
+// A step's text is shortened if it's longer than this.
 const max_text_size = 48
 
 pub type Builder {
@@ -54,7 +54,24 @@ fn Builder.add_step(edit self, operation: Operation, text: Str) -> Size {
 
 fn abbreviated(text: Str) -> Text {
   if text.size <= max_text_size { return text }
-  "{text.first_bytes(12).trim()} ... {text.last_bytes(max_text_size - 17).trim()}"
+  outline = without_groups(text)
+  if outline.size <= max_text_size { return outline }
+  "{outline.first_bytes(12).trim()} ... {outline.last_bytes(max_text_size - 17).trim()}"
+}
+
+// Leaves out what's in parentheses, so that the step's own operator stays in view.
+fn without_groups(text: Str) -> Text {
+  var outline = "", depth = 0
+  for c in text.chars {
+    if c == ')' { depth -= 1 }
+    if depth == 0 { outline.push_char(c) }
+    if c == '(' {
+      if depth == 0 { outline.add("...") }
+      depth += 1
+    }
+  }
+
+  outline
 }
 
 fn Builder.read_sum(edit self, edit source: Scanner) -> Size {

@@ -35,6 +35,11 @@ test "a long step is shortened in the middle" {
   expect formula.steps.last()?.text == "x + 1 + 1 + ... + 1 + 1 + 1 + 1 + 1 + 1 + 1 - y"
 }
 
+test "a long step loses what's in its parentheses first" {
+  formula = formula_of("x * (1 - (y{" + 1".repeat(40)})) - sqrt(y)")
+  expect formula.steps.last()?.text == "x * (...) - sqrt(...)"
+}
+
 fn mistake_in(text: Str) -> Text {
   _ = formula_of(text) catch e { return "{e.column}: {e.message}" }
   "none"
