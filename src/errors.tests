@@ -30,6 +30,12 @@ test "an error that reaches a step by two routes cancels" {
     == "z: 0.005, x + z: 0.005, (x + z) - x: 0.005"
 }
 
+test "two routes add up or cancel by their slopes" {
+  expect absolute_error("input x in [1, 2]; y = x - -x") == "x: 0.001"
+  expect absolute_error("input x in [-2, 2]; y = x - abs(x)").starts_with("x: 0.001,")
+  expect absolute_error("input x in [2, 2.001]; y = x / (x + 1)").starts_with("x: 5.56e-5,")
+}
+
 test "a step whose answer fits doesn't round" {
   short = "input x in [0.5, 2] digits 4; input z in [-9, 9] digits 2"
   expect absolute_error(
@@ -65,6 +71,11 @@ test "a relative bound is tight over a range of any width" {
   expect relative_error("{wide}; y = -abs(x / z * x)") == "1.01e-9"
   expect relative_error("{wide}; y = sqrt(x + z)") == "7.51e-10"
   expect relative_error("{wide}; y = x * x + 1") == "1.01e-9"
+}
+
+// The true t is 1e-10 and the computed one is -3e-10, so y is out by 60%.
+test "an absolute value's error allows for a computed operand of the wrong sign" {
+  expect relative_error("t = 1.0000000004 - 1 - 3e-10; y = abs(t) - t + 1e-9") == "0.8"
 }
 
 test "there's no relative bound where the true result may be zero" {
