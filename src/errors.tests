@@ -75,7 +75,7 @@ test "a relative bound is tight over a range of any width" {
 
 // The true t is 1e-10 and the computed one is -3e-10, so y is out by 60%.
 test "an absolute value's error allows for a computed operand of the wrong sign" {
-  expect relative_error("t = 1.0000000004 - 1 - 3e-10; y = abs(t) - t + 1e-9") == "0.8"
+  expect relative_error("t = 1.0000000004 - 1 - 3e-10; y = abs(t) + 1e-9 - t") == "0.8"
 }
 
 test "there's no relative bound where the true result may be zero" {
