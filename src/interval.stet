@@ -202,6 +202,7 @@ pub fn Interval.div(self, divisor: Interval, digits: Digits) -> Interval {
       }
     }
   } by {
+    // One for a positive divisor, and one for a negative.
     quotient_is_between_extremes(result, self, divisor, x.value(), y.value())
     quotient_is_between_extremes(result, @neg(), divisor.neg(), -x.value(), -y.value())
   }

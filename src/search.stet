@@ -212,10 +212,6 @@ fn worst_of(findings: [Finding]) -> Finding {
 
   var worst = 0
   for at, found in findings {
-    invariant if findings[worst].outcome is :bounded(bound) {
-      every earlier in findings[..at] { earlier.outcome.is_bounded_by(bound) }
-    }
-
     if found.outcome.is_worse_than(findings[worst].outcome) { worst = at }
   }
 

@@ -46,10 +46,10 @@ proof fn quotient_is_between_extremes(
   }
 
   (least, greatest) = (divisor.low.value(), divisor.high.value())
+
+  // The high end is the low end of the negated range.
   stays_below_quotient(range.low.value(), a.low.value() * scale(0), least, y, greatest)
   stays_below_quotient(-range.high.value(), -a.high.value() * scale(0), least, y, greatest)
-  scaling_keeps_order(a.low.value(), x, scale(0))
-  scaling_keeps_order(x, a.high.value(), scale(0))
 }
 
 proof fn stays_below_quotient(bound: Int, dividend: Int, least: Int, y: Int, greatest: Int) {

@@ -5,10 +5,6 @@ part of number
 proof fn rescale(mantissa: Int, exponent: Int, places: Int) {
   require exponent >= -2 * max_exponent, places >= 0
   claim mantissa * scale(exponent + places) == mantissa * power(10, places) * scale(exponent)
-
-  unfold scale(exponent + places)
-  unfold scale(exponent)
-  big.exponents_add(10, places, exponent + 2 * max_exponent)
 }
 
 proof fn scale_of_sum(a: Int, b: Int, c: Int, places: Int) {
@@ -16,10 +12,6 @@ proof fn scale_of_sum(a: Int, b: Int, c: Int, places: Int) {
   require places >= 0, c == a + b + places
   claim scale(c) * scale(0) == scale(a) * scale(b) * power(10, places)
 
-  unfold scale(a)
-  unfold scale(b)
-  unfold scale(c)
-  unfold scale(0)
   offset = 2 * max_exponent
   big.exponents_add(10, a + offset, b + offset)
   big.exponents_add(10, a + b + 2 * offset, places)
@@ -32,11 +24,6 @@ proof fn product_of_values(a: Int, a_exponent: Int, b: Int, b_exponent: Int) {
     == a * b * scale(a_exponent + b_exponent) * scale(0)
 
   scale_of_sum(a_exponent, b_exponent, a_exponent + b_exponent, 0)
-  multiply_both_sides(
-    scale(a_exponent + b_exponent) * scale(0),
-    scale(a_exponent) * scale(b_exponent),
-    a * b,
-  )
 }
 
 // A product of two numbers compares with a third as their mantissas do, once that one's is shifted.
@@ -61,10 +48,7 @@ proof fn unshift_product(
 
   places = c_exponent - a_exponent - b_exponent
   if a_exponent >= -max_exponent and b_exponent >= -max_exponent {
-    both = scale(a_exponent) * scale(b_exponent)
     scale_of_sum(a_exponent, b_exponent, c_exponent, places)
-    multiply_both_sides(scale(c_exponent) * scale(0), both * power(10, places), c)
-    scaling_keeps_order(a * b, c * power(10, places), both)
   }
 }
 
