@@ -85,10 +85,11 @@ fn magnification(formula: Formula, box: InputBox, digits: Digits) -> Number {
 }
 
 // In x - x*x*x/6, the difference only vanishes because its operands do. No box around such a zero
-// can show that, so the search passes over one that's a sliver of an input's range.
+// can show that, so the search passes over one that's a mere sliver.
 fn is_sliver(formula: Formula, box: InputBox) -> Bool {
   for at, side in box {
-    limit = formula.inputs[at].range.magnitude().mul(Number(1, -15), 1, :floor)
+    yardstick = if side.has_zero() { formula.inputs[at].range } else { side }
+    limit = yardstick.magnitude().mul(Number(1, -15), 1, :floor)
     if not side.is_point() and side.width(1).is_at_most(limit) { return true }
   }
 

@@ -29,6 +29,11 @@ test "every one is listed, with the worst first" {
     == "x - 2: all, 3 * x - 4: all, x - 1: 100"
 }
 
+test "one is found at the small end of a very wide range" {
+  expect found_in("input x in [1, 1e30]; y = (x - 2) - 2 * (x - 2.3)")
+    .contains("(x - 2) - 2 * (x - 2.3): all")
+}
+
 test "a harmless subtraction isn't listed" {
   expect found_in("input x in [1, 1e9]; y = x - -x * x") == ""
   expect found_in("input x in [1, 1e9]; y = x - x / 10") == ""
