@@ -73,9 +73,11 @@ test "a relative bound is tight over a range of any width" {
   expect relative_error("{wide}; y = x * x + 1") == "1.01e-9"
 }
 
-// The true t is 1e-10 and the computed one is -3e-10, so y is out by 60%.
+// The true t is 1e-10 and the computed one is -3e-10, so the first y is out by 60%, and the second
+// is -1 for 1.
 test "an absolute value's error allows for a computed operand of the wrong sign" {
   expect relative_error("t = 1.0000000004 - 1 - 3e-10; y = abs(t) + 1e-9 - t") == "0.8"
+  expect relative_error("t = 1.0000000004 - 1 - 3e-10; y = abs(t) / t") == "2.67"
 }
 
 test "there's no relative bound where the true result may be zero" {
