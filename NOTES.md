@@ -21,3 +21,24 @@
    number, whether in truth or on the calculator.
 6. Splitting my ranges never leaves an input out.
 7. A precision is only said to meet my goal if its bound does, and no lower one that was tested did.
+
+## Other rules
+
+- A subtraction is listed if its result can be less than half of its larger operand, and an operand
+  may carry error. So is a sum of numbers with opposite signs. It's listed whether or not that
+  matters to the final result.
+- The five roundings that add most are listed, for the goal's kind of error, or for the absolute
+  error if that kind has no bound. Near zero, a square root is charged with its operand's error.
+- The same operation on the same operands is one rounding, and is listed at its first line.
+- A value that the result doesn't depend on isn't analyzed, even if it divides by zero.
+- Hidden digits are the lowest precision less the goal's digits, and are only given for a goal in
+  digits.
+- A higher precision isn't promised to meet the goal because a lower one does, since a constant may
+  happen to round well.
+- "May be zero" and the other hazards are what couldn't be ruled out. A range isn't cut once its
+  ends agree to 20 digits, and the analyzer works with 25 more digits than the highest precision
+  that it tests, so a near miss can be refused too. So can the root of a difference that only just
+  reaches zero, as in `sqrt(x - x*x)` at 1.
+- `digits N` on an input narrows its range to the numbers that have so few digits, and it's a
+  mistake if there are none.
+- Exponents are limited to a billion either way, and nesting to 499 levels.
