@@ -1,14 +1,15 @@
 // Cutting a box in two, and choosing points in it.
 import big { Integer }
 import ./interval { Interval }
+import ./math/real { Real }
 import ./number { Number }
 
 // A range for each of a formula's inputs.
 pub type InputBox = List<Interval>
 
 // Whether each of the inputs is in its range.
-pub spec fn holds(box: [Interval], inputs: [Number]) -> Bool {
-  inputs.size == box.size and every at in 0..box.size { box[at].holds(inputs[at].value()) }
+pub spec fn holds(box: [Interval], inputs: [Real]) -> Bool {
+  inputs.size == box.size and every at in 0..box.size { box[at].holds(inputs[at]) }
 }
 
 // A range isn't cut once its ends agree to about this many digits.
@@ -36,7 +37,7 @@ pub fn cut_point(range: Interval) -> Number? {
 pub fn halves(box: InputBox, side: Size, cut: Number) -> (InputBox, InputBox) {
   require box[side].has(cut)
 
-  claim every inputs: List<Number> {
+  claim every inputs: List<Real> {
     if holds(box, inputs) { holds(result.0, inputs) or holds(result.1, inputs) }
   }
 

@@ -6,6 +6,7 @@ import ./exactness { Registers }
 import ./formula { Formula, Operation }
 import ./interval { Interval }
 import ./machine { Machine }
+import ./math/real { whole }
 import ./number { Digits, Number, OutOfRange, lesser }
 import ./ranges
 import ./terms { Source, Terms, term_digits }
@@ -32,7 +33,7 @@ type Trace {
 
 // `digits` is the analyzer's own precision. Fails with an Obstacle if there's no bound.
 pub fn errors_over(formula: Formula, box: [Interval], machine: Machine, digits: Digits) -> Errors {
-  claim if succeeds { (result.relative is none) == result.exact.holds(0) }
+  claim if succeeds { (result.relative is none) == result.exact.holds(whole(0)) }
 
   var trace = Trace {
     formula,
@@ -45,7 +46,7 @@ pub fn errors_over(formula: Formula, box: [Interval], machine: Machine, digits: 
 
   for at, step in formula.steps {
     invariant trace.relative.size == at
-    invariant at == 0 or (trace.relative[at - 1] is none) == trace.exact[at - 1].holds(0)
+    invariant at == 0 or (trace.relative[at - 1] is none) == trace.exact[at - 1].holds(whole(0))
 
     trace.advance(at, step.operation) catch OutOfRange {} {
       fail ranges.out_of_range(at, :computed)
@@ -64,7 +65,7 @@ fn Trace.advance(edit self, at: Size, operation: Operation) {
   claim identical(@exact, old @exact)
   claim if succeeds { @relative.size == old @relative.size + 1 }
   claim if succeeds {
-    (@relative[@relative.size - 1] is none) == @exact[at].holds(0)
+    (@relative[@relative.size - 1] is none) == @exact[at].holds(whole(0))
   }
 
   exact = @exact[at]
@@ -114,7 +115,7 @@ fn Trace.with_rounding(self, carried: Terms, at: Size, answer: Interval, error: 
 
 // Returns the smaller of `relative` and the relative error that follows from `absolute`.
 fn tighter_relative(take relative: Terms?, absolute: Terms, exact: Interval) -> Terms? {
-  claim if succeeds { (result is none) == exact.holds(0) }
+  claim if succeeds { (result is none) == exact.holds(whole(0)) }
 
   if exact.has_zero() { return none }
   implied = absolute.total.div(exact.least_magnitude(), term_digits, :ceiling)

@@ -1,5 +1,7 @@
 // Closed ranges of numbers. Each operation rounds its ends outward, keeping at least `digits`
 // digits, so its result holds every value that the exact operation could give.
+import ./math/decimals
+import ./math/real { Real, whole }
 import ./notation
 import ./number { Digits, Number, greater, lesser, scale }
 
@@ -8,24 +10,7 @@ part proofs/interval
 pub type Interval { pub readonly low: Number, pub readonly high: Number }
   claim @low.value() <= @high.value()
 
-// Values in claims are in the unit of `Number.value`, so a product of two has an extra `scale(0)`.
-pub spec fn Interval.holds(self, x: Int) -> Bool { @low.value() <= x <= @high.value() }
-
-pub spec fn Interval.holds_product(self, x: Int, y: Int) -> Bool {
-  @low.value() * scale(0) <= x * y <= @high.value() * scale(0)
-}
-
-pub spec fn Interval.holds_quotient(self, x: Int, y: Int) -> Bool {
-  if y > 0 {
-    @low.value() * y <= x * scale(0) <= @high.value() * y
-  } else {
-    y < 0 and @high.value() * y <= x * scale(0) <= @low.value() * y
-  }
-}
-
-pub spec fn Interval.holds_root(self, x: Int) -> Bool {
-  @low.value() >= 0 and @low.value() * @low.value() <= x * scale(0) <= @high.value() * @high.value()
-}
+pub spec fn Interval.holds(self, x: Real) -> Bool { x.is_between(@low.real(), @high.real()) }
 
 pub Interval is Shown {
   fn text(self) -> Text { "[{notation.write(@low)}, {notation.write(@high)}]" }
@@ -37,22 +22,37 @@ pub fn Interval.new(take low: Number, take high: Number) -> Interval {
   Interval { low, high }
 }
 
-pub fn Interval.point(take value: Number) -> Interval { Interval { low: value, high: value } }
+pub fn Interval.point(take value: Number) -> Interval {
+  claim every x: Real { result.holds(x) == (x == (old value).real()) }
+  claim result.holds((old value).real())
 
-pub fn Interval.whole(value: Int) -> Interval { Interval.point(Number(value)) }
+  Interval { low: value, high: value }
+}
+
+pub fn Interval.whole(value: Int) -> Interval {
+  claim result.holds(whole(value)) by { decimals.of_whole(value) }
+
+  Interval.point(Number(value))
+}
 
 pub fn Interval.plus_or_minus(radius: Number) -> Interval {
+  claim every x: Real {
+    if x.is_within(radius.real()) { result.holds(x) }
+  } by {
+    number.opposite_reals(radius, result.low)
+  }
+
   Interval { low: radius.abs().neg(), high: radius.abs() }
 }
 
 pub fn Interval.has(self, value: Number) -> Bool {
-  claim result == @holds(value.value())
+  claim result == @holds(value.real())
 
   @low.is_at_most(value) and value.is_at_most(@high)
 }
 
 pub fn Interval.has_zero(self) -> Bool {
-  claim result == @holds(0)
+  claim result == @holds(whole(0))
 
   @low.sign() <= 0 <= @high.sign()
 }
@@ -64,6 +64,11 @@ pub fn Interval.is_point(self) -> Bool { @low.compare(@high) == 0 }
 // The largest absolute value in the range.
 pub fn Interval.magnitude(self) -> Number {
   claim result.value() == max(-@low.value(), @high.value())
+  claim every x: Real {
+    if @holds(x) { x.is_within(result.real()) }
+  } by {
+    number.opposite_reals(result, @low)
+  }
 
   if @low.sign() >= 0 { @high } else { greater(@low.neg(), @high) }
 }
@@ -71,6 +76,13 @@ pub fn Interval.magnitude(self) -> Number {
 // The smallest absolute value in the range.
 pub fn Interval.least_magnitude(self) -> Number {
   claim result.value() == max(max(@low.value(), -@high.value()), 0)
+  claim every x: Real {
+    if @holds(x) { result.real().is_at_most(x.abs()) }
+  } by {
+    real.abs_is_size(x)
+    real.negate_both(x, @high.real())
+    number.opposite_reals(@high, result)
+  }
 
   if @low.sign() > 0 { @low } else if @high.sign() < 0 { @high.neg() } else { Number(0) }
 }
@@ -84,6 +96,10 @@ pub fn Interval.middle(self, digits: Digits) -> Number {
 }
 
 pub fn Interval.hull(self, other: Interval) -> Interval {
+  claim every x: Real {
+    if @holds(x) or other.holds(x) { result.holds(x) }
+  }
+
   claim result.low.value() == min(@low.value(), other.low.value())
   claim result.high.value() == max(@high.value(), other.high.value())
 
@@ -92,9 +108,7 @@ pub fn Interval.hull(self, other: Interval) -> Interval {
 
 // Combines two ranges that are known to hold the same value.
 pub fn Interval.intersect(take self, other: Interval) -> Interval {
-  claim every x: Number {
-    result.holds(x.value()) == ((old self).holds(x.value()) and other.holds(x.value()))
-  }
+  claim every x: Real { result.holds(x) == ((old self).holds(x) and other.holds(x)) }
 
   Interval(greater(@low, other.low), lesser(@high, other.high))
 }
@@ -102,8 +116,8 @@ pub fn Interval.intersect(take self, other: Interval) -> Interval {
 // Widens the range until each end has no more than `digits` digits.
 pub fn Interval.widened(self, digits: Digits) -> Interval {
   claim if succeeds {
-    every x: Number {
-      if @holds(x.value()) { result.holds(x.value()) }
+    every x: Real {
+      if @holds(x) { result.holds(x) }
     }
   }
 
@@ -111,14 +125,23 @@ pub fn Interval.widened(self, digits: Digits) -> Interval {
 }
 
 pub fn Interval.neg(self) -> Interval {
+  claim every x: Real {
+    if @holds(x) { result.holds(x.neg()) }
+  } by {
+    real.negate_both(@low.real(), x)
+    real.negate_both(x, @high.real())
+  }
+
   claim result.low.value() == -@high.value(), result.high.value() == -@low.value()
 
   Interval { low: @high.neg(), high: @low.neg() }
 }
 
 pub fn Interval.abs(self) -> Interval {
-  claim every x: Number {
-    if @holds(x.value()) { result.holds(x.value().abs()) }
+  claim every x: Real {
+    if @holds(x) { result.holds(x.abs()) }
+  } by {
+    real.within_by_size(x, result.high.real())
   }
 
   Interval { low: @least_magnitude(), high: @magnitude() }
@@ -126,9 +149,11 @@ pub fn Interval.abs(self) -> Interval {
 
 pub fn Interval.add(self, other: Interval, digits: Digits) -> Interval {
   claim if succeeds {
-    every x: Number, y: Number {
-      if @holds(x.value()) and other.holds(y.value()) { result.holds(x.value() + y.value()) }
+    every x: Real, y: Real {
+      if @holds(x) and other.holds(y) { result.holds(x.add(y)) }
     }
+  } by {
+    sum_is_between_ends(result, self, other, x, y)
   }
 
   Interval {
@@ -139,8 +164,8 @@ pub fn Interval.add(self, other: Interval, digits: Digits) -> Interval {
 
 pub fn Interval.sub(self, other: Interval, digits: Digits) -> Interval {
   claim if succeeds {
-    every x: Number, y: Number {
-      if @holds(x.value()) and other.holds(y.value()) { result.holds(x.value() - y.value()) }
+    every x: Real, y: Real {
+      if @holds(x) and other.holds(y) { result.holds(x.sub(y)) }
     }
   }
 
@@ -150,11 +175,11 @@ pub fn Interval.sub(self, other: Interval, digits: Digits) -> Interval {
 pub fn Interval.mul(self, other: Interval, digits: Digits) -> Interval {
   claim if succeeds { holds_corners(result, self, other) }
   claim if succeeds {
-    every x: Number, y: Number {
-      if @holds(x.value()) and other.holds(y.value()) { result.holds_product(x.value(), y.value()) }
+    every x: Real, y: Real {
+      if @holds(x) and other.holds(y) { result.holds(x.mul(y)) }
     }
   } by {
-    product_is_between_corners(result, self, other, x.value(), y.value())
+    product_is_between_corners(result, self, other, x, y)
   }
 
   if @low.sign() >= 0 { return scaled(other, self, digits) }
@@ -181,11 +206,11 @@ fn scaled(range: Interval, factor: Interval, digits: Digits) -> Interval {
 // This is narrower than `mul` of the range with itself, which lets the two factors differ.
 pub fn Interval.square(self, digits: Digits) -> Interval {
   claim if succeeds {
-    every x: Number {
-      if @holds(x.value()) { result.holds_product(x.value(), x.value()) }
+    every x: Real {
+      if @holds(x) { result.holds(x.mul(x)) }
     }
   } by {
-    product_is_between_corners(result, @abs(), @abs(), x.value().abs(), x.value().abs())
+    real.abs_is_size(x)
   }
 
   size = @abs()
@@ -196,15 +221,16 @@ pub fn Interval.div(self, divisor: Interval, digits: Digits) -> Interval {
   require not divisor.has_zero()
 
   claim if succeeds {
-    every x: Number, y: Number {
-      if @holds(x.value()) and divisor.holds(y.value()) {
-        result.holds_quotient(x.value(), y.value())
-      }
+    every x: Real, y: Real {
+      if @holds(x) and divisor.holds(y) { result.holds(x.div(y)) }
     }
   } by {
-    // One for a positive divisor, and one for a negative.
-    quotient_is_between_extremes(result, self, divisor, x.value(), y.value())
-    quotient_is_between_extremes(result, @neg(), divisor.neg(), -x.value(), -y.value())
+    if y.is_positive() {
+      quotient_is_between_extremes(result, self, divisor, x, y)
+    } else {
+      real.inverse_of_neg(y)
+      quotient_is_between_extremes(result, @neg(), divisor.neg(), x.neg(), y.neg())
+    }
   }
 
   if divisor.low.sign() > 0 {
@@ -231,9 +257,11 @@ pub fn Interval.sqrt(self, digits: Digits) -> Interval {
   require @low.sign() >= 0
 
   claim if succeeds {
-    every x: Number {
-      if @holds(x.value()) { result.holds_root(x.value()) }
+    every x: Real {
+      if @holds(x) { result.holds(x.sqrt()) }
     }
+  } by {
+    root_is_between_ends(result, self, x)
   }
 
   Interval { low: @low.sqrt(digits, :floor), high: @high.sqrt(digits, :ceiling) }

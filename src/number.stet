@@ -1,6 +1,8 @@
 // Decimal numbers of any length. An operation that can't keep every digit is told which way to
 // round, so that its result is a bound on the exact one.
 import big { Integer, power }
+import ./math/decimals { decimal_of }
+import ./math/real { Real }
 
 part proofs/number
 
@@ -23,8 +25,8 @@ pub table Direction | rounding: Round {
 // A result's exponent would be beyond `max_exponent`.
 pub data OutOfRange {}
 
-// Claims only have whole numbers, so they count in a unit that every Number is a multiple of. This
-// is how many of those make 10^exponent.
+// Whole numbers are the easiest to prove things of, so most claims here count in a unit that every
+// Number is a multiple of. This is how many of those make 10^exponent.
 pub spec fn scale(exponent: Int) -> Int {
   opaque
 
@@ -36,6 +38,18 @@ pub spec fn scale(exponent: Int) -> Int {
 // The number's exact value, in that unit.
 pub spec fn Number.value(self) -> Int { @mantissa.value() * scale(@exponent) }
 
+// The same value, as a real number.
+pub spec fn Number.real(self) -> Real {
+  opaque
+
+  claim result.is_negative() == (@value() < 0), result.is_positive() == (@value() > 0)
+  claim (result == real.whole(0)) == (@value() == 0)
+
+  proof decimals.sign(@mantissa.value(), @exponent)
+
+  decimal_of(@mantissa.value(), @exponent)
+}
+
 pub spec fn is_toward(toward: Direction, rounded: Int, exact: Int) -> Bool {
   if toward == :floor { rounded <= exact } else { rounded >= exact }
 }
@@ -46,12 +60,20 @@ pub spec fn sign_of(value: Int) -> Int {
 
 pub fn Number.new(mantissa: Int, exponent: Exponent = 0) -> Number {
   claim result.value() == mantissa * scale(exponent)
+  claim result.real() == decimal_of(mantissa, exponent) by { unfold result.real() }
 
   Number { mantissa: Integer.from_int(mantissa), exponent }
 }
 
 pub fn Number.of(take mantissa: Integer, exponent: Int) -> Number {
   claim if succeeds { result.value() == (old mantissa).value() * scale(exponent) }
+  claim if succeeds {
+    result.real() == decimal_of((old mantissa).value(), exponent)
+  } by {
+    unfold result.real()
+    decimals.sign(0, exponent)
+  }
+
   claim fails == ((old mantissa).value() != 0 and not (-max_exponent <= exponent <= max_exponent))
 
   if mantissa.is_zero() { return Number { mantissa, exponent: 0 } }
@@ -72,6 +94,7 @@ pub fn Number.is_zero(self) -> Bool {
 
 pub fn Number.neg(self) -> Number {
   claim result.value() == -@value()
+  claim result.real() == @real().neg() by { opposite_reals(self, result) }
 
   Number { mantissa: @mantissa.neg(), exponent: @exponent }
 }
@@ -119,6 +142,8 @@ pub fn Number.is_at_most(self, other: Number) -> Bool {
 }
 
 pub fn lesser(take a: Number, take b: Number) -> Number {
+  claim result.real().is_at_most((old a).real()), result.real().is_at_most((old b).real())
+  claim result.real() == (old a).real() or result.real() == (old b).real()
   claim result.value() == min((old a).value(), (old b).value())
 
   if a.is_at_most(b) { a } else { b }

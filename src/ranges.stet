@@ -2,6 +2,7 @@
 import ./boxes { InputBox }
 import ./formula { Formula, Operation }
 import ./interval { Interval }
+import ./math/real { whole }
 import ./number { Digits, Number, OutOfRange }
 import ./taylor { Model }
 
@@ -24,7 +25,10 @@ pub fn next_range(
   world: World,
   digits: Digits,
 ) -> Interval {
-  claim if succeeds and operation is :binary(:divide, _, divisor) { not earlier[divisor].holds(0) }
+  claim if succeeds and operation is :binary(:divide, _, divisor) {
+    not earlier[divisor].holds(whole(0))
+  }
+
   claim if succeeds and operation is :unary(:sqrt, square) { earlier[square].low.value() >= 0 }
 
   step = earlier.size

@@ -5,6 +5,7 @@
 // holds.
 import parallel
 import ./boxes { InputBox, Spot }
+import ./math/real { Real }
 import ./number { Digits, Number, OutOfRange }
 import ./ranges { Obstacle }
 
@@ -101,7 +102,7 @@ pub fn maximize(
 ) -> Search {
   // Every input is in some piece.
   claim if succeeds {
-    every inputs: List<Number> {
+    every inputs: List<Real> {
       if boxes.holds(whole, inputs) {
         any found in result.pieces { boxes.holds(found.box, inputs) }
       }
@@ -117,7 +118,7 @@ pub fn maximize(
   pieces.push(Piece { found: find(whole, measure), depth: 0, futile: [] }, is_more_urgent)
   var ran_out_of_boxes = false, next_dive = 1
   loop {
-    invariant every inputs: List<Number> {
+    invariant every inputs: List<Real> {
       if boxes.holds(whole, inputs) {
         any piece in pieces.items() { boxes.holds(piece.found.box, inputs) }
       }
@@ -224,7 +225,7 @@ fn split(
   measure: pure fn(InputBox) -> Number fails Obstacle | OutOfRange,
 ) -> (Piece, Piece)? {
   claim if succeeds and result is some((low, high)) {
-    every inputs: List<Number> {
+    every inputs: List<Real> {
       if boxes.holds(piece.found.box, inputs) {
         boxes.holds(low.found.box, inputs) or boxes.holds(high.found.box, inputs)
       }

@@ -1,4 +1,4 @@
-// Lemmas about powers of ten.
+// Lemmas about powers of ten, and about how counts of units relate to real numbers.
 part of number
 
 // Moving powers of ten from the exponent to the mantissa keeps the value.
@@ -65,4 +65,64 @@ proof fn tens_outgrow_twos(twos: Int, tens: Int) {
   claim power(2, twos) <= power(10, tens)
 
   if twos > 0 { tens_outgrow_twos(twos - 1, tens - 1) }
+}
+
+proof fn in_units(a: Number) {
+  claim a.real() == decimal_of(a.value(), -2 * max_exponent)
+
+  unfold a.real()
+  unfold scale(a.exponent)
+  decimals.shift(a.mantissa.value(), a.exponent, a.exponent + 2 * max_exponent)
+}
+
+pub proof fn compare_reals(a: Number, b: Number) {
+  about a.real(), b.real()
+  claim a.real().is_at_most(b.real()) == (a.value() <= b.value())
+
+  in_units(a)
+  in_units(b)
+  decimals.compare(a.value(), b.value(), -2 * max_exponent)
+}
+
+pub proof fn opposite_reals(a: Number, b: Number) {
+  claim b.real().is_at_most(a.real().neg()) == (b.value() <= -a.value())
+  claim a.real().neg().is_at_most(b.real()) == (-a.value() <= b.value())
+
+  in_units(a)
+  in_units(b)
+  decimals.negate(a.value(), -2 * max_exponent)
+  decimals.compare(-a.value(), b.value(), -2 * max_exponent)
+}
+
+pub proof fn compare_with_sum(bound: Number, a: Number, b: Number) {
+  claim bound.real().is_at_most(a.real().add(b.real())) == (bound.value() <= a.value() + b.value())
+  claim a.real().add(b.real()).is_at_most(bound.real()) == (a.value() + b.value() <= bound.value())
+
+  in_units(bound)
+  in_units(a)
+  in_units(b)
+  decimals.add(a.value(), b.value(), -2 * max_exponent)
+  decimals.compare(bound.value(), a.value() + b.value(), -2 * max_exponent)
+}
+
+pub proof fn compare_with_product(bound: Number, a: Number, b: Number) {
+  claim bound.real().is_at_most(a.real().mul(b.real()))
+    == (bound.value() * scale(0) <= a.value() * b.value())
+  claim a.real().mul(b.real()).is_at_most(bound.real())
+    == (a.value() * b.value() <= bound.value() * scale(0))
+
+  in_units(a)
+  in_units(b)
+  in_finer_units(bound, 0)
+  decimals.multiply(a.value(), -2 * max_exponent, b.value(), -2 * max_exponent)
+  decimals.compare(bound.value() * scale(0), a.value() * b.value(), -4 * max_exponent)
+}
+
+proof fn in_finer_units(a: Number, exponent: Int) {
+  require exponent >= 0
+  claim a.real() == decimal_of(a.value() * scale(exponent), -4 * max_exponent - exponent)
+
+  in_units(a)
+  unfold scale(exponent)
+  decimals.shift(a.value(), -2 * max_exponent, exponent + 2 * max_exponent)
 }

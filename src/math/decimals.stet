@@ -1,0 +1,161 @@
+// Decimals as real numbers, with no limit on their digits or exponents.
+import big { power }
+import ./real { Real, whole }
+
+pub spec fn ten_to(exponent: Int) -> Real {
+  opaque
+
+  decreases exponent.abs()
+
+  if exponent == 0 { return whole(1) }
+  if exponent > 0 {
+    ten_to(exponent - 1).mul(whole(10))
+  } else {
+    ten_to(exponent + 1).div(whole(10))
+  }
+}
+
+pub spec fn decimal_of(mantissa: Int, exponent: Int) -> Real {
+  opaque
+
+  whole(mantissa).mul(ten_to(exponent))
+}
+
+proof fn next_power(exponent: Int) {
+  claim ten_to(exponent + 1) == ten_to(exponent).mul(whole(10))
+  claim ten_to(exponent) == ten_to(exponent + 1).div(whole(10))
+
+  unfold ten_to(exponent)
+  unfold ten_to(exponent + 1)
+  real.div_undoes_mul(ten_to(exponent), whole(10))
+  real.div_undoes_mul(ten_to(exponent + 1), whole(10))
+}
+
+proof fn power_is_positive(exponent: Int) {
+  decreases exponent.abs()
+  claim ten_to(exponent).is_positive()
+
+  unfold ten_to(0)
+  if exponent > 0 {
+    power_is_positive(exponent - 1)
+    next_power(exponent - 1)
+    real.scale_both(ten_to(exponent - 1), whole(0), whole(10))
+  }
+
+  if exponent < 0 {
+    power_is_positive(exponent + 1)
+    next_power(exponent)
+    real.scale_both(ten_to(exponent), whole(0), whole(10))
+  }
+}
+
+proof fn exponents_add(a: Int, b: Int) {
+  decreases b.abs()
+  claim ten_to(a + b) == ten_to(a).mul(ten_to(b))
+
+  unfold ten_to(0)
+  if b > 0 {
+    exponents_add(a, b - 1)
+    next_power(b - 1)
+    next_power(a + b - 1)
+    real.mul_associates(ten_to(a), ten_to(b - 1), whole(10))
+  }
+
+  if b < 0 {
+    exponents_add(a, b + 1)
+    next_power(b)
+    next_power(a + b)
+    real.mul_associates(ten_to(a), ten_to(b + 1), whole(10).inverse())
+  }
+}
+
+pub proof fn compare(a: Int, b: Int, exponent: Int) {
+  claim decimal_of(a, exponent).is_at_most(decimal_of(b, exponent)) == (a <= b)
+  claim decimal_of(b, exponent).is_at_most(decimal_of(a, exponent)) == (b <= a)
+
+  unfold decimal_of(a, exponent)
+  unfold decimal_of(b, exponent)
+  power_is_positive(exponent)
+  real.scale_both(whole(a), whole(b), ten_to(exponent))
+}
+
+pub proof fn sign(a: Int, exponent: Int) {
+  claim decimal_of(a, exponent).is_negative() == (a < 0),
+    decimal_of(a, exponent).is_positive() == (a > 0)
+  claim (decimal_of(a, exponent) == whole(0)) == (a == 0)
+
+  unfold decimal_of(0, exponent)
+  compare(a, 0, exponent)
+}
+
+pub proof fn negate(a: Int, exponent: Int) {
+  claim decimal_of(a, exponent).neg() == decimal_of(-a, exponent)
+  claim decimal_of(a, exponent).abs() == decimal_of(a.abs(), exponent)
+
+  unfold decimal_of(a, exponent)
+  unfold decimal_of(-a, exponent)
+  real.neg_of_product(ten_to(exponent), whole(a))
+  sign(a, exponent)
+}
+
+pub proof fn add(a: Int, b: Int, exponent: Int) {
+  claim decimal_of(a, exponent).add(decimal_of(b, exponent)) == decimal_of(a + b, exponent)
+
+  unfold decimal_of(a, exponent)
+  unfold decimal_of(b, exponent)
+  unfold decimal_of(a + b, exponent)
+  real.wholes(a, b)
+  real.distribute(whole(a), whole(b), ten_to(exponent))
+}
+
+pub proof fn multiply(a: Int, a_exponent: Int, b: Int, b_exponent: Int) {
+  claim decimal_of(a, a_exponent).mul(decimal_of(b, b_exponent))
+    == decimal_of(a * b, a_exponent + b_exponent)
+
+  unfold decimal_of(a, a_exponent)
+  unfold decimal_of(b, b_exponent)
+  unfold decimal_of(a * b, a_exponent + b_exponent)
+  real.wholes(a, b)
+  exponents_add(a_exponent, b_exponent)
+  real.regroup_product(whole(a), ten_to(a_exponent), whole(b), ten_to(b_exponent))
+}
+
+pub proof fn of_whole(a: Int) {
+  claim decimal_of(a, 0) == whole(a)
+
+  unfold decimal_of(a, 0)
+  unfold ten_to(0)
+}
+
+// Moving powers of ten from the exponent to the mantissa keeps the value.
+pub proof fn shift(a: Int, exponent: Int, places: Int) {
+  require places >= 0
+  decreases places
+  claim decimal_of(a, exponent) == decimal_of(a * power(10, places), exponent - places)
+
+  if places > 0 {
+    shift_once(a, exponent)
+    shift(a * 10, exponent - 1, places - 1)
+  }
+}
+
+pub proof fn shift_once(a: Int, exponent: Int) {
+  claim decimal_of(a, exponent) == decimal_of(a * 10, exponent - 1)
+
+  unfold decimal_of(a, exponent)
+  unfold decimal_of(a * 10, exponent - 1)
+  next_power(exponent - 1)
+  real.wholes(a, 10)
+  real.mul_associates(whole(a), whole(10), ten_to(exponent - 1))
+}
+
+pub proof fn raise_exponent(a: Int, low: Int, high: Int) {
+  claim if a >= 0 and low <= high { decimal_of(a, low).is_at_most(decimal_of(a, high)) }
+  claim if a > 0 and low < high { decimal_of(a, low).is_below(decimal_of(a, high)) }
+
+  if low < high {
+    shift(a, high, high - low)
+    prove power(10, high - low) >= 10
+    compare(a, a * power(10, high - low), low)
+  }
+}
