@@ -2,6 +2,7 @@
 // round, so that its result is a bound on the exact one.
 import big { Integer, power }
 import ./math/decimals { decimal_of }
+import ./math/lengths { digit_count }
 import ./math/real { Real }
 
 part proofs/number
@@ -159,6 +160,12 @@ pub fn greater(take a: Number, take b: Number) -> Number {
 pub fn Number.order(self) -> Int {
   require not @is_zero()
 
+  claim decimal_of(1, result).is_at_most(@real().abs())
+  claim @real().abs().is_below(decimal_of(1, result + 1))
+  claim result == @exponent + digit_count(@mantissa.value().abs()) - 1
+
+  proof compare_with_power(self, digit_count(@mantissa.value().abs()))
+  proof compare_with_power(self, digit_count(@mantissa.value().abs()) - 1)
   @exponent + length(@mantissa) - 1
 }
 
@@ -166,6 +173,9 @@ pub fn Number.order(self) -> Int {
 pub fn Number.ceiling_order(self) -> Int {
   require not @is_zero()
 
+  claim @real().abs().is_at_most(decimal_of(1, result))
+
+  proof compare_with_power(self, digit_count(@mantissa.value().abs() - 1))
   @exponent + length(@mantissa.abs().sub_int(1))
 }
 
@@ -344,12 +354,27 @@ fn power_of_ten(places: Size) -> Integer {
 }
 
 fn length(whole: Integer) -> Size {
+  claim result == digit_count(whole.value().abs())
+
   var count = rough_length(whole)
-  while whole.magnitude.compare(power_of_ten(count).magnitude) >= 0 { count += 1 }
+  while whole.magnitude.compare(power_of_ten(count).magnitude) >= 0 {
+    invariant count <= digit_count(whole.value().abs())
+
+    proof lengths.count_is_at_most(whole.value().abs(), count)
+    count += 1
+  }
+
+  proof lengths.count_is_at_most(whole.value().abs(), count)
   count
 }
 
 // Returns how many digits `whole` has, or one fewer. It's quick, as it only counts bits.
 fn rough_length(whole: Integer) -> Size {
+  claim result <= digit_count(whole.value().abs()) by {
+    if whole.value() != 0 {
+      lengths.digits_from_bits(whole.value().abs(), whole.magnitude.bit_length(), result)
+    }
+  }
+
   Int(i128(whole.magnitude.bit_length()) * 30_102_999_566 / 100_000_000_000)
 }

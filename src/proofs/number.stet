@@ -113,16 +113,28 @@ pub proof fn compare_with_product(bound: Number, a: Number, b: Number) {
 
   in_units(a)
   in_units(b)
-  in_finer_units(bound, 0)
+  in_finer_units(bound)
   decimals.multiply(a.value(), -2 * max_exponent, b.value(), -2 * max_exponent)
   decimals.compare(bound.value() * scale(0), a.value() * b.value(), -4 * max_exponent)
 }
 
-proof fn in_finer_units(a: Number, exponent: Int) {
-  require exponent >= 0
-  claim a.real() == decimal_of(a.value() * scale(exponent), -4 * max_exponent - exponent)
+proof fn in_finer_units(a: Number) {
+  claim a.real() == decimal_of(a.value() * scale(0), -4 * max_exponent)
 
   in_units(a)
-  unfold scale(exponent)
-  decimals.shift(a.value(), -2 * max_exponent, exponent + 2 * max_exponent)
+  unfold scale(0)
+  decimals.shift(a.value(), -2 * max_exponent, 2 * max_exponent)
+}
+
+proof fn compare_with_power(a: Number, places: Int) {
+  require places >= 0
+  claim a.real().abs().is_at_most(decimal_of(1, a.exponent + places))
+    == (a.mantissa.value().abs() <= power(10, places))
+  claim decimal_of(1, a.exponent + places).is_at_most(a.real().abs())
+    == (power(10, places) <= a.mantissa.value().abs())
+
+  unfold a.real()
+  decimals.negate(a.mantissa.value(), a.exponent)
+  decimals.shift(1, a.exponent + places, places)
+  decimals.compare(a.mantissa.value().abs(), power(10, places), a.exponent)
 }
