@@ -1,7 +1,13 @@
 // The calculator's arithmetic: each operation's exact answer is rounded to a number of digits.
-import big { Integer }
+import big { Integer, power }
 import ./interval { Interval }
+import ./math/decimals { decimal_of, has_length }
+import ./math/lengths { digit_count }
+import ./math/real { Real, whole }
+import ./math/recipe { Whole }
 import ./number { Number }
+
+part proofs/machine
 
 // The analyzer works with more digits than this, so it bounds the cost of every operation.
 pub type Precision = Int where 1 <= it <= 1000
@@ -14,22 +20,96 @@ pub table Rounding | word: Str   | mode: Round {
 
 pub data Machine { precision: Precision, rounding: Rounding }
 
+// Whether the calculator holds `rounded` when an exact answer is x. This is what the claims mean by
+// rounding, so it uses none of the code below.
+pub spec fn Machine.rounds(self, x: Real, rounded: Real) -> Bool {
+  opaque
+
+  if x == whole(0) { return rounded == x }
+  if x.is_negative() {
+    @rounds_positive(x.neg(), rounded.neg())
+  } else {
+    @rounds_positive(x, rounded)
+  }
+}
+
+spec fn Machine.rounds_positive(self, x: Real, rounded: Real) -> Bool {
+  opaque
+
+  any units: Whole, place: Whole {
+    @rounds_at(x, units.value, place.value) and rounded == decimal_of(units.value, place.value)
+  }
+}
+
+// Whether the last digit that's kept of x is worth 10^place, and x rounds to `units` of those.
+spec fn Machine.rounds_at(self, x: Real, units: Int, place: Int) -> Bool {
+  opaque
+
+  half_below = decimal_of(10 * units - 5, place - 1)
+  half_above = decimal_of(10 * units + 5, place - 1)
+  is_from(x, decimal_of(1, place + @precision - 1), decimal_of(1, place + @precision))
+    and match @rounding {
+      :truncate => is_from(x, decimal_of(units, place), decimal_of(units + 1, place))
+      :half_up => is_from(x, half_below, half_above)
+      :half_even => x.is_between(half_below, half_above)
+        and (units % 2 == 0 or x != half_below and x != half_above)
+    }
+}
+
+inline spec fn is_from(x: Real, start: Real, end: Real) -> Bool {
+  start.is_at_most(x) and x.is_below(end)
+}
+
 // The most that a rounding changes a value, in tenths of a unit in the last place.
 fn Machine.tenths_of_unit(self) -> Int {
   if @rounding == :truncate { 10 } else { 5 }
 }
 
 // The most that rounding changes any value, as a part of that value.
-pub fn Machine.relative_error(self) -> Number { Number(@tenths_of_unit(), -@precision) }
+pub fn Machine.relative_error(self) -> Number {
+  claim every x: Real, rounded: Real {
+    if @rounds(x, rounded) { rounded.sub(x).is_within(result.real().mul(x.abs())) }
+  } by {
+    within_relative_error(self, x, rounded)
+  }
+
+  claim result.value() > 0
+
+  Number(@tenths_of_unit(), -@precision)
+}
 
 // The most that rounding changes any value in the range.
 pub fn Machine.absolute_error(self, range: Interval) -> Number {
+  claim if succeeds {
+    every x: Real, rounded: Real {
+      if range.holds(x) and @rounds(x, rounded) { rounded.sub(x).is_within(result.real()) }
+    }
+  } by {
+    if range.is_zero() {
+      unfold @rounds(x, rounded)
+    } else {
+      real.within_by_size(x, range.magnitude().real())
+      within_absolute_error(self, x, rounded, range.magnitude().ceiling_order())
+    }
+  }
+
   if range.is_zero() { return Number(0) }
   Number.of(Integer.from_int(@tenths_of_unit()), range.magnitude().ceiling_order() - @precision - 1)
 }
 
 // Rounding never swaps the order of two values, so the ends of a range round to the ends.
 pub fn Machine.round(self, range: Interval) -> Interval {
+  claim if succeeds {
+    every x: Real, rounded: Real {
+      if range.holds(x) and @rounds(x, rounded) { result.holds(rounded) }
+    }
+  } by {
+    number_rounds_alike(self, range.low, result.low)
+    number_rounds_alike(self, range.high, result.high)
+    keeps_order(self, range.low.real(), result.low.real(), x, rounded)
+    keeps_order(self, x, rounded, range.high.real(), result.high.real())
+  }
+
   Interval(
     range.low.rounded(@precision, @rounding.mode),
     range.high.rounded(@precision, @rounding.mode),

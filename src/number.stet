@@ -67,6 +67,7 @@ pub fn Number.new(mantissa: Int, exponent: Exponent = 0) -> Number {
 }
 
 pub fn Number.of(take mantissa: Integer, exponent: Int) -> Number {
+  claim if succeeds { result.mantissa.value() == (old mantissa).value() }
   claim if succeeds { result.value() == (old mantissa).value() * scale(exponent) }
   claim if succeeds {
     result.real() == decimal_of((old mantissa).value(), exponent)
@@ -185,8 +186,17 @@ pub fn Number.without_trailing_zeros(self) -> Number {
   Number.of(divided(@mantissa, power_of_ten(zeros), :down), @exponent + zeros)
 }
 
+pub spec fn Number.rounds_to(self, rounded: Number, digits: Int, rounding: Round) -> Bool {
+  excess = digit_count(@mantissa.value().abs()) - digits
+  if excess <= 0 { return rounded.real() == @real() }
+  kept = rounded.mantissa.value()
+  rounded.real() == decimal_of(kept, @exponent + excess)
+    and big.is_rounded_quotient(kept, @mantissa.value(), power(10, excess), rounding)
+}
+
 // Rounds to exactly `digits` significant digits, as a calculator or a printed figure does.
 pub fn Number.rounded(self, digits: Digits, rounding: Round) -> Number {
+  claim if succeeds { @rounds_to(result, digits, rounding) }
   claim if succeeds and rounding == :floor { result.value() <= @value() }
   claim if succeeds and rounding == :ceiling { result.value() >= @value() }
 
@@ -329,6 +339,10 @@ fn shorten(take mantissa: Integer, exponent: Int, digits: Digits, toward: Direct
 }
 
 fn divided(dividend: Integer, divisor: Integer, rounding: Round) -> Integer {
+  claim if divisor.value() > 0 {
+    big.is_rounded_quotient(result.value(), dividend.value(), divisor.value(), rounding)
+  }
+
   claim if divisor.value() > 0 and rounding == :floor {
     result.value() * divisor.value() <= dividend.value()
   }

@@ -325,3 +325,14 @@ pub proof fn sqrt_is_root(x: Real) {
     mul_associates(root.mul(root), x, x)
   }
 }
+
+pub proof fn distance_is_within(center: Real, x: Real, limit: Real) {
+  require x.is_between(center.sub(limit), center.add(limit))
+  claim center.sub(x).is_within(limit)
+
+  sub_undoes_add(x, center)
+  add_to_both(x.sub(center), limit, center)
+  add_to_both(limit.neg(), x.sub(center), center)
+  neg_of_sum(x, center.neg())
+  within_by_size(x.sub(center), limit)
+}

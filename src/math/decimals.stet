@@ -1,6 +1,9 @@
 // Decimals as real numbers, with no limit on their digits or exponents.
 import big { power }
+import ./estimates
+import ./lengths
 import ./real { Real, whole }
+import ./recipe { Whole }
 
 pub spec fn ten_to(exponent: Int) -> Real {
   opaque
@@ -19,6 +22,23 @@ pub spec fn decimal_of(mantissa: Int, exponent: Int) -> Real {
   opaque
 
   whole(mantissa).mul(ten_to(exponent))
+}
+
+// Whether x is a whole number that's within 10^length of zero, times a power of ten. Unless the
+// length is 0, that says that x has at most so many significant digits.
+pub spec fn has_length(x: Real, length: Int) -> Bool {
+  opaque
+
+  any mantissa: Whole, exponent: Whole {
+    x == decimal_of(mantissa.value, exponent.value) and mantissa.value.abs() <= power(10, length)
+  }
+}
+
+// Whether x is a multiple of 10^place.
+pub spec fn ends_by(x: Real, place: Int) -> Bool {
+  opaque
+
+  any units: Whole { x == decimal_of(units.value, place) }
 }
 
 proof fn next_power(exponent: Int) {
@@ -158,4 +178,71 @@ pub proof fn raise_exponent(a: Int, low: Int, high: Int) {
     prove power(10, high - low) >= 10
     compare(a, a * power(10, high - low), low)
   }
+}
+
+pub proof fn has_length_by(mantissa: Int, exponent: Int, length: Int) {
+  require mantissa.abs() <= power(10, length)
+  claim has_length(decimal_of(mantissa, exponent), length)
+
+  unfold has_length(decimal_of(mantissa, exponent), length)
+  (m, e) = (Whole { value: mantissa }, Whole { value: exponent })
+  prove decimal_of(mantissa, exponent) == decimal_of(m.value, e.value)
+}
+
+proof fn multiple_ends_by(mantissa: Int, exponent: Int, place: Int) {
+  require place <= exponent
+  claim ends_by(decimal_of(mantissa, exponent), place)
+
+  shift(mantissa, exponent, exponent - place)
+  unfold ends_by(decimal_of(mantissa, exponent), place)
+  units = Whole { value: mantissa * power(10, exponent - place) }
+  prove decimal_of(mantissa, exponent) == decimal_of(units.value, place)
+}
+
+// A number's last digit is no further from its first than its length allows.
+pub proof fn short_number_ends_by(x: Real, length: Int, place: Int) {
+  require length > 0, has_length(x, length), decimal_of(1, place + length - 1).is_at_most(x.abs())
+  claim ends_by(x, place)
+
+  unfold has_length(x, length)
+  prove every m: Whole, e: Whole {
+    if x == decimal_of(m.value, e.value) and m.value.abs() <= power(10, length) {
+      ends_by(x, place)
+    }
+  } by {
+    if place <= e.value {
+      multiple_ends_by(m.value, e.value, place)
+    } else {
+      negate(m.value, e.value)
+      shift(1, e.value + length, length)
+      compare(m.value.abs(), power(10, length), e.value)
+      raise_exponent(1, e.value + length, place + length - 1)
+      negate(1, place + length - 1)
+      real.neg_twice(x)
+      multiple_ends_by(1, place + length - 1, place)
+      multiple_ends_by(-1, place + length - 1, place)
+    }
+  }
+}
+
+pub proof fn length_of_neg(x: Real, length: Int) {
+  require has_length(x, length)
+  claim has_length(x.neg(), length)
+
+  unfold has_length(x, length)
+  prove every m: Whole, e: Whole {
+    if x == decimal_of(m.value, e.value) and m.value.abs() <= power(10, length) {
+      has_length(x.neg(), length)
+    }
+  } by {
+    negate(m.value, e.value)
+    has_length_by(-m.value, e.value, length)
+  }
+}
+
+pub proof fn length_of_zero(length: Int) {
+  claim has_length(whole(0), length)
+
+  of_whole(0)
+  has_length_by(0, 0, length)
 }
