@@ -2,6 +2,9 @@
 // doesn't round, as when it subtracts two nearby numbers or multiplies by ten.
 import ./formula { Formula, Operation }
 import ./interval { Interval }
+import ./math/decimals { ends_by, has_length }
+import ./math/real { Real, whole }
+import ./meaning { answer_of, are_short_enough }
 import ./number { Digits, Number }
 
 // A value of length n is a whole number that's within 10^n of zero, times a power of ten. So a
@@ -9,9 +12,15 @@ import ./number { Digits, Number }
 pub type Length = Size
 
 pub fn length_of(value: Number) -> Length {
+  claim if succeeds { has_length(value.real(), result) }
+
+  proof decimals.length_of_zero(0)
   if value.is_zero() { return 0 }
   shortest = value.without_trailing_zeros()
-  shortest.ceiling_order() - shortest.exponent
+  length = shortest.ceiling_order() - shortest.exponent
+  proof unfold shortest.real()
+  proof decimals.has_length_by(shortest.mantissa.value(), shortest.exponent, length)
+  length
 }
 
 // What the calculator holds after each step so far.
@@ -21,7 +30,27 @@ pub data Registers {
   is_constant: List<Bool> = [],
 }
 
+// Whether the registers are right about the first of these values.
+pub spec fn Registers.hold(self, values: [Real]) -> Bool {
+  @lengths.size == @ranges.size and @ranges.size <= values.size and every at in 0..@ranges.size {
+    @ranges[at].holds(values[at]) and has_length(values[at], @lengths[at])
+  }
+}
+
 pub fn Registers.push(edit self, take range: Interval, length: Length, is_constant: Bool) {
+  claim if succeeds { @ranges.size == old @ranges.size + 1 }
+  claim if succeeds {
+    every values: List<Real> {
+      at = old @ranges.size
+      if (old self).hold(values)
+          and at < values.size
+          and (old range).holds(values[at])
+          and has_length(values[at], length) {
+        @hold(values)
+      }
+    }
+  }
+
   @lengths.push(if is_constant and range.is_point() { length_of(range.low) } else { length })
   @ranges.push(range)
   @is_constant.push(is_constant)
@@ -42,27 +71,96 @@ pub fn Registers.answer_length(
   answer: Interval,
   digits: Digits,
 ) -> Length? {
+  claim if succeeds and result is some(length) {
+    every inputs: List<Real>, values: List<Real> {
+      if @hold(values)
+          and are_short_enough(formula, inputs)
+          and answer.holds(answer_of(operation, inputs, values)) {
+        has_length(answer_of(operation, inputs, values), length)
+      }
+    }
+  } by {
+    length = result else 0
+    if operation is :unary(_, x) { decimals.length_of_neg(values[x], length) }
+    if operation is :binary(:multiply, x, y) {
+      decimals.length_of_product(values[x], @lengths[x], values[y], @lengths[y])
+    }
+  }
+
   match operation {
     :input(input) => try formula.inputs[input].digits
     :constant(value) => length_of(value)
     :unary(:negate | :abs, operand) => @lengths[operand]
     :unary(:sqrt, _) => none
     :binary(:multiply, left, right) => @lengths[left] + @lengths[right]
-    :binary(:divide, left, right) => {
-      if not @is_constant[right] { return none }
-      reciprocal = Interval.whole(1).div(@ranges[right], digits)
-      if reciprocal.is_point() { @lengths[left] + length_of(reciprocal.low) } else { none }
+    :binary(:divide, left, right) => @quotient_length(left, right, digits)
+    :binary(:add | :subtract, left, right) => @sum_length(left, right, answer)
+  }
+}
+
+fn Registers.quotient_length(self, left: Size, right: Size, digits: Digits) -> Length? {
+  claim if succeeds and result is some(length) {
+    every values: List<Real> {
+      if @hold(values) { has_length(values[left].div(values[right]), length) }
     }
-    :binary(:add | :subtract, left, right) => {
-      if answer.is_zero() { return 0 }
-      last_place = min(try @last_place(left), try @last_place(right))
-      max(answer.magnitude().ceiling_order() - last_place, 0)
+  } by {
+    length = result else 0
+    prove has_length(whole(1).div(values[right]), length - @lengths[left])
+    decimals.length_of_product(
+      values[left],
+      @lengths[left],
+      values[right].inverse(),
+      length - @lengths[left],
+    )
+  }
+
+  if not @is_constant[right] { return none }
+  reciprocal = Interval.whole(1).div(@ranges[right], digits)
+  if reciprocal.is_point() { @lengths[left] + length_of(reciprocal.low) } else { none }
+}
+
+// This does for a difference too.
+fn Registers.sum_length(self, left: Size, right: Size, answer: Interval) -> Length? {
+  claim if succeeds and result is some(length) {
+    every values: List<Real>, sum: Real {
+      (x, y) = (meaning.item(values, left), meaning.item(values, right))
+      if @hold(values) and answer.holds(sum) and (sum == x.add(y) or sum == x.sub(y)) {
+        has_length(sum, length)
+      }
     }
   }
+
+  proof decimals.length_of_zero(0)
+  if answer.is_zero() { return 0 }
+  last_place = min(try @last_place(left), try @last_place(right))
+  size = answer.magnitude()
+  top = size.ceiling_order()
+  prove every values: List<Real>, sum: Real {
+    (x, y) = (meaning.item(values, left), meaning.item(values, right))
+    if @hold(values) and answer.holds(sum) and (sum == x.add(y) or sum == x.sub(y)) {
+      has_length(sum, max(top - last_place, 0))
+    }
+  } by {
+    real.within_by_size(sum, size.real())
+    decimals.length_of_sum(values[left], values[right], last_place, top)
+  }
+
+  max(top - last_place, 0)
 }
 
 // Returns a power of ten that the step's value is always a multiple of. Near zero there's none.
 fn Registers.last_place(self, step: Size) -> Int? {
+  claim if result is some(place) {
+    every values: List<Real>, finer: Int {
+      if @hold(values) and finer <= place { ends_by(values[step], finer) }
+    }
+  } by {
+    place = result else 0
+    decimals.lengthen(values[step], @lengths[step], max(@lengths[step], 1))
+    decimals.short_number_ends_by(values[step], max(@lengths[step], 1), place)
+    decimals.ends_by_finer_place(values[step], place, finer)
+  }
+
   range = @ranges[step]
   if range.has_zero() { return none }
   range.least_magnitude().order() + 1 - max(@lengths[step], 1)

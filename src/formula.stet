@@ -21,6 +21,14 @@ pub data Step { operation: Operation, line: Int, text: Text }
 // The last step gives the result.
 pub data Formula { inputs: List<Input>, steps: List<Step> } where steps.size > 0
 
+pub spec fn Operation.uses_only_before(self, step: Int) -> Bool {
+  match self {
+    :input(_) | :constant(_) => true
+    :unary(_, operand) => operand < step
+    :binary(_, left, right) => left < step and right < step
+  }
+}
+
 pub fn Operation.operands(self) -> List<Size> {
   match self {
     :input(_) | :constant(_) => []

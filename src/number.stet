@@ -3,6 +3,7 @@
 import big { Integer, power }
 import ./math/decimals { decimal_of }
 import ./math/lengths { digit_count }
+import ./math/numerals
 import ./math/real { Real }
 
 part proofs/number
@@ -174,6 +175,7 @@ pub fn Number.order(self) -> Int {
 pub fn Number.ceiling_order(self) -> Int {
   require not @is_zero()
 
+  claim result == @exponent + digit_count(@mantissa.value().abs() - 1)
   claim @real().abs().is_at_most(decimal_of(1, result))
 
   proof compare_with_power(self, digit_count(@mantissa.value().abs() - 1))
@@ -181,9 +183,19 @@ pub fn Number.ceiling_order(self) -> Int {
 }
 
 pub fn Number.without_trailing_zeros(self) -> Number {
+  claim if succeeds { result.value() == @value() }
+
   digits = @mantissa.magnitude.decimal()
   zeros = digits.size - digits.trim_chars("0").size
-  Number.of(divided(@mantissa, power_of_ten(zeros), :down), @exponent + zeros)
+  kept = divided(@mantissa, power_of_ten(zeros), :down)
+  proof if not @is_zero() {
+    numerals.trim_number(@mantissa.value().abs())
+    size = value_of_digits(digits.trim_chars("0"), 10)
+    exact_quotient(kept.value(), if @mantissa.value() < 0 { -size } else { size }, power(10, zeros))
+  }
+
+  proof rescale(kept.value(), @exponent, zeros)
+  Number.of(kept, @exponent + zeros)
 }
 
 pub spec fn Number.rounds_to(self, rounded: Number, digits: Int, rounding: Round) -> Bool {

@@ -246,3 +246,91 @@ pub proof fn length_of_zero(length: Int) {
   of_whole(0)
   has_length_by(0, 0, length)
 }
+
+pub proof fn lengthen(x: Real, length: Int, longer: Int) {
+  require has_length(x, length), length <= longer
+  claim has_length(x, longer)
+
+  unfold has_length(x, length)
+  unfold has_length(x, longer)
+  lengths.powers_grow(length, longer)
+}
+
+pub proof fn length_of_product(x: Real, x_length: Int, y: Real, y_length: Int) {
+  require has_length(x, x_length), has_length(y, y_length), x_length >= 0, y_length >= 0
+  claim has_length(x.mul(y), x_length + y_length)
+
+  unfold has_length(x, x_length)
+  unfold has_length(y, y_length)
+  prove every a: Whole, e: Whole, b: Whole, f: Whole {
+    if x == decimal_of(a.value, e.value)
+        and a.value.abs() <= power(10, x_length)
+        and y == decimal_of(b.value, f.value)
+        and b.value.abs() <= power(10, y_length) {
+      has_length(x.mul(y), x_length + y_length)
+    }
+  } by {
+    multiply(a.value, e.value, b.value, f.value)
+    big.exponents_add(10, x_length, y_length)
+    estimates.multiply_limits(a.value, power(10, x_length), b.value, power(10, y_length))
+    has_length_by(a.value * b.value, e.value + f.value, x_length + y_length)
+  }
+}
+
+// A sum has no digits beyond its operands' last place.
+pub proof fn length_of_sum(x: Real, y: Real, place: Int, top: Int) {
+  spec length = max(top - place, 0)
+
+  require ends_by(x, place), ends_by(y, place)
+
+  claim if x.add(y).abs().is_at_most(decimal_of(1, top)) { has_length(x.add(y), length) }
+  claim if x.sub(y).abs().is_at_most(decimal_of(1, top)) { has_length(x.sub(y), length) }
+
+  unfold ends_by(x, place)
+  unfold ends_by(y, place)
+  prove every a: Whole, b: Whole {
+    if x == decimal_of(a.value, place) and y == decimal_of(b.value, place) {
+      ends_by(x.add(y), place) and ends_by(x.sub(y), place)
+    }
+  } by {
+    negate(b.value, place)
+    add(a.value, b.value, place)
+    add(a.value, -b.value, place)
+    multiple_ends_by(a.value + b.value, place, place)
+    multiple_ends_by(a.value - b.value, place, place)
+  }
+
+  raise_exponent(1, top, place + length)
+  length_of_multiple(x.add(y), place, length)
+  length_of_multiple(x.sub(y), place, length)
+}
+
+proof fn length_of_multiple(x: Real, place: Int, length: Int) {
+  spec fits = x.abs().is_at_most(decimal_of(1, place + length))
+
+  require ends_by(x, place), length >= 0
+
+  claim if fits { has_length(x, length) }
+
+  unfold ends_by(x, place)
+  prove every units: Whole {
+    if x == decimal_of(units.value, place) and fits { has_length(x, length) }
+  } by {
+    negate(units.value, place)
+    shift(1, place + length, length)
+    compare(units.value.abs(), power(10, length), place)
+    has_length_by(units.value, place, length)
+  }
+}
+
+pub proof fn ends_by_finer_place(x: Real, place: Int, finer: Int) {
+  require ends_by(x, place), finer <= place
+  claim ends_by(x, finer)
+
+  unfold ends_by(x, place)
+  prove every units: Whole {
+    if x == decimal_of(units.value, place) { ends_by(x, finer) }
+  } by {
+    multiple_ends_by(units.value, place, finer)
+  }
+}

@@ -42,7 +42,7 @@ pub proof fn scale_down(a: Int, b: Int, factor: Int) {
   claim if a * factor <= b * factor and factor > 0 { a <= b }
 }
 
-proof fn multiply_limits(a: Int, a_limit: Int, b: Int, b_limit: Int) {
+pub proof fn multiply_limits(a: Int, a_limit: Int, b: Int, b_limit: Int) {
   require is_within(a, a_limit), is_within(b, b_limit)
   claim is_within(a * b, a_limit * b_limit)
 

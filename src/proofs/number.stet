@@ -138,3 +138,8 @@ proof fn compare_with_power(a: Number, places: Int) {
   decimals.shift(1, a.exponent + places, places)
   decimals.compare(a.mantissa.value().abs(), power(10, places), a.exponent)
 }
+
+proof fn exact_quotient(rounded: Int, exact: Int, divisor: Int) {
+  require -divisor < rounded * divisor - exact * divisor < divisor
+  claim rounded == exact
+}

@@ -1,0 +1,61 @@
+// What a formula means, in truth and on the calculator. The claims about bounds are in these terms,
+// so nothing here uses the analyzer's arithmetic.
+import ./formula { Formula, Operation }
+import ./machine { Machine }
+import ./math/decimals { has_length }
+import ./math/real { Real, whole }
+
+// One choice of the inputs, with each step's true value and what the calculator gets for it.
+pub spec data Run { inputs: List<Real>, exact: List<Real>, computed: List<Real> }
+
+pub inline spec fn item(values: [Real], at: Int) -> Real {
+  if 0 <= at < values.size { values[at] } else { whole(0) }
+}
+
+// The exact answer of an operation, when the steps have these values.
+pub spec fn answer_of(operation: Operation, inputs: [Real], values: [Real]) -> Real {
+  match operation {
+    :input(input) => item(inputs, input)
+    :constant(value) => value.real()
+    :unary(:negate, x) => item(values, x).neg()
+    :unary(:abs, x) => item(values, x).abs()
+    :unary(:sqrt, x) => item(values, x).sqrt()
+    :binary(:add, x, y) => item(values, x).add(item(values, y))
+    :binary(:subtract, x, y) => item(values, x).sub(item(values, y))
+    :binary(:multiply, x, y) => item(values, x).mul(item(values, y))
+    :binary(:divide, x, y) => item(values, x).div(item(values, y))
+  }
+}
+
+pub spec fn is_defined(operation: Operation, values: [Real]) -> Bool {
+  if operation is :unary(:sqrt, square) { return not item(values, square).is_negative() }
+  if operation is :binary(:divide, _, divisor) { return item(values, divisor) != whole(0) }
+  true
+}
+
+// Whether no step divides by zero or takes the root of a negative number.
+pub spec fn is_safe(formula: Formula, values: [Real]) -> Bool {
+  every at in 0..formula.steps.size { is_defined(formula.steps[at].operation, values) }
+}
+
+// Whether each input has no more digits than it was declared to have.
+pub spec fn are_short_enough(formula: Formula, inputs: [Real]) -> Bool {
+  every at in 0..formula.inputs.size {
+    if formula.inputs[at].digits is some(count) { has_length(item(inputs, at), count) }
+  }
+}
+
+pub spec fn Run.is_true_to(self, formula: Formula) -> Bool {
+  @exact.size == formula.steps.size and every at in 0..formula.steps.size {
+    @exact[at] == answer_of(formula.steps[at].operation, @inputs, @exact)
+  }
+}
+
+pub spec fn Run.follows(self, formula: Formula, machine: Machine) -> Bool {
+  @is_true_to(formula)
+    and are_short_enough(formula, @inputs)
+    and @computed.size == formula.steps.size
+    and every at in 0..formula.steps.size {
+      machine.rounds(answer_of(formula.steps[at].operation, @inputs, @computed), @computed[at])
+    }
+}
