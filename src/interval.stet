@@ -126,6 +126,13 @@ pub fn Interval.widened(self, digits: Digits) -> Interval {
 
 pub fn Interval.neg(self) -> Interval {
   claim every x: Real {
+    if result.holds(x) { @holds(x.neg()) }
+  } by {
+    real.negate_both(@low.real().neg(), x)
+    real.negate_both(x, @high.real().neg())
+  }
+
+  claim every x: Real {
     if @holds(x) { result.holds(x.neg()) }
   } by {
     real.negate_both(@low.real(), x)

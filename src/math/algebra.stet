@@ -336,3 +336,13 @@ pub proof fn distance_is_within(center: Real, x: Real, limit: Real) {
   neg_of_sum(x, center.neg())
   within_by_size(x.sub(center), limit)
 }
+
+pub proof fn sum_is_within(x: Real, x_limit: Real, y: Real, y_limit: Real, limit: Real) {
+  require x.is_within(x_limit), y.is_within(y_limit), x_limit.add(y_limit).is_at_most(limit)
+  claim x.add(y).is_within(limit)
+
+  sums_in_order(x, x_limit, y, y_limit)
+  sums_in_order(x_limit.neg(), x, y_limit.neg(), y)
+  neg_of_sum(x_limit, y_limit)
+  negate_both(x_limit.add(y_limit), limit)
+}

@@ -140,3 +140,15 @@ pub spec fn Real.sqrt(self) -> Real {
 
   @mul(@inverse_root()).abs()
 }
+
+// Some unknown numbers, each from -1 to 1.
+pub spec data Unknowns { values: List<Real> }
+
+// One that's missing or out of range counts as zero.
+pub spec fn Unknowns.at(self, at: Int) -> Real {
+  opaque
+
+  claim result.is_within(whole(1))
+
+  if 0 <= at < @values.size and @values[at].is_within(whole(1)) { @values[at] } else { whole(0) }
+}
