@@ -346,3 +346,16 @@ pub proof fn sum_is_within(x: Real, x_limit: Real, y: Real, y_limit: Real, limit
   neg_of_sum(x_limit, y_limit)
   negate_both(x_limit.add(y_limit), limit)
 }
+
+// This holds even if the limit is zero.
+pub proof fn part_of_limit(x: Real, limit: Real) {
+  require x.is_within(limit)
+  claim x.div(limit).is_within(whole(1)), limit.mul(x.div(limit)) == x
+
+  negate_both(limit, whole(0))
+  div_undoes_mul(x, limit)
+  if limit.is_positive() {
+    scale_both(x.div(limit), whole(1), limit)
+    scale_both(x.div(limit), whole(-1), limit)
+  }
+}

@@ -1,0 +1,209 @@
+// How what a model holds changes with its terms.
+part of taylor
+
+proof fn empty_holds_zero(model: Model) {
+  require every layer in model.layers { layer.size == 0 }
+  claim every point: Unknowns { model.holds(point, whole(0)) } by {
+    zeros = model.layers.map(_ => whole(0))
+    prove every layer in model.layers { adds_up(layer, point, whole(0)) } by {
+      prove allows(layer, []) and sum_with(layer, point, [], layer.size) == whole(0)
+    }
+
+    total_of_zeros(zeros, zeros.size)
+    holds_total(model, point, zeros)
+  }
+}
+
+proof fn total_of_zeros(zeros: [Real], count: Int) {
+  require every zero in zeros { zero == whole(0) }
+  claim total(zeros, count) == whole(0)
+
+  if count > 0 { total_of_zeros(zeros, count - 1) }
+}
+
+proof fn holds_total(model: Model, point: Unknowns, sums: [Real]) {
+  require model.has_sums(point, sums)
+  claim model.holds(point, total(sums, sums.size))
+
+  unfold model.holds(point, total(sums, sums.size))
+}
+
+proof fn position_finds(range: Interval, x: Real) {
+  require range.holds(x)
+  claim position(range, x).is_within(whole(1))
+  claim center(range).add(radius(range).mul(position(range, x))) == x
+
+  (middle, reach, offset) = (center(range), radius(range), x.sub(center(range)))
+  ends_from_center(range.low.real(), range.high.real())
+  unfold position(range, x)
+  real.sub_undoes_add(x, middle)
+  real.add_to_both(offset, reach, middle)
+  real.add_to_both(reach.neg(), offset, middle)
+  real.part_of_limit(offset, reach)
+}
+
+proof fn ends_from_center(low: Real, high: Real) {
+  spec half = decimals.decimal_of(5, -1)
+  claim high.add(low).mul(half).add(high.sub(low).mul(half)) == high by {
+    real.distribute(high.add(low), high.sub(low), half)
+    real.regroup_sum(high, low, high, low.neg())
+    half_of_double(high)
+  }
+
+  claim high.add(low).mul(half).sub(high.sub(low).mul(half)) == low by {
+    real.distribute(high.add(low), high.sub(low).neg(), half)
+    real.neg_of_sum(high, low.neg())
+    real.regroup_sum(high, low, high.neg(), low)
+    half_of_double(low)
+  }
+}
+
+proof fn half_of_double(x: Real) {
+  spec half = decimals.decimal_of(5, -1)
+  claim x.add(x).mul(half) == x
+
+  decimals.add(5, 5, -1)
+  decimals.shift_once(1, 0)
+  decimals.of_whole(1)
+  real.distribute(x, x, half)
+  real.distribute(half, half, x)
+}
+
+// The term at `at`, which may be new, has had `coefficient` added to it.
+proof fn term_grows(
+  before: Layer,
+  after: Layer,
+  at: Int,
+  monomial: Monomial,
+  coefficient: Interval,
+) {
+  spec was = before.entry_list()
+  spec now = after.entry_list()
+
+  require 0 <= at <= was.size, now.size == max(was.size, at + 1), now[at].key == monomial
+  require every i in 0..was.size {
+    now[i].key == was[i].key and (i == at or identical(now[i].value, was[i].value))
+  }
+
+  require every a: Real, c: Real {
+    if coefficient.holds(c)
+        and (if at < was.size { was[at].value.holds(a) } else { a == whole(0) }) {
+      now[at].value.holds(a.add(c))
+    }
+  }
+
+  claim every point: Unknowns, sum: Real, c: Real {
+    if adds_up(before, point, sum) and coefficient.holds(c) {
+      adds_up(after, point, sum.add(c.mul(product_of(monomial, point))))
+    }
+  } by {
+    grown = sum.add(c.mul(product_of(monomial, point)))
+    prove every picks: List<Real> {
+      if allows(before, picks) and sum == sum_with(before, point, picks, before.size) {
+        adds_up(after, point, grown)
+      }
+    } by {
+      changed = if at < was.size {
+        picks.with_item_at(at, picks[at].add(c))
+      } else {
+        picks + [whole(0).add(c)]
+      }
+
+      pick_grows(before, after, point, picks, changed, at, c, before.size)
+      prove allows(after, changed) and grown == sum_with(after, point, changed, after.size)
+    }
+  }
+}
+
+proof fn pick_grows(
+  before: Layer,
+  after: Layer,
+  point: Unknowns,
+  picks: [Real],
+  changed: [Real],
+  at: Int,
+  c: Real,
+  count: Int,
+) {
+  require at >= 0,
+    count <= before.size,
+    count <= after.size,
+    count <= picks.size,
+    count <= changed.size
+  require every i in 0..count { after.entry_list()[i].key == before.entry_list()[i].key }
+  require every i in 0..count {
+    changed[i] == if i == at { picks[i].add(c) } else { picks[i] }
+  }
+
+  decreases count
+  claim sum_with(after, point, changed, count)
+    == if at < count {
+      sum_with(before, point, picks, count)
+        .add(c.mul(product_of(after.entry_list()[at].key, point)))
+    } else {
+      sum_with(before, point, picks, count)
+    }
+
+  if count <= 0 { return }
+  last = count - 1
+  pick_grows(before, after, point, picks, changed, at, c, last)
+  (rest, power) =
+    (sum_with(before, point, picks, last), product_of(after.entry_list()[last].key, point))
+  if at == last {
+    real.distribute(picks[last], c, power)
+    real.add_associates(rest, picks[last].mul(power), c.mul(power))
+  }
+
+  if at < last {
+    real.swap_addends(
+      rest,
+      picks[last].mul(power),
+      c.mul(product_of(after.entry_list()[at].key, point)),
+    )
+  }
+}
+
+proof fn layer_grows(
+  before: Model,
+  after: Model,
+  degree: Int,
+  point: Unknowns,
+  x: Real,
+  more: Real,
+) {
+  require before.holds(point, x),
+    after.layers.size == before.layers.size,
+    0 <= degree < before.layers.size
+  require every at in 0..before.layers.size {
+    at == degree or identical(after.layers[at], before.layers[at])
+  }
+
+  require every sum: Real {
+    if adds_up(before.layers[degree], point, sum) {
+      adds_up(after.layers[degree], point, sum.add(more))
+    }
+  }
+
+  claim after.holds(point, x.add(more))
+
+  unfold before.holds(point, x)
+  prove every sums: List<Real> {
+    if before.has_sums(point, sums) { after.holds(point, total(sums, sums.size).add(more)) }
+  } by {
+    changed = sums.with_item_at(degree, sums[degree].add(more))
+    total_grows(sums, degree, more, sums.size)
+    holds_total(after, point, changed)
+  }
+}
+
+proof fn total_grows(sums: [Real], at: Int, more: Real, count: Int) {
+  require 0 <= at < sums.size, count <= sums.size
+  decreases count
+  claim total(sums.with_item_at(at, sums[at].add(more)), count)
+    == if at < count { total(sums, count).add(more) } else { total(sums, count) }
+
+  if count <= 0 { return }
+  total_grows(sums, at, more, count - 1)
+  real.add_associates(total(sums, count - 1), sums[count - 1], more)
+  real.swap_addends(total(sums, count - 1), sums[count - 1], more)
+}
