@@ -57,8 +57,13 @@ spec fn sum_with(layer: Layer, point: Unknowns, picks: [Real], count: Int) -> Re
   decreases count
 
   if count <= 0 or count > min(layer.size, picks.size) { return whole(0) }
-  last = picks[count - 1].mul(product_of(layer.entry_list()[count - 1].key, point))
-  sum_with(layer, point, picks, count - 1).add(last)
+  sum_with(layer, point, picks, count - 1).add(term_with(layer, point, picks, count - 1))
+}
+
+inline spec fn term_with(layer: Layer, point: Unknowns, picks: [Real], at: Int) -> Real {
+  require 0 <= at < min(layer.size, picks.size)
+
+  picks[at].mul(product_of(layer.entry_list()[at].key, point))
 }
 
 // How far along its range x is, from -1 to 1.
@@ -95,7 +100,7 @@ pub fn Model.constant(take range: Interval, degree: Size, digits: Digits) -> Mod
 
   var model = Model { layers: List.filled(degree + 1, Layer()), digits }
   proof empty_holds_zero(model)
-  model.add_term([], range)
+  model.add_constant(range)
   model
 }
 
@@ -161,6 +166,16 @@ fn Model.add_term(edit self, take monomial: Monomial, take coefficient: Interval
   if coefficient.is_zero() { return }
   (degree, digits) = (monomial.size, @digits)
   add_to_layer(edit @layers[degree], monomial, coefficient, digits)
+}
+
+fn Model.add_constant(edit self, take range: Interval) {
+  claim if succeeds {
+    every point: Unknowns, x: Real, c: Real {
+      if (old self).holds(point, x) and (old range).holds(c) { @holds(point, x.add(c)) }
+    }
+  }
+
+  @add_term([], range)
 }
 
 fn add_to_layer(edit layer: Layer, monomial: Monomial, coefficient: Interval, digits: Digits) {
@@ -247,43 +262,261 @@ fn is_square(monomial: Monomial) -> Bool {
 }
 
 pub fn Model.neg(take self) -> Model {
-  for edit layer in @layers {
-    for _, edit coefficient in layer { coefficient = coefficient.neg() }
+  claim every point: Unknowns, x: Real {
+    if (old self).holds(point, x) { result.holds(point, x.neg()) }
+  } by {
+    model_is_negated(old self, result, point, x)
   }
 
+  for edit layer in @layers { negate(edit layer) }
+
   self
+}
+
+fn negate(edit layer: Layer) {
+  claim is_opposite(old layer, layer)
+
+  for at in 0..layer.size {
+    edit coefficient = layer.value_at(at)
+    coefficient = coefficient.neg()
+  }
 }
 
 pub fn Model.add(take self, other: Model) -> Model {
-  for layer in other.layers {
-    for monomial, coefficient in layer { @add_term(monomial, coefficient) }
+  claim if succeeds {
+    every point: Unknowns, x: Real, y: Real {
+      if (old self).holds(point, x) and other.holds(point, y) { result.holds(point, x.add(y)) }
+    }
+  } by {
+    unfold other.holds(point, y)
+  }
+
+  for degree, layer in other.layers {
+    invariant every point: Unknowns, x: Real, sums: List<Real> {
+      if (old self).holds(point, x) and other.has_sums(point, sums) {
+        @holds(point, x.add(total(sums, degree)))
+      }
+    }
+
+    @add_layer(layer)
+    prove every point: Unknowns, x: Real, sums: List<Real> {
+      if (old self).holds(point, x) and other.has_sums(point, sums) {
+        @holds(point, x.add(total(sums, degree + 1)))
+      }
+    } by {
+      real.add_associates(x, total(sums, degree), sums[degree])
+    }
   }
 
   self
 }
 
+fn Model.add_layer(edit self, layer: Layer) {
+  claim if succeeds {
+    every point: Unknowns, x: Real, sum: Real {
+      if (old self).holds(point, x) and adds_up(layer, point, sum) { @holds(point, x.add(sum)) }
+    }
+  }
+
+  for at in 0..layer.size {
+    invariant every point: Unknowns, x: Real, picks: List<Real> {
+      if (old self).holds(point, x) and allows(layer, picks) {
+        @holds(point, x.add(sum_with(layer, point, picks, at)))
+      }
+    }
+
+    @add_term(layer.key_at(at), layer.value_at(at))
+    prove every point: Unknowns, x: Real, picks: List<Real> {
+      if (old self).holds(point, x) and allows(layer, picks) {
+        @holds(point, x.add(sum_with(layer, point, picks, at + 1)))
+      }
+    } by {
+      real.add_associates(x, sum_with(layer, point, picks, at), term_with(layer, point, picks, at))
+    }
+  }
+}
+
 pub fn Model.mul(self, other: Model) -> Model {
+  claim if succeeds {
+    every point: Unknowns, x: Real, y: Real {
+      if @holds(point, x) and other.holds(point, y) { result.holds(point, x.mul(y)) }
+    }
+  } by {
+    prove result.holds(point, whole(0).add(x.mul(y)))
+  }
+
   var product = @like(Interval.whole(0))
   product.add_product(self, other)
   product
 }
 
 fn Model.add_product(edit self, left: Model, right: Model) {
+  require right.layers.size == @layers.size
+
+  claim if succeeds {
+    every point: Unknowns, x: Real, a: Real, b: Real {
+      if (old self).holds(point, x) and left.holds(point, a) and right.holds(point, b) {
+        @holds(point, x.add(a.mul(b)))
+      }
+    }
+  } by {
+    unfold left.holds(point, a)
+    unfold right.holds(point, b)
+  }
+
   // The range of the layers of `right` that would take the product past the model's degree.
   var beyond = Interval.whole(0)
   for degree, layer in left.layers {
-    room = @degree() - degree
-    for monomial, coefficient in layer {
-      for other_layer in right.layers[..=room] {
-        for other, factor in other_layer {
-          @add_term((monomial + other).sorted(), coefficient.mul(factor, @digits))
-        }
+    invariant every point: Unknowns, rights: List<Real> {
+      if right.has_sums(point, rights) { beyond.holds(total_from(rights, rights.size - degree)) }
+    }
+
+    invariant every point: Unknowns, x: Real, lefts: List<Real>, rights: List<Real> {
+      if (old self).holds(point, x)
+          and left.has_sums(point, lefts)
+          and right.has_sums(point, rights) {
+        @holds(point, x.add(total(lefts, degree).mul(total(rights, rights.size))))
       }
     }
 
-    @add_term([], left.layer_range(degree).mul(beyond, @digits))
+    room = right.degree() - degree
+    @add_layer_product(layer, right, room)
+    @add_constant(left.layer_range(degree).mul(beyond, @digits))
+    prove every point: Unknowns, x: Real, lefts: List<Real>, rights: List<Real> {
+      if (old self).holds(point, x)
+          and left.has_sums(point, lefts)
+          and right.has_sums(point, rights) {
+        @holds(point, x.add(total(lefts, degree + 1).mul(total(rights, rights.size))))
+      }
+    } by {
+      prove beyond.holds(total_from(rights, room + 1))
+      product_in_two_parts(x, lefts, degree, rights, room + 1)
+    }
+
     beyond = beyond.add(right.layer_range(room), @digits)
   }
+}
+
+// Adds the product of a layer and the layers of `right` whose degree is at most `room`.
+fn Model.add_layer_product(edit self, layer: Layer, right: Model, room: Size) {
+  claim if succeeds {
+    every point: Unknowns, x: Real, sum: Real, sums: List<Real> {
+      if (old self).holds(point, x) and adds_up(layer, point, sum) and right.has_sums(point, sums) {
+        @holds(point, x.add(sum.mul(total(sums, room + 1))))
+      }
+    }
+  }
+
+  for at in 0..layer.size {
+    invariant every point: Unknowns, x: Real, picks: List<Real>, sums: List<Real> {
+      if (old self).holds(point, x) and allows(layer, picks) and right.has_sums(point, sums) {
+        @holds(point, x.add(sum_with(layer, point, picks, at).mul(total(sums, room + 1))))
+      }
+    }
+
+    @add_term_product(layer.key_at(at), layer.value_at(at), right, room)
+    prove every point: Unknowns, x: Real, picks: List<Real>, sums: List<Real> {
+      if (old self).holds(point, x) and allows(layer, picks) and right.has_sums(point, sums) {
+        @holds(point, x.add(sum_with(layer, point, picks, at + 1).mul(total(sums, room + 1))))
+      }
+    } by {
+      add_in_turn(
+        x,
+        sum_with(layer, point, picks, at),
+        term_with(layer, point, picks, at),
+        total(sums, room + 1),
+      )
+    }
+  }
+}
+
+// Does the same for one term.
+fn Model.add_term_product(
+  edit self,
+  monomial: Monomial,
+  coefficient: Interval,
+  right: Model,
+  room: Size,
+) {
+  claim if succeeds {
+    every point: Unknowns, x: Real, c: Real, sums: List<Real> {
+      if (old self).holds(point, x) and coefficient.holds(c) and right.has_sums(point, sums) {
+        @holds(point, x.add(c.mul(product_of(monomial, point)).mul(total(sums, room + 1))))
+      }
+    }
+  }
+
+  for degree in 0..room + 1 {
+    invariant every point: Unknowns, x: Real, c: Real, sums: List<Real> {
+      if (old self).holds(point, x) and coefficient.holds(c) and right.has_sums(point, sums) {
+        @holds(point, x.add(total(sums, degree).mul(c.mul(product_of(monomial, point)))))
+      }
+    }
+
+    @add_multiple(right.layers[degree], monomial, coefficient)
+    prove every point: Unknowns, x: Real, c: Real, sums: List<Real> {
+      if (old self).holds(point, x) and coefficient.holds(c) and right.has_sums(point, sums) {
+        @holds(point, x.add(total(sums, degree + 1).mul(c.mul(product_of(monomial, point)))))
+      }
+    } by {
+      add_in_turn(x, total(sums, degree), sums[degree], c.mul(product_of(monomial, point)))
+    }
+  }
+}
+
+fn Model.add_multiple(edit self, layer: Layer, monomial: Monomial, coefficient: Interval) {
+  claim if succeeds {
+    every point: Unknowns, x: Real, c: Real, sum: Real {
+      if (old self).holds(point, x) and coefficient.holds(c) and adds_up(layer, point, sum) {
+        @holds(point, x.add(sum.mul(c.mul(product_of(monomial, point)))))
+      }
+    }
+  }
+
+  for at in 0..layer.size {
+    invariant every point: Unknowns, x: Real, c: Real, picks: List<Real> {
+      if (old self).holds(point, x) and coefficient.holds(c) and allows(layer, picks) {
+        @holds(
+          point,
+          x.add(sum_with(layer, point, picks, at).mul(c.mul(product_of(monomial, point)))),
+        )
+      }
+    }
+
+    @add_term(joined(monomial, layer.key_at(at)), coefficient.mul(layer.value_at(at), @digits))
+    prove every point: Unknowns, x: Real, c: Real, picks: List<Real> {
+      if (old self).holds(point, x) and coefficient.holds(c) and allows(layer, picks) {
+        @holds(
+          point,
+          x.add(sum_with(layer, point, picks, at + 1).mul(c.mul(product_of(monomial, point)))),
+        )
+      }
+    } by {
+      real.regroup_product(
+        c,
+        picks[at],
+        product_of(monomial, point),
+        product_of(layer.key_at(at), point),
+      )
+      add_in_turn(
+        x,
+        sum_with(layer, point, picks, at),
+        term_with(layer, point, picks, at),
+        c.mul(product_of(monomial, point)),
+      )
+    }
+  }
+}
+
+fn joined(a: Monomial, b: Monomial) -> Monomial {
+  claim every point: Unknowns {
+    product_of(result, point) == product_of(a, point).mul(product_of(b, point))
+  } by {
+    monomials.join(a, b, point)
+    monomials.reorder(result, a + b, point)
+  }
+
+  (a + b).sorted()
 }
 
 // Returns roughly one layer over a number. This only guides a division or a root, each of which
@@ -314,7 +547,7 @@ pub fn Model.div(self, divisor: Model, range: Interval) -> Model? {
     quotient = quotient.add(next)
   }
 
-  quotient.add_term([], left_over.range().div(range, @digits))
+  quotient.add_constant(left_over.range().div(range, @digits))
   quotient
 }
 
@@ -337,6 +570,6 @@ pub fn Model.sqrt(self, range: Interval) -> Model? {
   // The true root is `root` plus `left_over` over the sum of the two.
   sum = root.range().add(range, @digits)
   if sum.has_zero() { return none }
-  root.add_term([], left_over.range().div(sum, @digits))
+  root.add_constant(left_over.range().div(sum, @digits))
   root
 }

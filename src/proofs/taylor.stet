@@ -207,3 +207,132 @@ proof fn total_grows(sums: [Real], at: Int, more: Real, count: Int) {
   real.add_associates(total(sums, count - 1), sums[count - 1], more)
   real.swap_addends(total(sums, count - 1), sums[count - 1], more)
 }
+
+spec fn is_opposite(layer: Layer, negated: Layer) -> Bool {
+  (was, now) = (layer.entry_list(), negated.entry_list())
+  now.size == was.size and every at in 0..was.size {
+    now[at].key == was[at].key
+      and now[at].value.low.value() == -was[at].value.high.value()
+      and now[at].value.high.value() == -was[at].value.low.value()
+  }
+}
+
+proof fn layer_is_negated(layer: Layer, negated: Layer, point: Unknowns, sum: Real) {
+  require is_opposite(layer, negated), adds_up(layer, point, sum)
+  claim adds_up(negated, point, sum.neg())
+
+  prove every picks: List<Real> {
+    if allows(layer, picks) {
+      adds_up(negated, point, sum_with(layer, point, picks, layer.size).neg())
+    }
+  } by {
+    opposites = picks.map(pick => pick.neg())
+    sum_is_negated(layer, negated, point, picks, opposites, layer.size)
+    prove every at in 0..layer.size { negated.entry_list()[at].value.holds(opposites[at]) } by {
+      prove layer.entry_list()[at].value.neg().holds(picks[at].neg())
+    }
+
+    prove allows(negated, opposites)
+  }
+}
+
+proof fn sum_is_negated(
+  layer: Layer,
+  negated: Layer,
+  point: Unknowns,
+  picks: [Real],
+  opposites: [Real],
+  count: Int,
+) {
+  require is_opposite(layer, negated),
+    count <= layer.size,
+    picks.size == layer.size,
+    are_opposite(picks, opposites)
+  decreases count
+  claim sum_with(negated, point, opposites, count) == sum_with(layer, point, picks, count).neg()
+
+  if count <= 0 { return }
+  sum_is_negated(layer, negated, point, picks, opposites, count - 1)
+  real.neg_of_product(product_of(layer.entry_list()[count - 1].key, point), picks[count - 1])
+  real.neg_of_sum(
+    sum_with(layer, point, picks, count - 1),
+    term_with(layer, point, picks, count - 1),
+  )
+}
+
+spec fn are_opposite(values: [Real], opposites: [Real]) -> Bool {
+  opposites.size == values.size and every at in 0..values.size { opposites[at] == values[at].neg() }
+}
+
+proof fn model_is_negated(model: Model, negated: Model, point: Unknowns, x: Real) {
+  require model.holds(point, x), negated.layers.size == model.layers.size
+  require every at in 0..model.layers.size { is_opposite(model.layers[at], negated.layers[at]) }
+  claim negated.holds(point, x.neg())
+
+  unfold model.holds(point, x)
+  prove every sums: List<Real> {
+    if model.has_sums(point, sums) { negated.holds(point, total(sums, sums.size).neg()) }
+  } by {
+    opposites = sums.map(sum => sum.neg())
+    prove every at in 0..sums.size { adds_up(negated.layers[at], point, opposites[at]) } by {
+      layer_is_negated(model.layers[at], negated.layers[at], point, sums[at])
+    }
+
+    total_is_negated(sums, opposites, sums.size)
+    holds_total(negated, point, opposites)
+  }
+}
+
+proof fn total_is_negated(sums: [Real], opposites: [Real], count: Int) {
+  require count <= sums.size, are_opposite(sums, opposites)
+  decreases count
+  claim total(opposites, count) == total(sums, count).neg()
+
+  if count <= 0 { return }
+  total_is_negated(sums, opposites, count - 1)
+  real.neg_of_sum(total(sums, count - 1), sums[count - 1])
+}
+
+spec fn total_from(sums: [Real], start: Int) -> Real {
+  decreases sums.size - start
+
+  if 0 <= start < sums.size { total_from(sums, start + 1).add(sums[start]) } else { whole(0) }
+}
+
+proof fn split_total(sums: [Real], at: Int) {
+  require 0 <= at <= sums.size
+  decreases sums.size - at
+  claim total(sums, at).add(total_from(sums, at)) == total(sums, sums.size)
+
+  if at == sums.size { return }
+  split_total(sums, at + 1)
+  real.add_associates(total(sums, at), sums[at], total_from(sums, at + 1))
+}
+
+proof fn add_in_turn(x: Real, first: Real, second: Real, factor: Real) {
+  claim x.add(first.mul(factor)).add(second.mul(factor)) == x.add(first.add(second).mul(factor))
+
+  real.distribute(first, second, factor)
+  real.add_associates(x, first.mul(factor), second.mul(factor))
+}
+
+proof fn product_in_two_parts(x: Real, lefts: [Real], at: Int, rights: [Real], cut: Int) {
+  spec right = total(rights, rights.size)
+
+  require 0 <= at < lefts.size, 0 <= cut <= rights.size
+
+  claim x.add(total(lefts, at + 1).mul(right))
+    == x
+      .add(total(lefts, at).mul(right))
+      .add(lefts[at].mul(total(rights, cut)))
+      .add(lefts[at].mul(total_from(rights, cut)))
+
+  split_total(rights, cut)
+  add_in_turn(
+    x.add(total(lefts, at).mul(right)),
+    total(rights, cut),
+    total_from(rights, cut),
+    lefts[at],
+  )
+  add_in_turn(x, total(lefts, at), lefts[at], right)
+}
