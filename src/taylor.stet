@@ -533,43 +533,179 @@ fn Model.estimate(self, degree: Size, divisor: Number) -> Model {
   estimate
 }
 
+// A quotient or a root that's being worked out, and what it doesn't yet account for.
+data Partial { found: Model, left_over: Model }
+
+// Whether `left_over` is x - found * y.
+spec fn Partial.divides(self, point: Unknowns, x: Real, y: Real) -> Bool {
+  any q: Real {
+    @found.holds(point, q) and @left_over.holds(point, x.sub(q.mul(y)))
+  }
+}
+
+// Whether `left_over` is x - found * found.
+spec fn Partial.takes_root(self, point: Unknowns, x: Real) -> Bool {
+  any r: Real {
+    @found.holds(point, r) and @left_over.holds(point, x.sub(r.mul(r)))
+  }
+}
+
 // This is long division, a degree at a time. `range` is the divisor's, and mustn't have zero.
 // Returns none if the divisor's model is too rough to divide by.
 pub fn Model.div(self, divisor: Model, range: Interval) -> Model? {
-  leading = divisor.constant_term().middle(@digits)
-  if leading.is_zero() { return none }
-
-  // `left_over` is always self - quotient * divisor.
-  var quotient = @like(Interval.whole(0)), left_over = self
-  for degree in 0..@layers.size {
-    next = left_over.estimate(degree, leading)
-    left_over.add_product(next.neg(), divisor)
-    quotient = quotient.add(next)
+  claim if succeeds and result is some(model) {
+    every point: Unknowns, x: Real, y: Real {
+      if @holds(point, x) and divisor.holds(point, y) and range.holds(y) {
+        model.holds(point, x.div(y))
+      }
+    }
   }
 
-  quotient.add_constant(left_over.range().div(range, @digits))
-  quotient
+  leading = divisor.constant_term().middle(@digits)
+  if leading.is_zero() { return none }
+  var partial = @start_quotient()
+  for degree in 0..@layers.size {
+    invariant every point: Unknowns, x: Real, y: Real {
+      if @holds(point, x) and divisor.holds(point, y) { partial.divides(point, x, y) }
+    }
+
+    next = partial.left_over.estimate(degree, leading)
+    partial = partial.extend_quotient(next, divisor)
+  }
+
+  partial.finish_quotient(range)
+}
+
+fn Model.start_quotient(self) -> Partial {
+  claim if succeeds {
+    every point: Unknowns, x: Real, y: Real {
+      if @holds(point, x) { result.divides(point, x, y) }
+    }
+  } by {
+    prove result.found.holds(point, whole(0))
+      and result.left_over.holds(point, x.sub(whole(0).mul(y)))
+  }
+
+  Partial { found: @like(Interval.whole(0)), left_over: self }
+}
+
+fn Partial.extend_quotient(take self, next: Model, divisor: Model) -> Partial {
+  claim if succeeds {
+    every point: Unknowns, x: Real, y: Real, q: Real {
+      if divisor.holds(point, y)
+          and (old @found).holds(point, q)
+          and (old @left_over).holds(point, x.sub(q.mul(y))) {
+        result.divides(point, x, y)
+      }
+    }
+  } by {
+    n = next.sample(point)
+    division_step(x, y, q, n)
+    prove result.found.holds(point, q.add(n))
+      and result.left_over.holds(point, x.sub(q.add(n).mul(y)))
+  }
+
+  @left_over.add_product(next.neg(), divisor)
+  @found = @found.add(next)
+  self
+}
+
+fn Partial.finish_quotient(take self, divisor: Interval) -> Model {
+  claim if succeeds {
+    every point: Unknowns, x: Real, y: Real, q: Real {
+      if divisor.holds(y)
+          and (old @found).holds(point, q)
+          and (old @left_over).holds(point, x.sub(q.mul(y))) {
+        result.holds(point, x.div(y))
+      }
+    }
+  } by {
+    division_ends(x, y, q)
+  }
+
+  @found.add_constant(@left_over.range().div(divisor, @found.digits))
+  @found
 }
 
 // `range` is the true root's. Returns none if the root comes too close to zero to be followed.
 pub fn Model.sqrt(self, range: Interval) -> Model? {
+  claim if succeeds and result is some(model) {
+    every point: Unknowns, x: Real {
+      if @holds(point, x) and not x.is_negative() and range.holds(x.sqrt()) {
+        model.holds(point, x.sqrt())
+      }
+    }
+  }
+
   leading = @constant_term().middle(@digits)
   if leading.sign() <= 0 { return none }
   first = leading.sqrt(@digits, :floor)
-
-  // `left_over` is always self - root * root.
-  var root = @like(Interval.point(first)), left_over = self
-  left_over.add_product(root.neg(), root)
+  var partial = @start_root(first)
   for degree in 1..@layers.size {
-    next = left_over.estimate(degree, first.add(first, @digits, :floor))
-    left_over.add_product(next.neg(), root)
-    root = root.add(next)
-    left_over.add_product(next.neg(), root)
+    invariant every point: Unknowns, x: Real {
+      if @holds(point, x) { partial.takes_root(point, x) }
+    }
+
+    next = partial.left_over.estimate(degree, first.add(first, @digits, :floor))
+    partial = partial.extend_root(next)
   }
 
-  // The true root is `root` plus `left_over` over the sum of the two.
-  sum = root.range().add(range, @digits)
+  partial.finish_root(range)
+}
+
+fn Model.start_root(self, first: Number) -> Partial {
+  claim if succeeds {
+    every point: Unknowns, x: Real {
+      if @holds(point, x) { result.takes_root(point, x) }
+    }
+  } by {
+    r = first.real()
+    prove result.found.holds(point, r) and result.left_over.holds(point, x.add(r.neg().mul(r)))
+  }
+
+  root = @like(Interval.point(first))
+  var left_over = self
+  left_over.add_product(root.neg(), root)
+  Partial { found: root, left_over }
+}
+
+fn Partial.extend_root(take self, next: Model) -> Partial {
+  claim if succeeds {
+    every point: Unknowns, x: Real, r: Real {
+      if (old @found).holds(point, r) and (old @left_over).holds(point, x.sub(r.mul(r))) {
+        result.takes_root(point, x)
+      }
+    }
+  } by {
+    n = next.sample(point)
+    root_step(x, r, n)
+    prove result.found.holds(point, r.add(n))
+      and result.left_over.holds(point, x.sub(r.add(n).mul(r.add(n))))
+  }
+
+  @left_over.add_product(next.neg(), @found)
+  @found = @found.add(next)
+  @left_over.add_product(next.neg(), @found)
+  self
+}
+
+// The true root is the one that's found, plus what's left over divided by the sum of the two.
+fn Partial.finish_root(take self, range: Interval) -> Model? {
+  claim if succeeds and result is some(model) {
+    every point: Unknowns, x: Real, r: Real {
+      if not x.is_negative()
+          and range.holds(x.sqrt())
+          and (old @found).holds(point, r)
+          and (old @left_over).holds(point, x.sub(r.mul(r))) {
+        model.holds(point, x.sqrt())
+      }
+    }
+  } by {
+    root_ends(x, r)
+  }
+
+  sum = @found.range().add(range, @found.digits)
   if sum.has_zero() { return none }
-  root.add_constant(left_over.range().div(sum, @digits))
-  root
+  @found.add_constant(@left_over.range().div(sum, @found.digits))
+  @found
 }

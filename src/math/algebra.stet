@@ -359,3 +359,19 @@ pub proof fn part_of_limit(x: Real, limit: Real) {
     scale_both(x.div(limit), whole(-1), limit)
   }
 }
+
+pub proof fn differences_chain(x: Real, y: Real, z: Real) {
+  claim x.sub(y).add(y.sub(z)) == x.sub(z)
+
+  add_associates(x.sub(y), y, z.neg())
+  sub_undoes_add(x, y)
+}
+
+pub proof fn difference_of_squares(x: Real, y: Real) {
+  claim x.sub(y).mul(x.add(y)) == x.mul(x).sub(y.mul(y))
+
+  distribute(x, y, x.sub(y))
+  distribute(x, y.neg(), x)
+  distribute(x, y.neg(), y)
+  differences_chain(x.mul(x), x.mul(y), y.mul(y))
+}

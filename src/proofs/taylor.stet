@@ -336,3 +336,57 @@ proof fn product_in_two_parts(x: Real, lefts: [Real], at: Int, rights: [Real], c
   )
   add_in_turn(x, total(lefts, at), lefts[at], right)
 }
+
+// One of the values that a model holds. An estimate stands for nothing, so any will do for it.
+spec fn Model.sample(self, point: Unknowns) -> Real {
+  opaque
+
+  claim @holds(point, result)
+
+  sums = @layers.map(layer => sample_of(layer, point))
+  proof holds_total(self, point, sums)
+  total(sums, sums.size)
+}
+
+spec fn sample_of(layer: Layer, point: Unknowns) -> Real {
+  opaque
+
+  claim adds_up(layer, point, result)
+
+  lows = layer.entry_list().map(entry => entry.value.low.real())
+  prove allows(layer, lows)
+  sum_with(layer, point, lows, layer.size)
+}
+
+proof fn division_step(x: Real, y: Real, q: Real, n: Real) {
+  claim x.sub(q.mul(y)).add(n.neg().mul(y)) == x.sub(q.add(n).mul(y))
+
+  add_in_turn(x, q, n, y.neg())
+}
+
+proof fn division_ends(x: Real, y: Real, q: Real) {
+  require y != whole(0)
+  claim q.add(x.sub(q.mul(y)).div(y)) == x.div(y)
+
+  real.distribute(x, q.mul(y).neg(), y.inverse())
+  real.div_undoes_mul(q, y)
+  real.sub_undoes_add(x.div(y), q)
+}
+
+proof fn root_step(x: Real, r: Real, n: Real) {
+  claim x.sub(r.mul(r)).add(n.neg().mul(r)).add(n.neg().mul(r.add(n)))
+    == x.sub(r.add(n).mul(r.add(n)))
+
+  division_step(x, r, r, n)
+  division_step(x, r.add(n), r, n)
+}
+
+proof fn root_ends(x: Real, r: Real) {
+  require not x.is_negative(), r.add(x.sqrt()) != whole(0)
+  claim r.add(x.sub(r.mul(r)).div(r.add(x.sqrt()))) == x.sqrt()
+
+  real.sqrt_is_root(x)
+  real.difference_of_squares(x.sqrt(), r)
+  real.div_undoes_mul(x.sqrt().sub(r), x.sqrt().add(r))
+  real.sub_undoes_add(x.sqrt(), r)
+}
