@@ -2,7 +2,8 @@
 import ./boxes { InputBox }
 import ./formula { Formula, Operation }
 import ./interval { Interval }
-import ./math/real { whole }
+import ./math/real { Real, Unknowns, whole }
+import ./meaning { Run, answer_of, is_defined, item }
 import ./number { Digits, Number, OutOfRange }
 import ./taylor { Model }
 
@@ -17,6 +18,11 @@ pub data Obstacle { hazard: Hazard, step: Size, world: World, spread: Number }
 
 pub fn whole_box(formula: Formula) -> InputBox { formula.inputs.map(input => input.range) }
 
+// Whether each range holds its step's value. There may be more values than ranges so far.
+pub spec fn all_hold(ranges: [Interval], values: [Real]) -> Bool {
+  ranges.size <= values.size and every at in 0..ranges.size { ranges[at].holds(values[at]) }
+}
+
 // Returns the range of the next step's exact answer, given the ranges of the steps before it.
 pub fn next_range(
   operation: Operation,
@@ -25,6 +31,19 @@ pub fn next_range(
   world: World,
   digits: Digits,
 ) -> Interval {
+  claim if succeeds {
+    every inputs: List<Real>, values: List<Real> {
+      if boxes.holds(box, inputs) and all_hold(earlier, values) {
+        is_defined(operation, values) and result.holds(answer_of(operation, inputs, values))
+      }
+    }
+  }
+
+  claim if succeeds { operation.uses_only_before(earlier.size) }
+  claim if succeeds and operation is :input(input) {
+    input < box.size and identical(result, box[input])
+  }
+
   claim if succeeds and operation is :binary(:divide, _, divisor) {
     not earlier[divisor].holds(whole(0))
   }
@@ -70,25 +89,89 @@ pub fn zero_result(step: Size, range: Interval, digits: Digits) -> Obstacle {
 
 // Returns a range for the true value of each step, or fails with an Obstacle.
 pub fn exact_ranges(formula: Formula, box: [Interval], digits: Digits) -> List<Interval> {
-  var ranges = List<Interval>(), models = List<Model>()
-  is_point = box.all(side => side.is_point())
-  for at, step in formula.steps {
-    {
-      var range = next_range(step.operation, ranges, box, :exact, digits)
-      if not is_point {
-        model =
-          next_model(step.operation, models, ranges, range, taylor.degree_for(box.size), digits)
-        range = range.intersect(model.range())
-        models.push(model)
+  claim if succeeds { result.size == formula.steps.size }
+  claim if succeeds {
+    every run: Run {
+      if boxes.holds(box, run.inputs) and run.is_true_to(formula) {
+        meaning.is_safe(formula, run.exact) and all_hold(result, run.exact)
       }
-
-      ranges.push(range)
-    } catch OutOfRange {} {
-      fail out_of_range(at, :exact)
     }
   }
 
-  ranges
+  var known = Known { is_point: box.all(side => side.is_point()) }
+  for at, step in formula.steps {
+    invariant known.ranges.size == at
+    invariant every run: Run {
+      if boxes.holds(box, run.inputs) and run.is_true_to(formula) {
+        known.is_right(box, run)
+          and every done in 0..at { is_defined(formula.steps[done].operation, run.exact) }
+      }
+    }
+
+    known.advance(step.operation, box, digits) catch OutOfRange {} { fail out_of_range(at, :exact) }
+  }
+
+  known.ranges
+}
+
+// What's known of each step so far. A box that's a single point needs no models.
+data Known { is_point: Bool, ranges: List<Interval> = [], models: List<Model> = [] }
+
+spec fn Known.is_right(self, box: [Interval], run: Run) -> Bool {
+  all_hold(@ranges, run.exact)
+    and (@is_point
+      or @models.size == @ranges.size
+        and models_hold(@models, point_of(box, run.inputs), run.exact))
+}
+
+spec fn models_hold(models: [Model], point: Unknowns, values: [Real]) -> Bool {
+  models.size <= values.size and every at in 0..models.size { models[at].holds(point, values[at]) }
+}
+
+// The values of the models' variables at these inputs.
+spec fn point_of(box: [Interval], inputs: [Real]) -> Unknowns {
+  opaque
+
+  claim result.values.size == box.size
+  claim every at in 0..box.size {
+    result.values[at] == taylor.position(box[at], item(inputs, at))
+  }
+
+  side = box.last() else return Unknowns { values: [] }
+  last = box.size - 1
+  Unknowns {
+    values: point_of(box[..last], inputs).values + [taylor.position(side, item(inputs, last))],
+  }
+}
+
+fn Known.advance(edit self, operation: Operation, box: [Interval], digits: Digits) {
+  spec at = old @ranges.size
+  claim if succeeds { @ranges.size == at + 1 }
+  claim if succeeds {
+    every run: Run {
+      if boxes.holds(box, run.inputs)
+          and (old self).is_right(box, run)
+          and at < run.exact.size
+          and run.exact[at] == answer_of(operation, run.inputs, run.exact) {
+        is_defined(operation, run.exact) and @is_right(box, run)
+      }
+    }
+  }
+
+  var range = next_range(operation, @ranges, box, :exact, digits)
+  if not @is_point {
+    model = next_model(operation, @models, @ranges, range, taylor.degree_for(box.size), digits)
+    prove every run: Run {
+      if boxes.holds(box, run.inputs) and @is_right(box, run) {
+        model.holds(point_of(box, run.inputs), answer_of(operation, run.inputs, run.exact))
+      }
+    }
+
+    range = range.intersect(model.range())
+    @models.push(model)
+  }
+
+  @ranges.push(range)
 }
 
 // Returns a model of the next step, whose value is known to be in `range`.
@@ -100,6 +183,25 @@ fn next_model(
   degree: Size,
   digits: Digits,
 ) -> Model {
+  claim if succeeds {
+    every point: Unknowns, inputs: List<Real>, values: List<Real> {
+      answer = answer_of(operation, inputs, values)
+      is_placed = if operation is :input(input) {
+        point.values.get(input) == taylor.position(range, answer)
+      } else {
+        true
+      }
+
+      if is_placed
+          and models_hold(models, point, values)
+          and all_hold(ranges, values)
+          and is_defined(operation, values)
+          and range.holds(answer) {
+        result.holds(point, answer)
+      }
+    }
+  }
+
   model: Model? = match operation {
     :input(input) => Model.input(input, range, degree, digits)
     :constant(_) => none
@@ -126,6 +228,14 @@ fn next_model(
 // Returns the range of `part / sum`, where `sum` is `part + other` and isn't zero. That's how much
 // a sum magnifies the relative error of its part.
 pub fn weight(part: Interval, other: Interval, sum: Interval, digits: Digits) -> Interval {
+  claim if succeeds {
+    every x: Real, y: Real {
+      if part.holds(x) and other.holds(y) and sum.holds(x.add(y)) { result.holds(x.div(x.add(y))) }
+    }
+  } by {
+    if x != whole(0) { weights_agree(x, y) }
+  }
+
   direct = part.div(sum, digits)
   if part.has_zero() { return direct }
 
@@ -133,4 +243,14 @@ pub fn weight(part: Interval, other: Interval, sum: Interval, digits: Digits) ->
   one = Interval.whole(1)
   inverse = one.add(other.div(part, digits), digits)
   if inverse.has_zero() { direct } else { direct.intersect(one.div(inverse, digits)) }
+}
+
+proof fn weights_agree(x: Real, y: Real) {
+  require x != whole(0), x.add(y) != whole(0)
+  claim whole(1).div(whole(1).add(y.div(x))) == x.div(x.add(y))
+
+  real.inverse_inverts(x)
+  real.inverse_twice(x)
+  real.distribute(x, y, x.inverse())
+  real.inverse_of_product(x.add(y), x.inverse())
 }
