@@ -6,10 +6,14 @@ import ./exactness { Registers }
 import ./formula { Formula, Operation }
 import ./interval { Interval }
 import ./machine { Machine }
-import ./math/real { whole }
+import ./math/decimals
+import ./math/real { Real, Unknowns, whole }
+import ./meaning { Run, answer_of, is_defined, item }
 import ./number { Digits, Number, OutOfRange, lesser }
 import ./ranges
-import ./terms { Source, Terms, term_digits }
+import ./terms { Source, Terms, extended, extends, term_digits }
+
+part proofs/errors
 
 // The result's true range, and its error. The absolute error is the computed value minus the true
 // one, and the relative error is that over the true value, so it's none if the true value may be
@@ -97,6 +101,14 @@ fn Trace.forget_operands(edit self, at: Size, operation: Operation) {
 
 // The range of the computed value over the true one, given the relative error.
 fn ratio_of(relative: Terms, digits: Digits) -> Interval {
+  claim if succeeds {
+    every noise: Unknowns, x: Real, computed: Real {
+      if holds_relative(relative, noise, x, computed) { result.holds(computed.div(x)) }
+    }
+  } by {
+    ratio_from_error(x, computed)
+  }
+
   Interval.whole(1).add(relative.range(), digits)
 }
 
@@ -115,6 +127,16 @@ fn Trace.with_rounding(self, carried: Terms, at: Size, answer: Interval, error: 
 
 // Returns the smaller of `relative` and the relative error that follows from `absolute`.
 fn tighter_relative(take relative: Terms?, absolute: Terms, exact: Interval) -> Terms? {
+  claim if succeeds and result is some(tighter) {
+    every noise: Unknowns, error: Real, x: Real {
+      if exact.holds(x)
+          and absolute.hold(noise, error)
+          and (if old relative is some(given) { given.hold(noise, error.div(x)) } else { true }) {
+        tighter.hold(noise, error.div(x))
+      }
+    }
+  }
+
   claim if succeeds { (result is none) == exact.holds(whole(0)) }
 
   if exact.has_zero() { return none }
@@ -144,6 +166,40 @@ fn Trace.store(edit self, operation: Operation, answer: Interval) -> Number {
 // Returns the error that a step has from its operands, before its own rounding. In the comments,
 // x and y are the operands' true values, and X and Y are the computed ones.
 fn Trace.carried_absolute(self, at: Size, operation: Operation, unrounded: Interval) -> Terms {
+  claim if succeeds and operation is :unary(:sqrt, _) {
+    every run: Run, noise: Unknowns {
+      if @is_ready(run, noise, at, operation)
+          and unrounded.holds(answer_of(operation, run.inputs, run.computed)) {
+        holds_with_one_more(
+          result,
+          noise,
+          answer_of(operation, run.inputs, run.computed).sub(run.exact[at]),
+        )
+      }
+    }
+  }
+
+  claim if succeeds {
+    every run: Run, noise: Unknowns {
+      if @is_ready(run, noise, at, operation) and operation is not :unary(:sqrt, _) {
+        result.hold(noise, answer_of(operation, run.inputs, run.computed).sub(run.exact[at]))
+      }
+    }
+  } by {
+    (truth, mine) = (run.exact, run.computed)
+    if operation is :unary(:negate, x) { real.neg_of_sum(mine[x], truth[x].neg()) }
+    if operation is :unary(:abs, x) {
+      abs_rule(@exact[x].hull(@computed.ranges[x]), mine[x], truth[x])
+    }
+
+    if operation is :binary(:add | :subtract, x, y) {
+      sum_rule(truth[x], mine[x], truth[y], mine[y])
+    }
+
+    if operation is :binary(:multiply, x, y) { product_rule(truth[x], mine[x], truth[y], mine[y]) }
+    if operation is :binary(:divide, x, y) { quotient_rule(truth[x], mine[x], truth[y], mine[y]) }
+  }
+
   match operation {
     :input(_) | :constant(_) => Terms.zero()
     :unary(:negate, x) => @absolute[x].neg()
@@ -163,13 +219,39 @@ fn Trace.carried_absolute(self, at: Size, operation: Operation, unrounded: Inter
 // Does the same for the relative error, of a step whose true value isn't zero. In the comments, r
 // and s are the operands' relative errors. Returns none if one that's needed isn't known.
 fn Trace.carried_relative(self, at: Size, operation: Operation) -> Terms? {
+  claim if succeeds and result is some(carried) {
+    every run: Run, noise: Unknowns {
+      if @is_ready(run, noise, at, operation) and run.exact[at] != whole(0) {
+        holds_relative(
+          carried,
+          noise,
+          run.exact[at],
+          answer_of(operation, run.inputs, run.computed),
+        )
+      }
+    }
+  } by {
+    (truth, mine) = (run.exact, run.computed)
+    if operation is :unary(:negate, x) { relative_neg_rule(truth[x], mine[x]) }
+    if operation is :binary(:add, x, y) { relative_sum_rule(truth[x], mine[x], truth[y], mine[y]) }
+    if operation is :binary(:subtract, x, y) {
+      relative_difference_rule(truth[x], mine[x], truth[y], mine[y])
+    }
+
+    if operation is :binary(:multiply, x, y) {
+      relative_product_rule(truth[x], mine[x], truth[y], mine[y])
+    }
+
+    if operation is :binary(:divide, x, y) {
+      relative_quotient_rule(truth[x], mine[x], truth[y], mine[y])
+    }
+  }
+
   match operation {
     :input(_) | :constant(_) => Terms.zero()
     :unary(:negate, x) => @relative[x]
-    :unary(:abs, x) => (try @relative[x]).times(slope_of_abs(@ratio(x).hull(Interval.whole(1))))
-    // sqrt(1 + r) - 1 = r / (sqrt(1 + r) + 1)
-    :unary(:sqrt, x) =>
-      (try @relative[x]).over(@ratio(x).sqrt(term_digits).add(Interval.whole(1), term_digits))
+    :unary(:abs, x) => relative_of_abs(try @relative[x], @ratio(x))
+    :unary(:sqrt, x) => relative_of_root(try @relative[x], @ratio(x))
     :binary(:add, x, y) =>
       @part_of_sum(x, @exact[y], @exact[at]).plus(@part_of_sum(y, @exact[x], @exact[at]))
     :binary(:subtract, x, y) => @part_of_sum(x, @exact[y].neg(), @exact[at])
@@ -186,20 +268,96 @@ fn Trace.carried_relative(self, at: Size, operation: Operation) -> Terms? {
 
 // The range of an earlier step's computed value over its true one, which mustn't be zero.
 fn Trace.ratio(self, step: Size) -> Interval {
+  claim if succeeds {
+    every run: Run, noise: Unknowns {
+      if @knows(run, noise, step) { result.holds(run.computed[step].div(run.exact[step])) }
+    }
+  }
+
   relative = @relative[step] else panic("the step's true value isn't zero")
   @computed.ranges[step].div(@exact[step], term_digits).intersect(ratio_of(relative, term_digits))
 }
 
 // Returns an operand's error over `sum`, which is the true value of that operand plus `other`.
 fn Trace.part_of_sum(self, operand: Size, other: Interval, sum: Interval) -> Terms {
+  claim if succeeds {
+    every run: Run, noise: Unknowns, y: Real {
+      if @knows(run, noise, operand) and other.holds(y) and sum.holds(run.exact[operand].add(y)) {
+        result.hold(
+          noise,
+          run.computed[operand].sub(run.exact[operand]).div(run.exact[operand].add(y)),
+        )
+      }
+    }
+  } by {
+    real.ratios_chain(
+      run.computed[operand].sub(run.exact[operand]),
+      run.exact[operand],
+      run.exact[operand].add(y),
+    )
+  }
+
   weighted = @relative[operand].map(
     relative => relative.times(ranges.weight(@exact[operand], other, sum, term_digits))
   )
   tighter_relative(weighted, @absolute[operand], sum) else panic("the sum isn't zero")
 }
 
+// sqrt(1 + r) - 1 = r / (sqrt(1 + r) + 1)
+fn relative_of_root(relative: Terms, ratio: Interval) -> Terms {
+  claim if succeeds {
+    every noise: Unknowns, x: Real, computed: Real {
+      if holds_relative(relative, noise, x, computed)
+          and ratio.holds(computed.div(x))
+          and not x.is_negative()
+          and not computed.is_negative() {
+        holds_relative(result, noise, x.sqrt(), computed.sqrt())
+      }
+    }
+  } by {
+    real.root_of_quotient(computed, x)
+    relative_root_rule(x, computed)
+  }
+
+  relative.over(ratio.sqrt(term_digits).add(Interval.whole(1), term_digits))
+}
+
+// |1 + r| - |1| is r times a slope of abs between the two.
+fn relative_of_abs(relative: Terms, ratio: Interval) -> Terms {
+  claim if succeeds {
+    every noise: Unknowns, x: Real, computed: Real {
+      if holds_relative(relative, noise, x, computed) and ratio.holds(computed.div(x)) {
+        holds_relative(result, noise, x.abs(), computed.abs())
+      }
+    }
+  } by {
+    real.abs_is_size(x)
+    relative_abs_rule(x, computed)
+  }
+
+  between = ratio.hull(Interval.whole(1))
+  scaled = relative.times(slope_of_abs(between))
+  prove every noise: Unknowns, a: Real {
+    if ratio.holds(a) and relative.hold(noise, a.sub(whole(1))) {
+      scaled.hold(noise, a.abs().sub(whole(1)))
+    }
+  } by {
+    abs_rule(between, a, whole(1))
+  }
+
+  scaled
+}
+
 // The range of (|a| - |b|) / (a - b), for any a and b in `range`.
 fn slope_of_abs(range: Interval) -> Interval {
+  claim every a: Real, b: Real {
+    if range.holds(a) and range.holds(b) { result.holds(slope_between(range, a, b)) }
+  } by {
+    unfold slope_between(range, a, b)
+    decimals.of_whole(1)
+    abs_rule(range, a, b)
+  }
+
   if range.low.sign() >= 0 { return Interval.whole(1) }
   if range.high.sign() <= 0 { return Interval.whole(-1) }
   Interval.plus_or_minus(Number(1))
@@ -208,7 +366,31 @@ fn slope_of_abs(range: Interval) -> Interval {
 // The difference of two roots is that of their squares over their sum. It's also never more than
 // the root of that difference, which is the better bound near zero.
 fn error_of_root(at: Size, error: Terms, sum_of_roots: Interval) -> Terms {
+  claim if succeeds {
+    every noise: Unknowns, x: Real, computed: Real {
+      if noise.values.size == 3 * at
+          and not x.is_negative()
+          and not computed.is_negative()
+          and error.hold(noise, computed.sub(x))
+          and sum_of_roots.holds(x.sqrt().add(computed.sqrt())) {
+        holds_with_one_more(result, noise, computed.sqrt().sub(x.sqrt()))
+      }
+    }
+  } by {
+    root_rule(x, computed)
+  }
+
   root = error.total.sqrt(term_digits, :ceiling)
+  prove every noise: Unknowns, x: Real, computed: Real {
+    if not x.is_negative() and not computed.is_negative() and error.hold(noise, computed.sub(x)) {
+      computed.sqrt().sub(x.sqrt()).is_within(root.real())
+    }
+  } by {
+    terms.within_total(error, noise, computed.sub(x))
+    number.compare_with_product(error.total, root, root)
+    steep_root_rule(x, computed, error.total.real(), root.real())
+  }
+
   if root.is_below(sum_of_roots.low) { return error.over(sum_of_roots) }
   Terms.single(Source { step: at, kind: :steep_root }, root)
 }

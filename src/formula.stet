@@ -29,6 +29,14 @@ pub spec fn Operation.uses_only_before(self, step: Int) -> Bool {
   }
 }
 
+pub spec fn Operation.uses(self, step: Int) -> Bool {
+  match self {
+    :input(_) | :constant(_) => false
+    :unary(_, operand) => operand == step
+    :binary(_, left, right) => left == step or right == step
+  }
+}
+
 pub fn Operation.operands(self) -> List<Size> {
   match self {
     :input(_) | :constant(_) => []
@@ -69,8 +77,22 @@ pub fn Formula.leading_to(self, last: Size) -> Formula {
 
 // Returns, for each step, the last step that uses it, or itself if none does.
 pub fn Formula.last_uses(self) -> List<Size> {
+  claim result.size == @steps.size
+  claim every user in 0..@steps.size {
+    every step in 0..user {
+      if @steps[user].operation.uses(step) { result[step] >= user }
+    }
+  }
+
   var last_uses = List<Size>()
   for at, step in @steps {
+    invariant last_uses.size == at
+    invariant every user in 0..at {
+      every used in 0..user {
+        if @steps[user].operation.uses(used) { last_uses[used] >= user }
+      }
+    }
+
     last_uses.push(at)
     for operand in step.operation.operands() { last_uses[operand] = at }
   }

@@ -59,3 +59,11 @@ pub spec fn Run.follows(self, formula: Formula, machine: Machine) -> Bool {
       machine.rounds(answer_of(formula.steps[at].operation, @inputs, @computed), @computed[at])
     }
 }
+
+pub spec fn Run.true_result(self) -> Real { item(@exact, @exact.size - 1) }
+
+pub spec fn Run.error(self) -> Real { item(@computed, @computed.size - 1).sub(@true_result()) }
+
+pub spec fn Run.is_safe(self, formula: Formula) -> Bool {
+  is_safe(formula, @exact) and is_safe(formula, @computed)
+}

@@ -23,6 +23,22 @@ fn Source.rank(self) -> (Int, Int) { (@step, Int(@kind)) }
 // Claims keep the unknown numbers in a list called the noise, which has three for each step.
 pub spec fn Source.slot(self) -> Int { 3 * @step + Int(@kind) }
 
+pub spec fn extends(more: Unknowns, noise: Unknowns) -> Bool {
+  opaque
+
+  noise.values.size <= more.values.size
+    and every at in 0..noise.values.size { more.values[at] == noise.values[at] }
+}
+
+pub spec fn extended(noise: Unknowns, next: Real) -> Unknowns {
+  opaque
+
+  claim extends(result, noise), result.values.size == noise.values.size + 1
+  claim if next.is_within(whole(1)) { result.at(noise.values.size) == next }
+
+  Unknowns { values: noise.values + [next] }
+}
+
 data Term { source: Source, range: Interval }
 
 // The terms are in order of their sources. `total` is the most that they can add up to.
@@ -30,7 +46,11 @@ pub type Terms { terms: List<Term>, pub readonly total: Number }
   claim is_total(@terms, @total)
 
 // Whether the terms can add up to `error`, with this noise.
-pub spec fn Terms.hold(self, noise: Unknowns, error: Real) -> Bool { add_up(@terms, noise, error) }
+pub spec fn Terms.hold(self, noise: Unknowns, error: Real) -> Bool {
+  opaque
+
+  add_up(@terms, noise, error)
+}
 
 spec fn add_up(terms: [Term], noise: Unknowns, error: Real) -> Bool {
   opaque
@@ -80,14 +100,16 @@ pub fn Terms.zero() -> Terms {
 
 pub fn Terms.single(source: Source, size: Number) -> Terms {
   claim if succeeds {
-    every noise: Unknowns {
-      if source.slot() < noise.values.size {
-        result.hold(noise, size.real().mul(noise.at(source.slot())))
+    every noise: Unknowns, error: Real {
+      if noise.values.size == source.slot() and error.is_within(size.real()) {
+        result.hold(extended(noise, error.div(size.real())), error)
       }
     }
   } by {
-    none_add_up([], noise)
-    one_more([], Term { source, range: Interval.point(size) }, noise, whole(0), size.real())
+    more = extended(noise, error.div(size.real()))
+    real.part_of_limit(error, size.real())
+    none_add_up([], more)
+    one_more([], Term { source, range: Interval.point(size) }, more, whole(0), size.real())
   }
 
   Terms.of([Term { source, range: Interval.point(size) }])

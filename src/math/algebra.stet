@@ -375,3 +375,67 @@ pub proof fn difference_of_squares(x: Real, y: Real) {
   distribute(x, y.neg(), y)
   differences_chain(x.mul(x), x.mul(y), y.mul(y))
 }
+
+pub proof fn ratios_chain(x: Real, y: Real, z: Real) {
+  claim if y != whole(0) { x.div(y).mul(y.div(z)) == x.div(z) }
+
+  mul_associates(x.div(y), y, z.inverse())
+  div_undoes_mul(x, y)
+}
+
+pub proof fn quotient_is_within_one(x: Real, y: Real) {
+  require x.is_within(y.abs())
+  claim x.div(y).is_within(whole(1)), y.mul(x.div(y)) == x
+
+  part_of_limit(x, y.abs())
+  if y.is_negative() {
+    inverse_of_neg(y)
+    neg_of_product(x, y.inverse())
+    within_by_size(x.div(y), whole(1))
+    div_undoes_mul(x, y)
+  }
+}
+
+pub proof fn sizes_differ_less(x: Real, y: Real) {
+  claim x.abs().sub(y.abs()).is_within(x.sub(y).abs())
+
+  size_after_step(x, y)
+  size_after_step(y, x)
+  neg_of_sum(x, y.neg())
+  abs_is_size(x.sub(y))
+  neg_of_sum(y.abs(), x.abs().neg())
+  negate_both(y.abs().sub(x.abs()), x.sub(y).abs())
+}
+
+proof fn size_after_step(x: Real, y: Real) {
+  claim x.abs().sub(y.abs()).is_at_most(x.sub(y).abs())
+
+  step = x.sub(y)
+  prove x.abs().is_at_most(step.abs().add(y.abs())) by {
+    abs_is_size(step)
+    abs_is_size(y)
+    sub_undoes_add(x, y)
+    sum_is_within(step, step.abs(), y, y.abs(), step.abs().add(y.abs()))
+    within_by_size(x, step.abs().add(y.abs()))
+  }
+
+  sub_undoes_add(x.abs(), y.abs())
+  add_to_both(x.abs().sub(y.abs()), step.abs(), y.abs())
+}
+
+pub proof fn root_of_quotient(x: Real, y: Real) {
+  require not x.is_negative(), y.is_positive()
+  claim not x.div(y).is_negative(), y.sqrt() != whole(0), x.div(y).sqrt() == x.sqrt().div(y.sqrt())
+
+  root = x.sqrt().div(y.sqrt())
+  sqrt_is_root(x)
+  sqrt_is_root(y)
+  inverse_is_positive(y.sqrt())
+  mul_keeps_sign(x.sqrt(), y.sqrt().inverse())
+  inverse_of_product(y.sqrt(), y.sqrt())
+  regroup_product(x.sqrt(), x.sqrt(), y.sqrt().inverse(), y.sqrt().inverse())
+  mul_keeps_sign(root, root)
+  sqrt_is_root(x.div(y))
+  square_both(root, x.div(y).sqrt())
+  square_both(x.div(y).sqrt(), root)
+}

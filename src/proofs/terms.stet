@@ -17,9 +17,13 @@ pub proof fn with_more_noise(terms: Terms, noise: Unknowns, more: Unknowns, erro
   }
 }
 
-pub spec fn extends(more: Unknowns, noise: Unknowns) -> Bool {
-  noise.values.size <= more.values.size
-    and every at in 0..noise.values.size { more.values[at] == noise.values[at] }
+pub proof fn extends_twice(most: Unknowns, more: Unknowns, noise: Unknowns) {
+  about extends(most, more), extends(more, noise)
+  claim if extends(most, more) and extends(more, noise) { extends(most, noise) }
+
+  unfold extends(most, more)
+  unfold extends(more, noise)
+  unfold extends(most, noise)
 }
 
 proof fn add_up_with_more(terms: [Term], noise: Unknowns, more: Unknowns, error: Real) {
@@ -34,6 +38,7 @@ proof fn add_up_with_more(terms: [Term], noise: Unknowns, more: Unknowns, error:
   }
 
   at = terms.size - 1
+  unfold extends(more, noise)
   one_fewer(terms, at, noise, error)
   unfold noise.at(terms[at].source.slot())
   unfold more.at(terms[at].source.slot())
