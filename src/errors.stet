@@ -2,11 +2,12 @@
 //
 // No step drops a higher-order term. Each rule is an identity between the true and the computed
 // values, which is then evaluated over their ranges.
-import ./exactness { Registers }
+import ./boxes
+import ./exactness { Length, Registers }
 import ./formula { Formula, Operation }
 import ./interval { Interval }
 import ./machine { Machine }
-import ./math/decimals
+import ./math/decimals { has_length }
 import ./math/real { Real, Unknowns, whole }
 import ./meaning { Run, answer_of, is_defined, item }
 import ./number { Digits, Number, OutOfRange, lesser }
@@ -21,6 +22,18 @@ part proofs/errors
 //
 // Both are carried, since working out either from the other loses much over a wide range.
 pub data Errors { exact: Interval, absolute: Terms, relative: Terms? }
+
+// Whether the range and the totals are right about a run's result.
+pub spec fn Errors.cover(self, run: Run) -> Bool {
+  (truth, error) = (run.true_result(), run.error())
+  @exact.holds(truth)
+    and error.is_within(@absolute.total.real())
+    and if @relative is some(relative) {
+      truth != whole(0) and error.div(truth).is_within(relative.total.real())
+    } else {
+      true
+    }
+}
 
 // `exact` and `last_uses` cover every step, and the other lists grow a step at a time.
 type Trace {
@@ -37,6 +50,14 @@ type Trace {
 
 // `digits` is the analyzer's own precision. Fails with an Obstacle if there's no bound.
 pub fn errors_over(formula: Formula, box: [Interval], machine: Machine, digits: Digits) -> Errors {
+  claim if succeeds {
+    every run: Run {
+      if boxes.holds(box, run.inputs) and run.follows(formula, machine) {
+        run.is_safe(formula) and result.cover(run)
+      }
+    }
+  }
+
   claim if succeeds { (result.relative is none) == result.exact.holds(whole(0)) }
 
   var trace = Trace {
@@ -48,9 +69,19 @@ pub fn errors_over(formula: Formula, box: [Interval], machine: Machine, digits: 
     last_uses: formula.last_uses(),
   }
 
+  prove every run: Run {
+    if boxes.holds(box, run.inputs) and run.follows(formula, machine) { trace.explains(run, 0) }
+  } by {
+    prove trace.is_right(run, Unknowns { values: [] }, 0)
+  }
+
   for at, step in formula.steps {
     invariant trace.relative.size == at
     invariant at == 0 or (trace.relative[at - 1] is none) == trace.exact[at - 1].holds(whole(0))
+    invariant trace.is_for(formula, box, machine)
+    invariant every run: Run {
+      if boxes.holds(box, run.inputs) and run.follows(formula, machine) { trace.explains(run, at) }
+    }
 
     trace.advance(at, step.operation) catch OutOfRange {} {
       fail ranges.out_of_range(at, :computed)
@@ -58,39 +89,300 @@ pub fn errors_over(formula: Formula, box: [Interval], machine: Machine, digits: 
   }
 
   last = formula.steps.size - 1
-  Errors {
+  found = Errors {
     exact: trace.exact[last],
     absolute: trace.absolute[last],
     relative: trace.relative[last],
   }
+
+  prove every run: Run, noise: Unknowns {
+    if trace.is_right(run, noise, last + 1) { found.cover(run) }
+  } by {
+    prove trace.knows(run, noise, last)
+    totals_cover(found, run, noise)
+  }
+
+  found
 }
 
 fn Trace.advance(edit self, at: Size, operation: Operation) {
-  claim identical(@exact, old @exact)
+  proved require at < @formula.steps.size and identical(operation, @formula.steps[at].operation)
+  claim identical(@exact, old @exact), @is_for(old @formula, old @box, old @machine)
   claim if succeeds { @relative.size == old @relative.size + 1 }
   claim if succeeds {
     (@relative[@relative.size - 1] is none) == @exact[at].holds(whole(0))
   }
 
-  exact = @exact[at]
-  var answer = ranges.next_range(operation, @computed.ranges, @box, :computed, @digits)
-  var absolute = @carried_absolute(at, operation, answer)
-  var relative = if exact.has_zero() { none } else { @carried_relative(at, operation) }
-  answer = answer.intersect(exact.add(absolute.range(), @digits))
-  if relative is some(carried) {
-    answer = answer.intersect(exact.mul(ratio_of(carried, @digits), @digits))
+  claim if succeeds {
+    every run: Run, noise: Unknowns {
+      if (old self).is_right(run, noise, at) { @explains(run, at + 1) }
+    }
   }
 
+  unrounded = ranges.next_range(operation, @computed.ranges, @box, :computed, @digits)
+  prove every run: Run, noise: Unknowns {
+    if @is_right(run, noise, at) {
+      @is_ready(run, noise, at, operation) and unrounded.holds(run.answer(operation))
+    }
+  } by {
+    step_is_ready(self, run, noise, at, unrounded)
+  }
+
+  carried = @carried(at, operation, unrounded)
+  answer = carried.narrow(unrounded, @digits)
   error = @store(operation, answer)
-  absolute = absolute.plus(Terms.single(Source { step: at, kind: :absolute }, error))
-  relative = relative.map(carried => @with_rounding(carried, at, answer, error))
+  spec incoming = carried
+  errors = carried.with_rounding(at, @machine, answer, error)
+  spec found = errors
   @forget_operands(at, operation)
-  @relative.push(tighter_relative(relative, absolute, exact))
-  @absolute.push(absolute)
+  @relative.push(errors.relative)
+  @absolute.push(errors.absolute)
+  prove every run: Run, noise: Unknowns, next: Real {
+    if (old self).is_right(run, noise, at)
+        and incoming.describe(extended(noise, next), run.exact[at], run.answer(operation)) {
+      @explains(run, at + 1)
+    }
+  } by {
+    step_rounds(old self, run, noise, at)
+    prove answer.holds(run.answer(operation))
+    prove @computed.hold(run.computed)
+    prove found.describe_with_more(extended(noise, next), run.exact[at], run.computed[at])
+    prove every more: Unknowns {
+      if extends(more, noise)
+          and more.values.size == 3 * at + 3
+          and found.describe(more, run.exact[at], run.computed[at]) {
+        @is_right(run, more, at + 1)
+      }
+    } by {
+      step_is_recorded(old self, self, run, noise, more, at)
+    }
+  }
+}
+
+// Returns the errors that a step has from its operands, before its own rounding.
+fn Trace.carried(self, at: Size, operation: Operation, unrounded: Interval) -> Errors {
+  claim if succeeds { identical(result.exact, @exact[at]) }
+  claim if succeeds {
+    every run: Run, noise: Unknowns {
+      if @is_ready(run, noise, at, operation) and unrounded.holds(run.answer(operation)) {
+        any next: Real {
+          result.describe(extended(noise, next), run.exact[at], run.answer(operation))
+        }
+      }
+    }
+  } by {
+    if operation is not :unary(:sqrt, _) {
+      prove result.describe(extended(noise, whole(0)), run.exact[at], run.answer(operation))
+    }
+  }
+
+  exact = @exact[at]
+  Errors {
+    exact,
+    absolute: @carried_absolute(at, operation, unrounded),
+    relative: if exact.has_zero() { none } else { @carried_relative(at, operation) },
+  }
+}
+
+// A computed value is no further from the true range than its errors allow.
+fn Errors.narrow(self, computed: Interval, digits: Digits) -> Interval {
+  claim if succeeds {
+    every noise: Unknowns, x: Real, my_x: Real {
+      if @describe(noise, x, my_x) and computed.holds(my_x) { result.holds(my_x) }
+    }
+  }
+
+  near = @exact.add(@absolute.range(), digits)
+  prove every noise: Unknowns, x: Real, my_x: Real {
+    if @describe(noise, x, my_x) { near.holds(my_x) }
+  } by {
+    real.sub_undoes_add(my_x, x)
+    prove near.holds(x.add(my_x.sub(x)))
+  }
+
+  relative = @relative else return computed.intersect(near)
+  ratio = ratio_of(relative, digits)
+  in_proportion = @exact.mul(ratio, digits)
+  prove every noise: Unknowns, x: Real, my_x: Real {
+    if @describe(noise, x, my_x) { in_proportion.holds(my_x) }
+  } by {
+    real.div_undoes_mul(my_x, x)
+    prove holds_relative(relative, noise, x, my_x)
+    prove ratio.holds(my_x.div(x))
+    prove in_proportion.holds(x.mul(my_x.div(x)))
+  }
+
+  computed.intersect(near).intersect(in_proportion)
+}
+
+// Adds the step's own rounding, which changes `answer` by at most `error`.
+fn Errors.with_rounding(
+  take self,
+  at: Size,
+  machine: Machine,
+  answer: Interval,
+  error: Number,
+) -> Errors {
+  claim if succeeds {
+    identical(result.exact, old @exact)
+      and (result.relative is none) == result.exact.holds(whole(0))
+  }
+
+  claim if succeeds {
+    every noise: Unknowns, x: Real, my_x: Real, rounded: Real {
+      if noise.values.size == 3 * at + 1
+          and (old self).describe(noise, x, my_x)
+          and is_rounding(machine, answer, error, my_x, rounded) {
+        result.describe_with_more(noise, x, rounded)
+      }
+    }
+  }
+
+  Errors { exact, absolute, relative } = take self
+  new_absolute = absolute_with_rounding(absolute, at, error)
+  new_relative =
+    relative.map(carried => relative_with_rounding(carried, at, machine, answer, error))
+  spec loose = new_relative
+  tight = tighter_relative(new_relative, new_absolute, exact)
+  found = Errors { exact, absolute: new_absolute, relative: tight }
+  prove every noise: Unknowns, x: Real, my_x: Real, rounded: Real {
+    if noise.values.size == 3 * at + 1
+        and (old self).describe(noise, x, my_x)
+        and is_rounding(machine, answer, error, my_x, rounded) {
+      found.describe_with_more(noise, x, rounded)
+    }
+  } by {
+    more = extended(noise, rounded.sub(my_x).div(error.real()))
+    prove found.absolute.hold(more, rounded.sub(x))
+    prove if old @relative is some(carried) { holds_relative(carried, more, x, my_x) }
+    prove every next: Real {
+      if loose is some(given) and given.hold(extended(more, next), rounded.sub(x).div(x)) {
+        found.describe_with_more(noise, x, rounded)
+      }
+    } by {
+      last = extended(more, next)
+      prove found.absolute.hold(last, rounded.sub(x))
+      prove extends(last, noise) and found.describe(last, x, rounded)
+    }
+
+    if loose is some(given) {
+      prove holds_with_one_more(given, more, rounded.sub(x).div(x))
+    } else {
+      last = extended(more, whole(0))
+      prove found.absolute.hold(last, rounded.sub(x))
+      prove extends(last, noise) and found.describe(last, x, rounded)
+    }
+  }
+
+  found
+}
+
+fn absolute_with_rounding(take carried: Terms, at: Size, error: Number) -> Terms {
+  claim if succeeds {
+    every noise: Unknowns, x: Real, my_x: Real, rounded: Real {
+      if noise.values.size == 3 * at + 1
+          and (old carried).hold(noise, my_x.sub(x))
+          and rounded.sub(my_x).is_within(error.real()) {
+        result.hold(extended(noise, rounded.sub(my_x).div(error.real())), rounded.sub(x))
+      }
+    }
+  } by {
+    real.differences_chain(rounded, my_x, x)
+  }
+
+  carried.plus(Terms.single(Source { step: at, kind: :absolute }, error))
+}
+
+fn relative_with_rounding(
+  carried: Terms,
+  at: Size,
+  machine: Machine,
+  answer: Interval,
+  error: Number,
+) -> Terms {
+  claim if succeeds {
+    every noise: Unknowns, x: Real, my_x: Real, rounded: Real {
+      if noise.values.size == 3 * at + 2
+          and holds_relative(carried, noise, x, my_x)
+          and is_rounding(machine, answer, error, my_x, rounded) {
+        holds_with_one_more(result, noise, rounded.sub(x).div(x))
+      }
+    }
+  } by {
+    if error.is_zero() {
+      real.sub_undoes_add(rounded, my_x)
+      real.within_by_size(rounded.sub(my_x), whole(0))
+      prove result.hold(extended(noise, whole(0)), rounded.sub(x).div(x))
+    }
+  }
+
+  if error.is_zero() { return carried }
+  part = relative_rounding(machine, answer, error)
+  own = Terms.single(Source { step: at, kind: :relative }, part)
+    .times(ratio_of(carried, term_digits))
+  sum = carried.plus(own)
+  prove every noise: Unknowns, x: Real, my_x: Real, rounded: Real {
+    if noise.values.size == 3 * at + 2
+        and holds_relative(carried, noise, x, my_x)
+        and is_rounding(machine, answer, error, my_x, rounded) {
+      holds_with_one_more(sum, noise, rounded.sub(x).div(x))
+    }
+  } by {
+    change = rounded.sub(my_x).div(my_x)
+    more = extended(noise, change.div(part.real()))
+    prove own.hold(more, change.mul(my_x.div(x)))
+    rounding_rule(machine, x, my_x, rounded)
+    prove sum.hold(more, rounded.sub(x).div(x))
+  }
+
+  sum
+}
+
+// Returns the most that the rounding changes the answer, as a part of it.
+fn relative_rounding(calculator: Machine, answer: Interval, error: Number) -> Number {
+  claim if succeeds {
+    every x: Real, rounded: Real {
+      if is_rounding(calculator, answer, error, x, rounded) {
+        rounded.sub(x).div(x).is_within(result.real())
+      }
+    }
+  } by {
+    machine.shortens(calculator, x, rounded)
+    real.neg_cancels(x)
+    real.within_by_size(rounded.sub(x), calculator.relative_error().real().mul(x.abs()))
+    real.quotient_is_within(rounded.sub(x), x, calculator.relative_error().real())
+  }
+
+  part = calculator.relative_error()
+  if answer.has_zero() { part } else { lesser(part, as_part_of(answer, error)) }
+}
+
+// Returns the most that `error` is of any value in the range, which mustn't have zero.
+fn as_part_of(range: Interval, error: Number) -> Number {
+  claim if succeeds {
+    every x: Real, change: Real {
+      if range.holds(x) and change.is_within(error.real()) {
+        change.div(x).is_within(result.real())
+      }
+    }
+  } by {
+    least = range.least_magnitude()
+    real.within_by_size(change, error.real())
+    real.abs_is_size(change)
+    number.compare_with_product(error, result, least)
+    prove result.value() >= 0
+    real.multiply_both(least.real(), x.abs(), result.real())
+    real.quotient_is_within(change, x, result.real())
+  }
+
+  error.div(range.least_magnitude(), term_digits, :ceiling)
 }
 
 // Keeping every step's terms would take memory in proportion to the square of their number.
 fn Trace.forget_operands(edit self, at: Size, operation: Operation) {
+  claim @absolute.size == old @absolute.size, @relative.size == old @relative.size
+  claim @keeps_live_steps(old self, at)
+
   for operand in operation.operands() {
     if @last_uses[operand] == at {
       @absolute[operand] = Terms.zero()
@@ -112,19 +404,6 @@ fn ratio_of(relative: Terms, digits: Digits) -> Interval {
   Interval.whole(1).add(relative.range(), digits)
 }
 
-// Adds the step's own rounding, which changes `answer` by at most `error`, to its relative error.
-fn Trace.with_rounding(self, carried: Terms, at: Size, answer: Interval, error: Number) -> Terms {
-  if error.is_zero() { return carried }
-  var part = @machine.relative_error()
-  if not answer.has_zero() {
-    part = lesser(part, error.div(answer.least_magnitude(), term_digits, :ceiling))
-  }
-
-  carried.plus(
-    Terms.single(Source { step: at, kind: :relative }, part).times(ratio_of(carried, term_digits))
-  )
-}
-
 // Returns the smaller of `relative` and the relative error that follows from `absolute`.
 fn tighter_relative(take relative: Terms?, absolute: Terms, exact: Interval) -> Terms? {
   claim if succeeds and result is some(tighter) {
@@ -140,7 +419,7 @@ fn tighter_relative(take relative: Terms?, absolute: Terms, exact: Interval) -> 
   claim if succeeds { (result is none) == exact.holds(whole(0)) }
 
   if exact.has_zero() { return none }
-  implied = absolute.total.div(exact.least_magnitude(), term_digits, :ceiling)
+  implied = as_part_of(exact, absolute.total)
   if relative is some(terms) and terms.total.is_at_most(implied) {
     relative
   } else {
@@ -150,17 +429,67 @@ fn tighter_relative(take relative: Terms?, absolute: Terms, exact: Interval) -> 
 
 // Puts a step's answer in the calculator's next register, and returns the most that changes it.
 fn Trace.store(edit self, operation: Operation, answer: Interval) -> Number {
-  is_constant = @computed.gives_constant(@formula, operation)
-  if @computed.answer_length(@formula, operation, answer, @digits) is some(length)
-      and length <= @machine.precision {
-    @computed.push(answer, length, is_constant)
-    return Number(0)
+  spec at = old @computed.ranges.size
+  claim if succeeds { @computed.ranges.size == at + 1 }
+  claim if succeeds {
+    every run: Run {
+      if (old @computed).hold(run.computed)
+          and at < run.computed.size
+          and run.computed.size == @formula.steps.size
+          and boxes.holds(@box, run.inputs)
+          and meaning.are_short_enough(@formula, run.inputs)
+          and answer.holds(run.answer(operation))
+          and @machine.rounds(run.answer(operation), run.computed[at]) {
+        @computed.hold(run.computed)
+          and run.computed[at].sub(run.answer(operation)).is_within(result.real())
+      }
+    }
   }
 
-  rounded = @machine.round(answer)
-  @computed.push(rounded, @machine.precision, is_constant)
-  error = @machine.absolute_error(answer)
-  if is_constant { lesser(error, rounded.sub(answer, term_digits).magnitude()) } else { error }
+  is_constant = @computed.gives_constant(@formula, operation)
+  length = @computed.answer_length(@formula, operation, answer, @digits)
+  stored = store_answer(@machine, answer, length, is_constant)
+  @computed.push(stored.range, stored.length, is_constant)
+  stored.error
+}
+
+// What the calculator makes of an answer, and the most that this differs from it.
+data Stored { range: Interval, length: Length, error: Number }
+
+fn store_answer(
+  calculator: Machine,
+  answer: Interval,
+  length: Length?,
+  is_constant: Bool,
+) -> Stored {
+  claim if succeeds {
+    every x: Real, rounded: Real {
+      if answer.holds(x)
+          and calculator.rounds(x, rounded)
+          and (if length is some(count) { has_length(x, count) } else { true }) {
+        result.range.holds(rounded)
+          and has_length(rounded, result.length)
+          and rounded.sub(x).is_within(result.error.real())
+      }
+    }
+  } by {
+    machine.shortens(calculator, x, rounded)
+    if length is some(count) and count <= calculator.precision {
+      decimals.lengthen(x, count, calculator.precision)
+      machine.keeps_short(calculator, x, rounded)
+      real.neg_cancels(x)
+      real.within_by_size(whole(0), result.error.real())
+    }
+  }
+
+  if length is some(short) and short <= calculator.precision {
+    return Stored { range: answer, length: short, error: Number(0) }
+  }
+
+  range = calculator.round(answer)
+  most = calculator.absolute_error(answer)
+  error = if is_constant { lesser(most, range.sub(answer, term_digits).magnitude()) } else { most }
+  Stored { range, length: calculator.precision, error }
 }
 
 // Returns the error that a step has from its operands, before its own rounding. In the comments,
@@ -168,13 +497,8 @@ fn Trace.store(edit self, operation: Operation, answer: Interval) -> Number {
 fn Trace.carried_absolute(self, at: Size, operation: Operation, unrounded: Interval) -> Terms {
   claim if succeeds and operation is :unary(:sqrt, _) {
     every run: Run, noise: Unknowns {
-      if @is_ready(run, noise, at, operation)
-          and unrounded.holds(answer_of(operation, run.inputs, run.computed)) {
-        holds_with_one_more(
-          result,
-          noise,
-          answer_of(operation, run.inputs, run.computed).sub(run.exact[at]),
-        )
+      if @is_ready(run, noise, at, operation) and unrounded.holds(run.answer(operation)) {
+        holds_with_one_more(result, noise, run.answer(operation).sub(run.exact[at]))
       }
     }
   }
@@ -182,7 +506,7 @@ fn Trace.carried_absolute(self, at: Size, operation: Operation, unrounded: Inter
   claim if succeeds {
     every run: Run, noise: Unknowns {
       if @is_ready(run, noise, at, operation) and operation is not :unary(:sqrt, _) {
-        result.hold(noise, answer_of(operation, run.inputs, run.computed).sub(run.exact[at]))
+        result.hold(noise, run.answer(operation).sub(run.exact[at]))
       }
     }
   } by {
@@ -222,12 +546,7 @@ fn Trace.carried_relative(self, at: Size, operation: Operation) -> Terms? {
   claim if succeeds and result is some(carried) {
     every run: Run, noise: Unknowns {
       if @is_ready(run, noise, at, operation) and run.exact[at] != whole(0) {
-        holds_relative(
-          carried,
-          noise,
-          run.exact[at],
-          answer_of(operation, run.inputs, run.computed),
-        )
+        holds_relative(carried, noise, run.exact[at], run.answer(operation))
       }
     }
   } by {

@@ -75,14 +75,17 @@ pub fn Formula.leading_to(self, last: Size) -> Formula {
   Formula { inputs, steps }
 }
 
-// Returns, for each step, the last step that uses it, or itself if none does.
-pub fn Formula.last_uses(self) -> List<Size> {
-  claim result.size == @steps.size
-  claim every user in 0..@steps.size {
-    every step in 0..user {
-      if @steps[user].operation.uses(step) { result[step] >= user }
+pub spec fn Formula.is_last_used_by(self, last_uses: [Size]) -> Bool {
+  last_uses.size == @steps.size and every user in 0..@steps.size {
+    every used in 0..user {
+      if @steps[user].operation.uses(used) { last_uses[used] >= user }
     }
   }
+}
+
+// Returns, for each step, the last step that uses it, or itself if none does.
+pub fn Formula.last_uses(self) -> List<Size> {
+  claim @is_last_used_by(result)
 
   var last_uses = List<Size>()
   for at, step in @steps {

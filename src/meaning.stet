@@ -60,6 +60,11 @@ pub spec fn Run.follows(self, formula: Formula, machine: Machine) -> Bool {
     }
 }
 
+// What the calculator gets for an operation, before it rounds that.
+pub inline spec fn Run.answer(self, operation: Operation) -> Real {
+  answer_of(operation, @inputs, @computed)
+}
+
 pub spec fn Run.true_result(self) -> Real { item(@exact, @exact.size - 1) }
 
 pub spec fn Run.error(self) -> Real { item(@computed, @computed.size - 1).sub(@true_result()) }

@@ -439,3 +439,19 @@ pub proof fn root_of_quotient(x: Real, y: Real) {
   square_both(root, x.div(y).sqrt())
   square_both(x.div(y).sqrt(), root)
 }
+
+pub proof fn quotient_is_within(x: Real, y: Real, limit: Real) {
+  claim if y == whole(0) {
+    limit.is_negative() or x != y or x.div(y).is_within(limit)
+  } else {
+    x.div(y).is_within(limit) == x.abs().is_at_most(limit.mul(y.abs()))
+  }
+
+  within_by_size(x.div(y), limit)
+  if y != whole(0) {
+    abs_is_size(y)
+    div_undoes_mul(x, y)
+    abs_of_product(x.div(y), y)
+    scale_both(x.div(y).abs(), limit, y.abs())
+  }
+}

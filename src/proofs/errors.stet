@@ -10,6 +10,29 @@ spec fn holds_with_one_more(errors: Terms, noise: Unknowns, error: Real) -> Bool
   any next: Real { errors.hold(extended(noise, next), error) }
 }
 
+spec fn Errors.describe(self, noise: Unknowns, x: Real, my_x: Real) -> Bool {
+  @exact.holds(x)
+    and @absolute.hold(noise, my_x.sub(x))
+    and if @relative is some(relative) { holds_relative(relative, noise, x, my_x) } else { true }
+}
+
+// A rounding adds two unknowns, one for each way to measure it.
+spec fn Errors.describe_with_more(self, noise: Unknowns, x: Real, my_x: Real) -> Bool {
+  any more: Unknowns {
+    extends(more, noise) and more.values.size == noise.values.size + 2 and @describe(more, x, my_x)
+  }
+}
+
+spec fn is_rounding(
+  machine: Machine,
+  answer: Interval,
+  error: Number,
+  x: Real,
+  rounded: Real,
+) -> Bool {
+  answer.holds(x) and machine.rounds(x, rounded) and rounded.sub(x).is_within(error.real())
+}
+
 // Whether the trace is right about one step of a run.
 spec fn Trace.knows(self, run: Run, noise: Unknowns, step: Int) -> Bool {
   0 <= step
@@ -44,6 +67,124 @@ spec fn Trace.is_ready(self, run: Run, noise: Unknowns, at: Int, operation: Oper
       :unary(_, x) => @knows(run, noise, x)
       :binary(_, x, y) => @knows(run, noise, x) and @knows(run, noise, y)
     }
+}
+
+spec fn Trace.is_for(self, formula: Formula, box: [Interval], machine: Machine) -> Bool {
+  identical(@formula, formula) and identical(@box, box) and @machine == machine
+}
+
+spec fn Trace.keeps_live_steps(self, before: Trace, at: Int) -> Bool {
+  every step in 0..min(before.absolute.size, before.relative.size) {
+    if step < @last_uses.size and @last_uses[step] > at {
+      step < @absolute.size
+        and step < @relative.size
+        and identical(@absolute[step], before.absolute[step])
+        and identical(@relative[step], before.relative[step])
+    }
+  }
+}
+
+// Whether some noise makes the trace right about the first `count` steps of a run.
+spec fn Trace.explains(self, run: Run, count: Int) -> Bool {
+  any noise: Unknowns { @is_right(run, noise, count) }
+}
+
+spec fn Trace.is_right(self, run: Run, noise: Unknowns, count: Int) -> Bool {
+  opaque
+
+  boxes.holds(@box, run.inputs)
+    and run.follows(@formula, @machine)
+    and @exact.size == @formula.steps.size
+    and ranges.all_hold(@exact, run.exact)
+    and meaning.is_safe(@formula, run.exact)
+    and @formula.is_last_used_by(@last_uses)
+    and count <= @formula.steps.size
+    and @absolute.size == count
+    and @relative.size == count
+    and @computed.ranges.size == count
+    and @computed.hold(run.computed)
+    and noise.values.size == 3 * count
+    and (every step in 0..count { is_defined(@formula.steps[step].operation, run.computed) })
+    and every step in 0..count {
+      if @last_uses[step] >= count or step == count - 1 { @knows(run, noise, step) }
+    }
+}
+
+proof fn step_is_ready(trace: Trace, run: Run, noise: Unknowns, at: Int, unrounded: Interval) {
+  spec operation = trace.formula.steps[at].operation
+
+  require 0 <= at < trace.formula.steps.size,
+    trace.is_right(run, noise, at),
+    operation.uses_only_before(at)
+  require if boxes.holds(trace.box, run.inputs)
+      and ranges.all_hold(trace.computed.ranges, run.computed) {
+    is_defined(operation, run.computed) and unrounded.holds(run.answer(operation))
+  }
+
+  claim trace.is_ready(run, noise, at, operation), unrounded.holds(run.answer(operation))
+
+  unfold trace.is_right(run, noise, at)
+}
+
+proof fn step_rounds(trace: Trace, run: Run, noise: Unknowns, at: Int) {
+  require 0 <= at < trace.formula.steps.size, trace.is_right(run, noise, at)
+  claim at < run.exact.size, at < run.computed.size, noise.values.size == 3 * at
+  claim trace.computed.ranges.size == at, trace.absolute.size == at, trace.relative.size == at
+  claim run.computed.size == trace.formula.steps.size, boxes.holds(trace.box, run.inputs)
+  claim trace.computed.hold(run.computed), meaning.are_short_enough(trace.formula, run.inputs)
+  claim trace.machine.rounds(run.answer(trace.formula.steps[at].operation), run.computed[at])
+
+  unfold trace.is_right(run, noise, at)
+}
+
+proof fn step_is_recorded(
+  before: Trace,
+  after: Trace,
+  run: Run,
+  noise: Unknowns,
+  more: Unknowns,
+  at: Int,
+) {
+  require 0 <= at < before.formula.steps.size, before.is_right(run, noise, at)
+  require extends(more, noise), more.values.size == 3 * at + 3
+  require after.is_for(before.formula, before.box, before.machine)
+  require identical(after.exact, before.exact), after.last_uses == before.last_uses
+  require after.absolute.size == at + 1,
+    after.relative.size == at + 1,
+    after.computed.ranges.size == at + 1
+  require after.computed.hold(run.computed), after.keeps_live_steps(before, at)
+  require is_defined(before.formula.steps[at].operation, run.computed), after.knows(run, more, at)
+  claim after.is_right(run, more, at + 1)
+
+  unfold before.is_right(run, noise, at)
+  unfold after.is_right(run, more, at + 1)
+  prove every step in 0..at {
+    if before.last_uses[step] > at { after.knows(run, more, step) }
+  } by {
+    prove before.knows(run, noise, step)
+  }
+}
+
+proof fn totals_cover(errors: Errors, run: Run, noise: Unknowns) {
+  require errors.describe(noise, run.true_result(), item(run.computed, run.computed.size - 1))
+  claim errors.cover(run)
+
+  terms.within_total(errors.absolute, noise, run.error())
+  if errors.relative is some(relative) {
+    terms.within_total(relative, noise, run.error().div(run.true_result()))
+  }
+}
+
+proof fn rounding_rule(calculator: Machine, x: Real, my_x: Real, rounded: Real) {
+  require calculator.rounds(my_x, rounded)
+  claim rounded.sub(x).div(x)
+    == my_x.sub(x).div(x).add(rounded.sub(my_x).div(my_x).mul(my_x.div(x)))
+
+  machine.shortens(calculator, my_x, rounded)
+  real.neg_cancels(my_x)
+  real.ratios_chain(rounded.sub(my_x), my_x, x)
+  real.distribute(rounded.sub(my_x), my_x.sub(x), x.inverse())
+  real.differences_chain(rounded, my_x, x)
 }
 
 proof fn sum_rule(x: Real, my_x: Real, y: Real, my_y: Real) {
