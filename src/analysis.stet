@@ -6,6 +6,8 @@ import ./formula { Formula }
 import ./goal { Measure }
 import ./interval { Interval }
 import ./machine { Precision }
+import ./math/real { Real }
+import ./meaning { Run, is_bound, is_range }
 import ./number { Number }
 import ./ranges { Obstacle }
 import ./routine { Routine }
@@ -30,6 +32,24 @@ pub data Analysis {
 
 // `highest` is the highest precision to test.
 pub fn analyze(routine: Routine, highest: Precision, effort: Effort) -> Analysis {
+  // Each bound holds over the routine's whole ranges, at its own precision and rounding.
+  claim if succeeds and result.absolute.worst.outcome is :bounded(bound) {
+    is_bound(routine.formula, routine.machine, :absolute, bound.real())
+  }
+
+  claim if succeeds and result.relative.worst.outcome is :bounded(bound) {
+    is_bound(routine.formula, routine.machine, :relative, bound.real())
+  }
+
+  claim if succeeds and result.range is some(range) {
+    is_range(routine.formula, range.low.real(), range.high.real())
+  }
+
+  // A routine that can miss its goal is never said to meet it.
+  claim if succeeds and result.meets_goal {
+    is_bound(routine.formula, routine.machine, routine.goal.measure(), routine.goal.limit().real())
+  }
+
   // The verdict follows from the bound that's reported beside it.
   claim if succeeds {
     reported = if routine.goal.measure() == :absolute { result.absolute } else { result.relative }
@@ -60,20 +80,60 @@ pub fn analyze(routine: Routine, highest: Precision, effort: Effort) -> Analysis
 data Undefined { search: Search } where search.worst.outcome is :blocked(_)
 
 fn result_range(formula: Formula, effort: Effort) -> Interval {
-  high = upper_bound(formula, effort, range => range.high)
-  low = upper_bound(formula, effort, range => range.low.neg()).neg()
+  claim if succeeds { is_range(formula, result.low.real(), result.high.real()) }
+
+  high = upper_bound(formula, effort, :high)
+  low = upper_bound(formula, effort, :low).neg()
+  prove every x: Real {
+    if x.neg().is_at_most(low.real().neg()) { low.real().is_at_most(x) }
+  } by {
+    real.negate_both(low.real(), x)
+  }
+
   Interval(low, high)
 }
 
-// Bounds something that's worked out from the true result's range.
-fn upper_bound(formula: Formula, effort: Effort, quantity: fn(Interval) -> Number) -> Number {
-  options = search.Options { max_boxes: effort.max_boxes }
-  found = search.maximize(ranges.whole_box(formula), options, box => {
-    quantity(ranges.exact_ranges(formula, box, effort.digits)[formula.steps.size - 1])
-  })
+type End = low | high
 
+spec fn End.reach_of(self, x: Real) -> Real {
+  if self == :low { x.neg() } else { x }
+}
+
+// Bounds the true result for the high end of its range, or the opposite of that for the low end.
+fn upper_bound(formula: Formula, effort: Effort, end: End) -> Number {
+  claim if succeeds {
+    every run: Run {
+      if run.is_in_ranges(formula) and run.is_true_to(formula) {
+        meaning.is_safe(formula, run.exact)
+          and end.reach_of(run.true_result()).is_at_most(result.real())
+      }
+    }
+  } by {
+    prove boxes.holds(ranges.whole_box(formula), run.inputs)
+  }
+
+  options = search.Options { max_boxes: effort.max_boxes }
+  found = search.maximize(
+    ranges.whole_box(formula),
+    options,
+    box => upper_bound_in(box, formula, effort, end),
+  )
   :bounded(bound) = found.worst.outcome else fail Undefined { search: found }
   bound
+}
+
+fn upper_bound_in(box: InputBox, formula: Formula, effort: Effort, end: End) -> Number {
+  claim if succeeds {
+    every run: Run {
+      if boxes.holds(box, run.inputs) and run.is_true_to(formula) {
+        meaning.is_safe(formula, run.exact)
+          and end.reach_of(run.true_result()).is_at_most(result.real())
+      }
+    }
+  }
+
+  range = ranges.exact_ranges(formula, box, effort.digits)[formula.steps.size - 1]
+  if end == :low { range.neg().high } else { range.high }
 }
 
 fn breakdown_of(search: Search, routine: Routine, measure: Measure, effort: Effort) -> Breakdown? {

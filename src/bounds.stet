@@ -4,6 +4,8 @@ import ./errors { errors_over }
 import ./formula { Formula }
 import ./goal { Goal, Measure }
 import ./machine { Machine }
+import ./math/real
+import ./meaning { Run, is_bound }
 import ./ranges
 import ./search { Effort, Search }
 import ./terms { Terms }
@@ -21,6 +23,10 @@ pub fn bound_error(
   goal: Goal,
   effort: Effort,
 ) -> Search {
+  claim if succeeds and result.worst.outcome is :bounded(bound) {
+    is_bound(formula, machine, measure, bound.real())
+  }
+
   target = if goal.measure() == measure { some(goal.limit()) } else { none }
   options = search.Options { max_boxes: effort.max_boxes, target }
   search.maximize(
@@ -37,6 +43,17 @@ pub fn error_in(
   measure: Measure,
   effort: Effort,
 ) -> Terms {
+  claim if succeeds {
+    every run: Run {
+      if boxes.holds(box, run.inputs) and run.follows(formula, machine) {
+        run.is_safe(formula) and run.is_within(measure, result.total.real())
+      }
+    }
+  } by {
+    real.within_by_size(run.error(), result.total.real())
+    real.within_by_size(run.error().div(run.true_result()), result.total.real())
+  }
+
   found = errors_over(formula, box, machine, effort.digits)
   match measure {
     :absolute => found.absolute

@@ -1,6 +1,7 @@
 // What a formula means, in truth and on the calculator. The claims about bounds are in these terms,
 // so nothing here uses the analyzer's arithmetic.
 import ./formula { Formula, Operation }
+import ./goal { Measure }
 import ./machine { Machine }
 import ./math/decimals { has_length }
 import ./math/real { Real, whole }
@@ -71,4 +72,35 @@ pub spec fn Run.error(self) -> Real { item(@computed, @computed.size - 1).sub(@t
 
 pub spec fn Run.is_safe(self, formula: Formula) -> Bool {
   is_safe(formula, @exact) and is_safe(formula, @computed)
+}
+
+pub spec fn Run.is_in_ranges(self, formula: Formula) -> Bool {
+  @inputs.size == formula.inputs.size
+    and every at in 0..@inputs.size { formula.inputs[at].range.holds(@inputs[at]) }
+}
+
+pub spec fn Run.is_within(self, measure: Measure, limit: Real) -> Bool {
+  match measure {
+    :absolute => @error().abs().is_at_most(limit)
+    :relative => @true_result() != whole(0) and @error().div(@true_result()).abs().is_at_most(limit)
+  }
+}
+
+// This is the program's promise. For any inputs in their ranges, nothing divides by zero or takes
+// a negative root, and the error is within the limit. If that's relative, the true result isn't 0.
+pub spec fn is_bound(formula: Formula, machine: Machine, measure: Measure, limit: Real) -> Bool {
+  every run: Run {
+    if run.is_in_ranges(formula) and run.follows(formula, machine) {
+      run.is_safe(formula) and run.is_within(measure, limit)
+    }
+  }
+}
+
+// Whether the formula has a true result for all its inputs, and that's never outside these ends.
+pub spec fn is_range(formula: Formula, low: Real, high: Real) -> Bool {
+  every run: Run {
+    if run.is_in_ranges(formula) and run.is_true_to(formula) {
+      is_safe(formula, run.exact) and run.true_result().is_between(low, high)
+    }
+  }
 }

@@ -52,6 +52,23 @@ fn plus_percent(value: Number, percent: Int) -> Number {
 
 pub data Finding { box: InputBox, outcome: Outcome }
 
+// Whether the finding's bound, if it has one, is what `measure` gives for its own box.
+pub spec fn Finding.is_measured_by(
+  self,
+  measure: pure fn(InputBox) -> Number fails Obstacle | OutOfRange,
+) -> Bool {
+  :bounded(bound) = @outcome else return true
+  bound_for(@box, measure) is some(measured) and identical(measured, bound)
+}
+
+// Only claims call this. To them it's none if `measure` panics, so a bound shows that it didn't.
+fn bound_for(
+  box: InputBox,
+  measure: pure fn(InputBox) -> Number fails Obstacle | OutOfRange,
+) -> Number? {
+  measure(box) catch _ { return none }
+}
+
 // `futile` lists the sides that have been cut since the piece's outcome last improved.
 data Piece { found: Finding, depth: Int, futile: List<Int> }
 
@@ -109,6 +126,10 @@ pub fn maximize(
     }
   }
 
+  claim if succeeds {
+    every found in result.pieces { found.is_measured_by(measure) }
+  }
+
   // There's only a bound if every piece has one, and none of theirs is above it.
   claim if succeeds and result.worst.outcome is :bounded(bound) {
     every found in result.pieces { found.outcome.is_bounded_by(bound) }
@@ -123,6 +144,8 @@ pub fn maximize(
         any piece in pieces.items() { boxes.holds(piece.found.box, inputs) }
       }
     }
+
+    invariant every piece in pieces.items() { piece.found.is_measured_by(measure) }
 
     worst = pieces.peek() else panic("there's always a piece")
 
@@ -149,7 +172,9 @@ fn find(
   take box: InputBox,
   measure: pure fn(InputBox) -> Number fails Obstacle | OutOfRange,
 ) -> Finding {
-  claim if succeeds { identical(result.box, old box) }
+  claim if succeeds {
+    identical(result.box, old box) and result.is_measured_by(measure)
+  }
 
   bound = measure(box) catch Obstacle(obstacle) {
     return Finding { box, outcome: :blocked(obstacle) }
@@ -224,6 +249,10 @@ fn split(
   piece: Piece,
   measure: pure fn(InputBox) -> Number fails Obstacle | OutOfRange,
 ) -> (Piece, Piece)? {
+  claim if succeeds and result is some((low, high)) {
+    low.found.is_measured_by(measure) and high.found.is_measured_by(measure)
+  }
+
   claim if succeeds and result is some((low, high)) {
     every inputs: List<Real> {
       if boxes.holds(piece.found.box, inputs) {
