@@ -50,6 +50,8 @@ pub fn analyze(routine: Routine, highest: Precision, effort: Effort) -> Analysis
     is_bound(routine.formula, routine.machine, routine.goal.measure(), routine.goal.limit().real())
   }
 
+  claim if succeeds { result.sweep.lowest.is_right(routine, highest, effort) }
+
   // The verdict follows from the bound that's reported beside it.
   claim if succeeds {
     reported = if routine.goal.measure() == :absolute { result.absolute } else { result.relative }

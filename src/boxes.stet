@@ -12,6 +12,11 @@ pub spec fn holds(box: [Interval], inputs: [Real]) -> Bool {
   inputs.size == box.size and every at in 0..box.size { box[at].holds(inputs[at]) }
 }
 
+pub fn is_inside(box: InputBox, whole: InputBox) -> Bool {
+  box.size == whole.size
+    and every at in 0..box.size { whole[at].has(box[at].low) and whole[at].has(box[at].high) }
+}
+
 // A range isn't cut once its ends agree to about this many digits.
 const cut_digits = 20
 

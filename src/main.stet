@@ -6,7 +6,8 @@ import io
 import scan { ParseError }
 import system
 import ./analysis
-import ./machine { Precision }
+import ./machine { Machine, Precision }
+import ./meaning { is_bound }
 import ./number { OutOfRange }
 import ./report
 import ./routine { Missing }
@@ -33,6 +34,18 @@ const goal_not_proved: u8 = 1
 const mistake: u8 = 2
 
 fn run(options: Options) -> u8 {
+  // It only exits with 0 if the routine that it read can't miss its goal at the chosen precision.
+  claim if succeeds and result == goal_proved {
+    any routine.parse(_) returned given {
+      machine = Machine {
+        ..given.machine,
+        precision: options.precision else given.machine.precision,
+      }
+
+      is_bound(given.formula, machine, given.goal.measure(), given.goal.limit().real())
+    }
+  }
+
   contents = io.reader_or_stdin(options.file?.path()).read_all()
   var parsed = routine.parse(contents.utf8_lossy())
   if options.precision is some(precision) { parsed.machine.precision = precision }

@@ -5,6 +5,7 @@
 import ./bounds { bound_error, error_in, proves }
 import ./boxes { InputBox }
 import ./machine { Machine, Precision }
+import ./meaning { is_bound }
 import ./number { Number }
 import ./ranges { Obstacle }
 import ./routine { Routine }
@@ -18,8 +19,65 @@ pub type Lowest =
 // `ran_out_of_boxes` says whether a precision that failed might have passed with more of them.
 pub data Sweep { lowest: Lowest, ran_out_of_boxes: Bool = false }
 
+// Whether the precision that's named has that bound, which meets the goal, and each lower one was
+// tested and failed.
+pub spec fn Lowest.is_right(self, routine: Routine, highest: Precision, effort: Effort) -> Bool {
+  match self {
+    :found(precision, bound) => precision <= highest
+      and routine.goal.allows(bound)
+      and is_bound(
+        routine.formula,
+        Machine { ..routine.machine, precision },
+        routine.goal.measure(),
+        bound.real(),
+      )
+      and all_fail_below(routine, precision, effort)
+    :none_up_to(last) => last == highest and all_fail_below(routine, highest + 1, effort)
+    :unbounded => true
+  }
+}
+
+spec fn all_fail_below(routine: Routine, end: Int, effort: Effort) -> Bool {
+  every precision: Precision {
+    if precision < end {
+      fails_test(routine, Machine { ..routine.machine, precision }, effort)
+    }
+  }
+}
+
+// Whether a search doesn't prove the goal, or the bound at one spot in the ranges already misses
+// it.
+spec fn fails_test(routine: Routine, machine: Machine, effort: Effort) -> Bool {
+  search_proves(routine, machine, effort) == false or any point: InputBox {
+    boxes.is_inside(point, ranges.whole_box(routine.formula))
+      and misses_goal_at(point, routine, machine, effort) returns true
+  }
+}
+
+// Only claims call this.
+pub fn search_proves(routine: Routine, machine: Machine, effort: Effort) -> Bool? {
+  found = bound_error(
+    routine.formula,
+    machine,
+    routine.goal.measure(),
+    routine.goal,
+    effort,
+  ) catch _ {
+    return none
+  }
+
+  proves(found, routine.goal)
+}
+
 // `working` is the search that was made for the goal at the routine's own precision.
 pub fn sweep(routine: Routine, working: Search, highest: Precision, effort: Effort) -> Sweep {
+  proved require search_proves(routine, routine.machine, effort) == proves(working, routine.goal)
+  proved require if working.worst.outcome is :bounded(bound) {
+    is_bound(routine.formula, routine.machine, routine.goal.measure(), bound.real())
+  }
+
+  claim if succeeds { result.lowest.is_right(routine, highest, effort) }
+  claim if succeeds { (result.lowest is :unbounded) == is_hopeless(working) }
   claim if succeeds and result.lowest is :found(_, bound) { routine.goal.allows(bound) }
 
   Routine { formula, machine, goal, .. } = routine
@@ -27,7 +85,9 @@ pub fn sweep(routine: Routine, working: Search, highest: Precision, effort: Effo
 
   // A point that was worst at one precision usually rules out the next too, without a search.
   var suspect = boxes.point_in(working.sample.box, :middle), ran_out_of_boxes = false
-  for precision in 1..=highest {
+  for precision in 1..highest + 1 {
+    invariant all_fail_below(routine, precision, effort)
+
     trial = Machine { ..machine, precision }
     if trial != machine and misses_goal_at(suspect, routine, trial, effort) { continue }
     found = if trial == machine {
@@ -55,6 +115,8 @@ fn is_hopeless(found: Search) -> Bool {
 }
 
 fn misses_goal_at(point: InputBox, routine: Routine, machine: Machine, effort: Effort) -> Bool {
+  require boxes.is_inside(point, ranges.whole_box(routine.formula))
+
   error = error_in(
     point,
     routine.formula,
