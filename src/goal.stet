@@ -1,5 +1,7 @@
 // How accurate a routine has to be.
 import ./machine { Precision }
+import ./math/decimals { decimal_of }
+import ./math/real
 import ./number { Number, scale }
 
 pub type Measure = absolute | relative
@@ -34,6 +36,21 @@ pub fn Goal.limit(self) -> Number {
 // Returns the most digits whose goal this relative error meets.
 pub fn digits_within(relative_error: Number) -> Size {
   require relative_error.sign() > 0
+
+  claim if succeeds and result > 0 {
+    relative_error.real().is_at_most(decimal_of(5, -result - 1))
+  } by {
+    (error, half) = (relative_error.real(), decimal_of(5, -result - 1))
+    number.compare_with_sum(
+      relative_error.add(relative_error, 1, :ceiling),
+      relative_error,
+      relative_error,
+    )
+    decimals.add(5, 5, -result - 1)
+    decimals.shift_once(1, -result)
+    real.add_to_both(half, error, error)
+    real.add_to_both(error, half, half)
+  }
 
   // Rounding up to one digit never takes a number past a power of ten.
   max(-relative_error.add(relative_error, 1, :ceiling).ceiling_order(), 0)

@@ -21,6 +21,8 @@ pub spec fn ten_to(exponent: Int) -> Real {
 pub spec fn decimal_of(mantissa: Int, exponent: Int) -> Real {
   opaque
 
+  claim if mantissa == 0 { result == whole(0) }
+
   whole(mantissa).mul(ten_to(exponent))
 }
 

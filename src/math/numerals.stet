@@ -1,5 +1,17 @@
 // What strings of decimal digits are worth.
 import big { power }
+import ./lengths { digit_count }
+
+pub spec fn are_digits(text: [u8]) -> Bool {
+  every c in text { '0' <= c <= '9' }
+}
+
+pub proof fn count_digits(n: Int) {
+  require n > 0
+  claim decimal(n).size == digit_count(n)
+
+  if n >= 10 { count_digits(n / 10) }
+}
 
 pub proof fn join(front: [u8], back: [u8]) {
   decreases back.size
