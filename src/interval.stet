@@ -124,6 +124,25 @@ pub fn Interval.widened(self, digits: Digits) -> Interval {
   Interval { low: @low.rounded(digits, :floor), high: @high.rounded(digits, :ceiling) }
 }
 
+// Narrows the range to the numbers in it that have so few digits, or returns none if it has none.
+pub fn Interval.narrowed(self, digits: Digits) -> Interval? {
+  claim if succeeds {
+    every x: Real {
+      if @holds(x) and decimals.has_length(x, digits) { result is some(narrow) and narrow.holds(x) }
+    }
+  }
+
+  (low, high) = (@low.rounded(digits, :ceiling), @high.rounded(digits, :floor))
+  prove every x: Real {
+    if @holds(x) and decimals.has_length(x, digits) { x.is_between(low.real(), high.real()) }
+  } by {
+    number.skips_no_short_number(@low, low, digits, :ceiling, x)
+    number.skips_no_short_number(@high, high, digits, :floor, x)
+  }
+
+  if high.is_below(low) { none } else { Interval { low, high } }
+}
+
 pub fn Interval.neg(self) -> Interval {
   claim every x: Real {
     if result.holds(x) { @holds(x.neg()) }

@@ -2,9 +2,11 @@
 // round, so that its result is a bound on the exact one.
 import big { Integer, power }
 import ./math/decimals { decimal_of }
+import ./math/estimates
 import ./math/lengths { digit_count }
 import ./math/numerals
 import ./math/real { Real }
+import ./math/recipe { Whole }
 
 part proofs/number
 

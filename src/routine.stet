@@ -87,18 +87,17 @@ fn Draft.read_input(edit self, edit source: Scanner) {
     fail source.error_at(range_start, "the low end is above the high end")
   }
 
-  var digits: Precision? = none
+  var range = Interval(low, high), digits: Precision? = none
   if source.eat_keyword("digits", word_characters) {
     count = read_precision(edit source)
     digits = count
-    low = low.rounded(count, :ceiling)
-    high = high.rounded(count, :floor)
-    if high.is_below(low) {
-      fail source.error_at(range_start, "every number in this range has more digits than {count}")
-    }
+    range = range.narrowed(count) else fail source.error_at(
+      range_start,
+      "every number in this range has more digits than {count}",
+    )
   }
 
-  @builder.declare(Input { name, range: Interval(low, high), digits })
+  @builder.declare(Input { name, range, digits })
 }
 
 fn read_precision(edit source: Scanner) -> Precision {

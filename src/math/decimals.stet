@@ -191,7 +191,7 @@ pub proof fn has_length_by(mantissa: Int, exponent: Int, length: Int) {
   prove decimal_of(mantissa, exponent) == decimal_of(m.value, e.value)
 }
 
-proof fn multiple_ends_by(mantissa: Int, exponent: Int, place: Int) {
+pub proof fn multiple_ends_by(mantissa: Int, exponent: Int, place: Int) {
   require place <= exponent
   claim ends_by(decimal_of(mantissa, exponent), place)
 

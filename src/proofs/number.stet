@@ -143,3 +143,61 @@ proof fn exact_quotient(rounded: Int, exact: Int, divisor: Int) {
   require -divisor < rounded * divisor - exact * divisor < divisor
   claim rounded == exact
 }
+
+// Rounding never carries a number past one that has few enough digits.
+pub proof fn skips_no_short_number(
+  a: Number,
+  rounded: Number,
+  digits: Digits,
+  rounding: Round,
+  x: Real,
+) {
+  require a.rounds_to(rounded, digits, rounding), decimals.has_length(x, digits)
+  claim stays_on_side(a.real(), rounded.real(), x)
+
+  count = digit_count(a.mantissa.value().abs())
+  if count <= digits { return }
+  (order, place) = (a.exponent + count - 1, a.exponent + count - digits)
+  if decimal_of(1, order).is_at_most(x.abs()) {
+    decimals.short_number_ends_by(x, digits, place)
+    skips_no_multiple(a, rounded, digits, rounding, x)
+  } else {
+    // A power of ten lies between the two, and rounding doesn't pass that.
+    sign = if a.value() < 0 { -1 } else { 1 }
+    compare_with_power(a, count - 1)
+    decimals.negate(1, order)
+    real.abs_is_size(x)
+    real.negate_both(decimal_of(1, order), a.real().abs())
+    real.negate_both(decimal_of(1, order), x.abs())
+    real.neg_twice(a.real())
+    decimals.multiple_ends_by(sign, order, place)
+    skips_no_multiple(a, rounded, digits, rounding, decimal_of(sign, order))
+  }
+}
+
+pub spec fn stays_on_side(before: Real, after: Real, x: Real) -> Bool {
+  (x.is_below(before) or after.is_at_most(x)) and (before.is_below(x) or x.is_at_most(after))
+}
+
+proof fn skips_no_multiple(a: Number, rounded: Number, digits: Digits, rounding: Round, x: Real) {
+  spec excess = digit_count(a.mantissa.value().abs()) - digits
+
+  require excess > 0,
+    a.rounds_to(rounded, digits, rounding),
+    decimals.ends_by(x, a.exponent + excess)
+
+  claim stays_on_side(a.real(), rounded.real(), x)
+
+  (kept, place, unit) = (rounded.mantissa.value(), a.exponent + excess, power(10, excess))
+  unfold decimals.ends_by(x, place)
+  unfold a.real()
+  prove every units: Whole {
+    if x == decimal_of(units.value, place) { stays_on_side(a.real(), rounded.real(), x) }
+  } by {
+    decimals.shift(units.value, place, excess)
+    decimals.compare(units.value * unit, a.mantissa.value(), a.exponent)
+    decimals.compare(units.value, kept, place)
+    estimates.scale_up(units.value + 1, kept, unit)
+    estimates.scale_up(kept, units.value - 1, unit)
+  }
+}
