@@ -21,6 +21,10 @@ pub data Step { operation: Operation, line: Int, text: Text }
 // The last step gives the result.
 pub data Formula { inputs: List<Input>, steps: List<Step> } where steps.size > 0
 
+pub spec fn Formula.is_in_order(self) -> Bool {
+  every at in 0..@steps.size { @steps[at].operation.uses_only_before(at) }
+}
+
 pub spec fn Operation.uses_only_before(self, step: Int) -> Bool {
   match self {
     :input(_) | :constant(_) => true

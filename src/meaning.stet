@@ -6,6 +6,8 @@ import ./machine { Machine }
 import ./math/decimals { has_length }
 import ./math/real { Real, whole }
 
+part proofs/meaning
+
 // One choice of the inputs, with each step's true value and what the calculator gets for it.
 pub spec data Run { inputs: List<Real>, exact: List<Real>, computed: List<Real> }
 

@@ -89,7 +89,7 @@ pub fn zero_result(step: Size, range: Interval, digits: Digits) -> Obstacle {
 
 // Returns a range for the true value of each step, or fails with an Obstacle.
 pub fn exact_ranges(formula: Formula, box: [Interval], digits: Digits) -> List<Interval> {
-  claim if succeeds { result.size == formula.steps.size }
+  claim if succeeds { result.size == formula.steps.size and formula.is_in_order() }
   claim if succeeds {
     every run: Run {
       if boxes.holds(box, run.inputs) and run.is_true_to(formula) {
@@ -101,6 +101,7 @@ pub fn exact_ranges(formula: Formula, box: [Interval], digits: Digits) -> List<I
   var known = Known { is_point: box.all(side => side.is_point()) }
   for at, step in formula.steps {
     invariant known.ranges.size == at
+    invariant every done in 0..at { formula.steps[done].operation.uses_only_before(done) }
     invariant every run: Run {
       if boxes.holds(box, run.inputs) and run.is_true_to(formula) {
         known.is_right(box, run)

@@ -336,3 +336,87 @@ pub proof fn ends_by_finer_place(x: Real, place: Int, finer: Int) {
     multiple_ends_by(units.value, place, finer)
   }
 }
+
+pub spec fn is_floor(x: Real, units: Int, place: Int) -> Bool {
+  decimal_of(units, place).is_at_most(x) and x.is_below(decimal_of(units + 1, place))
+}
+
+pub proof fn has_floor(x: Real, place: Int) {
+  require not x.is_negative()
+  claim any units: Whole { is_floor(x, units.value, place) }
+
+  scaled = x.div(ten_to(place))
+  real.some_whole_is_above(scaled)
+  prove every most: Whole {
+    if scaled.is_at_most(whole(most.value)) {
+      any units: Whole { is_floor(x, units.value, place) }
+    }
+  } by {
+    power_is_positive(place)
+    real.div_undoes_mul(x, ten_to(place))
+    real.scale_both(scaled, whole(most.value), ten_to(place))
+    unfold decimal_of(most.value, place)
+    compare(most.value, most.value + 1, place)
+    has_floor_up_to(x, place, most)
+  }
+}
+
+proof fn has_floor_up_to(x: Real, place: Int, most: Whole) {
+  require not x.is_negative(), x.is_below(decimal_of(most.value + 1, place))
+  decreases max(most.value, 0)
+  claim any units: Whole { is_floor(x, units.value, place) }
+
+  sign(most.value, place)
+  if not is_floor(x, most.value, place) {
+    has_floor_up_to(x, place, Whole { value: most.value - 1 })
+  }
+}
+
+pub spec fn is_order(x: Real, order: Int) -> Bool {
+  decimal_of(1, order).is_at_most(x) and x.is_below(decimal_of(1, order + 1))
+}
+
+pub proof fn has_order(x: Real) {
+  require x.is_positive()
+  claim any order: Whole { is_order(x, order.value) }
+
+  real.some_whole_is_above(x)
+  real.some_whole_is_above(x.inverse())
+  prove every a: Whole, b: Whole {
+    if x.is_at_most(whole(a.value)) and x.inverse().is_at_most(whole(b.value)) {
+      any order: Whole { is_order(x, order.value) }
+    }
+  } by {
+    (high, low) = (lengths.digit_count(a.value), -lengths.digit_count(b.value))
+    below_power(a.value)
+    below_power(b.value)
+    prove decimal_of(1, low).is_at_most(x) by {
+      real.inverse_inverts(x)
+      real.multiply_both(x.inverse(), decimal_of(1, -low), x)
+      multiply(1, low, 1, -low)
+      of_whole(1)
+      sign(1, -low)
+      real.scale_both(decimal_of(1, low), x, decimal_of(1, -low))
+    }
+
+    has_order_from(x, Whole { value: low }, high)
+  }
+}
+
+proof fn below_power(a: Int) {
+  spec count = lengths.digit_count(a)
+  claim whole(a).is_below(decimal_of(1, count))
+
+  of_whole(a)
+  shift(1, count, count)
+  compare(a, power(10, count), 0)
+}
+
+proof fn has_order_from(x: Real, low: Whole, high: Int) {
+  require decimal_of(1, low.value).is_at_most(x), x.is_below(decimal_of(1, high))
+  decreases max(high - low.value, 0)
+  claim any order: Whole { is_order(x, order.value) }
+
+  raise_exponent(1, high, low.value)
+  if not is_order(x, low.value) { has_order_from(x, Whole { value: low.value + 1 }, high) }
+}

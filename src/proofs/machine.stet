@@ -336,3 +336,56 @@ proof fn quotient_rounds_at(
     decimals.compare((10 * units + 5) * unit, mantissa * 10, exponent - 1)
   }
 }
+
+pub proof fn every_number_rounds(machine: Machine, x: Real) {
+  claim any rounded: Real { machine.rounds(x, rounded) }
+
+  if x == whole(0) {
+    unfold machine.rounds(x, x)
+    return
+  }
+
+  real.abs_is_size(x)
+  decimals.has_order(x.abs())
+  prove every order: Whole {
+    if decimals.is_order(x.abs(), order.value) {
+      any rounded: Real { machine.rounds(x, rounded) }
+    }
+  } by {
+    place = order.value + 1 - machine.precision
+    decimals.has_floor(x.abs(), place - 1)
+    prove every tenths: Whole {
+      if decimals.is_floor(x.abs(), tenths.value, place - 1) {
+        any rounded: Real { machine.rounds(x, rounded) }
+      }
+    } by {
+      units = units_from_tenths(machine, x.abs(), tenths.value, place)
+      size = decimal_of(units, place)
+      tenths_round_at(machine, x.abs(), tenths.value, place)
+      rounds_by_units(machine, x, if x.is_negative() { size.neg() } else { size }, units, place)
+    }
+  }
+}
+
+spec fn units_from_tenths(machine: Machine, x: Real, tenths: Int, place: Int) -> Int {
+  if machine.rounding == :truncate { return tenths.floor_div(10) }
+  nearest = (tenths + 5).floor_div(10)
+  is_tie = x == decimal_of(10 * nearest - 5, place - 1)
+  if machine.rounding == :half_even and is_tie and nearest % 2 != 0 { nearest - 1 } else { nearest }
+}
+
+proof fn tenths_round_at(machine: Machine, x: Real, tenths: Int, place: Int) {
+  spec units = units_from_tenths(machine, x, tenths, place)
+
+  require decimals.is_order(x, place + machine.precision - 1),
+    decimals.is_floor(x, tenths, place - 1)
+
+  claim machine.rounds_at(x, units, place)
+
+  unfold machine.rounds_at(x, units, place)
+  start = if machine.rounding == :truncate { 10 * units } else { 10 * units - 5 }
+  decimals.shift_once(units, place)
+  decimals.shift_once(units + 1, place)
+  decimals.compare(start, tenths, place - 1)
+  decimals.compare(start + 10, tenths + 1, place - 1)
+}

@@ -1,0 +1,86 @@
+// A claim about every run would say nothing of an input that had no run. But every input has one.
+part of meaning
+
+pub proof fn every_input_has_a_run(formula: Formula, calculator: Machine, inputs: [Real]) {
+  require formula.is_in_order(), are_short_enough(formula, inputs)
+  claim any run: Run { run.inputs == inputs and run.follows(formula, calculator) }
+
+  has_start(formula, calculator, inputs, formula.steps.size)
+  prove every run: Run {
+    if run.starts(formula, calculator, inputs, formula.steps.size) {
+      run.follows(formula, calculator)
+    }
+  }
+}
+
+// Whether this is a run of the first `count` steps.
+spec fn Run.starts(
+  self,
+  formula: Formula,
+  calculator: Machine,
+  inputs: [Real],
+  count: Int,
+) -> Bool {
+  @inputs == inputs
+    and count <= formula.steps.size
+    and @exact.size == count
+    and @computed.size == count
+    and every at in 0..count { @takes_step(formula.steps[at].operation, calculator, at) }
+}
+
+spec fn Run.takes_step(self, operation: Operation, calculator: Machine, at: Int) -> Bool {
+  item(@exact, at) == answer_of(operation, @inputs, @exact)
+    and calculator.rounds(@answer(operation), item(@computed, at))
+}
+
+proof fn has_start(formula: Formula, calculator: Machine, inputs: [Real], count: Int) {
+  require formula.is_in_order(), 0 <= count <= formula.steps.size
+  decreases count
+  claim any run: Run { run.starts(formula, calculator, inputs, count) }
+
+  if count == 0 {
+    prove Run { inputs, exact: [], computed: [] }.starts(formula, calculator, inputs, 0)
+    return
+  }
+
+  operation = formula.steps[count - 1].operation
+  has_start(formula, calculator, inputs, count - 1)
+  prove every start: Run {
+    if start.starts(formula, calculator, inputs, count - 1) {
+      any run: Run { run.starts(formula, calculator, inputs, count) }
+    }
+  } by {
+    machine.every_number_rounds(calculator, start.answer(operation))
+    truth = answer_of(operation, start.inputs, start.exact)
+    prove every rounded: Real {
+      if calculator.rounds(start.answer(operation), rounded) {
+        any run: Run { run.starts(formula, calculator, inputs, count) }
+      }
+    } by {
+      longer = Run {
+        inputs: start.inputs,
+        exact: start.exact + [truth],
+        computed: start.computed + [rounded],
+      }
+
+      prove every at in 0..count {
+        longer.takes_step(formula.steps[at].operation, calculator, at)
+      } by {
+        later_values_are_ignored(formula.steps[at].operation, start.inputs, start.exact, truth)
+        later_values_are_ignored(formula.steps[at].operation, start.inputs, start.computed, rounded)
+      }
+
+      prove longer.starts(formula, calculator, inputs, count)
+    }
+  }
+}
+
+proof fn later_values_are_ignored(
+  operation: Operation,
+  inputs: [Real],
+  values: [Real],
+  next: Real,
+) {
+  require operation.uses_only_before(values.size)
+  claim answer_of(operation, inputs, values + [next]) == answer_of(operation, inputs, values)
+}
