@@ -38,23 +38,48 @@ test "the largest share of a bound is listed first" {
     == ["x / 3 + 1000 / x", "1000 / x", "x / 3"]
 }
 
-test "no run of a random routine is outside what's reported" (seed: u32) {
-  var rng = random.new(seed)
+fn expect_within(run: model.Run, measure: Measure, bound: Number) {
+  exact = run.exact else panic("there's a bound, but no true result")
+  if measure == :relative { expect not exact.top.is_zero() }
+  limit = if measure == :relative { fraction(bound).mul(exact.abs()) } else { fraction(bound) }
+  expect run.error()?.is_at_most(limit) == true
+}
+
+// Holds some runs of a routine against its analysis. Returns false if it gets no bound.
+fn check_random_case(edit rng: random.Rng) -> Bool {
   case = model.random_case(edit rng)
-  found = analyze(routine.parse(case.text()), 1, Effort { digits: 30, max_boxes: 6 })
+  found = analyze(routine.parse(case.text()), 5, Effort { digits: 30, max_boxes: 6 })
+  if case.span() is some(span) {
+    expect found.range is not none and found.absolute.worst.outcome is :bounded(_)
+    expect span.has_zero() or found.relative.worst.outcome is :bounded(_)
+  }
+
   for _ in 0..10 {
     run = case.run(edit rng)
     if found.range is some(range) { expect run.exact?.is_in(range) == true }
-    if found.absolute.worst.outcome is :bounded(bound) {
-      expect run.error()?.is_at_most(fraction(bound)) == true
-    }
-
-    if found.relative.worst.outcome is :bounded(bound) {
-      exact = run.exact else panic("there's a bound, but no true result")
-      expect not exact.top.is_zero()
-      expect run.error()?.is_at_most(fraction(bound).mul(exact.abs())) == true
+    if found.absolute.worst.outcome is :bounded(bound) { expect_within(run, :absolute, bound) }
+    if found.relative.worst.outcome is :bounded(bound) { expect_within(run, :relative, bound) }
+    if found.sweep.lowest is :found(precision, bound) {
+      expect_within(model.Case { ..case, precision }.run(edit rng), :relative, bound)
     }
   }
+
+  found.absolute.worst.outcome is :bounded(_)
+}
+
+test "no run of a random routine is outside what's reported" (seed: u32) {
+  var rng = random.new(seed)
+  _ = check_random_case(edit rng)
+}
+
+test "most random routines get a report with bounds to be checked against" {
+  set_time_limit(120s)
+  var rng = random.new(1), bounded = 0
+  for _ in 0..30 {
+    if check_random_case(edit rng) { bounded += 1 }
+  }
+
+  expect bounded >= 20
 }
 
 test "a search settles when the bound is worst along an edge where a value gains a digit" {

@@ -86,12 +86,16 @@ test "there's no relative bound where the true result may be zero" {
   expect relative_error("input x in [-1, 1] digits 10; y = x + 2") == "5e-10"
 }
 
-test "no run of a random routine is outside its bounds" (seed: u32) {
-  var rng = random.new(seed)
-  case = model.random_case(edit rng)
+// Holds some runs of a routine against its bounds. Returns false if it has none.
+fn check_bounds(case: model.Case, digits: Digits, edit rng: random.Rng) -> Bool {
   parsed = routine.parse(case.text())
   box = ranges.whole_box(parsed.formula)
-  errors = errors_over(parsed.formula, box, parsed.machine, 30) catch _ { return }
+  errors = errors_over(parsed.formula, box, parsed.machine, digits) catch _ {
+    expect case.span() is none
+    return false
+  }
+
+  if case.span()?.has_zero() == false { expect errors.relative is not none }
   for _ in 0..10 {
     run = case.run(edit rng)
     exact = run.exact else panic("there's a bound, but no true result")
@@ -103,4 +107,25 @@ test "no run of a random routine is outside its bounds" (seed: u32) {
       expect computed.sub(exact).abs().is_at_most(fraction(relative.total).mul(exact.abs()))
     }
   }
+
+  true
+}
+
+test "no run of a random routine is outside its bounds" (seed: u32) {
+  var rng = random.new(seed)
+  _ = check_bounds(model.random_case(edit rng), 30, edit rng)
+}
+
+test "most random routines get bounds to be checked against" {
+  var rng = random.new(1), bounded = 0
+  for _ in 0..100 {
+    if check_bounds(model.random_case(edit rng), 30, edit rng) { bounded += 1 }
+  }
+
+  expect bounded >= 65
+}
+
+test "a long routine at a real precision has bounds, and no run is outside them" (seed: u32) {
+  var rng = random.new(seed)
+  expect check_bounds(model.long_case(edit rng), 45, edit rng)
 }

@@ -1,3 +1,4 @@
+import random { Rng }
 import ./interval { Interval }
 
 // Reads an expression in x and y.
@@ -21,6 +22,63 @@ test steps_of {
   "-x * (y + .5)"     => "x; y; -x; .5; y + .5; -x * (y + .5)"
   "sqrt(abs(y))"      => "y; abs(y); sqrt(abs(y))"
   "(x + 1) * (x+1.0)" => "x; 1; x + 1; (x + 1) * (x+1.0)"
+}
+
+// An expression with as few parentheses as it needs, and with all of them. `rank` is how tightly
+// its outermost operator binds.
+data Sample { terse: Text, full: Text, rank: Int = 3 }
+
+fn Sample.as_operand(self, rank: Int) -> Text {
+  if @rank < rank { "({@terse})" } else { @terse }
+}
+
+fn random_expression(edit rng: Rng, depth: Int) -> Sample {
+  if depth == 0 or rng.below(5) == 0 {
+    leaf = ["x", "y", "2", "20", "0.2", "2e-7"][rng.below(6)]
+    return Sample { terse: leaf, full: leaf }
+  }
+
+  a = random_expression(edit rng, depth - 1)
+  if rng.below(4) == 0 {
+    function = ["-", "abs", "sqrt"][rng.below(3)]
+    operand = a.as_operand(if function == "-" { 3 } else { 4 })
+    return Sample { terse: "{function}{operand}", full: "{function}({a.full})" }
+  }
+
+  b = random_expression(edit rng, depth - 1)
+  (symbol, rank) = [("+", 1), ("-", 1), ("*", 2), ("/", 2)][rng.below(4)]
+  Sample {
+    terse: "{a.as_operand(rank)}{symbol}{b.as_operand(rank + 1)}",
+    full: "({a.full}{symbol}{b.full})",
+    rank,
+  }
+}
+
+fn in_full(formula: Formula, step: Size) -> Text {
+  match formula.steps[step].operation {
+    :input(input) => formula.inputs[input].name
+    :constant(value) => notation.write(value)
+    :unary(:negate, operand) => "-({in_full(formula, operand)})"
+    :unary(function, operand) => "{function.name}({in_full(formula, operand)})"
+    :binary(operator, left, right) => {
+      symbol = match operator {
+        :add => "+"
+        :subtract => "-"
+        :multiply => "*"
+        :divide => "/"
+      }
+
+      "({in_full(formula, left)}{symbol}{in_full(formula, right)})"
+    }
+  }
+}
+
+// The proofs start from the steps, so they'd never notice that those were for another formula.
+test "the steps are those of the expression, in the order that it groups them" (seed: u32) {
+  var rng = random.new(seed)
+  sample = random_expression(edit rng, 5)
+  formula = formula_of(sample.terse)
+  expect in_full(formula, formula.steps.size - 1) == sample.full
 }
 
 test "an input that isn't used is left out" {

@@ -87,10 +87,10 @@ pub data Case { lines: List<Line>, precision: Int, rounding: Round }
 
 fn pick(edit rng: Rng, choices: [Int]) -> Int { choices[rng.below(choices.size)] }
 
-fn random_input(edit rng: Rng) -> Line {
+fn random_input(edit rng: Rng, length: Int) -> Line {
   low = pick(edit rng, [0, 1, 1, 5, 9, 10, 10, 20, -1, -10, -30])
   high = low + pick(edit rng, [0, 1, 1, 2, 5, 10, 60])
-  digits = if rng.below(2) == 0 { none } else { some(2 + rng.below(3)) }
+  digits = if rng.below(2) == 0 { none } else { some(length) }
   :input(low, high, pick(edit rng, [-4, -1, -1, 0, 2]), digits)
 }
 
@@ -99,22 +99,105 @@ fn random_operand(edit rng: Rng, count: Int) -> Size { max(rng.below(count), rng
 
 pub fn random_case(edit rng: Rng) -> Case {
   var lines = List<Line>()
-  for _ in 0..=rng.below(3) { lines.push(random_input(edit rng)) }
+  for _ in 0..=rng.below(3) { lines.push(random_input(edit rng, 2 + rng.below(3))) }
   mantissa = pick(edit rng, [1, 1, 2, 3, 5, 8, 15, 999, 1005, 31_415_927])
   lines.push(:constant(mantissa, -rng.below(4)))
-  for _ in 0..=rng.below(7) {
-    left = if rng.below(3) > 0 { lines.size - 1 } else { rng.below(lines.size) }
-    right = random_operand(edit rng, lines.size)
-    symbol = ["+", "-", "*", "/"][rng.below(4)]
-    lines.push(match rng.below(8) {
-      0 | 1 => :call(["-", "abs", "sqrt", "sqrt"][rng.below(4)], left)
-      2..=4 => :operator(left, symbol, rng.below(lines.size))
-      else => :operator(right, symbol, left)
-    })
+  for _ in 0..=rng.below(7) { lines.push(random_operation(edit rng, lines.size)) }
+  Case { lines, rounding: random_rounding(edit rng), precision: 1 + rng.below(6) }
+}
+
+fn random_operation(edit rng: Rng, count: Int) -> Line {
+  left = if rng.below(3) > 0 { count - 1 } else { rng.below(count) }
+  right = random_operand(edit rng, count)
+  symbol = ["+", "-", "*", "/"][rng.below(4)]
+  match rng.below(8) {
+    0 | 1 => :call(["-", "abs", "sqrt", "sqrt"][rng.below(4)], left)
+    2..=4 => :operator(left, symbol, rng.below(count))
+    else => :operator(right, symbol, left)
+  }
+}
+
+fn random_rounding(edit rng: Rng) -> Round { [Round.half_even, :half_up, :down][rng.below(3)] }
+
+// Written out in full, a long routine has at most this many inputs and constants. That keeps its
+// exact fractions short enough to work with.
+const max_leaves = 80
+
+// A routine like a real one, of 10 to 20 digits. Its result depends on all of its 10 to 40
+// operations, and none of those can fail.
+pub fn long_case(edit rng: Rng) -> Case {
+  var case = Case { lines: [], rounding: random_rounding(edit rng), precision: 10 + rng.below(11) }
+  for _ in 0..=rng.below(3) { case.lines.push(random_input(edit rng, 8 + rng.below(7))) }
+  case.lines.push(:constant(pick(edit rng, [1, 2, 3, 5, 24, 180]), -rng.below(3)))
+  case.lines.push(:constant(3_141_592_653_589_793_238, -18))
+  var leaves = List.filled(case.lines.size, 1)
+  size = case.lines.size + 10 + rng.below(31)
+  while case.lines.size < size {
+    last = case.lines.size - 1
+    line = random_operation(edit rng, case.lines.size)
+    count = line.operands().sum(operand => leaves[operand])
+    if not line.operands().has(last) or count * size > max_leaves * case.lines.size { continue }
+    case.lines.push(line)
+    if case.span() is none { _ = case.lines.pop() } else { leaves.push(count) }
   }
 
-  rounding = [Round.half_even, :half_up, :down][rng.below(3)]
-  Case { lines, precision: 1 + rng.below(6), rounding }
+  case
+}
+
+fn Line.operands(self) -> List<Size> {
+  match self {
+    :input(_, _, _, _) | :constant(_, _) => []
+    :call(_, operand) => [operand]
+    :operator(left, _, right) => [left, right]
+  }
+}
+
+// A rough range for both a line's true value and the calculator's.
+pub data Span { low: F64, high: F64 }
+
+pub fn Span.has_zero(self) -> Bool { @low <= 0.0 <= @high }
+
+// Returns the result's span, or none unless that plainly shows that no step can fail. The analyzer
+// has no excuse for refusing a routine that has one.
+pub fn Case.span(self) -> Span? {
+  slack = 1.01 * F64(10).powi(1 - @precision)
+  var spans = List<Span?>()
+  for line in @lines {
+    spans.push(extremes(line, spans).map(values => {
+      sorted = values.sorted_by(value => value)
+      (low, high) = (sorted[0], sorted[sorted.size - 1])
+      Span { low: low - slack * low.abs(), high: high + slack * high.abs() }
+    }))
+  }
+
+  spans[spans.size - 1]
+}
+
+// Returns some values, among which are the least and the greatest that a line's answer can be.
+fn extremes(line: Line, spans: [Span?]) -> List<F64>? {
+  match line {
+    :input(low, high, exponent, _) => [low, high].map(end => F64(end) * F64(10).powi(exponent))
+    :constant(mantissa, exponent) => [F64(mantissa) * F64(10).powi(exponent)]
+    :call(function, operand) => {
+      x = try spans[operand]
+      match function {
+        "-" => [-x.low, -x.high]
+        "abs" if x.has_zero() => [0.0, -x.low, x.high]
+        "abs" => [x.low.abs(), x.high.abs()]
+        else => if x.low < 0.0 { none } else { [x.low.sqrt(), x.high.sqrt()] }
+      }
+    }
+    :operator(left, symbol, right) => {
+      (x, y) = (try spans[left], try spans[right])
+      if symbol == "/" and y.has_zero() { return none }
+      [x.low, x.high].flat_map(a => [y.low, y.high].map(b => match symbol {
+        "+" => a + b
+        "-" => a - b
+        "*" => a * b
+        else => a / b
+      }))
+    }
+  }
 }
 
 pub fn Case.text(self, goal: Str = "2 digits") -> Text {
@@ -150,9 +233,9 @@ pub fn Case.run(self, edit rng: Rng) -> Run {
   var exact = List<Fraction?>(), computed = List<Fraction?>()
   for line in @lines {
     if line is :input(low, high, exponent, digits) {
-      along =
-        pick(edit rng, [0, 1_000_000, rng.below(1000), rng.below(1_000_000), rng.below(1_000_000)])
-      real = small(low * 1_000_000 + (high - low) * along, exponent - 6)
+      parts = pick(edit rng, [1_000_000, 999_983])  // The second gives digits that never end.
+      along = pick(edit rng, [0, parts, rng.below(1000), rng.below(parts), rng.below(parts)])
+      real = small(low * parts + (high - low) * along, exponent).div(small(parts))
       value = if digits is some(count) { real.rounded(count, :half_even) } else { real }
       exact.push(value)
       computed.push(value.rounded(@precision, @rounding))

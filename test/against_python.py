@@ -13,6 +13,9 @@ PRECISION = 12
 RUNS = 4000
 MAX_OVERESTIMATE = 8
 
+# In a long routine, the roundings seldom all go the worst way.
+MAX_LONG_OVERESTIMATE = 16
+
 # Each input is (name, low, high, digits), and has any number of digits if that's None.
 ROUTINES = [
     ([("x", "1", "1e8", 10)], ["y = sqrt(x + 1) - sqrt(x)"]),
@@ -33,8 +36,8 @@ ROUTINES = [
 ]
 
 
-def analyze(inputs, lines, rounding):
-    text = f"precision {PRECISION}\nrounding {rounding}\ngoal 10 digits\n"
+def analyze(inputs, lines, rounding, precision):
+    text = f"precision {precision}\nrounding {rounding}\ngoal 10 digits\n"
     for name, low, high, digits in inputs:
         text += f"input {name} in [{low}, {high}]" + (f" digits {digits}\n" if digits else "\n")
     done = subprocess.run(
@@ -76,8 +79,9 @@ def root(value):
     return +value.sqrt(NEARLY_EXACT)
 
 
-def check(inputs, lines, rounding):
-    report = analyze(inputs, lines, rounding)
+# Returns how many times the worst error that was seen goes into the looser of the two bounds.
+def check(inputs, lines, rounding, precision):
+    report = analyze(inputs, lines, rounding, precision)
     low, high = figure(report, r"within \[(\S+),"), figure(report, r"within \S+ (\S+)\]")
     absolute = figure(report, r"Absolute error +at most (\S+)")
     relative = figure(report, r"Relative error +at most (\S+)")
@@ -88,7 +92,7 @@ def check(inputs, lines, rounding):
     for _ in range(RUNS):
         values = {name: random_input(*rest) for name, *rest in inputs}
         exact = result(code, values, NEARLY_EXACT)
-        working = result(code, values, Context(PRECISION, ROUNDINGS[rounding]))
+        working = result(code, values, Context(precision, ROUNDINGS[rounding]))
         advised = result(code, values, Context(lowest, ROUNDINGS[rounding]))
         with localcontext(NEARLY_EXACT):
             assert low <= exact <= high, (report, values)
@@ -97,11 +101,39 @@ def check(inputs, lines, rounding):
             worst_relative = max(worst_relative, abs(working / exact - 1))
 
     print(f"{lines[-1]}, {rounding}: {absolute / worst_absolute:.2f} {relative / worst_relative:.2f}")
-    assert worst_absolute <= absolute <= MAX_OVERESTIMATE * worst_absolute, (report, worst_absolute)
-    assert worst_relative <= relative <= MAX_OVERESTIMATE * worst_relative, (report, worst_relative)
+    assert worst_absolute <= absolute, (report, worst_absolute)
+    assert worst_relative <= relative, (report, worst_relative)
+    return max(absolute / worst_absolute, relative / worst_relative)
+
+
+# Each of these keeps t positive, so the analyzer has to give both bounds.
+STAGES = [
+    "(t + x / t) / 2",
+    "t * x + K",
+    "K / t + x",
+    "sqrt(t * t + x)",
+    "t / (t + K) * x",
+    "abs(-t - x) - t / 3",
+    "(t + K) - K",
+]
+
+
+def long_routine():
+    lines, last = [], "x"
+    count = random.randint(5, 15)
+    for at in range(count):
+        constant = f"{random.randint(1, 9)}.{random.getrandbits(random.choice([4, 80]))}"
+        stage = re.sub(r"\bt\b", last, random.choice(STAGES)).replace("K", constant)
+        last = "y" if at == count - 1 else f"t{at}"
+        lines.append(f"{last} = {stage}")
+    return [("x", "0.7", "1.9", random.choice([10, None]))], lines
 
 
 random.seed(1)
 for inputs, lines in ROUTINES:
     for rounding in ROUNDINGS:
-        check(inputs, lines, rounding)
+        assert check(inputs, lines, rounding, PRECISION) <= MAX_OVERESTIMATE
+
+for precision in range(10, 21):
+    rounding = list(ROUNDINGS)[precision % len(ROUNDINGS)]
+    assert check(*long_routine(), rounding, precision) <= MAX_LONG_OVERESTIMATE
