@@ -110,8 +110,6 @@ fn upper_bound(formula: Formula, effort: Effort, end: End) -> Number {
           and end.reach_of(run.true_result()).is_at_most(result.real())
       }
     }
-  } by {
-    prove boxes.holds(ranges.whole_box(formula), run.inputs)
   }
 
   options = search.Options { max_boxes: effort.max_boxes }

@@ -2,6 +2,9 @@
 //
 // No step drops a higher-order term. Each rule is an identity between the true and the computed
 // values, which is then evaluated over their ranges.
+//
+// In the claims, each step adds three unknowns to the noise (terms.stet): one for a steep root, and
+// then one for each measure of its rounding.
 import ./boxes
 import ./exactness { Length, Registers }
 import ./formula { Formula, Operation }
@@ -78,7 +81,6 @@ pub fn errors_over(formula: Formula, box: [Interval], machine: Machine, digits: 
   for at, step in formula.steps {
     invariant trace.relative.size == at
     invariant at == 0 or (trace.relative[at - 1] is none) == trace.exact[at - 1].holds(whole(0))
-    invariant trace.is_for(formula, box, machine)
     invariant every run: Run {
       if boxes.holds(box, run.inputs) and run.follows(formula, machine) { trace.explains(run, at) }
     }
@@ -98,7 +100,6 @@ pub fn errors_over(formula: Formula, box: [Interval], machine: Machine, digits: 
   prove every run: Run, noise: Unknowns {
     if trace.is_right(run, noise, last + 1) { found.cover(run) }
   } by {
-    prove trace.knows(run, noise, last)
     totals_cover(found, run, noise)
   }
 
@@ -124,8 +125,6 @@ fn Trace.advance(edit self, at: Size, operation: Operation) {
     if @is_right(run, noise, at) {
       @is_ready(run, noise, at, operation) and unrounded.holds(run.answer(operation))
     }
-  } by {
-    step_is_ready(self, run, noise, at, unrounded)
   }
 
   carried = @carried(at, operation, unrounded)
@@ -197,7 +196,6 @@ fn Errors.narrow(self, computed: Interval, digits: Digits) -> Interval {
     if @describe(noise, x, my_x) { near.holds(my_x) }
   } by {
     real.sub_undoes_add(my_x, x)
-    prove near.holds(x.add(my_x.sub(x)))
   }
 
   relative = @relative else return computed.intersect(near)
@@ -207,9 +205,6 @@ fn Errors.narrow(self, computed: Interval, digits: Digits) -> Interval {
     if @describe(noise, x, my_x) { in_proportion.holds(my_x) }
   } by {
     real.div_undoes_mul(my_x, x)
-    prove holds_relative(relative, noise, x, my_x)
-    prove ratio.holds(my_x.div(x))
-    prove in_proportion.holds(x.mul(my_x.div(x)))
   }
 
   computed.intersect(near).intersect(in_proportion)
@@ -262,14 +257,12 @@ fn Errors.with_rounding(
     } by {
       last = extended(more, next)
       prove found.absolute.hold(last, rounded.sub(x))
-      prove extends(last, noise) and found.describe(last, x, rounded)
     }
 
     if loose is some(given) {
       prove holds_with_one_more(given, more, rounded.sub(x).div(x))
     } else {
       last = extended(more, whole(0))
-      prove found.absolute.hold(last, rounded.sub(x))
       prove extends(last, noise) and found.describe(last, x, rounded)
     }
   }
@@ -309,11 +302,7 @@ fn relative_with_rounding(
       }
     }
   } by {
-    if error.is_zero() {
-      real.sub_undoes_add(rounded, my_x)
-      real.within_by_size(rounded.sub(my_x), whole(0))
-      prove result.hold(extended(noise, whole(0)), rounded.sub(x).div(x))
-    }
+    if error.is_zero() { real.sub_undoes_add(rounded, my_x) }
   }
 
   if error.is_zero() { return carried }
@@ -347,7 +336,6 @@ fn relative_rounding(calculator: Machine, answer: Interval, error: Number) -> Nu
       }
     }
   } by {
-    machine.shortens(calculator, x, rounded)
     real.neg_cancels(x)
     real.within_by_size(rounded.sub(x), calculator.relative_error().real().mul(x.abs()))
     real.quotient_is_within(rounded.sub(x), x, calculator.relative_error().real())
@@ -477,8 +465,6 @@ fn store_answer(
     if length is some(count) and count <= calculator.precision {
       decimals.lengthen(x, count, calculator.precision)
       machine.keeps_short(calculator, x, rounded)
-      real.neg_cancels(x)
-      real.within_by_size(whole(0), result.error.real())
     }
   }
 
@@ -672,7 +658,6 @@ fn slope_of_abs(range: Interval) -> Interval {
   claim every a: Real, b: Real {
     if range.holds(a) and range.holds(b) { result.holds(slope_between(range, a, b)) }
   } by {
-    unfold slope_between(range, a, b)
     decimals.of_whole(1)
     abs_rule(range, a, b)
   }

@@ -14,12 +14,9 @@ pub type Length = Size
 pub fn length_of(value: Number) -> Length {
   claim if succeeds { has_length(value.real(), result) }
 
-  proof decimals.length_of_zero(0)
   if value.is_zero() { return 0 }
   shortest = value.without_trailing_zeros()
   length = shortest.ceiling_order() - shortest.exponent
-  proof unfold shortest.real()
-  proof decimals.has_length_by(shortest.mantissa.value(), shortest.exponent, length)
   length
 }
 
@@ -156,7 +153,6 @@ fn Registers.last_place(self, step: Size) -> Int? {
     }
   } by {
     place = result else 0
-    decimals.lengthen(values[step], @lengths[step], max(@lengths[step], 1))
     decimals.short_number_ends_by(values[step], max(@lengths[step], 1), place)
     decimals.ends_by_finer_place(values[step], place, finer)
   }

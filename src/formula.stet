@@ -94,11 +94,6 @@ pub fn Formula.last_uses(self) -> List<Size> {
   var last_uses = List<Size>()
   for at, step in @steps {
     invariant last_uses.size == at
-    invariant every user in 0..at {
-      every used in 0..user {
-        if @steps[user].operation.uses(used) { last_uses[used] >= user }
-      }
-    }
 
     last_uses.push(at)
     for operand in step.operation.operands() { last_uses[operand] = at }

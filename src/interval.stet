@@ -38,8 +38,6 @@ pub fn Interval.whole(value: Int) -> Interval {
 pub fn Interval.plus_or_minus(radius: Number) -> Interval {
   claim every x: Real {
     if x.is_within(radius.real()) { result.holds(x) }
-  } by {
-    number.opposite_reals(radius, result.low)
   }
 
   Interval { low: radius.abs().neg(), high: radius.abs() }
@@ -81,7 +79,6 @@ pub fn Interval.least_magnitude(self) -> Number {
   } by {
     real.abs_is_size(x)
     real.negate_both(x, @high.real())
-    number.opposite_reals(@high, result)
   }
 
   if @low.sign() > 0 { @low } else if @high.sign() < 0 { @high.neg() } else { Number(0) }
@@ -211,9 +208,16 @@ pub fn Interval.mul(self, other: Interval, digits: Digits) -> Interval {
   if @low.sign() >= 0 { return scaled(other, self, digits) }
   if other.low.sign() >= 0 { return scaled(self, other, digits) }
   if @high.sign() <= 0 { return scaled(other, @neg(), digits).neg() }
-  above = Interval { low: Number(0), high: @high }
-  below = Interval { low: Number(0), high: @low.neg() }
-  scaled(other, above, digits).hull(scaled(other, below, digits).neg())
+  scaled_across_zero(other, self, digits)
+}
+
+fn scaled_across_zero(range: Interval, factor: Interval, digits: Digits) -> Interval {
+  proved require factor.low.value() < 0 < factor.high.value()
+  claim if succeeds { holds_corners(result, range, factor) }
+
+  above = Interval { low: Number(0), high: factor.high }
+  below = Interval { low: Number(0), high: factor.low.neg() }
+  scaled(range, above, digits).hull(scaled(range, below, digits).neg())
 }
 
 // Multiplies by a range that has no negative numbers.

@@ -85,9 +85,7 @@ pub fn Machine.absolute_error(self, range: Interval) -> Number {
       if range.holds(x) and @rounds(x, rounded) { rounded.sub(x).is_within(result.real()) }
     }
   } by {
-    if range.is_zero() {
-      unfold @rounds(x, rounded)
-    } else {
+    if not range.is_zero() {
       real.within_by_size(x, range.magnitude().real())
       within_absolute_error(self, x, rounded, range.magnitude().ceiling_order())
     }
@@ -104,6 +102,7 @@ pub fn Machine.round(self, range: Interval) -> Interval {
       if range.holds(x) and @rounds(x, rounded) { result.holds(rounded) }
     }
   } by {
+    // The ends round as the calculator would round them.
     number_rounds_alike(self, range.low, result.low)
     number_rounds_alike(self, range.high, result.high)
     keeps_order(self, range.low.real(), result.low.real(), x, rounded)

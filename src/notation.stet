@@ -70,8 +70,6 @@ pub fn write(value: Number) -> Text {
   padded = value.mantissa.magnitude.decimal()
   proof digits_give_size(value)
   size = write_digits(padded.trim_chars("0"), value.order())
-  proof real.neg_twice(value.real())
-  prove "-{size}".bytes[1..] == size.bytes
   if value.sign() < 0 { "-{size}" } else { size }
 }
 
@@ -84,7 +82,6 @@ fn write_digits(digits: Str, order: Int) -> Text {
 
   if order < -3 or order > 5 {
     mantissa = with_point(digits, 1)
-    proof point_scales(digits, 1, order)
     proof with_exponent(mantissa, order)
     return "{mantissa}e{order}"
   }
@@ -94,7 +91,6 @@ fn write_digits(digits: Str, order: Int) -> Text {
   proof numerals.join(zeros, digits)
   plain = with_point("{zeros}{digits}", max(order, 0) + 1)
   proof point_scales(zeros.bytes + digits.bytes, max(order, 0) + 1, 0)
-  proof without_exponent(plain)
   plain
 }
 

@@ -64,7 +64,7 @@ pub spec fn sign_of(value: Int) -> Int {
 
 pub fn Number.new(mantissa: Int, exponent: Exponent = 0) -> Number {
   claim result.value() == mantissa * scale(exponent)
-  claim result.real() == decimal_of(mantissa, exponent) by { unfold result.real() }
+  claim result.real() == decimal_of(mantissa, exponent)
 
   Number { mantissa: Integer.from_int(mantissa), exponent }
 }
@@ -74,9 +74,6 @@ pub fn Number.of(take mantissa: Integer, exponent: Int) -> Number {
   claim if succeeds { result.value() == (old mantissa).value() * scale(exponent) }
   claim if succeeds {
     result.real() == decimal_of((old mantissa).value(), exponent)
-  } by {
-    unfold result.real()
-    decimals.sign(0, exponent)
   }
 
   claim fails == ((old mantissa).value() != 0 and not (-max_exponent <= exponent <= max_exponent))
@@ -386,9 +383,9 @@ fn length(whole: Integer) -> Size {
 
   var count = rough_length(whole)
   while whole.magnitude.compare(power_of_ten(count).magnitude) >= 0 {
+    // The count only goes up, so it mustn't start too high.
     invariant count <= digit_count(whole.value().abs())
 
-    proof lengths.count_is_at_most(whole.value().abs(), count)
     count += 1
   }
 

@@ -101,7 +101,6 @@ pub fn exact_ranges(formula: Formula, box: [Interval], digits: Digits) -> List<I
   var known = Known { is_point: box.all(side => side.is_point()) }
   for at, step in formula.steps {
     invariant known.ranges.size == at
-    invariant every done in 0..at { formula.steps[done].operation.uses_only_before(done) }
     invariant every run: Run {
       if boxes.holds(box, run.inputs) and run.is_true_to(formula) {
         known.is_right(box, run)

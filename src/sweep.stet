@@ -54,7 +54,7 @@ spec fn fails_test(routine: Routine, machine: Machine, effort: Effort) -> Bool {
   }
 }
 
-// Only claims call this.
+// Only claims call this. To them it's none unless the search comes to an end.
 pub fn search_proves(routine: Routine, machine: Machine, effort: Effort) -> Bool? {
   found = bound_error(
     routine.formula,
@@ -89,6 +89,8 @@ pub fn sweep(routine: Routine, working: Search, highest: Precision, effort: Effo
     invariant all_fail_below(routine, precision, effort)
 
     trial = Machine { ..machine, precision }
+
+    // allow(slow-guard): checking the point costs far less than measuring it
     if trial != machine and misses_goal_at(suspect, routine, trial, effort) { continue }
     found = if trial == machine {
       working

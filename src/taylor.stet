@@ -201,8 +201,6 @@ pub fn Model.range(self) -> Interval {
     every point: Unknowns, x: Real {
       if @holds(point, x) { result.holds(x) }
     }
-  } by {
-    unfold @holds(point, x)
   }
 
   var range = Interval.whole(0)
@@ -287,17 +285,9 @@ pub fn Model.add(take self, other: Model) -> Model {
     every point: Unknowns, x: Real, y: Real {
       if (old self).holds(point, x) and other.holds(point, y) { result.holds(point, x.add(y)) }
     }
-  } by {
-    unfold other.holds(point, y)
   }
 
   for degree, layer in other.layers {
-    invariant every point: Unknowns, x: Real, sums: List<Real> {
-      if (old self).holds(point, x) and other.has_sums(point, sums) {
-        @holds(point, x.add(total(sums, degree)))
-      }
-    }
-
     @add_layer(layer)
     prove every point: Unknowns, x: Real, sums: List<Real> {
       if (old self).holds(point, x) and other.has_sums(point, sums) {
@@ -341,8 +331,6 @@ pub fn Model.mul(self, other: Model) -> Model {
     every point: Unknowns, x: Real, y: Real {
       if @holds(point, x) and other.holds(point, y) { result.holds(point, x.mul(y)) }
     }
-  } by {
-    prove result.holds(point, whole(0).add(x.mul(y)))
   }
 
   var product = @like(Interval.whole(0))
@@ -359,9 +347,6 @@ fn Model.add_product(edit self, left: Model, right: Model) {
         @holds(point, x.add(a.mul(b)))
       }
     }
-  } by {
-    unfold left.holds(point, a)
-    unfold right.holds(point, b)
   }
 
   // The range of the layers of `right` that would take the product past the model's degree.
@@ -389,7 +374,6 @@ fn Model.add_product(edit self, left: Model, right: Model) {
         @holds(point, x.add(total(lefts, degree + 1).mul(total(rights, rights.size))))
       }
     } by {
-      prove beyond.holds(total_from(rights, room + 1))
       product_in_two_parts(x, lefts, degree, rights, room + 1)
     }
 
@@ -581,9 +565,6 @@ fn Model.start_quotient(self) -> Partial {
     every point: Unknowns, x: Real, y: Real {
       if @holds(point, x) { result.divides(point, x, y) }
     }
-  } by {
-    prove result.found.holds(point, whole(0))
-      and result.left_over.holds(point, x.sub(whole(0).mul(y)))
   }
 
   Partial { found: @like(Interval.whole(0)), left_over: self }
@@ -601,8 +582,6 @@ fn Partial.extend_quotient(take self, next: Model, divisor: Model) -> Partial {
   } by {
     n = next.sample(point)
     division_step(x, y, q, n)
-    prove result.found.holds(point, q.add(n))
-      and result.left_over.holds(point, x.sub(q.add(n).mul(y)))
   }
 
   @left_over.add_product(next.neg(), divisor)
@@ -642,10 +621,6 @@ pub fn Model.sqrt(self, range: Interval) -> Model? {
   first = leading.sqrt(@digits, :floor)
   var partial = @start_root(first)
   for degree in 1..@layers.size {
-    invariant every point: Unknowns, x: Real {
-      if @holds(point, x) { partial.takes_root(point, x) }
-    }
-
     next = partial.left_over.estimate(degree, first.add(first, @digits, :floor))
     partial = partial.extend_root(next)
   }
@@ -679,8 +654,6 @@ fn Partial.extend_root(take self, next: Model) -> Partial {
   } by {
     n = next.sample(point)
     root_step(x, r, n)
-    prove result.found.holds(point, r.add(n))
-      and result.left_over.holds(point, x.sub(r.add(n).mul(r.add(n))))
   }
 
   @left_over.add_product(next.neg(), @found)

@@ -128,8 +128,6 @@ fn Terms.of(take terms: List<Term>) -> Terms {
   var total = Number(0)
   proof total_of_none(terms[..0], total)
   for at, term in terms {
-    invariant is_total(terms[..at], total)
-
     spec before = total
     total = total.add(term.range.magnitude(), term_digits, :ceiling)
     proof total_grows(terms, at, before, term.range.magnitude(), total)
@@ -144,8 +142,6 @@ pub fn Terms.is_zero(self) -> Bool { @terms.is_empty() }
 pub fn Terms.range(self) -> Interval {
   claim every noise: Unknowns, error: Real {
     if @hold(noise, error) { result.holds(error) }
-  } by {
-    within_total(self, noise, error)
   }
 
   Interval.plus_or_minus(@total)
@@ -205,11 +201,7 @@ pub fn Terms.plus(take self, other: Terms) -> Terms {
   var merged = List<Term>(), next = 0
   proof merge_none(mine, other.terms, merged)
   for at, term in take @terms {
-    invariant is_merge(mine, at, other.terms, next, merged)
-
     while other.terms.get(next) is some(earlier) and earlier.source.rank() < term.source.rank() {
-      invariant is_merge(mine, at, other.terms, next, merged)
-
       proof merge_right(mine, at, other.terms, next, merged)
       merged.push(earlier)
       next += 1
@@ -221,7 +213,6 @@ pub fn Terms.plus(take self, other: Terms) -> Terms {
       merged.push(sum)
       next += 1
     } else {
-      proof merge_left(mine, at, other.terms, next, merged)
       merged.push(term)
     }
   }

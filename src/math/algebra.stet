@@ -17,7 +17,6 @@ pub proof fn neg_cancels(x: Real) {
   claim x.add(x.neg()) == whole(0)
 
   identities(x)
-  unfold x.neg()
 }
 
 pub proof fn mul_one(x: Real, y: Real) {
@@ -60,7 +59,6 @@ pub proof fn neg_of_whole(a: Int) {
   about whole(a).neg()
   claim whole(a).neg() == whole(-a)
 
-  unfold whole(a).neg()
   wholes(a, -1)
 }
 
@@ -75,8 +73,6 @@ pub proof fn order_of_wholes(a: Int, b: Int) {
 pub proof fn mul_minus_one(x: Real) {
   about x.mul(whole(-1))
   claim x.mul(whole(-1)) == x.neg()
-
-  unfold x.neg()
 }
 
 pub proof fn neg_of_product(x: Real, y: Real) {
@@ -91,7 +87,6 @@ pub proof fn sub_undoes_add(x: Real, y: Real) {
   claim x.add(y).sub(y) == x, x.sub(y).add(y) == x
 
   add_associates(x, y, y.neg())
-  add_associates(x, y.neg(), y)
 }
 
 pub proof fn neg_of_sum(x: Real, y: Real) {
@@ -104,47 +99,37 @@ pub proof fn regroup_sum(a: Real, b: Real, c: Real, d: Real) {
   claim a.add(b).add(c.add(d)) == a.add(c).add(b.add(d))
 
   add_associates(a, b, c.add(d))
-  add_associates(b, c, d)
   add_associates(c, b, d)
-  add_associates(a, c, b.add(d))
 }
 
 pub proof fn regroup_product(a: Real, b: Real, c: Real, d: Real) {
   claim a.mul(b).mul(c.mul(d)) == a.mul(c).mul(b.mul(d))
 
   mul_associates(a, b, c.mul(d))
-  mul_associates(b, c, d)
   mul_associates(c, b, d)
-  mul_associates(a, c, b.mul(d))
 }
 
 pub proof fn swap_addends(x: Real, y: Real, z: Real) {
   claim x.add(y).add(z) == x.add(z).add(y)
 
   add_associates(x, y, z)
-  add_associates(x, z, y)
 }
 
 pub proof fn swap_factors(x: Real, y: Real, z: Real) {
   claim x.mul(y).mul(z) == x.mul(z).mul(y)
 
   mul_associates(x, y, z)
-  mul_associates(x, z, y)
 }
 
 pub proof fn add_to_both(x: Real, y: Real, z: Real) {
   claim x.add(z).is_at_most(y.add(z)) == x.is_at_most(y)
 
-  add_keeps_order(x, y, z)
   add_keeps_order(x.add(z), y.add(z), z.neg())
-  sub_undoes_add(x, z)
-  sub_undoes_add(y, z)
 }
 
 pub proof fn sums_in_order(a: Real, b: Real, c: Real, d: Real) {
   claim if a.is_at_most(b) and c.is_at_most(d) { a.add(c).is_at_most(b.add(d)) }
 
-  add_keeps_order(a, b, c)
   add_keeps_order(c, d, b)
 }
 
@@ -155,14 +140,12 @@ pub proof fn negate_both(x: Real, y: Real) {
   add_to_both(x, y, x.neg().add(y.neg()))
   add_to_both(y, x, x.neg().add(y.neg()))
   sub_undoes_add(x.neg(), y)
-  sub_undoes_add(y.neg(), x)
 }
 
 pub proof fn multiply_both(x: Real, y: Real, factor: Real) {
   claim if x.is_at_most(y) and not factor.is_negative() { x.mul(factor).is_at_most(y.mul(factor)) }
 
   if x.is_at_most(y) and not factor.is_negative() {
-    add_keeps_order(x, y, x.neg())
     mul_keeps_sign(y.sub(x), factor)
     sub_undoes_add(y, x)
     distribute(y.sub(x), x, factor)
@@ -218,7 +201,6 @@ pub proof fn inverse_inverts(x: Real) {
   claim if x != whole(0) { x.mul(x.inverse()) == whole(1) }
 
   if x != whole(0) {
-    unfold x.inverse()
     square_is_positive(x)
     root = x.mul(x).inverse_root()
     inverse_root_inverts(x.mul(x))
@@ -230,7 +212,6 @@ pub proof fn div_undoes_mul(x: Real, y: Real) {
   claim if y != whole(0) { x.mul(y).div(y) == x and x.div(y).mul(y) == x }
 
   mul_associates(x, y, y.inverse())
-  mul_associates(x, y.inverse(), y)
   inverse_inverts(y)
 }
 
@@ -249,7 +230,6 @@ pub proof fn inverse_is_positive(x: Real) {
   require x.is_positive()
   claim x.inverse().is_positive()
 
-  scale_both(x.inverse(), whole(0), x)
   inverse_inverts(x)
 }
 
@@ -257,18 +237,15 @@ pub proof fn inverse_of_product(x: Real, y: Real) {
   require x != whole(0), y != whole(0)
   claim x.mul(y) != whole(0), x.mul(y).inverse() == x.inverse().mul(y.inverse())
 
-  div_undoes_mul(x, y)
   regroup_product(x, y, x.inverse(), y.inverse())
   div_undoes_mul(x.inverse().mul(y.inverse()), x.mul(y))
   inverse_inverts(x)
-  inverse_inverts(y)
 }
 
 pub proof fn inverse_twice(x: Real) {
   require x != whole(0)
   claim x.inverse() != whole(0), x.inverse().inverse() == x
 
-  div_undoes_mul(x, x)
   div_undoes_mul(x, x.inverse())
   inverse_inverts(x)
 }
@@ -306,7 +283,6 @@ pub proof fn square_both(x: Real, y: Real) {
   require not x.is_negative(), not y.is_negative()
   claim x.mul(x).is_at_most(y.mul(y)) == x.is_at_most(y)
 
-  multiply_both(x, y, x)
   multiply_both(x, y, y)
   multiply_both(y, x, y)
   if x.is_positive() { scale_both(x, y, x) }
@@ -316,7 +292,6 @@ pub proof fn sqrt_is_root(x: Real) {
   require not x.is_negative()
   claim not x.sqrt().is_negative(), x.sqrt().mul(x.sqrt()) == x
 
-  unfold x.sqrt()
   root = x.inverse_root()
   abs_is_size(x.mul(root))
   if x.is_positive() {
@@ -364,7 +339,6 @@ pub proof fn differences_chain(x: Real, y: Real, z: Real) {
   claim x.sub(y).add(y.sub(z)) == x.sub(z)
 
   add_associates(x.sub(y), y, z.neg())
-  sub_undoes_add(x, y)
 }
 
 pub proof fn difference_of_squares(x: Real, y: Real) {
@@ -392,7 +366,6 @@ pub proof fn quotient_is_within_one(x: Real, y: Real) {
     inverse_of_neg(y)
     neg_of_product(x, y.inverse())
     within_by_size(x.div(y), whole(1))
-    div_undoes_mul(x, y)
   }
 }
 
@@ -428,13 +401,11 @@ pub proof fn root_of_quotient(x: Real, y: Real) {
   claim not x.div(y).is_negative(), y.sqrt() != whole(0), x.div(y).sqrt() == x.sqrt().div(y.sqrt())
 
   root = x.sqrt().div(y.sqrt())
-  sqrt_is_root(x)
   sqrt_is_root(y)
   inverse_is_positive(y.sqrt())
   mul_keeps_sign(x.sqrt(), y.sqrt().inverse())
   inverse_of_product(y.sqrt(), y.sqrt())
   regroup_product(x.sqrt(), x.sqrt(), y.sqrt().inverse(), y.sqrt().inverse())
-  mul_keeps_sign(root, root)
   sqrt_is_root(x.div(y))
   square_both(root, x.div(y).sqrt())
   square_both(x.div(y).sqrt(), root)

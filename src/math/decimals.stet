@@ -47,8 +47,6 @@ proof fn next_power(exponent: Int) {
   claim ten_to(exponent + 1) == ten_to(exponent).mul(whole(10))
   claim ten_to(exponent) == ten_to(exponent + 1).div(whole(10))
 
-  unfold ten_to(exponent)
-  unfold ten_to(exponent + 1)
   real.div_undoes_mul(ten_to(exponent), whole(10))
   real.div_undoes_mul(ten_to(exponent + 1), whole(10))
 }
@@ -57,17 +55,14 @@ proof fn power_is_positive(exponent: Int) {
   decreases exponent.abs()
   claim ten_to(exponent).is_positive()
 
-  unfold ten_to(0)
   if exponent > 0 {
     power_is_positive(exponent - 1)
     next_power(exponent - 1)
-    real.scale_both(ten_to(exponent - 1), whole(0), whole(10))
   }
 
   if exponent < 0 {
     power_is_positive(exponent + 1)
     next_power(exponent)
-    real.scale_both(ten_to(exponent), whole(0), whole(10))
   }
 }
 
@@ -75,17 +70,14 @@ proof fn exponents_add(a: Int, b: Int) {
   decreases b.abs()
   claim ten_to(a + b) == ten_to(a).mul(ten_to(b))
 
-  unfold ten_to(0)
   if b > 0 {
     exponents_add(a, b - 1)
-    next_power(b - 1)
     next_power(a + b - 1)
     real.mul_associates(ten_to(a), ten_to(b - 1), whole(10))
   }
 
   if b < 0 {
     exponents_add(a, b + 1)
-    next_power(b)
     next_power(a + b)
     real.mul_associates(ten_to(a), ten_to(b + 1), whole(10).inverse())
   }
@@ -95,8 +87,6 @@ pub proof fn compare(a: Int, b: Int, exponent: Int) {
   claim decimal_of(a, exponent).is_at_most(decimal_of(b, exponent)) == (a <= b)
   claim decimal_of(b, exponent).is_at_most(decimal_of(a, exponent)) == (b <= a)
 
-  unfold decimal_of(a, exponent)
-  unfold decimal_of(b, exponent)
   power_is_positive(exponent)
   real.scale_both(whole(a), whole(b), ten_to(exponent))
 }
@@ -106,7 +96,6 @@ pub proof fn sign(a: Int, exponent: Int) {
     decimal_of(a, exponent).is_positive() == (a > 0)
   claim (decimal_of(a, exponent) == whole(0)) == (a == 0)
 
-  unfold decimal_of(0, exponent)
   compare(a, 0, exponent)
 }
 
@@ -114,8 +103,6 @@ pub proof fn negate(a: Int, exponent: Int) {
   claim decimal_of(a, exponent).neg() == decimal_of(-a, exponent)
   claim decimal_of(a, exponent).abs() == decimal_of(a.abs(), exponent)
 
-  unfold decimal_of(a, exponent)
-  unfold decimal_of(-a, exponent)
   real.neg_of_product(ten_to(exponent), whole(a))
   sign(a, exponent)
 }
@@ -123,9 +110,6 @@ pub proof fn negate(a: Int, exponent: Int) {
 pub proof fn add(a: Int, b: Int, exponent: Int) {
   claim decimal_of(a, exponent).add(decimal_of(b, exponent)) == decimal_of(a + b, exponent)
 
-  unfold decimal_of(a, exponent)
-  unfold decimal_of(b, exponent)
-  unfold decimal_of(a + b, exponent)
   real.wholes(a, b)
   real.distribute(whole(a), whole(b), ten_to(exponent))
 }
@@ -134,20 +118,12 @@ pub proof fn multiply(a: Int, a_exponent: Int, b: Int, b_exponent: Int) {
   claim decimal_of(a, a_exponent).mul(decimal_of(b, b_exponent))
     == decimal_of(a * b, a_exponent + b_exponent)
 
-  unfold decimal_of(a, a_exponent)
-  unfold decimal_of(b, b_exponent)
-  unfold decimal_of(a * b, a_exponent + b_exponent)
   real.wholes(a, b)
   exponents_add(a_exponent, b_exponent)
   real.regroup_product(whole(a), ten_to(a_exponent), whole(b), ten_to(b_exponent))
 }
 
-pub proof fn of_whole(a: Int) {
-  claim decimal_of(a, 0) == whole(a)
-
-  unfold decimal_of(a, 0)
-  unfold ten_to(0)
-}
+pub proof fn of_whole(a: Int) { claim decimal_of(a, 0) == whole(a) }
 
 // Moving powers of ten from the exponent to the mantissa keeps the value.
 pub proof fn shift(a: Int, exponent: Int, places: Int) {
@@ -164,8 +140,6 @@ pub proof fn shift(a: Int, exponent: Int, places: Int) {
 pub proof fn shift_once(a: Int, exponent: Int) {
   claim decimal_of(a, exponent) == decimal_of(a * 10, exponent - 1)
 
-  unfold decimal_of(a, exponent)
-  unfold decimal_of(a * 10, exponent - 1)
   next_power(exponent - 1)
   real.wholes(a, 10)
   real.mul_associates(whole(a), whole(10), ten_to(exponent - 1))
@@ -177,7 +151,6 @@ pub proof fn raise_exponent(a: Int, low: Int, high: Int) {
 
   if low < high {
     shift(a, high, high - low)
-    prove power(10, high - low) >= 10
     compare(a, a * power(10, high - low), low)
   }
 }
@@ -185,10 +158,6 @@ pub proof fn raise_exponent(a: Int, low: Int, high: Int) {
 pub proof fn has_length_by(mantissa: Int, exponent: Int, length: Int) {
   require mantissa.abs() <= power(10, length)
   claim has_length(decimal_of(mantissa, exponent), length)
-
-  unfold has_length(decimal_of(mantissa, exponent), length)
-  (m, e) = (Whole { value: mantissa }, Whole { value: exponent })
-  prove decimal_of(mantissa, exponent) == decimal_of(m.value, e.value)
 }
 
 pub proof fn multiple_ends_by(mantissa: Int, exponent: Int, place: Int) {
@@ -196,9 +165,6 @@ pub proof fn multiple_ends_by(mantissa: Int, exponent: Int, place: Int) {
   claim ends_by(decimal_of(mantissa, exponent), place)
 
   shift(mantissa, exponent, exponent - place)
-  unfold ends_by(decimal_of(mantissa, exponent), place)
-  units = Whole { value: mantissa * power(10, exponent - place) }
-  prove decimal_of(mantissa, exponent) == decimal_of(units.value, place)
 }
 
 // A number's last digit is no further from its first than its length allows.
@@ -206,7 +172,6 @@ pub proof fn short_number_ends_by(x: Real, length: Int, place: Int) {
   require length > 0, has_length(x, length), decimal_of(1, place + length - 1).is_at_most(x.abs())
   claim ends_by(x, place)
 
-  unfold has_length(x, length)
   prove every m: Whole, e: Whole {
     if x == decimal_of(m.value, e.value) and m.value.abs() <= power(10, length) {
       ends_by(x, place)
@@ -220,7 +185,6 @@ pub proof fn short_number_ends_by(x: Real, length: Int, place: Int) {
       compare(m.value.abs(), power(10, length), e.value)
       raise_exponent(1, e.value + length, place + length - 1)
       negate(1, place + length - 1)
-      real.neg_twice(x)
       multiple_ends_by(1, place + length - 1, place)
       multiple_ends_by(-1, place + length - 1, place)
     }
@@ -231,30 +195,21 @@ pub proof fn length_of_neg(x: Real, length: Int) {
   require has_length(x, length)
   claim has_length(x.neg(), length)
 
-  unfold has_length(x, length)
   prove every m: Whole, e: Whole {
     if x == decimal_of(m.value, e.value) and m.value.abs() <= power(10, length) {
       has_length(x.neg(), length)
     }
   } by {
     negate(m.value, e.value)
-    has_length_by(-m.value, e.value, length)
   }
 }
 
-pub proof fn length_of_zero(length: Int) {
-  claim has_length(whole(0), length)
-
-  of_whole(0)
-  has_length_by(0, 0, length)
-}
+pub proof fn length_of_zero(length: Int) { claim has_length(whole(0), length) }
 
 pub proof fn lengthen(x: Real, length: Int, longer: Int) {
   require has_length(x, length), length <= longer
   claim has_length(x, longer)
 
-  unfold has_length(x, length)
-  unfold has_length(x, longer)
   lengths.powers_grow(length, longer)
 }
 
@@ -262,8 +217,6 @@ pub proof fn length_of_product(x: Real, x_length: Int, y: Real, y_length: Int) {
   require has_length(x, x_length), has_length(y, y_length), x_length >= 0, y_length >= 0
   claim has_length(x.mul(y), x_length + y_length)
 
-  unfold has_length(x, x_length)
-  unfold has_length(y, y_length)
   prove every a: Whole, e: Whole, b: Whole, f: Whole {
     if x == decimal_of(a.value, e.value)
         and a.value.abs() <= power(10, x_length)
@@ -274,7 +227,6 @@ pub proof fn length_of_product(x: Real, x_length: Int, y: Real, y_length: Int) {
   } by {
     multiply(a.value, e.value, b.value, f.value)
     big.exponents_add(10, x_length, y_length)
-    estimates.multiply_limits(a.value, power(10, x_length), b.value, power(10, y_length))
     has_length_by(a.value * b.value, e.value + f.value, x_length + y_length)
   }
 }
@@ -288,8 +240,6 @@ pub proof fn length_of_sum(x: Real, y: Real, place: Int, top: Int) {
   claim if x.add(y).abs().is_at_most(decimal_of(1, top)) { has_length(x.add(y), length) }
   claim if x.sub(y).abs().is_at_most(decimal_of(1, top)) { has_length(x.sub(y), length) }
 
-  unfold ends_by(x, place)
-  unfold ends_by(y, place)
   prove every a: Whole, b: Whole {
     if x == decimal_of(a.value, place) and y == decimal_of(b.value, place) {
       ends_by(x.add(y), place) and ends_by(x.sub(y), place)
@@ -298,8 +248,6 @@ pub proof fn length_of_sum(x: Real, y: Real, place: Int, top: Int) {
     negate(b.value, place)
     add(a.value, b.value, place)
     add(a.value, -b.value, place)
-    multiple_ends_by(a.value + b.value, place, place)
-    multiple_ends_by(a.value - b.value, place, place)
   }
 
   raise_exponent(1, top, place + length)
@@ -314,14 +262,12 @@ proof fn length_of_multiple(x: Real, place: Int, length: Int) {
 
   claim if fits { has_length(x, length) }
 
-  unfold ends_by(x, place)
   prove every units: Whole {
     if x == decimal_of(units.value, place) and fits { has_length(x, length) }
   } by {
     negate(units.value, place)
     shift(1, place + length, length)
     compare(units.value.abs(), power(10, length), place)
-    has_length_by(units.value, place, length)
   }
 }
 
@@ -329,7 +275,6 @@ pub proof fn ends_by_finer_place(x: Real, place: Int, finer: Int) {
   require ends_by(x, place), finer <= place
   claim ends_by(x, finer)
 
-  unfold ends_by(x, place)
   prove every units: Whole {
     if x == decimal_of(units.value, place) { ends_by(x, finer) }
   } by {
@@ -355,7 +300,6 @@ pub proof fn has_floor(x: Real, place: Int) {
     power_is_positive(place)
     real.div_undoes_mul(x, ten_to(place))
     real.scale_both(scaled, whole(most.value), ten_to(place))
-    unfold decimal_of(most.value, place)
     compare(most.value, most.value + 1, place)
     has_floor_up_to(x, place, most)
   }
@@ -388,14 +332,12 @@ pub proof fn has_order(x: Real) {
     }
   } by {
     (high, low) = (lengths.digit_count(a.value), -lengths.digit_count(b.value))
-    below_power(a.value)
     below_power(b.value)
     prove decimal_of(1, low).is_at_most(x) by {
       real.inverse_inverts(x)
       real.multiply_both(x.inverse(), decimal_of(1, -low), x)
       multiply(1, low, 1, -low)
       of_whole(1)
-      sign(1, -low)
       real.scale_both(decimal_of(1, low), x, decimal_of(1, -low))
     }
 
@@ -407,7 +349,6 @@ proof fn below_power(a: Int) {
   spec count = lengths.digit_count(a)
   claim whole(a).is_below(decimal_of(1, count))
 
-  of_whole(a)
   shift(1, count, count)
   compare(a, power(10, count), 0)
 }

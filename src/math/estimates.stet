@@ -38,48 +38,19 @@ pub proof fn scale_up(a: Int, b: Int, factor: Int) {
   claim if a <= b and factor >= 0 { a * factor <= b * factor }
 }
 
-pub proof fn scale_down(a: Int, b: Int, factor: Int) {
-  claim if a * factor <= b * factor and factor > 0 { a <= b }
-}
-
 pub proof fn multiply_limits(a: Int, a_limit: Int, b: Int, b_limit: Int) {
   require is_within(a, a_limit), is_within(b, b_limit)
   claim is_within(a * b, a_limit * b_limit)
-
-  scale_up(a, a_limit, b_limit + b)
-  scale_up(a, a_limit, b_limit - b)
-  scale_up(-a, a_limit, b_limit + b)
-  scale_up(-a, a_limit, b_limit - b)
-}
-
-proof fn divide_limit(a: Int, limit: Int, n: Int) {
-  require n > 0, is_within(a * n, limit * n)
-  claim is_within(a, limit)
-
-  scale_down(a, limit, n)
-  scale_down(-limit, a, n)
-}
-
-pub proof fn product_commutes(a: Int, b: Int, n: Int) {
-  claim product(a, b, n) == product(b, a, n)
-
-  unfold product(a, b, n)
-  unfold product(b, a, n)
 }
 
 pub proof fn product_by_whole(a: Int, whole: Int, n: Int) {
   require n > 0
   claim product(a, whole * n, n) == a * whole
-
-  scale_down(product(a, whole * n, n), a * whole, n)
-  scale_up(product(a, whole * n, n) + 1, a * whole, n)
 }
 
 pub proof fn product_distributes(a: Int, b: Int, c: Int, n: Int) {
   require n > 0
   claim is_within(product(a + b, c, n) - product(a, c, n) - product(b, c, n), 2)
-
-  divide_limit(product(a + b, c, n) - product(a, c, n) - product(b, c, n), 2, n)
 }
 
 pub proof fn product_associates(a: Int, b: Int, c: Int, n: Int, j: Int, k: Int) {
@@ -89,8 +60,6 @@ pub proof fn product_associates(a: Int, b: Int, c: Int, n: Int, j: Int, k: Int) 
   (ab, bc) = (product(a, b, n), product(b, c, n))
   multiply_limits(ab * n - a * b, n, c, k * n)
   multiply_limits(bc * n - b * c, n, a, j * n)
-  divide_limit(ab * c - a * bc, (j + k) * n, n)
-  divide_limit(product(ab, c, n) - product(a, bc, n), j + k + 1, n)
 }
 
 pub proof fn product_stays_close(a: Int, b: Int, c: Int, n: Int, gap: Int, k: Int) {
@@ -98,19 +67,11 @@ pub proof fn product_stays_close(a: Int, b: Int, c: Int, n: Int, gap: Int, k: In
   claim is_within(product(a, c, n) - product(b, c, n), gap * k + 1)
 
   multiply_limits(a - b, gap, c, k * n)
-  divide_limit(product(a, c, n) - product(b, c, n), gap * k + 1, n)
 }
 
 pub proof fn product_keeps_sign(a: Int, b: Int, n: Int, gap: Int, j: Int, k: Int) {
   require n > 0, gap >= 0, a >= -gap, b >= -gap, is_within(a, j * n), is_within(b, k * n)
   claim product(a, b, n) >= -(gap * (j + k) + 1)
-
-  scale_up(0, j * n, gap)
-  scale_up(0, k * n, gap)
-  scale_up(0, a, b)
-  if a < 0 { multiply_limits(a, gap, b, k * n) }
-  if b < 0 { multiply_limits(b, gap, a, j * n) }
-  scale_down(-(gap * (j + k) + 1), product(a, b, n), n)
 }
 
 pub proof fn product_is_limited(a: Int, b: Int, n: Int, j: Int, k: Int) {
@@ -118,7 +79,6 @@ pub proof fn product_is_limited(a: Int, b: Int, n: Int, j: Int, k: Int) {
   claim is_within(product(a, b, n), (2 * j * k + 1) * n)
 
   multiply_limits(a, j * n, b, k * n)
-  divide_limit(product(a, b, n), j * k * n + 1, n)
 }
 
 // `fine_a` and `fine_b` count parts that are m times smaller.
@@ -137,26 +97,16 @@ pub proof fn product_refines(
   claim is_within(product(fine_a, fine_b, n * m) - product(a, b, n) * m, (2 * j * k + 1) * m)
 
   (coarse, fine) = (product(a, b, n), product(fine_a, fine_b, n * m))
-  prove n * m > 0
   multiply_limits(fine_a - a * m, j * m, fine_b, k * (n * m))
-  multiply_limits(a, j * n, m, m)
   multiply_limits(a * m, j * n * m, fine_b - b * m, k * m)
   scale_up(coarse * n, a * b, m * m)
-  scale_up(a * b, coarse * n + n, m * m)
-  scale_up(1, m, n * m)
-  divide_limit(fine - coarse * m, (2 * j * k + 1) * m, n * m)
 }
 
 pub proof fn root_is_limited(r: Int, a: Int, n: Int, c: Int) {
   require n > 0, c > 0, n <= c * a, is_inverse_root(r, a, n)
   claim r <= c * n
 
-  scale_up(n, c * a, r * r)
   scale_up(r * r * a, n * n * n, c)
-  scale_down(r * r, c * n * n, n)
-  scale_up(1, c, n)
-  scale_up(n, r, r)
-  scale_down(r, c * n, n)
 }
 
 // `a` has been raised to `positive`, whose inverse root is `r`.
@@ -167,13 +117,9 @@ pub proof fn root_inverts(r: Int, a: Int, positive: Int, n: Int, c: Int, k: Int)
 
   square = product(r, r, n)
   root_is_limited(r, positive, n, c)
-  scale_up(1, c, n)
   multiply_limits(2 * r + 1, 3 * c * n, positive, k * n)
-  multiply_limits(r, c * n, r, c * n)
   multiply_limits(r * r, c * n * c * n, a - positive, k + 1)
   multiply_limits(square * n - r * r, n, a, k * n)
-  divide_limit(square * a - n * n, (3 * c * k + c * c * (k + 1) + k) * n, n)
-  divide_limit(product(square, a, n) - n, 3 * c * k + c * c * (k + 1) + k + 1, n)
 }
 
 proof fn compare_roots(x: Int, a: Int, y: Int, b: Int, gap: Int, slope: Int) {
@@ -181,15 +127,10 @@ proof fn compare_roots(x: Int, a: Int, y: Int, b: Int, gap: Int, slope: Int) {
   claim x <= y + slope * gap
 
   scale_up(y, slope * a, gap)
-  scale_up(0, y, gap)
-  scale_up(x, y, a)
   if x > y {
     scale_up(y, x, x * a)
     scale_up(b, a + gap, y * y)
-    scale_down(x * a, y * (a + gap), y)
   }
-
-  scale_down(x, y + slope * gap, a)
 }
 
 pub proof fn root_refines(
@@ -207,20 +148,13 @@ pub proof fn root_refines(
   require is_within(fine_a - a * m, k * m)
   claim is_within(fine_r - r * m, ((c + 1) * c * k + 1) * m)
 
-  prove n * m > 0 and a * m > 0 and (r + 1) * m > 0 and m * m * m > 0
-
   root_is_limited(r, a, n, c)
   root_is_limited(fine_r, fine_a, n * m, c)
   prove fine_r <= (r + 1) * m + (c + 1) * c * (k * m) by {
-    scale_up(n * n * n, (r + 1) * (r + 1) * a, m * m * m)
-    scale_up(r + 1, (c + 1) * n, m)
-    scale_up(n * m, c * fine_a, c + 1)
     compare_roots(fine_r, fine_a, (r + 1) * m, a * m, k * m, (c + 1) * c)
   }
 
   prove r * m <= fine_r + 1 + (c + 1) * c * (k * m) by {
-    scale_up(r * r * a, n * n * n, m * m * m)
-    scale_up(n, c * a, (c + 1) * m)
     compare_roots(r * m, a * m, fine_r + 1, fine_a, k * m, (c + 1) * c)
   }
 }

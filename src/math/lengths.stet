@@ -19,9 +19,6 @@ pub proof fn powers_grow(low: Int, high: Int) {
 pub proof fn count_is_at_most(n: Int, count: Int) {
   require count >= 0
   claim (digit_count(n) <= count) == (n < power(10, count))
-
-  powers_grow(digit_count(n), count)
-  powers_grow(count, digit_count(n) - 1)
 }
 
 // A bit is worth more than 0.30102999566 digits.
@@ -29,8 +26,6 @@ pub proof fn digits_from_bits(n: Int, bits: Int, count: Int) {
   require bits > 0, power(2, bits - 1) <= n, count >= 0
   require count * 100_000_000_000 <= bits * 30_102_999_566
   claim count <= digit_count(n)
-
-  prove leading(100_000_000_000).order == 30_102_999_566 by { unfold leading(100_000_000_000) 40 }
 
   leading_is_under(100_000_000_000)
   same_ratio(leading(100_000_000_000).order, 100_000_000_000, count, bits)
@@ -49,11 +44,7 @@ proof fn same_ratio(tens: Int, twos: Int, count: Int, bits: Int) {
   require tens_fit(tens, twos), count * twos <= bits * tens
   claim power(10, count) <= power(2, bits)
 
-  unfold tens_fit(tens, twos)
   power_of_power(10, count, twos)
-  power_of_power(10, tens, bits)
-  power_of_power(2, twos, bits)
-  power_of_power(2, bits, twos)
   powers_grow(count * twos, tens * bits)
   raise_both(power(10, tens), power(2, twos), bits)
   raise_both(power(2, bits), power(10, count), twos)
@@ -74,12 +65,7 @@ proof fn raise_both(a: Int, b: Int, n: Int) {
   claim if a <= b { power(a, n) <= power(b, n) }
   claim if a < b and n > 0 { power(a, n) < power(b, n) }
 
-  if n > 0 {
-    raise_both(a, b, n - 1)
-    scale_up(power(a, n - 1), power(b, n - 1), b)
-    scale_up(a, b, power(a, n - 1))
-    scale_up(a + 1, b, power(a, n - 1))
-  }
+  if n > 0 { raise_both(a, b, n - 1) }
 }
 
 const one = 1_000_000_000_000_000
@@ -119,8 +105,6 @@ proof fn square_stays_under(half: Leading, twos: Int, doublings: Int) {
   require half.is_under(twos), twos >= 0, 0 <= doublings <= 1
   claim half.squared(doublings).is_under(2 * twos + doublings)
 
-  unfold half.is_under(twos)
-  unfold half.squared(doublings).is_under(2 * twos + doublings)
   square = half.mantissa * half.mantissa / one
   tens = power(10, 2 * half.order)
   prove square >= one and square * tens <= one * power(2, 2 * twos) by {
@@ -128,13 +112,10 @@ proof fn square_stays_under(half: Leading, twos: Int, doublings: Int) {
     big.exponents_add(2, twos, twos)
     (low, high) = (half.mantissa * power(10, half.order), one * power(2, twos))
     scale_up(low, high, low + high)
-    scale_up(square * one, half.mantissa * half.mantissa, tens)
   }
 
   mantissa = square * (1 + doublings)
-  prove mantissa >= one and mantissa * tens <= one * power(2, 2 * twos + doublings) by {
-    cases doublings
-  }
+  prove mantissa >= one and mantissa * tens <= one * power(2, 2 * twos + doublings)
 
   scale_up(mantissa / 10 * 10, mantissa, tens)
   scale_up(mantissa / 100 * 100, mantissa, tens)
@@ -150,6 +131,4 @@ proof fn leading_is_under(twos: Int) {
   }
 
   unfold leading(twos).is_under(twos)
-  unfold tens_fit(leading(twos).order, twos)
-  scale_up(one, leading(twos).mantissa, power(10, leading(twos).order))
 }

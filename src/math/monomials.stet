@@ -14,7 +14,6 @@ pub proof fn is_within_one(factors: [Size], point: Unknowns) {
   decreases factors.size
   claim product_of(factors, point).is_within(whole(1))
 
-  unfold product_of(factors, point)
   if factors.last() is some(last) {
     front = factors[..factors.size - 1]
     is_within_one(front, point)
@@ -52,9 +51,6 @@ pub proof fn join(front: [Size], back: [Size], point: Unknowns) {
 
   if back.last() is some(last) {
     middle = back[..back.size - 1]
-    prove (front + back)[..front.size + back.size - 1] == front + middle
-    unfold product_of(front + back, point)
-    unfold product_of(back, point)
     join(front, middle, point)
     real.mul_associates(product_of(front, point), product_of(middle, point), point.at(last))
   }
@@ -65,17 +61,11 @@ pub proof fn reorder(a: [Size], b: [Size], point: Unknowns) {
   decreases a.size
   claim product_of(a, point) == product_of(b, point)
 
-  permutation_size(a, b)
   if a.last() is some(last) {
-    permutation_count_of(a, b, last)
-    prove b.has(last)
     at = b.find(last) else 0
     (before, after) = (b[..at], b[at + 1..])
     prove a == a[..a.size - 1] + [last], b == before + [last] + after
     reorder(a[..a.size - 1], before + after, point)
-    unfold product_of(a, point)
-    unfold product_of(before + [last], point)
-    prove (before + [last])[..at] == before
     join(before + [last], after, point)
     join(before, after, point)
     real.swap_factors(product_of(before, point), point.at(last), product_of(after, point))

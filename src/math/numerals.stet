@@ -18,10 +18,7 @@ pub proof fn join(front: [u8], back: [u8]) {
   claim value_of_digits(front + back, 10)
     == value_of_digits(front, 10) * power(10, back.size) + value_of_digits(back, 10)
 
-  if back.size > 0 {
-    join(front, back[..back.size - 1])
-    prove (front + back)[..front.size + back.size - 1] == front + back[..back.size - 1]
-  }
+  if back.size > 0 { join(front, back[..back.size - 1]) }
 }
 
 pub proof fn zeros(digits: [u8]) {
@@ -38,11 +35,9 @@ pub proof fn trim(digits: [u8]) {
     == value_of_digits(digits.trim_chars("0"), 10) * power(10, dropped)
 
   front = digits.trim_end_chars("0")
-  prove digits == front + digits[front.size..]
   join(front, digits[front.size..])
   zeros(digits[front.size..])
   kept = front.trim_start_chars("0")
-  prove front == front[..front.size - kept.size] + kept
   join(front[..front.size - kept.size], kept)
   zeros(front[..front.size - kept.size])
 }

@@ -77,17 +77,11 @@ pub spec fn inverse_root(a: Int) -> Int {
 pub proof fn nths_of_whole(value: Int, n: Int) {
   about nths(whole(value), n)
   claim nths(whole(value), n) == value * n
-
-  unfold whole(value)
-  unfold nths(whole(value), n)
 }
 
 pub proof fn nths_of_sum(a: Int, b: Int, n: Int) {
   about nths(sum(a, b), n)
   claim if a >= 0 and b >= 0 { nths(sum(a, b), n) == nths(a, n) + nths(b, n) }
-
-  unfold sum(a, b)
-  unfold nths(sum(a, b), n)
 }
 
 pub proof fn nths_of_product(a: Int, b: Int, n: Int) {
@@ -95,9 +89,6 @@ pub proof fn nths_of_product(a: Int, b: Int, n: Int) {
   claim if a >= 0 and b >= 0 {
     nths(product(a, b), n) == estimates.product(nths(a, n), nths(b, n), n)
   }
-
-  unfold product(a, b)
-  unfold nths(product(a, b), n)
 }
 
 proof fn nths_of_inverse_root(a: Int, n: Int) {
@@ -105,9 +96,6 @@ proof fn nths_of_inverse_root(a: Int, n: Int) {
   claim if a >= 0 {
     nths(inverse_root(a), n) == estimates.inverse_root(max(nths(a, n), 1), n)
   }
-
-  unfold inverse_root(a)
-  unfold nths(inverse_root(a), n)
 }
 
 // Whether the value is within k of zero, and counting in smaller parts moves it by at most k nths.
@@ -130,9 +118,6 @@ proof fn steady_at(recipe: Int, k: Int, n: Int, m: Int) {
   require is_steady(recipe, k), n > 0, m > 0
   claim is_within(nths(recipe, n), k * n)
   claim is_within(nths(recipe, n * m) - nths(recipe, n) * m, k * m)
-
-  unfold is_steady(recipe, k)
-  prove is_steady_at(recipe, k, Whole { value: n }.value, Whole { value: m }.value)
 }
 
 // Whether the recipe closes in on a value.
@@ -148,40 +133,22 @@ proof fn converges_by(recipe: Int, k: Int) {
   require recipe >= 0, k > 0
   require every n: Whole, m: Whole { is_steady_at(recipe, k, n.value, m.value) }
   claim converges(recipe)
-
-  unfold is_steady(recipe, k)
-  unfold converges(recipe)
-  prove is_steady(recipe, Whole { value: k }.value)
 }
 
 pub proof fn whole_converges(value: Int) {
   claim converges(whole(value))
 
   k = value.abs() + 1
-  prove every n: Whole, m: Whole { is_steady_at(whole(value), k, n.value, m.value) } by {
-    estimates.scale_up(value, k, n.value)
-    estimates.scale_up(-k, value, n.value)
-  }
-
-  converges_by(whole(value), k)
+  prove every n: Whole, m: Whole { is_steady_at(whole(value), k, n.value, m.value) }
 }
 
 pub proof fn sum_converges(a: Int, b: Int) {
   require converges(a), converges(b)
   claim converges(sum(a, b))
 
-  unfold converges(a)
-  unfold converges(b)
   prove every j: Whole, k: Whole {
     if is_steady(a, j.value) and is_steady(b, k.value) { converges(sum(a, b)) }
   } by {
-    prove every n: Whole, m: Whole {
-      is_steady_at(sum(a, b), j.value + k.value, n.value, m.value)
-    } by {
-      steady_at(a, j.value, n.value, m.value)
-      steady_at(b, k.value, n.value, m.value)
-    }
-
     converges_by(sum(a, b), j.value + k.value)
   }
 }
@@ -190,8 +157,6 @@ pub proof fn product_converges(a: Int, b: Int) {
   require converges(a), converges(b)
   claim converges(product(a, b))
 
-  unfold converges(a)
-  unfold converges(b)
   prove every j: Whole, k: Whole {
     if is_steady(a, j.value) and is_steady(b, k.value) { converges(product(a, b)) }
   } by {
@@ -208,9 +173,6 @@ proof fn product_is_steady_at(a: Int, j: Int, b: Int, k: Int, n: Int, m: Int) {
   require is_steady(a, j), is_steady(b, k), n > 0, m > 0
   claim is_steady_at(product(a, b), 2 * j * k + 1, n, m)
 
-  steady_at(a, j, n, m)
-  steady_at(b, k, n, m)
-  steady_at(b, k, n * m, 1)
   estimates.product_is_limited(nths(a, n), nths(b, n), n, j, k)
   estimates.product_refines(nths(a, n), nths(b, n), nths(a, n * m), nths(b, n * m), n, m, j, k)
 }
@@ -243,50 +205,33 @@ pub spec fn is_same(a: Int, b: Int) -> Bool { is_at_most(a, b) and is_at_most(b,
 proof fn under_at(a: Int, b: Int, gap: Int, n: Int) {
   require stays_under(a, b, gap), n > 0
   claim nths(a, n) <= nths(b, n) + gap
-
-  unfold stays_under(a, b, gap)
-  prove is_under_at(a, b, gap, Whole { value: n }.value)
 }
 
 proof fn at_most_by(a: Int, b: Int, gap: Int) {
   require gap >= 0, every n: Whole { is_under_at(a, b, gap, n.value) }
   claim is_at_most(a, b)
-
-  unfold stays_under(a, b, gap)
-  unfold is_at_most(a, b)
-  prove stays_under(a, b, Whole { value: gap }.value)
 }
 
 proof fn same_by(a: Int, b: Int, gap: Int) {
   require gap >= 0, every n: Whole { is_close_at(a, b, gap, n.value) }
   claim is_same(a, b)
 
-  at_most_by(a, b, gap)
   at_most_by(b, a, gap)
 }
 
 pub proof fn order_is_reflexive(a: Int) {
   about is_at_most(a, a)
   claim is_at_most(a, a)
-
-  at_most_by(a, a, 0)
 }
 
 pub proof fn order_is_transitive(a: Int, b: Int, c: Int) {
   about is_at_most(a, b), is_at_most(b, c)
   claim if is_at_most(a, b) and is_at_most(b, c) { is_at_most(a, c) }
 
-  unfold is_at_most(a, b)
-  unfold is_at_most(b, c)
   prove every j: Whole, k: Whole {
     if stays_under(a, b, j.value) and stays_under(b, c, k.value) { is_at_most(a, c) }
   } by {
-    prove every n: Whole { is_under_at(a, c, j.value + k.value, n.value) } by {
-      under_at(a, b, j.value, n.value)
-      under_at(b, c, k.value, n.value)
-    }
-
-    at_most_by(a, c, j.value + k.value)
+    prove every n: Whole { is_under_at(a, c, j.value + k.value, n.value) }
   }
 }
 
@@ -295,8 +240,6 @@ pub proof fn order_is_total(a: Int, b: Int) {
   require converges(a), converges(b)
   claim is_at_most(a, b) or is_at_most(b, a)
 
-  unfold converges(a)
-  unfold converges(b)
   prove every j: Whole, k: Whole {
     if is_steady(a, j.value) and is_steady(b, k.value) { is_at_most(a, b) or is_at_most(b, a) }
   } by {
@@ -308,8 +251,6 @@ pub proof fn order_is_total(a: Int, b: Int) {
 
       at_most_by(b, a, gap)
     }
-
-    at_most_by(a, b, gap)
   }
 }
 
@@ -322,20 +263,14 @@ proof fn lead_grows(a: Int, j: Int, b: Int, k: Int, n: Int, m: Int) {
   steady_at(a, j, m, n)
   steady_at(b, k, n, m)
   steady_at(b, k, m, n)
-  estimates.scale_up(nths(b, n) + j + k + 1, nths(a, n), m)
-  estimates.scale_down(0, nths(a, m) - nths(b, m) + j + k, n)
 }
 
 pub proof fn wholes_are_in_order(a: Int, b: Int) {
   claim is_at_most(whole(a), whole(b)) == (a <= b)
 
-  unfold is_at_most(whole(a), whole(b))
-  if a <= b {
-    at_most_by(whole(a), whole(b), 0)
-  } else {
+  if a > b {
     prove every gap: Whole { not stays_under(whole(a), whole(b), gap.value) } by {
       under_at(whole(a), whole(b), gap.value, gap.value + 1)
-      estimates.scale_up(b + 1, a, gap.value + 1)
     }
   }
 }
@@ -344,15 +279,8 @@ pub proof fn some_whole_is_above(a: Int) {
   require converges(a)
   claim any k: Whole { is_at_most(a, whole(k.value)) }
 
-  unfold converges(a)
   prove every k: Whole {
     if is_steady(a, k.value) { is_at_most(a, whole(k.value)) }
-  } by {
-    prove every n: Whole { is_under_at(a, whole(k.value), 0, n.value) } by {
-      steady_at(a, k.value, n.value, 1)
-    }
-
-    at_most_by(a, whole(k.value), 0)
   }
 }
 
@@ -360,7 +288,6 @@ pub proof fn wholes_combine(a: Int, b: Int) {
   claim is_same(sum(whole(a), whole(b)), whole(a + b))
   claim is_same(product(whole(a), whole(b)), whole(a * b))
 
-  same_by(sum(whole(a), whole(b)), whole(a + b), 0)
   prove every n: Whole {
     is_close_at(product(whole(a), whole(b)), whole(a * b), 0, n.value)
   } by {
@@ -377,13 +304,8 @@ pub proof fn laws_of_sums(a: Int, b: Int, c: Int) {
   claim is_same(sum(a, whole(0)), a)
   claim is_same(sum(a, product(a, whole(-1))), whole(0))
 
-  same_by(sum(a, b), sum(b, a), 0)
-  same_by(sum(sum(a, b), c), sum(a, sum(b, c)), 0)
-  same_by(sum(a, whole(0)), a, 0)
   prove every n: Whole {
     is_close_at(sum(a, product(a, whole(-1))), whole(0), 0, n.value)
-  } by {
-    estimates.product_by_whole(nths(a, n.value), -1, n.value)
   }
 
   same_by(sum(a, product(a, whole(-1))), whole(0), 0)
@@ -394,15 +316,6 @@ pub proof fn laws_of_products(a: Int, b: Int, c: Int) {
   claim is_same(product(a, b), product(b, a))
   claim is_same(product(a, whole(1)), a)
   claim is_same(product(sum(a, b), c), sum(product(a, c), product(b, c)))
-
-  prove every n: Whole { is_close_at(product(a, b), product(b, a), 0, n.value) } by {
-    estimates.product_commutes(nths(a, n.value), nths(b, n.value), n.value)
-  }
-
-  same_by(product(a, b), product(b, a), 0)
-  prove every n: Whole { is_close_at(product(a, whole(1)), a, 0, n.value) } by {
-    estimates.product_by_whole(nths(a, n.value), 1, n.value)
-  }
 
   same_by(product(a, whole(1)), a, 0)
   (joined, apart) = (product(sum(a, b), c), sum(product(a, c), product(b, c)))
@@ -417,16 +330,12 @@ pub proof fn product_associates(a: Int, b: Int, c: Int) {
   require converges(a), b >= 0, converges(c)
   claim is_same(product(product(a, b), c), product(a, product(b, c)))
 
-  unfold converges(a)
-  unfold converges(c)
   (left, right) = (product(product(a, b), c), product(a, product(b, c)))
   prove every j: Whole, k: Whole {
     if is_steady(a, j.value) and is_steady(c, k.value) { is_same(left, right) }
   } by {
     prove every count: Whole { is_close_at(left, right, j.value + k.value + 1, count.value) } by {
       n = count.value
-      steady_at(a, j.value, n, 1)
-      steady_at(c, k.value, n, 1)
       estimates.product_associates(nths(a, n), nths(b, n), nths(c, n), n, j.value, k.value)
     }
 
@@ -437,26 +346,12 @@ pub proof fn product_associates(a: Int, b: Int, c: Int) {
 pub proof fn sum_keeps_order(a: Int, b: Int, c: Int) {
   require a >= 0, b >= 0, c >= 0, is_at_most(a, b)
   claim is_at_most(sum(a, c), sum(b, c))
-
-  unfold is_at_most(a, b)
-  prove every gap: Whole {
-    if stays_under(a, b, gap.value) { is_at_most(sum(a, c), sum(b, c)) }
-  } by {
-    prove every n: Whole { is_under_at(sum(a, c), sum(b, c), gap.value, n.value) } by {
-      under_at(a, b, gap.value, n.value)
-    }
-
-    at_most_by(sum(a, c), sum(b, c), gap.value)
-  }
 }
 
 pub proof fn product_stays_the_same(a: Int, b: Int, c: Int) {
   require a >= 0, b >= 0, converges(c), is_same(a, b)
   claim is_same(product(a, c), product(b, c))
 
-  unfold is_at_most(a, b)
-  unfold is_at_most(b, a)
-  unfold converges(c)
   prove every over: Whole, under: Whole, k: Whole {
     if stays_under(a, b, over.value) and stays_under(b, a, under.value) and is_steady(c, k.value) {
       is_same(product(a, c), product(b, c))
@@ -467,9 +362,6 @@ pub proof fn product_stays_the_same(a: Int, b: Int, c: Int) {
       is_close_at(product(a, c), product(b, c), gap * k.value + 1, count.value)
     } by {
       n = count.value
-      under_at(a, b, over.value, n)
-      under_at(b, a, under.value, n)
-      steady_at(c, k.value, n, 1)
       estimates.product_stays_close(nths(a, n), nths(b, n), nths(c, n), n, gap, k.value)
     }
 
@@ -481,10 +373,6 @@ pub proof fn product_keeps_sign(a: Int, b: Int) {
   require converges(a), converges(b), is_at_most(whole(0), a), is_at_most(whole(0), b)
   claim is_at_most(whole(0), product(a, b))
 
-  unfold is_at_most(whole(0), a)
-  unfold is_at_most(whole(0), b)
-  unfold converges(a)
-  unfold converges(b)
   prove every a_gap: Whole, b_gap: Whole, j: Whole, k: Whole {
     if stays_under(whole(0), a, a_gap.value)
         and stays_under(whole(0), b, b_gap.value)
@@ -497,10 +385,6 @@ pub proof fn product_keeps_sign(a: Int, b: Int) {
     slack = gap * (j.value + k.value) + 1
     prove every count: Whole { is_under_at(whole(0), product(a, b), slack, count.value) } by {
       n = count.value
-      under_at(whole(0), a, a_gap.value, n)
-      under_at(whole(0), b, b_gap.value, n)
-      steady_at(a, j.value, n, 1)
-      steady_at(b, k.value, n, 1)
       estimates.product_keeps_sign(nths(a, n), nths(b, n), n, gap, j.value, k.value)
     }
 
@@ -517,20 +401,11 @@ pub proof fn positive_has_inverse_root(a: Int) {
   require converges(a), not is_at_most(a, whole(0))
   claim has_inverse_root(a)
 
-  whole_converges(0)
-  unfold converges(a)
-  unfold converges(whole(0))
   prove every j: Whole, k: Whole {
     if is_steady(a, j.value) and is_steady(whole(0), k.value) { has_inverse_root(a) }
   } by {
     gap = j.value + k.value
     prove every n: Whole { is_under_at(a, whole(0), gap, n.value) } by {
-      prove every m: Whole { is_clear_at(a, (gap + 1) * n.value, gap, m.value) } by {
-        lead_grows(a, j.value, whole(0), k.value, n.value, m.value)
-        estimates.scale_up(1, max(nths(a, m.value), 1), gap)
-        estimates.scale_up(nths(a, m.value) + gap, (gap + 1) * max(nths(a, m.value), 1), n.value)
-      }
-
       clear_has_inverse_root(a, j.value, (gap + 1) * n.value, gap)
     }
 
@@ -550,17 +425,14 @@ proof fn clear_has_inverse_root(a: Int, k: Int, c: Int, gap: Int) {
   root = inverse_root(a)
   slack = (c + 1) * c * (3 * gap + 2) + 1 + c
   prove every n: Whole, m: Whole { is_steady_at(root, slack, n.value, m.value) } by {
-    prove is_clear_at(a, c, gap, Whole { value: n.value * m.value }.value)
     root_is_steady_at(a, k, c, gap, n.value, m.value)
   }
 
-  converges_by(root, slack)
   one = product(product(root, root), a)
   miss = 3 * c * gap + c * c * (gap + 1) + gap + 1
   prove every count: Whole { is_close_at(one, whole(1), miss, count.value) } by {
     n = count.value
     steady_at(a, k, n, 1)
-    estimates.scale_up(k, gap, n)
     estimates.root_inverts(nths(root, n), nths(a, n), max(nths(a, n), 1), n, c, gap)
   }
 
@@ -572,16 +444,9 @@ proof fn root_is_steady_at(a: Int, k: Int, c: Int, gap: Int, n: Int, m: Int) {
   require is_clear_at(a, c, gap, n), is_clear_at(a, c, gap, n * m)
   claim is_steady_at(inverse_root(a), (c + 1) * c * (3 * gap + 2) + 1 + c, n, m)
 
-  prove n * m > 0
-
   (coarse, fine) = (max(nths(a, n), 1), max(nths(a, n * m), 1))
   (r, fine_r) = (nths(inverse_root(a), n), nths(inverse_root(a), n * m))
   steady_at(a, k, n, m)
-  estimates.scale_up(nths(a, n), coarse, m)
-  estimates.scale_up(coarse, nths(a, n) + gap + 1, m)
-  estimates.scale_up(1, m, gap + 1)
-  estimates.scale_up(k, gap, m)
   estimates.root_is_limited(r, coarse, n, c)
   estimates.root_refines(r, coarse, fine_r, fine, n, m, c, 3 * gap + 2)
-  estimates.scale_up(0, (c + 1) * c * (3 * gap + 2), n)
 }

@@ -1,5 +1,5 @@
-// The algebra behind the rules that carry errors. A name that starts with `my` is the calculator's
-// value, and the same name without it is the true one.
+// What a trace knows of a run, and the algebra behind the rules that carry errors. A name that
+// starts with `my` is the calculator's value, and the same name without it is the true one.
 part of errors
 
 spec fn holds_relative(relative: Terms, noise: Unknowns, x: Real, my_x: Real) -> Bool {
@@ -110,22 +110,6 @@ spec fn Trace.is_right(self, run: Run, noise: Unknowns, count: Int) -> Bool {
     }
 }
 
-proof fn step_is_ready(trace: Trace, run: Run, noise: Unknowns, at: Int, unrounded: Interval) {
-  spec operation = trace.formula.steps[at].operation
-
-  require 0 <= at < trace.formula.steps.size,
-    trace.is_right(run, noise, at),
-    operation.uses_only_before(at)
-  require if boxes.holds(trace.box, run.inputs)
-      and ranges.all_hold(trace.computed.ranges, run.computed) {
-    is_defined(operation, run.computed) and unrounded.holds(run.answer(operation))
-  }
-
-  claim trace.is_ready(run, noise, at, operation), unrounded.holds(run.answer(operation))
-
-  unfold trace.is_right(run, noise, at)
-}
-
 proof fn step_rounds(trace: Trace, run: Run, noise: Unknowns, at: Int) {
   require 0 <= at < trace.formula.steps.size, trace.is_right(run, noise, at)
   claim at < run.exact.size, at < run.computed.size, noise.values.size == 3 * at
@@ -133,8 +117,6 @@ proof fn step_rounds(trace: Trace, run: Run, noise: Unknowns, at: Int) {
   claim run.computed.size == trace.formula.steps.size, boxes.holds(trace.box, run.inputs)
   claim trace.computed.hold(run.computed), meaning.are_short_enough(trace.formula, run.inputs)
   claim trace.machine.rounds(run.answer(trace.formula.steps[at].operation), run.computed[at])
-
-  unfold trace.is_right(run, noise, at)
 }
 
 proof fn step_is_recorded(
@@ -155,14 +137,6 @@ proof fn step_is_recorded(
   require after.computed.hold(run.computed), after.keeps_live_steps(before, at)
   require is_defined(before.formula.steps[at].operation, run.computed), after.knows(run, more, at)
   claim after.is_right(run, more, at + 1)
-
-  unfold before.is_right(run, noise, at)
-  unfold after.is_right(run, more, at + 1)
-  prove every step in 0..at {
-    if before.last_uses[step] > at { after.knows(run, more, step) }
-  } by {
-    prove before.knows(run, noise, step)
-  }
 }
 
 proof fn totals_cover(errors: Errors, run: Run, noise: Unknowns) {
@@ -170,9 +144,6 @@ proof fn totals_cover(errors: Errors, run: Run, noise: Unknowns) {
   claim errors.cover(run)
 
   terms.within_total(errors.absolute, noise, run.error())
-  if errors.relative is some(relative) {
-    terms.within_total(relative, noise, run.error().div(run.true_result()))
-  }
 }
 
 proof fn rounding_rule(calculator: Machine, x: Real, my_x: Real, rounded: Real) {
@@ -181,7 +152,6 @@ proof fn rounding_rule(calculator: Machine, x: Real, my_x: Real, rounded: Real) 
     == my_x.sub(x).div(x).add(rounded.sub(my_x).div(my_x).mul(my_x.div(x)))
 
   machine.shortens(calculator, my_x, rounded)
-  real.neg_cancels(my_x)
   real.ratios_chain(rounded.sub(my_x), my_x, x)
   real.distribute(rounded.sub(my_x), my_x.sub(x), x.inverse())
   real.differences_chain(rounded, my_x, x)
@@ -211,8 +181,6 @@ proof fn quotient_rule(x: Real, my_x: Real, y: Real, my_y: Real) {
   claim my_x.div(my_y).sub(x.div(y)) == my_y.sub(y).mul(x.div(y).neg()).add(my_x.sub(x)).div(my_y)
 
   (q, my_q) = (x.div(y), my_x.div(my_y))
-  real.div_undoes_mul(x, y)
-  real.div_undoes_mul(my_x, my_y)
   product_rule(q, my_q, y, my_y)
   real.sub_undoes_add(my_q.sub(q).mul(my_y), my_y.sub(y).mul(q))
   real.div_undoes_mul(my_q.sub(q), my_y)
@@ -249,7 +217,6 @@ proof fn root_rule(x: Real, my_x: Real) {
   claim if sum != whole(0) { my_x.sqrt().sub(x.sqrt()) == my_x.sub(x).div(sum) }
 
   real.sqrt_is_root(x)
-  real.sqrt_is_root(my_x)
   real.difference_of_squares(my_x.sqrt(), x.sqrt())
   real.div_undoes_mul(my_x.sqrt().sub(x.sqrt()), sum)
 }
@@ -294,7 +261,6 @@ proof fn relative_neg_rule(x: Real, my_x: Real) {
   require x != whole(0)
   claim my_x.neg().sub(x.neg()).div(x.neg()) == my_x.sub(x).div(x)
 
-  real.inverse_of_neg(x)
   real.neg_of_sum(my_x, x.neg())
 }
 
@@ -343,7 +309,6 @@ proof fn relative_difference_rule(x: Real, my_x: Real, y: Real, my_y: Real) {
   sum_rule(x, my_x, y, my_y)
   real.neg_of_sum(x, y.neg())
   real.inverse_of_neg(x.sub(y))
-  real.neg_of_product(my_y.sub(y), x.sub(y).inverse())
   real.distribute(my_x.sub(x), my_y.sub(y).neg(), x.sub(y).inverse())
 }
 

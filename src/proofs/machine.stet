@@ -15,21 +15,11 @@ proof fn has_units(machine: Machine, x: Real, rounded: Real) {
   } else {
     any units: Whole, place: Whole { machine.rounds_by(x, rounded, units.value, place.value) }
   }
-
-  unfold machine.rounds(x, rounded)
-  unfold machine.rounds_positive(x, rounded)
-  unfold machine.rounds_positive(x.neg(), rounded.neg())
-  real.neg_twice(rounded)
 }
 
 proof fn rounds_by_units(machine: Machine, x: Real, rounded: Real, units: Int, place: Int) {
   require x != whole(0), machine.rounds_by(x, rounded, units, place)
   claim machine.rounds(x, rounded)
-
-  real.neg_twice(decimal_of(units, place))
-  unfold machine.rounds(x, rounded)
-  unfold machine.rounds_positive(x.abs(), decimal_of(units, place))
-  prove machine.rounds_at(x.abs(), Whole { value: units }.value, Whole { value: place }.value)
 }
 
 proof fn is_near_at(machine: Machine, x: Real, units: Int, place: Int) {
@@ -41,9 +31,7 @@ proof fn is_near_at(machine: Machine, x: Real, units: Int, place: Int) {
   )
   claim decimal_of(units - 1, place).is_below(x), x.is_below(decimal_of(units + 1, place))
 
-  unfold machine.rounds_at(x, units, place)
   decimals.shift_once(units - 1, place)
-  decimals.shift_once(units + 1, place)
   decimals.compare(units - 1, units, place)
   decimals.compare((units - 1) * 10, 10 * units - 5, place - 1)
   decimals.compare((units + 1) * 10, 10 * units + 5, place - 1)
@@ -75,7 +63,6 @@ pub proof fn shortens(machine: Machine, x: Real, rounded: Real) {
   claim rounded.is_negative() == x.is_negative(), rounded.is_positive() == x.is_positive()
 
   has_units(machine, x, rounded)
-  decimals.length_of_zero(machine.precision)
   prove every units: Whole, place: Whole {
     if x != whole(0) and machine.rounds_by(x, rounded, units.value, place.value) {
       has_length(rounded, machine.precision)
@@ -128,7 +115,6 @@ proof fn error_at(machine: Machine, x: Real, units: Int, place: Int) {
 
   tenths = machine.tenths_of_unit()
   is_near_at(machine, x, units, place)
-  unfold machine.rounds_at(x, units, place)
   decimals.shift_once(units - 1, place)
   decimals.shift_once(units, place)
   decimals.shift_once(units + 1, place)
@@ -144,9 +130,7 @@ proof fn error_by(machine: Machine, x: Real, rounded: Real, units: Int, place: I
 
   limit = decimal_of(machine.tenths_of_unit(), place - 1)
   error_at(machine, x.abs(), units, place)
-  real.neg_twice(x)
   real.neg_of_sum(decimal_of(units, place), x)
-  real.within_by_size(decimal_of(units, place).add(x), limit)
   real.within_by_size(rounded.sub(x), limit)
 }
 
@@ -157,7 +141,6 @@ proof fn within_relative_error(machine: Machine, x: Real, rounded: Real) {
 
   part = decimal_of(machine.tenths_of_unit(), -machine.precision)
   has_units(machine, x, rounded)
-  real.neg_cancels(x)
   real.within_by_size(rounded.sub(x), part.mul(x.abs()))
   prove every units: Whole, place: Whole {
     if machine.rounds_by(x, rounded, units.value, place.value) {
@@ -217,14 +200,10 @@ proof fn keeps_order_at(
   }
 
   if x_place == y_place {
-    unfold machine.rounds_at(x, x_units, x_place)
-    unfold machine.rounds_at(y, y_units, y_place)
     decimals.compare(x_units, y_units, x_place)
     decimals.compare(x_units, y_units + 1, x_place)
     decimals.compare(10 * x_units - 5, 10 * y_units + 5, x_place - 1)
   } else {
-    is_near_at(machine, x, x_units, x_place)
-    is_near_at(machine, y, y_units, y_place)
     stays_in_decade_at(machine, x, x_units, x_place)
     stays_in_decade_at(machine, y, y_units, y_place)
     decimals.raise_exponent(1, x_place + machine.precision, y_place + machine.precision - 1)
@@ -269,27 +248,21 @@ proof fn number_rounds_alike(machine: Machine, a: Number, rounded: Number) {
   (mantissa, kept) = (a.mantissa.value(), rounded.mantissa.value())
   excess = digit_count(mantissa.abs()) - machine.precision
   place = a.exponent + excess
-  unfold a.real()
   decimals.sign(mantissa, a.exponent)
   decimals.negate(mantissa, a.exponent)
-  if mantissa == 0 {
-    unfold machine.rounds(a.real(), rounded.real())
-    return
-  }
+  if mantissa == 0 { return }
 
   if excess <= 0 {
     units = mantissa.abs() * power(10, -excess)
     decimals.shift(mantissa.abs(), a.exponent, -excess)
     in_decade(mantissa.abs(), a.exponent)
     quotient_rounds_at(machine, units, place, units, 0)
-    real.neg_twice(a.real())
     rounds_by_units(machine, a.real(), rounded.real(), units, place)
   } else {
     units = if mantissa < 0 { -kept } else { kept }
     decimals.negate(units, place)
     in_decade(mantissa.abs(), a.exponent)
     quotient_rounds_at(machine, mantissa.abs(), a.exponent, units, excess)
-    rounds_by_units(machine, a.real(), rounded.real(), units, place)
   }
 }
 
@@ -322,7 +295,6 @@ proof fn quotient_rounds_at(
   claim machine.rounds_at(decimal_of(mantissa, exponent), units, exponent + excess)
 
   (place, unit) = (exponent + excess, power(10, excess))
-  unfold machine.rounds_at(decimal_of(mantissa, exponent), units, place)
   if machine.rounding == :truncate {
     decimals.shift(units, place, excess)
     decimals.shift(units + 1, place, excess)
@@ -340,10 +312,7 @@ proof fn quotient_rounds_at(
 pub proof fn every_number_rounds(machine: Machine, x: Real) {
   claim any rounded: Real { machine.rounds(x, rounded) }
 
-  if x == whole(0) {
-    unfold machine.rounds(x, x)
-    return
-  }
+  if x == whole(0) { return }
 
   real.abs_is_size(x)
   decimals.has_order(x.abs())
@@ -382,7 +351,6 @@ proof fn tenths_round_at(machine: Machine, x: Real, tenths: Int, place: Int) {
 
   claim machine.rounds_at(x, units, place)
 
-  unfold machine.rounds_at(x, units, place)
   start = if machine.rounding == :truncate { 10 * units } else { 10 * units - 5 }
   decimals.shift_once(units, place)
   decimals.shift_once(units + 1, place)

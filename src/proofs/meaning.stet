@@ -6,11 +6,6 @@ pub proof fn every_input_has_a_run(formula: Formula, calculator: Machine, inputs
   claim any run: Run { run.inputs == inputs and run.follows(formula, calculator) }
 
   has_start(formula, calculator, inputs, formula.steps.size)
-  prove every run: Run {
-    if run.starts(formula, calculator, inputs, formula.steps.size) {
-      run.follows(formula, calculator)
-    }
-  }
 }
 
 // Whether this is a run of the first `count` steps.
@@ -65,22 +60,7 @@ proof fn has_start(formula: Formula, calculator: Machine, inputs: [Real], count:
 
       prove every at in 0..count {
         longer.takes_step(formula.steps[at].operation, calculator, at)
-      } by {
-        later_values_are_ignored(formula.steps[at].operation, start.inputs, start.exact, truth)
-        later_values_are_ignored(formula.steps[at].operation, start.inputs, start.computed, rounded)
       }
-
-      prove longer.starts(formula, calculator, inputs, count)
     }
   }
-}
-
-proof fn later_values_are_ignored(
-  operation: Operation,
-  inputs: [Real],
-  values: [Real],
-  next: Real,
-) {
-  require operation.uses_only_before(values.size)
-  claim answer_of(operation, inputs, values + [next]) == answer_of(operation, inputs, values)
 }

@@ -55,7 +55,6 @@ proof fn digits_give_size(value: Number) {
     value.exponent + lengths.digit_count(size) - digits.size,
   )
 
-  unfold value.real()
   decimals.negate(value.mantissa.value(), value.exponent)
   numerals.trim_number(size)
   numerals.count_digits(size)
@@ -76,18 +75,6 @@ proof fn with_exponent(mantissa: [u8], exponent: Int) {
   require is_mantissa(mantissa)
 
   claim unsigned_as_written(text) == mantissa_as_written(mantissa, exponent)
-
-  unfold unsigned_as_written(text)
-  int_reads_back(exponent, 0)
-  prove text[mantissa.size] == 'e' and text.find_in_or_end(exponent_marks) == mantissa.size
-  prove text[..mantissa.size] == mantissa, text[mantissa.size + 1..] == signed_decimal(exponent)
-}
-
-proof fn without_exponent(mantissa: [u8]) {
-  require is_mantissa(mantissa)
-  claim unsigned_as_written(mantissa) == mantissa_as_written(mantissa, 0)
-
-  unfold unsigned_as_written(mantissa)
 }
 
 proof fn with_zeros_after(digits: [u8], count: Int, exponent: Int) {
@@ -101,18 +88,6 @@ proof fn with_zeros_after(digits: [u8], count: Int, exponent: Int) {
   numerals.zeros(zeros)
   numerals.join(digits, zeros)
   decimals.shift(value_of_digits(digits, 10), exponent + count, count)
-}
-
-proof fn with_point_inside(digits: [u8], at: Int, exponent: Int) {
-  spec text = digits[..at] + ['.'] + digits[at..]
-
-  require are_digits(digits), 0 <= at <= digits.size
-
-  claim mantissa_as_written(text, exponent)
-    == decimal_of(value_of_digits(digits, 10), exponent + at - digits.size)
-
-  prove text[at] == '.' and text.find_or_end('.') == at
-  prove text[..at] + text[at + 1..] == digits
 }
 
 spec fn pointed(digits: [u8], whole_count: Size) -> [u8] {
@@ -134,7 +109,5 @@ proof fn point_scales(digits: [u8], whole_count: Size, exponent: Int) {
 
   if digits.size <= whole_count {
     with_zeros_after(digits, whole_count - digits.size, exponent)
-  } else {
-    with_point_inside(digits, whole_count, exponent)
   }
 }

@@ -70,8 +70,6 @@ proof fn tens_outgrow_twos(twos: Int, tens: Int) {
 proof fn in_units(a: Number) {
   claim a.real() == decimal_of(a.value(), -2 * max_exponent)
 
-  unfold a.real()
-  unfold scale(a.exponent)
   decimals.shift(a.mantissa.value(), a.exponent, a.exponent + 2 * max_exponent)
 }
 
@@ -80,7 +78,6 @@ pub proof fn compare_reals(a: Number, b: Number) {
   claim a.real().is_at_most(b.real()) == (a.value() <= b.value())
 
   in_units(a)
-  in_units(b)
   decimals.compare(a.value(), b.value(), -2 * max_exponent)
 }
 
@@ -89,7 +86,6 @@ pub proof fn opposite_reals(a: Number, b: Number) {
   claim a.real().neg().is_at_most(b.real()) == (-a.value() <= b.value())
 
   in_units(a)
-  in_units(b)
   decimals.negate(a.value(), -2 * max_exponent)
   decimals.compare(-a.value(), b.value(), -2 * max_exponent)
 }
@@ -99,8 +95,6 @@ pub proof fn compare_with_sum(bound: Number, a: Number, b: Number) {
   claim a.real().add(b.real()).is_at_most(bound.real()) == (a.value() + b.value() <= bound.value())
 
   in_units(bound)
-  in_units(a)
-  in_units(b)
   decimals.add(a.value(), b.value(), -2 * max_exponent)
   decimals.compare(bound.value(), a.value() + b.value(), -2 * max_exponent)
 }
@@ -122,7 +116,6 @@ proof fn in_finer_units(a: Number) {
   claim a.real() == decimal_of(a.value() * scale(0), -4 * max_exponent)
 
   in_units(a)
-  unfold scale(0)
   decimals.shift(a.value(), -2 * max_exponent, 2 * max_exponent)
 }
 
@@ -133,7 +126,6 @@ proof fn compare_with_power(a: Number, places: Int) {
   claim decimal_of(1, a.exponent + places).is_at_most(a.real().abs())
     == (power(10, places) <= a.mantissa.value().abs())
 
-  unfold a.real()
   decimals.negate(a.mantissa.value(), a.exponent)
   decimals.shift(1, a.exponent + places, places)
   decimals.compare(a.mantissa.value().abs(), power(10, places), a.exponent)
@@ -189,15 +181,12 @@ proof fn skips_no_multiple(a: Number, rounded: Number, digits: Digits, rounding:
   claim stays_on_side(a.real(), rounded.real(), x)
 
   (kept, place, unit) = (rounded.mantissa.value(), a.exponent + excess, power(10, excess))
-  unfold decimals.ends_by(x, place)
-  unfold a.real()
   prove every units: Whole {
     if x == decimal_of(units.value, place) { stays_on_side(a.real(), rounded.real(), x) }
   } by {
     decimals.shift(units.value, place, excess)
     decimals.compare(units.value * unit, a.mantissa.value(), a.exponent)
     decimals.compare(units.value, kept, place)
-    estimates.scale_up(units.value + 1, kept, unit)
     estimates.scale_up(kept, units.value - 1, unit)
   }
 }

@@ -10,7 +10,6 @@ proof fn empty_holds_zero(model: Model) {
     }
 
     total_of_zeros(zeros, zeros.size)
-    holds_total(model, point, zeros)
   }
 }
 
@@ -24,8 +23,6 @@ proof fn total_of_zeros(zeros: [Real], count: Int) {
 proof fn holds_total(model: Model, point: Unknowns, sums: [Real]) {
   require model.has_sums(point, sums)
   claim model.holds(point, total(sums, sums.size))
-
-  unfold model.holds(point, total(sums, sums.size))
 }
 
 proof fn position_finds(range: Interval, x: Real) {
@@ -54,7 +51,6 @@ proof fn ends_from_center(low: Real, high: Real) {
     real.distribute(high.add(low), high.sub(low).neg(), half)
     real.neg_of_sum(high, low.neg())
     real.regroup_sum(high, low, high.neg(), low)
-    half_of_double(low)
   }
 }
 
@@ -64,7 +60,6 @@ proof fn half_of_double(x: Real) {
 
   decimals.add(5, 5, -1)
   decimals.shift_once(1, 0)
-  decimals.of_whole(1)
   real.distribute(x, x, half)
   real.distribute(half, half, x)
 }
@@ -186,7 +181,6 @@ proof fn layer_grows(
 
   claim after.holds(point, x.add(more))
 
-  unfold before.holds(point, x)
   prove every sums: List<Real> {
     if before.has_sums(point, sums) { after.holds(point, total(sums, sums.size).add(more)) }
   } by {
@@ -231,8 +225,6 @@ proof fn layer_is_negated(layer: Layer, negated: Layer, point: Unknowns, sum: Re
     prove every at in 0..layer.size { negated.entry_list()[at].value.holds(opposites[at]) } by {
       prove layer.entry_list()[at].value.neg().holds(picks[at].neg())
     }
-
-    prove allows(negated, opposites)
   }
 }
 
@@ -253,7 +245,6 @@ proof fn sum_is_negated(
 
   if count <= 0 { return }
   sum_is_negated(layer, negated, point, picks, opposites, count - 1)
-  real.neg_of_product(product_of(layer.entry_list()[count - 1].key, point), picks[count - 1])
   real.neg_of_sum(
     sum_with(layer, point, picks, count - 1),
     term_with(layer, point, picks, count - 1),
@@ -269,7 +260,6 @@ proof fn model_is_negated(model: Model, negated: Model, point: Unknowns, x: Real
   require every at in 0..model.layers.size { is_opposite(model.layers[at], negated.layers[at]) }
   claim negated.holds(point, x.neg())
 
-  unfold model.holds(point, x)
   prove every sums: List<Real> {
     if model.has_sums(point, sums) { negated.holds(point, total(sums, sums.size).neg()) }
   } by {
@@ -279,7 +269,6 @@ proof fn model_is_negated(model: Model, negated: Model, point: Unknowns, x: Real
     }
 
     total_is_negated(sums, opposites, sums.size)
-    holds_total(negated, point, opposites)
   }
 }
 

@@ -3,8 +3,6 @@ part of terms
 
 pub proof fn within_total(terms: Terms, noise: Unknowns, error: Real) {
   claim if terms.hold(noise, error) { error.is_within(terms.total.real()) }
-
-  unfold is_total(terms.terms, terms.total)
 }
 
 // Later steps' noise doesn't change what earlier terms hold.
@@ -20,10 +18,6 @@ pub proof fn with_more_noise(terms: Terms, noise: Unknowns, more: Unknowns, erro
 pub proof fn extends_twice(most: Unknowns, more: Unknowns, noise: Unknowns) {
   about extends(most, more), extends(more, noise)
   claim if extends(most, more) and extends(more, noise) { extends(most, noise) }
-
-  unfold extends(most, more)
-  unfold extends(more, noise)
-  unfold extends(most, noise)
 }
 
 proof fn add_up_with_more(terms: [Term], noise: Unknowns, more: Unknowns, error: Real) {
@@ -31,18 +25,11 @@ proof fn add_up_with_more(terms: [Term], noise: Unknowns, more: Unknowns, error:
   decreases terms.size
   claim add_up(terms, more, error)
 
-  if terms.size == 0 {
-    none_add_up(terms, noise)
-    none_add_up(terms, more)
-    return
-  }
+  if terms.size == 0 { return }
 
   at = terms.size - 1
   unfold extends(more, noise)
   one_fewer(terms, at, noise, error)
-  unfold noise.at(terms[at].source.slot())
-  unfold more.at(terms[at].source.slot())
-  prove terms == terms[..at] + [terms[at]]
   prove every rest: Real, size: Real {
     if splits(terms, at, noise, rest, size) {
       add_up(terms, more, rest.add(terms[at].part(noise, size)))
@@ -71,15 +58,11 @@ proof fn one_more(terms: [Term], term: Term, noise: Unknowns, rest: Real, size: 
   require add_up(terms, noise, rest), term.range.holds(size), term.source.slot() < noise.values.size
   claim add_up(terms + [term], noise, rest.add(term.part(noise, size)))
 
-  prove (terms + [term])[..terms.size] == terms
-
-  unfold add_up(terms, noise, rest)
   prove every choice: Choice {
     if can_have(terms, noise, choice.sizes) and rest == sum_with(terms, noise, choice.sizes) {
       add_up(terms + [term], noise, rest.add(term.part(noise, size)))
     }
   } by {
-    prove (choice.sizes + [size])[..terms.size] == choice.sizes
     add_up_by(terms + [term], noise, Choice { sizes: choice.sizes + [size] })
   }
 }
@@ -87,8 +70,6 @@ proof fn one_more(terms: [Term], term: Term, noise: Unknowns, rest: Real, size: 
 proof fn add_up_by(terms: [Term], noise: Unknowns, choice: Choice) {
   require can_have(terms, noise, choice.sizes)
   claim add_up(terms, noise, sum_with(terms, noise, choice.sizes))
-
-  unfold add_up(terms, noise, sum_with(terms, noise, choice.sizes))
 }
 
 // Whether the terms before `at` add up to `rest`, and the one at `at` can have this size.
@@ -105,9 +86,6 @@ proof fn one_fewer(terms: [Term], at: Int, noise: Unknowns, error: Real) {
     splits(terms, at, noise, rest, size) and error == rest.add(terms[at].part(noise, size))
   }
 
-  prove terms[..at + 1][..at] == terms[..at]
-
-  unfold add_up(terms[..at + 1], noise, error)
   prove every choice: Choice {
     if can_have(terms[..at + 1], noise, choice.sizes) {
       rest = sum_with(terms[..at], noise, choice.sizes[..at])
@@ -117,7 +95,6 @@ proof fn one_fewer(terms: [Term], at: Int, noise: Unknowns, error: Real) {
     }
   } by {
     prove can_have(terms[..at], noise, choice.sizes[..at])
-    add_up_by(terms[..at], noise, Choice { sizes: choice.sizes[..at] })
   }
 }
 
@@ -132,7 +109,6 @@ proof fn drop_zeros(terms: [Term], noise: Unknowns, error: Real) {
   if terms.last() is some(last) {
     at = terms.size - 1
     front = terms[..at].filter(term => not term.range.is_zero())
-    prove kept == if last.range.is_zero() { front } else { front + [last] }
     one_fewer(terms, at, noise, error)
     prove every rest: Real, size: Real {
       if splits(terms, at, noise, rest, size) {
@@ -156,15 +132,10 @@ proof fn scale_each(terms: [Term], scaled: [Term], noise: Unknowns, error: Real,
   decreases terms.size
   claim add_up(scaled, noise, error.mul(factor))
 
-  if terms.size == 0 {
-    none_add_up(terms, noise)
-    none_add_up(scaled, noise)
-    return
-  }
+  if terms.size == 0 { return }
 
   at = terms.size - 1
   one_fewer(terms, at, noise, error)
-  prove scaled == scaled[..at] + [scaled[at]]
   prove every rest: Real, size: Real {
     if splits(terms, at, noise, rest, size) {
       add_up(scaled, noise, rest.add(terms[at].part(noise, size)).mul(factor))
@@ -181,12 +152,10 @@ proof fn total_of_none(terms: [Term], total: Number) {
   require terms.size == 0, total.value() == 0
   claim is_total(terms, total)
 
-  unfold is_total(terms, total)
   prove every noise: Unknowns, error: Real {
     if add_up(terms, noise, error) { error.is_within(total.real()) }
   } by {
     none_add_up(terms, noise)
-    real.within_by_size(error, total.real())
   }
 }
 
@@ -200,8 +169,6 @@ proof fn total_grows(terms: [Term], at: Int, total: Number, most: Number, grown:
 
   claim is_total(terms[..at + 1], grown)
 
-  unfold is_total(terms[..at], total)
-  unfold is_total(terms[..at + 1], grown)
   number.compare_with_sum(grown, total, most)
   prove every noise: Unknowns, error: Real {
     if add_up(terms[..at + 1], noise, error) { error.is_within(grown.real()) }
@@ -229,8 +196,6 @@ proof fn total_of_negated(terms: [Term], negated: [Term], total: Number) {
 
   claim is_total(negated, total)
 
-  unfold is_total(terms, total)
-  unfold is_total(negated, total)
   prove every noise: Unknowns, error: Real {
     if add_up(negated, noise, error) { error.is_within(total.real()) }
   } by {
@@ -255,17 +220,6 @@ spec fn is_merge(left: [Term], i: Int, right: [Term], j: Int, merged: [Term]) ->
 proof fn merge_none(left: [Term], right: [Term], merged: [Term]) {
   require merged.size == 0
   claim is_merge(left, 0, right, 0, merged)
-
-  unfold is_merge(left, 0, right, 0, merged)
-  prove every noise: Unknowns, x: Real, y: Real {
-    if add_up(left[..0], noise, x) and add_up(right[..0], noise, y) {
-      add_up(merged, noise, x.add(y))
-    }
-  } by {
-    none_add_up(left[..0], noise)
-    none_add_up(right[..0], noise)
-    none_add_up(merged, noise)
-  }
 }
 
 proof fn merge_left(left: [Term], i: Int, right: [Term], j: Int, merged: [Term]) {
@@ -273,8 +227,6 @@ proof fn merge_left(left: [Term], i: Int, right: [Term], j: Int, merged: [Term])
   claim is_merge(left, i + 1, right, j, merged + [left[i]])
 
   longer = merged + [left[i]]
-  unfold is_merge(left, i, right, j, merged)
-  unfold is_merge(left, i + 1, right, j, longer)
   prove every noise: Unknowns, x: Real, y: Real {
     if add_up(left[..i + 1], noise, x) and add_up(right[..j], noise, y) {
       add_up(longer, noise, x.add(y))
@@ -292,21 +244,11 @@ proof fn merge_left(left: [Term], i: Int, right: [Term], j: Int, merged: [Term])
   }
 }
 
-proof fn merge_commutes(left: [Term], i: Int, right: [Term], j: Int, merged: [Term]) {
-  require is_merge(left, i, right, j, merged)
-  claim is_merge(right, j, left, i, merged)
-
-  unfold is_merge(left, i, right, j, merged)
-  unfold is_merge(right, j, left, i, merged)
-}
-
 proof fn merge_right(left: [Term], i: Int, right: [Term], j: Int, merged: [Term]) {
   require is_merge(left, i, right, j, merged), j < right.size
   claim is_merge(left, i, right, j + 1, merged + [right[j]])
 
-  merge_commutes(left, i, right, j, merged)
   merge_left(right, j, left, i, merged)
-  merge_commutes(right, j + 1, left, i, merged + [right[j]])
 }
 
 proof fn merge_both(left: [Term], i: Int, right: [Term], j: Int, merged: [Term], sum: Term) {
@@ -319,8 +261,6 @@ proof fn merge_both(left: [Term], i: Int, right: [Term], j: Int, merged: [Term],
   claim is_merge(left, i + 1, right, j + 1, merged + [sum])
 
   longer = merged + [sum]
-  unfold is_merge(left, i, right, j, merged)
-  unfold is_merge(left, i + 1, right, j + 1, longer)
   prove every noise: Unknowns, x: Real, y: Real {
     if add_up(left[..i + 1], noise, x) and add_up(right[..j + 1], noise, y) {
       add_up(longer, noise, x.add(y))
@@ -356,8 +296,5 @@ proof fn merge_rest(left: [Term], right: [Term], j: Int, merged: [Term]) {
   if j < right.size {
     merge_right(left, left.size, right, j, merged)
     merge_rest(left, right, j + 1, merged + [right[j]])
-    prove merged + [right[j]] + right[j + 1..] == merged + right[j..]
-  } else {
-    unfold is_merge(left, left.size, right, j, merged)
   }
 }
