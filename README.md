@@ -89,24 +89,45 @@ outward.
 
 ## What's proved, and what's tested
 
-Proved:
+The proofs start from the routine as it was read, which is a list of steps with ranges, a precision,
+a rounding and a goal. src/meaning.stet says what a run and its error are, and `Machine.rounds` in
+src/machine.stet says how the calculator rounds. Read those to check that they describe yours.
 
-- The analyzer's own sums, differences, products, quotients and roots round outward. Whenever one
-  gives a range, that holds the exact answer for any decimal numbers in its operands' ranges. A root
-  comes from a library, and is checked on every call.
-- The boxes that a search ends with cover every input. It only gives a bound if each box has one,
-  and none of theirs is larger.
-- A box gets no relative error if the range that was found for its true result includes zero. A
-  step gets no range if its divisor's includes zero, or if it's the root of one that goes below zero.
-- The goal is judged to be met exactly when the bound that was found is within it, and the bound
-  that's given with the lowest precision is within it too.
+Proved, of any analysis that finishes:
+
+- **The true error is never above a bound that's found,** for any inputs in their ranges, at the
+  routine's own precision and rounding. The true result is never outside the range that's found.
+- There's no relative bound if the true result can be zero. There's no bound at all if a step can
+  divide by zero or take the root of a negative number, in truth or on the calculator.
+- The goal is judged to be met exactly when the bound that was found is within it. So a routine
+  that can miss its goal never gets exit code 0.
+- The bound that's given with the lowest precision holds at that precision, and meets the goal.
+  Each lower precision was tested and failed: either its search didn't prove the goal, or one spot
+  in the ranges already had no bound within it.
+- A number that's accepted is read exactly, and `digits N` drops no input that has so few digits.
+  Numbers are written exactly, a bound is shortened by rounding up and a range by rounding outward,
+  and the count of good digits is never too high.
+
+Where the proofs stop:
+
+- They cover every number that `+ - * /` and square roots can make from whole numbers, such as any
+  decimal, 1/3 and sqrt(2). That leaves out an input of exactly pi, though not the decimals that
+  come as close to it as you like. src/math builds those numbers and proves their laws.
+- They rely on the claims of Stet's big integers. That library's square root isn't proved, so it's
+  checked on every call. So is the fact that a spot which rules out a precision is in the ranges.
+- They don't say that a routine gets a bound, that a bound is tight, or that the program never
+  panics.
 
 Only tested:
 
-- **That the bound for each box is right,** and so the guarantee as a whole. That takes in the true
-  ranges, the Taylor models, the rules that carry errors and the size of each rounding. Random
-  routines are checked against a calculator that works in exact fractions, and the printed bounds of
-  nine typical ones against Python's decimal module.
-- That constants are read exactly, and that printed bounds are rounded up.
-- That no lower precision would have proved the goal.
-- The list of subtractions. It's the worst that a search came across, and isn't a bound.
+- That the file becomes the right steps, ranges and settings, and that the report prints each
+  figure in the right place, by the functions that round it outward.
+- That safe routines get bounds, and that those are close. A random routine must get them whenever
+  rough ranges show that it's safe. There are short ones of 1 to 6 digits, and ones of 10 to 40
+  operations at 10 to 20 digits, whose runs on a calculator of exact fractions are held against the
+  bounds. The printed bounds of nine typical routines and eleven long ones are held against Python's
+  decimal module, and have to be within 8 and 16 times the worst error that's seen.
+- That a full search wouldn't have proved a precision which one spot ruled out, or any precision
+  when the report says that more digits wouldn't give a bound.
+- Each rounding's share of a bound, and the list of subtractions. That list is the worst that a
+  search came across, and isn't a bound.
