@@ -89,3 +89,11 @@ test "the README's example gives the whole report that it shows" with scenarios 
       == CommandResult { exit_code: 1, stdout: quadratic_report.utf8_lossy() }
   })
 }
+
+test "a safe formula is bounded over all the numbers that a calculator holds" with scenarios {
+  set_time_limit(120s)
+  with_tool(() => {
+    text = report_on("input x in [-1e99, 1e99]; y = 1 / (x * x + x + 1)")
+    expect text.contains("Lowest precision  10 digits (2 hidden)")
+  })
+}
