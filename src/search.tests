@@ -56,3 +56,33 @@ test "every input is in some box" (x: Tenths, z: Tenths, max_boxes: Budget) {
     found => found.box[0].has(Number(x, -1)) and found.box[1].has(Number(z, -1))
   )
 }
+
+// Calculators hold numbers up to 1e99, 1e499 or 1e999.
+type Reach = Int where 0 <= it <= 999
+type Scale = Int where -999 <= it <= 999
+
+// The lines for a constant c of any size, and an input that runs from zero to well beyond it.
+fn at_scale(scale: Scale, reach: Reach) -> Text {
+  "input x in [0, 1e{max(scale + 1, reach)}]; c = 1e{scale}"
+}
+
+// Far from c, the first seems to divide by zero, and the second's bound doesn't move with a cut.
+test "a bound is tight at any scale, however wide its range" (scale: Scale, reach: Reach) {
+  (formula, limit) =
+    each(("c * c / (x * x - c * x + c * c)", "1.41"), ("c / (x + c) * (1 - c / (x + c))", "0.2626"))
+  search = largest("{at_scale(scale, reach)}; y = {formula}")
+  expect search.worst.outcome.is_within(number_of(limit))
+}
+
+test "an obstacle is cornered at any scale, however wide its range" (scale: Scale, reach: Reach) {
+  search = largest("{at_scale(scale, reach)}; y = 1 / (3 * x - c)")
+  expect search.worst.outcome is :blocked(_)
+  expect search.worst.box[0].widened(2).text()
+    == Interval(Number(33, scale - 2), Number(34, scale - 2)).text()
+}
+
+test "a search that can't cut its way out names the box where it's stuck" {
+  search = largest("input x in [0, 0.5]; input z in [1, 2]; y = sqrt(z * x - x * x)")
+  expect search.worst.outcome is :blocked(_) and not search.ran_out_of_boxes
+  expect search.worst.box.all(side => boxes.cut_point(side) is none)
+}
