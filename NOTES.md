@@ -36,7 +36,7 @@
 - A higher precision isn't promised to meet the goal because a lower one does, since a constant may
   happen to round well.
 - "May be zero" and the other hazards are what couldn't be ruled out. A range isn't cut once its
-  ends agree to 20 digits, and the analyzer works with 25 more digits than the highest precision
+  ends agree to 20 digits, or it runs from zero to less than 1e-10000, and the analyzer works with 25 more digits than the highest precision
   that it tests, so a near miss can be refused too. So can the root of a difference that only just
   reaches zero, as in `sqrt(x - x*x)` at 1.
 - `digits N` on an input narrows its range to the numbers that have so few digits, and it's a

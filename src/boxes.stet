@@ -20,6 +20,9 @@ pub fn is_inside(box: InputBox, whole: InputBox) -> Bool {
 // A range isn't cut once its ends agree to about this many digits.
 const cut_digits = 20
 
+// Nor is one that runs from zero to a power of ten below this, where no calculator holds a number.
+const least_order = -10_000
+
 // Returns where to cut a range, or none if it's too narrow. Errors change with a value's size, so a
 // range that covers several powers of ten is cut at the middle one.
 pub fn cut_point(range: Interval) -> Number? {
@@ -27,15 +30,29 @@ pub fn cut_point(range: Interval) -> Number? {
   if range.low.sign() < 0 { return cut_point(range.neg())?.neg() }
   if range.is_point() { return none }
   top = range.high.ceiling_order()
-  bottom = if range.low.is_zero() { top - 2 } else { range.low.order() }
-  if top - bottom >= 2 {
-    return Number.of(Integer.from_int(1), (top + bottom).floor_div(2))
-  }
+  if range.low.is_zero() { return cut_from_zero(top) }
+  bottom = range.low.order()
+  if top - bottom >= 2 { return power_of_ten((top + bottom).floor_div(2)) }
 
   // A short number near the middle is cheaper to work with, and easier to read.
   digits = top - range.width(cut_digits).order() + 1
   if digits > cut_digits { return none }
   range.middle(cut_digits + 2).rounded(digits, :half_even)
+}
+
+// There's no middle power of ten between zero and 10^top. These cuts halve the exponent until it's
+// 0 and then double it, so that a few of them reach any scale.
+fn cut_from_zero(top: Int) -> Number? {
+  if top < least_order { return none }
+  power_of_ten(if top > 0 { top / 2 } else { 2 * top - 1 })
+}
+
+fn power_of_ten(order: Int) -> Number { Number.of(Integer.from_int(1), order) }
+
+// Whether the range is too narrow to cut, or its ends are within a factor of ten.
+pub fn is_narrow(range: Interval) -> Bool {
+  cut_point(range) is none
+    or range.magnitude().is_at_most(range.least_magnitude().mul(Number(10), cut_digits, :floor))
 }
 
 // Cuts one side of a box at a value in it.

@@ -10,6 +10,9 @@ test cut_between {
   "1e-99", "1e99"                  => "1"
   "-1e6", "-1"                     => "-1000"
   "0", "5"                         => "1"
+  "0", "1e99"                      => "1e49"
+  "-1e-7", "0"                     => "-1e-15"
+  "0", "1e-10001"                  => none
   "9", "11"                        => "10"
   "1", "2"                         => "1.5"
   "1.2345", "1.2399"               => "1.2372"

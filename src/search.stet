@@ -158,7 +158,11 @@ pub fn maximize(
     if is_settled(worst.found.outcome, sample.outcome, options) { break }
     ran_out_of_boxes = pieces.size >= options.max_boxes
     if ran_out_of_boxes { break }
-    (low, high) = split(worst, measure) else break
+    (low, high) = split(worst, measure) else {
+      sample = worse_of(sample, worst.found)
+      break
+    }
+
     pieces.replace_first(low, is_more_urgent)
     pieces.push(high, is_more_urgent)
   }
@@ -187,10 +191,8 @@ fn worse_of(take a: Finding, take b: Finding) -> Finding {
   if b.outcome.is_worse_than(a.outcome) { b } else { a }
 }
 
-// That's enough to make any side too narrow to cut, unless it ends at zero.
-const max_dive_rounds = 100
-
 // A bound that has lasted through this many rounds of a dive is taken to be as tight as it gets.
+// Only a narrow box's rounds count, since a wide one may just have yet to reach the right scale.
 const max_futile_rounds = 12
 
 // Looks for the worst spot in a box, by keeping the worse half of each side in turn. It mostly ends
@@ -201,7 +203,7 @@ fn dive(
   measure: pure fn(InputBox) -> Number fails Obstacle | OutOfRange,
 ) -> Finding {
   var here = copy start, point = worst_point(start.box, measure), futile_rounds = 0
-  for _ in 0..max_dive_rounds {
+  loop {
     if point.outcome is :blocked(_) or not point.outcome.improves_on(here.outcome) { return point }
     if futile_rounds == max_futile_rounds or here.box.all(range => boxes.cut_point(range) is none) {
       break
@@ -214,7 +216,9 @@ fn dive(
       here = worst_of(parallel.map([low, high], half => find(half, measure)))
     }
 
-    is_futile = here.outcome is :bounded(_) and not here.outcome.improves_on(before)
+    is_futile = here.outcome is :bounded(_)
+      and not here.outcome.improves_on(before)
+      and here.box.all(range => boxes.is_narrow(range))
     futile_rounds = if is_futile { futile_rounds + 1 } else { 0 }
     point = worse_of(point, worst_point(here.box, measure))
   }
