@@ -41,3 +41,12 @@ test "a harmless subtraction isn't listed" {
   expect found_in("input x in [0, 1]; t = 3 * x - 1; y = t - t / 4") == "3 * x - 1: all"
   expect found_in("input x in [0, 2] digits 10; y = x - 1") == ""
 }
+
+test "one is found when both operands are also zero at the end of a very wide range" {
+  expect found_in("input x in [0, 1e99]; y = x - sqrt(x)") == "x - sqrt(x): all"
+}
+
+test "one is found beside an input that's known to many digits" {
+  pi = "input pi in [3.141592653589793238, 3.141592653589793239]"
+  expect found_in("{pi}; input x in [0, 10]; y = x * x - pi * x") == "x * x - pi * x: all"
+}
