@@ -50,3 +50,25 @@ test "one is found beside an input that's known to many digits" {
   pi = "input pi in [3.141592653589793238, 3.141592653589793239]"
   expect found_in("{pi}; input x in [0, 10]; y = x * x - pi * x") == "x * x - pi * x: all"
 }
+
+// Calculators hold numbers up to 1e99, 1e499 or 1e999.
+type Reach = Int where 0 <= it <= 999
+type Scale = Int where -999 <= it <= 999
+type Zeros = Int where 0 <= it <= 25
+
+// Lines for a number c near 10^scale, which is a constant or an input with a range of any width,
+// and for an input x that runs from zero or below to well beyond it.
+fn at_scale(scale: Scale, reach: Reach, zeros: Zeros) -> Text {
+  c = each("c = 3e{scale}", "input c in [3e{scale}, 3.{"0".repeat(zeros)}1e{scale}]")
+  end = "1e{max(scale + 1, reach)}"
+  "{c}; input x in [{each("0", "-{end}")}, {end}]"
+}
+
+test "one is found at any scale, whatever the ranges" (scale: Scale, reach: Reach, zeros: Zeros) {
+  difference = each("x * x - c * x", "x - x * x / c", "abs(x) - sqrt(c * abs(x))")
+  expect found_in("{at_scale(scale, reach, zeros)}; y = {difference}") == "{difference}: all"
+}
+
+test "none is made up at any scale" (scale: Scale, reach: Reach, zeros: Zeros) {
+  expect found_in("{at_scale(scale, reach, zeros)}; y = c * x - c * x / 3") == ""
+}
