@@ -5,6 +5,7 @@
 import ./boxes { InputBox }
 import ./errors { errors_over }
 import ./formula { Formula, Input }
+import ./interval { Interval }
 import ./machine { Machine }
 import ./number { Digits, Number, greater }
 import ./ranges { Obstacle }
@@ -84,14 +85,49 @@ fn magnification(formula: Formula, box: InputBox, digits: Digits) -> Number {
   )
 }
 
+// A sliver is this many powers of ten narrower than anything that it's compared with.
+const sliver_digits = 15
+
 // In x - x*x*x/6, the difference only vanishes because its operands do. No box around such a zero
 // can show that, so the search passes over one that's a mere sliver.
+//
+// An input whose whole range is thin doesn't make it one, or the other ranges would go unsearched.
 fn is_sliver(formula: Formula, box: InputBox) -> Bool {
+  finest = finest_order(formula)
   for at, side in box {
-    yardstick = if side.has_zero() { formula.inputs[at].range } else { side }
-    limit = yardstick.magnitude().mul(Number(1, -15), 1, :floor)
-    if not side.is_point() and side.width(1).is_at_most(limit) { return true }
+    if is_thin(side, finest) and is_small_part(side, formula.inputs[at].range) { return true }
   }
 
-  false
+  box.all(side => is_thin(side, finest))
+}
+
+// A range that has zero gives no size to go by, so it's compared with 10^finest.
+fn is_thin(side: Interval, finest: Int) -> Bool {
+  if boxes.cut_point(side) is none { return true }
+  yardstick = if side.has_zero() { finest } else { side.magnitude().order() }
+  side.width(1).ceiling_order() <= yardstick - sliver_digits
+}
+
+fn is_small_part(side: Interval, whole: Interval) -> Bool {
+  not side.is_point() and side.width(1).order() + 3 <= whole.width(1).order()
+}
+
+// The least power of ten that the formula's numbers suggest for an input. A large one counts as
+// its reciprocal, as in x - 1e9*x*x, unless it's just the far end of a range.
+fn finest_order(formula: Formula) -> Int {
+  var finest = 0
+  for step in formula.steps {
+    if step.operation is :constant(value) { finest = min(finest, -order_of(value).abs()) }
+  }
+
+  for input in formula.inputs {
+    finest = min(finest, -order_of(input.range.least_magnitude()).abs())
+    for end in [input.range.low, input.range.high] { finest = min(finest, order_of(end)) }
+  }
+
+  finest
+}
+
+fn order_of(value: Number) -> Int {
+  if value.is_zero() { 0 } else { value.order() }
 }
