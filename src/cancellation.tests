@@ -72,3 +72,11 @@ test "one is found at any scale, whatever the ranges" (scale: Scale, reach: Reac
 test "none is made up at any scale" (scale: Scale, reach: Reach, zeros: Zeros) {
   expect found_in("{at_scale(scale, reach, zeros)}; y = c * x - c * x / 3") == ""
 }
+
+test "one is found when both operands are also zero all along a line" {
+  gap = "input x in [1, 2] digits 5; input z in [1, 2] digits 5; t = (x - z) / 3"
+  expect found_in("{gap}; y = t * x - t * 1.9") == "t * x - t * 1.9: all"
+  expect found_in("{gap}; y = t - t * t * t * 10") == "t - t * t * t * 10: all"
+  expect found_in("input x in [0, 1]; input z in [0, 10]; y = x * z - 3 * x")
+    == "x * z - 3 * x: all"
+}
