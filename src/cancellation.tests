@@ -80,3 +80,23 @@ test "one is found when both operands are also zero all along a line" {
   expect found_in("input x in [0, 1]; input z in [0, 10]; y = x * z - 3 * x")
     == "x * z - 3 * x: all"
 }
+
+type Hundredths = Int where 101 <= it <= 299
+type Nines = Int where 1 <= it <= 9
+
+// Each of these is zero all along a line or a curve.
+const factors = ["x - z", "z", "x * z - 2", "x * x + z * z - 5"]
+
+// A factor scales both operands and their difference alike, so it changes nothing.
+test "a factor that the operands share hides nothing" (inside: Hundredths, nines: Nines) {
+  (constant, expected) =
+    each(("{inside}e-2", "all"), ("0.{"9".repeat(nines)}", notation.write(Number(1, nines))))
+  inputs = "input x in [1, 3]; input z in [-1, 4]; c = {constant}"
+  found = found_in("{inputs}; t = {each(factors)}; y = t * x - t * c")
+  expect found.split_text(", ").has("t * x - t * c: {expected}")
+}
+
+test "a factor that the operands share makes none up" {
+  inputs = "input x in [1, 3]; input z in [-1, 4]"
+  expect not found_in("{inputs}; t = {each(factors)}; y = t * x - t / 3").contains("t * x - t / 3")
+}
