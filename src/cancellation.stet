@@ -2,14 +2,14 @@
 //
 // When a difference is n times smaller than its operands, their relative errors grow n times. This
 // is a diagnosis and not a bound: it reports the worst case that a search came across.
-import ./boxes { InputBox }
+import ./boxes { InputBox, Spot }
 import ./errors { errors_over }
 import ./formula { Formula, Input }
 import ./interval { Interval }
 import ./machine { Machine }
 import ./number { Digits, Number, greater }
 import ./ranges { Obstacle }
-import ./search { Effort }
+import ./search { Effort, Finding, Search }
 
 // `factor` is none if the operands cancel completely. `box` has a range for each of `inputs`.
 pub data Cancellation { step: Size, factor: Number?, inputs: List<Input>, box: InputBox }
@@ -50,13 +50,7 @@ fn is_exact(formula: Formula, step: Size, machine: Machine, effort: Effort) -> B
 
 fn worst_cancellation(formula: Formula, step: Size, effort: Effort) -> Cancellation? {
   part = formula.leading_to(step)
-  options = search.Options { max_boxes: effort.max_boxes, negligible: Number(harmless_factor) }
-  found =
-    search.maximize(ranges.whole_box(part), options, box => magnification(part, box, effort.digits))
-
-  // A search that ran out of boxes may be blocked by nothing but their width.
-  is_cornered = found.worst.outcome is :blocked(_) and not found.ran_out_of_boxes
-  seen = if is_cornered { found.worst } else { found.sample }
+  seen = worst_seen(part, effort)
   factor: Number? = match seen.outcome {
     :bounded(factor) if Number(harmless_factor).is_below(factor) => factor
     :blocked(obstacle) if obstacle.hazard == :zero_result => none
@@ -64,6 +58,31 @@ fn worst_cancellation(formula: Formula, step: Size, effort: Effort) -> Cancellat
   }
 
   Cancellation { step, factor, inputs: part.inputs, box: seen.box }
+}
+
+// If both operands are zero all along a line, as in t*x - t*c where t = x - z, a search spends all
+// its boxes there. With just one input free that's only a point, so those searches are tried next.
+fn worst_seen(formula: Formula, effort: Effort) -> Finding {
+  whole = ranges.whole_box(formula)
+  found = search_in(whole, formula, effort)
+  var worst = found.sample
+  if not found.ran_out_of_boxes or whole.size < 2 { return worst }
+  for spot in Spot.all {
+    var point = boxes.point_in(whole, spot)
+    for side, range in whole {
+      if worst.outcome is :blocked(_) { return worst }
+      along = search_in(boxes.with_side(point, side, range), formula, effort).sample
+      point = boxes.point_in(along.box, :middle)
+      worst = search.worse_of(worst, along)
+    }
+  }
+
+  worst
+}
+
+fn search_in(whole: InputBox, formula: Formula, effort: Effort) -> Search {
+  options = search.Options { max_boxes: effort.max_boxes, negligible: Number(harmless_factor) }
+  search.maximize(whole, options, box => magnification(formula, box, effort.digits))
 }
 
 // Returns how many times larger an operand of the last step can be than its result.

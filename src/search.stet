@@ -187,7 +187,7 @@ fn find(
   Finding { box, outcome: :bounded(bound) }
 }
 
-fn worse_of(take a: Finding, take b: Finding) -> Finding {
+pub fn worse_of(take a: Finding, take b: Finding) -> Finding {
   if b.outcome.is_worse_than(a.outcome) { b } else { a }
 }
 
