@@ -1,3 +1,4 @@
+import sim
 import ./notation
 import ./samples { formula_of }
 
@@ -59,9 +60,9 @@ type Zeros = Int where 0 <= it <= 25
 // Lines for a number c near 10^scale, which is a constant or an input with a range of any width,
 // and for an input x that runs from zero or below to well beyond it.
 fn at_scale(scale: Scale, reach: Reach, zeros: Zeros) -> Text {
-  c = each("c = 3e{scale}", "input c in [3e{scale}, 3.{"0".repeat(zeros)}1e{scale}]")
+  c = sim.one_of(["c = 3e{scale}", "input c in [3e{scale}, 3.{"0".repeat(zeros)}1e{scale}]"])
   end = "1e{max(scale + 1, reach)}"
-  "{c}; input x in [{each("0", "-{end}")}, {end}]"
+  "{c}; input x in [{sim.one_of(["0", "-{end}"])}, {end}]"
 }
 
 test "one is found at any scale, whatever the ranges" (scale: Scale, reach: Reach, zeros: Zeros) {
@@ -92,7 +93,7 @@ test "a factor that the operands share hides nothing" (inside: Hundredths, nines
   (constant, expected) =
     each(("{inside}e-2", "all"), ("0.{"9".repeat(nines)}", notation.write(Number(1, nines))))
   inputs = "input x in [1, 3]; input z in [-1, 4]; c = {constant}"
-  found = found_in("{inputs}; t = {each(factors)}; y = t * x - t * c")
+  found = found_in("{inputs}; t = {sim.one_of(factors)}; y = t * x - t * c")
   expect found.split_text(", ").has("t * x - t * c: {expected}")
 }
 
