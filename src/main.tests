@@ -97,3 +97,15 @@ test "a safe formula is bounded over all the numbers that a calculator holds" wi
     expect text.contains("Lowest precision  10 digits (2 hidden)")
   })
 }
+
+test "a routine that enough digits would serve isn't called hopeless" with scenarios {
+  set_time_limit(120s)
+  with_tool(() => {
+    tiny = "input x in [1e-99, 1e-98]; y = sqrt(1 + x) - 1"
+    expect report_on(tiny, "-p 120").contains("5e-9): proved")
+    expect report_on(tiny).contains("Lowest precision  none up to 40 digits proves the goal\n")
+
+    wide = "input x in [1, 1e9]; y = {each("", "1 / ")}(sqrt(x + 1) - sqrt(x))"
+    expect report_on(wide, "--boxes 10").lines()[5].ends_with("(more --boxes may improve on this)")
+  })
+}
