@@ -52,6 +52,12 @@ pub fn analyze(routine: Routine, highest: Precision, effort: Effort) -> Analysis
 
   claim if succeeds { result.sweep.lowest.is_right(routine, highest, effort) }
 
+  // Precisions only go untested if the formula may have no true result, or for want of boxes. And
+  // then the report says if more boxes might help.
+  claim if succeeds and result.sweep.lowest is :unbounded {
+    result.sweep.ran_out_of_boxes or result.range is none and not result.absolute.ran_out_of_boxes
+  }
+
   // The verdict follows from the bound that's reported beside it.
   claim if succeeds {
     reported = if routine.goal.measure() == :absolute { result.absolute } else { result.relative }

@@ -78,6 +78,7 @@ pub fn sweep(routine: Routine, working: Search, highest: Precision, effort: Effo
 
   claim if succeeds { result.lowest.is_right(routine, highest, effort) }
   claim if succeeds { (result.lowest is :unbounded) == is_hopeless(working) }
+  claim if succeeds and result.lowest is :unbounded { result.ran_out_of_boxes }
   claim if succeeds and result.lowest is :found(_, bound) { routine.goal.allows(bound) }
 
   Routine { formula, machine, goal, .. } = routine
