@@ -104,6 +104,7 @@ Proved, of any analysis that finishes:
 - The bound that's given with the lowest precision holds at that precision, and meets the goal.
   Each lower precision was tested and failed: either its search didn't prove the goal, or one spot
   in the ranges already had no bound within it.
+- Precisions only go untested if the true result has no range or the boxes ran out.
 - A number that's accepted is read exactly, and `digits N` drops no input that has so few digits.
   Numbers are written exactly, a bound is shortened by rounding up and a range by rounding outward,
   and the count of good digits is never too high.
@@ -128,6 +129,6 @@ Only tested:
   bounds. The printed bounds of nine typical routines and eleven long ones are held against Python's
   decimal module, and have to be within 8 and 16 times the worst error that's seen.
 - That a full search wouldn't have proved a precision which one spot ruled out, or any precision
-  when the report says that more digits wouldn't give a bound.
+  when none is tested.
 - Each rounding's share of a bound, and the list of subtractions. That list is the worst that a
   search came across, and isn't a bound.

@@ -25,7 +25,7 @@ pub data Analysis {
   absolute: Search,
   relative: Search,
   meets_goal: Bool,
-  sweep: Sweep = Sweep { lowest: :unbounded },
+  sweep: Sweep,
   breakdown: Breakdown? = none,
   cancellations: List<Cancellation> = [],
 }
@@ -54,7 +54,7 @@ pub fn analyze(routine: Routine, highest: Precision, effort: Effort) -> Analysis
 
   // Precisions only go untested if the formula may have no true result, or for want of boxes. And
   // then the report says if more boxes might help.
-  claim if succeeds and result.sweep.lowest is :unbounded {
+  claim if succeeds and result.sweep.lowest is :untested {
     result.sweep.ran_out_of_boxes or result.range is none and not result.absolute.ran_out_of_boxes
   }
 
@@ -66,7 +66,13 @@ pub fn analyze(routine: Routine, highest: Precision, effort: Effort) -> Analysis
 
   Routine { formula, machine, goal, .. } = routine
   range = result_range(formula, effort) catch Undefined { search } {
-    return Analysis { range: none, absolute: search, relative: search, meets_goal: false }
+    return Analysis {
+      range: none,
+      absolute: search,
+      relative: search,
+      meets_goal: false,
+      sweep: Sweep { lowest: :untested, ran_out_of_boxes: search.ran_out_of_boxes },
+    }
   }
 
   absolute = bound_error(formula, machine, :absolute, goal, effort)

@@ -94,3 +94,11 @@ pub fn spot_in(range: Interval, spot: Spot) -> Interval {
 
 // Returns a box that's a single point of this one.
 pub fn point_in(box: InputBox, spot: Spot) -> InputBox { box.map(range => spot_in(range, spot)) }
+
+// Whether none of the box's sides can be cut.
+pub fn is_tiny(box: InputBox) -> Bool { box.all(range => cut_point(range) is none) }
+
+// Returns the box if it's tiny, since none of its points need be as bad, or else its middle.
+pub fn tiny_part(box: InputBox) -> InputBox {
+  if is_tiny(box) { box } else { point_in(box, :middle) }
+}

@@ -45,7 +45,9 @@ test "the lowest precision is the first at which the command itself proves the g
     expect report_on(formula, "-p 15").contains("5e-9): not proved")
     expect report_on(formula, "--max-precision 15")
       .contains("none up to 15 digits proves the goal\n")
-    expect report_on("y = 0").contains("none, since more digits wouldn't give a bound\n")
+    expect report_on("y = 0").contains("none up to 40 digits proves the goal\n")
+    expect report_on("y = 1 / 0")
+      .contains("none tested, since rounding isn't what prevents a bound\n")
   })
 }
 

@@ -87,7 +87,7 @@ fn sweep_text(sweep: Sweep, goal: Goal) -> Text {
       "{digits_text(precision)}{hidden}, with {goal.measure().name} error at most {write_bound(bound)}"
     }
     :none_up_to(highest) => "none up to {digits_text(highest)} proves the goal"
-    :unbounded => "none, since more digits wouldn't give a bound"
+    :untested => "none tested, since rounding isn't what prevents a bound"
   }
 
   with_advice(text, sweep.ran_out_of_boxes)

@@ -205,9 +205,7 @@ fn dive(
   var here = copy start, point = worst_point(start.box, measure), futile_rounds = 0
   loop {
     if point.outcome is :blocked(_) or not point.outcome.improves_on(here.outcome) { return point }
-    if futile_rounds == max_futile_rounds or here.box.all(range => boxes.cut_point(range) is none) {
-      break
-    }
+    if futile_rounds == max_futile_rounds or boxes.is_tiny(here.box) { break }
 
     before = copy here.outcome
     for side in 0..here.box.size {

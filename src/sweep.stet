@@ -14,7 +14,7 @@ import ./search { Effort, Search }
 pub type Lowest =
   | found(Precision, bound: Number)
   | none_up_to(Precision)
-  | unbounded  // The true values leave no bound, whatever the precision.
+  | untested  // An obstacle in the true values wasn't cleared, and no precision changes those.
 
 // `ran_out_of_boxes` says whether a precision that failed might have passed with more of them.
 pub data Sweep { lowest: Lowest, ran_out_of_boxes: Bool = false }
@@ -33,7 +33,7 @@ pub spec fn Lowest.is_right(self, routine: Routine, highest: Precision, effort: 
       )
       and all_fail_below(routine, precision, effort)
     :none_up_to(last) => last == highest and all_fail_below(routine, highest + 1, effort)
-    :unbounded => true
+    :untested => true
   }
 }
 
@@ -77,15 +77,18 @@ pub fn sweep(routine: Routine, working: Search, highest: Precision, effort: Effo
   }
 
   claim if succeeds { result.lowest.is_right(routine, highest, effort) }
-  claim if succeeds { (result.lowest is :unbounded) == is_hopeless(working) }
-  claim if succeeds and result.lowest is :unbounded { result.ran_out_of_boxes }
+  claim if succeeds {
+    (result.lowest is :untested) == ran_out_on_true_values(working)
+  }
+
+  claim if succeeds and result.lowest is :untested { result.ran_out_of_boxes }
   claim if succeeds and result.lowest is :found(_, bound) { routine.goal.allows(bound) }
 
   Routine { formula, machine, goal, .. } = routine
-  if is_hopeless(working) { return Sweep { lowest: :unbounded } }
+  if ran_out_on_true_values(working) { return Sweep { lowest: :untested, ran_out_of_boxes: true } }
 
-  // A point that was worst at one precision usually rules out the next too, without a search.
-  var suspect = boxes.point_in(working.sample.box, :middle), ran_out_of_boxes = false
+  // A spot that was worst at one precision usually rules out the next too, without a search.
+  var suspect = boxes.tiny_part(working.sample.box), ran_out_of_boxes = false
   for precision in 1..highest + 1 {
     invariant all_fail_below(routine, precision, effort)
 
@@ -107,14 +110,15 @@ pub fn sweep(routine: Routine, working: Search, highest: Precision, effort: Effo
       ran_out_of_boxes = true
     }
 
-    suspect = boxes.point_in(found.sample.box, :middle)
+    suspect = boxes.tiny_part(found.sample.box)
   }
 
   Sweep { lowest: :none_up_to(highest), ran_out_of_boxes }
 }
 
-fn is_hopeless(found: Search) -> Bool {
-  found.worst.outcome is :blocked(obstacle) and obstacle.world == :exact
+// Each other precision would only spend its boxes on the same obstacle.
+fn ran_out_on_true_values(found: Search) -> Bool {
+  found.ran_out_of_boxes and found.worst.outcome is :blocked(obstacle) and obstacle.world == :exact
 }
 
 fn misses_goal_at(point: InputBox, routine: Routine, machine: Machine, effort: Effort) -> Bool {

@@ -14,15 +14,17 @@ fn lowest_for(lines: Str) -> Text {
   match sweep(parsed, search_at(parsed, parsed.machine.precision), 15, effort).lowest {
     :found(precision, bound) => "{precision}: {notation.write_bound(bound)}"
     :none_up_to(highest) => "none up to {highest}"
-    :unbounded => "unbounded"
+    :untested => "untested"
   }
 }
 
 test lowest_for {
-  "precision 3; goal absolute 0; input x in [1, 9] digits 4; y = x * x" => "8: 0"
-  "precision 3; goal absolute 0; y = 1 / 3"                             => "none up to 15"
-  "precision 3; goal 5 digits; y = 1 / (1.00000001 - 1)"                => "9: 0"
-  "precision 3; goal 1 digit; input x in [0, 1]; y = x"                 => "unbounded"
+  "precision 3; goal absolute 0; input x in [1, 9] digits 4; y = x * x"        => "8: 0"
+  "precision 3; goal absolute 0; y = 1 / 3"                                    => "none up to 15"
+  "precision 3; goal 5 digits; y = 1 / (1.00000001 - 1)"                       => "9: 0"
+  "precision 3; goal 1 digit; input x in [0, 1]; y = x"                        => "none up to 15"
+  "precision 3; goal 1 digit; input x in [0, 1]; y = 3 * x - 1"                => "none up to 15"
+  "precision 3; goal 1 digit; input x in [1, 1e12]; y = sqrt(x + 1) - sqrt(x)" => "untested"
 }
 
 test "no lower precision would have proved a random routine's goal" (seed: u32) {
@@ -33,6 +35,6 @@ test "no lower precision would have proved a random routine's goal" (seed: u32) 
     [1, 2, 3, 4, 5, 6].first_where(precision => proves(search_at(parsed, precision), parsed.goal))
   match sweep(parsed, search_at(parsed, parsed.machine.precision), 6, effort).lowest {
     :found(precision, _) => expect first == precision
-    :none_up_to(_) | :unbounded => expect first is none
+    :none_up_to(_) | :untested => expect first is none
   }
 }
