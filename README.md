@@ -115,7 +115,8 @@ Where the proofs stop:
   decimal, 1/3 and sqrt(2). That leaves out an input of exactly pi, though not the decimals that
   come as close to it as you like. src/math builds those numbers and proves their laws.
 - They rely on the claims of Stet's big integers. That library's square root isn't proved, so it's
-  checked on every call. So is the fact that a spot which rules out a precision is in the ranges.
+  checked on every call. So is the fact that a spot which rules out a precision is in the ranges,
+  and is too small to cut.
 - They don't say that a routine gets a bound, that a bound is tight, or that the program never
   panics.
 

@@ -48,9 +48,10 @@ spec fn all_fail_below(routine: Routine, end: Int, effort: Effort) -> Bool {
 // Whether a search doesn't prove the goal, or the bound at one spot in the ranges already misses
 // it.
 spec fn fails_test(routine: Routine, machine: Machine, effort: Effort) -> Bool {
-  search_proves(routine, machine, effort) == false or any point: InputBox {
-    boxes.is_inside(point, ranges.whole_box(routine.formula))
-      and misses_goal_at(point, routine, machine, effort) returns true
+  search_proves(routine, machine, effort) == false or any spot: InputBox {
+    boxes.is_inside(spot, ranges.whole_box(routine.formula))
+      and boxes.is_tiny(spot) returns true
+      and misses_goal_at(spot, routine, machine, effort) returns true
   }
 }
 
@@ -93,8 +94,9 @@ pub fn sweep(routine: Routine, working: Search, highest: Precision, effort: Effo
     invariant all_fail_below(routine, precision, effort)
 
     trial = Machine { ..machine, precision }
+    if not boxes.is_tiny(suspect) { panic("cutting can't improve on a spot") }
 
-    // allow(slow-guard): checking the point costs far less than measuring it
+    // allow(slow-guard): checking the spot costs far less than measuring it
     if trial != machine and misses_goal_at(suspect, routine, trial, effort) { continue }
     found = if trial == machine {
       working
@@ -121,11 +123,11 @@ fn ran_out_on_true_values(found: Search) -> Bool {
   found.ran_out_of_boxes and found.worst.outcome is :blocked(obstacle) and obstacle.world == :exact
 }
 
-fn misses_goal_at(point: InputBox, routine: Routine, machine: Machine, effort: Effort) -> Bool {
-  require boxes.is_inside(point, ranges.whole_box(routine.formula))
+fn misses_goal_at(spot: InputBox, routine: Routine, machine: Machine, effort: Effort) -> Bool {
+  require boxes.is_inside(spot, ranges.whole_box(routine.formula))
 
   error = error_in(
-    point,
+    spot,
     routine.formula,
     machine,
     routine.goal.measure(),
