@@ -101,3 +101,7 @@ test "a factor that the operands share makes none up" {
   inputs = "input x in [1, 3]; input z in [-1, 4]"
   expect not found_in("{inputs}; t = {each(factors)}; y = t * x - t / 3").contains("t * x - t / 3")
 }
+
+test "one isn't listed in a routine that never rounds" {
+  expect found_in("input x in [1, 1e6] digits 6; y = (x + 1) - x") == ""
+}
