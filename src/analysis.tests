@@ -82,6 +82,20 @@ test "most random routines get a report with bounds to be checked against" {
   expect bounded >= 20
 }
 
+type Power = Int where 0 <= it <= 9
+type Typed = Int where 1 <= it <= 10
+
+test "a subtraction is listed just when its operand's own report shows an error" (
+  reach: Power,
+  digits: Typed,
+) {
+  start = "precision 10; goal absolute 0; input x in [1, 2e{reach}] digits {digits}"
+  operand = each("x + 0.5", "x + x / 8", "x + x * x / 1e10", "x + x / 3")
+  is_exact = analyze(routine_of("{start}; y = {operand}"), 1, effort).meets_goal
+  found = analyze(routine_of("{start}; y = {operand} - x"), 1, effort)
+  expect found.cancellations.is_empty() == is_exact
+}
+
 test "a search settles when the bound is worst along an edge where a value gains a digit" {
   inputs = "input b in [100, 101] digits 10; input c in [1, 9] digits 10"
   parsed = routine_of("precision 14; goal 10 digits; {inputs}; y = 1 / (sqrt(b * b - c) + b)")
