@@ -2,9 +2,10 @@
 //
 // When a difference is n times smaller than its operands, their relative errors grow n times. This
 // is a diagnosis and not a bound: it reports the worst case that a search came across.
+import ./bounds { bound_error, error_in, proves }
 import ./boxes { InputBox, Spot }
-import ./errors { errors_over }
 import ./formula { Formula, Input }
+import ./goal { Goal }
 import ./interval { Interval }
 import ./machine { Machine }
 import ./number { Digits, Number, greater }
@@ -41,11 +42,12 @@ pub fn cancellations(formula: Formula, machine: Machine, effort: Effort) -> List
 // Subtracting exact values is harmless, however much cancels.
 fn is_exact(formula: Formula, step: Size, machine: Machine, effort: Effort) -> Bool {
   part = formula.leading_to(step)
-  found = errors_over(part, ranges.whole_box(part), machine, effort.digits) catch Obstacle(_) {
-    return false
-  }
 
-  found.absolute.is_zero()
+  // One point shows that most values are rounded, and saves a search.
+  middle = boxes.point_in(ranges.whole_box(part), :middle)
+  error = error_in(middle, part, machine, :absolute, effort) catch Obstacle(_) { return false }
+  no_error = Goal.at_most(:absolute, Number(0))
+  error.is_zero() and proves(bound_error(part, machine, :absolute, no_error, effort), no_error)
 }
 
 fn worst_cancellation(formula: Formula, step: Size, effort: Effort) -> Cancellation? {
