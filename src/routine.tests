@@ -62,3 +62,7 @@ test mistake_in {
   "goal 10"                        => "1:6: expected a goal such as 10 digits, relative 1e-9 or absolute 1e-9"
   "x + 1"                          => "1:1: expected input, precision, rounding, goal or NAME ="
 }
+
+test "a comment ends at a carriage return" {
+  expect parse("precision 14\ngoal 10 digits\ny = 1  # a comment\rz = y / 3\n").name == "z"
+}
