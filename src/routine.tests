@@ -1,3 +1,4 @@
+import random
 import ./number { Number, OutOfRange }
 
 const sample = """
@@ -65,4 +66,12 @@ test mistake_in {
 
 test "a comment ends at a carriage return" {
   expect parse("precision 14\ngoal 10 digits\ny = 1  # a comment\rz = y / 3\n").name == "z"
+}
+
+test "a file reads the same however each of its lines ends" (seed: u32) {
+  var rng = random.new(seed), text = ""
+
+  // The space keeps a CR apart from the LF of a blank line.
+  for line in sample.lines() { text.add("{line} {["\n", "\r\n", "\r"][rng.below(3)]}") }
+  expect parse(text) == parse(sample)
 }
