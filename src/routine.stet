@@ -30,7 +30,7 @@ const word_characters = ascii_set_where(c => c.is_letter() or c == '-')
 
 pub fn parse(text: Str) -> Routine {
   var draft = Draft { builder: Builder.new() }
-  for index, line in text.trim_prefix("\u{FEFF}").lines() {
+  for index, line in lines_of(text) {
     var source = scan.new(line.cut('#').0)
     if source.skip_to_token() is none { continue }
     draft.builder.start_line(index + 1)
@@ -48,6 +48,11 @@ pub fn parse(text: Str) -> Routine {
     },
     goal: draft.goal else fail Missing.goal,
   }
+}
+
+// A line may end with LF, CR LF or a lone CR.
+fn lines_of(text: Str) -> List<Str> {
+  text.trim_prefix("\u{FEFF}").lines().flat_map(line => line.split('\r').list())
 }
 
 fn Draft.read_line(edit self, edit source: Scanner) {
