@@ -55,7 +55,7 @@ that the routine misses the goal, since a bound assumes that every rounding goes
 |-|-|
 | `-p N`, `--precision N` | Replaces the file's working precision. |
 | `--max-precision N` | Tests precisions from 1 to N (40), or to the working precision if that's more. |
-| `--boxes N` | Cuts the input ranges into at most N boxes (2000) for each bound. The report says when more might help. |
+| `--boxes N` | Cuts the input ranges into at most N boxes (2000) for each bound. An error bound or the lowest precision says when more might help it. |
 
 A routine with a few inputs and a few dozen operations takes about a second. One with 300 operations
 took 15 seconds, and one with 30 inputs took 90, which fewer boxes would shorten.
@@ -132,4 +132,4 @@ Only tested:
 - That a full search wouldn't have proved a precision which one spot ruled out, or any precision
   when none is tested.
 - Each rounding's share of a bound, and the list of subtractions. That list is the worst that a
-  search came across, and isn't a bound.
+  search came across, so it can miss one, and a factor in it isn't a bound.
