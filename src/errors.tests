@@ -58,6 +58,11 @@ test "a hazard that only the calculator meets is an obstacle" {
     == "computed negative_root in sqrt(1.0004 - 1 - 0.0003)"
 }
 
+test "a value less itself is zero, however many digits it has" {
+  value = each("t = sqrt(3.141592653589793238)", "t = 1 / 3", "input x in [1, 2]; t = sqrt(x)")
+  expect not absolute_error("{value}; y = sqrt(t - t)").contains("negative_root")
+}
+
 fn relative_error(lines: Str) -> Text? {
   formula = formula_of(lines)
   machine = Machine { precision: 10, rounding: :half_even }
