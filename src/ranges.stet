@@ -65,7 +65,10 @@ pub fn next_range(
       square.sqrt(digits)
     }
     :binary(:add, left, right) => earlier[left].add(earlier[right], digits)
-    :binary(:subtract, left, right) => earlier[left].sub(earlier[right], digits)
+    :binary(:subtract, left, right) => {
+      (x, y) = (earlier[left], earlier[right])
+      if left == right { Interval.whole(0) } else { x.sub(y, digits) }
+    }
     :binary(:multiply, left, right) if left == right => earlier[left].square(digits)
     :binary(:multiply, left, right) => earlier[left].mul(earlier[right], digits)
     :binary(:divide, left, right) => {
