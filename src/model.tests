@@ -160,7 +160,8 @@ pub fn Span.has_zero(self) -> Bool { @low <= 0.0 <= @high }
 // Returns the result's span, or none unless that plainly shows that no step can fail. The analyzer
 // has no excuse for refusing a routine that has one.
 pub fn Case.span(self) -> Span? {
-  slack = 1.01 * F64(10).powi(1 - @precision)
+  // This allows for the calculator's rounding, and for that of the floats here.
+  slack = 1.01 * F64(10).powi(1 - @precision) + 8.0 * F64.epsilon()
   var spans = List<Span?>()
   for line in @lines {
     spans.push(extremes(line, spans).map(values => {
@@ -270,4 +271,18 @@ fn answer(line: Line, values: [Fraction?]) -> Fraction? {
       }
     }
   }
+}
+
+// In floats, 0.2 - ((0.2 + pi) - pi) isn't zero.
+test "a routine that divides by zero has no span, at any precision" {
+  lines: List<Line> = [
+    :constant(2, -1),
+    :constant(3_141_592_653_589_793_238, -18),
+    :operator(0, "+", 1),
+    :operator(2, "-", 1),
+    :operator(0, "-", 3),
+    :operator(2, "/", 4),
+  ]
+
+  expect Case { lines, precision: each(1..=20), rounding: :half_even }.span() is none
 }
