@@ -2,25 +2,12 @@
 
 ## Open questions about the spec
 
-- **Does the calculator overflow or underflow?** The spec gives it a precision but no range of
-  exponents, so it's taken to do neither. A bound doesn't cover a routine whose values leave the
-  real calculator's range, such as 1e-99 to 1e99. So `sqrt(x*x + 1)` is proved up to x = 1e99, where
-  `x*x` would overflow. The alternative is a line in the file that gives the exponents.
-- **Are inputs exact?** The spec doesn't say, so the safer reading is the default: an input is any
-  real number in its range, and the calculator rounds it on the way in. A file can say that an
-  input has at most so many digits.
-- **Which operations are "arithmetic"?** Taken as `+`, `-`, `*`, `/`, `sqrt` and `abs`, each
-  correctly rounded. There's no power operator, since the order of its roundings would be a guess.
-- **Is it enough to refuse a root whose operand only just reaches zero?** `sqrt(x - x*x)` is safe up
-  to 1, but gets no bound there, while `sqrt(x * (1 - x))` and `sqrt(abs(x - x*x))` do. The
-  alternative is to track which values are in order, as well as their ranges.
-- **Does a zero count if it's between two values that can be typed?** It's taken to, so
-  `1 / (3*x - 1)` gets no bound for `[0, 1] digits 10`, though no such x is a third. Each side of
-  it gets one. The alternative is to cut ranges only at numbers that can be typed.
+None.
 
 ## Rules that must always hold
 
-1. The error that's reported is never smaller than the true one, for any input in my ranges.
+1. The error that's reported is never smaller than the true one, for any input in my ranges,
+   underflow included.
 2. The analyzer's own rounding, including that of the figures it prints, only ever widens a bound.
 3. A decimal constant means exactly what I wrote, however many digits it has.
 4. I'm never given a relative bound over a range where the true result may be zero.
@@ -28,9 +15,20 @@
    number, whether in truth or on the calculator.
 6. Splitting my ranges never leaves an input out.
 7. A precision is only said to meet my goal if its bound does, and no lower one that was tested did.
+8. I never get a bound, a proved goal or a lowest precision at which my routine can overflow.
+9. If my file gives no exponents, nothing overflows or underflows, and its report shows no trace of
+   either.
 
 ## Other rules
 
+- An input is any real number in its range, unless it has `digits N`, and is rounded on the way in.
+- The operations are `+`, `-`, `*`, `/`, `sqrt` and `abs`, each correctly rounded. There's no power
+  operator, since the order of its roundings would be a guess.
+- With `exponents [LOW, HIGH]`, each input, constant and operation is rounded first. A rounded size
+  of 10^(HIGH+1) or more overflows, and one below 10^LOW becomes zero. True values have no such
+  limits, so an input in `[0, 1] digits 10` may be 1e-200, and underflow on the way in.
+- Underflow is part of a step's rounding error, and is no reason in itself to refuse a bound.
+- LOW and HIGH go by their values, so `1e2` and `99.0` are whole numbers.
 - A subtraction is listed if its result can be less than half of its larger operand, and an operand
   may carry error. So is a sum of numbers with opposite signs. It's listed whether or not that
   matters to the final result.

@@ -79,6 +79,15 @@ include the error of a series or another approximation. The calculator is taken 
 or underflow. There's no relative bound if the true result may be zero, so give such a range an
 absolute goal, as examples/sine.txt does.
 
+## Limits
+
+- A root whose operand only just reaches zero may be refused. `sqrt(x - x*x)` is safe up to 1, but
+  gets no bound there. Write the operand as a product, `sqrt(x * (1 - x))`, or as
+  `sqrt(abs(x - x*x))`.
+- A zero between two values that can be typed counts. `1 / (3*x - 1)` gets no bound for
+  `[0, 1] digits 10`, though no such x is a third. Analyze each side of it by itself:
+  `[0, 0.3333333333]`, and then `[0.3333333334, 1]`.
+
 ## How it works
 
 For a box of inputs, it carries a range for each step's true value (src/ranges.stet, narrowed by
