@@ -5,7 +5,7 @@ import ./math/decimals { decimal_of, has_length }
 import ./math/lengths { digit_count }
 import ./math/real { Real, whole }
 import ./math/recipe { Whole }
-import ./number { Number }
+import ./number { Exponent, Number }
 
 part proofs/machine
 
@@ -18,7 +18,11 @@ pub table Rounding | word: Str   | mode: Round {
   truncate         | "truncate"  | :down
 }
 
-pub data Machine { precision: Precision, rounding: Rounding }
+// The calculator holds zero, and sizes from 10^low to just under 10^(high + 1).
+pub data Exponents { low: Exponent, high: Exponent } where low <= high
+
+// Without `exponents`, it holds any size.
+pub data Machine { precision: Precision, rounding: Rounding, exponents: Exponents? = none }
 
 // Whether the calculator holds `rounded` when an exact answer is x. This is what the claims mean by
 // rounding, so it uses none of the code below.

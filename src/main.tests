@@ -111,3 +111,21 @@ test "a routine that enough digits would serve isn't called hopeless" with scena
     expect report_on(wide, "--boxes 10").lines()[5].ends_with("(more --boxes may improve on this)")
   })
 }
+
+test "the first line gives the exponents, at any precision" with scenarios {
+  with_tool(() => {
+    expect report_on("y = 1; exponents [-99, 99]", "-p 3").lines()[0]
+      == "y at 3 digits, rounding half-even, exponents [-99, 99]"
+  })
+}
+
+test "a mistake in the exponents exits with 2" with scenarios {
+  with_tool(() => {
+    (lines, message) = each(
+      ("exponents [99, -99]", "3:11: the low end is above the high end"),
+      ("exponents [-99, 99]\nexponents [-99, 99]", "4:1: the exponents are already set"),
+    )
+    expect run_command("", input: "precision 14\ngoal 10 digits\n{lines}\ny = 1\n")
+      == CommandResult { exit_code: 2, stderr: "digits: stdin:{message}\n" }
+  })
+}

@@ -6,6 +6,7 @@ import ./cancellation { Cancellation }
 import ./formula { Formula, Input, Step }
 import ./goal { Goal }
 import ./interval { Interval }
+import ./machine { Machine }
 import ./notation { write, write_bound }
 import ./number { Number }
 import ./ranges { Hazard, World }
@@ -43,7 +44,13 @@ fn summary(routine: Routine, found: Analysis) -> Text {
     ["Lowest precision", sweep_text(found.sweep, goal)],
   ]
 
-  section("{name} at {digits_text(machine.precision)}, rounding {machine.rounding.word}", rows, [])
+  section("{name} at {machine_text(machine)}", rows, [])
+}
+
+fn machine_text(machine: Machine) -> Text {
+  text = "{digits_text(machine.precision)}, rounding {machine.rounding.word}"
+  exponents = machine.exponents else return text
+  "{text}, exponents [{exponents.low}, {exponents.high}]"
 }
 
 fn section(title: Str, rows: [List<Text>], alignments: [unicode.Align]) -> Text {

@@ -4,7 +4,8 @@ import ./expression { Builder, read_name, read_number }
 import ./formula { Formula, Input }
 import ./goal { Goal, Measure }
 import ./interval { Interval }
-import ./machine { Machine, Precision, Rounding }
+import ./machine { Exponents, Machine, Precision, Rounding }
+import ./number { Exponent, Number, max_exponent }
 
 // `name` is the name of the formula's result.
 pub data Routine { name: Text, formula: Formula, machine: Machine, goal: Goal }
@@ -22,6 +23,7 @@ type Draft {
   name: Text = "",
   precision: Precision? = none,
   rounding: Rounding? = none,
+  exponents: Exponents? = none,
   goal: Goal? = none,
 }
 
@@ -45,6 +47,7 @@ pub fn parse(text: Str) -> Routine {
     machine: Machine {
       precision: draft.precision else fail Missing.precision,
       rounding: draft.rounding else :half_even,
+      exponents: draft.exponents,
     },
     goal: draft.goal else fail Missing.goal,
   }
@@ -67,9 +70,14 @@ fn Draft.read_line(edit self, edit source: Scanner) {
       "input" => @read_input(edit source)
       "precision" if @precision is none => @precision = read_precision(edit source)
       "rounding" if @rounding is none => @rounding = read_rounding(edit source)
+      "exponents" if @exponents is none => @exponents = read_exponents(edit source)
       "goal" if @goal is none => @goal = read_goal(edit source)
       "precision" | "rounding" | "goal" => fail source.error_at(start, "the {word} is already set")
-      else => fail source.error_at(start, "expected input, precision, rounding, goal or NAME =")
+      "exponents" => fail source.error_at(start, "the exponents are already set")
+      else => fail source.error_at(
+        start,
+        "expected input, precision, rounding, exponents, goal or NAME =",
+      )
     }
   }
 
@@ -83,16 +91,7 @@ fn Draft.read_input(edit self, edit source: Scanner) {
   if not source.eat_keyword("in", word_characters) { fail source.error("expected in [LOW, HIGH]") }
 
   range_start = token_start(edit source)
-  source.expect_token("[")
-  var low = read_number(edit source)
-  source.expect_token(",")
-  var high = read_number(edit source)
-  source.expect_token("]")
-  if high.is_below(low) {
-    fail source.error_at(range_start, "the low end is above the high end")
-  }
-
-  var range = Interval(low, high), digits: Precision? = none
+  var range = read_range(edit source), digits: Precision? = none
   if source.eat_keyword("digits", word_characters) {
     count = read_precision(edit source)
     digits = count
@@ -103,6 +102,37 @@ fn Draft.read_input(edit self, edit source: Scanner) {
   }
 
   @builder.declare(Input { name, range, digits })
+}
+
+fn read_range(edit source: Scanner) -> Interval {
+  start = token_start(edit source)
+  source.expect_token("[")
+  low = read_number(edit source)
+  source.expect_token(",")
+  high = read_number(edit source)
+  source.expect_token("]")
+  if high.is_below(low) {
+    fail source.error_at(start, "the low end is above the high end")
+  }
+
+  Interval(low, high)
+}
+
+fn read_exponents(edit source: Scanner) -> Exponents {
+  start = token_start(edit source)
+  range = read_range(edit source)
+  if as_exponent(range.low) is some(low) and as_exponent(range.high) is some(high) {
+    return Exponents { low, high }
+  }
+
+  limit = max_exponent.with_commas()
+  fail source.error_at(start, "expected whole numbers from -{limit} to {limit}")
+}
+
+// A number that was read has no trailing zeros, so it's a fraction if its own exponent is negative.
+fn as_exponent(value: Number) -> Exponent? {
+  if value.exponent < 0 or Number(max_exponent).is_below(value.abs()) { return none }
+  (try value.mantissa.to_int()) * 10.pow(value.exponent)
 }
 
 fn read_precision(edit source: Scanner) -> Precision {

@@ -1,5 +1,5 @@
 import random
-import ./number { Number, OutOfRange }
+import ./number { OutOfRange }
 
 const sample = """
   # Every kind of line.
@@ -12,12 +12,14 @@ const sample = """
   unused = 1 / x
   t = x + n
   y = t * t
+  exponents [-99, 499]
   """
 
 test "a file with every kind of line is read" {
   routine = parse(each(sample, "\u{FEFF}{sample.replace("\n", "\r\n")}"))
   expect routine.name == "y"
-  expect routine.machine == Machine { precision: 14, rounding: :half_up }
+  expect routine.machine
+    == Machine { precision: 14, rounding: :half_up, exponents: Exponents { low: -99, high: 499 } }
   expect routine.goal == :at_most(:relative, Number(1, -10))
   expect routine.formula.inputs.map(input => "{input.name} {input.range} {input.digits else 0}")
     == ["x [-0.5, 1e6] 0", "n [1.3, 5.6] 2"]
@@ -61,7 +63,34 @@ test mistake_in {
   "rounding up"                    => "1:10: expected half-even, half-up or truncate"
   "goal absolute -1"               => "1:15: an error bound can't be negative"
   "goal 10"                        => "1:6: expected a goal such as 10 digits, relative 1e-9 or absolute 1e-9"
-  "x + 1"                          => "1:1: expected input, precision, rounding, goal or NAME ="
+  "x + 1"                          => "1:1: expected input, precision, rounding, exponents, goal or NAME ="
+}
+
+fn exponents_in(line: Str) -> Text {
+  text = "{line}\nprecision 3\ngoal 1 digit\ny = 1"
+  parsed = parse(text) catch _ { return mistake_in(text) }
+  exponents = parsed.machine.exponents else return "none"
+  "{exponents.low} to {exponents.high}"
+}
+
+test exponents_in {
+  ""                                    => "none"
+  "exponents [0, -0]"                   => "0 to 0"
+  "exponents[+99.0,1e2]"                => "99 to 100"
+  "exponents [-1000000000, 1000000000]" => "-1000000000 to 1000000000"
+  "exponents = 2"                       => "none"
+  "exponents = 2\nexponents [-9, -3]"   => "-9 to -3"
+  "exponents [1, 2]\nexponents = 2"     => "1 to 2"
+  "input exponents in [1, 2]"           => "none"
+  "exponents [99, -99]"                 => "1:11: the low end is above the high end"
+  "exponents [1, 2]\nexponents [1, 2]"  => "2:1: the exponents are already set"
+  "exponents [1, 2] digits 3"           => "1:18: expected the end of the line"
+}
+
+test "an exponent that's a fraction or beyond the limit is a mistake" {
+  size = each("0.5", "99.5", "1e-1000000000", "1000000001", "9".repeat(30), "1e1000000000")
+  expect exponents_in(each("exponents [0, {size}]", "exponents [-{size}, 0]"))
+    == "1:11: expected whole numbers from -1,000,000,000 to 1,000,000,000"
 }
 
 test "a comment ends at a carriage return" {
