@@ -46,8 +46,7 @@ fn expect_within(run: model.Run, measure: Measure, bound: Number) {
 }
 
 // Holds some runs of a routine against its analysis. Returns false if it gets no bound.
-fn check_random_case(edit rng: random.Rng) -> Bool {
-  case = model.random_case(edit rng)
+fn check_case(case: model.Case, edit rng: random.Rng) -> Bool {
   found = analyze(routine.parse(case.text()), 5, Effort { digits: 30, max_boxes: 6 })
   if case.span() is some(span) {
     expect found.range is not none and found.absolute.worst.outcome is :bounded(_)
@@ -69,14 +68,19 @@ fn check_random_case(edit rng: random.Rng) -> Bool {
 
 test "no run of a random routine is outside what's reported" (seed: u32) {
   var rng = random.new(seed)
-  _ = check_random_case(edit rng)
+  _ = check_case(model.random_case(edit rng), edit rng)
+}
+
+test "no run on a calculator with few exponents is outside what's reported" (seed: u32) {
+  var rng = random.new(seed)
+  _ = check_case(model.cramped_case(edit rng), edit rng)
 }
 
 test "most random routines get a report with bounds to be checked against" {
   set_time_limit(120s)
   var rng = random.new(1), bounded = 0
   for _ in 0..30 {
-    if check_random_case(edit rng) { bounded += 1 }
+    if check_case(model.random_case(edit rng), edit rng) { bounded += 1 }
   }
 
   expect bounded >= 20

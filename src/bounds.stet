@@ -46,7 +46,7 @@ pub fn error_in(
   claim if succeeds {
     every run: Run {
       if boxes.holds(box, run.inputs) and run.follows(formula, machine) {
-        run.is_safe(formula) and run.is_within(measure, result.total.real())
+        run.is_safe(formula, machine) and run.is_within(measure, result.total.real())
       }
     }
   } by {

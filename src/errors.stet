@@ -56,7 +56,7 @@ pub fn errors_over(formula: Formula, box: [Interval], machine: Machine, digits: 
   claim if succeeds {
     every run: Run {
       if boxes.holds(box, run.inputs) and run.follows(formula, machine) {
-        run.is_safe(formula) and result.cover(run)
+        run.is_safe(formula, machine) and result.cover(run)
       }
     }
   }
@@ -429,6 +429,7 @@ fn Trace.store(edit self, operation: Operation, answer: Interval) -> Number {
           and answer.holds(run.answer(operation))
           and @machine.rounds(run.answer(operation), run.computed[at]) {
         @computed.hold(run.computed)
+          and not @machine.overflows(run.computed[at])
           and run.computed[at].sub(run.answer(operation)).is_within(result.real())
       }
     }
@@ -437,6 +438,10 @@ fn Trace.store(edit self, operation: Operation, answer: Interval) -> Number {
   is_constant = @computed.gives_constant(@formula, operation)
   length = @computed.answer_length(@formula, operation, answer, @digits)
   stored = store_answer(@machine, answer, length, is_constant)
+  if @machine.may_overflow(stored.range) {
+    fail ranges.overflow(@computed.ranges.size, stored.range)
+  }
+
   @computed.push(stored.range, stored.length, is_constant)
   stored.error
 }

@@ -134,3 +134,8 @@ test "a long routine at a real precision has bounds, and no run is outside them"
   var rng = random.new(seed)
   expect check_bounds(model.long_case(edit rng), 45, edit rng)
 }
+
+test "no run on a calculator with few exponents is outside its bounds" (seed: u32) {
+  var rng = random.new(seed)
+  _ = check_bounds(model.cramped_case(edit rng), 30, edit rng)
+}

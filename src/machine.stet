@@ -64,6 +64,12 @@ inline spec fn is_from(x: Real, start: Real, end: Real) -> Bool {
   start.is_at_most(x) and x.is_below(end)
 }
 
+pub spec fn Machine.overflows(self, rounded: Real) -> Bool {
+  opaque
+
+  @exponents is some(exponents) and decimal_of(1, exponents.high + 1).is_at_most(rounded.abs())
+}
+
 // The most that a rounding changes a value, in tenths of a unit in the last place.
 fn Machine.tenths_of_unit(self) -> Int {
   if @rounding == :truncate { 10 } else { 5 }
@@ -117,4 +123,14 @@ pub fn Machine.round(self, range: Interval) -> Interval {
     range.low.rounded(@precision, @rounding.mode),
     range.high.rounded(@precision, @rounding.mode),
   )
+}
+
+// Whether a range of rounded answers reaches a size that's too large to hold.
+pub fn Machine.may_overflow(self, rounded: Interval) -> Bool {
+  claim every x: Real {
+    if rounded.holds(x) and @overflows(x) { result }
+  }
+
+  exponents = @exponents else return false
+  not rounded.is_zero() and rounded.magnitude().order() > exponents.high
 }

@@ -129,3 +129,90 @@ test "a mistake in the exponents exits with 2" with scenarios {
       == CommandResult { exit_code: 2, stderr: "digits: stdin:{message}\n" }
   })
 }
+
+const calculator = "precision 14; goal 10 digits; exponents [-99, 99]"
+const short_calculator = "precision 4; goal 3 digits; exponents [-99, 99]"
+
+fn expect_report(lines: Str, exit_code: u8, expected: Str) {
+  with_tool(() => {
+    expect run_command("", input: lines.replace(";", "\n"))
+      == CommandResult { exit_code, stdout: "{expected}\n" }
+  })
+}
+
+test "a step that overflows leaves no bound, though the result would fit" with scenarios {
+  lines = "{calculator}; input x in [1e50, 1e50] digits 10; y = x*x/4"
+  expect_report(lines, 1, """
+    y at 14 digits, rounding half-even, exponents [-99, 99]
+      True result       within [2.5e99, 2.5e99]
+      Absolute error    no bound: after rounding, x*x on line 5 may overflow for x = 1e50
+      Relative error    no bound: after rounding, x*x on line 5 may overflow for x = 1e50
+      Goal              10 digits (relative error at most 5e-11): not proved
+      Lowest precision  none up to 40 digits proves the goal
+
+    No subtraction was found to magnify error.
+    """)
+}
+
+test "a routine that stays within the exponents is proved" with scenarios {
+  lines = "{calculator}; input x in [1, 9e49] digits 10; y = sqrt(x*x + 1)"
+  expect_report(lines, 0, """
+    y at 14 digits, rounding half-even, exponents [-99, 99]
+      True result       within [1.41421, 9.00001e49]
+      Absolute error    at most 2.17e36
+      Relative error    at most 1.01e-13 (12 good digits)
+      Goal              10 digits (relative error at most 5e-11): proved
+      Lowest precision  12 digits (2 hidden), with relative error at most 1.01e-11
+
+    Roundings that add most to the relative bound, which is worst for x in [1, 9e49]
+      share  at most   line  rounding of
+        50%  5.01e-14     5  sqrt(x*x + 1)
+        25%  2.51e-14     5  x*x + 1
+        25%  2.51e-14     5  x*x
+
+    No subtraction was found to magnify error.
+    """)
+}
+
+test "a constant that rounds up to an overflow needs more digits" with scenarios {
+  lines = "{short_calculator}; y = 9.9996e99"
+  expect_report(lines, 1, """
+    y at 4 digits, rounding half-even, exponents [-99, 99]
+      True result       within [9.9996e99, 9.9996e99]
+      Absolute error    no bound: after rounding, 9.9996e99 on line 4 may overflow
+      Relative error    no bound: after rounding, 9.9996e99 on line 4 may overflow
+      Goal              3 digits (relative error at most 5e-4): not proved
+      Lowest precision  5 digits (2 hidden), with relative error at most 0
+
+    No subtraction was found to magnify error.
+    """)
+}
+
+test "a constant that's truncated doesn't overflow" with scenarios {
+  lines = "{short_calculator}; y = 9.9996e99; rounding truncate"
+  expect_report(lines, 0, """
+    y at 4 digits, rounding truncate, exponents [-99, 99]
+      True result       within [9.9996e99, 9.9996e99]
+      Absolute error    at most 6e95
+      Relative error    at most 6.01e-5 (3 good digits)
+      Goal              3 digits (relative error at most 5e-4): proved
+      Lowest precision  4 digits (1 hidden), with relative error at most 6.01e-5
+
+    Roundings that add most to the relative bound
+      share  at most  line  rounding of
+       100%  6.01e-5     4  9.9996e99
+
+    No subtraction was found to magnify error.
+    """)
+}
+
+test "an overflow is found at either end of a range, and only if the result needs it"
+    with scenarios {
+  with_tool(() => {
+    (range, end) = each(("[1, 1e99]", "1e99"), ("[-1e50, 1]", "-1e50"))
+    start = "exponents [-99, 99]; input x in {range} digits 10; y = sqrt(x*x + 1)"
+    reason = "no bound: after rounding, x*x on line 5 may overflow for x = {end}\n"
+    expect report_on(start).count(reason) == 2
+    expect report_on("{start}; z = -x").contains("Absolute error    at most ")
+  })
+}

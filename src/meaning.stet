@@ -72,8 +72,10 @@ pub spec fn Run.true_result(self) -> Real { item(@exact, @exact.size - 1) }
 
 pub spec fn Run.error(self) -> Real { item(@computed, @computed.size - 1).sub(@true_result()) }
 
-pub spec fn Run.is_safe(self, formula: Formula) -> Bool {
-  is_safe(formula, @exact) and is_safe(formula, @computed)
+pub spec fn Run.is_safe(self, formula: Formula, machine: Machine) -> Bool {
+  is_safe(formula, @exact)
+    and is_safe(formula, @computed)
+    and every at in 0..@computed.size { not machine.overflows(@computed[at]) }
 }
 
 pub spec fn Run.is_in_ranges(self, formula: Formula) -> Bool {
@@ -88,12 +90,13 @@ pub spec fn Run.is_within(self, measure: Measure, limit: Real) -> Bool {
   }
 }
 
-// This is the program's promise. For any inputs in their ranges, nothing divides by zero or takes
-// a negative root, and the error is within the limit. If that's relative, the true result isn't 0.
+// This is the program's promise. For any inputs in their ranges, nothing overflows, divides by
+// zero or takes a negative root, and the error is within the limit. If that's relative, the true
+// result isn't 0.
 pub spec fn is_bound(formula: Formula, machine: Machine, measure: Measure, limit: Real) -> Bool {
   every run: Run {
     if run.is_in_ranges(formula) and run.follows(formula, machine) {
-      run.is_safe(formula) and run.is_within(measure, limit)
+      run.is_safe(formula, machine) and run.is_within(measure, limit)
     }
   }
 }

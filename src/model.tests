@@ -83,7 +83,7 @@ type Line =
   | call(function: Text, Size)
   | operator(Size, symbol: Text, Size)
 
-pub data Case { lines: List<Line>, precision: Int, rounding: Round }
+pub data Case { lines: List<Line>, precision: Int, rounding: Round, exponents: (Int, Int)? = none }
 
 fn pick(edit rng: Rng, choices: [Int]) -> Int { choices[rng.below(choices.size)] }
 
@@ -104,6 +104,13 @@ pub fn random_case(edit rng: Rng) -> Case {
   lines.push(:constant(mantissa, -rng.below(4)))
   for _ in 0..=rng.below(7) { lines.push(random_operation(edit rng, lines.size)) }
   Case { lines, rounding: random_rounding(edit rng), precision: 1 + rng.below(6) }
+}
+
+// A routine on a calculator with so few exponents that its values often leave them.
+pub fn cramped_case(edit rng: Rng) -> Case {
+  case = random_case(edit rng)
+  low = pick(edit rng, [-8, -5, -4, -3, -2, -1, -1, 0, 1])
+  Case { ..case, exponents: (low, max(low, pick(edit rng, [-1, 0, 1, 2, 3, 4, 6, 9]))) }
 }
 
 fn random_operation(edit rng: Rng, count: Int) -> Line {
@@ -164,14 +171,30 @@ pub fn Case.span(self) -> Span? {
   slack = 1.01 * F64(10).powi(1 - @precision) + 8.0 * F64.epsilon()
   var spans = List<Span?>()
   for line in @lines {
-    spans.push(extremes(line, spans).map(values => {
+    rounded = extremes(line, spans).map(values => {
       sorted = values.sorted_by(value => value)
       (low, high) = (sorted[0], sorted[sorted.size - 1])
       Span { low: low - slack * low.abs(), high: high + slack * high.abs() }
-    }))
+    })
+
+    spans.push(if rounded is some(span) { @held_span(span) } else { none })
   }
 
   spans[spans.size - 1]
+}
+
+fn Case.held_span(self, span: Span) -> Span? {
+  (_, high) = @exponents else return span
+  if max(-span.low, span.high) >= F64(10).powi(high + 1) { return none }
+  span
+}
+
+// Returns what the calculator holds for an exact answer, or none if it overflows.
+fn Case.held(self, answer: Fraction?) -> Fraction? {
+  rounded = (try answer).rounded(@precision, @rounding)
+  (_, high) = @exponents else return rounded
+  if small(1, high + 1).is_at_most(rounded.abs()) { return none }
+  rounded
 }
 
 // Returns some values, among which are the least and the greatest that a line's answer can be.
@@ -209,6 +232,7 @@ pub fn Case.text(self, goal: Str = "2 digits") -> Text {
   }
 
   var text = "precision {@precision}\nrounding {rounding}\ngoal {goal}\n"
+  if @exponents is some((low, high)) { text.add("exponents [{low}, {high}]\n") }
   for at, line in @lines {
     text.add(match line {
       :input(low, high, exponent, digits) => {
@@ -224,7 +248,7 @@ pub fn Case.text(self, goal: Str = "2 digits") -> Text {
   text
 }
 
-// Either is none if a step that it depends on divides by zero or takes a negative root.
+// Either is none if a step that it depends on overflows, divides by zero or takes a negative root.
 pub data Run { exact: Fraction?, computed: Fraction? }
 
 pub fn Run.error(self) -> Fraction? { (try @computed).sub(try @exact).abs() }
@@ -239,10 +263,10 @@ pub fn Case.run(self, edit rng: Rng) -> Run {
       real = small(low * parts + (high - low) * along, exponent).div(small(parts))
       value = if digits is some(count) { real.rounded(count, :half_even) } else { real }
       exact.push(value)
-      computed.push(value.rounded(@precision, @rounding))
+      computed.push(@held(value))
     } else {
       exact.push(answer(line, exact))
-      computed.push(answer(line, computed)?.rounded(@precision, @rounding))
+      computed.push(@held(answer(line, computed)))
     }
   }
 

@@ -10,10 +10,11 @@ import ./taylor { Model }
 // Whether a value is the formula's own, or what the calculator gets for it.
 pub type World = exact | computed
 
-pub type Hazard = zero_divisor | negative_root | zero_result | out_of_range
+pub type Hazard = zero_divisor | negative_root | zero_result | overflow | out_of_range
 
 // What couldn't be ruled out at a step, so that a box has no bound. `spread` is the width of the
-// range that's at fault, which shows whether a narrower box comes closer to ruling it out.
+// range that's at fault, or its largest size if it overflows. That shows whether a narrower box
+// comes closer to ruling it out.
 pub data Obstacle { hazard: Hazard, step: Size, world: World, spread: Number }
 
 pub fn whole_box(formula: Formula) -> InputBox { formula.inputs.map(input => input.range) }
@@ -84,6 +85,10 @@ pub fn next_range(
 
 pub fn out_of_range(step: Size, world: World) -> Obstacle {
   Obstacle { hazard: :out_of_range, step, world, spread: Number(0) }
+}
+
+pub fn overflow(step: Size, range: Interval) -> Obstacle {
+  Obstacle { hazard: :overflow, step, world: :computed, spread: range.magnitude() }
 }
 
 pub fn zero_result(step: Size, range: Interval, digits: Digits) -> Obstacle {

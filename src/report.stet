@@ -114,6 +114,7 @@ fn hazard_text(hazard: Hazard, world: World, step: Step) -> Text {
     :zero_divisor => "{cause}{subject} may divide by zero"
     :negative_root => "{cause}{subject} may be the root of a negative number"
     :zero_result => "the true result may be zero"
+    :overflow => "{cause}{subject} may overflow"
     :out_of_range => "{subject} may be too large or too small to analyze"
   }
 }

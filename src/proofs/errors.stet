@@ -105,6 +105,7 @@ spec fn Trace.is_right(self, run: Run, noise: Unknowns, count: Int) -> Bool {
     and @computed.hold(run.computed)
     and noise.values.size == 3 * count
     and (every step in 0..count { is_defined(@formula.steps[step].operation, run.computed) })
+    and (every step in 0..count { not @machine.overflows(run.computed[step]) })
     and every step in 0..count {
       if @last_uses[step] >= count or step == count - 1 { @knows(run, noise, step) }
     }
@@ -136,6 +137,7 @@ proof fn step_is_recorded(
     after.computed.ranges.size == at + 1
   require after.computed.hold(run.computed), after.keeps_live_steps(before, at)
   require is_defined(before.formula.steps[at].operation, run.computed), after.knows(run, more, at)
+  require not before.machine.overflows(run.computed[at])
   claim after.is_right(run, more, at + 1)
 }
 
