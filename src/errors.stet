@@ -13,7 +13,7 @@ import ./machine { Machine }
 import ./math/decimals { has_length }
 import ./math/real { Real, Unknowns, whole }
 import ./meaning { Run, answer_of, is_defined, item }
-import ./number { Digits, Number, OutOfRange, lesser }
+import ./number { Digits, Number, OutOfRange, greater, lesser }
 import ./ranges
 import ./terms { Source, Terms, extended, extends, term_digits }
 
@@ -129,9 +129,9 @@ fn Trace.advance(edit self, at: Size, operation: Operation) {
 
   carried = @carried(at, operation, unrounded)
   answer = carried.narrow(unrounded, @digits)
-  error = @store(operation, answer)
+  change = @store(operation, answer)
   spec incoming = carried
-  errors = carried.with_rounding(at, @machine, answer, error)
+  errors = carried.with_rounding(at, answer, change)
   spec found = errors
   @forget_operands(at, operation)
   @relative.push(errors.relative)
@@ -210,14 +210,11 @@ fn Errors.narrow(self, computed: Interval, digits: Digits) -> Interval {
   computed.intersect(near).intersect(in_proportion)
 }
 
-// Adds the step's own rounding, which changes `answer` by at most `error`.
-fn Errors.with_rounding(
-  take self,
-  at: Size,
-  machine: Machine,
-  answer: Interval,
-  error: Number,
-) -> Errors {
+// The most that a step's own rounding changes its answer, outright and as a part of that answer.
+data Change { absolute: Number, relative: Number }
+
+// Adds the step's own rounding.
+fn Errors.with_rounding(take self, at: Size, answer: Interval, change: Change) -> Errors {
   claim if succeeds {
     identical(result.exact, old @exact)
       and (result.relative is none) == result.exact.holds(whole(0))
@@ -227,27 +224,26 @@ fn Errors.with_rounding(
     every noise: Unknowns, x: Real, my_x: Real, rounded: Real {
       if noise.values.size == 3 * at + 1
           and (old self).describe(noise, x, my_x)
-          and is_rounding(machine, answer, error, my_x, rounded) {
+          and is_rounding(answer, change, my_x, rounded) {
         result.describe_with_more(noise, x, rounded)
       }
     }
   }
 
   Errors { exact, absolute, relative } = take self
-  new_absolute = absolute_with_rounding(absolute, at, error)
-  new_relative =
-    relative.map(carried => relative_with_rounding(carried, at, machine, answer, error))
+  new_absolute = absolute_with_rounding(absolute, at, change.absolute)
+  new_relative = relative.map(carried => relative_with_rounding(carried, at, answer, change))
   spec loose = new_relative
   tight = tighter_relative(new_relative, new_absolute, exact)
   found = Errors { exact, absolute: new_absolute, relative: tight }
   prove every noise: Unknowns, x: Real, my_x: Real, rounded: Real {
     if noise.values.size == 3 * at + 1
         and (old self).describe(noise, x, my_x)
-        and is_rounding(machine, answer, error, my_x, rounded) {
+        and is_rounding(answer, change, my_x, rounded) {
       found.describe_with_more(noise, x, rounded)
     }
   } by {
-    more = extended(noise, rounded.sub(my_x).div(error.real()))
+    more = extended(noise, rounded.sub(my_x).div(change.absolute.real()))
     prove found.absolute.hold(more, rounded.sub(x))
     prove if old @relative is some(carried) { holds_relative(carried, more, x, my_x) }
     prove every next: Real {
@@ -286,41 +282,35 @@ fn absolute_with_rounding(take carried: Terms, at: Size, error: Number) -> Terms
   carried.plus(Terms.single(Source { step: at, kind: :absolute }, error))
 }
 
-fn relative_with_rounding(
-  carried: Terms,
-  at: Size,
-  machine: Machine,
-  answer: Interval,
-  error: Number,
-) -> Terms {
+fn relative_with_rounding(carried: Terms, at: Size, answer: Interval, change: Change) -> Terms {
   claim if succeeds {
     every noise: Unknowns, x: Real, my_x: Real, rounded: Real {
       if noise.values.size == 3 * at + 2
           and holds_relative(carried, noise, x, my_x)
-          and is_rounding(machine, answer, error, my_x, rounded) {
+          and is_rounding(answer, change, my_x, rounded) {
         holds_with_one_more(result, noise, rounded.sub(x).div(x))
       }
     }
   } by {
-    if error.is_zero() { real.sub_undoes_add(rounded, my_x) }
+    if change.absolute.is_zero() { real.sub_undoes_add(rounded, my_x) }
   }
 
-  if error.is_zero() { return carried }
-  part = relative_rounding(machine, answer, error)
+  if change.absolute.is_zero() { return carried }
+  part = relative_rounding(answer, change)
   own = Terms.single(Source { step: at, kind: :relative }, part)
     .times(ratio_of(carried, term_digits))
   sum = carried.plus(own)
   prove every noise: Unknowns, x: Real, my_x: Real, rounded: Real {
     if noise.values.size == 3 * at + 2
         and holds_relative(carried, noise, x, my_x)
-        and is_rounding(machine, answer, error, my_x, rounded) {
+        and is_rounding(answer, change, my_x, rounded) {
       holds_with_one_more(sum, noise, rounded.sub(x).div(x))
     }
   } by {
-    change = rounded.sub(my_x).div(my_x)
-    more = extended(noise, change.div(part.real()))
-    prove own.hold(more, change.mul(my_x.div(x)))
-    rounding_rule(machine, x, my_x, rounded)
+    actual = rounded.sub(my_x).div(my_x)
+    more = extended(noise, actual.div(part.real()))
+    prove own.hold(more, actual.mul(my_x.div(x)))
+    rounding_rule(change.relative.real(), x, my_x, rounded)
     prove sum.hold(more, rounded.sub(x).div(x))
   }
 
@@ -328,21 +318,19 @@ fn relative_with_rounding(
 }
 
 // Returns the most that the rounding changes the answer, as a part of it.
-fn relative_rounding(calculator: Machine, answer: Interval, error: Number) -> Number {
+fn relative_rounding(answer: Interval, change: Change) -> Number {
   claim if succeeds {
     every x: Real, rounded: Real {
-      if is_rounding(calculator, answer, error, x, rounded) {
-        rounded.sub(x).div(x).is_within(result.real())
-      }
+      if is_rounding(answer, change, x, rounded) { rounded.sub(x).div(x).is_within(result.real()) }
     }
   } by {
     real.neg_cancels(x)
-    real.within_by_size(rounded.sub(x), calculator.relative_error().real().mul(x.abs()))
-    real.quotient_is_within(rounded.sub(x), x, calculator.relative_error().real())
+    real.within_by_size(rounded.sub(x), change.relative.real().mul(x.abs()))
+    real.quotient_is_within(rounded.sub(x), x, change.relative.real())
   }
 
-  part = calculator.relative_error()
-  if answer.has_zero() { part } else { lesser(part, as_part_of(answer, error)) }
+  if answer.has_zero() { return change.relative }
+  lesser(change.relative, as_part_of(answer, change.absolute))
 }
 
 // Returns the most that `error` is of any value in the range, which mustn't have zero.
@@ -416,7 +404,7 @@ fn tighter_relative(take relative: Terms?, absolute: Terms, exact: Interval) -> 
 }
 
 // Puts a step's answer in the calculator's next register, and returns the most that changes it.
-fn Trace.store(edit self, operation: Operation, answer: Interval) -> Number {
+fn Trace.store(edit self, operation: Operation, answer: Interval) -> Change {
   spec at = old @computed.ranges.size
   claim if succeeds { @computed.ranges.size == at + 1 }
   claim if succeeds {
@@ -427,29 +415,31 @@ fn Trace.store(edit self, operation: Operation, answer: Interval) -> Number {
           and boxes.holds(@box, run.inputs)
           and meaning.are_short_enough(@formula, run.inputs)
           and answer.holds(run.answer(operation))
-          and @machine.rounds(run.answer(operation), run.computed[at]) {
+          and @machine.stores(run.answer(operation), run.computed[at]) {
         @computed.hold(run.computed)
           and not @machine.overflows(run.computed[at])
-          and run.computed[at].sub(run.answer(operation)).is_within(result.real())
+          and result.allows(run.answer(operation), run.computed[at])
       }
     }
   }
 
   is_constant = @computed.gives_constant(@formula, operation)
   length = @computed.answer_length(@formula, operation, answer, @digits)
-  stored = store_answer(@machine, answer, length, is_constant)
+  rounded = round_answer(@machine, answer, length, is_constant)
+  may_underflow = @machine.may_underflow(rounded.range)
+  stored = if may_underflow { rounded.with_underflow(@machine, answer) } else { rounded }
   if @machine.may_overflow(stored.range) {
     fail ranges.overflow(@computed.ranges.size, stored.range)
   }
 
   @computed.push(stored.range, stored.length, is_constant)
-  stored.error
+  stored.change
 }
 
 // What the calculator makes of an answer, and the most that this differs from it.
-data Stored { range: Interval, length: Length, error: Number }
+data Stored { range: Interval, length: Length, change: Change }
 
-fn store_answer(
+fn round_answer(
   calculator: Machine,
   answer: Interval,
   length: Length?,
@@ -460,9 +450,7 @@ fn store_answer(
       if answer.holds(x)
           and calculator.rounds(x, rounded)
           and (if length is some(count) { has_length(x, count) } else { true }) {
-        result.range.holds(rounded)
-          and has_length(rounded, result.length)
-          and rounded.sub(x).is_within(result.error.real())
+        result.describes(x, rounded)
       }
     }
   } by {
@@ -473,14 +461,38 @@ fn store_answer(
     }
   }
 
+  relative = calculator.relative_error()
   if length is some(short) and short <= calculator.precision {
-    return Stored { range: answer, length: short, error: Number(0) }
+    return Stored { range: answer, length: short, change: Change { absolute: Number(0), relative } }
   }
 
   range = calculator.round(answer)
   most = calculator.absolute_error(answer)
-  error = if is_constant { lesser(most, range.sub(answer, term_digits).magnitude()) } else { most }
-  Stored { range, length: calculator.precision, error }
+  absolute = if is_constant {
+    lesser(most, range.sub(answer, term_digits).magnitude())
+  } else {
+    most
+  }
+
+  Stored { range, length: calculator.precision, change: Change { absolute, relative } }
+}
+
+// An answer that underflows is lost altogether.
+fn Stored.with_underflow(self, calculator: Machine, answer: Interval) -> Stored {
+  claim every x: Real, rounded: Real {
+    if answer.holds(x) and calculator.rounds(x, rounded) and @describes(x, rounded) {
+      result.describes(x, calculator.after_underflow(rounded))
+    }
+  }
+
+  Stored {
+    range: calculator.flush(@range),
+    length: @length,
+    change: Change {
+      absolute: greater(@change.absolute, calculator.underflow_error(answer)),
+      relative: greater(@change.relative, Number(1)),
+    },
+  }
 }
 
 // Returns the error that a step has from its operands, before its own rounding. In the comments,

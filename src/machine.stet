@@ -1,11 +1,12 @@
-// The calculator's arithmetic: each operation's exact answer is rounded to a number of digits.
+// The calculator's arithmetic: each operation's exact answer is rounded to a number of digits, and
+// may then be too large or too small for its exponents.
 import big { Integer, power }
 import ./interval { Interval }
 import ./math/decimals { decimal_of, has_length }
 import ./math/lengths { digit_count }
 import ./math/real { Real, whole }
 import ./math/recipe { Whole }
-import ./number { Exponent, Number }
+import ./number { Exponent, Number, lesser, max_exponent }
 
 part proofs/machine
 
@@ -24,7 +25,25 @@ pub data Exponents { low: Exponent, high: Exponent } where low <= high
 // Without `exponents`, it holds any size.
 pub data Machine { precision: Precision, rounding: Rounding, exponents: Exponents? = none }
 
-// Whether the calculator holds `rounded` when an exact answer is x. This is what the claims mean by
+// Whether the calculator goes on with `held` when an exact answer is x, unless that overflows.
+pub spec fn Machine.stores(self, x: Real, held: Real) -> Bool {
+  opaque
+
+  any rounded: Real { @rounds(x, rounded) and held == @after_underflow(rounded) }
+}
+
+pub spec fn Machine.after_underflow(self, rounded: Real) -> Real {
+  exponents = @exponents else return rounded
+  if rounded.abs().is_below(decimal_of(1, exponents.low)) { whole(0) } else { rounded }
+}
+
+pub spec fn Machine.overflows(self, rounded: Real) -> Bool {
+  opaque
+
+  @exponents is some(exponents) and decimal_of(1, exponents.high + 1).is_at_most(rounded.abs())
+}
+
+// Whether the calculator rounds an exact answer x to `rounded`. This is what the claims mean by
 // rounding, so it uses none of the code below.
 pub spec fn Machine.rounds(self, x: Real, rounded: Real) -> Bool {
   opaque
@@ -62,12 +81,6 @@ spec fn Machine.rounds_at(self, x: Real, units: Int, place: Int) -> Bool {
 
 inline spec fn is_from(x: Real, start: Real, end: Real) -> Bool {
   start.is_at_most(x) and x.is_below(end)
-}
-
-pub spec fn Machine.overflows(self, rounded: Real) -> Bool {
-  opaque
-
-  @exponents is some(exponents) and decimal_of(1, exponents.high + 1).is_at_most(rounded.abs())
 }
 
 // The most that a rounding changes a value, in tenths of a unit in the last place.
@@ -133,4 +146,45 @@ pub fn Machine.may_overflow(self, rounded: Interval) -> Bool {
 
   exponents = @exponents else return false
   not rounded.is_zero() and rounded.magnitude().order() > exponents.high
+}
+
+// Whether a range of rounded answers reaches a size that's too small to hold, other than zero.
+pub fn Machine.may_underflow(self, rounded: Interval) -> Bool {
+  claim every x: Real {
+    if rounded.holds(x) and @after_underflow(x) != x { result }
+  }
+
+  exponents = @exponents else return false
+  not rounded.is_zero() and rounded.least_magnitude().is_below(Number(1, exponents.low))
+}
+
+// Takes each value that underflows to zero. Like rounding, that never swaps the order of two.
+pub fn Machine.flush(self, rounded: Interval) -> Interval {
+  claim every x: Real {
+    if rounded.holds(x) { result.holds(@after_underflow(x)) }
+  }
+
+  Interval(@flush_end(rounded.low), @flush_end(rounded.high))
+}
+
+fn Machine.flush_end(self, end: Number) -> Number {
+  claim result.real() == @after_underflow(end.real())
+
+  exponents = @exponents else return end
+  if end.abs().is_below(Number(1, exponents.low)) { Number(0) } else { end }
+}
+
+// An error is multiplied on its way to the result, so it has to leave room in a Number's exponent.
+const least_error_order = -max_exponent / 2
+
+// The most that any answer in the range loses if it underflows.
+pub fn Machine.underflow_error(self, range: Interval) -> Number {
+  claim every x: Real, rounded: Real {
+    if range.holds(x) and @rounds(x, rounded) and @after_underflow(rounded) != rounded {
+      x.neg().is_within(result.real())
+    }
+  }
+
+  exponents = @exponents else return Number(0)
+  lesser(range.magnitude(), Number(1, max(exponents.low, least_error_order)))
 }

@@ -216,3 +216,63 @@ test "an overflow is found at either end of a range, and only if the result need
     expect report_on("{start}; z = -x").contains("Absolute error    at most ")
   })
 }
+
+test "a divisor that underflows may be zero" with scenarios {
+  lines = "{calculator}; input x in [1e-50, 1e-50] digits 10; y = x/(x*x)"
+  expect_report(lines, 1, """
+    y at 14 digits, rounding half-even, exponents [-99, 99]
+      True result       within [1e50, 1e50]
+      Absolute error    no bound: after rounding, x/(x*x) on line 5 may divide by zero for x = 1e-50
+      Relative error    no bound: after rounding, x/(x*x) on line 5 may divide by zero for x = 1e-50
+      Goal              10 digits (relative error at most 5e-11): not proved
+      Lowest precision  none up to 40 digits proves the goal
+
+    No subtraction was found to magnify error.
+    """)
+}
+
+test "a constant that rounds up to the least size doesn't underflow" with scenarios {
+  lines = "{short_calculator}; y = 9.9996e-100"
+  expect_report(lines, 0, """
+    y at 4 digits, rounding half-even, exponents [-99, 99]
+      True result       within [9.9996e-100, 9.9996e-100]
+      Absolute error    at most 4e-104
+      Relative error    at most 4.01e-5 (4 good digits)
+      Goal              3 digits (relative error at most 5e-4): proved
+      Lowest precision  1 digit (0 hidden), with relative error at most 4.01e-5
+
+    Roundings that add most to the relative bound
+      share  at most  line  rounding of
+       100%  4.01e-5     4  9.9996e-100
+
+    No subtraction was found to magnify error.
+    """)
+}
+
+fn report_by_calculator(lines: Str) -> Text {
+  run_command("", input: "{calculator}; {lines}".replace(";", "\n")).stdout
+}
+
+test "a result that underflows has no good digits at any precision" with scenarios {
+  with_tool(() => {
+    start = "input x in {each("[1e-99, 1e-60]", "[-1e-60, -1e-99]")} digits 10"
+    expect report_by_calculator("{start}; y = x*x").lines()[2..6] == [
+      "  Absolute error    at most 1e-120",
+      "  Relative error    at most 1 (0 good digits)",
+      "  Goal              10 digits (relative error at most 5e-11): not proved",
+      "  Lowest precision  none up to 40 digits proves the goal",
+    ]
+  })
+}
+
+test "a harmless underflow doesn't stop a goal from being proved" with scenarios {
+  with_tool(() => {
+    sine = "input x in [1e-98, 0.785] digits 10; s = x*x; y = x*(1 - s/6*(1 - s/20))"
+    expect report_by_calculator(sine).contains("5e-11): proved\n  Lowest precision  12 digits")
+
+    limit = each(99, 1_000_000_000)
+    start = "precision 14\ngoal absolute 1e-12\nexponents [-{limit}, {limit}]"
+    square = "input x in [-1, 1] digits 10\ny = {each("x*x", "x*x/3")}"
+    expect run_command("", input: "{start}\n{square}").exit_code == 0
+  })
+}

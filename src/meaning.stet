@@ -59,7 +59,7 @@ pub spec fn Run.follows(self, formula: Formula, machine: Machine) -> Bool {
     and are_short_enough(formula, @inputs)
     and @computed.size == formula.steps.size
     and every at in 0..formula.steps.size {
-      machine.rounds(answer_of(formula.steps[at].operation, @inputs, @computed), @computed[at])
+      machine.stores(answer_of(formula.steps[at].operation, @inputs, @computed), @computed[at])
     }
 }
 

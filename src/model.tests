@@ -184,17 +184,18 @@ pub fn Case.span(self) -> Span? {
 }
 
 fn Case.held_span(self, span: Span) -> Span? {
-  (_, high) = @exponents else return span
+  (low, high) = @exponents else return span
   if max(-span.low, span.high) >= F64(10).powi(high + 1) { return none }
-  span
+  if max(span.low, -span.high) >= F64(10).powi(low) { return span }
+  Span { low: min(span.low, 0.0), high: max(span.high, 0.0) }
 }
 
 // Returns what the calculator holds for an exact answer, or none if it overflows.
 fn Case.held(self, answer: Fraction?) -> Fraction? {
   rounded = (try answer).rounded(@precision, @rounding)
-  (_, high) = @exponents else return rounded
+  (low, high) = @exponents else return rounded
   if small(1, high + 1).is_at_most(rounded.abs()) { return none }
-  rounded
+  if small(1, low).is_at_most(rounded.abs()) { rounded } else { small(0) }
 }
 
 // Returns some values, among which are the least and the greatest that a line's answer can be.

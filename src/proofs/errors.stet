@@ -23,14 +23,16 @@ spec fn Errors.describe_with_more(self, noise: Unknowns, x: Real, my_x: Real) ->
   }
 }
 
-spec fn is_rounding(
-  machine: Machine,
-  answer: Interval,
-  error: Number,
-  x: Real,
-  rounded: Real,
-) -> Bool {
-  answer.holds(x) and machine.rounds(x, rounded) and rounded.sub(x).is_within(error.real())
+spec fn Change.allows(self, x: Real, held: Real) -> Bool {
+  held.sub(x).is_within(@absolute.real()) and held.sub(x).is_within(@relative.real().mul(x.abs()))
+}
+
+spec fn is_rounding(answer: Interval, change: Change, x: Real, rounded: Real) -> Bool {
+  answer.holds(x) and change.allows(x, rounded)
+}
+
+spec fn Stored.describes(self, x: Real, held: Real) -> Bool {
+  @range.holds(held) and has_length(held, @length) and @change.allows(x, held)
 }
 
 // Whether the trace is right about one step of a run.
@@ -117,7 +119,7 @@ proof fn step_rounds(trace: Trace, run: Run, noise: Unknowns, at: Int) {
   claim trace.computed.ranges.size == at, trace.absolute.size == at, trace.relative.size == at
   claim run.computed.size == trace.formula.steps.size, boxes.holds(trace.box, run.inputs)
   claim trace.computed.hold(run.computed), meaning.are_short_enough(trace.formula, run.inputs)
-  claim trace.machine.rounds(run.answer(trace.formula.steps[at].operation), run.computed[at])
+  claim trace.machine.stores(run.answer(trace.formula.steps[at].operation), run.computed[at])
 }
 
 proof fn step_is_recorded(
@@ -148,12 +150,11 @@ proof fn totals_cover(errors: Errors, run: Run, noise: Unknowns) {
   terms.within_total(errors.absolute, noise, run.error())
 }
 
-proof fn rounding_rule(calculator: Machine, x: Real, my_x: Real, rounded: Real) {
-  require calculator.rounds(my_x, rounded)
+proof fn rounding_rule(part: Real, x: Real, my_x: Real, rounded: Real) {
+  require rounded.sub(my_x).is_within(part.mul(my_x.abs()))
   claim rounded.sub(x).div(x)
     == my_x.sub(x).div(x).add(rounded.sub(my_x).div(my_x).mul(my_x.div(x)))
 
-  machine.shortens(calculator, my_x, rounded)
   real.ratios_chain(rounded.sub(my_x), my_x, x)
   real.distribute(rounded.sub(my_x), my_x.sub(x), x.inverse())
   real.differences_chain(rounded, my_x, x)

@@ -25,7 +25,7 @@ spec fn Run.starts(
 
 spec fn Run.takes_step(self, operation: Operation, calculator: Machine, at: Int) -> Bool {
   item(@exact, at) == answer_of(operation, @inputs, @exact)
-    and calculator.rounds(@answer(operation), item(@computed, at))
+    and calculator.stores(@answer(operation), item(@computed, at))
 }
 
 proof fn has_start(formula: Formula, calculator: Machine, inputs: [Real], count: Int) {
@@ -52,10 +52,12 @@ proof fn has_start(formula: Formula, calculator: Machine, inputs: [Real], count:
         any run: Run { run.starts(formula, calculator, inputs, count) }
       }
     } by {
+      held = calculator.after_underflow(rounded)
+      prove calculator.stores(start.answer(operation), held)
       longer = Run {
         inputs: start.inputs,
         exact: start.exact + [truth],
-        computed: start.computed + [rounded],
+        computed: start.computed + [held],
       }
 
       prove every at in 0..count {
