@@ -2,6 +2,7 @@
 import ./bounds { bound_error, error_in, proves }
 import ./boxes { InputBox }
 import ./cancellation { Cancellation, cancellations }
+import ./errors { errors_over }
 import ./formula { Formula }
 import ./goal { Measure }
 import ./interval { Interval }
@@ -15,7 +16,7 @@ import ./search { Effort, Search }
 import ./sweep { Sweep, sweep }
 
 // How much one step's rounding adds to a bound.
-pub data Share { step: Size, size: Number }
+pub data Share { step: Size, size: Number, may_underflow: Bool }
 
 // What makes up a bound, in the box where it's worst. The largest share is first.
 pub data Breakdown { measure: Measure, box: InputBox, total: Number, shares: List<Share> }
@@ -151,11 +152,15 @@ fn upper_bound_in(box: InputBox, formula: Formula, effort: Effort, end: End) -> 
 fn breakdown_of(search: Search, routine: Routine, measure: Measure, effort: Effort) -> Breakdown? {
   :bounded(total) = search.worst.outcome else return none
   box = search.worst.box
-  terms = error_in(box, routine.formula, routine.machine, measure, effort) catch Obstacle(_) {
+  (terms, underflows) = (
+    error_in(box, routine.formula, routine.machine, measure, effort),
+    errors_over(routine.formula, box, routine.machine, effort.digits).underflows,
+  ) catch Obstacle(_) {
     panic("the search found a bound for this box")
   }
 
-  var shares = terms.by_step().map((step, size) => Share { step, size })
+  var shares =
+    terms.by_step().map((step, size) => Share { step, size, may_underflow: underflows.has(step) })
   shares.sort_with((a, b) => b.size.is_below(a.size))
   Breakdown { measure, box, total, shares }
 }

@@ -24,7 +24,12 @@ part proofs/errors
 // zero.
 //
 // Both are carried, since working out either from the other loses much over a wide range.
-pub data Errors { exact: Interval, absolute: Terms, relative: Terms? }
+pub data Errors {
+  exact: Interval,
+  absolute: Terms,
+  relative: Terms?,
+  underflows: List<Size> = [],  // the steps that may underflow, which only `errors_over` fills in
+}
 
 // Whether the range and the totals are right about a run's result.
 pub spec fn Errors.cover(self, run: Run) -> Bool {
@@ -49,6 +54,7 @@ type Trace {
   computed: Registers = Registers {},
   absolute: List<Terms> = [],
   relative: List<Terms?> = [],
+  underflows: List<Size> = [],
 }
 
 // `digits` is the analyzer's own precision. Fails with an Obstacle if there's no bound.
@@ -95,6 +101,7 @@ pub fn errors_over(formula: Formula, box: [Interval], machine: Machine, digits: 
     exact: trace.exact[last],
     absolute: trace.absolute[last],
     relative: trace.relative[last],
+    underflows: copy trace.underflows,
   }
 
   prove every run: Run, noise: Unknowns {
@@ -230,7 +237,7 @@ fn Errors.with_rounding(take self, at: Size, answer: Interval, change: Change) -
     }
   }
 
-  Errors { exact, absolute, relative } = take self
+  Errors { exact, absolute, relative, .. } = take self
   new_absolute = absolute_with_rounding(absolute, at, change.absolute)
   new_relative = relative.map(carried => relative_with_rounding(carried, at, answer, change))
   spec loose = new_relative
@@ -432,6 +439,7 @@ fn Trace.store(edit self, operation: Operation, answer: Interval) -> Change {
     fail ranges.overflow(@computed.ranges.size, stored.range)
   }
 
+  if may_underflow { @underflows.push(@computed.ranges.size) }
   @computed.push(stored.range, stored.length, is_constant)
   stored.change
 }

@@ -276,3 +276,17 @@ test "a harmless underflow doesn't stop a goal from being proved" with scenarios
     expect run_command("", input: "{start}\n{square}").exit_code == 0
   })
 }
+
+test "a rounding is marked if it may underflow in the heading's ranges" with scenarios {
+  with_tool(() => {
+    expect report_by_calculator("input x in [1e-99, 1e-60] digits 10; y = x*x")
+      .contains("   100%  1           5  x*x (may underflow)\n")
+
+    text = report_by_calculator("y = 1e-100 + 1e-90/3")
+    expect text.contains("4  1e-100 (may underflow)\n") and text.contains("4  1e-90/3\n")
+
+    // x*x underflows near zero, but the error is worst at the other end.
+    far = report_by_calculator("input x in [0, 0.99] digits 10; y = 1/(1 - x*x) + x")
+    expect far.contains("  x*x\n") and not far.contains("underflow")
+  })
+}

@@ -140,7 +140,7 @@ fn roundings(formula: Formula, breakdown: Breakdown) -> Text {
       percentage(share.size, breakdown.total),
       write_bound(share.size),
       "{step.line}",
-      step.text,
+      if share.may_underflow { "{step.text} (may underflow)" } else { step.text },
     ])
   }
 
