@@ -16,6 +16,7 @@ import ./meaning { Run, answer_of, is_defined, item }
 import ./number { Digits, Number, OutOfRange, greater, lesser }
 import ./ranges
 import ./terms { Source, Terms, extended, extends, term_digits }
+import ./underflow
 
 part proofs/errors
 
@@ -421,6 +422,7 @@ fn Trace.store(edit self, operation: Operation, answer: Interval) -> Change {
           and run.computed.size == @formula.steps.size
           and boxes.holds(@box, run.inputs)
           and meaning.are_short_enough(@formula, run.inputs)
+          and is_defined(operation, run.computed)
           and answer.holds(run.answer(operation))
           and @machine.stores(run.answer(operation), run.computed[at]) {
         @computed.hold(run.computed)
@@ -433,14 +435,16 @@ fn Trace.store(edit self, operation: Operation, answer: Interval) -> Change {
   is_constant = @computed.gives_constant(@formula, operation)
   length = @computed.answer_length(@formula, operation, answer, @digits)
   rounded = round_answer(@machine, answer, length, is_constant)
-  may_underflow = @machine.may_underflow(rounded.range)
+  least_order = underflow.answer_order(@computed, operation)
+  may_underflow = @machine.may_underflow(rounded.range, least_order)
   stored = if may_underflow { rounded.with_underflow(@machine, answer) } else { rounded }
   if @machine.may_overflow(stored.range) {
     fail ranges.overflow(@computed.ranges.size, stored.range)
   }
 
   if may_underflow { @underflows.push(@computed.ranges.size) }
-  @computed.push(stored.range, stored.length, is_constant)
+  held_order = @machine.held_order(stored.range, least_order)
+  @computed.push(stored.range, stored.length, held_order, is_constant)
   stored.change
 }
 

@@ -111,6 +111,10 @@ fn check_bounds(case: model.Case, digits: Digits, edit rng: random.Rng) -> Bool 
       expect not exact.top.is_zero()
       expect computed.sub(exact).abs().is_at_most(fraction(relative.total).mul(exact.abs()))
     }
+
+    for at, step in parsed.formula.steps {
+      if run.underflows.has(step.line) { expect errors.underflows.has(at) }
+    }
   }
 
   true
@@ -138,4 +142,20 @@ test "a long routine at a real precision has bounds, and no run is outside them"
 test "no run on a calculator with few exponents is outside its bounds" (seed: u32) {
   var rng = random.new(seed)
   _ = check_bounds(model.cramped_case(edit rng), 30, edit rng)
+}
+
+test "those routines often overflow, and often get bounds in spite of an underflow" {
+  var rng = random.new(1), overflowing = 0, underflowing = 0
+  for _ in 0..200 {
+    parsed = routine.parse(model.cramped_case(edit rng).text())
+    box = ranges.whole_box(parsed.formula)
+    errors = errors_over(parsed.formula, box, parsed.machine, 30) catch obstacle {
+      if obstacle.hazard == :overflow { overflowing += 1 }
+      continue
+    }
+
+    if not errors.underflows.is_empty() { underflowing += 1 }
+  }
+
+  expect overflowing >= 30 and underflowing >= 30
 }

@@ -2,7 +2,7 @@
 // doesn't round, as when it subtracts two nearby numbers or multiplies by ten.
 import ./formula { Formula, Operation }
 import ./interval { Interval }
-import ./math/decimals { ends_by, has_length }
+import ./math/decimals { ends_by, has_least_order, has_length }
 import ./math/real { Real, whole }
 import ./meaning { answer_of, are_short_enough }
 import ./number { Digits, Number }
@@ -24,17 +24,29 @@ pub fn length_of(value: Number) -> Length {
 pub data Registers {
   ranges: List<Interval> = [],
   lengths: List<Length> = [],
+  least_orders: List<Int?> = [],  // as in underflow.stet, or none if there are no exponents
   is_constant: List<Bool> = [],
 }
 
 // Whether the registers are right about the first of these values.
 pub spec fn Registers.hold(self, values: [Real]) -> Bool {
-  @lengths.size == @ranges.size and @ranges.size <= values.size and every at in 0..@ranges.size {
-    @ranges[at].holds(values[at]) and has_length(values[at], @lengths[at])
-  }
+  @lengths.size == @ranges.size
+    and @least_orders.size == @ranges.size
+    and @ranges.size <= values.size
+    and every at in 0..@ranges.size {
+      @ranges[at].holds(values[at])
+        and has_length(values[at], @lengths[at])
+        and if @least_orders[at] is some(order) { has_least_order(values[at], order) } else { true }
+    }
 }
 
-pub fn Registers.push(edit self, take range: Interval, length: Length, is_constant: Bool) {
+pub fn Registers.push(
+  edit self,
+  take range: Interval,
+  length: Length,
+  least_order: Int?,
+  is_constant: Bool,
+) {
   claim if succeeds { @ranges.size == old @ranges.size + 1 }
   claim if succeeds {
     every values: List<Real> {
@@ -42,7 +54,8 @@ pub fn Registers.push(edit self, take range: Interval, length: Length, is_consta
       if (old self).hold(values)
           and at < values.size
           and (old range).holds(values[at])
-          and has_length(values[at], length) {
+          and has_length(values[at], length)
+          and (if least_order is some(order) { has_least_order(values[at], order) } else { true }) {
         @hold(values)
       }
     }
@@ -50,6 +63,7 @@ pub fn Registers.push(edit self, take range: Interval, length: Length, is_consta
 
   @lengths.push(if is_constant and range.is_point() { length_of(range.low) } else { length })
   @ranges.push(range)
+  @least_orders.push(least_order)
   @is_constant.push(is_constant)
 }
 

@@ -2,7 +2,7 @@
 // may then be too large or too small for its exponents.
 import big { Integer, power }
 import ./interval { Interval }
-import ./math/decimals { decimal_of, has_length }
+import ./math/decimals { decimal_of, has_least_order, has_length }
 import ./math/lengths { digit_count }
 import ./math/real { Real, whole }
 import ./math/recipe { Whole }
@@ -149,13 +149,34 @@ pub fn Machine.may_overflow(self, rounded: Interval) -> Bool {
 }
 
 // Whether a range of rounded answers reaches a size that's too small to hold, other than zero.
-pub fn Machine.may_underflow(self, rounded: Interval) -> Bool {
+// `least_order` is what's known of those answers, as in underflow.stet.
+pub fn Machine.may_underflow(self, rounded: Interval, least_order: Int?) -> Bool {
   claim every x: Real {
-    if rounded.holds(x) and @after_underflow(x) != x { result }
+    if rounded.holds(x) and is_as_known(x, least_order) and @after_underflow(x) != x { result }
   }
 
   exponents = @exponents else return false
+  if least_order is some(order) and order >= exponents.low { return false }
   not rounded.is_zero() and rounded.least_magnitude().is_below(Number(1, exponents.low))
+}
+
+pub spec fn is_as_known(x: Real, least_order: Int?) -> Bool {
+  if least_order is some(order) { has_least_order(x, order) } else { true }
+}
+
+// Returns a least order for what's held of those answers, or none if nothing can underflow.
+pub fn Machine.held_order(self, held: Interval, least_order: Int?) -> Int? {
+  claim every x: Real {
+    if held.holds(@after_underflow(x)) and is_as_known(x, least_order) {
+      is_as_known(@after_underflow(x), result)
+    }
+  }
+
+  Exponents { low, high } = try @exponents
+  order = if held.has_zero() { least_order else low } else { held.least_magnitude().order() }
+
+  // Zero has every least order, so without `high`, its squares' would grow for ever.
+  order.clamp(low, high)
 }
 
 // Takes each value that underflows to zero. Like rounding, that never swaps the order of two.

@@ -290,3 +290,10 @@ test "a rounding is marked if it may underflow in the heading's ranges" with sce
     expect far.contains("  x*x\n") and not far.contains("underflow")
   })
 }
+
+test "an exact difference stays exact, though its range runs through zero" with scenarios {
+  with_tool(() => {
+    expect report_by_calculator("input x in [0.5, 2] digits 10; y = x - 1")
+      .contains("Absolute error    at most 0\n")
+  })
+}

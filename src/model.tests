@@ -249,29 +249,38 @@ pub fn Case.text(self, goal: Str = "2 digits") -> Text {
   text
 }
 
-// Either is none if a step that it depends on overflows, divides by zero or takes a negative root.
-pub data Run { exact: Fraction?, computed: Fraction? }
+// Either value is none if a step that it depends on overflows, divides by zero or takes a negative
+// root.
+pub data Run {
+  exact: Fraction?,
+  computed: Fraction?,
+  underflows: List<Int>,  // as lines of the case's text
+}
 
 pub fn Run.error(self) -> Fraction? { (try @computed).sub(try @exact).abs() }
 
 // Runs the routine on random inputs, which are often at or near the ends of their ranges.
 pub fn Case.run(self, edit rng: Rng) -> Run {
-  var exact = List<Fraction?>(), computed = List<Fraction?>()
-  for line in @lines {
-    if line is :input(low, high, exponent, digits) {
+  var exact = List<Fraction?>(), computed = List<Fraction?>(), underflows = List<Int>()
+  first_line = @text().lines().size - @lines.size + 1
+  for at, line in @lines {
+    (truth, unrounded) = if line is :input(low, high, exponent, digits) {
       parts = pick(edit rng, [1_000_000, 999_983])  // The second gives digits that never end.
       along = pick(edit rng, [0, parts, rng.below(1000), rng.below(parts), rng.below(parts)])
       real = small(low * parts + (high - low) * along, exponent).div(small(parts))
       value = if digits is some(count) { real.rounded(count, :half_even) } else { real }
-      exact.push(value)
-      computed.push(@held(value))
+      (some(value), some(value))
     } else {
-      exact.push(answer(line, exact))
-      computed.push(@held(answer(line, computed)))
+      (answer(line, exact), answer(line, computed))
     }
+
+    held = @held(unrounded)
+    if held == small(0) and unrounded != small(0) { underflows.push(first_line + at) }
+    exact.push(truth)
+    computed.push(held)
   }
 
-  Run { exact: exact[exact.size - 1], computed: computed[computed.size - 1] }
+  Run { exact: exact[exact.size - 1], computed: computed[computed.size - 1], underflows }
 }
 
 fn answer(line: Line, values: [Fraction?]) -> Fraction? {

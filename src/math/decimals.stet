@@ -43,6 +43,13 @@ pub spec fn ends_by(x: Real, place: Int) -> Bool {
   any units: Whole { x == decimal_of(units.value, place) }
 }
 
+// Whether x is either zero or at least 10^order in size.
+pub spec fn has_least_order(x: Real, order: Int) -> Bool {
+  opaque
+
+  x == whole(0) or decimal_of(1, order).is_at_most(x.abs())
+}
+
 proof fn next_power(exponent: Int) {
   claim ten_to(exponent + 1) == ten_to(exponent).mul(whole(10))
   claim ten_to(exponent) == ten_to(exponent + 1).div(whole(10))

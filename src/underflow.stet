@@ -1,0 +1,74 @@
+// Works out how near to zero a step's answer can come without being zero. Its range doesn't show
+// that, since it may run through zero while the calculator's values jump there, as those of x - 1
+// do.
+//
+// A least order of n says that a value is either zero or at least 10^n in size.
+import ./exactness { Length, Registers }
+import ./formula { Operation }
+import ./interval { Interval }
+import ./math/decimals { has_least_order, has_length }
+import ./math/real { Real }
+import ./meaning { answer_of, is_defined, item }
+
+// Returns a least order for the step's answer before it's rounded, or none if it may have any size.
+pub fn answer_order(held: Registers, operation: Operation) -> Int? {
+  claim if result is some(order) {
+    every inputs: List<Real>, values: List<Real> {
+      if held.hold(values) and is_defined(operation, values) {
+        has_least_order(answer_of(operation, inputs, values), order)
+      }
+    }
+  }
+
+  orders = held.least_orders
+  match operation {
+    :input(_) | :constant(_) => none
+    :unary(:negate | :abs, x) => orders[x]
+    :unary(:sqrt, x) => (try orders[x]).floor_div(2)
+    :binary(:multiply, x, y) => (try orders[x]) + (try orders[y])
+    :binary(:divide, x, y) => (try orders[x]) - held.ranges[y].magnitude().ceiling_order()
+    :binary(:add, x, y) => sum_order(try addend(held, x), try addend(held, y))
+    :binary(:subtract, x, y) => sum_order(try addend(held, x), (try addend(held, y)).neg())
+  }
+}
+
+// What's known of one operand of a sum.
+data Addend { range: Interval, length: Length, least_order: Int }
+
+spec fn Addend.holds(self, x: Real) -> Bool {
+  @range.holds(x) and has_length(x, @length) and has_least_order(x, @least_order)
+}
+
+fn addend(held: Registers, step: Size) -> Addend? {
+  claim if result is some(known) {
+    every values: List<Real> {
+      if held.hold(values) { known.holds(item(values, step)) }
+    }
+  }
+
+  least_order = try held.least_orders[step]
+  Addend { range: held.ranges[step], length: held.lengths[step], least_order }
+}
+
+fn Addend.neg(self) -> Addend {
+  claim every x: Real {
+    if @holds(x) { result.holds(x.neg()) }
+  }
+
+  Addend { range: @range.neg(), length: @length, least_order: @least_order }
+}
+
+// Opposite signs can cancel all but the last of the operands' digits. And if one operand is zero,
+// the sum is as small as the other.
+fn sum_order(a: Addend, b: Addend) -> Int {
+  claim every x: Real, y: Real {
+    if a.holds(x) and b.holds(y) { has_least_order(x.add(y), result) }
+  }
+
+  both = a.range.hull(b.range)
+  var order = max(a.least_order, b.least_order)
+  if both.low.sign() < 0 < both.high.sign() { order -= max(max(a.length, b.length), 1) }
+  if a.range.has_zero() { order = min(order, b.least_order) }
+  if b.range.has_zero() { order = min(order, a.least_order) }
+  order
+}
