@@ -9,7 +9,7 @@ import ./boxes
 import ./exactness { Length, Registers }
 import ./formula { Formula, Operation }
 import ./interval { Interval }
-import ./machine { Machine }
+import ./machine { Machine, is_as_known }
 import ./math/decimals { has_length }
 import ./math/real { Real, Unknowns, whole }
 import ./meaning { Run, answer_of, is_defined, item }
@@ -444,6 +444,19 @@ fn Trace.store(edit self, operation: Operation, answer: Interval) -> Change {
 
   if may_underflow { @underflows.push(@computed.ranges.size) }
   held_order = @machine.held_order(stored.range, least_order)
+  prove every x: Real, near: Real {
+    if answer.holds(x)
+        and @machine.rounds(x, near)
+        and (if length is some(count) { has_length(x, count) } else { true })
+        and is_as_known(x, least_order) {
+      held = @machine.after_underflow(near)
+      stored.describes(x, held) and is_as_known(held, held_order) and not @machine.overflows(held)
+    }
+  } by {
+    machine.keeps_least_order(@machine, x, near, least_order else 0)
+    prove is_as_known(near, least_order)
+  }
+
   @computed.push(stored.range, stored.length, held_order, is_constant)
   stored.change
 }
@@ -495,15 +508,32 @@ fn Stored.with_underflow(self, calculator: Machine, answer: Interval) -> Stored 
     if answer.holds(x) and calculator.rounds(x, rounded) and @describes(x, rounded) {
       result.describes(x, calculator.after_underflow(rounded))
     }
+  } by {
+    decimals.length_of_zero(@length)
   }
 
-  Stored {
-    range: calculator.flush(@range),
-    length: @length,
-    change: Change {
-      absolute: greater(@change.absolute, calculator.underflow_error(answer)),
-      relative: greater(@change.relative, Number(1)),
-    },
+  loss = Change { absolute: calculator.underflow_error(answer), relative: Number(1) }
+  prove every x: Real {
+    if x.neg().is_within(loss.absolute.real()) { loss.allows(x, whole(0)) }
+  } by {
+    decimals.of_whole(1)
+    real.within_by_size(x, x.abs())
+  }
+
+  Stored { range: calculator.flush(@range), length: @length, change: @change.either(loss) }
+}
+
+fn Change.either(self, other: Change) -> Change {
+  claim every x: Real, held: Real {
+    if @allows(x, held) or other.allows(x, held) { result.allows(x, held) }
+  } by {
+    larger_change_allows(self, result, x, held)
+    larger_change_allows(other, result, x, held)
+  }
+
+  Change {
+    absolute: greater(@absolute, other.absolute),
+    relative: greater(@relative, other.relative),
   }
 }
 

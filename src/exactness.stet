@@ -2,7 +2,8 @@
 // doesn't round, as when it subtracts two nearby numbers or multiplies by ten.
 import ./formula { Formula, Operation }
 import ./interval { Interval }
-import ./math/decimals { ends_by, has_least_order, has_length }
+import ./machine { is_as_known }
+import ./math/decimals { ends_by, has_length }
 import ./math/real { Real, whole }
 import ./meaning { answer_of, are_short_enough }
 import ./number { Digits, Number }
@@ -36,7 +37,7 @@ pub spec fn Registers.hold(self, values: [Real]) -> Bool {
     and every at in 0..@ranges.size {
       @ranges[at].holds(values[at])
         and has_length(values[at], @lengths[at])
-        and if @least_orders[at] is some(order) { has_least_order(values[at], order) } else { true }
+        and is_as_known(values[at], @least_orders[at])
     }
 }
 
@@ -55,7 +56,7 @@ pub fn Registers.push(
           and at < values.size
           and (old range).holds(values[at])
           and has_length(values[at], length)
-          and (if least_order is some(order) { has_least_order(values[at], order) } else { true }) {
+          and is_as_known(values[at], least_order) {
         @hold(values)
       }
     }

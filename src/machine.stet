@@ -142,6 +142,14 @@ pub fn Machine.round(self, range: Interval) -> Interval {
 pub fn Machine.may_overflow(self, rounded: Interval) -> Bool {
   claim every x: Real {
     if rounded.holds(x) and @overflows(x) { result }
+  } by {
+    real.within_by_size(x, rounded.magnitude().real())
+    if @exponents is some(limits) {
+      decimals.sign(1, limits.high + 1)
+      if not rounded.is_zero() {
+        decimals.raise_exponent(1, rounded.magnitude().order() + 1, limits.high + 1)
+      }
+    }
   }
 
   exponents = @exponents else return false
@@ -153,6 +161,10 @@ pub fn Machine.may_overflow(self, rounded: Interval) -> Bool {
 pub fn Machine.may_underflow(self, rounded: Interval, least_order: Int?) -> Bool {
   claim every x: Real {
     if rounded.holds(x) and is_as_known(x, least_order) and @after_underflow(x) != x { result }
+  } by {
+    if @exponents is some(limits) and least_order is some(known) {
+      decimals.raise_exponent(1, limits.low, known)
+    }
   }
 
   exponents = @exponents else return false
@@ -170,6 +182,17 @@ pub fn Machine.held_order(self, held: Interval, least_order: Int?) -> Int? {
     if held.holds(@after_underflow(x)) and is_as_known(x, least_order) {
       is_as_known(@after_underflow(x), result)
     }
+  } by {
+    if @exponents is some(limits) and result is some(found) {
+      kept = @after_underflow(x)
+      prove has_least_order(kept, limits.low) and is_as_known(kept, least_order)
+      if held.has_zero() {
+        decimals.lower_least_order(kept, least_order else limits.low, found)
+      } else {
+        prove has_least_order(kept, held.least_magnitude().order())
+        decimals.lower_least_order(kept, held.least_magnitude().order(), found)
+      }
+    }
   }
 
   Exponents { low, high } = try @exponents
@@ -183,13 +206,19 @@ pub fn Machine.held_order(self, held: Interval, least_order: Int?) -> Int? {
 pub fn Machine.flush(self, rounded: Interval) -> Interval {
   claim every x: Real {
     if rounded.holds(x) { result.holds(@after_underflow(x)) }
+  } by {
+    underflow_keeps_order(self, rounded.low.real(), x)
+    underflow_keeps_order(self, x, rounded.high.real())
   }
 
   Interval(@flush_end(rounded.low), @flush_end(rounded.high))
 }
 
 fn Machine.flush_end(self, end: Number) -> Number {
-  claim result.real() == @after_underflow(end.real())
+  claim result.real() == @after_underflow(end.real()) by {
+    number.opposite_reals(end, end.abs())
+    prove end.abs().real() == end.real().abs()
+  }
 
   exponents = @exponents else return end
   if end.abs().is_below(Number(1, exponents.low)) { Number(0) } else { end }
@@ -203,6 +232,15 @@ pub fn Machine.underflow_error(self, range: Interval) -> Number {
   claim every x: Real, rounded: Real {
     if range.holds(x) and @rounds(x, rounded) and @after_underflow(rounded) != rounded {
       x.neg().is_within(result.real())
+    }
+  } by {
+    real.within_by_size(x, range.magnitude().real())
+    real.within_by_size(x, result.real())
+    if @exponents is some(limits) {
+      keeps_least_order(self, x, rounded, limits.low)
+      prove not has_least_order(rounded, limits.low)
+      prove x.abs().is_at_most(decimal_of(1, limits.low))
+      decimals.raise_exponent(1, limits.low, least_error_order)
     }
   }
 

@@ -7,7 +7,7 @@ import ./exactness { Length, Registers }
 import ./formula { Operation }
 import ./interval { Interval }
 import ./math/decimals { has_least_order, has_length }
-import ./math/real { Real }
+import ./math/real { Real, whole }
 import ./meaning { answer_of, is_defined, item }
 
 // Returns a least order for the step's answer before it's rounded, or none if it may have any size.
@@ -17,6 +17,22 @@ pub fn answer_order(held: Registers, operation: Operation) -> Int? {
       if held.hold(values) and is_defined(operation, values) {
         has_least_order(answer_of(operation, inputs, values), order)
       }
+    }
+  } by {
+    least = held.least_orders
+    if operation is :unary(:negate | :abs, x) {
+      decimals.least_order_of_neg(values[x], least[x] else 0)
+    }
+
+    if operation is :unary(:sqrt, x) { decimals.least_order_of_root(values[x], least[x] else 0) }
+    if operation is :binary(:multiply, x, y) {
+      decimals.least_order_of_product(values[x], least[x] else 0, values[y], least[y] else 0)
+    }
+
+    if operation is :binary(:divide, x, y) {
+      size = held.ranges[y].magnitude()
+      real.within_by_size(values[y], size.real())
+      decimals.least_order_of_quotient(values[x], least[x] else 0, values[y], size.ceiling_order())
     }
   }
 
@@ -53,6 +69,9 @@ fn addend(held: Registers, step: Size) -> Addend? {
 fn Addend.neg(self) -> Addend {
   claim every x: Real {
     if @holds(x) { result.holds(x.neg()) }
+  } by {
+    decimals.length_of_neg(x, @length)
+    decimals.least_order_of_neg(x, @least_order)
   }
 
   Addend { range: @range.neg(), length: @length, least_order: @least_order }
@@ -63,6 +82,9 @@ fn Addend.neg(self) -> Addend {
 fn sum_order(a: Addend, b: Addend) -> Int {
   claim every x: Real, y: Real {
     if a.holds(x) and b.holds(y) { has_least_order(x.add(y), result) }
+  } by {
+    sum_keeps_order(a, x, b, y, result)
+    sum_keeps_order(b, y, a, x, result)
   }
 
   both = a.range.hull(b.range)
@@ -71,4 +93,27 @@ fn sum_order(a: Addend, b: Addend) -> Int {
   if a.range.has_zero() { order = min(order, b.least_order) }
   if b.range.has_zero() { order = min(order, a.least_order) }
   order
+}
+
+// The ways in which a sum has a least order because of its operand x.
+proof fn sum_keeps_order(a: Addend, x: Real, b: Addend, y: Real, order: Int) {
+  spec length = max(max(a.length, b.length), 1)
+  spec are_alike = if x.is_negative() { not y.is_positive() } else { not y.is_negative() }
+
+  require a.holds(x), b.holds(y)
+
+  claim if x != whole(0) and order <= a.least_order - (if are_alike { 0 } else { length }) {
+    has_least_order(x.add(y), order)
+  }
+
+  if x == whole(0) { return }
+  if are_alike {
+    decimals.least_order_of_like_signs(x, y, a.least_order)
+    decimals.lower_least_order(x.add(y), a.least_order, order)
+  } else {
+    decimals.lengthen(x, a.length, length)
+    decimals.lengthen(y, b.length, length)
+    decimals.least_order_of_sum(x, y, a.least_order, length)
+    decimals.lower_least_order(x.add(y), a.least_order - length, order)
+  }
 }

@@ -289,6 +289,122 @@ pub proof fn ends_by_finer_place(x: Real, place: Int, finer: Int) {
   }
 }
 
+pub proof fn lower_least_order(x: Real, order: Int, lower: Int) {
+  claim if has_least_order(x, order) and lower <= order { has_least_order(x, lower) }
+
+  raise_exponent(1, lower, order)
+}
+
+pub proof fn least_order_of_neg(x: Real, order: Int) {
+  require has_least_order(x, order)
+  claim has_least_order(x.neg(), order)
+
+  real.abs_is_size(x)
+}
+
+pub proof fn least_order_of_product(x: Real, x_order: Int, y: Real, y_order: Int) {
+  require has_least_order(x, x_order), has_least_order(y, y_order)
+  claim has_least_order(x.mul(y), x_order + y_order)
+
+  sign(1, y_order)
+  multiply(1, x_order, 1, y_order)
+  real.abs_is_size(x)
+  real.abs_of_product(x, y)
+  real.multiply_both(decimal_of(1, x_order), x.abs(), decimal_of(1, y_order))
+  real.multiply_both(decimal_of(1, y_order), y.abs(), x.abs())
+}
+
+pub proof fn least_order_of_quotient(x: Real, order: Int, y: Real, top: Int) {
+  require has_least_order(x, order), y != whole(0), y.abs().is_at_most(decimal_of(1, top))
+  claim has_least_order(x.div(y), order - top)
+
+  quotient = x.div(y)
+  sign(1, top)
+  multiply(1, order - top, 1, top)
+  real.div_undoes_mul(x, y)
+  real.abs_is_size(quotient)
+  real.abs_of_product(quotient, y)
+  real.multiply_both(y.abs(), decimal_of(1, top), quotient.abs())
+  real.scale_both(decimal_of(1, order - top), quotient.abs(), decimal_of(1, top))
+}
+
+pub proof fn least_order_of_root(x: Real, order: Int) {
+  require has_least_order(x, order), not x.is_negative()
+  claim has_least_order(x.sqrt(), order.floor_div(2))
+
+  half = order.floor_div(2)
+  sign(1, half)
+  multiply(1, half, 1, half)
+  raise_exponent(1, half + half, order)
+  real.sqrt_is_root(x)
+  real.square_both(decimal_of(1, half), x.sqrt())
+  real.square_both(x.sqrt(), whole(0))
+}
+
+pub proof fn least_order_of_like_signs(x: Real, y: Real, order: Int) {
+  require x != whole(0), has_least_order(x, order)
+  require if x.is_negative() { not y.is_positive() } else { not y.is_negative() }
+  claim has_least_order(x.add(y), order)
+
+  real.add_to_both(whole(0), y, x)
+  real.add_to_both(y, whole(0), x)
+  real.negate_both(x.add(y), x)
+}
+
+pub proof fn least_order_of_sum(x: Real, y: Real, order: Int, length: Int) {
+  require x != whole(0), has_least_order(x, order)
+  require length > 0, has_length(x, length), has_length(y, length)
+  claim has_least_order(x.add(y), order - length)
+
+  (place, tenth) = (order - length, decimal_of(1, order - 1))
+  prove decimal_of(1, order).is_at_most(x.abs())
+  if tenth.is_at_most(y.abs()) {
+    raise_exponent(1, order - 1, order)
+    short_number_ends_by(x, length, place)
+    short_number_ends_by(y, length, place)
+    least_order_of_multiples(x, y, place)
+  } else {
+    least_order_beside_small(x, y, order)
+    lower_least_order(x.add(y), order - 1, place)
+  }
+}
+
+proof fn least_order_of_multiples(x: Real, y: Real, place: Int) {
+  require ends_by(x, place), ends_by(y, place)
+  claim has_least_order(x.add(y), place)
+
+  prove every a: Whole, b: Whole {
+    if x == decimal_of(a.value, place) and y == decimal_of(b.value, place) {
+      has_least_order(x.add(y), place)
+    }
+  } by {
+    units = a.value + b.value
+    add(a.value, b.value, place)
+    negate(units, place)
+    compare(1, units.abs(), place)
+  }
+}
+
+proof fn least_order_beside_small(x: Real, y: Real, order: Int) {
+  spec tenth = decimal_of(1, order - 1)
+
+  require decimal_of(1, order).is_at_most(x.abs()), y.abs().is_at_most(tenth)
+
+  claim has_least_order(x.add(y), order - 1)
+
+  // If the sum were within a tenth too, x would be within two tenths.
+  if x.add(y).abs().is_at_most(tenth) {
+    real.within_by_size(x.add(y), tenth)
+    real.within_by_size(y, tenth)
+    add(1, 1, order - 1)
+    real.sum_is_within(x.add(y), tenth, y.neg(), tenth, decimal_of(2, order - 1))
+    real.sub_undoes_add(x, y)
+    real.within_by_size(x, decimal_of(2, order - 1))
+    shift_once(1, order)
+    compare(2, 10, order - 1)
+  }
+}
+
 pub spec fn is_floor(x: Real, units: Int, place: Int) -> Bool {
   decimal_of(units, place).is_at_most(x) and x.is_below(decimal_of(units + 1, place))
 }

@@ -240,6 +240,33 @@ pub proof fn keeps_order(machine: Machine, x: Real, x_rounded: Real, y: Real, y_
   }
 }
 
+// A power of ten rounds to itself, so nothing rounds past one.
+pub proof fn keeps_least_order(machine: Machine, x: Real, rounded: Real, order: Int) {
+  require machine.rounds(x, rounded)
+  claim if has_least_order(x, order) { has_least_order(rounded, order) }
+
+  if x == whole(0) or not has_least_order(x, order) { return }
+
+  has_units(machine, x, rounded)
+  prove every units: Whole, place: Whole {
+    if machine.rounds_by(x, rounded, units.value, place.value) { has_least_order(rounded, order) }
+  } by {
+    top = place.value + machine.precision
+    is_near_at(machine, x.abs(), units.value, place.value)
+    stays_in_decade_at(machine, x.abs(), units.value, place.value)
+    decimals.raise_exponent(1, top, order)
+    decimals.raise_exponent(1, order, top - 1)
+    decimals.least_order_of_neg(decimal_of(units.value, place.value), order)
+  }
+}
+
+proof fn underflow_keeps_order(machine: Machine, x: Real, y: Real) {
+  require x.is_at_most(y)
+  claim machine.after_underflow(x).is_at_most(machine.after_underflow(y))
+
+  real.negate_both(x, y)
+}
+
 // `Number.rounded` rounds as the calculator does.
 proof fn number_rounds_alike(machine: Machine, a: Number, rounded: Number) {
   require a.rounds_to(rounded, machine.precision, machine.rounding.mode)

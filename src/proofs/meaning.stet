@@ -8,6 +8,16 @@ pub proof fn every_input_has_a_run(formula: Formula, calculator: Machine, inputs
   has_start(formula, calculator, inputs, formula.steps.size)
 }
 
+// A run only records what's held, but that hides no overflow of what was rounded.
+pub proof fn underflow_hides_no_overflow(calculator: Machine, rounded: Real) {
+  claim calculator.overflows(calculator.after_underflow(rounded)) == calculator.overflows(rounded)
+
+  if calculator.exponents is some(exponents) {
+    decimals.sign(1, exponents.high + 1)
+    decimals.raise_exponent(1, exponents.low, exponents.high + 1)
+  }
+}
+
 // Whether this is a run of the first `count` steps.
 spec fn Run.starts(
   self,
