@@ -332,7 +332,6 @@ fn relative_rounding(answer: Interval, change: Change) -> Number {
       if is_rounding(answer, change, x, rounded) { rounded.sub(x).div(x).is_within(result.real()) }
     }
   } by {
-    real.neg_cancels(x)
     real.within_by_size(rounded.sub(x), change.relative.real().mul(x.abs()))
     real.quotient_is_within(rounded.sub(x), x, change.relative.real())
   }
@@ -527,6 +526,7 @@ fn Change.either(self, other: Change) -> Change {
   claim every x: Real, held: Real {
     if @allows(x, held) or other.allows(x, held) { result.allows(x, held) }
   } by {
+    // The result is as large as each of the two.
     larger_change_allows(self, result, x, held)
     larger_change_allows(other, result, x, held)
   }

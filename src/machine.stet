@@ -207,6 +207,7 @@ pub fn Machine.flush(self, rounded: Interval) -> Interval {
   claim every x: Real {
     if rounded.holds(x) { result.holds(@after_underflow(x)) }
   } by {
+    // x stays between the two ends.
     underflow_keeps_order(self, rounded.low.real(), x)
     underflow_keeps_order(self, x, rounded.high.real())
   }
@@ -215,10 +216,7 @@ pub fn Machine.flush(self, rounded: Interval) -> Interval {
 }
 
 fn Machine.flush_end(self, end: Number) -> Number {
-  claim result.real() == @after_underflow(end.real()) by {
-    number.opposite_reals(end, end.abs())
-    prove end.abs().real() == end.real().abs()
-  }
+  claim result.real() == @after_underflow(end.real()) by { number.opposite_reals(end, end.abs()) }
 
   exponents = @exponents else return end
   if end.abs().is_below(Number(1, exponents.low)) { Number(0) } else { end }

@@ -111,9 +111,9 @@ proof fn sum_keeps_order(a: Addend, x: Real, b: Addend, y: Real, order: Int) {
     decimals.least_order_of_like_signs(x, y, a.least_order)
     decimals.lower_least_order(x.add(y), a.least_order, order)
   } else {
+    // Both operands fit the longer length, so no more digits than that can cancel.
     decimals.lengthen(x, a.length, length)
     decimals.lengthen(y, b.length, length)
     decimals.least_order_of_sum(x, y, a.least_order, length)
-    decimals.lower_least_order(x.add(y), a.least_order - length, order)
   }
 }

@@ -110,7 +110,6 @@ pub proof fn negate(a: Int, exponent: Int) {
   claim decimal_of(a, exponent).neg() == decimal_of(-a, exponent)
   claim decimal_of(a, exponent).abs() == decimal_of(a.abs(), exponent)
 
-  real.neg_of_product(ten_to(exponent), whole(a))
   sign(a, exponent)
 }
 
@@ -191,7 +190,6 @@ pub proof fn short_number_ends_by(x: Real, length: Int, place: Int) {
       shift(1, e.value + length, length)
       compare(m.value.abs(), power(10, length), e.value)
       raise_exponent(1, e.value + length, place + length - 1)
-      negate(1, place + length - 1)
       multiple_ends_by(1, place + length - 1, place)
       multiple_ends_by(-1, place + length - 1, place)
     }
@@ -347,7 +345,6 @@ pub proof fn least_order_of_like_signs(x: Real, y: Real, order: Int) {
   claim has_least_order(x.add(y), order)
 
   real.add_to_both(whole(0), y, x)
-  real.add_to_both(y, whole(0), x)
   real.negate_both(x.add(y), x)
 }
 
@@ -357,9 +354,10 @@ pub proof fn least_order_of_sum(x: Real, y: Real, order: Int, length: Int) {
   claim has_least_order(x.add(y), order - length)
 
   (place, tenth) = (order - length, decimal_of(1, order - 1))
-  prove decimal_of(1, order).is_at_most(x.abs())
   if tenth.is_at_most(y.abs()) {
     raise_exponent(1, order - 1, order)
+
+    // Neither operand has a digit beyond `place`.
     short_number_ends_by(x, length, place)
     short_number_ends_by(y, length, place)
     least_order_of_multiples(x, y, place)

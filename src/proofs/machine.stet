@@ -72,7 +72,6 @@ pub proof fn shortens(machine: Machine, x: Real, rounded: Real) {
   } by {
     size = decimal_of(units.value, place.value)
     stays_in_decade_at(machine, x.abs(), units.value, place.value)
-    decimals.has_length_by(units.value, place.value, machine.precision)
     decimals.length_of_neg(size, machine.precision)
     real.negate_both(size, whole(0))
   }
@@ -252,7 +251,6 @@ pub proof fn keeps_least_order(machine: Machine, x: Real, rounded: Real, order: 
     if machine.rounds_by(x, rounded, units.value, place.value) { has_least_order(rounded, order) }
   } by {
     top = place.value + machine.precision
-    is_near_at(machine, x.abs(), units.value, place.value)
     stays_in_decade_at(machine, x.abs(), units.value, place.value)
     decimals.raise_exponent(1, top, order)
     decimals.raise_exponent(1, order, top - 1)
@@ -379,7 +377,6 @@ proof fn tenths_round_at(machine: Machine, x: Real, tenths: Int, place: Int) {
   claim machine.rounds_at(x, units, place)
 
   start = if machine.rounding == :truncate { 10 * units } else { 10 * units - 5 }
-  decimals.shift_once(units, place)
   decimals.shift_once(units + 1, place)
   decimals.compare(start, tenths, place - 1)
   decimals.compare(start + 10, tenths + 1, place - 1)

@@ -13,7 +13,6 @@ pub proof fn underflow_hides_no_overflow(calculator: Machine, rounded: Real) {
   claim calculator.overflows(calculator.after_underflow(rounded)) == calculator.overflows(rounded)
 
   if calculator.exponents is some(exponents) {
-    decimals.sign(1, exponents.high + 1)
     decimals.raise_exponent(1, exponents.low, exponents.high + 1)
   }
 }
@@ -63,7 +62,6 @@ proof fn has_start(formula: Formula, calculator: Machine, inputs: [Real], count:
       }
     } by {
       held = calculator.after_underflow(rounded)
-      prove calculator.stores(start.answer(operation), held)
       longer = Run {
         inputs: start.inputs,
         exact: start.exact + [truth],
