@@ -186,9 +186,8 @@ pub fn Machine.held_order(self, held: Interval, least_order: Int?) -> Int? {
     if @exponents is some(limits) and result is some(found) {
       kept = @after_underflow(x)
       prove has_least_order(kept, limits.low) and is_as_known(kept, least_order)
-      if held.has_zero() {
-        decimals.lower_least_order(kept, least_order else limits.low, found)
-      } else {
+      decimals.lower_least_order(kept, least_order else limits.low, found)
+      if not held.has_zero() {
         prove has_least_order(kept, held.least_magnitude().order())
         decimals.lower_least_order(kept, held.least_magnitude().order(), found)
       }
@@ -196,7 +195,8 @@ pub fn Machine.held_order(self, held: Interval, least_order: Int?) -> Int? {
   }
 
   Exponents { low, high } = try @exponents
-  order = if held.has_zero() { least_order else low } else { held.least_magnitude().order() }
+  var order = least_order else low
+  if not held.has_zero() { order = max(order, held.least_magnitude().order()) }
 
   // Zero has every least order, so without `high`, its squares' would grow for ever.
   order.clamp(low, high)

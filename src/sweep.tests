@@ -30,7 +30,8 @@ test lowest_for {
 test "no lower precision would have proved a random routine's goal" (seed: u32) {
   var rng = random.new(seed)
   goal = ["2 digits", "absolute 0.001"][rng.below(2)]
-  parsed = routine.parse(model.random_case(edit rng).text(goal))
+  case = if each(false, true) { model.cramped_case(edit rng) } else { model.random_case(edit rng) }
+  parsed = routine.parse(case.text(goal))
   first =
     [1, 2, 3, 4, 5, 6].first_where(precision => proves(search_at(parsed, precision), parsed.goal))
   match sweep(parsed, search_at(parsed, parsed.machine.precision), 6, effort).lowest {
