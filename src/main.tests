@@ -265,6 +265,17 @@ test "a result that underflows has no good digits at any precision" with scenari
   })
 }
 
+test "a root of what always underflows isn't proved" with scenarios {
+  with_tool(() => {
+    text = report_on(
+      "exponents [-99, 99]; input x in [1e-99, 1e-60] digits 10; y = sqrt(x*x + x*x)",
+      "--boxes 20",
+    )
+    expect text.contains("Absolute error    at most 1.42e-60\n")
+    expect text.contains("not proved\n  Lowest precision  none up to 40 digits proves the goal\n")
+  })
+}
+
 test "a harmless underflow doesn't stop a goal from being proved" with scenarios {
   with_tool(() => {
     sine = "input x in [1e-98, 0.785] digits 10; s = x*x; y = x*(1 - s/6*(1 - s/20))"

@@ -31,6 +31,18 @@ expect 0 'Lowest precision  12 digits (2 hidden)'
 routine 'precision 14' 'goal 10 digits' 'input x in [1, 1e1000000000]' 'y = x * x'
 expect 1 'x * x on line 4 may be too large or too small to analyze'
 
+# The widest exponents, and a range that runs far beyond the usual ones.
+widest='exponents [-1000000000, 1000000000]'
+routine 'precision 1000' 'goal absolute 1e-900' "$widest" 'input x in [-1, 1]' 'y = x * x / 3'
+expect 0 'Lowest precision  901 digits'
+routine 'precision 14' 'goal 10 digits' "$widest" 'y = 9e1000000000'
+expect 0 'Relative error    at most 0'
+usual='exponents [-99, 99]'
+routine 'precision 14' 'goal 10 digits' "$usual" 'input x in [1e-999999, 1]' 'y = x * x + 1'
+expect 0 'Lowest precision  12 digits (2 hidden)'
+routine 'precision 14' 'goal 10 digits' "$usual" 'input x in [1, 1e1000000000]' 'y = x'
+expect 1 'x on line 4 may overflow for x = 1e1000000000'
+
 # The deepest nesting, and one level more.
 routine 'precision 14' 'goal 10 digits' "y = $(repeat '(' 499)1$(repeat ')' 499)"
 expect 0 'Relative error    at most 0'
@@ -40,4 +52,9 @@ expect 2 'this is nested too deeply'
 # A series of 150 operations.
 routine 'precision 14' 'goal 10 digits' 'input x in [0.01, 0.9] digits 10' 'p50 = 1'
 for n in $(seq 50 -1 1); do echo "p$((n - 1)) = 1 - x * p$n / $((n + 1))" >> routine; done
+expect 0 'Lowest precision  11 digits (1 hidden)'
+
+# The same from zero, where its products underflow.
+sed "s/^input .*/input x in [0, 0.9] digits 10/" routine > from_zero
+routine "$usual" "$(cat from_zero)"
 expect 0 'Lowest precision  11 digits (1 hidden)'
