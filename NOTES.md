@@ -28,6 +28,10 @@ None.
   of 10^(HIGH+1) or more overflows, and one below 10^LOW becomes zero. True values have no such
   limits, so an input in `[0, 1] digits 10` may be 1e-200, and underflow on the way in.
 - Underflow is part of a step's rounding error, and is no reason in itself to refuse a bound.
+- "May underflow" is what couldn't be ruled out, like the hazards. Such a step may carry error, so a
+  subtraction of it can be listed.
+- If LOW is below -500,000,000, an underflow is still charged as much as 1e-500000000, so that the
+  analyzer's own exponents can carry that error to the result.
 - LOW and HIGH go by their values, so `1e2` and `99.0` are whole numbers.
 - A subtraction is listed if its result can be less than half of its larger operand, and an operand
   may carry error. So is a sum of numbers with opposite signs. It's listed whether or not that

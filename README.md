@@ -68,6 +68,7 @@ Each line is one of these, and `#` begins a comment.
 |-|-|
 | `precision 14` | The calculator rounds every input, constant and operation to 14 significant digits. It may be 1 to 1000. |
 | `rounding half-even` | How it rounds: `half-even` (the default), `half-up` or `truncate`. |
+| `exponents [-99, 99]` | The calculator holds zero, and sizes from 1e-99 to just under 1e100. Each end is a whole number, up to a billion either way. Without this line, it holds any size. |
 | `goal 10 digits` | The error is at most half a unit in the tenth digit, taken as a relative error of 5e-11. |
 | `goal relative 1e-9`, `goal absolute 1e-12` | The error is at most that. |
 | `input x in [-1, 2.5e3]` | x is any real number in the range, ends included. |
@@ -75,9 +76,17 @@ Each line is one of these, and `#` begins a comment.
 | `y = sqrt(x*x + 1) - abs(x)` | Names a value, made with `+ - * /`, `sqrt`, `abs` and parentheses. The last one is the result. |
 
 The error is the calculator's result less the same formula's in exact arithmetic, so it doesn't
-include the error of a series or another approximation. The calculator is taken never to overflow
-or underflow. There's no relative bound if the true result may be zero, so give such a range an
-absolute goal, as examples/sine.txt does.
+include the error of a series or another approximation. There's no relative bound if the true
+result may be zero, so give such a range an absolute goal, as examples/sine.txt does.
+
+With `exponents`, each input, constant and operation is rounded first, and then held against them.
+Every tested precision has the same exponents, and true values have none.
+
+- A size that's too large **overflows**. If a step that the result depends on may do that, there's
+  no bound: `after rounding, x*x on line 5 may overflow for x = 1e50`.
+- A size that's too small **underflows**: it becomes zero, and the run goes on. That's part of the
+  step's rounding error, so it may be harmless, as in `1 + x*x`, or lose every digit. A listed
+  rounding has `(may underflow)` after it if that wasn't ruled out in the heading's ranges.
 
 ## Limits
 
@@ -92,22 +101,26 @@ absolute goal, as examples/sine.txt does.
 
 For a box of inputs, it carries a range for each step's true value (src/ranges.stet, narrowed by
 src/taylor.stet) and a separate absolute and relative error term for each rounding
-(src/errors.stet). It then cuts the box where the bound is worst, until that's within about 5% of
+(src/errors.stet). With exponents, it also carries how small each value can be without being zero
+(src/underflow.stet). It then cuts the box where the bound is worst, until that's within about 5% of
 the bound at a single spot (src/search.stet). All of that is in decimal arithmetic that rounds
 outward.
 
 ## What's proved, and what's tested
 
 The proofs start from the routine as it was read, which is a list of steps with ranges, a precision,
-a rounding and a goal. src/meaning.stet says what a run and its error are, and `Machine.rounds` in
-src/machine.stet says how the calculator rounds. Read those to check that they describe yours.
+a rounding, any exponents and a goal. src/meaning.stet says what a run and its error are, and
+`Machine.stores` and `Machine.overflows` in src/machine.stet say how the calculator rounds,
+underflows and overflows. Read those to check that they describe yours.
 
 Proved, of any analysis that finishes:
 
 - **The true error is never above a bound that's found,** for any inputs in their ranges, at the
-  routine's own precision and rounding. The true result is never outside the range that's found.
+  routine's own precision, rounding and exponents, underflow included. The true result is never
+  outside the range that's found.
 - There's no relative bound if the true result can be zero. There's no bound at all if a step can
   divide by zero or take the root of a negative number, in truth or on the calculator.
+- There's no bound, proved goal or lowest precision at which a step can overflow.
 - The goal is judged to be met exactly when the bound that was found is within it. So a routine
   that can miss its goal never gets exit code 0.
 - The bound that's given with the lowest precision holds at that precision, and meets the goal.
@@ -134,10 +147,12 @@ Only tested:
 - That the file becomes the right steps, ranges and settings, and that the report prints each
   figure in the right place, by the functions that round it outward.
 - That safe routines get bounds, and that those are close. A random routine must get them whenever
-  rough ranges show that it's safe. There are short ones of 1 to 6 digits, and ones of 10 to 40
-  operations at 10 to 20 digits, whose runs on a calculator of exact fractions are held against the
-  bounds. The printed bounds of nine typical routines and eleven long ones are held against Python's
-  decimal module, and have to be within 8 and 16 times the worst error that's seen.
+  rough ranges show that it's safe. There are short ones of 1 to 6 digits, with and without
+  exponents, and ones of 10 to 40 operations at 10 to 20 digits, whose runs on a calculator of exact
+  fractions are held against the bounds. The printed bounds of nine typical routines and eleven long
+  ones, all without exponents, are held against Python's decimal module, and have to be within 8 and
+  16 times the worst error that's seen.
+- Which roundings are marked `(may underflow)`, and the place that's given for an overflow.
 - That a full search wouldn't have proved a precision which one spot ruled out, or any precision
   when none is tested.
 - Each rounding's share of a bound, and the list of subtractions. That list is the worst that a
