@@ -7,17 +7,20 @@ None.
 ## Rules that must always hold
 
 1. The error that's reported is never smaller than the true one, for any input in my ranges,
-   underflow included.
+   underflow included, whichever arms the truth and the calculator take.
 2. The analyzer's own rounding, including that of the figures it prints, only ever widens a bound.
 3. A decimal constant means exactly what I wrote, however many digits it has.
 4. I'm never given a relative bound over a range where the true result may be zero.
-5. I'm never given any bound if the formula may divide by zero or take the root of a negative
+5. I'm never given any bound if a step that runs may divide by zero or take the root of a negative
    number, whether in truth or on the calculator.
 6. Splitting my ranges never leaves an input out.
 7. A precision is only said to meet my goal if its bound does, and no lower one that was tested did.
 8. I never get a bound, a proved goal or a lowest precision at which my routine can overflow.
 9. If my file gives no exponents, nothing overflows or underflows, and its report shows no trace of
    either.
+10. If the report says that every comparison goes the same way, or its list leaves one out, no input
+    in my ranges makes the truth and the calculator both reach it and decide it differently.
+11. If my result uses no branch, its report shows no trace of branches.
 
 ## Other rules
 
@@ -40,6 +43,14 @@ None.
   error if that kind has no bound. Near zero, a square root is charged with its operand's error.
 - The same operation on the same operands is one rounding, and is listed at its first line.
 - A value that the result doesn't depend on isn't analyzed, even if it divides by zero.
+- The truth and the calculator each run their own arm. A hazard of the true values only counts where
+  the truth may run its step, and a rounding or an overflow where the calculator may. A subtraction
+  counts where either may. An input is only rounded if a step that runs needs it.
+- The same comparison of the same operands is one comparison, however many branches use it, and is
+  listed at its first line. `a < b` and `b > a` are two. Those on one line are in the order in which
+  they begin.
+- "May go the other way" is what couldn't be ruled out, like the hazards. A comparison is listed
+  even if its arms are equal.
 - Hidden digits are the lowest precision less the goal's digits, and are only given for a goal in
   digits.
 - A higher precision isn't promised to meet the goal because a lower one does, since a constant may
