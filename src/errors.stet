@@ -6,7 +6,7 @@
 // In the claims, each step adds three unknowns to the noise (terms.stet): one for a steep root, and
 // then one for each measure of its rounding.
 import ./boxes
-import ./exactness { Length, Registers }
+import ./exactness { Length, Register, Registers }
 import ./formula { Formula, Operation }
 import ./interval { Interval }
 import ./machine { Machine, is_as_known }
@@ -129,41 +129,22 @@ fn Trace.advance(edit self, at: Size, operation: Operation) {
   }
 
   unrounded = ranges.next_range(operation, @computed.ranges, @box, :computed, @digits)
-  prove every run: Run, noise: Unknowns {
-    if @is_right(run, noise, at) {
-      @is_ready(run, noise, at, operation) and unrounded.holds(run.answer(operation))
-    }
-  }
-
-  carried = @carried(at, operation, unrounded)
-  answer = carried.narrow(unrounded, @digits)
-  change = @store(operation, answer)
-  spec incoming = carried
-  errors = carried.with_rounding(at, answer, change)
-  spec found = errors
+  Entry { register, errors, may_underflow } = @rounded(at, operation, unrounded)
   @forget_operands(at, operation)
+  @computed.push(register)
   @relative.push(errors.relative)
   @absolute.push(errors.absolute)
-  prove every run: Run, noise: Unknowns, next: Real {
-    if (old self).is_right(run, noise, at)
-        and incoming.describe(extended(noise, next), run.exact[at], run.answer(operation)) {
-      @explains(run, at + 1)
-    }
-  } by {
-    step_rounds(old self, run, noise, at)
-    prove answer.holds(run.answer(operation))
-    prove @computed.hold(run.computed)
-    prove found.describe_with_more(extended(noise, next), run.exact[at], run.computed[at])
-    prove every more: Unknowns {
-      if extends(more, noise)
-          and more.values.size == 3 * at + 3
-          and found.describe(more, run.exact[at], run.computed[at]) {
-        @is_right(run, more, at + 1)
-      }
-    } by {
-      step_is_recorded(old self, self, run, noise, more, at)
-    }
-  }
+  if may_underflow { @underflows.push(at) }
+}
+
+// All that a trace learns of one step.
+data Entry { register: Register, errors: Errors, may_underflow: Bool = false }
+
+fn Trace.rounded(self, at: Size, operation: Operation, unrounded: Interval) -> Entry {
+  carried = @carried(at, operation, unrounded)
+  answer = carried.narrow(unrounded, @digits)
+  Held { register, change, may_underflow } = @store(operation, answer)
+  Entry { register, errors: carried.with_rounding(at, answer, change), may_underflow }
 }
 
 // Returns the errors that a step has from its operands, before its own rounding.
@@ -410,13 +391,14 @@ fn tighter_relative(take relative: Terms?, absolute: Terms, exact: Interval) -> 
   }
 }
 
-// Puts a step's answer in the calculator's next register, and returns the most that changes it.
-fn Trace.store(edit self, operation: Operation, answer: Interval) -> Change {
-  spec at = old @computed.ranges.size
-  claim if succeeds { @computed.ranges.size == at + 1 }
+// The calculator's register for an answer, and the most that putting it there changes it.
+data Held { register: Register, change: Change, may_underflow: Bool }
+
+fn Trace.store(self, operation: Operation, answer: Interval) -> Held {
+  spec at = @computed.ranges.size
   claim if succeeds {
     every run: Run {
-      if (old @computed).hold(run.computed)
+      if @computed.hold(run.computed)
           and at < run.computed.size
           and run.computed.size == @formula.steps.size
           and boxes.holds(@box, run.inputs)
@@ -424,9 +406,9 @@ fn Trace.store(edit self, operation: Operation, answer: Interval) -> Change {
           and is_defined(operation, run.computed)
           and answer.holds(run.answer(operation))
           and @machine.stores(run.answer(operation), run.computed[at]) {
-        @computed.hold(run.computed)
+        result.register.holds(run.computed[at])
           and not @machine.overflows(run.computed[at])
-          and result.allows(run.answer(operation), run.computed[at])
+          and result.change.allows(run.answer(operation), run.computed[at])
       }
     }
   }
@@ -441,7 +423,6 @@ fn Trace.store(edit self, operation: Operation, answer: Interval) -> Change {
     fail ranges.overflow(@computed.ranges.size, stored.range)
   }
 
-  if may_underflow { @underflows.push(@computed.ranges.size) }
   held_order = @machine.held_order(stored.range, least_order)
   prove every x: Real, near: Real {
     if answer.holds(x)
@@ -456,8 +437,8 @@ fn Trace.store(edit self, operation: Operation, answer: Interval) -> Change {
     prove is_as_known(near, least_order)
   }
 
-  @computed.push(stored.range, stored.length, held_order, is_constant)
-  stored.change
+  register = Register(stored.range, stored.length, held_order, is_constant)
+  Held { register, change: stored.change, may_underflow }
 }
 
 // What the calculator makes of an answer, and the most that this differs from it.

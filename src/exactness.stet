@@ -41,29 +41,43 @@ pub spec fn Registers.hold(self, values: [Real]) -> Bool {
     }
 }
 
-pub fn Registers.push(
-  edit self,
+// What the calculator holds after one step.
+pub data Register { range: Interval, length: Length, least_order: Int?, is_constant: Bool }
+
+pub spec fn Register.holds(self, x: Real) -> Bool {
+  @range.holds(x) and has_length(x, @length) and is_as_known(x, @least_order)
+}
+
+pub fn Register.new(
   take range: Interval,
   length: Length,
   least_order: Int?,
   is_constant: Bool,
-) {
-  claim if succeeds { @ranges.size == old @ranges.size + 1 }
+) -> Register {
   claim if succeeds {
-    every values: List<Real> {
-      at = old @ranges.size
-      if (old self).hold(values)
-          and at < values.size
-          and (old range).holds(values[at])
-          and has_length(values[at], length)
-          and is_as_known(values[at], least_order) {
-        @hold(values)
+    every x: Real {
+      if (old range).holds(x) and has_length(x, length) and is_as_known(x, least_order) {
+        result.holds(x)
       }
     }
   }
 
-  @lengths.push(if is_constant and range.is_point() { length_of(range.low) } else { length })
+  shortest = if is_constant and range.is_point() { length_of(range.low) } else { length }
+  Register { range, length: shortest, least_order, is_constant }
+}
+
+pub fn Registers.push(edit self, take register: Register) {
+  claim @ranges.size == old @ranges.size + 1
+  claim every values: List<Real> {
+    at = old @ranges.size
+    if (old self).hold(values) and at < values.size and (old register).holds(values[at]) {
+      @hold(values)
+    }
+  }
+
+  Register { range, length, least_order, is_constant } = take register
   @ranges.push(range)
+  @lengths.push(length)
   @least_orders.push(least_order)
   @is_constant.push(is_constant)
 }
