@@ -7,7 +7,7 @@
 // then one for each measure of its rounding.
 import ./boxes
 import ./exactness { Length, Register, Registers }
-import ./formula { Formula, Operation }
+import ./formula { Choice, Comparison, Formula, Operation }
 import ./interval { Interval }
 import ./machine { Machine, is_as_known }
 import ./math/decimals { has_length }
@@ -18,7 +18,7 @@ import ./ranges
 import ./terms { Source, Terms, extended, extends, term_digits }
 import ./underflow
 
-part proofs/errors
+part choices, proofs/errors
 
 // The result's true range, and its error. The absolute error is the computed value minus the true
 // one, and the relative error is that over the true value, so it's none if the true value may be
@@ -44,13 +44,14 @@ pub spec fn Errors.cover(self, run: Run) -> Bool {
     }
 }
 
-// `exact` and `last_uses` cover every step, and the other lists grow a step at a time.
+// `exact`, `gaps` and `last_uses` cover every step, and the other lists grow a step at a time.
 type Trace {
   formula: read Formula,
   box: [Interval],
   machine: Machine,
   digits: Digits,
   exact: List<Interval>,
+  gaps: List<Interval?>,
   last_uses: List<Size>,
   computed: Registers = Registers {},
   absolute: List<Terms> = [],
@@ -70,12 +71,14 @@ pub fn errors_over(formula: Formula, box: [Interval], machine: Machine, digits: 
 
   claim if succeeds { (result.relative is none) == result.exact.holds(whole(0)) }
 
+  truth = ranges.exact_ranges(formula, box, digits)
   var trace = Trace {
     formula,
     box,
     machine,
     digits,
-    exact: ranges.exact_ranges(formula, box, digits),
+    exact: truth.ranges,
+    gaps: truth.gaps,
     last_uses: formula.last_uses(),
   }
 
@@ -129,7 +132,12 @@ fn Trace.advance(edit self, at: Size, operation: Operation) {
   }
 
   unrounded = ranges.next_range(operation, @computed.ranges, @box, :computed, @digits)
-  Entry { register, errors, may_underflow } = @rounded(at, operation, unrounded)
+  Entry { register, errors, may_underflow } = match operation {
+    :compare(comparison) => @compared(at, comparison, unrounded)
+    :choose(choice) => @chosen(at, choice, unrounded)
+    else => @rounded(at, operation, unrounded)
+  }
+
   @forget_operands(at, operation)
   @computed.push(register)
   @relative.push(errors.relative)
@@ -563,6 +571,7 @@ fn Trace.carried_absolute(self, at: Size, operation: Operation, unrounded: Inter
     // X/Y - x/y = ((X - x) - (Y - y) x/y) / Y
     :binary(:divide, x, y) =>
       @absolute[y].times(@exact[at].neg()).plus(@absolute[x]).over(@computed.ranges[y])
+    :compare(_) | :choose(_) => panic("the step is rounded")
   }
 }
 
@@ -608,6 +617,7 @@ fn Trace.carried_relative(self, at: Size, operation: Operation) -> Terms? {
     }
     // (1 + r) / (1 + s) - 1 = (r - s) / (1 + s)
     :binary(:divide, x, y) => (try @relative[y]).neg().plus(try @relative[x]).over(@ratio(y))
+    :compare(_) | :choose(_) => panic("the step is rounded")
   }
 }
 

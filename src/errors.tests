@@ -63,6 +63,15 @@ test "a value less itself is zero, however many digits it has" {
   expect not absolute_error("{value}; y = sqrt(t - t)").contains("negative_root")
 }
 
+test "a branch has the error of the calculator's arm, and of taking the wrong one" {
+  expect absolute_error("t = 1/3; y = if(t > 0.3, t, 2/3)") == "1/3: 3.34e-5"
+  expect absolute_error("t = 1/3; y = if(t > 0.3333, 5, t)") == "1/3: 3.34e-5, t > 0.3333: 4.67"
+}
+
+test "two wrong arms can cancel" {
+  expect absolute_error("t = 1/3; y = if(t > 0.3333, 5, 2) + if(t > 0.3333, 1, 4)") == ""
+}
+
 fn relative_error(lines: Str) -> Text? {
   formula = formula_of(lines)
   machine = Machine { precision: 10, rounding: :half_even }

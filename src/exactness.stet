@@ -82,6 +82,21 @@ pub fn Registers.push(edit self, take register: Register) {
   @is_constant.push(is_constant)
 }
 
+// Returns the register of a value in `range` that's a copy of one of two steps.
+pub fn Registers.either(self, first: Size, second: Size, take range: Interval) -> Register {
+  least_order = match (@least_orders[first], @least_orders[second]) {
+    (some(a), some(b)) => some(min(a, b))
+    else => none
+  }
+
+  Register {
+    range,
+    length: max(@lengths[first], @lengths[second]),
+    least_order,
+    is_constant: first == second and @is_constant[first],
+  }
+}
+
 // Whether a step has one value over the formula's whole ranges. A box that's a single point doesn't
 // make it so, since the search takes such a box to be typical of those around it.
 pub fn Registers.gives_constant(self, formula: Formula, operation: Operation) -> Bool {
@@ -117,7 +132,7 @@ pub fn Registers.answer_length(
     :input(input) => try formula.inputs[input].digits
     :constant(value) => length_of(value)
     :unary(:negate | :abs, operand) => @lengths[operand]
-    :unary(:sqrt, _) => none
+    :unary(:sqrt, _) | :compare(_) | :choose(_) => none
     :binary(:multiply, left, right) => @lengths[left] + @lengths[right]
     :binary(:divide, left, right) => @quotient_length(left, right, digits)
     :binary(:add | :subtract, left, right) => @sum_length(left, right, answer)

@@ -1,11 +1,14 @@
 // Reads arithmetic expressions, and collects their steps into a formula.
 import scan { Scanner }
-import ./formula { Binary, Formula, Input, Operation, Step, Unary }
+import ./formula { Binary, Choice, Comparison, Formula, Input, Operation, Relation, Step, Unary }
 import ./notation
 import ./number { Number, OutOfRange, max_exponent }
 
 const name_characters = ascii_set_where(c => c.is_letter() or c.is_digit() or c == '_')
 const mantissa_characters = ascii_set("0123456789.")
+
+// These are read together, so that the start of a mistake such as <> or < = isn't taken for a <.
+const relation_characters = ascii_set("<>=! \t")
 
 // A step's text is shortened if it's longer than this.
 const max_text_size = 48
@@ -129,10 +132,43 @@ fn Builder.read_factor(edit self, edit source: Scanner) -> Size {
     return @names.get(name) else fail source.error_at(start, "{name} hasn't been defined")
   }
 
+  if name == "if" { return @read_choice(edit source, start) }
   function = function_named(name)
     else fail source.error_at(start, "{name} isn't a function. There are sqrt and abs")
   argument = @read_until_close(edit source)
   @add_step(:unary(function, argument), source.text_since(start))
+}
+
+// Reads what follows the `if(` at `start`.
+fn Builder.read_choice(edit self, edit source: Scanner, start: Size) -> Size {
+  condition = @read_comparison(edit source)
+  read_comma(edit source)
+  yes = @read_sum(edit source)
+  read_comma(edit source)
+  no = @read_until_close(edit source)
+  @add_step(:choose(Choice { condition, yes, no }), source.text_since(start))
+}
+
+fn read_comma(edit source: Scanner) {
+  if not source.eat_token(",") {
+    fail source.error("expected an operator or a comma, as in if(A < B, X, Y)")
+  }
+}
+
+fn Builder.read_comparison(edit self, edit source: Scanner) -> Size {
+  expected = "expected one comparison, which is <, <=, > or >="
+  start = source.offset()
+  left = @read_sum(edit source)
+  symbol_start = token_start(edit source)
+  symbol = source.eat_while(relation_characters).trim()
+  relation = Relation.all.first_where(relation => relation.symbol == symbol)
+    else fail source.error_at(symbol_start, expected)
+  right = @read_sum(edit source)
+  if source.skip_to_token() is some(next) and relation_characters.has(next) {
+    fail source.error(expected)
+  }
+
+  @add_step(:compare(Comparison { relation, left, right }), source.text_since(start))
 }
 
 fn Builder.read_until_close(edit self, edit source: Scanner) -> Size {
@@ -170,4 +206,9 @@ pub fn read_number(edit source: Scanner) -> Number {
   }
 
   value else fail source.error_at(start, "expected a number")
+}
+
+pub fn token_start(edit source: Scanner) -> Size {
+  _ = source.skip_to_token()
+  source.offset()
 }

@@ -24,6 +24,11 @@ test steps_of {
   "(x + 1) * (x+1.0)" => "x; 1; x + 1; (x + 1) * (x+1.0)"
 }
 
+test "branches share a comparison" {
+  expect steps_of("if(x<-1, 2, y) * if (x < -1, y, 2)")
+    == "x; y; 1; -1; x<-1; 2; if(x<-1, 2, y); if (x < -1, y, 2); if(x<-1, 2, y) * if (x < -1, y, 2)"
+}
+
 // An expression with as few parentheses as it needs, and with all of them. `rank` is how tightly
 // its outermost operator binds.
 data Sample { terse: Text, full: Text, rank: Int = 3 }
@@ -46,6 +51,16 @@ fn random_expression(edit rng: Rng, depth: Int) -> Sample {
   }
 
   b = random_expression(edit rng, depth - 1)
+  if rng.below(5) == 0 {
+    relation = ["<", "<=", ">", ">="][rng.below(4)]
+    yes = random_expression(edit rng, depth - 1)
+    no = random_expression(edit rng, depth - 1)
+    return Sample {
+      terse: "if({a.terse}{relation}{b.terse},{yes.terse},{no.terse})",
+      full: "if({a.full}{relation}{b.full},{yes.full},{no.full})",
+    }
+  }
+
   (symbol, rank) = [("+", 1), ("-", 1), ("*", 2), ("/", 2)][rng.below(4)]
   Sample {
     terse: "{a.as_operand(rank)}{symbol}{b.as_operand(rank + 1)}",
@@ -70,6 +85,10 @@ fn in_full(formula: Formula, step: Size) -> Text {
 
       "({in_full(formula, left)}{symbol}{in_full(formula, right)})"
     }
+    :compare(Comparison { relation, left, right }) =>
+      "{in_full(formula, left)}{relation.symbol}{in_full(formula, right)}"
+    :choose(Choice { condition, yes, no }) =>
+      "if({in_full(formula, condition)},{in_full(formula, yes)},{in_full(formula, no)})"
   }
 }
 
@@ -113,4 +132,22 @@ test mistake_in {
   "1e9999999999" => "1: this number's exponent is beyond 1,000,000,000"
 }
 
+test "a branch needs one of the four comparisons" {
+  expected = "expected one comparison, which is <, <=, > or >="
+  wrong =
+    each("== 1", "= 1", "!= 1", "<> 1", "=< 1", "=> 1", "<< 1", "< = 1", "\u{2264} 1", "y", "")
+  expect mistake_in("if(x {wrong}, 2, 3)") == "6: {expected}"
+  expect mistake_in("if(0 < x < 1, 2, 3)") == "10: {expected}"
+}
+
+test "a branch needs two arms, and a comparison needs a branch" {
+  expect mistake_in("if(x < 1)") == "9: expected an operator or a comma, as in if(A < B, X, Y)"
+  expect mistake_in("if(x < 1, 2)") == "12: expected an operator or a comma, as in if(A < B, X, Y)"
+  expect mistake_in("if(x < 1, , 3)") == "11: expected a number, a name or ("
+  expect mistake_in("if(x < 1, 2, 3, 4)") == "15: expected an operator or )"
+  expect mistake_in(each("x < 1", "sqrt(x < 1)", "if((x < 1), 2, 3)", "if(x < 1, y < 2, 3)"))
+    != "none"
+}
+
+expect mistake_in("if(".repeat(5000)) == "1501: this is nested too deeply"
 expect mistake_in("(".repeat(5000)) == "501: this is nested too deeply"

@@ -8,12 +8,27 @@ pub data Input { name: Text, range: Interval, digits: Digits? }
 pub type Unary = negate | abs | sqrt
 pub type Binary = add | subtract | multiply | divide
 
+pub table Relation | symbol: Str {
+  below            | "<"
+  at_most          | "<="
+  above            | ">"
+  at_least         | ">="
+}
+
+// Its value is 1 if it holds, and otherwise 0.
+pub data Comparison { relation: Relation, left: Size, right: Size }
+
+// Its value is that of `yes` if the comparison at `condition` holds, and otherwise that of `no`.
+pub data Choice { condition: Size, yes: Size, no: Size }
+
 // An operand is the position of an earlier step.
 pub type Operation =
   | input(Size)
   | constant(Number)
   | unary(Unary, Size)
   | binary(Binary, Size, Size)
+  | compare(Comparison)
+  | choose(Choice)
 
 // `line` and `text` are where and how the step was first written.
 pub data Step { operation: Operation, line: Int, text: Text }
@@ -30,6 +45,8 @@ pub spec fn Operation.uses_only_before(self, step: Int) -> Bool {
     :input(_) | :constant(_) => true
     :unary(_, operand) => operand < step
     :binary(_, left, right) => left < step and right < step
+    :compare(Comparison { left, right, .. }) => left < step and right < step
+    :choose(Choice { condition, yes, no }) => condition < step and yes < step and no < step
   }
 }
 
@@ -38,6 +55,8 @@ pub spec fn Operation.uses(self, step: Int) -> Bool {
     :input(_) | :constant(_) => false
     :unary(_, operand) => operand == step
     :binary(_, left, right) => left == step or right == step
+    :compare(Comparison { left, right, .. }) => left == step or right == step
+    :choose(Choice { condition, yes, no }) => condition == step or yes == step or no == step
   }
 }
 
@@ -46,6 +65,8 @@ pub fn Operation.operands(self) -> List<Size> {
     :input(_) | :constant(_) => []
     :unary(_, operand) => [operand]
     :binary(_, left, right) => [left, right]
+    :compare(Comparison { left, right, .. }) => [left, right]
+    :choose(Choice { condition, yes, no }) => [condition, yes, no]
   }
 }
 
@@ -71,6 +92,10 @@ pub fn Formula.leading_to(self, last: Size) -> Formula {
       :constant(value) => :constant(value)
       :unary(operator, operand) => :unary(operator, moved_to[operand])
       :binary(operator, left, right) => :binary(operator, moved_to[left], moved_to[right])
+      :compare(Comparison { relation, left, right }) =>
+        :compare(Comparison { relation, left: moved_to[left], right: moved_to[right] })
+      :choose(Choice { condition, yes, no }) =>
+        :choose(Choice { condition: moved_to[condition], yes: moved_to[yes], no: moved_to[no] })
     }
 
     steps.push(Step { ..step, operation })

@@ -1,6 +1,6 @@
 // What a formula means, in truth and on the calculator. The claims about bounds are in these terms,
 // so nothing here uses the analyzer's arithmetic.
-import ./formula { Formula, Operation }
+import ./formula { Choice, Comparison, Formula, Operation, Relation }
 import ./goal { Measure }
 import ./machine { Machine }
 import ./math/decimals { has_length }
@@ -15,6 +15,22 @@ pub inline spec fn item(values: [Real], at: Int) -> Real {
   if 0 <= at < values.size { values[at] } else { whole(0) }
 }
 
+// The value of a comparison of x with y.
+pub spec fn outcome_of(relation: Relation, x: Real, y: Real) -> Real {
+  holds = match relation {
+    :below => x.is_below(y)
+    :at_most => x.is_at_most(y)
+    :above => y.is_below(x)
+    :at_least => y.is_at_most(x)
+  }
+
+  if holds { whole(1) } else { whole(0) }
+}
+
+pub spec fn chosen_arm(choice: Choice, values: [Real]) -> Size {
+  if item(values, choice.condition) == whole(0) { choice.no } else { choice.yes }
+}
+
 // The exact answer of an operation, when the steps have these values.
 pub spec fn answer_of(operation: Operation, inputs: [Real], values: [Real]) -> Real {
   match operation {
@@ -27,6 +43,9 @@ pub spec fn answer_of(operation: Operation, inputs: [Real], values: [Real]) -> R
     :binary(:subtract, x, y) => item(values, x).sub(item(values, y))
     :binary(:multiply, x, y) => item(values, x).mul(item(values, y))
     :binary(:divide, x, y) => item(values, x).div(item(values, y))
+    :compare(Comparison { relation, left, right }) =>
+      outcome_of(relation, item(values, left), item(values, right))
+    :choose(choice) => item(values, chosen_arm(choice, values))
   }
 }
 
@@ -59,9 +78,18 @@ pub spec fn Run.follows(self, formula: Formula, machine: Machine) -> Bool {
     and are_short_enough(formula, @inputs)
     and @computed.size == formula.steps.size
     and every at in 0..formula.steps.size {
-      machine.stores(answer_of(formula.steps[at].operation, @inputs, @computed), @computed[at])
+      @gives(formula.steps[at].operation, machine, @computed[at])
     }
 }
+
+// Whether the calculator goes on with `held` after an operation.
+pub spec fn Run.gives(self, operation: Operation, machine: Machine, held: Real) -> Bool {
+  answer = @answer(operation)
+  if is_rounded(operation) { machine.stores(answer, held) } else { held == answer }
+}
+
+// Comparing and choosing never round, overflow or underflow.
+pub spec fn is_rounded(operation: Operation) -> Bool { operation is not :compare(_) | :choose(_) }
 
 // What the calculator gets for an operation, before it rounds that.
 pub inline spec fn Run.answer(self, operation: Operation) -> Real {

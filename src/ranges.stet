@@ -1,6 +1,6 @@
 // The range of each step of a formula, when its inputs range over a box.
 import ./boxes { InputBox }
-import ./formula { Formula, Operation }
+import ./formula { Choice, Comparison, Formula, Operation, Relation }
 import ./interval { Interval }
 import ./math/real { Real, Unknowns, whole }
 import ./meaning { Run, answer_of, is_defined, item }
@@ -66,10 +66,7 @@ pub fn next_range(
       square.sqrt(digits)
     }
     :binary(:add, left, right) => earlier[left].add(earlier[right], digits)
-    :binary(:subtract, left, right) => {
-      (x, y) = (earlier[left], earlier[right])
-      if left == right { Interval.whole(0) } else { x.sub(y, digits) }
-    }
+    :binary(:subtract, left, right) => difference(earlier, left, right, digits)
     :binary(:multiply, left, right) if left == right => earlier[left].square(digits)
     :binary(:multiply, left, right) => earlier[left].mul(earlier[right], digits)
     :binary(:divide, left, right) => {
@@ -80,7 +77,42 @@ pub fn next_range(
 
       earlier[left].div(divisor, digits)
     }
+    :compare(Comparison { relation, left, right }) =>
+      outcomes(relation, difference(earlier, left, right, digits))
+    :choose(choice) => {
+      (first, second) = arms(choice, earlier[choice.condition])
+      earlier[first].hull(earlier[second])
+    }
   }
+}
+
+fn difference(ranges: [Interval], left: Size, right: Size, digits: Digits) -> Interval {
+  (x, y) = (ranges[left], ranges[right])
+  if left == right { Interval.whole(0) } else { x.sub(y, digits) }
+}
+
+// Returns the range of a comparison, given that of its left side less its right.
+pub fn outcomes(relation: Relation, gap: Interval) -> Interval {
+  outcome(relation, gap.low.sign()).hull(outcome(relation, gap.high.sign()))
+}
+
+fn outcome(relation: Relation, sign: Int) -> Interval {
+  holds = match relation {
+    :below => sign < 0
+    :at_most => sign <= 0
+    :above => sign > 0
+    :at_least => sign >= 0
+  }
+
+  Interval.whole(if holds { 1 } else { 0 })
+}
+
+// Returns the arms that may be chosen. If only one may, it's both of them.
+pub fn arms(choice: Choice, condition: Interval) -> (Size, Size) {
+  (
+    if condition.is_zero() { choice.no } else { choice.yes },
+    if condition.has_zero() { choice.no } else { choice.yes },
+  )
 }
 
 pub fn out_of_range(step: Size, world: World) -> Obstacle {
@@ -95,13 +127,20 @@ pub fn zero_result(step: Size, range: Interval, digits: Digits) -> Obstacle {
   Obstacle { hazard: :zero_result, step, world: :exact, spread: range.width(digits) }
 }
 
-// Returns a range for the true value of each step, or fails with an Obstacle.
-pub fn exact_ranges(formula: Formula, box: [Interval], digits: Digits) -> List<Interval> {
-  claim if succeeds { result.size == formula.steps.size and formula.is_in_order() }
+// A range for the true value of each step. A comparison's gap is the range of its left side less
+// its right, and a choice's is that of its first arm less its second.
+pub data Truth { ranges: List<Interval>, gaps: List<Interval?> }
+
+// Fails with an Obstacle if a step has no range.
+pub fn exact_ranges(formula: Formula, box: [Interval], digits: Digits) -> Truth {
+  claim if succeeds {
+    result.ranges.size == formula.steps.size and formula.is_in_order()
+  }
+
   claim if succeeds {
     every run: Run {
       if boxes.holds(box, run.inputs) and run.is_true_to(formula) {
-        meaning.is_safe(formula, run.exact) and all_hold(result, run.exact)
+        meaning.is_safe(formula, run.exact) and all_hold(result.ranges, run.exact)
       }
     }
   }
@@ -119,11 +158,16 @@ pub fn exact_ranges(formula: Formula, box: [Interval], digits: Digits) -> List<I
     known.advance(step.operation, box, digits) catch OutOfRange {} { fail out_of_range(at, :exact) }
   }
 
-  known.ranges
+  Truth { ranges: known.ranges, gaps: known.gaps }
 }
 
 // What's known of each step so far. A box that's a single point needs no models.
-data Known { is_point: Bool, ranges: List<Interval> = [], models: List<Model> = [] }
+data Known {
+  is_point: Bool,
+  ranges: List<Interval> = [],
+  gaps: List<Interval?> = [],
+  models: List<Model> = [],
+}
 
 spec fn Known.is_right(self, box: [Interval], run: Run) -> Bool {
   all_hold(@ranges, run.exact)
@@ -167,6 +211,14 @@ fn Known.advance(edit self, operation: Operation, box: [Interval], digits: Digit
   }
 
   var range = next_range(operation, @ranges, box, :exact, digits)
+  var gap: Interval? = none
+  if operation is :choose(choice) { gap = @gap(choice.yes, choice.no, digits) }
+  if operation is :compare(Comparison { relation, left, right }) {
+    between = @gap(left, right, digits)
+    range = outcomes(relation, between)
+    gap = between
+  }
+
   if not @is_point {
     model = next_model(operation, @models, @ranges, range, taylor.degree_for(box.size), digits)
     prove every run: Run {
@@ -180,6 +232,17 @@ fn Known.advance(edit self, operation: Operation, box: [Interval], digits: Digit
   }
 
   @ranges.push(range)
+  @gaps.push(gap)
+}
+
+// Returns the range of one step less another, allowing for what they have in common.
+fn Known.gap(self, left: Size, right: Size, digits: Digits) -> Interval {
+  plain = difference(@ranges, left, right, digits)
+  if @is_point {
+    plain
+  } else {
+    plain.intersect(@models[right].neg().add(@models[left]).range())
+  }
 }
 
 // Returns a model of the next step, whose value is known to be in `range`.
@@ -222,6 +285,11 @@ fn next_model(
     :binary(:subtract, left, right) => models[right].neg().add(models[left])
     :binary(:multiply, left, right) => models[left].mul(models[right])
     :binary(:divide, left, right) => models[left].div(models[right], ranges[right])
+    :compare(_) => none
+    :choose(choice) => {
+      (first, second) = arms(choice, ranges[choice.condition])
+      if first == second { models[first] } else { none }
+    }
   }
 
   // Over a wide box, a model may leave out more than the plain range does.

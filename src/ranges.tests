@@ -2,7 +2,7 @@ import ./samples { formula_of }
 
 fn range_of(lines: Str) -> Text {
   formula = formula_of(lines)
-  ranges = exact_ranges(formula, whole_box(formula), 30) catch obstacle {
+  Truth { ranges, .. } = exact_ranges(formula, whole_box(formula), 30) catch obstacle {
     return "{obstacle.hazard} in {formula.steps[obstacle.step].text}"
   }
 
@@ -24,4 +24,13 @@ test "a range follows what two operands have in common" {
     == "[0, 0]"
   expect range_of("input x in [1e6, 1.01e6]; y = sqrt(x + 1) - sqrt(x)") == "[4.975e-4, 5e-4]"
   expect range_of("input x in [1000, 1001]; y = 1 / x - 1 / (x + 1)") == "[9.97e-7, 9.991e-7]"
+}
+
+test "each comparison decides a tie in its own way" {
+  (relation, expected) = each(("<", "[2, 2]"), ("<=", "[1, 2]"), (">", "[1, 2]"), (">=", "[1, 1]"))
+  expect range_of("input x in [3, 4]; y = if(x {relation} 3, 1, 2)") == expected
+}
+
+test "a comparison follows what its sides have in common" {
+  expect range_of("input x in [1, 1e6]; y = if(x < x + 1, 1, 2)") == "[1, 1]"
 }

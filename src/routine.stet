@@ -1,6 +1,6 @@
 // Reads the file that describes a routine. README.md gives its format.
 import scan { ParseError, Scanner }
-import ./expression { Builder, read_name, read_number }
+import ./expression { Builder, read_name, read_number, token_start }
 import ./formula { Formula, Input }
 import ./goal { Goal, Measure }
 import ./interval { Interval }
@@ -170,9 +170,4 @@ fn read_goal(edit source: Scanner) -> Goal {
   }
 
   fail source.error_at(start, "expected a goal such as 10 digits, relative 1e-9 or absolute 1e-9")
-}
-
-fn token_start(edit source: Scanner) -> Size {
-  _ = source.skip_to_token()
-  source.offset()
 }

@@ -14,6 +14,7 @@ pub const term_digits = 18
 
 // `steep_root` is the error that a square root makes of its operand's near zero, where the root has
 // no slope to multiply by. The others are a step's own rounding, measured one way or the other.
+// choices.stet says what they are for a step that doesn't round.
 pub type Kind = steep_root | absolute | relative
 
 pub data Source { step: Size, kind: Kind }

@@ -38,7 +38,7 @@ pub fn answer_order(held: Registers, operation: Operation) -> Int? {
 
   orders = held.least_orders
   match operation {
-    :input(_) | :constant(_) => none
+    :input(_) | :constant(_) | :compare(_) | :choose(_) => none
     :unary(:negate | :abs, x) => orders[x]
     :unary(:sqrt, x) => (try orders[x]).floor_div(2)
     :binary(:multiply, x, y) => (try orders[x]) + (try orders[y])

@@ -70,6 +70,7 @@ spec fn Trace.is_ready(self, run: Run, noise: Unknowns, at: Int, operation: Oper
       :input(_) | :constant(_) => true
       :unary(_, x) => @knows(run, noise, x)
       :binary(_, x, y) => @knows(run, noise, x) and @knows(run, noise, y)
+      :compare(_) | :choose(_) => false
     }
 }
 

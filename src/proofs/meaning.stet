@@ -34,7 +34,7 @@ spec fn Run.starts(
 
 spec fn Run.takes_step(self, operation: Operation, calculator: Machine, at: Int) -> Bool {
   item(@exact, at) == answer_of(operation, @inputs, @exact)
-    and calculator.stores(@answer(operation), item(@computed, at))
+    and @gives(operation, calculator, item(@computed, at))
 }
 
 proof fn has_start(formula: Formula, calculator: Machine, inputs: [Real], count: Int) {
@@ -61,7 +61,8 @@ proof fn has_start(formula: Formula, calculator: Machine, inputs: [Real], count:
         any run: Run { run.starts(formula, calculator, inputs, count) }
       }
     } by {
-      held = calculator.after_underflow(rounded)
+      stored = calculator.after_underflow(rounded)
+      held = if is_rounded(operation) { stored } else { start.answer(operation) }
       longer = Run {
         inputs: start.inputs,
         exact: start.exact + [truth],

@@ -1,0 +1,81 @@
+// Follows errors through comparisons and choices.
+//
+// A comparison's value is 1 or 0, so its error is 1 or -1 if the calculator decides it the other
+// way. A choice has the error of the arm that the calculator takes, plus its comparison's error
+// times the gap between the arms' true values.
+part of errors
+
+// `plain` is the range that the comparison has by the calculator's ranges of its sides.
+fn Trace.compared(self, at: Size, comparison: Comparison, plain: Interval) -> Entry {
+  Comparison { relation, left, right } = comparison
+  exact = @exact[at]
+  gap = @gaps[at] else panic("a comparison has a gap")
+  error = @absolute[right].neg().plus(@absolute[left])
+  if error.is_zero() {
+    errors = with_own(at, exact, Terms.zero(), Number(0))
+    return Entry { register: outcome_register(exact), errors }
+  }
+
+  mine = if plain.is_point() {
+    plain
+  } else {
+    ranges.outcomes(relation, gap.add(error.range(), @digits))
+  }
+
+  Entry { register: outcome_register(mine), errors: errors_between(at, exact, mine) }
+}
+
+fn outcome_register(take range: Interval) -> Register {
+  Register { range, length: 0, least_order: none, is_constant: false }
+}
+
+// `mine` is the range of the arms that the calculator may take.
+fn Trace.chosen(self, at: Size, choice: Choice, mine: Interval) -> Entry {
+  (first, second) = ranges.arms(choice, @computed.ranges[choice.condition])
+  register = @computed.either(first, second, mine)
+  gap = @gaps[at] else panic("a choice has a gap")
+  detour = @absolute[choice.condition].times(gap)
+  if first == second {
+    return Entry { register, errors: @errors_of_arm(at, first, detour) }
+  }
+
+  Entry { register, errors: @errors_of_either(at, first, second, detour) }
+}
+
+// `detour` is the true value of the calculator's arm, less that of the truth's.
+fn Trace.errors_of_arm(self, at: Size, arm: Size, detour: Terms) -> Errors {
+  exact = @exact[at]
+  absolute = @absolute[arm].plus(detour)
+  relative = if detour.is_zero() { @relative[arm] } else { none }
+  Errors { exact, absolute, relative: tighter_relative(relative, absolute, exact) }
+}
+
+// No run has the roundings of both arms, so the choice has one term, as large as the worse arm's.
+fn Trace.errors_of_either(self, at: Size, first: Size, second: Size, detour: Terms) -> Errors {
+  absolute = greater(@absolute[first].total, @absolute[second].total)
+  relative = match (@relative[first], @relative[second]) {
+    (some(a), some(b)) if detour.is_zero() => some(greater(a.total, b.total))
+    else => none
+  }
+
+  with_own(at, @exact[at], detour, absolute, relative)
+}
+
+// Returns the errors of a step of which only the two ranges are known.
+fn errors_between(at: Size, exact: Interval, mine: Interval) -> Errors {
+  with_own(at, exact, Terms.zero(), mine.sub(exact, term_digits).magnitude())
+}
+
+// Adds a term of the step's own to the error that it carries. `part` limits their sum as a part of
+// the true value, if that's known.
+fn with_own(
+  at: Size,
+  exact: Interval,
+  take carried: Terms,
+  own: Number,
+  part: Number? = none,
+) -> Errors {
+  absolute = absolute_with_rounding(carried, at, own)
+  relative = part.map(size => Terms.single(Source { step: at, kind: :relative }, size))
+  Errors { exact, absolute, relative: tighter_relative(relative, absolute, exact) }
+}
