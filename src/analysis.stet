@@ -145,7 +145,7 @@ fn upper_bound_in(box: InputBox, formula: Formula, effort: Effort, end: End) -> 
     }
   }
 
-  range = ranges.exact_ranges(formula, box, effort.digits).ranges[formula.steps.size - 1]
+  range = ranges.result_range(formula, box, effort.digits)
   if end == :low { range.neg().high } else { range.high }
 }
 

@@ -91,7 +91,9 @@ fn search_in(whole: InputBox, formula: Formula, effort: Effort) -> Search {
 fn magnification(formula: Formula, box: InputBox, digits: Digits) -> Number {
   last = formula.steps.size - 1
   :binary(operator, left, right) = formula.steps[last].operation else panic("the step is a sum")
-  values = ranges.exact_ranges(formula, box, digits).ranges
+  truth = ranges.exact_ranges(formula, box, digits)
+  truth.flow(formula).check()
+  values = truth.ranges
   (a, sum) = (values[left], values[last])
   b = if operator == :subtract { values[right].neg() } else { values[right] }
   if a.mul(b, 1).low.sign() >= 0 { return Number(1) }

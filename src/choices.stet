@@ -8,8 +8,12 @@ part of errors
 // `plain` is the range that the comparison has by the calculator's ranges of its sides.
 fn Trace.compared(self, at: Size, comparison: Comparison, plain: Interval) -> Entry {
   Comparison { relation, left, right } = comparison
+  if not @can_measure(at, [left, right]) {
+    return Entry { register: outcome_register(plain), errors: none }
+  }
+
   exact = @exact[at]
-  gap = @gaps[at] else panic("a comparison has a gap")
+  gap = @truth.gaps[at] else panic("a comparison has a gap")
   error = @absolute[right].neg().plus(@absolute[left])
   if error.is_zero() {
     errors = with_own(at, exact, Terms.zero(), Number(0))
@@ -32,17 +36,30 @@ fn outcome_register(take range: Interval) -> Register {
 // `mine` is the range of the arms that the calculator may take.
 fn Trace.chosen(self, at: Size, choice: Choice, mine: Interval) -> Entry {
   (first, second) = ranges.arms(choice, @computed.ranges[choice.condition])
-  register = @computed.either(first, second, mine)
-  gap = @gaps[at] else panic("a choice has a gap")
-  detour = @absolute[choice.condition].times(gap)
-  if first == second {
-    return Entry { register, errors: @errors_of_arm(at, first, detour) }
+  Entry {
+    register: @computed.either(first, second, mine),
+    errors: @errors_of_choice(at, choice, mine),
   }
-
-  Entry { register, errors: @errors_of_either(at, first, second, detour) }
 }
 
-// `detour` is the true value of the calculator's arm, less that of the truth's.
+fn Trace.errors_of_choice(self, at: Size, choice: Choice, mine: Interval) -> Errors? {
+  if not @can_measure(at, [choice.condition]) { return none }
+  (first, second) = ranges.arms(choice, @computed.ranges[choice.condition])
+  if @can_measure(at, [first, second]) and @detour(at, choice) is some(detour) {
+    if first == second { return @errors_of_arm(at, first, detour) }
+    return @errors_of_either(at, first, second, detour)
+  }
+
+  // The calculator may take an arm that has no true value.
+  errors_between(at, @exact[at], mine)
+}
+
+// Returns the true value of the calculator's arm, less that of the truth's.
+fn Trace.detour(self, at: Size, choice: Choice) -> Terms? {
+  slip = @absolute[choice.condition]
+  if slip.is_zero() { slip } else { slip.times(try @truth.gaps[at]) }
+}
+
 fn Trace.errors_of_arm(self, at: Size, arm: Size, detour: Terms) -> Errors {
   exact = @exact[at]
   absolute = @absolute[arm].plus(detour)

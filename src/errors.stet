@@ -7,6 +7,7 @@
 // then one for each measure of its rounding.
 import ./boxes
 import ./exactness { Length, Register, Registers }
+import ./flow { Flow }
 import ./formula { Choice, Comparison, Formula, Operation }
 import ./interval { Interval }
 import ./machine { Machine, is_as_known }
@@ -14,7 +15,7 @@ import ./math/decimals { has_length }
 import ./math/real { Real, Unknowns, whole }
 import ./meaning { Run, answer_of, is_defined, item }
 import ./number { Digits, Number, OutOfRange, greater, lesser }
-import ./ranges
+import ./ranges { Obstacle, Truth }
 import ./terms { Source, Terms, extended, extends, term_digits }
 import ./underflow
 
@@ -44,16 +45,17 @@ pub spec fn Errors.cover(self, run: Run) -> Bool {
     }
 }
 
-// `exact`, `gaps` and `last_uses` cover every step, and the other lists grow a step at a time.
+// `truth`, `exact` and `last_uses` cover every step, and the other lists grow a step at a time.
 type Trace {
   formula: read Formula,
   box: [Interval],
   machine: Machine,
   digits: Digits,
-  exact: List<Interval>,
-  gaps: List<Interval?>,
+  truth: read Truth,
+  exact: [Interval],  // the truth's ranges
   last_uses: List<Size>,
   computed: Registers = Registers {},
+  is_measured: List<Bool> = [],  // a step only has errors if it has a range in both worlds
   absolute: List<Terms> = [],
   relative: List<Terms?> = [],
   underflows: List<Size> = [],
@@ -72,13 +74,14 @@ pub fn errors_over(formula: Formula, box: [Interval], machine: Machine, digits: 
   claim if succeeds { (result.relative is none) == result.exact.holds(whole(0)) }
 
   truth = ranges.exact_ranges(formula, box, digits)
+  truth.flow(formula).check()
   var trace = Trace {
     formula,
     box,
     machine,
     digits,
+    truth,
     exact: truth.ranges,
-    gaps: truth.gaps,
     last_uses: formula.last_uses(),
   }
 
@@ -95,12 +98,21 @@ pub fn errors_over(formula: Formula, box: [Interval], machine: Machine, digits: 
       if boxes.holds(box, run.inputs) and run.follows(formula, machine) { trace.explains(run, at) }
     }
 
-    trace.advance(at, step.operation) catch OutOfRange {} {
-      fail ranges.out_of_range(at, :computed)
+    trace.advance(at, step.operation) catch e {
+      obstacle = match e {
+        Obstacle(met) => met
+        OutOfRange(_) => ranges.out_of_range(at, :computed)
+      }
+
+      if not formula.has_branch() { fail obstacle }
+      trace.computed.skip(obstacle)
+      trace.record(at, step.operation, none)
     }
   }
 
+  trace.flow().check()
   last = formula.steps.size - 1
+  if not trace.is_measured[last] { panic("the result has a range in both worlds") }
   found = Errors {
     exact: trace.exact[last],
     absolute: trace.absolute[last],
@@ -117,6 +129,15 @@ pub fn errors_over(formula: Formula, box: [Interval], machine: Machine, digits: 
   found
 }
 
+fn Trace.flow(self) -> Flow {
+  Flow {
+    formula: @formula,
+    world: :computed,
+    ranges: @computed.ranges,
+    obstacles: @computed.obstacles,
+  }
+}
+
 fn Trace.advance(edit self, at: Size, operation: Operation) {
   proved require at < @formula.steps.size and identical(operation, @formula.steps[at].operation)
   claim identical(@exact, old @exact), @is_for(old @formula, old @box, old @machine)
@@ -131,24 +152,44 @@ fn Trace.advance(edit self, at: Size, operation: Operation) {
     }
   }
 
-  unrounded = ranges.next_range(operation, @computed.ranges, @box, :computed, @digits)
+  unrounded = @flow().next_range(operation, @box, @digits)
   Entry { register, errors, may_underflow } = match operation {
     :compare(comparison) => @compared(at, comparison, unrounded)
     :choose(choice) => @chosen(at, choice, unrounded)
     else => @rounded(at, operation, unrounded)
   }
 
-  @forget_operands(at, operation)
   @computed.push(register)
-  @relative.push(errors.relative)
-  @absolute.push(errors.absolute)
+  @record(at, operation, errors)
   if may_underflow { @underflows.push(at) }
 }
 
+fn Trace.record(edit self, at: Size, operation: Operation, take errors: Errors?) {
+  @forget_operands(at, operation)
+  @is_measured.push(errors is not none)
+  if take errors is some(found) {
+    @relative.push(found.relative)
+    @absolute.push(found.absolute)
+  } else {
+    @relative.push(none)
+    @absolute.push(Terms.zero())
+  }
+}
+
+// Whether a step's errors can be worked out from those of these operands.
+fn Trace.can_measure(self, at: Size, operands: [Size]) -> Bool {
+  @truth.obstacles[at] is none and operands.all(operand => @is_measured[operand])
+}
+
 // All that a trace learns of one step.
-data Entry { register: Register, errors: Errors, may_underflow: Bool = false }
+data Entry { register: Register, errors: Errors?, may_underflow: Bool = false }
 
 fn Trace.rounded(self, at: Size, operation: Operation, unrounded: Interval) -> Entry {
+  if not @can_measure(at, operation.operands()) {
+    Held { register, may_underflow, .. } = @store(operation, unrounded)
+    return Entry { register, errors: none, may_underflow }
+  }
+
   carried = @carried(at, operation, unrounded)
   answer = carried.narrow(unrounded, @digits)
   Held { register, change, may_underflow } = @store(operation, answer)

@@ -7,6 +7,7 @@ import ./math/decimals { ends_by, has_length }
 import ./math/real { Real, whole }
 import ./meaning { answer_of, are_short_enough }
 import ./number { Digits, Number }
+import ./ranges { Obstacle }
 
 // A value of length n is a whole number that's within 10^n of zero, times a power of ten. So a
 // number of three digits has length 3, and a power of ten has length 0.
@@ -27,6 +28,7 @@ pub data Registers {
   lengths: List<Length> = [],
   least_orders: List<Int?> = [],  // as in underflow.stet, or none if there are no exponents
   is_constant: List<Bool> = [],
+  obstacles: List<Obstacle?> = [],  // nothing else is known of a step that has one
 }
 
 // Whether the registers are right about the first of these values.
@@ -80,6 +82,15 @@ pub fn Registers.push(edit self, take register: Register) {
   @lengths.push(length)
   @least_orders.push(least_order)
   @is_constant.push(is_constant)
+  @obstacles.push(none)
+}
+
+pub fn Registers.skip(edit self, take obstacle: Obstacle) {
+  @ranges.push(Interval.whole(0))
+  @lengths.push(0)
+  @least_orders.push(none)
+  @is_constant.push(false)
+  @obstacles.push(obstacle)
 }
 
 // Returns the register of a value in `range` that's a copy of one of two steps.

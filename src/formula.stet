@@ -36,6 +36,8 @@ pub data Step { operation: Operation, line: Int, text: Text }
 // The last step gives the result.
 pub data Formula { inputs: List<Input>, steps: List<Step> } where steps.size > 0
 
+pub fn Formula.has_branch(self) -> Bool { @steps.any(step => step.operation is :choose(_)) }
+
 pub spec fn Formula.is_in_order(self) -> Bool {
   every at in 0..@steps.size { @steps[at].operation.uses_only_before(at) }
 }

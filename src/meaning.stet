@@ -8,7 +8,8 @@ import ./math/real { Real, whole }
 
 part proofs/meaning
 
-// One choice of the inputs, with each step's true value and what the calculator gets for it.
+// One choice of the inputs, with each step's true value and what the calculator gets for it. A step
+// that doesn't run has the values that it would have had, which never reach the result.
 pub spec data Run { inputs: List<Real>, exact: List<Real>, computed: List<Real> }
 
 pub inline spec fn item(values: [Real], at: Int) -> Real {
@@ -55,9 +56,27 @@ pub spec fn is_defined(operation: Operation, values: [Real]) -> Bool {
   true
 }
 
-// Whether no step divides by zero or takes the root of a negative number.
+// Whether an operation needs a step's value. A choice only needs the arm that it takes.
+pub spec fn needs(operation: Operation, values: [Real], step: Int) -> Bool {
+  :choose(choice) = operation else return operation.uses(step)
+  step == choice.condition or step == chosen_arm(choice, values)
+}
+
+// Whether a step runs: it's the last one, or a step that runs needs it.
+pub spec fn runs(formula: Formula, values: [Real], step: Int) -> Bool {
+  decreases formula.steps.size - step
+
+  step == formula.steps.size - 1
+    or step >= 0 and any user in step + 1..formula.steps.size {
+      needs(formula.steps[user].operation, values, step) and runs(formula, values, user)
+    }
+}
+
+// Whether no step that runs divides by zero or takes the root of a negative number.
 pub spec fn is_safe(formula: Formula, values: [Real]) -> Bool {
-  every at in 0..formula.steps.size { is_defined(formula.steps[at].operation, values) }
+  every at in 0..formula.steps.size {
+    if runs(formula, values, at) { is_defined(formula.steps[at].operation, values) }
+  }
 }
 
 // Whether each input has no more digits than it was declared to have.
@@ -101,9 +120,11 @@ pub spec fn Run.true_result(self) -> Real { item(@exact, @exact.size - 1) }
 pub spec fn Run.error(self) -> Real { item(@computed, @computed.size - 1).sub(@true_result()) }
 
 pub spec fn Run.is_safe(self, formula: Formula, machine: Machine) -> Bool {
-  is_safe(formula, @exact)
-    and is_safe(formula, @computed)
-    and every at in 0..@computed.size { not machine.overflows(@computed[at]) }
+  is_safe(formula, @exact) and is_safe(formula, @computed) and every at in 0..formula.steps.size {
+    if runs(formula, @computed, at) and is_rounded(formula.steps[at].operation) {
+      not machine.overflows(item(@computed, at))
+    }
+  }
 }
 
 pub spec fn Run.is_in_ranges(self, formula: Formula) -> Bool {

@@ -1,5 +1,6 @@
 // The range of each step of a formula, when its inputs range over a box.
 import ./boxes { InputBox }
+import ./flow { Flow }
 import ./formula { Choice, Comparison, Formula, Operation, Relation }
 import ./interval { Interval }
 import ./math/real { Real, Unknowns, whole }
@@ -129,9 +130,20 @@ pub fn zero_result(step: Size, range: Interval, digits: Digits) -> Obstacle {
 
 // A range for the true value of each step. A comparison's gap is the range of its left side less
 // its right, and a choice's is that of its first arm less its second.
-pub data Truth { ranges: List<Interval>, gaps: List<Interval?> }
+pub data Truth { ranges: List<Interval>, obstacles: List<Obstacle?>, gaps: List<Interval?> }
 
-// Fails with an Obstacle if a step has no range.
+pub fn Truth.flow(self, formula: Formula) -> Flow {
+  Flow { formula, world: :exact, ranges: @ranges, obstacles: @obstacles }
+}
+
+// Returns a range for the true result, or fails with an Obstacle.
+pub fn result_range(formula: Formula, box: [Interval], digits: Digits) -> Interval {
+  truth = exact_ranges(formula, box, digits)
+  truth.flow(formula).check()
+  truth.ranges[formula.steps.size - 1]
+}
+
+// Without a branch every step runs, so then this fails at the first Obstacle.
 pub fn exact_ranges(formula: Formula, box: [Interval], digits: Digits) -> Truth {
   claim if succeeds {
     result.ranges.size == formula.steps.size and formula.is_in_order()
@@ -155,16 +167,25 @@ pub fn exact_ranges(formula: Formula, box: [Interval], digits: Digits) -> Truth 
       }
     }
 
-    known.advance(step.operation, box, digits) catch OutOfRange {} { fail out_of_range(at, :exact) }
+    known.advance(formula, step.operation, box, digits) catch e {
+      obstacle = match e {
+        Obstacle(met) => met
+        OutOfRange(_) => out_of_range(at, :exact)
+      }
+
+      if not formula.has_branch() { fail obstacle }
+      known.skip(obstacle, digits)
+    }
   }
 
-  Truth { ranges: known.ranges, gaps: known.gaps }
+  Truth { ranges: known.ranges, obstacles: known.obstacles, gaps: known.gaps }
 }
 
 // What's known of each step so far. A box that's a single point needs no models.
 data Known {
   is_point: Bool,
   ranges: List<Interval> = [],
+  obstacles: List<Obstacle?> = [],
   gaps: List<Interval?> = [],
   models: List<Model> = [],
 }
@@ -196,7 +217,20 @@ spec fn point_of(box: [Interval], inputs: [Real]) -> Unknowns {
   }
 }
 
-fn Known.advance(edit self, operation: Operation, box: [Interval], digits: Digits) {
+fn Known.skip(edit self, take obstacle: Obstacle, digits: Digits) {
+  if not @is_point { @models.push(Model.constant(Interval.whole(0), 1, digits)) }
+  @ranges.push(Interval.whole(0))
+  @obstacles.push(obstacle)
+  @gaps.push(none)
+}
+
+fn Known.advance(
+  edit self,
+  formula: Formula,
+  operation: Operation,
+  box: [Interval],
+  digits: Digits,
+) {
   spec at = old @ranges.size
   claim if succeeds { @ranges.size == at + 1 }
   claim if succeeds {
@@ -210,9 +244,15 @@ fn Known.advance(edit self, operation: Operation, box: [Interval], digits: Digit
     }
   }
 
-  var range = next_range(operation, @ranges, box, :exact, digits)
+  earlier = Flow { formula, world: :exact, ranges: @ranges, obstacles: @obstacles }
+  var range = earlier.next_range(operation, box, digits)
   var gap: Interval? = none
-  if operation is :choose(choice) { gap = @gap(choice.yes, choice.no, digits) }
+  if operation is :choose(Choice { yes, no, .. })
+      and @obstacles[yes] is none
+      and @obstacles[no] is none {
+    gap = @gap(yes, no, digits)
+  }
+
   if operation is :compare(Comparison { relation, left, right }) {
     between = @gap(left, right, digits)
     range = outcomes(relation, between)
@@ -232,6 +272,7 @@ fn Known.advance(edit self, operation: Operation, box: [Interval], digits: Digit
   }
 
   @ranges.push(range)
+  @obstacles.push(none)
   @gaps.push(gap)
 }
 

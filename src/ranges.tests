@@ -2,11 +2,11 @@ import ./samples { formula_of }
 
 fn range_of(lines: Str) -> Text {
   formula = formula_of(lines)
-  Truth { ranges, .. } = exact_ranges(formula, whole_box(formula), 30) catch obstacle {
+  range = result_range(formula, whole_box(formula), 30) catch Obstacle(obstacle) {
     return "{obstacle.hazard} in {formula.steps[obstacle.step].text}"
   }
 
-  "{ranges[ranges.size - 1].widened(4)}"
+  "{range.widened(4)}"
 }
 
 test range_of {

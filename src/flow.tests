@@ -1,0 +1,41 @@
+import ./errors { errors_over }
+import ./machine { Exponents, Machine }
+import ./notation
+import ./samples { formula_of }
+
+const calculator = Machine {
+  precision: 4,
+  rounding: :half_even,
+  exponents: Exponents { low: -9, high: 9 },
+}
+
+// The true t is above 0.3333 and the true u is 0. On the calculator they're 0.3333 and -4e-5.
+fn bound_of(lines: Str) -> Text {
+  formula = formula_of("t = 1/3; u = 1.00004 - 1 - 4e-5; {lines}")
+  found = errors_over(formula, ranges.whole_box(formula), calculator, 30) catch Obstacle(met) {
+    return "{met.world} {met.hazard} in {formula.steps[met.step].text}"
+  }
+
+  notation.write_bound(found.absolute.total)
+}
+
+test "no hazard counts in an arm that isn't taken" {
+  hazard = each("1/0", "sqrt(-1)", "1e6*1e6", "1e999999999*1e999999999", "if(1/0 < 1, 2, 3)", "x")
+  expect bound_of("input x in [1, 1e20]; q = {hazard}; y = if(1 < 2, 7, q + 1)") == "0"
+}
+
+test bound_of {
+  "q = 1/0; y = if(1 < 2, 7, q) + q"          => "exact zero_divisor in 1/0"
+  "y = if(1 < 2, 7, 1/0) + if(1 > 2, 7, 1/0)" => "exact zero_divisor in 1/0"
+  "y = if(1/0 < 2, 7, 7)"                     => "exact zero_divisor in 1/0"
+  "y = if(1e6*1e6 < 2, 7, 7)"                 => "computed overflow in 1e6*1e6"
+  "y = if(t > 0.3333, 1/0, 2)"                => "exact zero_divisor in 1/0"
+  "y = if(t > 0.3333, 2, 1/0)"                => "computed zero_divisor in 1/0"
+  "y = if(t > 0.3333, 2, sqrt(-1))"           => "computed negative_root in sqrt(-1)"
+}
+
+test "a hazard in one world doesn't count in an arm that only the other takes" {
+  expect bound_of("y = if(t > 0.3333, 1e6*1e6/1e9, 1)") == "999"
+  expect bound_of("y = if(u < 0, 1/u, 0)") == "25000"
+  expect bound_of("y = if(u < 0, if(1/u < 0, 3, 1/0), 0)") == "3"
+}
