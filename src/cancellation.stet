@@ -92,7 +92,7 @@ fn magnification(formula: Formula, box: InputBox, digits: Digits) -> Number {
   last = formula.steps.size - 1
   :binary(operator, left, right) = formula.steps[last].operation else panic("the step is a sum")
   truth = ranges.exact_ranges(formula, box, digits)
-  truth.flow(formula).check()
+  truth.flow(formula).check(digits)
   values = truth.ranges
   (a, sum) = (values[left], values[last])
   b = if operator == :subtract { values[right].neg() } else { values[right] }

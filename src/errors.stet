@@ -74,7 +74,7 @@ pub fn errors_over(formula: Formula, box: [Interval], machine: Machine, digits: 
   claim if succeeds { (result.relative is none) == result.exact.holds(whole(0)) }
 
   truth = ranges.exact_ranges(formula, box, digits)
-  truth.flow(formula).check()
+  truth.flow(formula).check(digits)
   var trace = Trace {
     formula,
     box,
@@ -110,7 +110,7 @@ pub fn errors_over(formula: Formula, box: [Interval], machine: Machine, digits: 
     }
   }
 
-  trace.flow().check()
+  trace.flow().check(digits)
   last = formula.steps.size - 1
   if not trace.is_measured[last] { panic("the result has a range in both worlds") }
   found = Errors {
@@ -646,6 +646,7 @@ fn Trace.carried_relative(self, at: Size, operation: Operation) -> Terms? {
     :input(_) | :constant(_) => Terms.zero()
     :unary(:negate, x) => @relative[x]
     :unary(:abs, x) => relative_of_abs(try @relative[x], @ratio(x))
+    :unary(:sqrt, x) if @computed.ranges[x].low.sign() < 0 => none
     :unary(:sqrt, x) => relative_of_root(try @relative[x], @ratio(x))
     :binary(:add, x, y) =>
       @part_of_sum(x, @exact[y], @exact[at]).plus(@part_of_sum(y, @exact[x], @exact[at]))

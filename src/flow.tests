@@ -39,3 +39,44 @@ test "a hazard in one world doesn't count in an arm that only the other takes" {
   expect bound_of("y = if(u < 0, 1/u, 0)") == "25000"
   expect bound_of("y = if(u < 0, if(1/u < 0, 3, 1/0), 0)") == "3"
 }
+
+// d runs from -2 to 1.
+fn bound_with_d(lines: Str) -> Text {
+  bound_of("input x in [1, 2] digits 4; d = 2 - x*x; r = sqrt(d); {lines}")
+}
+
+test "a root may rely on a comparison of its operand" {
+  branch = each(
+    "if(d >= 0, r, 0)",
+    "if(d < 0, 0, r)",
+    "if(0 < d, 1 + r, 0)",
+    "if(1/4 >= d, 0, r)",
+    "if(d >= 0, if(x < 1.2, 1, r), 0)",
+    "if(d >= 0, r, 0) + if(d > 0.5, r, 1)",
+    "if(x > 3, r, if(d >= 0, r, 0))",
+    "if(d >= 0, if(r < 0.5, 1, 2), 0)",
+    "if(d < 0, sqrt(-d), r)",
+    "if(x*x <= 2, r, sqrt(x*x - 2))",
+    "sqrt(if(d < 0, 0, d))",
+    "sqrt(-if(d > 0, 0, d))",
+  )
+  expect not bound_with_d("y = {branch}").contains(" in ")
+}
+
+test "a root can't rely on a comparison that doesn't protect it" {
+  branch = each(
+    "if(d >= 0, 0, r)",
+    "if(d >= -1e-30, r, 0)",
+    "if(x >= 0, r, 0)",
+    "if(d >= 0, r, 0) + r",
+    "if(d >= 0, r, 0) + if(x > 1.2, r, 0)",
+    "if(r >= 0, r, 0)",
+    "if(x*x >= 2, r, 0)",
+  )
+  expect bound_with_d("y = {branch}") == "exact negative_root in sqrt(d)"
+  expect bound_with_d("y = if(d < 0.1, sqrt(-d), 0)") == "exact negative_root in sqrt(-d)"
+}
+
+test "a root's true operand may be negative where only the calculator takes it" {
+  expect bound_of("d = -u - 4e-6; y = if(d >= 0, sqrt(d), 0)") == "0.00633"
+}

@@ -18,6 +18,11 @@ pub table Relation | symbol: Str {
 // Its value is 1 if it holds, and otherwise 0.
 pub data Comparison { relation: Relation, left: Size, right: Size }
 
+// Returns the lesser side and then the greater, given whether the comparison holds.
+pub fn Comparison.sides_in_order(self, holds: Bool) -> (Size, Size) {
+  if holds == (@relation is :below | :at_most) { (@left, @right) } else { (@right, @left) }
+}
+
 // Its value is that of `yes` if the comparison at `condition` holds, and otherwise that of `no`.
 pub data Choice { condition: Size, yes: Size, no: Size }
 

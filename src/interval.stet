@@ -110,6 +110,28 @@ pub fn Interval.intersect(take self, other: Interval) -> Interval {
   Interval(greater(@low, other.low), lesser(@high, other.high))
 }
 
+// Moves each value that's below `floor` up to it.
+pub fn Interval.at_least(self, floor: Number) -> Interval {
+  claim every x: Real {
+    if @holds(x) {
+      result.holds(if x.is_below(floor.real()) { floor.real() } else { x })
+    }
+  }
+
+  Interval { low: greater(@low, floor), high: greater(@high, floor) }
+}
+
+// Moves each value that's above `ceiling` down to it.
+pub fn Interval.at_most(self, ceiling: Number) -> Interval {
+  claim every x: Real {
+    if @holds(x) {
+      result.holds(if ceiling.real().is_below(x) { ceiling.real() } else { x })
+    }
+  }
+
+  Interval { low: lesser(@low, ceiling), high: lesser(@high, ceiling) }
+}
+
 // Widens the range until each end has no more than `digits` digits.
 pub fn Interval.widened(self, digits: Digits) -> Interval {
   claim if succeeds {

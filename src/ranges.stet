@@ -60,9 +60,7 @@ pub fn next_range(
     :unary(:abs, operand) => earlier[operand].abs()
     :unary(:sqrt, operand) => {
       square = earlier[operand]
-      if square.low.sign() < 0 {
-        fail Obstacle { hazard: :negative_root, step, world, spread: square.width(digits) }
-      }
+      if square.low.sign() < 0 { fail negative_root(step, world, square, digits) }
 
       square.sqrt(digits)
     }
@@ -116,6 +114,10 @@ pub fn arms(choice: Choice, condition: Interval) -> (Size, Size) {
   )
 }
 
+pub fn negative_root(step: Size, world: World, square: Interval, digits: Digits) -> Obstacle {
+  Obstacle { hazard: :negative_root, step, world, spread: square.width(digits) }
+}
+
 pub fn out_of_range(step: Size, world: World) -> Obstacle {
   Obstacle { hazard: :out_of_range, step, world, spread: Number(0) }
 }
@@ -139,7 +141,7 @@ pub fn Truth.flow(self, formula: Formula) -> Flow {
 // Returns a range for the true result, or fails with an Obstacle.
 pub fn result_range(formula: Formula, box: [Interval], digits: Digits) -> Interval {
   truth = exact_ranges(formula, box, digits)
-  truth.flow(formula).check()
+  truth.flow(formula).check(digits)
   truth.ranges[formula.steps.size - 1]
 }
 
@@ -321,7 +323,8 @@ fn next_model(
     :unary(:abs, operand) if ranges[operand].low.sign() >= 0 => models[operand]
     :unary(:abs, operand) if ranges[operand].high.sign() <= 0 => models[operand].neg()
     :unary(:abs, _) => none
-    :unary(:sqrt, operand) => models[operand].sqrt(range)
+    :unary(:sqrt, operand) if ranges[operand].low.sign() >= 0 => models[operand].sqrt(range)
+    :unary(:sqrt, _) => none
     :binary(:add, left, right) => models[left].add(models[right])
     :binary(:subtract, left, right) => models[right].neg().add(models[left])
     :binary(:multiply, left, right) => models[left].mul(models[right])
