@@ -76,6 +76,11 @@ test "no run on a calculator with few exponents is outside what's reported" (see
   _ = check_case(model.cramped_case(edit rng), edit rng)
 }
 
+test "no run of a routine that branches is outside what's reported" (seed: u32) {
+  var rng = random.new(seed)
+  _ = check_case(model.branching_case(edit rng), edit rng)
+}
+
 test "most random routines get a report with bounds to be checked against" {
   set_time_limit(120s)
   var rng = random.new(1), bounded = 0

@@ -168,3 +168,10 @@ test "those routines often overflow, and often get bounds in spite of an underfl
 
   expect overflowing >= 30 and underflowing >= 30
 }
+
+test "no run of a routine that branches is outside its bounds" (seed: u32) {
+  var rng = random.new(seed)
+  for _ in 0..5 {
+    _ = check_bounds(model.branching_case(edit rng), 30, edit rng)
+  }
+}

@@ -82,6 +82,9 @@ type Line =
   | constant(mantissa: Int, exponent: Int)
   | call(function: Text, Size)
   | operator(Size, symbol: Text, Size)
+  | branch(Branch)
+
+data Branch { left: Size, symbol: Text, right: Size, yes: Size, no: Size }
 
 pub data Case { lines: List<Line>, precision: Int, rounding: Round, exponents: (Int, Int)? = none }
 
@@ -111,6 +114,42 @@ pub fn cramped_case(edit rng: Rng) -> Case {
   case = random_case(edit rng)
   low = pick(edit rng, [-8, -5, -4, -3, -2, -1, -1, 0, 1])
   Case { ..case, exponents: (low, max(low, pick(edit rng, [-1, 0, 1, 2, 3, 4, 6, 9]))) }
+}
+
+// A routine with up to four branches, which mostly compare a value with one that it can take.
+pub fn branching_case(edit rng: Rng) -> Case {
+  var case = if rng.below(3) == 0 { cramped_case(edit rng) } else { random_case(edit rng) }
+  for _ in 0..=rng.below(4) {
+    left = rng.below(case.lines.size)
+    case.add_threshold(left, edit rng)
+    right = if rng.below(4) > 0 { case.lines.size - 1 } else { rng.below(case.lines.size) }
+    earlier = case.lines.size - 2
+    match rng.below(6) {
+      0 => case.lines.push(:call("sqrt", left))
+      1 => case.lines.extend([:operator(left, "-", right), :call("sqrt", earlier + 2)])
+      2 => case.lines.extend([:call("-", left), :call("sqrt", earlier + 2)])
+      else => case.lines.push(random_operation(edit rng, case.lines.size))
+    }
+
+    (a, b) = (case.lines.size - 1, pick(edit rng, [earlier, earlier, left, right]))
+    (yes, no) = if rng.below(2) == 0 { (a, b) } else { (b, a) }
+    symbol = ["<", "<=", ">", ">="][rng.below(4)]
+    case.lines.push(:branch(Branch { left, symbol, right, yes, no }))
+    if rng.below(2) == 0 { case.lines.push(random_operation(edit rng, case.lines.size)) }
+  }
+
+  case
+}
+
+// Adds zero, or a constant that's near one of a line's values. A minus sign is a step, so it gets a
+// line of its own.
+fn Case.add_threshold(edit self, line: Size, edit rng: Rng) {
+  seen = Case { ..self, lines: @lines[..=line] }.run(edit rng).exact
+  value = if rng.below(4) == 0 { small(0) } else { seen else small(1) }
+  place = value.top.magnitude.decimal().size - value.bottom.magnitude.decimal().size - 7
+  units = value.abs().rounded(1 + rng.below(6), :half_even).mul(small(1, -place))
+  @lines.push(:constant(units.top.to_int() else panic("it has few digits"), place))
+  if value.top.negative { @lines.push(:call("-", @lines.size - 1)) }
 }
 
 fn random_operation(edit rng: Rng, count: Int) -> Line {
@@ -156,6 +195,7 @@ fn Line.operands(self) -> List<Size> {
     :input(_, _, _, _) | :constant(_, _) => []
     :call(_, operand) => [operand]
     :operator(left, _, right) => [left, right]
+    :branch(branch) => [branch.left, branch.right, branch.yes, branch.no]
   }
 }
 
@@ -222,6 +262,11 @@ fn extremes(line: Line, spans: [Span?]) -> List<F64>? {
         else => a / b
       }))
     }
+    :branch(branch) => {
+      if spans[branch.left] is none or spans[branch.right] is none { return none }
+      (x, y) = (try spans[branch.yes], try spans[branch.no])
+      [x.low, x.high, y.low, y.high]
+    }
   }
 }
 
@@ -243,13 +288,15 @@ pub fn Case.text(self, goal: Str = "2 digits") -> Text {
       :constant(mantissa, exponent) => "v{at} = {mantissa}e{exponent}\n"
       :call(function, operand) => "v{at} = {function}(v{operand})\n"
       :operator(left, symbol, right) => "v{at} = v{left} {symbol} v{right}\n"
+      :branch(Branch { left, symbol, right, yes, no }) =>
+        "v{at} = if(v{left} {symbol} v{right}, v{yes}, v{no})\n"
     })
   }
 
   text
 }
 
-// Either value is none if a step that it depends on overflows, divides by zero or takes a negative
+// Either value is none if a step that runs overflows, divides by zero or takes a negative
 // root.
 pub data Run {
   exact: Fraction?,
@@ -261,7 +308,7 @@ pub fn Run.error(self) -> Fraction? { (try @computed).sub(try @exact).abs() }
 
 // Runs the routine on random inputs, which are often at or near the ends of their ranges.
 pub fn Case.run(self, edit rng: Rng) -> Run {
-  var exact = List<Fraction?>(), computed = List<Fraction?>(), underflows = List<Int>()
+  var exact = List<Fraction?>(), computed = List<Fraction?>(), lost = List<Size>()
   first_line = @text().lines().size - @lines.size + 1
   for at, line in @lines {
     (truth, unrounded) = if line is :input(low, high, exponent, digits) {
@@ -275,12 +322,46 @@ pub fn Case.run(self, edit rng: Rng) -> Run {
     }
 
     held = @held(unrounded)
-    if held == small(0) and unrounded != small(0) { underflows.push(first_line + at) }
+    if held == small(0) and unrounded != small(0) { lost.push(at) }
     exact.push(truth)
     computed.push(held)
   }
 
-  Run { exact: exact[exact.size - 1], computed: computed[computed.size - 1], underflows }
+  run_by_calculator = @lines_run(computed)
+  Run {
+    exact: exact[exact.size - 1],
+    computed: computed[computed.size - 1],
+    underflows: lost.filter(at => run_by_calculator.has(at)).map(at => first_line + at),
+  }
+}
+
+fn Case.lines_run(self, values: [Fraction?]) -> Set<Int> {
+  var needed = Set.of([@lines.size - 1])
+  for at, line in reverse @lines {
+    if not needed.has(at) { continue }
+    if line is :branch(branch) {
+      needed.extend([branch.left, branch.right])
+      if branch.arm(values) is some(arm) { needed.add(arm) }
+    } else {
+      needed.extend(line.operands())
+    }
+  }
+
+  needed
+}
+
+fn Branch.holds(self, values: [Fraction?]) -> Bool? {
+  (x, y) = (try values[@left], try values[@right])
+  match @symbol {
+    "<" => not y.is_at_most(x)
+    "<=" => x.is_at_most(y)
+    ">" => not x.is_at_most(y)
+    else => y.is_at_most(x)
+  }
+}
+
+fn Branch.arm(self, values: [Fraction?]) -> Size? {
+  if try @holds(values) { @yes } else { @no }
 }
 
 fn answer(line: Line, values: [Fraction?]) -> Fraction? {
@@ -304,6 +385,7 @@ fn answer(line: Line, values: [Fraction?]) -> Fraction? {
         else => if y.top.is_zero() { none } else { x.div(y) }
       }
     }
+    :branch(branch) => values[try branch.arm(values)]
   }
 }
 
