@@ -152,15 +152,15 @@ fn upper_bound_in(box: InputBox, formula: Formula, effort: Effort, end: End) -> 
 fn breakdown_of(search: Search, routine: Routine, measure: Measure, effort: Effort) -> Breakdown? {
   :bounded(total) = search.worst.outcome else return none
   box = search.worst.box
-  (terms, underflows) = (
+  (terms, found) = (
     error_in(box, routine.formula, routine.machine, measure, effort),
-    errors_over(routine.formula, box, routine.machine, effort.digits).underflows,
+    errors_over(routine.formula, box, routine.machine, effort.digits),
   ) catch Obstacle(_) {
     panic("the search found a bound for this box")
   }
 
-  var shares =
-    terms.by_step().map((step, size) => Share { step, size, may_underflow: underflows.has(step) })
+  var shares = terms.by_step(found.stand_ins)
+    .map((step, size) => Share { step, size, may_underflow: found.underflows.has(step) })
   shares.sort_with((a, b) => b.size.is_below(a.size))
   Breakdown { measure, box, total, shares }
 }

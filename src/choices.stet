@@ -51,7 +51,12 @@ fn Trace.errors_of_choice(self, at: Size, choice: Choice, mine: Interval) -> Err
   }
 
   // The calculator may take an arm that has no true value.
-  errors_between(at, @exact[at], mine)
+  stand_in = StandIn {
+    source: Source { step: at, kind: :absolute },
+    terms: @absolute[choice.condition],
+  }
+
+  Errors { ..errors_between(at, @exact[at], mine), stand_ins: [stand_in] }
 }
 
 // Returns the true value of the calculator's arm, less that of the truth's.
@@ -67,15 +72,26 @@ fn Trace.errors_of_arm(self, at: Size, arm: Size, detour: Terms) -> Errors {
   Errors { exact, absolute, relative: tighter_relative(relative, absolute, exact) }
 }
 
-// No run has the roundings of both arms, so the choice has one term, as large as the worse arm's.
+// No run has the roundings of both arms, so one term stands in for those of the worse.
 fn Trace.errors_of_either(self, at: Size, first: Size, second: Size, detour: Terms) -> Errors {
-  absolute = greater(@absolute[first].total, @absolute[second].total)
+  absolute = worse(@absolute[first], @absolute[second])
   relative = match (@relative[first], @relative[second]) {
-    (some(a), some(b)) if detour.is_zero() => some(greater(a.total, b.total))
+    (some(a), some(b)) if detour.is_zero() => some(worse(a, b))
     else => none
   }
 
-  with_own(at, @exact[at], detour, absolute, relative)
+  var stand_ins: List<StandIn> = [
+    StandIn { source: Source { step: at, kind: :absolute }, terms: absolute },
+  ]
+  if relative is some(terms) {
+    stand_ins.push(StandIn { source: Source { step: at, kind: :relative }, terms })
+  }
+
+  Errors { ..with_own(at, @exact[at], detour, absolute.total, relative?.total), stand_ins }
+}
+
+fn worse(a: Terms, b: Terms) -> Terms {
+  if a.total.is_below(b.total) { b } else { a }
 }
 
 // Returns the errors of a step of which only the two ranges are known.

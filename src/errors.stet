@@ -16,7 +16,7 @@ import ./math/real { Real, Unknowns, whole }
 import ./meaning { Run, answer_of, is_defined, item }
 import ./number { Digits, Number, OutOfRange, greater, lesser }
 import ./ranges { Obstacle, Truth }
-import ./terms { Source, Terms, extended, extends, term_digits }
+import ./terms { Source, StandIn, Terms, extended, extends, term_digits }
 import ./underflow
 
 part choices, proofs/errors
@@ -30,7 +30,8 @@ pub data Errors {
   exact: Interval,
   absolute: Terms,
   relative: Terms?,
-  underflows: List<Size> = [],  // the steps that may underflow, which only `errors_over` fills in
+  underflows: List<Size> = [],    // the steps that may underflow, which only `errors_over` fills in
+  stand_ins: List<StandIn> = [],  // a step's own, or from `errors_over`, all of them
 }
 
 // Whether the range and the totals are right about a run's result.
@@ -59,6 +60,7 @@ type Trace {
   absolute: List<Terms> = [],
   relative: List<Terms?> = [],
   underflows: List<Size> = [],
+  stand_ins: List<StandIn> = [],
 }
 
 // `digits` is the analyzer's own precision. Fails with an Obstacle if there's no bound.
@@ -118,6 +120,7 @@ pub fn errors_over(formula: Formula, box: [Interval], machine: Machine, digits: 
     absolute: trace.absolute[last],
     relative: trace.relative[last],
     underflows: copy trace.underflows,
+    stand_ins: copy trace.stand_ins,
   }
 
   prove every run: Run, noise: Unknowns {
@@ -170,6 +173,7 @@ fn Trace.record(edit self, at: Size, operation: Operation, take errors: Errors?)
   if take errors is some(found) {
     @relative.push(found.relative)
     @absolute.push(found.absolute)
+    @stand_ins.append(found.stand_ins)
   } else {
     @relative.push(none)
     @absolute.push(Terms.zero())

@@ -12,7 +12,7 @@ fn absolute_error(lines: Str) -> Text {
     return "{obstacle.world} {obstacle.hazard} in {formula.steps[obstacle.step].text}"
   }
 
-  parts = errors.absolute.by_step()
+  parts = errors.absolute.by_step(errors.stand_ins)
     .map((at, size) => "{formula.steps[at].text}: {notation.write_bound(size)}")
   parts.join(", ")
 }
@@ -66,6 +66,16 @@ test "a value less itself is zero, however many digits it has" {
 test "a branch has the error of the calculator's arm, and of taking the wrong one" {
   expect absolute_error("t = 1/3; y = if(t > 0.3, t, 2/3)") == "1/3: 3.34e-5"
   expect absolute_error("t = 1/3; y = if(t > 0.3333, 5, t)") == "1/3: 3.34e-5, t > 0.3333: 4.67"
+}
+
+test "a branch that goes both ways has the roundings of its worse arm" {
+  branch = each("if(x < 2, x/3, x/7 + 1)", "if(x > 2, x/7 + 1, x/3)")
+  expect absolute_error("input x in [1, 3] digits 4; y = 10 * if(x < 2.5, {branch}, 1)")
+    == "x/7: 5e-4, x/7 + 1: 0.005"
+}
+
+test "an arm that has no true value is charged to its comparison" {
+  expect absolute_error("u = 1.00004 - 1 - 4e-5; y = if(u < 0, 1/u, 0)") == "u < 0: 25000"
 }
 
 test "two wrong arms can cancel" {

@@ -223,13 +223,36 @@ pub fn Terms.plus(take self, other: Terms) -> Terms {
   Terms.of(merged)
 }
 
-// Returns the most that each step adds to the error, in order of the steps.
-pub fn Terms.by_step(self) -> Map<Size, Number> {
+// A source that isn't a rounding, and takes the place of some earlier terms.
+pub data StandIn { source: Source, terms: Terms }
+
+// Returns the most that each step adds to the error, in order of the steps. What a stand-in adds is
+// shared out among its terms. The stand-ins are in order too.
+pub fn Terms.by_step(self, stand_ins: [StandIn] = []) -> Map<Size, Number> {
+  var by_source = Map.of(@terms, term => (term.source, term.range.magnitude()))
+  for stand_in in reverse stand_ins {
+    size = by_source.swap_remove(stand_in.source) else continue
+    for term in stand_in.terms.terms {
+      scale = size.div(stand_in.terms.total, term_digits, :ceiling)
+      add_size(
+        edit by_source,
+        term.source,
+        term.range.magnitude().mul(scale, term_digits, :ceiling),
+      )
+    }
+  }
+
   var sizes = Map<Size, Number>()
-  for term in @terms {
-    edit size = sizes.get_or_insert(term.source.step, Number(0))
-    size = size.add(term.range.magnitude(), term_digits, :ceiling)
+  for entry in by_source.entry_list().sorted_by(entry => entry.key.rank()) {
+    add_size(edit sizes, entry.key.step, entry.value)
   }
 
   sizes
+}
+
+fn add_size<K: Key + Copy>(edit sizes: Map<K, Number>, key: K, more: Number) {
+  from key
+
+  edit size = sizes.get_or_insert(key, Number(0))
+  size = size.add(more, term_digits, :ceiling)
 }
