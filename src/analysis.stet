@@ -1,8 +1,7 @@
 // Everything that the report says about a routine.
-import ./bounds { bound_error, error_in, proves }
+import ./bounds { Case, bound_error, proves, worst_case }
 import ./boxes { InputBox }
 import ./cancellation { Cancellation, cancellations }
-import ./errors { errors_over }
 import ./formula { Formula }
 import ./goal { Measure }
 import ./interval { Interval }
@@ -152,15 +151,14 @@ fn upper_bound_in(box: InputBox, formula: Formula, effort: Effort, end: End) -> 
 fn breakdown_of(search: Search, routine: Routine, measure: Measure, effort: Effort) -> Breakdown? {
   :bounded(total) = search.worst.outcome else return none
   box = search.worst.box
-  (terms, found) = (
-    error_in(box, routine.formula, routine.machine, measure, effort),
-    errors_over(routine.formula, box, routine.machine, effort.digits),
+  Case { errors, terms } = worst_case(
+    box, routine.formula, routine.machine, measure, effort,
   ) catch Obstacle(_) {
     panic("the search found a bound for this box")
   }
 
-  var shares = terms.by_step(found.stand_ins)
-    .map((step, size) => Share { step, size, may_underflow: found.underflows.has(step) })
+  var shares = terms.by_step(errors.stand_ins)
+    .map((step, size) => Share { step, size, may_underflow: errors.underflows.has(step) })
   shares.sort_with((a, b) => b.size.is_below(a.size))
   Breakdown { measure, box, total, shares }
 }

@@ -1,6 +1,6 @@
 // The guaranteed bound on a formula's error at one precision.
 import ./boxes { InputBox }
-import ./errors { errors_over }
+import ./errors { Errors, errors_over }
 import ./formula { Formula }
 import ./goal { Goal, Measure }
 import ./machine { Machine }
@@ -54,10 +54,30 @@ pub fn error_in(
     real.within_by_size(run.error().div(run.true_result()), result.total.real())
   }
 
-  found = errors_over(formula, box, machine, effort.digits)
-  match measure {
-    :absolute => found.absolute
-    :relative => found.relative
-      else fail ranges.zero_result(formula.steps.size - 1, found.exact, effort.digits)
+  worst_case(box, formula, machine, measure, effort).terms
+}
+
+// One case of a box, with its terms for the measure that's wanted.
+pub data Case { errors: Errors, terms: Terms }
+
+pub fn worst_case(
+  box: InputBox,
+  formula: Formula,
+  machine: Machine,
+  measure: Measure,
+  effort: Effort,
+) -> Case {
+  var worst: Case? = none
+  for errors in take errors_over(formula, box, machine, effort.digits) {
+    terms = match measure {
+      :absolute => errors.absolute
+      :relative => errors.relative
+        else fail ranges.zero_result(formula.steps.size - 1, errors.exact, effort.digits)
+    }
+
+    if worst is some(before) and terms.total.is_at_most(before.terms.total) { continue }
+    worst = Case { terms, errors }
   }
+
+  worst else panic("a box has a case")
 }

@@ -9,7 +9,7 @@ import ./goal { Goal }
 import ./interval { Interval }
 import ./machine { Machine }
 import ./number { Digits, Number, greater }
-import ./ranges { Obstacle }
+import ./ranges { Obstacle, Truth }
 import ./search { Effort, Finding, Search }
 
 // `factor` is none if the operands cancel completely. `box` has a range for each of `inputs`.
@@ -89,9 +89,17 @@ fn search_in(whole: InputBox, formula: Formula, effort: Effort) -> Search {
 
 // Returns how many times larger an operand of the last step can be than its result.
 fn magnification(formula: Formula, box: InputBox, digits: Digits) -> Number {
+  var most = Number(0)
+  for truth in ranges.truths(formula, box, digits) {
+    most = greater(most, factor_in(truth, formula, box, digits))
+  }
+
+  most
+}
+
+fn factor_in(truth: Truth, formula: Formula, box: InputBox, digits: Digits) -> Number {
   last = formula.steps.size - 1
   :binary(operator, left, right) = formula.steps[last].operation else panic("the step is a sum")
-  truth = ranges.exact_ranges(formula, box, digits)
   truth.flow(formula).check(digits)
   values = truth.ranges
   (a, sum) = (values[left], values[last])

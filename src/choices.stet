@@ -9,7 +9,7 @@ part of errors
 fn Trace.compared(self, at: Size, comparison: Comparison, plain: Interval) -> Entry {
   Comparison { relation, left, right } = comparison
   if not @can_measure(at, [left, right]) {
-    return Entry { register: outcome_register(plain), errors: none }
+    return Entry { register: outcome_register(as_assumed(@assumed, at, plain)), errors: none }
   }
 
   exact = @exact[at]
@@ -23,7 +23,7 @@ fn Trace.compared(self, at: Size, comparison: Comparison, plain: Interval) -> En
   mine = if plain.is_point() {
     plain
   } else {
-    ranges.outcomes(relation, gap.add(error.range(), @digits))
+    as_assumed(@assumed, at, ranges.outcomes(relation, gap.add(error.range(), @digits)))
   }
 
   Entry { register: outcome_register(mine), errors: errors_between(at, exact, mine) }

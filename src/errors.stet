@@ -7,7 +7,7 @@
 // then one for each measure of its rounding.
 import ./boxes
 import ./exactness { Length, Register, Registers }
-import ./flow { Flow }
+import ./flow { Assumption, Flow, as_assumed, max_assumptions }
 import ./formula { Choice, Comparison, Formula, Operation }
 import ./interval { Interval }
 import ./machine { Machine, is_as_known }
@@ -52,54 +52,98 @@ type Trace {
   box: [Interval],
   machine: Machine,
   digits: Digits,
+  assumed: List<Assumption>,  // of the calculator's comparisons
   truth: read Truth,
   exact: [Interval],  // the truth's ranges
   last_uses: List<Size>,
   computed: Registers = Registers {},
   is_measured: List<Bool> = [],  // a step only has errors if it has a range in both worlds
+  is_exact: List<Bool> = [],
   absolute: List<Terms> = [],
   relative: List<Terms?> = [],
   underflows: List<Size> = [],
   stand_ins: List<StandIn> = [],
 }
 
-// `digits` is the analyzer's own precision. Fails with an Obstacle if there's no bound.
-pub fn errors_over(formula: Formula, box: [Interval], machine: Machine, digits: Digits) -> Errors {
+// Returns the errors in each case of the box (flow.stet). `digits` is the analyzer's own precision.
+// Fails with an Obstacle if there's no bound.
+pub fn errors_over(
+  formula: Formula,
+  box: [Interval],
+  machine: Machine,
+  digits: Digits,
+) -> List<Errors> {
   claim if succeeds {
     every run: Run {
       if boxes.holds(box, run.inputs) and run.follows(formula, machine) {
-        run.is_safe(formula, machine) and result.cover(run)
+        run.is_safe(formula, machine) and any case in result { case.cover(run) }
       }
     }
   }
 
-  claim if succeeds { (result.relative is none) == result.exact.holds(whole(0)) }
+  claim if succeeds {
+    every case in result { (case.relative is none) == case.exact.holds(whole(0)) }
+  }
 
-  truth = ranges.exact_ranges(formula, box, digits)
-  truth.flow(formula).check(digits)
+  var cases = List<Errors>()
+  for truth in ranges.truths(formula, box, digits) {
+    truth.flow(formula).check(digits)
+    for trace in traces(formula, box, machine, digits, truth) {
+      trace.flow().check(digits)
+      cases.push(trace.result())
+    }
+  }
+
+  cases
+}
+
+// Returns a trace for each case that the calculator has, within one case of the truth.
+fn traces(
+  formula: Formula,
+  box: [Interval],
+  machine: Machine,
+  digits: Digits,
+  truth: Truth,
+  assumed: [Assumption] = [],
+) -> List<Trace> {
+  from formula, box, truth
+
+  trace = trace_of(formula, box, machine, digits, truth, assumed)
+
+  // An exact comparison already goes the truth's way.
+  jumps = trace.flow().jumps().filter(condition => not trace.is_exact[condition])
+  if assumed.size < max_assumptions and jumps.first() is some(condition) {
+    (yes, no) = (Assumption { condition, holds: true }, Assumption { condition, holds: false })
+    return traces(formula, box, machine, digits, truth, assumed + [yes])
+      + traces(formula, box, machine, digits, truth, assumed + [no])
+  }
+
+  [trace]
+}
+
+// Without a branch every step runs, so then this fails at the first Obstacle.
+fn trace_of(
+  formula: Formula,
+  box: [Interval],
+  machine: Machine,
+  digits: Digits,
+  truth: Truth,
+  assumed: [Assumption],
+) -> Trace {
+  from formula, box, truth
+
   var trace = Trace {
     formula,
     box,
     machine,
     digits,
+    assumed,
     truth,
     exact: truth.ranges,
     last_uses: formula.last_uses(),
   }
 
-  prove every run: Run {
-    if boxes.holds(box, run.inputs) and run.follows(formula, machine) { trace.explains(run, 0) }
-  } by {
-    prove trace.is_right(run, Unknowns { values: [] }, 0)
-  }
-
   for at, step in formula.steps {
-    invariant trace.relative.size == at
-    invariant at == 0 or (trace.relative[at - 1] is none) == trace.exact[at - 1].holds(whole(0))
-    invariant every run: Run {
-      if boxes.holds(box, run.inputs) and run.follows(formula, machine) { trace.explains(run, at) }
-    }
-
     trace.advance(at, step.operation) catch e {
       obstacle = match e {
         Obstacle(met) => met
@@ -112,24 +156,19 @@ pub fn errors_over(formula: Formula, box: [Interval], machine: Machine, digits: 
     }
   }
 
-  trace.flow().check(digits)
-  last = formula.steps.size - 1
-  if not trace.is_measured[last] { panic("the result has a range in both worlds") }
-  found = Errors {
-    exact: trace.exact[last],
-    absolute: trace.absolute[last],
-    relative: trace.relative[last],
-    underflows: copy trace.underflows,
-    stand_ins: copy trace.stand_ins,
-  }
+  trace
+}
 
-  prove every run: Run, noise: Unknowns {
-    if trace.is_right(run, noise, last + 1) { found.cover(run) }
-  } by {
-    totals_cover(found, run, noise)
+fn Trace.result(self) -> Errors {
+  last = @formula.steps.size - 1
+  if not @is_measured[last] { panic("the result has a range in both worlds") }
+  Errors {
+    exact: @exact[last],
+    absolute: @absolute[last],
+    relative: @relative[last],
+    underflows: @underflows,
+    stand_ins: @stand_ins,
   }
-
-  found
 }
 
 fn Trace.flow(self) -> Flow {
@@ -170,6 +209,7 @@ fn Trace.advance(edit self, at: Size, operation: Operation) {
 fn Trace.record(edit self, at: Size, operation: Operation, take errors: Errors?) {
   @forget_operands(at, operation)
   @is_measured.push(errors is not none)
+  @is_exact.push(errors?.absolute.is_zero() == true)
   if take errors is some(found) {
     @relative.push(found.relative)
     @absolute.push(found.absolute)

@@ -4,17 +4,20 @@ import ./routine
 import ./notation
 import ./samples { formula_of }
 
-// Describes the absolute error at 4 digits, with what each step adds to it.
+// Describes the absolute error at 4 digits, with what each step adds to it in each case.
 fn absolute_error(lines: Str) -> Text {
   formula = formula_of(lines)
   machine = Machine { precision: 4, rounding: :half_even }
-  errors = errors_over(formula, ranges.whole_box(formula), machine, 30) catch Obstacle(obstacle) {
+  cases = errors_over(formula, ranges.whole_box(formula), machine, 30) catch Obstacle(obstacle) {
     return "{obstacle.world} {obstacle.hazard} in {formula.steps[obstacle.step].text}"
   }
 
-  parts = errors.absolute.by_step(errors.stand_ins)
-    .map((at, size) => "{formula.steps[at].text}: {notation.write_bound(size)}")
-  parts.join(", ")
+  described = cases.map(
+    errors => errors.absolute.by_step(errors.stand_ins)
+      .map((at, size) => "{formula.steps[at].text}: {notation.write_bound(size)}")
+      .join(", ")
+  )
+  described.join(" | ")
 }
 
 test absolute_error {
@@ -70,8 +73,14 @@ test "a branch has the error of the calculator's arm, and of taking the wrong on
 
 test "a branch that goes both ways has the roundings of its worse arm" {
   branch = each("if(x < 2, x/3, x/7 + 1)", "if(x > 2, x/7 + 1, x/3)")
-  expect absolute_error("input x in [1, 3] digits 4; y = 10 * if(x < 2.5, {branch}, 1)")
+  expect absolute_error("input x in [1, 4] digits 4; y = 10 * if(x < 2.5, {branch}, 1)")
     == "x/7: 5e-4, x/7 + 1: 0.005"
+}
+
+test "arms that are apart each have a case" {
+  expect absolute_error("input x in [1, 3] digits 4; y = 10 * if(x < 2, x/3, x/7 + 1)")
+    == "x/3: 5e-4 | x/7: 5e-4, x/7 + 1: 0.005"
+  expect absolute_error("input x in [1, 3]; y = if(x < 2, 5, 8)") == " | x < 2: 3 | x < 2: 3 | "
 }
 
 test "an arm that has no true value is charged to its comparison" {
@@ -85,7 +94,8 @@ test "two wrong arms can cancel" {
 fn relative_error(lines: Str) -> Text? {
   formula = formula_of(lines)
   machine = Machine { precision: 10, rounding: :half_even }
-  errors = errors_over(formula, ranges.whole_box(formula), machine, 30)
+  [errors] =
+    errors_over(formula, ranges.whole_box(formula), machine, 30) else panic("there's no branch")
   notation.write_bound((try errors.relative).total)
 }
 
@@ -110,30 +120,34 @@ test "there's no relative bound where the true result may be zero" {
   expect relative_error("input x in [-1, 1] digits 10; y = x + 2") == "5e-10"
 }
 
+fn covers(errors: Errors, run: model.Run, formula: Formula) -> Bool {
+  exact = run.exact else panic("there's a bound, but no true result")
+  error = run.error() else panic("there's a bound, but the calculator fails")
+  if errors.relative is some(relative) {
+    if exact.top.is_zero() { return false }
+    if not error.is_at_most(fraction(relative.total).mul(exact.abs())) { return false }
+  }
+
+  for at, step in formula.steps {
+    if run.underflows.has(step.line) and not errors.underflows.has(at) { return false }
+  }
+
+  exact.is_in(errors.exact) and error.is_at_most(fraction(errors.absolute.total))
+}
+
 // Holds some runs of a routine against its bounds. Returns false if it has none.
 fn check_bounds(case: model.Case, digits: Digits, edit rng: random.Rng) -> Bool {
   parsed = routine.parse(case.text())
   box = ranges.whole_box(parsed.formula)
-  errors = errors_over(parsed.formula, box, parsed.machine, digits) catch _ {
+  cases = errors_over(parsed.formula, box, parsed.machine, digits) catch _ {
     expect case.span() is none
     return false
   }
 
-  if case.span()?.has_zero() == false { expect errors.relative is not none }
+  if case.span()?.has_zero() == false { expect cases.all(errors => errors.relative is not none) }
   for _ in 0..10 {
     run = case.run(edit rng)
-    exact = run.exact else panic("there's a bound, but no true result")
-    computed = run.computed else panic("there's a bound, but the calculator fails")
-    expect exact.is_in(errors.exact)
-    expect computed.sub(exact).abs().is_at_most(fraction(errors.absolute.total))
-    if errors.relative is some(relative) {
-      expect not exact.top.is_zero()
-      expect computed.sub(exact).abs().is_at_most(fraction(relative.total).mul(exact.abs()))
-    }
-
-    for at, step in parsed.formula.steps {
-      if run.underflows.has(step.line) { expect errors.underflows.has(at) }
-    }
+    expect cases.any(errors => covers(errors, run, parsed.formula))
   }
 
   true
@@ -168,12 +182,12 @@ test "those routines often overflow, and often get bounds in spite of an underfl
   for _ in 0..200 {
     parsed = routine.parse(model.cramped_case(edit rng).text())
     box = ranges.whole_box(parsed.formula)
-    errors = errors_over(parsed.formula, box, parsed.machine, 30) catch Obstacle(obstacle) {
+    cases = errors_over(parsed.formula, box, parsed.machine, 30) catch Obstacle(obstacle) {
       if obstacle.hazard == :overflow { overflowing += 1 }
       continue
     }
 
-    if not errors.underflows.is_empty() { underflowing += 1 }
+    if not cases[0].underflows.is_empty() { underflowing += 1 }
   }
 
   expect overflowing >= 30 and underflowing >= 30

@@ -99,3 +99,35 @@ fn Flow.check_step(self, at: Size, digits: Digits) {
     fail ranges.negative_root(at, @world, @ranges[square], digits)
   }
 }
+
+// A box is only split into cases on this many comparisons, since each doubles the work.
+pub const max_assumptions = 3
+
+// One case of a box is the inputs at which some comparisons go a given way.
+pub data Assumption { condition: Size, holds: Bool }
+
+// Returns the comparisons at which a value jumps between two arms that are apart, as a sign does
+// between -1 and 1. A range for both has all that's between them, however the box is cut, so such a
+// box is better taken in two cases.
+pub fn Flow.jumps(self) -> List<Size> {
+  var found = List<Size>()
+  if not @formula.has_branch() { return found }
+  for at, may_run in @may_run() {
+    :choose(Choice { condition, yes, no }) = @formula.steps[at].operation else continue
+    if not may_run or @obstacles[at] is not none or not @is_open(condition) { continue }
+    (x, y) = (@ranges[yes], @ranges[no])
+    if x.high.is_below(y.low) or y.high.is_below(x.low) { found.push(condition) }
+  }
+
+  found
+}
+
+// Returns a comparison's range in one case of a box, given its range in all of the box.
+pub fn as_assumed(assumed: [Assumption], condition: Size, take range: Interval) -> Interval {
+  if not range.is_point()
+      and assumed.first_where(each => each.condition == condition) is some(found) {
+    return Interval.whole(if found.holds { 1 } else { 0 })
+  }
+
+  range
+}

@@ -1,7 +1,9 @@
-import ./errors { errors_over }
+import ./bounds { error_in }
+import ./goal { Measure }
 import ./machine { Exponents, Machine }
 import ./notation
 import ./samples { formula_of }
+import ./search { Effort }
 
 const calculator = Machine {
   precision: 4,
@@ -10,13 +12,15 @@ const calculator = Machine {
 }
 
 // The true t is above 0.3333 and the true u is 0. On the calculator they're 0.3333 and -4e-5.
-fn bound_of(lines: Str) -> Text {
+fn bound_of(lines: Str, measure: Measure = :absolute) -> Text {
   formula = formula_of("t = 1/3; u = 1.00004 - 1 - 4e-5; {lines}")
-  found = errors_over(formula, ranges.whole_box(formula), calculator, 30) catch Obstacle(met) {
+  effort = Effort { digits: 30, max_boxes: 1 }
+  box = ranges.whole_box(formula)
+  found = error_in(box, formula, calculator, measure, effort) catch Obstacle(met) {
     return "{met.world} {met.hazard} in {formula.steps[met.step].text}"
   }
 
-  notation.write_bound(found.absolute.total)
+  notation.write_bound(found.total)
 }
 
 test "no hazard counts in an arm that isn't taken" {
@@ -79,4 +83,21 @@ test "a root can't rely on a comparison that doesn't protect it" {
 
 test "a root's true operand may be negative where only the calculator takes it" {
   expect bound_of("d = -u - 4e-6; y = if(d >= 0, sqrt(d), 0)") == "0.00633"
+}
+
+test "a value that jumps over zero isn't taken to be zero" {
+  signs = "s = if(x < 2, -1, 1) * if(x < 3, -1, 1) * if(x < 4, -1, 1)"
+  expect bound_of("input x in [1, 5] digits 4; {signs}; y = {each("s", "1/s")}", :relative) == "0"
+  expect bound_of("input x in [1, 5]; y = 1/if(x < 2, -1, 1)", :relative) == "2"
+}
+
+test "two branches on one comparison jump together" {
+  expect bound_of(
+    "input x in [1, 5] digits 4; k = if(x < 2, 1e-5, 1); y = if(x < 2, 1e9, 1) * k * 1e4"
+  ) == "0"
+}
+
+test "jumps that don't get cases are still bounded" {
+  terms = ["1.5", "2", "2.5", "3", "3.5"].map(edge => "if(x < {edge}, 1, 2)")
+  expect bound_of("input x in [1, 5]; y = {terms.join(" + ")}") == "5"
 }

@@ -1,6 +1,6 @@
 // The range of each step of a formula, when its inputs range over a box.
 import ./boxes { InputBox }
-import ./flow { Flow }
+import ./flow { Assumption, Flow, as_assumed, max_assumptions }
 import ./formula { Choice, Comparison, Formula, Operation, Relation }
 import ./interval { Interval }
 import ./math/real { Real, Unknowns, whole }
@@ -140,13 +140,34 @@ pub fn Truth.flow(self, formula: Formula) -> Flow {
 
 // Returns a range for the true result, or fails with an Obstacle.
 pub fn result_range(formula: Formula, box: [Interval], digits: Digits) -> Interval {
-  truth = exact_ranges(formula, box, digits)
-  truth.flow(formula).check(digits)
-  truth.ranges[formula.steps.size - 1]
+  var all: Interval? = none
+  for truth in truths(formula, box, digits) {
+    truth.flow(formula).check(digits)
+    range = truth.ranges[formula.steps.size - 1]
+    all = if all is some(others) { others.hull(range) } else { range }
+  }
+
+  all else panic("a box has a case")
 }
 
-// Without a branch every step runs, so then this fails at the first Obstacle.
-pub fn exact_ranges(formula: Formula, box: [Interval], digits: Digits) -> Truth {
+// Returns the true ranges in each case of the box. Without a branch there's one case and every step
+// runs, so then this fails at the first Obstacle.
+pub fn truths(
+  formula: Formula,
+  box: [Interval],
+  digits: Digits,
+  assumed: [Assumption] = [],
+) -> List<Truth> {
+  truth = exact_ranges(formula, box, digits, assumed)
+  if assumed.size < max_assumptions and truth.flow(formula).jumps().first() is some(condition) {
+    return truths(formula, box, digits, assumed + [Assumption { condition, holds: true }])
+      + truths(formula, box, digits, assumed + [Assumption { condition, holds: false }])
+  }
+
+  [truth]
+}
+
+fn exact_ranges(formula: Formula, box: [Interval], digits: Digits, assumed: [Assumption]) -> Truth {
   claim if succeeds {
     result.ranges.size == formula.steps.size and formula.is_in_order()
   }
@@ -169,7 +190,7 @@ pub fn exact_ranges(formula: Formula, box: [Interval], digits: Digits) -> Truth 
       }
     }
 
-    known.advance(formula, step.operation, box, digits) catch e {
+    known.advance(formula, step.operation, box, digits, assumed) catch e {
       obstacle = match e {
         Obstacle(met) => met
         OutOfRange(_) => out_of_range(at, :exact)
@@ -232,6 +253,7 @@ fn Known.advance(
   operation: Operation,
   box: [Interval],
   digits: Digits,
+  assumed: [Assumption],
 ) {
   spec at = old @ranges.size
   claim if succeeds { @ranges.size == at + 1 }
@@ -257,7 +279,7 @@ fn Known.advance(
 
   if operation is :compare(Comparison { relation, left, right }) {
     between = @gap(left, right, digits)
-    range = outcomes(relation, between)
+    range = as_assumed(assumed, @ranges.size, outcomes(relation, between))
     gap = between
   }
 

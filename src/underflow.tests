@@ -12,7 +12,7 @@ const calculator = Machine {
 // Lists the steps that may underflow on a calculator of 14 digits, when x is typed in.
 fn underflows_in(range: Str, lines: Str) -> Text {
   formula = formula_of("input x in {range} digits 10; {lines}")
-  found = errors_over(formula, ranges.whole_box(formula), calculator, 40)
+  found = errors_over(formula, ranges.whole_box(formula), calculator, 40)[0]
   found.underflows.map(at => formula.steps[at].text).join(", ")
 }
 
@@ -41,5 +41,5 @@ test "zero can be squared any number of times" {
 test "a part of a range has no underflow that the whole was cleared of" {
   formula = formula_of("input x in [0.5, 2] digits 10; y = (x - 1) * 1e-85")
   range = each(formula.inputs[0].range, Interval.point(number_of("1.000000000000000001")))
-  expect errors_over(formula, [range], calculator, 40).underflows.is_empty()
+  expect errors_over(formula, [range], calculator, 40)[0].underflows.is_empty()
 }
