@@ -131,3 +131,9 @@ test "a hazard in the formula itself isn't blamed on rounding" {
   expect bound_of(found.absolute) == "exact zero_divisor"
   expect bound_of(found.relative) == "exact zero_divisor"
 }
+
+test "a wrong arm does no harm if a later step undoes it" {
+  scaled = "k = if(x > 1e40, 1e-55, 1); z = x*k; y = sqrt(z*z + k*k)/k"
+  start = "precision 14; goal 10 digits; exponents [-99, 99]; input x in [1, 1e99]"
+  expect analyze(routine_of("{start}; {scaled}"), 1, effort).meets_goal
+}

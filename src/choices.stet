@@ -94,6 +94,37 @@ fn worse(a: Terms, b: Terms) -> Terms {
   if a.total.is_below(b.total) { b } else { a }
 }
 
+// Later steps may undo what the wrong arm did, as when a value is scaled and then scaled back.
+// Terms don't cancel that well, so then the result's two ranges give the better bound.
+fn Trace.after_slip(self, take errors: Errors) -> Errors {
+  slip = @first_slip() else return errors
+  end = @formula.steps.size
+  direct = errors_between(end, errors.exact, @computed.ranges[end - 1])
+  twice = direct.absolute.total.mul(Number(2), term_digits, :ceiling)
+  if errors.absolute.total.is_at_most(twice) { return errors }
+  stand_in = StandIn {
+    source: Source { step: end, kind: :absolute },
+    terms: Terms.single(Source { step: slip, kind: :absolute }, Number(1)),
+  }
+
+  Errors { ..direct, underflows: errors.underflows, stand_ins: [stand_in] }
+}
+
+// Returns the first comparison that the calculator decides the other way throughout this case.
+fn Trace.first_slip(self) -> Size? {
+  if not @formula.has_branch() { return none }
+  for at, may_run in @flow().may_run() {
+    if may_run
+        and @formula.steps[at].operation is :compare(_)
+        and @is_measured[at]
+        and @exact[at].is_apart_from(@computed.ranges[at]) {
+      return at
+    }
+  }
+
+  none
+}
+
 // Returns the errors of a step of which only the two ranges are known.
 fn errors_between(at: Size, exact: Interval, mine: Interval) -> Errors {
   with_own(at, exact, Terms.zero(), mine.sub(exact, term_digits).magnitude())

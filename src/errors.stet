@@ -90,7 +90,7 @@ pub fn errors_over(
     truth.flow(formula).check(digits)
     for trace in traces(formula, box, machine, digits, truth) {
       trace.flow().check(digits)
-      cases.push(trace.result())
+      cases.push(trace.after_slip(trace.result()))
     }
   }
 

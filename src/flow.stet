@@ -115,8 +115,7 @@ pub fn Flow.jumps(self) -> List<Size> {
   for at, may_run in @may_run() {
     :choose(Choice { condition, yes, no }) = @formula.steps[at].operation else continue
     if not may_run or @obstacles[at] is not none or not @is_open(condition) { continue }
-    (x, y) = (@ranges[yes], @ranges[no])
-    if x.high.is_below(y.low) or y.high.is_below(x.low) { found.push(condition) }
+    if @ranges[yes].is_apart_from(@ranges[no]) { found.push(condition) }
   }
 
   found

@@ -59,6 +59,10 @@ pub fn Interval.is_zero(self) -> Bool { @low.is_zero() and @high.is_zero() }
 
 pub fn Interval.is_point(self) -> Bool { @low.compare(@high) == 0 }
 
+pub fn Interval.is_apart_from(self, other: Interval) -> Bool {
+  @high.is_below(other.low) or other.high.is_below(@low)
+}
+
 // The largest absolute value in the range.
 pub fn Interval.magnitude(self) -> Number {
   claim result.value() == max(-@low.value(), @high.value())
