@@ -15,7 +15,7 @@ fn Trace.compared(self, at: Size, comparison: Comparison, plain: Interval) -> En
   exact = @exact[at]
   gap = @truth.gaps[at] else panic("a comparison has a gap")
   error = @absolute[right].neg().plus(@absolute[left])
-  if error.is_zero() {
+  if error.is_zero() or @tests_sign(left, right) or @tests_sign(right, left) {
     errors = with_own(at, exact, Terms.zero(), Number(0))
     return Entry { register: outcome_register(exact), errors }
   }
@@ -27,6 +27,14 @@ fn Trace.compared(self, at: Size, comparison: Comparison, plain: Interval) -> En
   }
 
   Entry { register: outcome_register(mine), errors: errors_between(at, exact, mine) }
+}
+
+// Whether this compares an input with zero. Only an underflow can change an input's sign.
+fn Trace.tests_sign(self, input: Size, zero: Size) -> Bool {
+  @machine.exponents is none
+    and @formula.steps[input].operation is :input(_)
+    and @formula.steps[zero].operation is :constant(value)
+    and value.is_zero()
 }
 
 fn outcome_register(take range: Interval) -> Register {

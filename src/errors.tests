@@ -87,6 +87,10 @@ test "an arm that has no true value is charged to its comparison" {
   expect absolute_error("u = 1.00004 - 1 - 4e-5; y = if(u < 0, 1/u, 0)") == "u < 0: 25000"
 }
 
+test "rounding an input doesn't change its sign" {
+  expect absolute_error("input x in [-1, 1]; y = if({each("x < 0", "0 >= x")}, -1, 1)") == " | "
+}
+
 test "two wrong arms can cancel" {
   expect absolute_error("t = 1/3; y = if(t > 0.3333, 5, 2) + if(t > 0.3333, 1, 4)") == ""
 }

@@ -101,3 +101,7 @@ test "jumps that don't get cases are still bounded" {
   terms = ["1.5", "2", "2.5", "3", "3.5"].map(edge => "if(x < {edge}, 1, 2)")
   expect bound_of("input x in [1, 5]; y = {terms.join(" + ")}") == "5"
 }
+
+test "an input that underflows loses its sign" {
+  expect bound_of("input x in [-1, 1] digits 4; y = if(x < 0, -1, 1)") == "2"
+}
