@@ -12,6 +12,7 @@ import ./number { Number }
 import ./ranges { Obstacle }
 import ./routine { Routine }
 import ./search { Effort, Search }
+import ./survey { Slip, slips }
 import ./sweep { Sweep, sweep }
 
 // How much one step's rounding adds to a bound.
@@ -28,6 +29,7 @@ pub data Analysis {
   sweep: Sweep,
   breakdown: Breakdown? = none,
   cancellations: List<Cancellation> = [],
+  slips: List<Slip>? = none,  // only if there's a branch and an absolute bound
 }
 
 // `highest` is the highest precision to test.
@@ -78,6 +80,7 @@ pub fn analyze(routine: Routine, highest: Precision, effort: Effort) -> Analysis
   absolute = bound_error(formula, machine, :absolute, goal, effort)
   relative = bound_error(formula, machine, :relative, goal, effort)
   for_goal = if goal.measure() == :absolute { absolute } else { relative }
+  lists_slips = formula.has_branch() and absolute.worst.outcome is :bounded(_)
   Analysis {
     range,
     absolute,
@@ -87,6 +90,7 @@ pub fn analyze(routine: Routine, highest: Precision, effort: Effort) -> Analysis
     breakdown: breakdown_of(for_goal, routine, goal.measure(), effort)
       else breakdown_of(absolute, routine, :absolute, effort),
     cancellations: cancellations(formula, machine, effort),
+    slips: if lists_slips { slips(formula, machine, effort) } else { none },
   }
 }
 

@@ -97,6 +97,38 @@ pub fn errors_over(
   cases
 }
 
+// What may happen at each step, in one case of a box.
+pub data Survey {
+  truth: Truth,
+  truth_runs: List<Bool>,
+  calculator_runs: List<Bool>,
+  is_exact: List<Bool>,
+}
+
+// No hazard prevents these, in a formula that has a branch.
+pub fn surveys(
+  formula: Formula,
+  box: [Interval],
+  machine: Machine,
+  digits: Digits,
+) -> List<Survey> {
+  var cases = List<Survey>()
+  for truth in ranges.truths(formula, box, digits) {
+    for trace in traces(formula, box, machine, digits, truth) { cases.push(trace.survey()) }
+  }
+
+  cases
+}
+
+fn Trace.survey(self) -> Survey {
+  Survey {
+    truth: @truth,
+    truth_runs: @truth.flow(@formula).may_run(),
+    calculator_runs: @flow().may_run(),
+    is_exact: @is_exact,
+  }
+}
+
 // Returns a trace for each case that the calculator has, within one case of the truth.
 fn traces(
   formula: Formula,

@@ -31,7 +31,7 @@ pub fn Builder.is_defined(self, name: Str) -> Bool { @names.has(name) }
 
 pub fn Builder.declare(edit self, input: Input) {
   @inputs.push(input)
-  step = @add_step(:input(@inputs.size - 1), input.name)
+  step = @add_step(:input(@inputs.size - 1), 0, input.name)
   @names[input.name] = step
 }
 
@@ -48,10 +48,10 @@ pub fn Builder.finish(self) -> Formula? {
   Formula { inputs: @inputs, steps: @steps }.leading_to(last)
 }
 
-fn Builder.add_step(edit self, operation: Operation, text: Str) -> Size {
+fn Builder.add_step(edit self, operation: Operation, offset: Size, text: Str) -> Size {
   if @known.get(operation) is some(step) { return step }
   @known[operation] = @steps.size
-  @steps.push(Step { operation, line: @line, text: abbreviated(text.trim()) })
+  @steps.push(Step { operation, line: @line, offset, text: abbreviated(text.trim()) })
   @steps.size - 1
 }
 
@@ -82,7 +82,7 @@ fn Builder.read_sum(edit self, edit source: Scanner) -> Size {
   var left = @read_product(edit source)
   while read_operator(edit source, [("+", :add), ("-", :subtract)]) is some(operator) {
     right = @read_product(edit source)
-    left = @add_step(:binary(operator, left, right), source.text_since(start))
+    left = @add_step(:binary(operator, left, right), start, source.text_since(start))
   }
 
   left
@@ -93,7 +93,7 @@ fn Builder.read_product(edit self, edit source: Scanner) -> Size {
   var left = @read_factor(edit source)
   while read_operator(edit source, [("*", :multiply), ("/", :divide)]) is some(operator) {
     right = @read_factor(edit source)
-    left = @add_step(:binary(operator, left, right), source.text_since(start))
+    left = @add_step(:binary(operator, left, right), start, source.text_since(start))
   }
 
   if source.peek_byte() == '^' {
@@ -118,13 +118,13 @@ fn Builder.read_factor(edit self, edit source: Scanner) -> Size {
   start = source.offset()
   if source.eat("-") {
     operand = @read_factor(edit source)
-    return @add_step(:unary(:negate, operand), source.text_since(start))
+    return @add_step(:unary(:negate, operand), start, source.text_since(start))
   }
 
   if source.eat("(") { return @read_until_close(edit source) }
   if first is some(byte) and mantissa_characters.has(byte) {
     value = read_number(edit source)
-    return @add_step(:constant(value), source.text_since(start))
+    return @add_step(:constant(value), start, source.text_since(start))
   }
 
   name = read_name(edit source) else fail source.error("expected a number, a name or (")
@@ -136,7 +136,7 @@ fn Builder.read_factor(edit self, edit source: Scanner) -> Size {
   function = function_named(name)
     else fail source.error_at(start, "{name} isn't a function. There are sqrt and abs")
   argument = @read_until_close(edit source)
-  @add_step(:unary(function, argument), source.text_since(start))
+  @add_step(:unary(function, argument), start, source.text_since(start))
 }
 
 // Reads what follows the `if(` at `start`.
@@ -146,7 +146,7 @@ fn Builder.read_choice(edit self, edit source: Scanner, start: Size) -> Size {
   yes = @read_sum(edit source)
   read_comma(edit source)
   no = @read_until_close(edit source)
-  @add_step(:choose(Choice { condition, yes, no }), source.text_since(start))
+  @add_step(:choose(Choice { condition, yes, no }), start, source.text_since(start))
 }
 
 fn read_comma(edit source: Scanner) {
@@ -168,7 +168,7 @@ fn Builder.read_comparison(edit self, edit source: Scanner) -> Size {
     fail source.error(expected)
   }
 
-  @add_step(:compare(Comparison { relation, left, right }), source.text_since(start))
+  @add_step(:compare(Comparison { relation, left, right }), start, source.text_since(start))
 }
 
 fn Builder.read_until_close(edit self, edit source: Scanner) -> Size {

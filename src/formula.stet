@@ -35,8 +35,8 @@ pub type Operation =
   | compare(Comparison)
   | choose(Choice)
 
-// `line` and `text` are where and how the step was first written.
-pub data Step { operation: Operation, line: Int, text: Text }
+// `line`, `offset` and `text` are where and how the step was first written.
+pub data Step { operation: Operation, line: Int, offset: Size, text: Text }
 
 // The last step gives the result.
 pub data Formula { inputs: List<Input>, steps: List<Step> } where steps.size > 0

@@ -302,6 +302,7 @@ pub data Run {
   exact: Fraction?,
   computed: Fraction?,
   underflows: List<Int>,  // as lines of the case's text
+  slips: List<Int>,       // the lines whose comparisons are both reached, and decided differently
 }
 
 pub fn Run.error(self) -> Fraction? { (try @computed).sub(try @exact).abs() }
@@ -328,10 +329,19 @@ pub fn Case.run(self, edit rng: Rng) -> Run {
   }
 
   run_by_calculator = @lines_run(computed)
+  slips = @lines_run(exact)
+    .intersection(run_by_calculator)
+    .keys()
+    .filter(
+      at => @lines[at] is :branch(branch)
+        and branch.holds(exact) is some(truly)
+        and branch.holds(computed) == (not truly)
+    )
   Run {
     exact: exact[exact.size - 1],
     computed: computed[computed.size - 1],
     underflows: lost.filter(at => run_by_calculator.has(at)).map(at => first_line + at),
+    slips: slips.map(at => first_line + at),
   }
 }
 

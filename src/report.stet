@@ -12,6 +12,7 @@ import ./number { Number }
 import ./ranges { Hazard, World }
 import ./routine { Routine }
 import ./search { Search }
+import ./survey { Slip }
 import ./sweep { Sweep }
 
 const listed_roundings = 5
@@ -24,6 +25,7 @@ pub fn report(routine: Routine, found: Analysis) -> Text {
   }
 
   if found.range is not none { sections.push(subtractions(routine, found.cancellations)) }
+  if found.slips is some(slips) { sections.push(comparisons(routine.formula, slips)) }
   sections.join("\n")
 }
 
@@ -116,6 +118,7 @@ fn hazard_text(hazard: Hazard, world: World, step: Step) -> Text {
     :zero_result => "the true result may be zero"
     :overflow => "{cause}{subject} may overflow"
     :out_of_range => "{subject} may be too large or too small to analyze"
+    :sought => panic("only a survey seeks anything")
   }
 }
 
@@ -198,4 +201,18 @@ fn digits_lost(factor: Number?, precision: Int) -> Text {
 
 fn rough_point(inputs: [Input], box: InputBox) -> Text {
   place("", inputs, box.map(side => Interval.point(side.low.rounded(range_digits, :half_even))))
+}
+
+fn comparisons(formula: Formula, slips: [Slip]) -> Text {
+  if slips.is_empty() {
+    return "Every comparison goes the same way on the calculator.\n"
+  }
+
+  var rows = List<List<Text>>()
+  for slip in slips {
+    step = formula.steps[slip.step]
+    rows.push(["{step.text} on line {step.line}{place(" for ", formula.inputs, slip.box)}"])
+  }
+
+  section("Comparisons that may go the other way", rows, [])
 }
