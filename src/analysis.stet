@@ -12,7 +12,7 @@ import ./number { Number }
 import ./ranges { Obstacle }
 import ./routine { Routine }
 import ./search { Effort, Search }
-import ./survey { Slip, slips }
+import ./survey { Slip, place_of, slips }
 import ./sweep { Sweep, sweep }
 
 // How much one step's rounding adds to a bound.
@@ -161,8 +161,14 @@ fn breakdown_of(search: Search, routine: Routine, measure: Measure, effort: Effo
     panic("the search found a bound for this box")
   }
 
+  // The box may reach past the inputs for which an arm runs.
+  always_runs = routine.formula.always_runs()
+  underflows = errors.underflows.filter(
+    step => always_runs[step]
+      or place_of(:underflow, step, box, routine.formula, routine.machine, effort) is not none
+  )
   var shares = terms.by_step(errors.stand_ins)
-    .map((step, size) => Share { step, size, may_underflow: errors.underflows.has(step) })
+    .map((step, size) => Share { step, size, may_underflow: underflows.has(step) })
   shares.sort_with((a, b) => b.size.is_below(a.size))
   Breakdown { measure, box, total, shares }
 }

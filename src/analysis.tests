@@ -137,3 +137,10 @@ test "a wrong arm does no harm if a later step undoes it" {
   start = "precision 14; goal 10 digits; exponents [-99, 99]; input x in [1, 1e99]"
   expect analyze(routine_of("{start}; {scaled}"), 1, effort).meets_goal
 }
+
+test "an underflow is only marked where its step may run" {
+  (edge, is_marked) = each(("1e-40", false), ("1e-60", true))
+  start = "precision 14; goal absolute 1; exponents [-99, 99]; input x in [1e-99, 1] digits 10"
+  found = analyze(routine_of("{start}; y = if(x < {edge}, x, x*x)"), 1, effort)
+  expect found.breakdown?.shares.map(share => share.may_underflow) == [is_marked]
+}

@@ -4,6 +4,7 @@
 // is a diagnosis and not a bound: it reports the worst case that a search came across.
 import ./bounds { bound_error, error_in, proves }
 import ./boxes { InputBox, Spot }
+import ./errors { surveys }
 import ./formula { Formula, Input }
 import ./goal { Goal }
 import ./interval { Interval }
@@ -11,6 +12,7 @@ import ./machine { Machine }
 import ./number { Digits, Number, greater }
 import ./ranges { Obstacle, Truth }
 import ./search { Effort, Finding, Search }
+import ./survey { place_of }
 
 // `factor` is none if the operands cancel completely. `box` has a range for each of `inputs`.
 pub data Cancellation { step: Size, factor: Number?, inputs: List<Input>, box: InputBox }
@@ -21,13 +23,25 @@ const harmless_factor = 2
 // Returns them with the worst first.
 pub fn cancellations(formula: Formula, machine: Machine, effort: Effort) -> List<Cancellation> {
   var found = List<Cancellation>()
+  always_runs = formula.always_runs()
   for at, step in formula.steps {
     :binary(:add | :subtract, left, right) = step.operation else continue
-    cancellation = worst_cancellation(formula, at, effort) else continue
-    if not is_exact(formula, left, machine, effort)
-        or not is_exact(formula, right, machine, effort) {
-      found.push(cancellation)
+    subject = if always_runs[at] {
+      part = formula.leading_to(at)
+      Subject { step: part.steps.size - 1, formula: part, machine }
+    } else {
+      Subject { formula, step: at, machine }
     }
+
+    cancellation = worst_cancellation(subject, at, effort) else continue
+    may_carry_error = if always_runs[at] {
+      not is_exact(formula, left, machine, effort) or not is_exact(formula, right, machine, effort)
+    } else {
+      place_of(:inexact_operand, at, ranges.whole_box(formula), formula, machine, effort)
+        is not none
+    }
+
+    if may_carry_error { found.push(cancellation) }
   }
 
   found.sort_with((a, b) => match (a.factor, b.factor) {
@@ -38,6 +52,10 @@ pub fn cancellations(formula: Formula, machine: Machine, effort: Effort) -> List
 
   found
 }
+
+// A subtraction, in as much of the formula as bears on it. One that always runs is the last step.
+// One in an arm has the whole formula, whose later steps decide where it runs.
+data Subject { formula: Formula, step: Size, machine: Machine }
 
 // Subtracting exact values is harmless, however much cancels.
 fn is_exact(formula: Formula, step: Size, machine: Machine, effort: Effort) -> Bool {
@@ -50,30 +68,29 @@ fn is_exact(formula: Formula, step: Size, machine: Machine, effort: Effort) -> B
   error.is_zero() and proves(bound_error(part, machine, :absolute, no_error, effort), no_error)
 }
 
-fn worst_cancellation(formula: Formula, step: Size, effort: Effort) -> Cancellation? {
-  part = formula.leading_to(step)
-  seen = worst_seen(part, effort)
+fn worst_cancellation(subject: Subject, step: Size, effort: Effort) -> Cancellation? {
+  seen = worst_seen(subject, effort)
   factor: Number? = match seen.outcome {
     :bounded(factor) if Number(harmless_factor).is_below(factor) => factor
     :blocked(obstacle) if obstacle.hazard == :zero_result => none
     :bounded(_) | :blocked(_) => return none
   }
 
-  Cancellation { step, factor, inputs: part.inputs, box: seen.box }
+  Cancellation { step, factor, inputs: subject.formula.inputs, box: seen.box }
 }
 
 // If both operands are zero all along a line, as in t*x - t*c where t = x - z, a search spends all
 // its boxes there. With just one input free that's only a point, so those searches are tried next.
-fn worst_seen(formula: Formula, effort: Effort) -> Finding {
-  whole = ranges.whole_box(formula)
-  found = search_in(whole, formula, effort)
+fn worst_seen(subject: Subject, effort: Effort) -> Finding {
+  whole = ranges.whole_box(subject.formula)
+  found = search_in(whole, subject, effort)
   var worst = found.sample
   if not found.ran_out_of_boxes or whole.size < 2 { return worst }
   for spot in Spot.all {
     var point = boxes.point_in(whole, spot)
     for side, range in whole {
       if worst.outcome is :blocked(_) { return worst }
-      along = search_in(boxes.with_side(point, side, range), formula, effort).sample
+      along = search_in(boxes.with_side(point, side, range), subject, effort).sample
       point = boxes.point_in(along.box, :middle)
       worst = search.worse_of(worst, along)
     }
@@ -82,32 +99,41 @@ fn worst_seen(formula: Formula, effort: Effort) -> Finding {
   worst
 }
 
-fn search_in(whole: InputBox, formula: Formula, effort: Effort) -> Search {
+fn search_in(whole: InputBox, subject: Subject, effort: Effort) -> Search {
   options = search.Options { max_boxes: effort.max_boxes, negligible: Number(harmless_factor) }
-  search.maximize(whole, options, box => magnification(formula, box, effort.digits))
+  search.maximize(whole, options, box => magnification(subject, box, effort.digits))
 }
 
-// Returns how many times larger an operand of the last step can be than its result.
-fn magnification(formula: Formula, box: InputBox, digits: Digits) -> Number {
-  var most = Number(0)
-  for truth in ranges.truths(formula, box, digits) {
-    most = greater(most, factor_in(truth, formula, box, digits))
+// Returns how many times larger an operand of the step can be than its result, where it may run.
+fn magnification(subject: Subject, box: InputBox, digits: Digits) -> Number {
+  Subject { formula, step, machine } = subject
+  truths = if step == formula.steps.size - 1 {
+    ranges.truths(formula, box, digits)
+  } else {
+    surveys(formula, box, machine, digits)
+      .filter(
+        case => case.truth_runs[step]
+          or case.calculator_runs[step] and case.truth.obstacles[step] is none
+      )
+      .map(case => case.truth)
   }
 
+  var most = Number(0)
+  for truth in truths { most = greater(most, factor_in(truth, subject, box, digits)) }
   most
 }
 
-fn factor_in(truth: Truth, formula: Formula, box: InputBox, digits: Digits) -> Number {
-  last = formula.steps.size - 1
-  :binary(operator, left, right) = formula.steps[last].operation else panic("the step is a sum")
-  truth.flow(formula).check(digits)
+fn factor_in(truth: Truth, subject: Subject, box: InputBox, digits: Digits) -> Number {
+  Subject { formula, step, .. } = subject
+  :binary(operator, left, right) = formula.steps[step].operation else panic("the step is a sum")
+  if truth.obstacles[step] is some(obstacle) { fail obstacle }
   values = truth.ranges
-  (a, sum) = (values[left], values[last])
+  (a, sum) = (values[left], values[step])
   b = if operator == :subtract { values[right].neg() } else { values[right] }
   if a.mul(b, 1).low.sign() >= 0 { return Number(1) }
   if sum.has_zero() {
     if a.has_zero() and b.has_zero() and is_sliver(formula, box) { return Number(1) }
-    fail ranges.zero_result(last, sum, digits)
+    fail ranges.zero_result(step, sum, digits)
   }
 
   greater(

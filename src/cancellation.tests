@@ -105,3 +105,25 @@ test "a factor that the operands share makes none up" {
 test "one isn't listed in a routine that never rounds" {
   expect found_in("input x in [1, 1e6] digits 6; y = (x + 1) - x") == ""
 }
+
+test "one in an arm only counts where that arm may run" {
+  branch = each("if(x < 0.01, 0, d)", "if(x >= 0.01, d, 0)", "if(x > 0.5, d, if(x > 0.01, d, 0))")
+  expect found_in("input x in [0, 1]; d = sqrt(1 + x) - 1; y = {branch}") == "sqrt(1 + x) - 1: 200"
+  expect found_in("input b in [-100, 100]; r = sqrt(b*b + 4); y = if(b < 0, r - b, r + b)") == ""
+  expect found_in("input x in [0, 2]; input z in [1, 2]; y = if(z < 3, x, x - 1)") == ""
+  expect found_in("input x in [0, 2]; y = if(x > 1.5, x - 1, 2) * (x - 1)") == "x - 1: all"
+}
+
+test "one counts in an arm that only the calculator takes" {
+  expect found_in("t = 1/3; y = if(t > 0.3333333333, 1, t - 0.33)") == "t - 0.33: 100"
+}
+
+test "one isn't listed if its operands are exact wherever it runs" {
+  start = "input x in [1, 1e20] digits 6; d = (x + 1) - x"
+  expect found_in("{start}; y = if(x < 1e6, d, 1)") == ""
+  expect found_in("{start}; y = if(x < 1e12, d, 1)") == "(x + 1) - x: 1e12"
+}
+
+test "none is made up between the arms of a jump" {
+  expect found_in("input x in [0, 2]; y = if(x < 1, 1, 100)/3 - 5") == ""
+}

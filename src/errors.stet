@@ -103,6 +103,7 @@ pub data Survey {
   truth_runs: List<Bool>,
   calculator_runs: List<Bool>,
   is_exact: List<Bool>,
+  underflows: List<Size>,
 }
 
 // No hazard prevents these, in a formula that has a branch.
@@ -126,6 +127,7 @@ fn Trace.survey(self) -> Survey {
     truth_runs: @truth.flow(@formula).may_run(),
     calculator_runs: @flow().may_run(),
     is_exact: @is_exact,
+    underflows: @underflows,
   }
 }
 

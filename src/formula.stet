@@ -77,6 +77,22 @@ pub fn Operation.operands(self) -> List<Size> {
   }
 }
 
+// Returns whether each step is needed outside of all arms, so that it runs for every input.
+pub fn Formula.always_runs(self) -> List<Bool> {
+  var is_needed = List.filled(@steps.size, false)
+  is_needed[@steps.size - 1] = true
+  for at, step in reverse @steps {
+    if not is_needed[at] { continue }
+    if step.operation is :choose(choice) {
+      is_needed[choice.condition] = true
+    } else {
+      for operand in step.operation.operands() { is_needed[operand] = true }
+    }
+  }
+
+  is_needed
+}
+
 // Returns the formula whose result is the step at `last`, with only the steps and inputs it uses.
 pub fn Formula.leading_to(self, last: Size) -> Formula {
   var is_used = List.filled(last + 1, false)

@@ -15,15 +15,18 @@ pub fn slips(formula: Formula, machine: Machine, effort: Effort) -> List<Slip> {
   var found = List<Slip>()
   for at, step in formula.steps {
     if step.operation is not :compare(_) { continue }
-    box = place_of(at, ranges.whole_box(formula), formula, machine, effort) else continue
+    box = place_of(:slip, at, ranges.whole_box(formula), formula, machine, effort) else continue
     found.push(Slip { step: at, box })
   }
 
   found.sorted_by(slip => (formula.steps[slip.step].line, formula.steps[slip.step].offset))
 }
 
-// Returns none if a slip is ruled out in all of `whole`.
-fn place_of(
+pub type Event = slip | inexact_operand | underflow
+
+// Returns none if the event is ruled out wherever the step runs in `whole`.
+pub fn place_of(
+  event: Event,
   step: Size,
   whole: InputBox,
   formula: Formula,
@@ -31,13 +34,17 @@ fn place_of(
   effort: Effort,
 ) -> InputBox? {
   options = search.Options { max_boxes: effort.max_boxes }
-  found =
-    search.maximize(whole, options, box => rule_out(step, box, formula, machine, effort.digits))
+  found = search.maximize(
+    whole,
+    options,
+    box => rule_out(event, step, box, formula, machine, effort.digits),
+  )
   if found.worst.outcome is :blocked(_) { found.worst.box } else { none }
 }
 
 // Returns a bound of zero for the search, or fails with an Obstacle for it to close in on.
 fn rule_out(
+  event: Event,
   step: Size,
   box: InputBox,
   formula: Formula,
@@ -45,7 +52,7 @@ fn rule_out(
   digits: Digits,
 ) -> Number {
   for survey in surveys(formula, box, machine, digits) {
-    if may_happen(step, survey) {
+    if may_happen(event, step, formula, survey) {
       range = survey.truth.gaps[step] else survey.truth.ranges[step]
       fail Obstacle { hazard: :sought, step, world: :computed, spread: range.width(digits) }
     }
@@ -54,6 +61,12 @@ fn rule_out(
   Number(0)
 }
 
-fn may_happen(step: Size, survey: Survey) -> Bool {
-  survey.truth_runs[step] and survey.calculator_runs[step] and not survey.is_exact[step]
+fn may_happen(event: Event, step: Size, formula: Formula, survey: Survey) -> Bool {
+  (in_truth, on_calculator) = (survey.truth_runs[step], survey.calculator_runs[step])
+  match event {
+    :slip => in_truth and on_calculator and not survey.is_exact[step]
+    :inexact_operand => (in_truth or on_calculator)
+      and formula.steps[step].operation.operands().any(operand => not survey.is_exact[operand])
+    :underflow => on_calculator and survey.underflows.has(step)
+  }
 }
