@@ -30,7 +30,7 @@ pub fn cancellations(formula: Formula, machine: Machine, effort: Effort) -> List
       part = formula.leading_to(at)
       Subject { step: part.steps.size - 1, formula: part, machine }
     } else {
-      Subject { formula, step: at, machine }
+      Subject { formula: copy formula, step: at, machine }
     }
 
     cancellation = worst_cancellation(subject, at, effort) else continue

@@ -133,9 +133,9 @@ test "a mistake in the exponents exits with 2" with scenarios {
 const calculator = "precision 14; goal 10 digits; exponents [-99, 99]"
 const short_calculator = "precision 4; goal 3 digits; exponents [-99, 99]"
 
-fn expect_report(lines: Str, exit_code: u8, expected: Str) {
+fn expect_report(lines: Str, exit_code: u8, expected: Str, arguments: Str = "") {
   with_tool(() => {
-    expect run_command("", input: lines.replace(";", "\n"))
+    expect run_command(arguments, input: lines.replace(";", "\n"))
       == CommandResult { exit_code, stdout: "{expected}\n" }
   })
 }
@@ -306,5 +306,182 @@ test "an exact difference stays exact, though its range runs through zero" with 
   with_tool(() => {
     expect report_by_calculator("input x in [0.5, 2] digits 10; y = x - 1")
       .contains("Absolute error    at most 0\n")
+  })
+}
+
+test "a wrong arm is listed with the roundings, and so is its comparison" with scenarios {
+  lines = "precision 4; goal absolute 0.1; t = 1/3; y = if(t > 0.3333, 5, 2)"
+  expect_report(lines, 1, """
+    y at 4 digits, rounding half-even
+      True result       within [5, 5]
+      Absolute error    at most 3
+      Relative error    at most 0.6 (0 good digits)
+      Goal              absolute error at most 0.1: not proved
+      Lowest precision  5 digits, with absolute error at most 0
+
+    Roundings that add most to the absolute bound
+      share  at most  line  rounding of
+       100%  3           4  t > 0.3333
+
+    No subtraction was found to magnify error.
+
+    Comparisons that may go the other way
+      t > 0.3333 on line 4
+    """)
+}
+
+test "each precision makes its own choices" with scenarios {
+  lines = "precision 4; goal absolute 0.1; t = 1/3; y = if(t > 0.3333, 5, 2)"
+  expect_report(
+    lines,
+    0,
+    """
+      y at 5 digits, rounding half-even
+        True result       within [5, 5]
+        Absolute error    at most 0
+        Relative error    at most 0
+        Goal              absolute error at most 0.1: proved
+        Lowest precision  5 digits, with absolute error at most 0
+
+      No subtraction was found to magnify error.
+
+      Every comparison goes the same way on the calculator.
+      """,
+    "-p 5",
+  )
+}
+
+test "a named value only runs if the chosen arm needs it" with scenarios {
+  lines = "precision 4; goal 3 digits; input x in [0, 0]; q = 1/x; y = if(x <= 0, 7, q)"
+  expect_report(lines, 0, """
+    y at 4 digits, rounding half-even
+      True result       within [7, 7]
+      Absolute error    at most 0
+      Relative error    at most 0
+      Goal              3 digits (relative error at most 5e-4): proved
+      Lowest precision  1 digit (0 hidden), with relative error at most 0
+
+    No subtraction was found to magnify error.
+
+    Every comparison goes the same way on the calculator.
+    """)
+}
+
+test "comparisons of exact values go the same way" with scenarios {
+  lines =
+    "precision 4; goal 3 digits; input x in [-5, 5] digits 1; y = if(x < 0, 1, if(x >= 3, 4, 2))"
+  expect_report(lines, 0, """
+    y at 4 digits, rounding half-even
+      True result       within [1, 4]
+      Absolute error    at most 0
+      Relative error    at most 0
+      Goal              3 digits (relative error at most 5e-4): proved
+      Lowest precision  1 digit (0 hidden), with relative error at most 0
+
+    No subtraction was found to magnify error.
+
+    Every comparison goes the same way on the calculator.
+    """)
+}
+
+test "an underflow can lead to the wrong arm" with scenarios {
+  lines = "precision 4; exponents [-9, 9]; goal absolute 0.1; t = 1e-6*1e-6; y = if(t > 0, 1, 3)"
+  expect_report(lines, 1, """
+    y at 4 digits, rounding half-even, exponents [-9, 9]
+      True result       within [1, 1]
+      Absolute error    at most 2
+      Relative error    at most 2 (0 good digits)
+      Goal              absolute error at most 0.1: not proved
+      Lowest precision  none up to 40 digits proves the goal
+
+    Roundings that add most to the absolute bound
+      share  at most  line  rounding of
+       100%  2           5  t > 0
+
+    No subtraction was found to magnify error.
+
+    Comparisons that may go the other way
+      t > 0 on line 5
+    """)
+}
+
+test "an overflow counts in an arm that only the calculator takes" with scenarios {
+  lines =
+    "precision 4; exponents [-9, 9]; goal absolute 0.1; t = 1/3; y = if(t > 0.3333, 5, 1e6*1e6)"
+  expect_report(lines, 1, """
+    y at 4 digits, rounding half-even, exponents [-9, 9]
+      True result       within [5, 5]
+      Absolute error    no bound: after rounding, 1e6*1e6 on line 5 may overflow
+      Relative error    no bound: after rounding, 1e6*1e6 on line 5 may overflow
+      Goal              absolute error at most 0.1: not proved
+      Lowest precision  5 digits, with absolute error at most 0
+
+    No subtraction was found to magnify error.
+    """)
+}
+
+test "comparing never overflows, and a value may be named if" with scenarios {
+  lines = "precision 4; exponents [-9, 9]; goal 3 digits; if = 9e9; y = if(if > -if, 1, 2)"
+  expect_report(lines, 0, """
+    y at 4 digits, rounding half-even, exponents [-9, 9]
+      True result       within [1, 1]
+      Absolute error    at most 0
+      Relative error    at most 0
+      Goal              3 digits (relative error at most 5e-4): proved
+      Lowest precision  1 digit (0 hidden), with relative error at most 0
+
+    No subtraction was found to magnify error.
+
+    Every comparison goes the same way on the calculator.
+    """)
+}
+
+test "a mistake in a comparison lists the four that there are" with scenarios {
+  with_tool(() => {
+    input = "precision 4\ngoal 3 digits\ninput x in [1, 2]\ny = if(x == 1, 2, 3)\n"
+    expect run_command("", input: input) == CommandResult {
+      exit_code: 2,
+      stderr: "digits: stdin:4:10: expected one comparison, which is <, <=, > or >=\n",
+    }
+  })
+}
+
+const branch: [u8] = embed "../examples/branch.txt"
+
+test "a branch can avoid a cancellation" with scenarios {
+  with_tool(() => {
+    done = run_command("", input: branch.utf8_lossy())
+    expect done.exit_code == 0
+    expect done.stdout.lines().last_items(4) == [
+      "  digits lost  factor  line  operation        worst seen near",
+      "          2.3  200        8  sqrt(1 + x) - 1  x = 0.01",
+      "",
+      "Every comparison goes the same way on the calculator.",
+    ]
+  })
+}
+
+fn report_for_absolute(limit: Str, lines: Str) -> Text {
+  start = "precision 14; exponents [-99, 99]; goal absolute {limit}"
+  run_command("", input: "{start}; {lines}".replace(";", "\n")).stdout
+}
+
+test "a branch can protect a root" with scenarios {
+  with_tool(() => {
+    lines = "input x in [1, 2] digits 10; d = 2 - x*x; y = if(d >= 0, sqrt(d), 0)"
+    expect report_for_absolute("1e-5", lines).contains("1e-5: proved\n")
+  })
+}
+
+test "the wrong arm is harmless if the arms meet, and otherwise no precision helps" with scenarios {
+  with_tool(() => {
+    start = "input x in [1, 5]; t = x/3"
+    list = "\nComparisons that may go the other way\n  t < 1 on line 6 for x in [2.99999, 3]\n"
+    meeting = report_for_absolute("1e-12", "{start}; y = if(t < 1, t, 2 - t)")
+    expect meeting.contains("1e-12: proved\n") and meeting.ends_with(list)
+
+    apart = report_for_absolute("1e-12", "{start}; y = if(t < 1, t, t - 1)")
+    expect apart.contains("Absolute error    at most 1.01\n") and apart.ends_with(list)
+    expect apart.contains("none up to 40 digits proves the goal\n")
   })
 }

@@ -58,3 +58,20 @@ expect 0 'Lowest precision  11 digits (1 hidden)'
 sed "s/^input .*/input x in [0, 0.9] digits 10/" routine > from_zero
 routine "$usual" "$(cat from_zero)"
 expect 0 'Lowest precision  11 digits (1 hidden)'
+
+# A branch that avoids an overflow, over all the sizes that a calculator holds.
+routine 'precision 14' 'goal 10 digits' "$usual" \
+  'input a in [1e-99, 1e99] digits 10' 'input b in [1e-99, 1e99] digits 10' 'r = b/a' 's = a/b' \
+  'y = if(a >= b, a*sqrt(1 + r*r), b*sqrt(1 + s*s))'
+expect 0 'Lowest precision  12 digits (2 hidden)'
+grep -q '^Every comparison goes the same way' out
+
+# The deepest nesting of branches.
+routine 'precision 14' 'goal 10 digits' 'input x in [496, 500] digits 10' \
+  "y = $(for n in $(seq 499); do printf 'if(x < %d, x/%d, ' "$n" "$n"; done)1$(repeat ')' 499)"
+expect 0 'Every comparison goes the same way'
+
+# Branches in a row, which have too many paths to follow one by one.
+routine 'precision 14' 'goal 10 digits' 'input x in [1, 30]' 'm0 = x/3'
+for n in $(seq 25); do echo "m$n = if(m$((n - 1)) < $n/3, $n/3, m$((n - 1)))" >> routine; done
+expect 0 'm24 < 25/3 on line 29'
