@@ -54,6 +54,11 @@ pub fn analyze(routine: Routine, highest: Precision, effort: Effort) -> Analysis
 
   claim if succeeds { result.sweep.lowest.is_right(routine, highest, effort) }
 
+  // A comparison that the report leaves out is never decided the other way.
+  claim if succeeds and result.slips is some(listed) {
+    survey.has_every_slip(listed, routine.formula, routine.machine)
+  }
+
   // Precisions only go untested if the formula may have no true result, or for want of boxes. And
   // then the report says if more boxes might help.
   claim if succeeds and result.sweep.lowest is :untested {

@@ -49,9 +49,6 @@ pub fn error_in(
         run.is_safe(formula, machine) and run.is_within(measure, result.total.real())
       }
     }
-  } by {
-    real.within_by_size(run.error(), result.total.real())
-    real.within_by_size(run.error().div(run.true_result()), result.total.real())
   }
 
   worst_case(box, formula, machine, measure, effort).terms
@@ -67,17 +64,44 @@ pub fn worst_case(
   measure: Measure,
   effort: Effort,
 ) -> Case {
-  var worst: Case? = none
-  for errors in take errors_over(formula, box, machine, effort.digits) {
-    terms = match measure {
-      :absolute => errors.absolute
-      :relative => errors.relative
-        else fail ranges.zero_result(formula.steps.size - 1, errors.exact, effort.digits)
+  claim if succeeds {
+    every run: Run {
+      if boxes.holds(box, run.inputs) and run.follows(formula, machine) {
+        run.is_safe(formula, machine) and run.is_within(measure, result.terms.total.real())
+      }
     }
-
-    if worst is some(before) and terms.total.is_at_most(before.terms.total) { continue }
-    worst = Case { terms, errors }
   }
 
-  worst else panic("a box has a case")
+  cases = errors_over(formula, box, machine, effort.digits)
+  var worst = 0, most = terms_of(cases[0], formula, measure, effort)
+  for at in 1..cases.size {
+    invariant every run: Run, done: Size {
+      if done < at and cases[done].cover(run) { run.is_within(measure, most.total.real()) }
+    }
+
+    terms = terms_of(cases[at], formula, measure, effort)
+    if most.total.is_below(terms.total) {
+      worst = at
+      most = terms
+    }
+  }
+
+  Case { errors: cases[worst], terms: most }
+}
+
+fn terms_of(found: Errors, formula: Formula, measure: Measure, effort: Effort) -> Terms {
+  claim if succeeds {
+    every run: Run {
+      if found.cover(run) { run.is_within(measure, result.total.real()) }
+    }
+  } by {
+    real.within_by_size(run.error(), result.total.real())
+    real.within_by_size(run.error().div(run.true_result()), result.total.real())
+  }
+
+  match measure {
+    :absolute => found.absolute
+    :relative => found.relative
+      else fail ranges.zero_result(formula.steps.size - 1, found.exact, effort.digits)
+  }
 }

@@ -7,30 +7,96 @@ part of errors
 
 // `plain` is the range that the comparison has by the calculator's ranges of its sides.
 fn Trace.compared(self, at: Size, comparison: Comparison, plain: Interval) -> Entry {
-  Comparison { relation, left, right } = comparison
-  if not @can_measure(at, [left, right]) {
+  claim if succeeds { result.is_complete(@exact, at) }
+  claim if succeeds {
+    every run: Run, noise: Unknowns {
+      if @is_at(run, noise, at, :compare(comparison), plain) { result.describes(run, noise, at) }
+    }
+  } by {
+    step_follows(self, run, noise, at)
+    operand_is_known(self, run, noise, at, comparison.left)
+    operand_is_known(self, run, noise, at, comparison.right)
+    (x, my_x) = (run.exact[at], run.computed[at])
+    prove my_x == whole(0) or my_x == whole(1)
+    prove result.register.holds(my_x)
+    prove if result.errors is some(errors) { errors.describe_next(noise, x, my_x) }
+    entry_describes(result, run, noise, at)
+  }
+
+  if not @can_measure(at, [comparison.left, comparison.right]) {
     return Entry { register: outcome_register(as_assumed(@assumed, at, plain)), errors: none }
   }
 
   exact = @exact[at]
-  gap = @truth.gaps[at] else panic("a comparison has a gap")
-  error = @absolute[right].neg().plus(@absolute[left])
-  if error.is_zero() or @tests_sign(left, right) or @tests_sign(right, left) {
-    errors = with_own(at, exact, Terms.zero(), Number(0))
-    return Entry { register: outcome_register(exact), errors }
-  }
-
-  mine = if plain.is_point() {
-    plain
-  } else {
-    as_assumed(@assumed, at, ranges.outcomes(relation, gap.add(error.range(), @digits)))
-  }
-
+  outcomes = @own_outcomes(at, comparison, plain)
+    else return Entry { register: outcome_register(exact), errors: no_errors(exact) }
+  mine = as_assumed(@assumed, at, outcomes)
   Entry { register: outcome_register(mine), errors: errors_between(at, exact, mine) }
+}
+
+// Returns the comparison's range on the calculator, or none if it always goes the truth's way.
+fn Trace.own_outcomes(self, at: Size, comparison: Comparison, plain: Interval) -> Interval? {
+  claim if succeeds {
+    every run: Run, noise: Unknowns {
+      if @is_at(run, noise, at, :compare(comparison), plain)
+          and @knows(run, noise, comparison.left)
+          and @knows(run, noise, comparison.right) {
+        mine = item(run.computed, at)
+        if result is some(range) { range.holds(mine) } else { mine == item(run.exact, at) }
+      }
+    }
+  } by {
+    step_follows(self, run, noise, at)
+    (x, my_x) = (run.exact[comparison.left], run.computed[comparison.left])
+    (y, my_y) = (run.exact[comparison.right], run.computed[comparison.right])
+    prove run.exact[at] == outcome_of(comparison.relation, x, y)
+    prove run.computed[at] == outcome_of(comparison.relation, my_x, my_y)
+    sum_rule(x, my_x, y, my_y)
+    real.sub_undoes_add(my_x.sub(my_y), x.sub(y))
+    real.sign_of_difference(x, y)
+    real.sign_of_difference(my_x, my_y)
+  }
+
+  Comparison { relation, left, right } = comparison
+  error = @absolute[right].neg().plus(@absolute[left])
+  if error.is_zero() or @tests_sign(left, right) or @tests_sign(right, left) { return none }
+  if plain.is_point() { return plain }
+  gap = @truth.gaps[at] else panic("a comparison has a gap")
+  ranges.outcomes(relation, gap.add(error.range(), @digits))
+}
+
+fn no_errors(exact: Interval) -> Errors {
+  claim identical(result.exact, exact) and result.is_complete()
+  claim every noise: Unknowns, x: Real {
+    if exact.holds(x) { result.describe_next(noise, x, x) }
+  } by {
+    prove result.describe(padded(noise), x, x)
+  }
+
+  Errors {
+    exact,
+    absolute: Terms.zero(),
+    relative: if exact.has_zero() { none } else { Terms.zero() },
+  }
 }
 
 // Whether this compares an input with zero. Only an underflow can change an input's sign.
 fn Trace.tests_sign(self, input: Size, zero: Size) -> Bool {
+  claim every run: Run, noise: Unknowns, count: Size {
+    (x, my_x) = (item(run.exact, input), item(run.computed, input))
+    if result and @is_right(run, noise, count) {
+      item(run.exact, zero) == whole(0)
+        and item(run.computed, zero) == whole(0)
+        and my_x.is_negative() == x.is_negative()
+        and my_x.is_positive() == x.is_positive()
+    }
+  } by {
+    run_follows(self, run, noise, count, input)
+    run_follows(self, run, noise, count, zero)
+    machine.storing_keeps_sign(@machine, run.exact[input], run.computed[input])
+    machine.storing_keeps_sign(@machine, whole(0), run.computed[zero])
+  }
+
   @machine.exponents is none
     and @formula.steps[input].operation is :input(_)
     and @formula.steps[zero].operation is :constant(value)
@@ -38,11 +104,30 @@ fn Trace.tests_sign(self, input: Size, zero: Size) -> Bool {
 }
 
 fn outcome_register(take range: Interval) -> Register {
+  claim every x: Real {
+    if (x == whole(0) or x == whole(1)) and (old range).holds(x) { result.holds(x) }
+  } by {
+    decimals.length_of_zero(0)
+    decimals.of_whole(1)
+    decimals.has_length_by(1, 0, 0)
+  }
+
   Register { range, length: 0, least_order: none, is_constant: false }
 }
 
 // `mine` is the range of the arms that the calculator may take.
 fn Trace.chosen(self, at: Size, choice: Choice, mine: Interval) -> Entry {
+  claim if succeeds { result.is_complete(@exact, at) }
+  claim if succeeds {
+    every run: Run, noise: Unknowns {
+      if @is_at(run, noise, at, :choose(choice), mine) { result.describes(run, noise, at) }
+    }
+  } by {
+    step_follows(self, run, noise, at)
+    prove @computed.know(run.computed, chosen_arm(choice, run.computed))
+    entry_describes(result, run, noise, at)
+  }
+
   (first, second) = ranges.arms(choice, @computed.ranges[choice.condition])
   Entry {
     register: @computed.either(first, second, mine),
@@ -51,6 +136,19 @@ fn Trace.chosen(self, at: Size, choice: Choice, mine: Interval) -> Entry {
 }
 
 fn Trace.errors_of_choice(self, at: Size, choice: Choice, mine: Interval) -> Errors? {
+  claim if succeeds and result is some(errors) { errors.is_complete_at(@exact, at) }
+  claim if succeeds and result is some(errors) {
+    every run: Run, noise: Unknowns {
+      if @is_at(run, noise, at, :choose(choice), mine) {
+        errors.describe_next(noise, item(run.exact, at), item(run.computed, at))
+      }
+    }
+  } by {
+    step_follows(self, run, noise, at)
+    operand_is_known(self, run, noise, at, choice.condition)
+    operand_is_known(self, run, noise, at, chosen_arm(choice, run.computed))
+  }
+
   if not @can_measure(at, [choice.condition]) { return none }
   (first, second) = ranges.arms(choice, @computed.ranges[choice.condition])
   if @can_measure(at, [first, second]) and @detour(at, choice) is some(detour) {
@@ -64,16 +162,54 @@ fn Trace.errors_of_choice(self, at: Size, choice: Choice, mine: Interval) -> Err
     terms: @absolute[choice.condition],
   }
 
-  Errors { ..errors_between(at, @exact[at], mine), stand_ins: [stand_in] }
+  errors_between(at, @exact[at], mine).standing_in([stand_in])
 }
 
 // Returns the true value of the calculator's arm, less that of the truth's.
 fn Trace.detour(self, at: Size, choice: Choice) -> Terms? {
+  require @formula.steps[choice.condition].operation is :compare(_)
+
+  claim if succeeds and result is some(detour) {
+    every run: Run, noise: Unknowns {
+      if @is_right(run, noise, at)
+          and at < @formula.steps.size
+          and identical(@formula.steps[at].operation, :choose(choice))
+          and @knows(run, noise, choice.condition) {
+        detour.hold(
+          noise,
+          item(run.exact, chosen_arm(choice, run.computed)).sub(item(run.exact, at)),
+        )
+      }
+    }
+  } by {
+    step_follows(self, run, noise, at)
+    run_follows(self, run, noise, at, choice.condition)
+    detour_rule(
+      run.exact[choice.condition],
+      run.computed[choice.condition],
+      item(run.exact, choice.yes),
+      item(run.exact, choice.no),
+    )
+  }
+
   slip = @absolute[choice.condition]
   if slip.is_zero() { slip } else { slip.times(try @truth.gaps[at]) }
 }
 
 fn Trace.errors_of_arm(self, at: Size, arm: Size, detour: Terms) -> Errors {
+  claim if succeeds { result.is_complete_at(@exact, at) }
+  claim if succeeds {
+    every run: Run, noise: Unknowns, x: Real {
+      if @takes_arm(run, noise, at, arm, detour, x) {
+        result.describe_next(noise, x, run.computed[arm])
+      }
+    }
+  } by {
+    real.differences_chain(run.computed[arm], run.exact[arm], x)
+    prove result.describe(noise, x, run.computed[arm])
+    prove result.describe(padded(noise), x, run.computed[arm])
+  }
+
   exact = @exact[at]
   absolute = @absolute[arm].plus(detour)
   relative = if detour.is_zero() { @relative[arm] } else { none }
@@ -82,6 +218,15 @@ fn Trace.errors_of_arm(self, at: Size, arm: Size, detour: Terms) -> Errors {
 
 // No run has the roundings of both arms, so one term stands in for those of the worse.
 fn Trace.errors_of_either(self, at: Size, first: Size, second: Size, detour: Terms) -> Errors {
+  claim if succeeds { result.is_complete_at(@exact, at) }
+  claim if succeeds {
+    every run: Run, noise: Unknowns, arm: Size, x: Real {
+      if (arm == first or arm == second) and @takes_arm(run, noise, at, arm, detour, x) {
+        result.describe_next(noise, x, run.computed[arm])
+      }
+    }
+  }
+
   absolute = worse(@absolute[first], @absolute[second])
   relative = match (@relative[first], @relative[second]) {
     (some(a), some(b)) if detour.is_zero() => some(worse(a, b))
@@ -95,19 +240,61 @@ fn Trace.errors_of_either(self, at: Size, first: Size, second: Size, detour: Ter
     stand_ins.push(StandIn { source: Source { step: at, kind: :relative }, terms })
   }
 
-  Errors { ..with_own(at, @exact[at], detour, absolute.total, relative?.total), stand_ins }
+  with_own(at, @exact[at], detour, absolute.total, relative?.total).standing_in(stand_ins)
+}
+
+fn Errors.standing_in(take self, take stand_ins: List<StandIn>) -> Errors {
+  claim identical(result.exact, old @exact), identical(result.relative, old @relative)
+  claim every noise: Unknowns, x: Real, my_x: Real {
+    if (old self).describe_next(noise, x, my_x) { result.describe_next(noise, x, my_x) }
+  }
+
+  @stand_ins = stand_ins
+  self
 }
 
 fn worse(a: Terms, b: Terms) -> Terms {
+  claim every noise: Unknowns, error: Real {
+    if a.hold(noise, error) or b.hold(noise, error) { error.is_within(result.total.real()) }
+  } by {
+    terms.within_total(a, noise, error)
+    terms.within_total(b, noise, error)
+    real.negate_both(a.total.real(), b.total.real())
+  }
+
   if a.total.is_below(b.total) { b } else { a }
 }
 
 // Later steps may undo what the wrong arm did, as when a value is scaled and then scaled back.
 // Terms don't cancel that well, so then the result's two ranges give the better bound.
 fn Trace.after_slip(self, take errors: Errors) -> Errors {
+  require @is_measured[@formula.steps.size - 1]
+
+  claim if succeeds and (old errors).is_complete() { result.is_complete() }
+  claim if succeeds {
+    every run: Run, noise: Unknowns {
+      if @is_right(run, noise, @formula.steps.size) and (old errors).cover(run) {
+        result.cover(run)
+      }
+    }
+  }
+
   slip = @first_slip() else return errors
   end = @formula.steps.size
   direct = errors_between(end, errors.exact, @computed.ranges[end - 1])
+  prove every run: Run, noise: Unknowns {
+    if @is_right(run, noise, end) and errors.cover(run) { direct.cover(run) }
+  } by {
+    flows_hold(self, run, noise, end)
+    prove @has_run(run, end - 1)
+    prove direct.describe_next(noise, run.true_result(), run.computed[end - 1])
+    prove every more: Unknowns {
+      if direct.describe(more, run.true_result(), run.computed[end - 1]) { direct.cover(run) }
+    } by {
+      totals_cover(direct, run, more)
+    }
+  }
+
   twice = direct.absolute.total.mul(Number(2), term_digits, :ceiling)
   if errors.absolute.total.is_at_most(twice) { return errors }
   stand_in = StandIn {
@@ -135,6 +322,18 @@ fn Trace.first_slip(self) -> Size? {
 
 // Returns the errors of a step of which only the two ranges are known.
 fn errors_between(at: Size, exact: Interval, mine: Interval) -> Errors {
+  claim if succeeds { identical(result.exact, exact) and result.is_complete() }
+  claim if succeeds {
+    every noise: Unknowns, x: Real, my_x: Real {
+      if noise.values.size == 3 * at and exact.holds(x) and mine.holds(my_x) {
+        result.describe_next(noise, x, my_x)
+      }
+    }
+  } by {
+    prove x.sub(x) == whole(0)
+    real.sub_undoes_add(my_x, x)
+  }
+
   with_own(at, exact, Terms.zero(), mine.sub(exact, term_digits).magnitude())
 }
 
@@ -147,6 +346,27 @@ fn with_own(
   own: Number,
   part: Number? = none,
 ) -> Errors {
+  claim if succeeds { identical(result.exact, exact) and result.is_complete() }
+  claim if succeeds {
+    every noise: Unknowns, x: Real, between: Real, my_x: Real {
+      if noise.values.size == 3 * at
+          and exact.holds(x)
+          and (old carried).hold(noise, between.sub(x))
+          and my_x.sub(between).is_within(own.real())
+          and (if part is some(size) { my_x.sub(x).div(x).is_within(size.real()) } else { true }) {
+        result.describe_next(noise, x, my_x)
+      }
+    }
+  } by {
+    first = extended(noise, whole(0))
+    second = extended(first, my_x.sub(between).div(own.real()))
+    limit = if part is some(size) { size.real() } else { whole(0) }
+    more = extended(second, my_x.sub(x).div(x).div(limit))
+    prove (old carried).hold(first, between.sub(x))
+    prove result.absolute.hold(second, my_x.sub(x))
+    prove is_next(more, noise) and result.describe(more, x, my_x)
+  }
+
   absolute = absolute_with_rounding(carried, at, own)
   relative = part.map(size => Terms.single(Source { step: at, kind: :relative }, size))
   Errors { exact, absolute, relative: tighter_relative(relative, absolute, exact) }

@@ -7,13 +7,13 @@
 // then one for each measure of its rounding.
 import ./boxes
 import ./exactness { Length, Register, Registers }
-import ./flow { Assumption, Flow, as_assumed, max_assumptions }
+import ./flow { Assumption, Flow, are_kept, as_assumed, can_run, max_assumptions }
 import ./formula { Choice, Comparison, Formula, Operation }
 import ./interval { Interval }
 import ./machine { Machine, is_as_known }
 import ./math/decimals { has_length }
 import ./math/real { Real, Unknowns, whole }
-import ./meaning { Run, answer_of, is_defined, item }
+import ./meaning { Run, answer_of, chosen_arm, divides_by_zero, item, outcome_of, runs }
 import ./number { Digits, Number, OutOfRange, greater, lesser }
 import ./ranges { Obstacle, Truth }
 import ./terms { Source, StandIn, Terms, extended, extends, term_digits }
@@ -85,13 +85,54 @@ pub fn errors_over(
     every case in result { (case.relative is none) == case.exact.holds(whole(0)) }
   }
 
+  truths = ranges.truths(formula, box, digits)
   var cases = List<Errors>()
-  for truth in ranges.truths(formula, box, digits) {
-    truth.flow(formula).check(digits)
-    for trace in traces(formula, box, machine, digits, truth) {
-      trace.flow().check(digits)
-      cases.push(trace.after_slip(trace.result()))
+  for at, truth in truths {
+    invariant every case in cases { case.is_complete() }
+    invariant every run: Run, done: Size {
+      if done < at and is_run_in(run, box, formula, machine, truths[done]) {
+        run.is_safe(formula, machine) and any case in cases { case.cover(run) }
+      }
     }
+
+    cases.append(errors_given(truth, formula, box, machine, digits))
+  }
+
+  cases
+}
+
+fn errors_given(
+  truth: Truth,
+  formula: Formula,
+  box: [Interval],
+  machine: Machine,
+  digits: Digits,
+) -> List<Errors> {
+  claim if succeeds {
+    every case in result { case.is_complete() }
+  }
+
+  claim if succeeds {
+    every run: Run {
+      if is_run_in(run, box, formula, machine, truth) {
+        run.is_safe(formula, machine) and any case in result { case.cover(run) }
+      }
+    }
+  }
+
+  truth.check(formula, digits)
+  all = traces(formula, box, machine, digits, truth)
+  var cases = List<Errors>()
+  for at, trace in all {
+    invariant cases.size == at and every case in cases { case.is_complete() }
+    invariant every run: Run, done: Size {
+      if done < at and all[done].explains(run, formula.steps.size) {
+        run.is_safe_on(formula, machine) and cases[done].cover(run)
+      }
+    }
+
+    trace.check()
+    cases.push(trace.after_slip(trace.result()))
   }
 
   cases
@@ -106,6 +147,22 @@ pub data Survey {
   underflows: List<Size>,
 }
 
+pub spec fn Survey.covers(self, formula: Formula, run: Run) -> Bool {
+  size = formula.steps.size
+  @truth_runs.size == size
+    and @calculator_runs.size == size
+    and @is_exact.size == size
+    and (every at in 0..size {
+      if runs(formula, run.exact, at) { @truth_runs[at] }
+    })
+    and (every at in 0..size {
+      if runs(formula, run.computed, at) { @calculator_runs[at] }
+    })
+    and every at in 0..size {
+      if @is_exact[at] { item(run.computed, at) == item(run.exact, at) }
+    }
+}
+
 // No hazard prevents these, in a formula that has a branch.
 pub fn surveys(
   formula: Formula,
@@ -113,15 +170,43 @@ pub fn surveys(
   machine: Machine,
   digits: Digits,
 ) -> List<Survey> {
+  claim if succeeds {
+    every run: Run {
+      if boxes.holds(box, run.inputs) and run.follows(formula, machine) {
+        any case in result { case.covers(formula, run) }
+      }
+    }
+  }
+
+  truths = ranges.truths(formula, box, digits)
   var cases = List<Survey>()
-  for truth in ranges.truths(formula, box, digits) {
-    for trace in traces(formula, box, machine, digits, truth) { cases.push(trace.survey()) }
+  for at, truth in truths {
+    invariant every run: Run, done: Size {
+      if done < at and is_run_in(run, box, formula, machine, truths[done]) {
+        any case in cases { case.covers(formula, run) }
+      }
+    }
+
+    more = traces(formula, box, machine, digits, truth).map(trace => trace.survey())
+    prove every run: Run {
+      if is_run_in(run, box, formula, machine, truth) {
+        any case in more { case.covers(formula, run) }
+      }
+    }
+
+    cases.append(more)
   }
 
   cases
 }
 
 fn Trace.survey(self) -> Survey {
+  claim every run: Run, noise: Unknowns {
+    if @is_right(run, noise, @formula.steps.size) { result.covers(@formula, run) }
+  } by {
+    flows_hold(self, run, noise, @formula.steps.size)
+  }
+
   Survey {
     truth: @truth,
     truth_runs: @truth.flow(@formula).may_run(),
@@ -142,14 +227,26 @@ fn traces(
 ) -> List<Trace> {
   from formula, box, truth
 
+  claim if succeeds {
+    every trace in result { trace.is_for(formula, machine, formula.steps.size) }
+  }
+
+  claim if succeeds {
+    every run: Run {
+      if is_run_in(run, box, formula, machine, truth) and are_kept(assumed, run.computed) {
+        any trace in result { trace.explains(run, formula.steps.size) }
+      }
+    }
+  }
+
   trace = trace_of(formula, box, machine, digits, truth, assumed)
 
   // An exact comparison already goes the truth's way.
   jumps = trace.flow().jumps().filter(condition => not trace.is_exact[condition])
   if assumed.size < max_assumptions and jumps.first() is some(condition) {
-    (yes, no) = (Assumption { condition, holds: true }, Assumption { condition, holds: false })
-    return traces(formula, box, machine, digits, truth, assumed + [yes])
-      + traces(formula, box, machine, digits, truth, assumed + [no])
+    (yes, no) = flow.both_ways(assumed, condition)
+    return traces(formula, box, machine, digits, truth, yes)
+      + traces(formula, box, machine, digits, truth, no)
   }
 
   [trace]
@@ -166,6 +263,15 @@ fn trace_of(
 ) -> Trace {
   from formula, box, truth
 
+  claim if succeeds { result.is_for(formula, machine, formula.steps.size) }
+  claim if succeeds {
+    every run: Run {
+      if is_run_in(run, box, formula, machine, truth) and are_kept(assumed, run.computed) {
+        result.explains(run, formula.steps.size)
+      }
+    }
+  }
+
   var trace = Trace {
     formula,
     box,
@@ -177,23 +283,60 @@ fn trace_of(
     last_uses: formula.last_uses(),
   }
 
+  prove every run: Run {
+    if is_run_in(run, box, formula, machine, truth) and are_kept(assumed, run.computed) {
+      trace.explains(run, 0)
+    }
+  } by {
+    prove trace.is_right(run, Unknowns { values: [] }, 0)
+  }
+
   for at, step in formula.steps {
-    trace.advance(at, step.operation) catch e {
+    invariant trace.is_for(formula, machine, at)
+    invariant every run: Run {
+      if is_run_in(run, box, formula, machine, truth) and are_kept(assumed, run.computed) {
+        trace.explains(run, at)
+      }
+    }
+
+    entry = trace.entry_for(at, step.operation) catch e {
       obstacle = match e {
         Obstacle(met) => met
         OutOfRange(_) => ranges.out_of_range(at, :computed)
       }
 
       if not formula.has_branch() { fail obstacle }
-      trace.computed.skip(obstacle)
-      trace.record(at, step.operation, none)
+      trace.skip(at, step.operation, obstacle)
+      continue
     }
+
+    trace.advance(at, step.operation, entry)
   }
 
   trace
 }
 
+// Fails with the first Obstacle at a step that the calculator may run.
+fn Trace.check(self) {
+  claim if succeeds {
+    every run: Run, noise: Unknowns {
+      if @is_right(run, noise, @formula.steps.size) { run.is_safe_on(@formula, @machine) }
+    }
+  } by {
+    flows_hold(self, run, noise, @formula.steps.size)
+  }
+
+  @flow().check(@digits)
+}
+
 fn Trace.result(self) -> Errors {
+  claim if @is_complete() and @relative.size == @formula.steps.size { result.is_complete() }
+  claim every run: Run, noise: Unknowns {
+    if @is_right(run, noise, @formula.steps.size) { result.cover(run) }
+  } by {
+    totals_cover(result, run, noise)
+  }
+
   last = @formula.steps.size - 1
   if not @is_measured[last] { panic("the result has a range in both worlds") }
   Errors {
@@ -214,33 +357,51 @@ fn Trace.flow(self) -> Flow {
   }
 }
 
-fn Trace.advance(edit self, at: Size, operation: Operation) {
+fn Trace.advance(edit self, at: Size, operation: Operation, take entry: Entry) {
   proved require at < @formula.steps.size and identical(operation, @formula.steps[at].operation)
-  claim identical(@exact, old @exact), @is_for(old @formula, old @box, old @machine)
-  claim if succeeds { @relative.size == old @relative.size + 1 }
-  claim if succeeds {
-    (@relative[@relative.size - 1] is none) == @exact[at].holds(whole(0))
+  claim if (old self).is_for(old @formula, old @machine, at)
+      and (old entry).is_complete(@exact, at) {
+    @is_for(old @formula, old @machine, at + 1)
   }
 
-  claim if succeeds {
-    every run: Run, noise: Unknowns {
-      if (old self).is_right(run, noise, at) { @explains(run, at + 1) }
+  claim every run: Run, noise: Unknowns, more: Unknowns {
+    if (old self).is_right(run, noise, at)
+        and is_harmless(operation, run, @machine, at)
+        and (old entry).is_complete(@exact, at)
+        and (old entry).describes_with(run, noise, more, at) {
+      @is_right(run, more, at + 1)
     }
+  } by {
+    step_follows(old self, run, noise, at)
+    step_is_recorded(old self, self, (old entry).errors, run, noise, more, at)
   }
 
-  unrounded = @flow().next_range(operation, @box, @digits)
-  Entry { register, errors, may_underflow } = match operation {
-    :compare(comparison) => @compared(at, comparison, unrounded)
-    :choose(choice) => @chosen(at, choice, unrounded)
-    else => @rounded(at, operation, unrounded)
-  }
-
+  Entry { register, errors, may_underflow } = take entry
   @computed.push(register)
   @record(at, operation, errors)
   if may_underflow { @underflows.push(at) }
 }
 
+fn Trace.skip(edit self, at: Size, operation: Operation, take obstacle: Obstacle) {
+  proved require at < @formula.steps.size
+  claim if (old self).is_for(old @formula, old @machine, at) {
+    @is_for(old @formula, old @machine, at + 1)
+  }
+
+  claim every run: Run, noise: Unknowns {
+    if (old self).is_right(run, noise, at) { @explains(run, at + 1) }
+  } by {
+    step_follows(old self, run, noise, at)
+    step_is_recorded(old self, self, none, run, noise, padded(noise), at)
+  }
+
+  @computed.skip(obstacle)
+  @record(at, operation, none)
+}
+
 fn Trace.record(edit self, at: Size, operation: Operation, take errors: Errors?) {
+  claim @has_recorded(old self, at, old errors)
+
   @forget_operands(at, operation)
   @is_measured.push(errors is not none)
   @is_exact.push(errors?.absolute.is_zero() == true)
@@ -256,27 +417,99 @@ fn Trace.record(edit self, at: Size, operation: Operation, take errors: Errors?)
 
 // Whether a step's errors can be worked out from those of these operands.
 fn Trace.can_measure(self, at: Size, operands: [Size]) -> Bool {
+  claim if result { flow.is_clear(@truth.obstacles, at) }
+  claim every operand: Size {
+    if result and operands.has(operand) { operand < @is_measured.size and @is_measured[operand] }
+  }
+
   @truth.obstacles[at] is none and operands.all(operand => @is_measured[operand])
 }
 
 // All that a trace learns of one step.
 data Entry { register: Register, errors: Errors?, may_underflow: Bool = false }
 
+fn Trace.entry_for(self, at: Size, operation: Operation) -> Entry {
+  proved require at < @formula.steps.size and identical(operation, @formula.steps[at].operation)
+  claim if succeeds { result.is_complete(@exact, at) }
+  claim if succeeds {
+    every run: Run, noise: Unknowns {
+      if @is_right(run, noise, at) {
+        is_harmless(operation, run, @machine, at) and result.describes(run, noise, at)
+      }
+    }
+  }
+
+  unrounded = @flow().next_range(operation, @box, @digits)
+  prove every run: Run, noise: Unknowns {
+    if @is_right(run, noise, at) { @is_at(run, noise, at, operation, unrounded) }
+  } by {
+    flows_hold(self, run, noise, at)
+  }
+
+  match operation {
+    :compare(comparison) => @compared(at, comparison, unrounded)
+    :choose(choice) => @chosen(at, choice, unrounded)
+    else => @rounded(at, operation, unrounded)
+  }
+}
+
 fn Trace.rounded(self, at: Size, operation: Operation, unrounded: Interval) -> Entry {
+  proved require meaning.is_rounded(operation)
+  claim if succeeds { result.is_complete(@exact, at) }
+  claim if succeeds {
+    every run: Run, noise: Unknowns {
+      if @is_at(run, noise, at, operation, unrounded) {
+        not @machine.overflows(item(run.computed, at)) and result.describes(run, noise, at)
+      }
+    }
+  } by {
+    step_follows(self, run, noise, at)
+    if result.errors is none { prove result.describes_with(run, noise, padded(noise), at) }
+  }
+
   if not @can_measure(at, operation.operands()) {
     Held { register, may_underflow, .. } = @store(operation, unrounded)
     return Entry { register, errors: none, may_underflow }
   }
 
+  prove every run: Run, noise: Unknowns {
+    if @is_at(run, noise, at, operation, unrounded) { @is_ready(run, noise, at, operation) }
+  } by {
+    step_follows(self, run, noise, at)
+    if operation is :unary(_, x) { operand_is_known(self, run, noise, at, x) }
+    if operation is :binary(_, x, y) {
+      operand_is_known(self, run, noise, at, x)
+      operand_is_known(self, run, noise, at, y)
+    }
+  }
+
   carried = @carried(at, operation, unrounded)
   answer = carried.narrow(unrounded, @digits)
   Held { register, change, may_underflow } = @store(operation, answer)
-  Entry { register, errors: carried.with_rounding(at, answer, change), may_underflow }
+  spec incoming = carried
+  errors = carried.with_rounding(at, answer, change)
+  spec found = errors
+  entry = Entry { register, errors, may_underflow }
+  prove every run: Run, noise: Unknowns, next: Real {
+    if @is_at(run, noise, at, operation, unrounded)
+        and incoming.describe(extended(noise, next), item(run.exact, at), run.answer(operation)) {
+      not @machine.overflows(item(run.computed, at)) and entry.describes(run, noise, at)
+    }
+  } by {
+    step_follows(self, run, noise, at)
+    prove answer.holds(run.answer(operation))
+    prove entry.register.holds(run.computed[at])
+    prove not @machine.overflows(run.computed[at])
+    rounding_ends_step(found, noise, next, run.exact[at], run.computed[at])
+    entry_describes(entry, run, noise, at)
+  }
+
+  entry
 }
 
 // Returns the errors that a step has from its operands, before its own rounding.
 fn Trace.carried(self, at: Size, operation: Operation, unrounded: Interval) -> Errors {
-  claim if succeeds { identical(result.exact, @exact[at]) }
+  claim if succeeds { at < @exact.size and identical(result.exact, @exact[at]) }
   claim if succeeds {
     every run: Run, noise: Unknowns {
       if @is_ready(run, noise, at, operation) and unrounded.holds(run.answer(operation)) {
@@ -530,7 +763,7 @@ fn Trace.store(self, operation: Operation, answer: Interval) -> Held {
           and run.computed.size == @formula.steps.size
           and boxes.holds(@box, run.inputs)
           and meaning.are_short_enough(@formula, run.inputs)
-          and is_defined(operation, run.computed)
+          and can_run(operation, @computed.obstacles, run.computed)
           and answer.holds(run.answer(operation))
           and @machine.stores(run.answer(operation), run.computed[at]) {
         result.register.holds(run.computed[at])
@@ -706,6 +939,7 @@ fn Trace.carried_relative(self, at: Size, operation: Operation) -> Terms? {
   } by {
     (truth, mine) = (run.exact, run.computed)
     if operation is :unary(:negate, x) { relative_neg_rule(truth[x], mine[x]) }
+    if operation is :unary(:sqrt, x) { real.sqrt_of_negative(truth[x]) }
     if operation is :binary(:add, x, y) { relative_sum_rule(truth[x], mine[x], truth[y], mine[y]) }
     if operation is :binary(:subtract, x, y) {
       relative_difference_rule(truth[x], mine[x], truth[y], mine[y])
@@ -843,26 +1077,28 @@ fn error_of_root(at: Size, error: Terms, sum_of_roots: Interval) -> Terms {
   claim if succeeds {
     every noise: Unknowns, x: Real, computed: Real {
       if noise.values.size == 3 * at
-          and not x.is_negative()
-          and not computed.is_negative()
           and error.hold(noise, computed.sub(x))
           and sum_of_roots.holds(x.sqrt().add(computed.sqrt())) {
         holds_with_one_more(result, noise, computed.sqrt().sub(x.sqrt()))
       }
     }
   } by {
-    root_rule(x, computed)
+    if not x.is_negative() and not computed.is_negative() { root_rule(x, computed) }
+    real.sqrt_of_negative(x)
+    real.sqrt_of_negative(computed)
   }
 
   root = error.total.sqrt(term_digits, :ceiling)
   prove every noise: Unknowns, x: Real, computed: Real {
-    if not x.is_negative() and not computed.is_negative() and error.hold(noise, computed.sub(x)) {
+    if error.hold(noise, computed.sub(x)) {
       computed.sqrt().sub(x.sqrt()).is_within(root.real())
+        and (not x.is_negative() and not computed.is_negative()
+          or x.sqrt().add(computed.sqrt()).is_at_most(root.real()))
     }
   } by {
     terms.within_total(error, noise, computed.sub(x))
     number.compare_with_product(error.total, root, root)
-    steep_root_rule(x, computed, error.total.real(), root.real())
+    any_root_rule(x, computed, error.total.real(), root.real())
   }
 
   if root.is_below(sum_of_roots.low) { return error.over(sum_of_roots) }

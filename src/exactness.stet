@@ -1,5 +1,6 @@
 // Works out how many digits a step's answer can have. If the calculator keeps that many, the step
 // doesn't round, as when it subtracts two nearby numbers or multiplies by ten.
+import ./flow { can_run, is_clear }
 import ./formula { Formula, Operation }
 import ./interval { Interval }
 import ./machine { is_as_known }
@@ -35,12 +36,19 @@ pub data Registers {
 pub spec fn Registers.hold(self, values: [Real]) -> Bool {
   @lengths.size == @ranges.size
     and @least_orders.size == @ranges.size
+    and @obstacles.size == @ranges.size
     and @ranges.size <= values.size
     and every at in 0..@ranges.size {
-      @ranges[at].holds(values[at])
-        and has_length(values[at], @lengths[at])
-        and is_as_known(values[at], @least_orders[at])
+      if @obstacles[at] is none {
+        @ranges[at].holds(values[at])
+          and has_length(values[at], @lengths[at])
+          and is_as_known(values[at], @least_orders[at])
+      }
     }
+}
+
+pub inline spec fn Registers.know(self, values: [Real], step: Int) -> Bool {
+  @hold(values) and is_clear(@obstacles, step)
 }
 
 // What the calculator holds after one step.
@@ -69,7 +77,7 @@ pub fn Register.new(
 }
 
 pub fn Registers.push(edit self, take register: Register) {
-  claim @ranges.size == old @ranges.size + 1
+  claim @ranges.size == old @ranges.size + 1, identical(@obstacles, old @obstacles + [none])
   claim every values: List<Real> {
     at = old @ranges.size
     if (old self).hold(values) and at < values.size and (old register).holds(values[at]) {
@@ -86,6 +94,12 @@ pub fn Registers.push(edit self, take register: Register) {
 }
 
 pub fn Registers.skip(edit self, take obstacle: Obstacle) {
+  claim @ranges.size == old @ranges.size + 1,
+    identical(@obstacles, old @obstacles + [some(old obstacle)])
+  claim every values: List<Real> {
+    if (old self).hold(values) and old @ranges.size < values.size { @hold(values) }
+  }
+
   @ranges.push(Interval.whole(0))
   @lengths.push(0)
   @least_orders.push(none)
@@ -95,6 +109,17 @@ pub fn Registers.skip(edit self, take obstacle: Obstacle) {
 
 // Returns the register of a value in `range` that's a copy of one of two steps.
 pub fn Registers.either(self, first: Size, second: Size, take range: Interval) -> Register {
+  claim every values: List<Real>, step: Size {
+    if (step == first or step == second)
+        and @know(values, step)
+        and (old range).holds(values[step]) {
+      result.holds(values[step])
+    }
+  } by {
+    decimals.lengthen(values[step], @lengths[step], result.length)
+    decimals.lower_least_order(values[step], @least_orders[step] else 0, result.least_order else 0)
+  }
+
   least_order = match (@least_orders[first], @least_orders[second]) {
     (some(a), some(b)) => some(min(a, b))
     else => none
@@ -126,6 +151,7 @@ pub fn Registers.answer_length(
   claim if succeeds and result is some(length) {
     every inputs: List<Real>, values: List<Real> {
       if @hold(values)
+          and can_run(operation, @obstacles, values)
           and are_short_enough(formula, inputs)
           and answer.holds(answer_of(operation, inputs, values)) {
         has_length(answer_of(operation, inputs, values), length)
@@ -153,7 +179,9 @@ pub fn Registers.answer_length(
 fn Registers.quotient_length(self, left: Size, right: Size, digits: Digits) -> Length? {
   claim if succeeds and result is some(length) {
     every values: List<Real> {
-      if @hold(values) { has_length(values[left].div(values[right]), length) }
+      if @know(values, left) and @know(values, right) {
+        has_length(values[left].div(values[right]), length)
+      }
     }
   } by {
     length = result else 0
@@ -176,7 +204,10 @@ fn Registers.sum_length(self, left: Size, right: Size, answer: Interval) -> Leng
   claim if succeeds and result is some(length) {
     every values: List<Real>, sum: Real {
       (x, y) = (meaning.item(values, left), meaning.item(values, right))
-      if @hold(values) and answer.holds(sum) and (sum == x.add(y) or sum == x.sub(y)) {
+      if @know(values, left)
+          and @know(values, right)
+          and answer.holds(sum)
+          and (sum == x.add(y) or sum == x.sub(y)) {
         has_length(sum, length)
       }
     }
@@ -189,7 +220,10 @@ fn Registers.sum_length(self, left: Size, right: Size, answer: Interval) -> Leng
   top = size.ceiling_order()
   prove every values: List<Real>, sum: Real {
     (x, y) = (meaning.item(values, left), meaning.item(values, right))
-    if @hold(values) and answer.holds(sum) and (sum == x.add(y) or sum == x.sub(y)) {
+    if @know(values, left)
+        and @know(values, right)
+        and answer.holds(sum)
+        and (sum == x.add(y) or sum == x.sub(y)) {
       has_length(sum, max(top - last_place, 0))
     }
   } by {
@@ -204,7 +238,7 @@ fn Registers.sum_length(self, left: Size, right: Size, answer: Interval) -> Leng
 fn Registers.last_place(self, step: Size) -> Int? {
   claim if result is some(place) {
     every values: List<Real>, finer: Int {
-      if @hold(values) and finer <= place { ends_by(values[step], finer) }
+      if @know(values, step) and finer <= place { ends_by(values[step], finer) }
     }
   } by {
     place = result else 0

@@ -3,20 +3,90 @@
 // A named value comes before the branch that needs it. So every step is tried, and one that meets
 // an obstacle is left without a range, as are those that need it. That only stands in the way of a
 // bound if the step may run.
+import ./boxes
 import ./formula { Choice, Formula, Operation }
 import ./interval { Interval }
+import ./machine { Machine }
+import ./math/real { Real, whole }
+import ./meaning { Run, answer_of, divides_by_zero, is_defined, item, needs, outcome_of, runs }
 import ./number { Digits, Number }
 import ./ranges { Obstacle, World }
 
+part proofs/flow
+
 // The steps so far, in one world. The range of a step that has an obstacle means nothing.
 pub data Flow { formula: read Formula, world: World, ranges: [Interval], obstacles: [Obstacle?] }
+
+// Whether each step that has no obstacle has its value in its range.
+pub spec fn all_hold(
+  formula: Formula,
+  ranges: [Interval],
+  obstacles: [Obstacle?],
+  values: [Real],
+) -> Bool {
+  values.size == formula.steps.size
+    and ranges.size <= values.size
+    and obstacles.size == ranges.size
+    and every at in 0..ranges.size {
+      if obstacles[at] is none {
+        ranges[at].holds(values[at]) and not divides_by_zero(formula.steps[at].operation, values)
+      }
+    }
+}
+
+pub inline spec fn Flow.holds(self, values: [Real]) -> Bool {
+  all_hold(@formula, @ranges, @obstacles, values) and is_orderly(@formula, values)
+}
+
+pub inline spec fn is_clear(obstacles: [Obstacle?], step: Int) -> Bool {
+  0 <= step and step < obstacles.size and obstacles[step] is none
+}
+
+// Whether an operation has all that it needs, and doesn't divide by zero.
+pub spec fn can_run(operation: Operation, obstacles: [Obstacle?], values: [Real]) -> Bool {
+  not divides_by_zero(operation, values) and match operation {
+    :input(_) | :constant(_) => true
+    :unary(_, x) => is_clear(obstacles, x)
+    :binary(_, x, y) => is_clear(obstacles, x) and is_clear(obstacles, y)
+    :compare(comparison) =>
+      is_clear(obstacles, comparison.left) and is_clear(obstacles, comparison.right)
+    :choose(choice) => is_clear(obstacles, choice.condition)
+      and is_clear(obstacles, meaning.chosen_arm(choice, values))
+  }
+}
 
 // Returns the range of the next step's exact answer, or fails with an Obstacle.
 //
 // A later comparison may keep a root from running on negative numbers. So that its arm has a range
 // on both sides of the comparison, their roots count as zero, and `check` looks at the hazard.
 pub fn Flow.next_range(self, operation: Operation, box: [Interval], digits: Digits) -> Interval {
-  for operand in @needed_by(operation, none) {
+  claim if succeeds and operation is :input(input) {
+    input < box.size and identical(result, box[input])
+  }
+
+  claim if succeeds {
+    every inputs: List<Real>, values: List<Real> {
+      if boxes.holds(box, inputs) and @holds(values) {
+        can_run(operation, @obstacles, values)
+          and result.holds(answer_of(operation, inputs, values))
+      }
+    }
+  } by {
+    prove every step in 0..values.size {
+      if needs(operation, values, step) { is_clear(@obstacles, step) }
+    }
+
+    prove ranges.operands_hold(operation, @ranges, values)
+    if operation is :unary(:sqrt, square) {
+      real.sqrt_of_negative(values[square])
+      real.sqrt_of_negative(whole(0))
+    }
+  }
+
+  needed = @needed_by(operation, none)
+  for at, operand in needed {
+    invariant every done in 0..at { is_clear(@obstacles, needed[done]) }
+
     if @obstacles[operand] is some(obstacle) { fail obstacle }
   }
 
@@ -37,6 +107,10 @@ fn Flow.is_open(self, condition: Size) -> Bool {
 // Whether a comparison may hold, or may fail to. If `negative` is a step, this only counts the
 // inputs that make it negative.
 fn Flow.may_go(self, condition: Size, holds: Bool, negative: Size?) -> Bool {
+  claim every values: List<Real> {
+    if @counts(values, negative) and goes(values, condition, holds) { result }
+  }
+
   if negative is some(step) and @range_given(step, condition, holds).low.sign() >= 0 {
     return false
   }
@@ -47,6 +121,15 @@ fn Flow.may_go(self, condition: Size, holds: Bool, negative: Size?) -> Bool {
 
 // Returns a step's range, given whether a comparison holds.
 fn Flow.range_given(self, step: Size, condition: Size, holds: Bool) -> Interval {
+  claim every values: List<Real> {
+    if @holds(values) and is_clear(@obstacles, step) and goes(values, condition, holds) {
+      result.holds(values[step])
+    }
+  } by {
+    step_is_orderly(@formula, values, condition)
+    step_is_orderly(@formula, values, step)
+  }
+
   :compare(comparison) =
     @formula.steps[condition].operation else panic("a condition is a comparison")
   (lesser, greater) = comparison.sides_in_order(holds)
@@ -64,6 +147,10 @@ fn Flow.range_given(self, step: Size, condition: Size, holds: Bool) -> Interval 
 }
 
 fn Flow.needed_by(self, operation: Operation, negative: Size?) -> List<Size> {
+  claim every values: List<Real>, step: Size {
+    if @counts(values, negative) and needs(operation, values, step) { result.has(step) }
+  }
+
   :choose(Choice { condition, yes, no }) = operation else return operation.operands()
   var needed: List<Size> = [condition]
   if @may_go(condition, true, negative) { needed.push(yes) }
@@ -73,28 +160,85 @@ fn Flow.needed_by(self, operation: Operation, negative: Size?) -> List<Size> {
 
 // Returns whether each step may run. `negative` is as for `may_go`.
 pub fn Flow.may_run(self, negative: Size? = none) -> List<Bool> {
+  claim result.size == @formula.steps.size
+  claim every values: List<Real>, step: Size {
+    if step < result.size and @counts(values, negative) and runs(@formula, values, step) {
+      result[step]
+    }
+  } by {
+    unfold runs(@formula, values, step)
+  }
+
   steps = @formula.steps
   var may_run = List.filled(steps.size, false)
   may_run[steps.size - 1] = true
   for at in reverse 0..steps.size {
+    invariant may_run.size == steps.size and may_run[steps.size - 1]
+    invariant every values: List<Real> {
+      if @counts(values, negative) { marks_needs_from(@formula, values, may_run, at) }
+    }
+
+    spec before = may_run
     if may_run[at] {
-      for operand in @needed_by(steps[at].operation, negative) { may_run[operand] = true }
+      mark(edit may_run, @needed_by(steps[at].operation, negative))
+    }
+
+    prove every values: List<Real> {
+      if @counts(values, negative) { marks_needs_from(@formula, values, may_run, at) }
+    } by {
+      unfold runs(@formula, values, at)
+      prove if runs(@formula, values, at) { before[at] }
     }
   }
 
   may_run
 }
 
+fn mark(edit marks: List<Bool>, steps: [Size]) {
+  claim marks.size == (old marks).size
+  claim every at in 0..marks.size { marks[at] == ((old marks)[at] or steps.has(at)) }
+
+  for step in steps { marks[step] = true }
+}
+
 // Fails with the first Obstacle at a step that may run.
 pub fn Flow.check(self, digits: Digits) {
+  claim if succeeds {
+    every values: List<Real> {
+      if @holds(values) {
+        every at in 0..@formula.steps.size { @is_safe_at(values, at) }
+      }
+    }
+  }
+
   for at, may_run in @may_run() {
+    invariant every values: List<Real> {
+      if @holds(values) {
+        every done in 0..at { @is_safe_at(values, done) }
+      }
+    }
+
     if may_run { @check_step(at, digits) }
   }
 }
 
+pub inline spec fn Flow.is_safe_at(self, values: [Real], at: Int) -> Bool {
+  not runs(@formula, values, at)
+    or is_clear(@obstacles, at)
+      and at < @formula.steps.size
+      and is_defined(@formula.steps[at].operation, values)
+}
+
 fn Flow.check_step(self, at: Size, digits: Digits) {
+  claim if succeeds {
+    every values: List<Real> {
+      if @holds(values) { @is_safe_at(values, at) }
+    }
+  }
+
   if @obstacles[at] is some(obstacle) { fail obstacle }
   :unary(:sqrt, square) = @formula.steps[at].operation else return
+  if @obstacles[square] is not none { panic("a root has its operand's obstacle") }
   if @ranges[square].low.sign() < 0 and @may_run(square)[at] {
     fail ranges.negative_root(at, @world, @ranges[square], digits)
   }
@@ -105,6 +249,21 @@ pub const max_assumptions = 3
 
 // One case of a box is the inputs at which some comparisons go a given way.
 pub data Assumption { condition: Size, holds: Bool }
+
+pub spec fn are_kept(assumed: [Assumption], values: [Real]) -> Bool {
+  every assumption in assumed { goes(values, assumption.condition, assumption.holds) }
+}
+
+pub fn both_ways(assumed: [Assumption], condition: Size) -> (List<Assumption>, List<Assumption>) {
+  claim every values: List<Real> {
+    if are_kept(assumed, values) { are_kept(result.0, values) or are_kept(result.1, values) }
+  }
+
+  (
+    assumed + [Assumption { condition, holds: true }],
+    assumed + [Assumption { condition, holds: false }],
+  )
+}
 
 // Returns the comparisons at which a value jumps between two arms that are apart, as a sign does
 // between -1 and 1. A range for both has all that's between them, however the box is cut, so such a
@@ -123,6 +282,13 @@ pub fn Flow.jumps(self) -> List<Size> {
 
 // Returns a comparison's range in one case of a box, given its range in all of the box.
 pub fn as_assumed(assumed: [Assumption], condition: Size, take range: Interval) -> Interval {
+  claim every values: List<Real> {
+    x = item(values, condition)
+    if are_kept(assumed, values) and (x == whole(0) or x == whole(1)) and (old range).holds(x) {
+      result.holds(x)
+    }
+  }
+
   if not range.is_point()
       and assumed.first_where(each => each.condition == condition) is some(found) {
     return Interval.whole(if found.holds { 1 } else { 0 })

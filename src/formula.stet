@@ -68,6 +68,8 @@ pub spec fn Operation.uses(self, step: Int) -> Bool {
 }
 
 pub fn Operation.operands(self) -> List<Size> {
+  claim every step: Size { result.has(step) == @uses(step) }
+
   match self {
     :input(_) | :constant(_) => []
     :unary(_, operand) => [operand]

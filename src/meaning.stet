@@ -52,8 +52,11 @@ pub spec fn answer_of(operation: Operation, inputs: [Real], values: [Real]) -> R
 
 pub spec fn is_defined(operation: Operation, values: [Real]) -> Bool {
   if operation is :unary(:sqrt, square) { return not item(values, square).is_negative() }
-  if operation is :binary(:divide, _, divisor) { return item(values, divisor) != whole(0) }
-  true
+  not divides_by_zero(operation, values)
+}
+
+pub spec fn divides_by_zero(operation: Operation, values: [Real]) -> Bool {
+  operation is :binary(:divide, _, divisor) and item(values, divisor) == whole(0)
 }
 
 // Whether an operation needs a step's value. A choice only needs the arm that it takes.
@@ -64,6 +67,8 @@ pub spec fn needs(operation: Operation, values: [Real], step: Int) -> Bool {
 
 // Whether a step runs: it's the last one, or a step that runs needs it.
 pub spec fn runs(formula: Formula, values: [Real], step: Int) -> Bool {
+  opaque
+
   decreases formula.steps.size - step
 
   step == formula.steps.size - 1
@@ -120,7 +125,11 @@ pub spec fn Run.true_result(self) -> Real { item(@exact, @exact.size - 1) }
 pub spec fn Run.error(self) -> Real { item(@computed, @computed.size - 1).sub(@true_result()) }
 
 pub spec fn Run.is_safe(self, formula: Formula, machine: Machine) -> Bool {
-  is_safe(formula, @exact) and is_safe(formula, @computed) and every at in 0..formula.steps.size {
+  is_safe(formula, @exact) and @is_safe_on(formula, machine)
+}
+
+pub spec fn Run.is_safe_on(self, formula: Formula, machine: Machine) -> Bool {
+  is_safe(formula, @computed) and every at in 0..formula.steps.size {
     if runs(formula, @computed, at) and is_rounded(formula.steps[at].operation) {
       not machine.overflows(item(@computed, at))
     }
@@ -139,9 +148,9 @@ pub spec fn Run.is_within(self, measure: Measure, limit: Real) -> Bool {
   }
 }
 
-// This is the program's promise. For any inputs in their ranges, nothing overflows, divides by
-// zero or takes a negative root, and the error is within the limit. If that's relative, the true
-// result isn't 0.
+// This is the program's promise. For any inputs in their ranges, no step that runs overflows,
+// divides by zero or takes a negative root, and the error is within the limit. If that's relative,
+// the true result isn't 0.
 pub spec fn is_bound(formula: Formula, machine: Machine, measure: Measure, limit: Real) -> Bool {
   every run: Run {
     if run.is_in_ranges(formula) and run.follows(formula, machine) {
@@ -155,6 +164,21 @@ pub spec fn is_range(formula: Formula, low: Real, high: Real) -> Bool {
   every run: Run {
     if run.is_in_ranges(formula) and run.is_true_to(formula) {
       is_safe(formula, run.exact) and run.true_result().is_between(low, high)
+    }
+  }
+}
+
+// Whether the truth and the calculator both reach a comparison, and decide it differently.
+pub spec fn Run.slips_at(self, formula: Formula, step: Int) -> Bool {
+  runs(formula, @exact, step)
+    and runs(formula, @computed, step)
+    and item(@exact, step) != item(@computed, step)
+}
+
+pub spec fn never_slips(formula: Formula, machine: Machine, step: Int) -> Bool {
+  every run: Run {
+    if run.is_in_ranges(formula) and run.follows(formula, machine) {
+      not run.slips_at(formula, step)
     }
   }
 }

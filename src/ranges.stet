@@ -1,10 +1,10 @@
 // The range of each step of a formula, when its inputs range over a box.
 import ./boxes { InputBox }
-import ./flow { Assumption, Flow, as_assumed, max_assumptions }
+import ./flow { Assumption, Flow, all_hold, are_kept, as_assumed, max_assumptions }
 import ./formula { Choice, Comparison, Formula, Operation, Relation }
 import ./interval { Interval }
 import ./math/real { Real, Unknowns, whole }
-import ./meaning { Run, answer_of, is_defined, item }
+import ./meaning { Run, answer_of, chosen_arm, is_defined, item, needs, outcome_of }
 import ./number { Digits, Number, OutOfRange }
 import ./taylor { Model }
 
@@ -21,9 +21,21 @@ pub data Obstacle { hazard: Hazard, step: Size, world: World, spread: Number }
 
 pub fn whole_box(formula: Formula) -> InputBox { formula.inputs.map(input => input.range) }
 
-// Whether each range holds its step's value. There may be more values than ranges so far.
-pub spec fn all_hold(ranges: [Interval], values: [Real]) -> Bool {
-  ranges.size <= values.size and every at in 0..ranges.size { ranges[at].holds(values[at]) }
+// Whether the range of each step that an operation needs holds its value.
+pub spec fn operands_hold(operation: Operation, ranges: [Interval], values: [Real]) -> Bool {
+  match operation {
+    :input(_) | :constant(_) => true
+    :unary(_, x) => holds_at(ranges, values, x)
+    :binary(_, x, y) => holds_at(ranges, values, x) and holds_at(ranges, values, y)
+    :compare(Comparison { left, right, .. }) =>
+      holds_at(ranges, values, left) and holds_at(ranges, values, right)
+    :choose(choice) => holds_at(ranges, values, choice.condition)
+      and holds_at(ranges, values, chosen_arm(choice, values))
+  }
+}
+
+pub inline spec fn holds_at(ranges: [Interval], values: [Real], step: Int) -> Bool {
+  0 <= step and step < ranges.size and step < values.size and ranges[step].holds(values[step])
 }
 
 // Returns the range of the next step's exact answer, given the ranges of the steps before it.
@@ -36,13 +48,13 @@ pub fn next_range(
 ) -> Interval {
   claim if succeeds {
     every inputs: List<Real>, values: List<Real> {
-      if boxes.holds(box, inputs) and all_hold(earlier, values) {
+      if boxes.holds(box, inputs) and operands_hold(operation, earlier, values) {
         is_defined(operation, values) and result.holds(answer_of(operation, inputs, values))
       }
     }
   }
 
-  claim if succeeds { operation.uses_only_before(earlier.size) }
+  claim if succeeds and operation is not :choose(_) { operation.uses_only_before(earlier.size) }
   claim if succeeds and operation is :input(input) {
     input < box.size and identical(result, box[input])
   }
@@ -87,12 +99,27 @@ pub fn next_range(
 }
 
 fn difference(ranges: [Interval], left: Size, right: Size, digits: Digits) -> Interval {
+  claim if succeeds { left < ranges.size and right < ranges.size }
+  claim if succeeds {
+    every values: List<Real> {
+      if holds_at(ranges, values, left) and holds_at(ranges, values, right) {
+        result.holds(values[left].sub(values[right]))
+      }
+    }
+  }
+
   (x, y) = (ranges[left], ranges[right])
   if left == right { Interval.whole(0) } else { x.sub(y, digits) }
 }
 
 // Returns the range of a comparison, given that of its left side less its right.
 pub fn outcomes(relation: Relation, gap: Interval) -> Interval {
+  claim every x: Real, y: Real {
+    if gap.holds(x.sub(y)) { result.holds(outcome_of(relation, x, y)) }
+  } by {
+    real.sign_of_difference(x, y)
+  }
+
   outcome(relation, gap.low.sign()).hull(outcome(relation, gap.high.sign()))
 }
 
@@ -109,6 +136,11 @@ fn outcome(relation: Relation, sign: Int) -> Interval {
 
 // Returns the arms that may be chosen. If only one may, it's both of them.
 pub fn arms(choice: Choice, condition: Interval) -> (Size, Size) {
+  claim every values: List<Real> {
+    arm = chosen_arm(choice, values)
+    if condition.holds(item(values, choice.condition)) { arm == result.0 or arm == result.1 }
+  }
+
   (
     if condition.is_zero() { choice.no } else { choice.yes },
     if condition.has_zero() { choice.no } else { choice.yes },
@@ -135,15 +167,69 @@ pub fn zero_result(step: Size, range: Interval, digits: Digits) -> Obstacle {
 // its right, and a choice's is that of its first arm less its second.
 pub data Truth { ranges: List<Interval>, obstacles: List<Obstacle?>, gaps: List<Interval?> }
 
+pub spec fn Truth.holds(self, formula: Formula, values: [Real]) -> Bool {
+  @ranges.size == formula.steps.size
+    and all_hold(formula, @ranges, @obstacles, values)
+    and gaps_hold(formula, @gaps, values)
+}
+
+spec fn gaps_hold(formula: Formula, gaps: [Interval?], values: [Real]) -> Bool {
+  gaps.size <= formula.steps.size and every at in 0..gaps.size {
+    if gaps[at] is some(gap) { gap.holds(gap_of(formula.steps[at].operation, values)) }
+  }
+}
+
+pub spec fn gap_of(operation: Operation, values: [Real]) -> Real {
+  match operation {
+    :compare(Comparison { left, right, .. }) => item(values, left).sub(item(values, right))
+    :choose(Choice { yes, no, .. }) => item(values, yes).sub(item(values, no))
+    else => whole(0)
+  }
+}
+
 pub fn Truth.flow(self, formula: Formula) -> Flow {
   Flow { formula, world: :exact, ranges: @ranges, obstacles: @obstacles }
 }
 
+// Fails with the first Obstacle at a step that may run.
+pub fn Truth.check(self, formula: Formula, digits: Digits) {
+  claim if succeeds {
+    every run: Run {
+      if run.is_true_to(formula) and @holds(formula, run.exact) {
+        meaning.is_safe(formula, run.exact)
+          and @ranges[formula.steps.size - 1].holds(run.true_result())
+      }
+    }
+  } by {
+    flow.truth_is_orderly(formula, run)
+    unfold meaning.runs(formula, run.exact, formula.steps.size - 1)
+  }
+
+  @flow(formula).check(digits)
+}
+
 // Returns a range for the true result, or fails with an Obstacle.
 pub fn result_range(formula: Formula, box: [Interval], digits: Digits) -> Interval {
+  claim if succeeds {
+    every run: Run {
+      if boxes.holds(box, run.inputs) and run.is_true_to(formula) {
+        meaning.is_safe(formula, run.exact) and result.holds(run.true_result())
+      }
+    }
+  }
+
+  cases = truths(formula, box, digits)
   var all: Interval? = none
-  for truth in truths(formula, box, digits) {
-    truth.flow(formula).check(digits)
+  for at, truth in cases {
+    invariant every run: Run, done: Size {
+      if done < at and run.is_true_to(formula) and cases[done].holds(formula, run.exact) {
+        meaning.is_safe(formula, run.exact)
+          and all is some(range)
+          and range.holds(run.true_result())
+      }
+    }
+
+    truth.check(formula, digits)
     range = truth.ranges[formula.steps.size - 1]
     all = if all is some(others) { others.hull(range) } else { range }
   }
@@ -159,10 +245,18 @@ pub fn truths(
   digits: Digits,
   assumed: [Assumption] = [],
 ) -> List<Truth> {
+  claim if succeeds {
+    every run: Run {
+      if boxes.holds(box, run.inputs) and run.is_true_to(formula) and are_kept(assumed, run.exact) {
+        any case in result { case.holds(formula, run.exact) }
+      }
+    }
+  }
+
   truth = exact_ranges(formula, box, digits, assumed)
   if assumed.size < max_assumptions and truth.flow(formula).jumps().first() is some(condition) {
-    return truths(formula, box, digits, assumed + [Assumption { condition, holds: true }])
-      + truths(formula, box, digits, assumed + [Assumption { condition, holds: false }])
+    (yes, no) = flow.both_ways(assumed, condition)
+    return truths(formula, box, digits, yes) + truths(formula, box, digits, no)
   }
 
   [truth]
@@ -175,8 +269,8 @@ fn exact_ranges(formula: Formula, box: [Interval], digits: Digits, assumed: [Ass
 
   claim if succeeds {
     every run: Run {
-      if boxes.holds(box, run.inputs) and run.is_true_to(formula) {
-        meaning.is_safe(formula, run.exact) and all_hold(result.ranges, run.exact)
+      if boxes.holds(box, run.inputs) and run.is_true_to(formula) and are_kept(assumed, run.exact) {
+        result.holds(formula, run.exact)
       }
     }
   }
@@ -185,12 +279,14 @@ fn exact_ranges(formula: Formula, box: [Interval], digits: Digits, assumed: [Ass
   for at, step in formula.steps {
     invariant known.ranges.size == at
     invariant every run: Run {
-      if boxes.holds(box, run.inputs) and run.is_true_to(formula) {
-        known.is_right(box, run)
-          and every done in 0..at { is_defined(formula.steps[done].operation, run.exact) }
+      if boxes.holds(box, run.inputs) and run.is_true_to(formula) and are_kept(assumed, run.exact) {
+        known.is_right(formula, point_of(box, run.inputs), run.exact)
       }
     }
 
+    invariant every done in 0..at { formula.steps[done].operation.uses_only_before(done) }
+
+    if step.operation.operands().any(operand => operand >= at) { panic("the steps are in order") }
     known.advance(formula, step.operation, box, digits, assumed) catch e {
       obstacle = match e {
         Obstacle(met) => met
@@ -214,15 +310,25 @@ data Known {
   models: List<Model> = [],
 }
 
-spec fn Known.is_right(self, box: [Interval], run: Run) -> Bool {
-  all_hold(@ranges, run.exact)
+spec fn Known.is_right(self, formula: Formula, point: Unknowns, values: [Real]) -> Bool {
+  all_hold(formula, @ranges, @obstacles, values)
+    and @gaps.size == @ranges.size
+    and gaps_hold(formula, @gaps, values)
     and (@is_point
-      or @models.size == @ranges.size
-        and models_hold(@models, point_of(box, run.inputs), run.exact))
+      or @models.size == @ranges.size and every at in 0..@models.size {
+        if @obstacles[at] is none { @models[at].holds(point, values[at]) }
+      })
 }
 
-spec fn models_hold(models: [Model], point: Unknowns, values: [Real]) -> Bool {
-  models.size <= values.size and every at in 0..models.size { models[at].holds(point, values[at]) }
+spec fn needed_models_hold(
+  operation: Operation,
+  models: [Model],
+  point: Unknowns,
+  values: [Real],
+) -> Bool {
+  every at in 0..models.size {
+    if needs(operation, values, at) { models[at].holds(point, item(values, at)) }
+  }
 }
 
 // The values of the models' variables at these inputs.
@@ -242,6 +348,15 @@ spec fn point_of(box: [Interval], inputs: [Real]) -> Unknowns {
 }
 
 fn Known.skip(edit self, take obstacle: Obstacle, digits: Digits) {
+  claim if succeeds { @ranges.size == old @ranges.size + 1 }
+  claim if succeeds {
+    every formula: Formula, point: Unknowns, values: List<Real> {
+      if (old self).is_right(formula, point, values) and old @ranges.size < formula.steps.size {
+        @is_right(formula, point, values)
+      }
+    }
+  }
+
   if not @is_point { @models.push(Model.constant(Interval.whole(0), 1, digits)) }
   @ranges.push(Interval.whole(0))
   @obstacles.push(obstacle)
@@ -256,40 +371,37 @@ fn Known.advance(
   digits: Digits,
   assumed: [Assumption],
 ) {
-  spec at = old @ranges.size
-  claim if succeeds { @ranges.size == at + 1 }
+  proved require @ranges.size < formula.steps.size
+    and identical(operation, formula.steps[@ranges.size].operation)
+  claim if fails { identical(self, old self) }
+  claim if succeeds { @ranges.size == old @ranges.size + 1 }
   claim if succeeds {
     every run: Run {
+      point = point_of(box, run.inputs)
       if boxes.holds(box, run.inputs)
-          and (old self).is_right(box, run)
-          and at < run.exact.size
-          and run.exact[at] == answer_of(operation, run.inputs, run.exact) {
-        is_defined(operation, run.exact) and @is_right(box, run)
+          and run.is_true_to(formula)
+          and are_kept(assumed, run.exact)
+          and (old self).is_right(formula, point, run.exact) {
+        @is_right(formula, point, run.exact)
       }
     }
   }
 
-  earlier = Flow { formula, world: :exact, ranges: @ranges, obstacles: @obstacles }
-  var range = earlier.next_range(operation, box, digits)
-  var gap: Interval? = none
-  if operation is :choose(Choice { yes, no, .. })
-      and @obstacles[yes] is none
-      and @obstacles[no] is none {
-    gap = @gap(yes, no, digits)
-  }
-
-  if operation is :compare(Comparison { relation, left, right }) {
-    between = @gap(left, right, digits)
-    range = as_assumed(assumed, @ranges.size, outcomes(relation, between))
-    gap = between
-  }
-
+  (plain, gap) = @range_and_gap(formula, operation, box, digits, assumed)
+  var range = plain
   if not @is_point {
     model = next_model(operation, @models, @ranges, range, taylor.degree_for(box.size), digits)
     prove every run: Run {
-      if boxes.holds(box, run.inputs) and @is_right(box, run) {
-        model.holds(point_of(box, run.inputs), answer_of(operation, run.inputs, run.exact))
+      point = point_of(box, run.inputs)
+      if boxes.holds(box, run.inputs)
+          and run.is_true_to(formula)
+          and are_kept(assumed, run.exact)
+          and @is_right(formula, point, run.exact) {
+        model.holds(point, answer_of(operation, run.inputs, run.exact))
       }
+    } by {
+      prove needed_models_hold(operation, @models, point_of(box, run.inputs), run.exact)
+      prove operands_hold(operation, @ranges, run.exact)
     }
 
     range = range.intersect(model.range())
@@ -301,8 +413,60 @@ fn Known.advance(
   @gaps.push(gap)
 }
 
+fn Known.range_and_gap(
+  self,
+  formula: Formula,
+  operation: Operation,
+  box: [Interval],
+  digits: Digits,
+  assumed: [Assumption],
+) -> (Interval, Interval?) {
+  proved require @ranges.size < formula.steps.size
+    and identical(operation, formula.steps[@ranges.size].operation)
+  claim if succeeds and operation is :input(input) {
+    input < box.size and identical(result.0, box[input])
+  }
+
+  claim if succeeds {
+    every run: Run, point: Unknowns {
+      if boxes.holds(box, run.inputs)
+          and run.is_true_to(formula)
+          and are_kept(assumed, run.exact)
+          and @is_right(formula, point, run.exact) {
+        flow.can_run(operation, @obstacles, run.exact)
+          and result.0.holds(answer_of(operation, run.inputs, run.exact))
+          and if result.1 is some(gap) { gap.holds(gap_of(operation, run.exact)) } else { true }
+      }
+    }
+  } by {
+    flow.truth_is_orderly(formula, run)
+  }
+
+  earlier = Flow { formula, world: :exact, ranges: @ranges, obstacles: @obstacles }
+  range = earlier.next_range(operation, box, digits)
+  match operation {
+    :compare(Comparison { relation, left, right }) => {
+      gap = @gap(left, right, digits)
+      (as_assumed(assumed, @ranges.size, outcomes(relation, gap)), gap)
+    }
+    :choose(Choice { yes, no, .. }) if @obstacles[yes] is none and @obstacles[no] is none =>
+      (range, @gap(yes, no, digits))
+    else => (range, none)
+  }
+}
+
 // Returns the range of one step less another, allowing for what they have in common.
 fn Known.gap(self, left: Size, right: Size, digits: Digits) -> Interval {
+  claim if succeeds {
+    every formula: Formula, point: Unknowns, values: List<Real> {
+      if @is_right(formula, point, values)
+          and flow.is_clear(@obstacles, left)
+          and flow.is_clear(@obstacles, right) {
+        result.holds(values[left].sub(values[right]))
+      }
+    }
+  }
+
   plain = difference(@ranges, left, right, digits)
   if @is_point {
     plain
@@ -330,9 +494,8 @@ fn next_model(
       }
 
       if is_placed
-          and models_hold(models, point, values)
-          and all_hold(ranges, values)
-          and is_defined(operation, values)
+          and needed_models_hold(operation, models, point, values)
+          and operands_hold(operation, ranges, values)
           and range.holds(answer) {
         result.holds(point, answer)
       }

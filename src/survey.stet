@@ -3,6 +3,7 @@ import ./boxes { InputBox }
 import ./errors { Survey, surveys }
 import ./formula { Formula }
 import ./machine { Machine }
+import ./meaning { Run, never_slips }
 import ./number { Digits, Number }
 import ./ranges { Obstacle }
 import ./search { Effort }
@@ -10,10 +11,27 @@ import ./search { Effort }
 // A slip is when the truth and the calculator both reach a comparison, and decide it differently.
 pub data Slip { step: Size, box: InputBox }
 
+// Whether every comparison that isn't in the list goes the same way for all inputs.
+pub spec fn has_every_slip(listed: [Slip], formula: Formula, machine: Machine) -> Bool {
+  every at in 0..formula.steps.size { accounts_for(listed, formula, machine, at) }
+}
+
+spec fn accounts_for(listed: [Slip], formula: Formula, machine: Machine, at: Int) -> Bool {
+  require 0 <= at < formula.steps.size
+
+  formula.steps[at].operation is not :compare(_)
+    or never_slips(formula, machine, at)
+    or any slip in listed { slip.step == at }
+}
+
 // Returns the comparisons that may slip, in the file's order.
 pub fn slips(formula: Formula, machine: Machine, effort: Effort) -> List<Slip> {
+  claim if succeeds { has_every_slip(result, formula, machine) }
+
   var found = List<Slip>()
   for at, step in formula.steps {
+    invariant every done in 0..at { accounts_for(found, formula, machine, done) }
+
     if step.operation is not :compare(_) { continue }
     box = place_of(:slip, at, ranges.whole_box(formula), formula, machine, effort) else continue
     found.push(Slip { step: at, box })
@@ -33,6 +51,14 @@ pub fn place_of(
   machine: Machine,
   effort: Effort,
 ) -> InputBox? {
+  claim if succeeds and result is none and event == :slip and step < formula.steps.size {
+    every run: Run {
+      if boxes.holds(whole, run.inputs) and run.follows(formula, machine) {
+        not run.slips_at(formula, step)
+      }
+    }
+  }
+
   options = search.Options { max_boxes: effort.max_boxes }
   found = search.maximize(
     whole,
@@ -51,6 +77,14 @@ fn rule_out(
   machine: Machine,
   digits: Digits,
 ) -> Number {
+  claim if succeeds and event == :slip and step < formula.steps.size {
+    every run: Run {
+      if boxes.holds(box, run.inputs) and run.follows(formula, machine) {
+        not run.slips_at(formula, step)
+      }
+    }
+  }
+
   for survey in surveys(formula, box, machine, digits) {
     if may_happen(event, step, formula, survey) {
       range = survey.truth.gaps[step] else survey.truth.ranges[step]

@@ -137,7 +137,17 @@ fn Terms.of(take terms: List<Term>) -> Terms {
   Terms { terms, total }
 }
 
-pub fn Terms.is_zero(self) -> Bool { @terms.is_empty() }
+pub fn Terms.is_zero(self) -> Bool {
+  claim every noise: Unknowns, x: Real, y: Real {
+    if result and @hold(noise, x.sub(y)) { x == y }
+  } by {
+    none_add_up(@terms, noise)
+    unfold @hold(noise, x.sub(y))
+    real.sub_undoes_add(x, y)
+  }
+
+  @terms.is_empty()
+}
 
 // All the values that the error may have.
 pub fn Terms.range(self) -> Interval {

@@ -4,17 +4,18 @@
 //
 // A least order of n says that a value is either zero or at least 10^n in size.
 import ./exactness { Length, Registers }
+import ./flow { can_run }
 import ./formula { Operation }
 import ./interval { Interval }
 import ./math/decimals { has_least_order, has_length }
 import ./math/real { Real, whole }
-import ./meaning { answer_of, is_defined, item }
+import ./meaning { answer_of, item }
 
 // Returns a least order for the step's answer before it's rounded, or none if it may have any size.
 pub fn answer_order(held: Registers, operation: Operation) -> Int? {
   claim if result is some(order) {
     every inputs: List<Real>, values: List<Real> {
-      if held.hold(values) and is_defined(operation, values) {
+      if held.hold(values) and can_run(operation, held.obstacles, values) {
         has_least_order(answer_of(operation, inputs, values), order)
       }
     }
@@ -24,7 +25,11 @@ pub fn answer_order(held: Registers, operation: Operation) -> Int? {
       decimals.least_order_of_neg(values[x], least[x] else 0)
     }
 
-    if operation is :unary(:sqrt, x) { decimals.least_order_of_root(values[x], least[x] else 0) }
+    if operation is :unary(:sqrt, x) {
+      real.sqrt_of_negative(values[x])
+      if not values[x].is_negative() { decimals.least_order_of_root(values[x], least[x] else 0) }
+    }
+
     if operation is :binary(:multiply, x, y) {
       decimals.least_order_of_product(values[x], least[x] else 0, values[y], least[y] else 0)
     }
@@ -58,7 +63,7 @@ spec fn Addend.holds(self, x: Real) -> Bool {
 fn addend(held: Registers, step: Size) -> Addend? {
   claim if result is some(known) {
     every values: List<Real> {
-      if held.hold(values) { known.holds(item(values, step)) }
+      if held.know(values, step) { known.holds(item(values, step)) }
     }
   }
 

@@ -301,6 +301,20 @@ pub proof fn sqrt_is_root(x: Real) {
   }
 }
 
+pub proof fn sqrt_of_negative(x: Real) {
+  claim if not x.is_positive() { x.sqrt() == whole(0) }
+
+  unfold x.sqrt()
+  unfold x.inverse_root()
+}
+
+pub proof fn sign_of_difference(x: Real, y: Real) {
+  claim x.sub(y).is_negative() == x.is_below(y), x.sub(y).is_positive() == y.is_below(x)
+
+  add_to_both(x, y, y.neg())
+  add_to_both(y, x, y.neg())
+}
+
 pub proof fn distance_is_within(center: Real, x: Real, limit: Real) {
   require x.is_between(center.sub(limit), center.add(limit))
   claim center.sub(x).is_within(limit)

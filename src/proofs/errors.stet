@@ -64,8 +64,8 @@ spec fn Trace.is_ready(self, run: Run, noise: Unknowns, at: Int, operation: Oper
     and noise.values.size == 3 * at
     and run.exact[at] == answer_of(operation, run.inputs, run.exact)
     and @exact[at].holds(run.exact[at])
-    and is_defined(operation, run.exact)
-    and is_defined(operation, run.computed)
+    and not divides_by_zero(operation, run.exact)
+    and not divides_by_zero(operation, run.computed)
     and match operation {
       :input(_) | :constant(_) => true
       :unary(_, x) => @knows(run, noise, x)
@@ -74,8 +74,133 @@ spec fn Trace.is_ready(self, run: Run, noise: Unknowns, at: Int, operation: Oper
     }
 }
 
-spec fn Trace.is_for(self, formula: Formula, box: [Interval], machine: Machine) -> Bool {
-  identical(@formula, formula) and identical(@box, box) and @machine == machine
+inline spec fn Errors.is_complete(self) -> Bool { (@relative is none) == @exact.holds(whole(0)) }
+
+spec fn Errors.is_complete_at(self, exact: [Interval], at: Int) -> Bool {
+  0 <= at and at < exact.size and identical(@exact, exact[at]) and @is_complete()
+}
+
+spec fn Entry.is_complete(self, exact: [Interval], at: Int) -> Bool {
+  if @errors is some(errors) { errors.is_complete_at(exact, at) } else { true }
+}
+
+// Whether the latest step has a relative error just if its true value isn't zero.
+spec fn Trace.is_complete(self) -> Bool {
+  last = @relative.size - 1
+  @is_measured.size == @relative.size
+    and (last < 0
+      or not @is_measured[last]
+      or last < @exact.size and (@relative[last] is none) == @exact[last].holds(whole(0)))
+}
+
+spec fn Trace.is_for(self, formula: Formula, machine: Machine, count: Int) -> Bool {
+  identical(@formula, formula)
+    and @machine == machine
+    and @relative.size == count
+    and @is_complete()
+}
+
+// Whether a run is in this case of the box.
+inline spec fn is_run_in(
+  run: Run,
+  box: [Interval],
+  formula: Formula,
+  machine: Machine,
+  truth: Truth,
+) -> Bool {
+  boxes.holds(box, run.inputs) and run.follows(formula, machine) and truth.holds(formula, run.exact)
+}
+
+spec fn is_harmless(operation: Operation, run: Run, machine: Machine, at: Int) -> Bool {
+  not divides_by_zero(operation, run.computed)
+    and not (meaning.is_rounded(operation) and machine.overflows(item(run.computed, at)))
+}
+
+inline spec fn is_next(more: Unknowns, noise: Unknowns) -> Bool {
+  extends(more, noise) and more.values.size == noise.values.size + 3
+}
+
+// The noise after a step that has none of its own.
+spec fn padded(noise: Unknowns) -> Unknowns {
+  opaque
+
+  claim is_next(result, noise)
+
+  extended(extended(extended(noise, whole(0)), whole(0)), whole(0))
+}
+
+spec fn Errors.describe_next(self, noise: Unknowns, x: Real, my_x: Real) -> Bool {
+  any more: Unknowns { is_next(more, noise) and @describe(more, x, my_x) }
+}
+
+proof fn rounding_ends_step(errors: Errors, noise: Unknowns, next: Real, x: Real, my_x: Real) {
+  require errors.describe_with_more(extended(noise, next), x, my_x)
+  claim errors.describe_next(noise, x, my_x)
+}
+
+spec fn Entry.describes(self, run: Run, noise: Unknowns, at: Int) -> Bool {
+  any more: Unknowns { @describes_with(run, noise, more, at) }
+}
+
+spec fn Entry.describes_with(self, run: Run, noise: Unknowns, more: Unknowns, at: Int) -> Bool {
+  (x, my_x) = (item(run.exact, at), item(run.computed, at))
+  is_next(more, noise)
+    and @register.holds(my_x)
+    and if @errors is some(errors) { errors.describe(more, x, my_x) } else { true }
+}
+
+proof fn entry_describes(entry: Entry, run: Run, noise: Unknowns, at: Int) {
+  spec x = item(run.exact, at)
+  spec my_x = item(run.computed, at)
+
+  require entry.register.holds(my_x)
+  require if entry.errors is some(errors) { errors.describe_next(noise, x, my_x) }
+
+  claim entry.describes(run, noise, at)
+
+  if entry.errors is some(errors) {
+    prove every more: Unknowns {
+      if is_next(more, noise) and errors.describe(more, x, my_x) {
+        entry.describes_with(run, noise, more, at)
+      }
+    }
+  } else {
+    prove entry.describes_with(run, noise, padded(noise), at)
+  }
+}
+
+// Whether the trace has come to this operation, whose answer on the calculator is in `answer`.
+spec fn Trace.is_at(
+  self,
+  run: Run,
+  noise: Unknowns,
+  at: Int,
+  operation: Operation,
+  answer: Interval,
+) -> Bool {
+  @is_right(run, noise, at)
+    and 0 <= at
+    and at < @formula.steps.size
+    and identical(operation, @formula.steps[at].operation)
+    and can_run(operation, @computed.obstacles, run.computed)
+    and answer.holds(run.answer(operation))
+}
+
+// Whether the calculator takes this arm, at a choice whose true value is x.
+inline spec fn Trace.takes_arm(
+  self,
+  run: Run,
+  noise: Unknowns,
+  at: Size,
+  arm: Size,
+  detour: Terms,
+  x: Real,
+) -> Bool {
+  noise.values.size == 3 * at
+    and at < @exact.size
+    and @exact[at].holds(x)
+    and @knows(run, noise, arm)
+    and detour.hold(noise, item(run.exact, arm).sub(x))
 }
 
 spec fn Trace.keeps_live_steps(self, before: Trace, at: Int) -> Bool {
@@ -89,6 +214,20 @@ spec fn Trace.keeps_live_steps(self, before: Trace, at: Int) -> Bool {
   }
 }
 
+spec fn Trace.has_recorded(self, before: Trace, at: Int, errors: Errors?) -> Bool {
+  @absolute.size == before.absolute.size + 1
+    and @relative.size == before.relative.size + 1
+    and @keeps_live_steps(before, at)
+    and @is_measured == before.is_measured + [errors is not none]
+    and @is_exact == before.is_exact + [errors is some(found) and found.absolute.is_zero()]
+    and if errors is some(added) {
+      identical(@absolute[before.absolute.size], added.absolute)
+        and identical(@relative[before.relative.size], added.relative)
+    } else {
+      true
+    }
+}
+
 // Whether some noise makes the trace right about the first `count` steps of a run.
 spec fn Trace.explains(self, run: Run, count: Int) -> Bool {
   any noise: Unknowns { @is_right(run, noise, count) }
@@ -97,53 +236,138 @@ spec fn Trace.explains(self, run: Run, count: Int) -> Bool {
 spec fn Trace.is_right(self, run: Run, noise: Unknowns, count: Int) -> Bool {
   opaque
 
-  boxes.holds(@box, run.inputs)
-    and run.follows(@formula, @machine)
-    and @exact.size == @formula.steps.size
-    and ranges.all_hold(@exact, run.exact)
-    and meaning.is_safe(@formula, run.exact)
+  is_run_in(run, @box, @formula, @machine, @truth)
+    and are_kept(@assumed, run.computed)
+    and identical(@exact, @truth.ranges)
     and @formula.is_last_used_by(@last_uses)
     and count <= @formula.steps.size
-    and @absolute.size == count
-    and @relative.size == count
-    and @computed.ranges.size == count
+    and @has_size(count)
     and @computed.hold(run.computed)
     and noise.values.size == 3 * count
-    and (every step in 0..count { is_defined(@formula.steps[step].operation, run.computed) })
-    and (every step in 0..count { not @machine.overflows(run.computed[step]) })
+    and (every step in 0..count { @has_run(run, step) })
     and every step in 0..count {
-      if @last_uses[step] >= count or step == count - 1 { @knows(run, noise, step) }
+      if @is_measured[step] and (@last_uses[step] >= count or step == count - 1) {
+        @knows(run, noise, step)
+      }
     }
 }
 
-proof fn step_rounds(trace: Trace, run: Run, noise: Unknowns, at: Int) {
+inline spec fn Trace.has_size(self, count: Int) -> Bool {
+  @absolute.size == count
+    and @relative.size == count
+    and @is_measured.size == count
+    and @is_exact.size == count
+    and @computed.ranges.size == count
+    and @computed.obstacles.size == count
+}
+
+// What the trace remembers of a step even after it has forgotten its terms.
+spec fn Trace.has_run(self, run: Run, step: Int) -> Bool {
+  0 <= step
+    and step < @formula.steps.size
+    and step < @is_exact.size
+    and step < @computed.obstacles.size
+    and (@computed.obstacles[step] is not none
+      or is_harmless(@formula.steps[step].operation, run, @machine, step))
+    and step < @is_measured.size
+    and (not @is_measured[step] or @computed.obstacles[step] is none)
+    and (not @is_exact[step] or item(run.computed, step) == item(run.exact, step))
+}
+
+proof fn flows_hold(trace: Trace, run: Run, noise: Unknowns, count: Int) {
+  require trace.is_right(run, noise, count)
+  claim boxes.holds(trace.box, run.inputs), trace.has_size(count), noise.values.size == 3 * count
+  claim trace.computed.hold(run.computed), trace.truth.holds(trace.formula, run.exact)
+  claim every step in 0..count { trace.has_run(run, step) }
+  claim flow.all_hold(trace.formula, trace.computed.ranges, trace.computed.obstacles, run.computed)
+  claim flow.is_orderly(trace.formula, run.exact), flow.is_orderly(trace.formula, run.computed)
+
+  unfold trace.is_right(run, noise, count)
+  flow.truth_is_orderly(trace.formula, run)
+  flow.calculator_is_orderly(trace.formula, trace.machine, run)
+}
+
+// What the run does at any step, whether or not the trace has come to it.
+proof fn run_follows(trace: Trace, run: Run, noise: Unknowns, count: Int, at: Int) {
+  require 0 <= at < trace.formula.steps.size, trace.is_right(run, noise, count)
+  claim run.exact.size == trace.formula.steps.size, run.computed.size == trace.formula.steps.size
+  claim run.exact[at] == answer_of(trace.formula.steps[at].operation, run.inputs, run.exact)
+  claim run.gives(trace.formula.steps[at].operation, trace.machine, run.computed[at])
+
+  unfold trace.is_right(run, noise, count)
+}
+
+proof fn step_follows(trace: Trace, run: Run, noise: Unknowns, at: Int) {
   require 0 <= at < trace.formula.steps.size, trace.is_right(run, noise, at)
-  claim at < run.exact.size, at < run.computed.size, noise.values.size == 3 * at
-  claim trace.computed.ranges.size == at, trace.absolute.size == at, trace.relative.size == at
+
+  spec operation = trace.formula.steps[at].operation
+  claim at < run.exact.size, noise.values.size == 3 * at, trace.has_size(at)
   claim run.computed.size == trace.formula.steps.size, boxes.holds(trace.box, run.inputs)
   claim trace.computed.hold(run.computed), meaning.are_short_enough(trace.formula, run.inputs)
-  claim trace.machine.stores(run.answer(trace.formula.steps[at].operation), run.computed[at])
+  claim run.exact[at] == answer_of(operation, run.inputs, run.exact)
+  claim run.gives(operation, trace.machine, run.computed[at]), are_kept(trace.assumed, run.computed)
+  claim if flow.is_clear(trace.truth.obstacles, at) {
+    ranges.holds_at(trace.exact, run.exact, at) and not divides_by_zero(operation, run.exact)
+  }
+
+  claim if at < trace.truth.gaps.size and trace.truth.gaps[at] is some(gap) {
+    gap.holds(ranges.gap_of(operation, run.exact))
+  }
+
+  unfold trace.is_right(run, noise, at)
+}
+
+proof fn operand_is_known(trace: Trace, run: Run, noise: Unknowns, at: Int, operand: Size) {
+  require 0 <= at < trace.formula.steps.size, trace.is_right(run, noise, at)
+  require trace.formula.steps[at].operation.uses(operand)
+  claim if operand < trace.is_measured.size and trace.is_measured[operand] {
+    trace.knows(run, noise, operand)
+  }
+
+  unfold trace.is_right(run, noise, at)
 }
 
 proof fn step_is_recorded(
   before: Trace,
   after: Trace,
+  errors: Errors?,
   run: Run,
   noise: Unknowns,
   more: Unknowns,
   at: Int,
 ) {
-  require 0 <= at < before.formula.steps.size, before.is_right(run, noise, at)
-  require extends(more, noise), more.values.size == 3 * at + 3
-  require after.is_for(before.formula, before.box, before.machine)
-  require identical(after.exact, before.exact), after.last_uses == before.last_uses
-  require after.absolute.size == at + 1,
-    after.relative.size == at + 1,
-    after.computed.ranges.size == at + 1
-  require after.computed.hold(run.computed), after.keeps_live_steps(before, at)
-  require is_defined(before.formula.steps[at].operation, run.computed), after.knows(run, more, at)
-  require not before.machine.overflows(run.computed[at])
+  require 0 <= at < before.formula.steps.size, before.is_right(run, noise, at), is_next(more, noise)
+  require identical(after.formula, before.formula), identical(after.box, before.box)
+  require after.machine == before.machine, after.assumed == before.assumed
+  require identical(after.truth, before.truth), identical(after.exact, before.exact)
+  require after.last_uses == before.last_uses, after.has_recorded(before, at, errors)
+  require after.computed.hold(run.computed), after.computed.obstacles.size == at + 1
+  require identical(after.computed.obstacles[..at], before.computed.obstacles)
+  require if after.computed.obstacles[at] is none {
+    is_harmless(before.formula.steps[at].operation, run, before.machine, at)
+  }
+
+  require if errors is some(found) {
+    after.computed.obstacles[at] is none
+      and found.is_complete_at(before.exact, at)
+      and found.describe(more, item(run.exact, at), item(run.computed, at))
+  }
+
   claim after.is_right(run, more, at + 1)
+
+  unfold before.is_right(run, noise, at)
+  prove after.has_size(at + 1)
+  prove after.has_run(run, at)
+  prove not after.is_measured[at] or after.knows(run, more, at)
+  prove every step in 0..at + 1 { after.has_run(run, step) }
+  prove every step in 0..at {
+    if after.is_measured[step] and after.last_uses[step] > at { after.knows(run, more, step) }
+  } by {
+    prove before.knows(run, noise, step) and after.has_run(run, step)
+    prove after.computed.ranges[step].holds(run.computed[step])
+  }
+
+  unfold after.is_right(run, more, at + 1)
 }
 
 proof fn totals_cover(errors: Errors, run: Run, noise: Unknowns) {
@@ -265,6 +489,28 @@ proof fn steep_root_rule(x: Real, my_x: Real, limit: Real, root: Real) {
   real.within_by_size(gap, root)
 }
 
+// The root of a negative number counts as zero, which is no further from any other root.
+proof fn any_root_rule(x: Real, my_x: Real, limit: Real, root: Real) {
+  require my_x.sub(x).is_within(limit), not root.is_negative(), limit.is_at_most(root.mul(root))
+  claim my_x.sqrt().sub(x.sqrt()).is_within(root)
+  claim if x.is_negative() or my_x.is_negative() { x.sqrt().add(my_x.sqrt()).is_at_most(root) }
+
+  a = if x.is_negative() { whole(0) } else { x }
+  my_a = if my_x.is_negative() { whole(0) } else { my_x }
+  prove my_a.sub(a).is_within(limit) by {
+    real.negate_both(whole(0), limit)
+    real.negate_both(whole(0), x)
+    real.add_to_both(whole(0), x.neg(), my_x)
+    real.add_to_both(my_x, whole(0), x.neg())
+  }
+
+  steep_root_rule(a, my_a, limit, root)
+  real.sqrt_of_negative(x)
+  real.sqrt_of_negative(my_x)
+  real.sqrt_of_negative(whole(0))
+  real.within_by_size(x.sqrt(), root)
+}
+
 proof fn ratio_from_error(x: Real, my_x: Real) {
   require x != whole(0)
   claim my_x.sub(x).div(x) == my_x.div(x).sub(whole(1))
@@ -355,4 +601,17 @@ proof fn relative_quotient_rule(x: Real, my_x: Real, y: Real, my_y: Real) {
   relative_product_rule(q, my_q, y, my_y)
   real.sub_undoes_add(my_q.sub(q).div(q).mul(my_y.div(y)), my_y.sub(y).div(y))
   real.div_undoes_mul(my_q.sub(q).div(q), my_y.div(y))
+}
+
+// x and y are the arms' true values, and c is the comparison's.
+proof fn detour_rule(c: Real, my_c: Real, x: Real, y: Real) {
+  spec arm = if c == whole(0) { y } else { x }
+  spec my_arm = if my_c == whole(0) { y } else { x }
+
+  require c == whole(0) or c == whole(1), my_c == whole(0) or my_c == whole(1)
+
+  claim my_arm.sub(arm) == my_c.sub(c).mul(x.sub(y))
+
+  real.neg_of_sum(x, y.neg())
+  real.mul_minus_one(x.sub(y))
 }

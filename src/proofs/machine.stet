@@ -93,6 +93,23 @@ proof fn keeps_short_at(machine: Machine, x: Real, units: Int, place: Int) {
   }
 }
 
+// Only an underflow changes a sign, and then to zero.
+pub proof fn storing_keeps_sign(machine: Machine, x: Real, held: Real) {
+  claim if machine.stores(x, held) and held.is_negative() { x.is_negative() }
+  claim if machine.stores(x, held) and machine.exponents is none {
+    held.is_negative() == x.is_negative() and held.is_positive() == x.is_positive()
+  }
+
+  unfold machine.stores(x, held)
+  prove every rounded: Real {
+    if machine.rounds(x, rounded) {
+      rounded.is_negative() == x.is_negative() and rounded.is_positive() == x.is_positive()
+    }
+  } by {
+    shortens(machine, x, rounded)
+  }
+}
+
 // An answer that fits isn't changed.
 pub proof fn keeps_short(machine: Machine, x: Real, rounded: Real) {
   require machine.rounds(x, rounded), has_length(x, machine.precision)
