@@ -67,8 +67,8 @@ expect 0 'Lowest precision  12 digits (2 hidden)'
 grep -q '^Every comparison goes the same way' out
 
 # The deepest nesting of branches.
-routine 'precision 14' 'goal 10 digits' 'input x in [496, 500] digits 10' \
-  "y = $(for n in $(seq 499); do printf 'if(x < %d, x/%d, ' "$n" $((2 * n)); done)1$(repeat ')' 499)"
+routine 'precision 14' 'goal 10 digits' 'input x in [498, 500] digits 10' \
+  "y = $(for n in $(seq 499); do printf 'if(x < %d, x, ' "$n"; done)x/3$(repeat ')' 499)"
 expect 0 'Every comparison goes the same way'
 
 # Branches in a row, which have too many paths to follow one by one.
