@@ -58,7 +58,8 @@ that the routine misses the goal, since a bound assumes that every rounding goes
 | `--boxes N` | Cuts the input ranges into at most N boxes (2000) for each bound. An error bound or the lowest precision says when more might help it. |
 
 A routine with a few inputs and a few dozen operations takes about a second. One with 300 operations
-took 15 seconds, and one with 30 inputs took 90, which fewer boxes would shorten.
+took 15 seconds, one with 499 branches took 70, and one with 30 inputs took 90, which fewer boxes
+would shorten.
 
 ## The file
 
@@ -73,7 +74,7 @@ Each line is one of these, and `#` begins a comment.
 | `goal relative 1e-9`, `goal absolute 1e-12` | The error is at most that. |
 | `input x in [-1, 2.5e3]` | x is any real number in the range, ends included. |
 | `input x in [1, 2] digits 10` | x has at most 10 significant digits, as if it were typed in. |
-| `y = sqrt(x*x + 1) - abs(x)` | Names a value, made with `+ - * /`, `sqrt`, `abs` and parentheses. The last one is the result. |
+| `y = sqrt(x*x + 1) - abs(x)` | Names a value, made with `+ - * /`, `sqrt`, `abs`, `if` and parentheses. The last one is the result. |
 
 The error is the calculator's result less the same formula's in exact arithmetic, so it doesn't
 include the error of a series or another approximation. There's no relative bound if the true
@@ -82,11 +83,38 @@ result may be zero, so give such a range an absolute goal, as examples/sine.txt 
 With `exponents`, each input, constant and operation is rounded first, and then held against them.
 Every tested precision has the same exponents, and true values have none.
 
-- A size that's too large **overflows**. If a step that the result depends on may do that, there's
+- A size that's too large **overflows**. If a step that the calculator runs may do that, there's
   no bound: `after rounding, x*x on line 5 may overflow for x = 1e50`.
 - A size that's too small **underflows**: it becomes zero, and the run goes on. That's part of the
   step's rounding error, so it may be harmless, as in `1 + x*x`, or lose every digit. A listed
   rounding has `(may underflow)` after it if that wasn't ruled out in the heading's ranges.
+
+## Branches
+
+`if(A < B, X, Y)` is X if the comparison holds, and otherwise Y. The comparisons are `<`, `<=`, `>`
+and `>=`, and A, B, X and Y are any expressions. examples/branch.txt avoids a cancellation with one:
+
+    input x in [1e-90, 1] digits 10
+
+    y = if(x < 0.01, x*(0.5 - x/8), sqrt(1 + x) - 1)
+
+Only the chosen arm runs, with the named values that it needs. So that subtraction only counts from
+0.01 up, where it loses 2.3 digits. A root may rely on a comparison of its operand, as in
+`if(d >= 0, sqrt(d), 0)`, and also in `if(a >= b, sqrt(a - b), 0)` and `if(x < 0, sqrt(-x), 0)`.
+
+The true result compares true values, and the calculator compares those that it holds. Comparing and
+choosing never round. Here x is exact, so the report ends with:
+
+    Every comparison goes the same way on the calculator.
+
+Without `digits 10`, an x just below 0.01 rounds up to it, and the calculator takes the other arm:
+
+    Comparisons that may go the other way
+      x < 0.01 on line 8 for x in [0.00999999, 0.01]
+
+The gap between the arms is then part of the error, and is listed among the roundings under the
+comparison. It leaves that routine 4 good digits, at any precision. A report with no absolute bound
+has neither ending.
 
 ## Limits
 
@@ -95,32 +123,49 @@ Every tested precision has the same exponents, and true values have none.
   `sqrt(abs(x - x*x))`.
 - A zero between two values that can be typed counts. `1 / (3*x - 1)` gets no bound for
   `[0, 1] digits 10`, though no such x is a third. Analyze each side of it by itself:
-  `[0, 0.3333333333]`, and then `[0.3333333334, 1]`.
+  `[0, 0.3333333333]`, and then `[0.3333333334, 1]`. Likewise `3*x < 1` is listed, and its other
+  arm is charged. Compare the input itself, as in `x < 0.3333333334`.
+- Where several inputs feed a listed comparison, the bound may be loose, since the boxes can't close
+  in on a whole line of ties. `if(a > b, a, b)` for real a and b in `[1, 2]` gets 0.007. Give the
+  inputs `digits` if they're typed in, so that the comparison is exact.
+- With one input the boxes close in to 20 digits, so arms that meet at an angle, at a listed
+  comparison, aren't proved to more than about 18.
+- An arm is analyzed up to its comparison's tie and a rounding beyond, and only a root's own hazard
+  relies on the comparison. So `if(x < 1e50, x*x, x)` may overflow at 1e100, and
+  `if(d > 0, 1/d, 0)` may divide by zero. Leave a margin that's more than the compared value's
+  error, as in `x < 1e49` or `d > 1e-9`.
+- Where more than three comparisons make values jump at the same inputs, the rest are taken to give
+  anything between their arms. `x < 0` and `x >= 0` aren't known to be opposites either, so write a
+  comparison the same way each time.
 
 ## How it works
 
 For a box of inputs, it carries a range for each step's true value (src/ranges.stet, narrowed by
 src/taylor.stet) and a separate absolute and relative error term for each rounding
 (src/errors.stet). With exponents, it also carries how small each value can be without being zero
-(src/underflow.stet). It then cuts the box where the bound is worst, until that's within about 5% of
-the bound at a single spot (src/search.stet). All of that is in decimal arithmetic that rounds
-outward.
+(src/underflow.stet). With branches, it works out which steps may run (src/flow.stet) and what the
+wrong arm would add (src/choices.stet). It then cuts the box where the bound is worst, until that's
+within about 5% of the bound at a single spot (src/search.stet). All of that is in decimal
+arithmetic that rounds outward.
 
 ## What's proved, and what's tested
 
 The proofs start from the routine as it was read, which is a list of steps with ranges, a precision,
-a rounding, any exponents and a goal. src/meaning.stet says what a run and its error are, and
-`Machine.stores` and `Machine.overflows` in src/machine.stet say how the calculator rounds,
-underflows and overflows. Read those to check that they describe yours.
+a rounding, any exponents and a goal. src/meaning.stet says what a run and its error are, and which
+steps run. `Machine.stores` and `Machine.overflows` in src/machine.stet say how the calculator
+rounds, underflows and overflows. Read those to check that they describe yours.
 
 Proved, of any analysis that finishes:
 
 - **The true error is never above a bound that's found,** for any inputs in their ranges, at the
-  routine's own precision, rounding and exponents, underflow included. The true result is never
-  outside the range that's found.
-- There's no relative bound if the true result can be zero. There's no bound at all if a step can
-  divide by zero or take the root of a negative number, in truth or on the calculator.
-- There's no bound, proved goal or lowest precision at which a step can overflow.
+  routine's own precision, rounding and exponents, underflow included, whichever arms are taken. The
+  true result is never outside the range that's found.
+- There's no relative bound if the true result can be zero. There's no bound at all if a step that
+  runs can divide by zero or take the root of a negative number, in truth or on the calculator.
+- There's no bound, proved goal or lowest precision at which a step that the calculator runs can
+  overflow.
+- If the comparisons that may go the other way are found, and one isn't among them, no input makes
+  the truth and the calculator both reach it and decide it differently.
 - The goal is judged to be met exactly when the bound that was found is within it. So a routine
   that can miss its goal never gets exit code 0.
 - The bound that's given with the lowest precision holds at that precision, and meets the goal.
@@ -153,6 +198,9 @@ Only tested:
   ones, all without exponents, are held against Python's decimal module, and have to be within 8 and
   16 times the worst error that's seen.
 - Which roundings are marked `(may underflow)`, and the place that's given for an overflow.
+- That a comparison of exact values isn't listed, that a hazard doesn't count in an arm that isn't
+  taken, and the order and places in the list of comparisons. Random routines with up to four
+  branches are run on the calculator of fractions too.
 - That a full search wouldn't have proved a precision which one spot ruled out, or any precision
   when none is tested.
 - Each rounding's share of a bound, and the list of subtractions. That list is the worst that a
