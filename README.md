@@ -123,8 +123,8 @@ has neither ending.
   `sqrt(abs(x - x*x))`.
 - A zero between two values that can be typed counts. `1 / (3*x - 1)` gets no bound for
   `[0, 1] digits 10`, though no such x is a third. Analyze each side of it by itself:
-  `[0, 0.3333333333]`, and then `[0.3333333334, 1]`. Likewise `3*x < 1` is listed, and its other
-  arm is charged. Compare the input itself, as in `x < 0.3333333334`.
+  `[0, 0.3333333333]`, and then `[0.3333333334, 1]`. Likewise `x/3 < 1` is listed for a typed x,
+  and its other arm is charged. Compare the input itself, as in `x < 3`.
 - Where several inputs feed a listed comparison, the bound may be loose, since the boxes can't close
   in on a whole line of ties. `if(a > b, a, b)` for real a and b in `[1, 2]` gets 0.007. Give the
   inputs `digits` if they're typed in, so that the comparison is exact.
