@@ -372,6 +372,7 @@ fn Trace.advance(edit self, at: Size, operation: Operation, take entry: Entry) {
       @is_right(run, more, at + 1)
     }
   } by {
+    // The entry covers this step, and the earlier ones hold with more noise.
     step_follows(old self, run, noise, at)
     step_is_recorded(old self, self, (old entry).errors, run, noise, more, at)
   }
@@ -391,6 +392,7 @@ fn Trace.skip(edit self, at: Size, operation: Operation, take obstacle: Obstacle
   claim every run: Run, noise: Unknowns {
     if (old self).is_right(run, noise, at) { @explains(run, at + 1) }
   } by {
+    // Nothing is said of this step, so any noise will do for it.
     step_follows(old self, run, noise, at)
     step_is_recorded(old self, self, none, run, noise, padded(noise), at)
   }
@@ -937,6 +939,7 @@ fn Trace.carried_relative(self, at: Size, operation: Operation) -> Terms? {
       }
     }
   } by {
+    // Each operation has its identity, and a root that isn't zero has a positive operand.
     (truth, mine) = (run.exact, run.computed)
     if operation is :unary(:negate, x) { relative_neg_rule(truth[x], mine[x]) }
     if operation is :unary(:sqrt, x) { real.sqrt_of_negative(truth[x]) }
