@@ -56,6 +56,7 @@ that the routine misses the goal, since a bound assumes that every rounding goes
 | `-p N`, `--precision N` | Replaces the file's working precision. |
 | `--max-precision N` | Tests precisions from 1 to N (40), or to the working precision if that's more. |
 | `--boxes N` | Cuts the input ranges into at most N boxes (2000) for each bound. An error bound or the lowest precision says when more might help it. |
+| `--rows N` | Shows the first N entries of each list, for a whole N of at least 1. A longer list ends with a row for the rest, such as `3 others`. Without it, the report shows five roundings, and the other lists whole. |
 
 A routine with a few inputs and a few dozen operations takes about a second. One with 300 operations
 took 15 seconds, one with 499 branches took 70, and one with 30 inputs took 90, which fewer boxes
@@ -165,7 +166,8 @@ Proved, of any analysis that finishes:
 - There's no bound, proved goal or lowest precision at which a step that the calculator runs can
   overflow.
 - If the comparisons that may go the other way are found, and one isn't among them, no input makes
-  the truth and the calculator both reach it and decide it differently.
+  the truth and the calculator both reach it and decide it differently. Those that `--rows` only
+  counts as others are among them.
 - The goal is judged to be met exactly when the bound that was found is within it. So a routine
   that can miss its goal never gets exit code 0.
 - The bound that's given with the lowest precision holds at that precision, and meets the goal.
@@ -191,6 +193,7 @@ Only tested:
 
 - That the file becomes the right steps, ranges and settings, and that the report prints each
   figure in the right place, by the functions that round it outward.
+- That `--rows` shows the first entries of each list, counts the rest and changes nothing else.
 - That safe routines get bounds, and that those are close. A random routine must get them whenever
   rough ranges show that it's safe. There are short ones of 1 to 6 digits, with and without
   exponents, and ones of 10 to 40 operations at 10 to 20 digits, whose runs on a calculator of exact

@@ -1,6 +1,7 @@
 // digits [FILE]
 //
 // Reads a routine, analyzes it and prints the report. This is the only module that uses ports.
+import big { Integer }
 import cli
 import io
 import scan { ParseError }
@@ -14,6 +15,7 @@ import ./routine { Missing }
 import ./search { Effort }
 
 type BoxCount = Int where it >= 1
+type RowCount = Integer where it.sign() > 0, "must be at least 1"
 
 // Bounds the rounding error of a decimal formula over ranges of its inputs. It reads standard input
 // if there's no FILE, and exits with 0 if the goal is proved, 1 if it isn't and 2 for a mistake.
@@ -22,9 +24,12 @@ data Options {
   precision: Precision?,          // work to N digits, in place of the file's precision
   max_precision: Precision = 40,  // test up to N digits, or to the working precision if that's more
   boxes: BoxCount = 2000,         // cut the input ranges into at most N boxes for each bound
+  rows: RowCount?,                // show the first N entries of each list, and a row for the rest
 }
 
-Options is cli.Cli { file as "FILE", precision as "-p --precision" }
+Options is cli.Cli {
+  file as "FILE", precision as "-p --precision", rows as "--rows N"
+}
 
 // How many more digits the analyzer works with than any calculator that it tests.
 const spare_digits = 25
@@ -52,7 +57,10 @@ fn run(options: Options) -> u8 {
   highest = max(options.max_precision, parsed.machine.precision)
   effort = Effort { digits: highest + spare_digits, max_boxes: options.boxes }
   found = analysis.analyze(parsed, highest, effort)
-  text = report.report(parsed, found)
+
+  // No list is longer than the largest Int, so a larger count shows the same entries.
+  max_entries = options.rows.map(count => count.to_int() else Int.max_value())
+  text = report.report(parsed, found, max_entries)
   io.with_stdout(add => add(text))
   if found.meets_goal { goal_proved } else { goal_not_proved }
 }

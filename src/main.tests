@@ -485,3 +485,188 @@ test "the wrong arm is harmless if the arms meet, and otherwise no precision hel
     expect apart.contains("none up to 40 digits proves the goal\n")
   })
 }
+
+const three_differences = """
+  precision 14
+  goal 10 digits
+  input x in [1000, 2000] digits 10
+  a = sqrt(x + 1) - sqrt(x)
+  b = x/3 - 333
+  c = sqrt(x*x + 1) - x
+  y = a*b*c
+  """
+
+test "--rows cuts each list, and its columns only fit the rows that are printed" with scenarios {
+  expect_report(
+    three_differences,
+    1,
+    """
+      y at 14 digits, rounding half-even
+        True result       within [2.59517e-6, 9.61742e-4]
+        Absolute error    at most 2.41e-10
+        Relative error    at most 2.59e-7 (6 good digits)
+        Goal              10 digits (relative error at most 5e-11): not proved
+        Lowest precision  18 digits (8 hidden), with relative error at most 2.59e-11
+
+      Roundings that add most to the relative bound, which is worst for x in [1750, 2000]
+        share  at most  line  rounding of
+          78%  2.01e-7     6  sqrt(x*x + 1)
+          22%  5.76e-8        6 others
+
+      Subtractions that magnify error
+        digits lost  factor  line  operation          worst seen near
+                6.9  8e6        6  sqrt(x*x + 1) - x  x = 2000
+                                   2 others
+      """,
+    "--rows 1",
+  )
+}
+
+test "a single subtraction that's left over still becomes a row for the rest" with scenarios {
+  expect_report(
+    three_differences,
+    1,
+    """
+      y at 14 digits, rounding half-even
+        True result       within [2.59517e-6, 9.61742e-4]
+        Absolute error    at most 2.41e-10
+        Relative error    at most 2.59e-7 (6 good digits)
+        Goal              10 digits (relative error at most 5e-11): not proved
+        Lowest precision  18 digits (8 hidden), with relative error at most 2.59e-11
+
+      Roundings that add most to the relative bound, which is worst for x in [1750, 2000]
+        share  at most   line  rounding of
+          78%  2.01e-7      6  sqrt(x*x + 1)
+          22%  5.75e-8      6  x*x
+          <1%  8.97e-11        5 others
+
+      Subtractions that magnify error
+        digits lost  factor  line  operation              worst seen near
+                6.9  8e6        6  sqrt(x*x + 1) - x      x = 2000
+                3.6  4000       4  sqrt(x + 1) - sqrt(x)  x = 2000
+                                   1 other
+      """,
+    "--rows 2",
+  )
+}
+
+test "--rows can show more than five roundings, and a list that fits is whole" with scenarios {
+  expect_report(
+    three_differences,
+    1,
+    """
+      y at 14 digits, rounding half-even
+        True result       within [2.59517e-6, 9.61742e-4]
+        Absolute error    at most 2.41e-10
+        Relative error    at most 2.59e-7 (6 good digits)
+        Goal              10 digits (relative error at most 5e-11): not proved
+        Lowest precision  18 digits (8 hidden), with relative error at most 2.59e-11
+
+      Roundings that add most to the relative bound, which is worst for x in [1750, 2000]
+        share  at most   line  rounding of
+          78%  2.01e-7      6  sqrt(x*x + 1)
+          22%  5.75e-8      6  x*x
+          <1%  4.49e-11     4  sqrt(x + 1)
+          <1%  4.49e-11     4  sqrt(x)
+          <1%  2e-14        5  x/3
+          <1%  1.68e-14     7  a*b
+          <1%  5.85e-15     7  a*b*c
+
+      Subtractions that magnify error
+        digits lost  factor  line  operation              worst seen near
+                6.9  8e6        6  sqrt(x*x + 1) - x      x = 2000
+                3.6  4000       4  sqrt(x + 1) - sqrt(x)  x = 2000
+                3.0  1000       5  x/3 - 333              x = 1000
+      """,
+    "--rows 7",
+  )
+}
+
+test "a list of one entry is whole at --rows 1" with scenarios {
+  lines = "precision 14; goal absolute 1e-12; input x in [1, 5]; t = x/3; y = if(t < 1, t, 2 - t)"
+  expect_report(
+    lines,
+    0,
+    """
+      y at 14 digits, rounding half-even
+        True result       within [0.333333, 1.04]
+        Absolute error    at most 1.07e-13
+        Relative error    at most 2.01e-13 (12 good digits)
+        Goal              absolute error at most 1e-12: proved
+        Lowest precision  14 digits, with absolute error at most 1.07e-13
+
+      Roundings that add most to the absolute bound, which is worst for x in [2.99999, 3]
+        share  at most   line  rounding of
+          47%  5e-14        5  2 - t
+          53%  5.64e-14        3 others
+
+      Subtractions that magnify error
+        digits lost  factor  line  operation  worst seen near
+                0.8  6          5  2 - t      x = 5
+
+      Comparisons that may go the other way
+        t < 1 on line 5 for x in [2.99999, 3]
+      """,
+    "--rows 1",
+  )
+}
+
+test "--rows leaves the sentences for empty lists alone" with scenarios {
+  lines = "precision 14; goal 10 digits; input x in [1, 2] digits 10; y = if(x < 1.5, x/3 + 1/7, x/7 + 1/3)"
+  expect_report(
+    lines,
+    0,
+    """
+      y at 12 digits, rounding half-even
+        True result       within [0.47619, 0.642858]
+        Absolute error    at most 8.34e-13
+        Relative error    at most 1.58e-12 (11 good digits)
+        Goal              10 digits (relative error at most 5e-11): proved
+        Lowest precision  11 digits (1 hidden), with relative error at most 1.66e-11
+
+      Roundings that add most to the relative bound, which is worst for x in [1.38, 1.5]
+        share  at most   line  rounding of
+          60%  9.43e-13     4  x/7
+          40%  6.29e-13        1 other
+
+      No subtraction was found to magnify error.
+
+      Every comparison goes the same way on the calculator.
+      """,
+    "--rows 1 -p 12",
+  )
+}
+
+test "--rows cuts the list of comparisons" with scenarios {
+  with_tool(() => {
+    (count, ending) = each(
+      (1, "  2 others\n"),
+      (2, "  2/3 < 0.6666666667 on line 4\n  1 other\n"),
+      (3, "  2/3 < 0.6666666667 on line 4\n  1/9 > 0.1111111111 on line 5\n"),
+    )
+    start = "a = if(1/3 > 0.3333333333, 1, 2); b = if(2/3 < 0.6666666667, 1, 2)"
+    expect report_on("{start}; y = a + b + if(1/9 > 0.1111111111, 1, 2)", "--rows {count}")
+      .ends_with("the other way\n  1/3 > 0.3333333333 on line 3\n{ending}")
+  })
+}
+
+test "--rows takes a whole number however large it is" with scenarios {
+  with_tool(() => {
+    count = each("9223372036854775807", "9223372036854775808")
+    expect run_command("--rows {count}", input: three_differences)
+      == run_command("--rows 7", input: three_differences)
+  })
+}
+
+test "any other --rows is a mistake that names the option" with scenarios {
+  with_tool(() => {
+    done = run_command("--rows {each("0", "2.5", "-1", "all", "")}", input: three_differences)
+    expect done.exit_code == 2 and done.stdout == "" and done.stderr.contains("--rows")
+  })
+}
+
+test "the help gives --rows" with scenarios {
+  with_tool(() => {
+    expect run_command("--help").stdout.contains("\n  --rows N ")
+  })
+}

@@ -15,17 +15,24 @@ import ./search { Search }
 import ./survey { Slip }
 import ./sweep { Sweep }
 
-const listed_roundings = 5
+const default_roundings = 5
 const range_digits = 6
 
-pub fn report(routine: Routine, found: Analysis) -> Text {
+// `max_entries` is how many entries each list shows. Without it, only the roundings are cut short.
+pub fn report(routine: Routine, found: Analysis, max_entries: Int?) -> Text {
   var sections: List<Text> = [summary(routine, found)]
   if found.breakdown is some(breakdown) and not breakdown.shares.is_empty() {
-    sections.push(roundings(routine.formula, breakdown))
+    sections.push(roundings(routine.formula, breakdown, max_entries else default_roundings))
   }
 
-  if found.range is not none { sections.push(subtractions(routine, found.cancellations)) }
-  if found.slips is some(slips) { sections.push(comparisons(routine.formula, slips)) }
+  if found.range is not none {
+    sections.push(subtractions(routine, found.cancellations, max_entries))
+  }
+
+  if found.slips is some(slips) {
+    sections.push(comparisons(routine.formula, slips, max_entries))
+  }
+
   sections.join("\n")
 }
 
@@ -135,9 +142,11 @@ fn side_text(name: Str, range: Interval) -> Text {
   if shown.is_point() { "{name} = {write(shown.low)}" } else { "{name} in {shown}" }
 }
 
-fn roundings(formula: Formula, breakdown: Breakdown) -> Text {
+fn others_text(count: Int) -> Text { count.with_noun("other", "others") }
+
+fn roundings(formula: Formula, breakdown: Breakdown, max_entries: Int) -> Text {
   var rows: List<List<Text>> = [["share", "at most", "line", "rounding of"]]
-  for share in breakdown.shares.first_items(listed_roundings) {
+  for share in breakdown.shares.first_items(max_entries) {
     step = formula.steps[share.step]
     rows.push([
       percentage(share.size, breakdown.total),
@@ -147,16 +156,11 @@ fn roundings(formula: Formula, breakdown: Breakdown) -> Text {
     ])
   }
 
-  if breakdown.shares.size > listed_roundings {
-    others = breakdown.shares[listed_roundings..]
+  if breakdown.shares.size > max_entries {
+    others = breakdown.shares[max_entries..]
     var rest = Number(0)
     for share in others { rest = rest.add(share.size, 9, :ceiling) }
-    rows.push([
-      percentage(rest, breakdown.total),
-      write_bound(rest),
-      "",
-      others.size.with_noun("other", "others"),
-    ])
+    rows.push([percentage(rest, breakdown.total), write_bound(rest), "", others_text(others.size)])
   }
 
   title = "Roundings that add most to the {breakdown.measure.name} bound"
@@ -173,10 +177,11 @@ fn percentage(part: Number, whole: Number) -> Text {
   "{write(percent.rounded(percent.order() + 1, :half_up))}%"
 }
 
-fn subtractions(routine: Routine, cancellations: [Cancellation]) -> Text {
+fn subtractions(routine: Routine, cancellations: [Cancellation], max_entries: Int?) -> Text {
   if cancellations.is_empty() { return "No subtraction was found to magnify error.\n" }
   var rows: List<List<Text>> = [["digits lost", "factor", "line", "operation", "worst seen near"]]
-  for found in cancellations {
+  shown = cancellations.first_items(max_entries else cancellations.size)
+  for found in shown {
     step = routine.formula.steps[found.step]
     rows.push([
       digits_lost(found.factor, routine.machine.precision),
@@ -187,6 +192,8 @@ fn subtractions(routine: Routine, cancellations: [Cancellation]) -> Text {
     ])
   }
 
+  others = cancellations.size - shown.size
+  if others > 0 { rows.push(["", "", "", others_text(others)]) }
   section("Subtractions that magnify error", rows, [:right, :left, :right])
 }
 
@@ -203,16 +210,19 @@ fn rough_point(inputs: [Input], box: InputBox) -> Text {
   place("", inputs, box.map(side => Interval.point(side.low.rounded(range_digits, :half_even))))
 }
 
-fn comparisons(formula: Formula, slips: [Slip]) -> Text {
+fn comparisons(formula: Formula, slips: [Slip], max_entries: Int?) -> Text {
   if slips.is_empty() {
     return "Every comparison goes the same way on the calculator.\n"
   }
 
   var rows = List<List<Text>>()
-  for slip in slips {
+  shown = slips.first_items(max_entries else slips.size)
+  for slip in shown {
     step = formula.steps[slip.step]
     rows.push(["{step.text} on line {step.line}{place(" for ", formula.inputs, slip.box)}"])
   }
 
+  others = slips.size - shown.size
+  if others > 0 { rows.push([others_text(others)]) }
   section("Comparisons that may go the other way", rows, [])
 }

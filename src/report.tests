@@ -1,3 +1,4 @@
+import ./analysis { Share }
 import ./search { Finding }
 import ./samples { number_of }
 
@@ -25,4 +26,58 @@ test "each figure is rounded outward, and is printed beside its own label" {
     "  Goal              10 digits (relative error at most 5e-11): not proved",
     "  Lowest precision  12 digits (2 hidden), with relative error at most 4.01e-11",
   ]
+}
+
+// Returns the sections of a report whose three lists each have `size` entries. The nth entry is on
+// line n, and each rounding adds 1 to a bound of 100.
+fn sections_of(size: Size, max_entries: Int?) -> List<Text> {
+  var text = "v0 = 2\n"
+  for at in 1..size { text.add("v{at} = v{at - 1} * v{at - 1}\n") }
+  shares = List.filled_by(size, step => Share { step, size: Number(1), may_underflow: step == 1 })
+  found = Analysis {
+    range: Interval.whole(2),
+    absolute: bounded_by("100"),
+    relative: bounded_by("50"),
+    meets_goal: false,
+    sweep: Sweep { lowest: :none_up_to(40) },
+    breakdown: Breakdown { measure: :absolute, box: [], total: Number(100), shares },
+    cancellations: List.filled_by(size, step => Cancellation {
+      step,
+      factor: none,
+      inputs: [],
+      box: [],
+    }),
+    slips: List.filled_by(size, step => Slip { step, box: [] }),
+  }
+
+  printed = report(routine.parse("{text}precision 9\ngoal 9 digits"), found, max_entries)
+  expect not printed.contains(" \n")
+  printed.split_text("\n\n").map(section_text => "{section_text}")
+}
+
+fn unpadded_lines(text: Str) -> List<Text> {
+  text.lines().map(line => line.words().list().join(" "))
+}
+
+test "a list keeps its first entries and counts the rest, and the summary stays the same" {
+  (size, max_entries) = (each(1..=8), each(1..=9))
+  (whole, cut) = (sections_of(size, size), sections_of(size, max_entries))
+  expect cut.size == 4 and cut[0] == whole[0]
+  if size <= max_entries {
+    expect cut == whole
+    return
+  }
+
+  rest = size - max_entries
+  others = if rest == 1 { "1 other" } else { "{rest} others" }
+  for (at, headings, last) in [(1, 2, "{rest}% {rest} {others}"), (2, 2, others), (3, 1, others)] {
+    expect unpadded_lines(whole[at]).size == headings + size
+    expect unpadded_lines(cut[at]) == unpadded_lines(whole[at])[..headings + max_entries] + [last]
+  }
+}
+
+test "by default, only the roundings are cut, to five" {
+  usual = sections_of(8, none)
+  expect usual[..2] == sections_of(8, 5)[..2]
+  expect usual[2..] == sections_of(8, 8)[2..]
 }
