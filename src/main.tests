@@ -670,3 +670,13 @@ test "the help gives --rows" with scenarios {
     expect run_command("--help").stdout.contains("\n  --rows N ")
   })
 }
+
+test "showing a vanishingly small share doesn't change the verdict" with scenarios {
+  with_tool(() => {
+    start = "precision 14; goal absolute 1; exponents [-1e9, 1e9]; input x in [-1, 1]"
+    lines = "{start}; y = x*1e-10/3 + x*1e600000000{each("/3", "/3/7/9/11/13")}"
+    arguments = "--boxes 20 {each("", "--rows 1", "--rows 99")}"
+    done = run_command(arguments, input: lines.replace(";", "\n"))
+    expect done.exit_code == 1 and done.stdout.contains("Roundings that add most")
+  })
+}

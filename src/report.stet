@@ -172,6 +172,8 @@ fn roundings(formula: Formula, breakdown: Breakdown, max_entries: Int) -> Text {
 }
 
 fn percentage(part: Number, whole: Number) -> Text {
+  // The quotient of a far smaller part could be beyond a Number's exponents.
+  if part.order() < whole.order() - 2 { return "<1%" }
   percent = part.mul(Number(100), 9, :floor).div(whole, 9, :floor)
   if percent.is_below(Number(1)) { return "<1%" }
   "{write(percent.rounded(percent.order() + 1, :half_up))}%"

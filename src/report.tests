@@ -81,3 +81,13 @@ test "by default, only the roundings are cut, to five" {
   expect usual[..2] == sections_of(8, 5)[..2]
   expect usual[2..] == sections_of(8, 8)[2..]
 }
+
+fn share_of(part: Str, whole: Str) -> Text { percentage(number_of(part), number_of(whole)) }
+
+test share_of {
+  "1e-600000000", "1e600000000" => "<1%"
+  "0.999", "100"                => "<1%"
+  "1", "101"                    => "<1%"
+  "1", "100"                    => "1%"
+  "9.9", "100"                  => "10%"
+}
