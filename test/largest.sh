@@ -2,10 +2,11 @@
 # Runs the built program on routines that are at its limits, or far larger than a calculator's.
 set -eu
 
-# Analyzes the file `routine`, and checks the exit code and a piece of the output.
+# Analyzes the file `routine` with any options in $3, and checks the exit code and a piece of the
+# output.
 expect() {
   code=0
-  "$PROGRAM" routine > out 2>&1 || code=$?
+  "$PROGRAM" routine ${3-} > out 2>&1 || code=$?
   if [ "$code" != "$1" ] || ! grep -qF -- "$2" out; then
     echo "expected exit code $1 and '$2', but got $code:"
     cat out
@@ -53,6 +54,7 @@ expect 2 'this is nested too deeply'
 routine 'precision 14' 'goal 10 digits' 'input x in [0.01, 0.9] digits 10' 'p50 = 1'
 for n in $(seq 50 -1 1); do echo "p$((n - 1)) = 1 - x * p$n / $((n + 1))" >> routine; done
 expect 0 'Lowest precision  11 digits (1 hidden)'
+expect 0 '  x * p50 / 51' '--rows 1000'
 
 # The same from zero, where its products underflow.
 sed "s/^input .*/input x in [0, 0.9] digits 10/" routine > from_zero
@@ -75,3 +77,4 @@ expect 0 'Every comparison goes the same way'
 routine 'precision 14' 'goal 10 digits' 'input x in [1, 30]' 'm0 = x/3'
 for n in $(seq 25); do echo "m$n = if(m$((n - 1)) < $n/3, $n/3, m$((n - 1)))" >> routine; done
 expect 0 'm24 < 25/3 on line 29'
+expect 0 '  24 others' '--rows 1'
