@@ -165,29 +165,30 @@ Proved, of any analysis that finishes:
   runs can divide by zero or take the root of a negative number, in truth or on the calculator.
 - There's no bound, proved goal or lowest precision at which a step that the calculator runs can
   overflow.
-- If the comparisons that may go the other way are found, and one isn't among them, no input makes
-  the truth and the calculator both reach it and decide it differently. Those that `--rows` only
-  counts as others are among them.
+- The list of comparisons that may go the other way leaves none out, before `--rows` shortens it. It
+  has each one that the truth and the calculator can both reach and decide differently.
 - The goal is judged to be met exactly when the bound that was found is within it. So a routine
   that can miss its goal never gets exit code 0.
 - The bound that's given with the lowest precision holds at that precision, and meets the goal.
-  Each lower precision was tested and failed: either its search didn't prove the goal, or one spot
-  in the ranges already had no bound within it.
-- Precisions only go untested if the true result has no range or the boxes ran out.
-- A number that's accepted is read exactly, and `digits N` drops no input that has so few digits.
-  Numbers are written exactly, a bound is shortened by rounding up and a range by rounding outward,
-  and the count of good digits is never too high.
+  Each lower precision was tried, over the whole ranges or at one bad spot, and wasn't proved to.
+- Precisions only go untested if no range was found for the true result, or the boxes ran out.
+- A number that's accepted is read exactly, and `digits N` drops no input of N digits or fewer.
+- Shortening a bound for the report rounds it up, and shortening a range rounds it outward. So a
+  printed bound can be just above a goal that's proved. The count of good digits is never too high.
 
 Where the proofs stop:
 
+- **A line only runs when the result needs its value.** If your firmware works out `q = x*x` before
+  it gets to `if(x < 1e49, q, x)`, it can overflow though the goal is proved. A line that the result
+  never uses isn't checked at all.
 - They cover every number that `+ - * /` and square roots can make from whole numbers, such as any
   decimal, 1/3 and sqrt(2). That leaves out an input of exactly pi, though not the decimals that
   come as close to it as you like. src/math builds those numbers and proves their laws.
 - They rely on the claims of Stet's big integers. That library's square root isn't proved, so it's
-  checked on every call. So is the fact that a spot which rules out a precision is in the ranges,
-  and is too small to cut.
-- They don't say that a routine gets a bound, that a bound is tight, or that the program never
-  panics.
+  checked on every call. So is the fact that a bad spot is in the ranges, and is too small to cut.
+- They don't say that a safe routine gets a range or a bound, or that a bound is tight. So a
+  precision below the lowest may do, and a hazard or a listed comparison may be a false alarm.
+- They don't say that the program never panics.
 
 Only tested:
 
