@@ -170,7 +170,7 @@ Proved, of any analysis that finishes:
 - The goal is judged to be met exactly when the bound that was found is within it. So a routine
   that can miss its goal never gets exit code 0.
 - The bound that's given with the lowest precision holds at that precision, and meets the goal.
-  Each lower precision was tried, over the whole ranges or at one bad spot, and wasn't proved to.
+  Each lower precision was tried, over the whole ranges or at one bad spot, and got no such bound.
 - Precisions only go untested if no range was found for the true result, or the boxes ran out.
 - A number that's accepted is read exactly, and `digits N` drops no input of N digits or fewer.
 - Shortening a bound for the report rounds it up, and shortening a range rounds it outward. So a
@@ -181,8 +181,8 @@ Where the proofs stop:
 - **A line only runs when the result needs its value.** If your firmware works out `q = x*x` before
   it gets to `if(x < 1e49, q, x)`, it can overflow though the goal is proved. A line that the result
   never uses isn't checked at all.
-- They cover every number that `+ - * /` and square roots can make from whole numbers, such as any
-  decimal, 1/3 and sqrt(2). That leaves out an input of exactly pi, though not the decimals that
+- The proofs cover every number that `+ - * /` and square roots can make from whole numbers, such as
+  any decimal, 1/3 and sqrt(2). That leaves out an input of exactly pi, though not the decimals that
   come as close to it as you like. src/math builds those numbers and proves their laws.
 - They rely on the claims of Stet's big integers. That library's square root isn't proved, so it's
   checked on every call. So is the fact that a bad spot is in the ranges, and is too small to cut.
