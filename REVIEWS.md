@@ -91,3 +91,79 @@ README.md or NOTES.md allows each of these, but each could hurt a user.
   arms meet, and the roundings come to 1.5e-7, but the absolute bound is 0.282. So
   `goal absolute 1e-5` is only proved at 21 digits. README.md's advice, to give the inputs `digits`,
   has already been taken.
+
+## 2027-01-08, again, at 18b9dc2
+
+**Nothing panicked, and I saw no goal wrongly proved.** I didn't hold the bounds against a
+calculator again, and the four bugs above are still open. I tried:
+
+- 1,200 random routines without branches, with two to four inputs over ranges as wide as
+  `[1e-99, 1e99]`. For the 772 that got a range, Python worked out the subtractions at 400 points
+  each. No factor was over five times the listed one (if that was under 1e14), and none over 5 went
+  unlisted.
+- 2,000 random routines, with branches, exponents and each rounding, whose reports I held against
+  themselves. The shares added up, a printed bound was proved when it was made the goal, and more
+  boxes and precisions lost no proof. One had an absolute bound at odds with its relative one, as in
+  bug 1.
+- By hand: Newton's roots and reciprocals, Briggs's logarithm, repeated squaring, the AGM, angle
+  doubling, Kahan's sum, statistics, complex division, a determinant, and 34-digit calculators.
+- Mistyped numbers and operators, odd bytes, a constant of 100,000 digits, a file of 100,000 lines,
+  one cut at every byte, one given twice over, links, a full disk, and a report piped back in.
+
+### Bugs, worst first
+
+**1. An absolute goal is "not proved" beside figures that prove it, and too many digits are asked
+for.** This is one component of a unit vector:
+
+    precision 14
+    goal absolute 1e-10
+    input a in [1e-9, 1e9] digits 10
+    input b in [1e-9, 1e9] digits 10
+    input c in [1e-9, 1e9] digits 10
+    y = a/sqrt(a*a + b*b + c*c)
+
+- Right: proved, with exit code 0 and a lowest precision of at most 12. The same report puts the
+  true result within `[7.07106e-19, 1.05]` and the relative error at 1.99e-13, so the absolute error
+  is at most 2.1e-13. And `goal relative 1e-10` gets 1.99e-11 at 12 digits.
+- Seen: `Absolute error at most 1.25e-6`, `not proved`, `18 digits` and exit code 1, in 24 seconds.
+  Over `[1e-49, 1e49]` it's `at most 5.94e34` beside a relative 2.01e-13, and `none up to 40 digits
+  proves the goal`. That takes 98 seconds with four cores to itself, for seven operations, where
+  README.md gives "about a second".
+- README.md doesn't promise a tight bound, and the report does suggest more boxes. I count it
+  because the summary is at odds with itself, and boxes are no practical way out. `a/(a + b + c)`
+  over `[1e-99, 1e99]` gets 1.3e71, and still 1.71e24 with 20,000 boxes, beside a relative 1.51e-13.
+
+**2. A step that does underflow isn't marked, if a branch scales its operand.** The bounds are right.
+
+    precision 14
+    exponents [-99, 99]
+    goal absolute 1e-10
+    input x in [1, 2] digits 10
+    s = if(x < 1.5, 1e-60, 1)
+    t = s*x
+    y = t*t
+
+- Right: `t*t (may underflow)`. README.md says that a listed rounding has that mark "if that wasn't
+  ruled out in the heading's ranges". The heading has `x in [1, 2]`, and `t*t` underflows for every
+  x below 1.5. With `[1, 1.4]` it's marked.
+- Seen: the row is `100%  5e-14  7  t*t`, and the report never mentions underflow.
+
+### Known gaps, for the owner to decide
+
+README.md or NOTES.md allows each of these. The routines have `precision 14` and `goal 10 digits`.
+
+- **Should a misplaced setting become the result?** If a routine ends with `precision = 5` or
+  `goal = 1e-20`, meant to replace the line at its top, that constant is analyzed in place of the
+  formula. The error is 0, the goal is proved and the exit code is 0. The title does show it
+  (`precision at 14 digits`), but a script that reads the exit code wouldn't.
+- **Should a run that's out of boxes still list the subtractions?** For typed a and b in `[1, 100]`
+  and c in `[-1, 0.999999]`, the law of cosines, `sqrt(a*a + b*b - 2*a*b*c)`, is safe, since its
+  operand is at least 2e-6. It gets `no range found`, even with 20,000 boxes, and I stopped 100,000
+  at 280 seconds. Nothing points to the subtraction, which loses six digits.
+- **Are 2,000 boxes enough for a calculator's whole range?** `x - x*p/100`, for a typed x in
+  `[1e-99, 1e99]` and p in `[0, 99]`, gets `the true result may be zero`, and no precision is tested.
+  With 20,000 boxes it's proved in five seconds.
+- **Should a repeated operation be listed at a line where it does no harm?** For x in `[1, 3]`, take
+  `far = 2*(x - 0.9999)`, `near = 3*(x - 0.9999)` and `y = if(x > 2.5, far, near)`. The four digits
+  lost near x = 1 are put on `far`'s line, which doesn't run there, and `near`'s isn't named. A line
+  that the result never uses can be named in the same way.
