@@ -18,9 +18,8 @@ None.
 8. I never get a bound, a proved goal or a lowest precision at which my routine can overflow.
 9. If my file gives no exponents, nothing overflows or underflows, and its report shows no trace of
    either.
-10. If the report says that every comparison goes the same way, or its list neither shows one nor
-    counts it among the others, no input in my ranges makes the truth and the calculator both reach
-    it and decide it differently.
+10. If the report says that every comparison goes the same way, or its list leaves one out, no input
+    in my ranges makes the truth and the calculator both reach it and decide it differently.
 11. If my result uses no branch, its report shows no trace of branches.
 12. `--rows` never changes the report's opening summary, a figure in an entry that's shown, or the
     verdict's exit code.
@@ -45,7 +44,6 @@ None.
   matters to the final result.
 - The roundings that add most are listed, for the goal's kind of error, or for the absolute error if
   that kind has no bound. Near zero, a square root is charged with its operand's error.
-- `--rows` cuts the list of comparisons too, which then ends with a row such as `2 others`.
 - The same operation on the same operands is one rounding, and is listed at its first line.
 - A value that the result doesn't depend on isn't analyzed, even if it divides by zero.
 - The truth and the calculator each run their own arm. A hazard of the true values only counts where
