@@ -56,7 +56,7 @@ that the routine misses the goal, since a bound assumes that every rounding goes
 | `-p N`, `--precision N` | Replaces the file's working precision. |
 | `--max-precision N` | Tests precisions from 1 to N (40), or to the working precision if that's more. |
 | `--boxes N` | Cuts the input ranges into at most N boxes (2000) for each bound. An error bound or the lowest precision says when more might help it. |
-| `--rows N` | Shows the first N entries of each list, for a whole N of at least 1. A longer list ends with a row for the rest, such as `3 others`. Without it, the report shows five roundings, and the other lists whole. |
+| `--rows N` | Shows the first N roundings and the first N subtractions, for a whole N of at least 1. A longer list ends with a row for the rest, such as `3 others`. Without it, the report shows five roundings and every subtraction. The list of comparisons is always whole. |
 
 A routine with a few inputs and a few dozen operations takes about a second. One with 300 operations
 took 15 seconds, one with 499 branches took 70, and one with 30 inputs took 90, which fewer boxes
@@ -165,8 +165,9 @@ Proved, of any analysis that finishes:
   runs can divide by zero or take the root of a negative number, in truth or on the calculator.
 - There's no bound, proved goal or lowest precision at which a step that the calculator runs can
   overflow.
-- The list of comparisons that may go the other way leaves none out, before `--rows` shortens it. It
-  has each one that the truth and the calculator can both reach and decide differently.
+- If the report says that every comparison goes the same way, or its list leaves one out, no input
+  in the ranges makes the truth and the calculator both reach it and decide it differently. Printing
+  that list is only tested.
 - The goal is judged to be met exactly when the bound that was found is within it. So a routine
   that can miss its goal never gets exit code 0.
 - The bound that's given with the lowest precision holds at that precision, and meets the goal.
@@ -194,7 +195,8 @@ Only tested:
 
 - That the file becomes the right steps, ranges and settings, and that the report prints each
   figure in the right place, by the functions that round it outward.
-- That `--rows` shows the first entries of each list, counts the rest and changes nothing else.
+- That `--rows` shows the first roundings and subtractions, counts the rest and changes nothing
+  else.
 - That safe routines get bounds, and that those are close. A random routine must get them whenever
   rough ranges show that it's safe. There are short ones of 1 to 6 digits, with and without
   exponents, and ones of 10 to 40 operations at 10 to 20 digits, whose runs on a calculator of exact

@@ -24,7 +24,7 @@ data Options {
   precision: Precision?,          // work to N digits, in place of the file's precision
   max_precision: Precision = 40,  // test up to N digits, or to the working precision if that's more
   boxes: BoxCount = 2000,         // cut the input ranges into at most N boxes for each bound
-  rows: RowCount?,                // show the first N entries of each list, and a row for the rest
+  rows: RowCount?,                // show only N roundings and N subtractions, but every comparison
 }
 
 Options is cli.Cli {

@@ -637,17 +637,48 @@ test "--rows leaves the sentences for empty lists alone" with scenarios {
   )
 }
 
-test "--rows cuts the list of comparisons" with scenarios {
+test "--rows never cuts the list of comparisons" with scenarios {
   with_tool(() => {
-    (count, ending) = each(
-      (1, "  2 others\n"),
-      (2, "  2/3 < 0.6666666667 on line 4\n  1 other\n"),
-      (3, "  2/3 < 0.6666666667 on line 4\n  1/9 > 0.1111111111 on line 5\n"),
-    )
     start = "a = if(1/3 > 0.3333333333, 1, 2); b = if(2/3 < 0.6666666667, 1, 2)"
-    expect report_on("{start}; y = a + b + if(1/9 > 0.1111111111, 1, 2)", "--rows {count}")
-      .ends_with("the other way\n  1/3 > 0.3333333333 on line 3\n{ending}")
+    text = report_on("{start}; y = a + b + if(1/9 > 0.1111111111, 1, 2)", "--rows {each(1..=3)}")
+    expect text.lines().last_items(4) == [
+      "Comparisons that may go the other way",
+      "  1/3 > 0.3333333333 on line 3",
+      "  2/3 < 0.6666666667 on line 4",
+      "  1/9 > 0.1111111111 on line 5",
+    ]
   })
+}
+
+test "--rows 1 cuts two lists, and only leaves out a comparison that's safe" with scenarios {
+  start = "precision 14; goal absolute 1e-12; input x in [1, 9]; t = x/3"
+  expect_report(
+    "{start}; u = if(t < 1, t, 2 - t); v = if(x < 0, 1, u); y = if(t < 2, v, t - 2)",
+    0,
+    """
+      y at 14 digits, rounding half-even
+        True result       within [0, 1.04]
+        Absolute error    at most 1.67e-13
+        Relative error    no bound: the true result may be zero for x = 6
+        Goal              absolute error at most 1e-12: proved
+        Lowest precision  14 digits, with absolute error at most 1.67e-13
+
+      Roundings that add most to the absolute bound, which is worst for x in [5.99999, 6]
+        share  at most   line  rounding of
+          60%  1e-13        7  t < 2
+          40%  6.67e-14        2 others
+
+      Subtractions that magnify error
+        digits lost  factor    line  operation  worst seen near
+                all  no limit     5  2 - t      x = 6
+                                     1 other
+
+      Comparisons that may go the other way
+        t < 1 on line 5 for x in [2.99999, 3]
+        t < 2 on line 7 for x in [5.99999, 6]
+      """,
+    "--rows 1",
+  )
 }
 
 test "--rows takes a whole number however large it is" with scenarios {
@@ -667,7 +698,8 @@ test "any other --rows is a mistake that names the option" with scenarios {
 
 test "the help gives --rows" with scenarios {
   with_tool(() => {
-    expect run_command("--help").stdout.contains("\n  --rows N ")
+    help = run_command("--help").stdout
+    expect help.contains("\n  --rows N ") and help.contains("but every comparison")
   })
 }
 

@@ -18,7 +18,8 @@ import ./sweep { Sweep }
 const default_roundings = 5
 const range_digits = 6
 
-// `max_entries` is how many entries each list shows. Without it, only the roundings are cut short.
+// `max_entries` is how many roundings and subtractions are shown. Without it, only the roundings
+// are cut short. The comparisons never are, since one that's left out is taken to be safe.
 pub fn report(routine: Routine, found: Analysis, max_entries: Int?) -> Text {
   var sections: List<Text> = [summary(routine, found)]
   if found.breakdown is some(breakdown) and not breakdown.shares.is_empty() {
@@ -29,9 +30,7 @@ pub fn report(routine: Routine, found: Analysis, max_entries: Int?) -> Text {
     sections.push(subtractions(routine, found.cancellations, max_entries))
   }
 
-  if found.slips is some(slips) {
-    sections.push(comparisons(routine.formula, slips, max_entries))
-  }
+  if found.slips is some(slips) { sections.push(comparisons(routine.formula, slips)) }
 
   sections.join("\n")
 }
@@ -212,19 +211,16 @@ fn rough_point(inputs: [Input], box: InputBox) -> Text {
   place("", inputs, box.map(side => Interval.point(side.low.rounded(range_digits, :half_even))))
 }
 
-fn comparisons(formula: Formula, slips: [Slip], max_entries: Int?) -> Text {
+fn comparisons(formula: Formula, slips: [Slip]) -> Text {
   if slips.is_empty() {
     return "Every comparison goes the same way on the calculator.\n"
   }
 
   var rows = List<List<Text>>()
-  shown = slips.first_items(max_entries else slips.size)
-  for slip in shown {
+  for slip in slips {
     step = formula.steps[slip.step]
     rows.push(["{step.text} on line {step.line}{place(" for ", formula.inputs, slip.box)}"])
   }
 
-  others = slips.size - shown.size
-  if others > 0 { rows.push([others_text(others)]) }
   section("Comparisons that may go the other way", rows, [])
 }

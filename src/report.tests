@@ -59,10 +59,11 @@ fn unpadded_lines(text: Str) -> List<Text> {
   text.lines().map(line => line.words().list().join(" "))
 }
 
-test "a list keeps its first entries and counts the rest, and the summary stays the same" {
+test "a list keeps its first entries and counts the rest, but the summary and comparisons are whole" {
   (size, max_entries) = (each(1..=8), each(1..=9))
   (whole, cut) = (sections_of(size, size), sections_of(size, max_entries))
-  expect cut.size == 4 and cut[0] == whole[0]
+  expect cut.size == 4 and cut[0] == whole[0] and cut[3] == whole[3]
+  expect unpadded_lines(cut[3]).size == 1 + size
   if size <= max_entries {
     expect cut == whole
     return
@@ -70,7 +71,8 @@ test "a list keeps its first entries and counts the rest, and the summary stays 
 
   rest = size - max_entries
   others = if rest == 1 { "1 other" } else { "{rest} others" }
-  for (at, headings, last) in [(1, 2, "{rest}% {rest} {others}"), (2, 2, others), (3, 1, others)] {
+  headings = 2
+  for (at, last) in [(1, "{rest}% {rest} {others}"), (2, others)] {
     expect unpadded_lines(whole[at]).size == headings + size
     expect unpadded_lines(cut[at]) == unpadded_lines(whole[at])[..headings + max_entries] + [last]
   }

@@ -77,4 +77,5 @@ expect 0 'Every comparison goes the same way'
 routine 'precision 14' 'goal 10 digits' 'input x in [1, 30]' 'm0 = x/3'
 for n in $(seq 25); do echo "m$n = if(m$((n - 1)) < $n/3, $n/3, m$((n - 1)))" >> routine; done
 expect 0 'm24 < 25/3 on line 29'
-expect 0 '  24 others' '--rows 1'
+expect 0 'm24 < 25/3 on line 29' '--rows 1'
+[ "$(grep -c ' on line ' out)" = 25 ]
