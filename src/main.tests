@@ -81,6 +81,19 @@ test "a mistake exits with 2, and says where it is" with scenarios {
   })
 }
 
+test "a setting that's mistyped as a value exits with 2" with scenarios {
+  with_tool(() => {
+    (lines, message) = each(
+      ("input x in [1000, 2000] digits 10\ny = sqrt(x*x + 1) - x\nprecision = 5", "5:1: precision"),
+      ("rounding = 1\ny = 1/3", "3:1: rounding"),
+    )
+    expect run_command("", input: "precision 14\ngoal 10 digits\n{lines}\n") == CommandResult {
+      exit_code: 2,
+      stderr: "digits: stdin:{message} is a setting, so it can't name a value\n",
+    }
+  })
+}
+
 const quadratic: [u8] = embed "../examples/quadratic.txt"
 const quadratic_report: [u8] = embed "../examples/quadratic.report"
 
