@@ -66,6 +66,28 @@ test mistake_in {
   "x + 1"                          => "1:1: expected input, precision, rounding, exponents, goal or NAME ="
 }
 
+const settings = ["precision 3", "rounding truncate", "exponents [-9, 9]", "goal 1 digit"]
+
+// Returns a file with every setting, and one more line at position `at`.
+fn with_line(line: Str, at: Size) -> Text {
+  var lines = settings.map(setting => "{setting}") + ["y = 1"]
+  lines.insert(at, "{line}")
+  lines.join("\n")
+}
+
+test "no line can give a value the name of a setting" {
+  (word, at) = (each(settings).cut(' ').0, each(0..=settings.size + 1))
+  (line, column) = each(("{word} = 5", 1), ("  {word}=5", 3), ("input {word} in [1, 2]", 7))
+  expect mistake_in(with_line(line, at))
+    == "{at + 1}:{column}: {word} is a setting, so it can't name a value"
+}
+
+test "a name may be very like a setting's" {
+  word = each(settings).cut(' ').0
+  name = each("{word}2", "{word}_used", "_{word}", word.upper_ascii(), "{word[1..]}")
+  expect mistake_in(with_line(each("{name} = 5", "input {name} in [1, 2]"), 0)) == "none"
+}
+
 fn exponents_in(line: Str) -> Text {
   text = "{line}\nprecision 3\ngoal 1 digit\ny = 1"
   parsed = parse(text) catch _ { return mistake_in(text) }
