@@ -2,7 +2,8 @@
 
 ## Open questions about the spec
 
-None.
+- May an input be named `precision`, `rounding`, `exponents` or `goal`? The rule is that no value
+  may, "on any line", so `input goal in [1, 2]` is taken to be a mistake too.
 
 ## Rules that must always hold
 

@@ -77,6 +77,9 @@ Each line is one of these, and `#` begins a comment.
 | `input x in [1, 2] digits 10` | x has at most 10 significant digits, as if it were typed in. |
 | `y = sqrt(x*x + 1) - abs(x)` | Names a value, made with `+ - * /`, `sqrt`, `abs`, `if` and parentheses. The last one is the result. |
 
+No value or input can be named `precision`, `rounding`, `exponents` or `goal`, so a line such as
+`precision = 5` is a mistake.
+
 The error is the calculator's result less the same formula's in exact arithmetic, so it doesn't
 include the error of a series or another approximation. There's no relative bound if the true
 result may be zero, so give such a range an absolute goal, as examples/sine.txt does.

@@ -132,6 +132,19 @@ test "the first line gives the exponents, at any precision" with scenarios {
   })
 }
 
+test "a name may begin with a setting's" with scenarios {
+  expect_report("precision 14; goal 10 digits; goal2 = 3; precision_used = goal2*4", 0, """
+    precision_used at 14 digits, rounding half-even
+      True result       within [12, 12]
+      Absolute error    at most 0
+      Relative error    at most 0
+      Goal              10 digits (relative error at most 5e-11): proved
+      Lowest precision  2 digits (0 hidden), with relative error at most 0
+
+    No subtraction was found to magnify error.
+    """)
+}
+
 test "a mistake in the exponents exits with 2" with scenarios {
   with_tool(() => {
     (lines, message) = each(

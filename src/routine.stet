@@ -62,7 +62,7 @@ fn Draft.read_line(edit self, edit source: Scanner) {
   start = source.offset()
   word = read_name(edit source) else ""
   if not word.is_empty() and source.eat_token("=") {
-    if @builder.is_defined(word) { fail source.error_at(start, "{word} is already defined") }
+    @check_new_name(word, source, start)
     @builder.define(word, edit source)
     @name = word
   } else {
@@ -84,10 +84,19 @@ fn Draft.read_line(edit self, edit source: Scanner) {
   if source.skip_to_token() is not none { fail source.error("expected the end of the line") }
 }
 
+fn Draft.check_new_name(self, name: Str, source: Scanner, start: Size) {
+  // A mistyped setting, such as `precision = 5`, could otherwise become the result.
+  if name is "precision" | "rounding" | "exponents" | "goal" {
+    fail source.error_at(start, "{name} is a setting, so it can't name a value")
+  }
+
+  if @builder.is_defined(name) { fail source.error_at(start, "{name} is already defined") }
+}
+
 fn Draft.read_input(edit self, edit source: Scanner) {
   start = token_start(edit source)
   name = read_name(edit source) else fail source.error("expected the input's name")
-  if @builder.is_defined(name) { fail source.error_at(start, "{name} is already defined") }
+  @check_new_name(name, source, start)
   if not source.eat_keyword("in", word_characters) { fail source.error("expected in [LOW, HIGH]") }
 
   range_start = token_start(edit source)

@@ -100,10 +100,7 @@ test exponents_in {
   "exponents [0, -0]"                   => "0 to 0"
   "exponents[+99.0,1e2]"                => "99 to 100"
   "exponents [-1000000000, 1000000000]" => "-1000000000 to 1000000000"
-  "exponents = 2"                       => "none"
-  "exponents = 2\nexponents [-9, -3]"   => "-9 to -3"
-  "exponents [1, 2]\nexponents = 2"     => "1 to 2"
-  "input exponents in [1, 2]"           => "none"
+  "exponents [-9, -3]"                  => "-9 to -3"
   "exponents [99, -99]"                 => "1:11: the low end is above the high end"
   "exponents [1, 2]\nexponents [1, 2]"  => "2:1: the exponents are already set"
   "exponents [1, 2] digits 3"           => "1:18: expected the end of the line"
