@@ -105,6 +105,14 @@ test "a subtraction is listed just when its operand's own report shows an error"
   expect found.cancellations.is_empty() == is_exact
 }
 
+test "an absolute goal is proved if the relative bound and the result's size prove it" {
+  inputs = "input a in [1e-99, 1e99] digits 10; input b in [1e-99, 1e99] digits 10"
+  parsed = routine_of("precision 14; goal absolute 1e-10; {inputs}; y = a/(a + b)")
+  found = analyze(parsed, 14, Effort { digits: 30, max_boxes: 100 })
+  expect found.meets_goal
+  expect found.sweep.lowest is :found(precision, _) and precision <= 12
+}
+
 test "a search settles when the bound is worst along an edge where a value gains a digit" {
   inputs = "input b in [100, 101] digits 10; input c in [1, 9] digits 10"
   parsed = routine_of("precision 14; goal 10 digits; {inputs}; y = 1 / (sqrt(b * b - c) + b)")
