@@ -45,9 +45,45 @@ fn expect_within(run: model.Run, measure: Measure, bound: Number) {
   expect run.error()?.is_at_most(limit) == true
 }
 
+// This allows for the analyzer's own rounding, which is far finer than a printed figure's.
+fn is_about_at_most(a: model.Fraction, b: model.Fraction) -> Bool {
+  a.is_at_most(b.mul(fraction(Number(1_000_000_001, -9))))
+}
+
+// Holds the figures of an analysis against each other.
+fn expect_agreement(found: Analysis) {
+  if found.relative.worst.outcome is :bounded(part) and found.range is some(range) {
+    :bounded(bound) = found.absolute.worst.outcome else panic("there's only a relative bound")
+    expect is_about_at_most(fraction(bound), fraction(part).mul(fraction(range.magnitude())))
+  }
+
+  Breakdown { measure, total, shares, .. } = found.breakdown else return
+  reported = if measure == :absolute { found.absolute } else { found.relative }
+  expect reported.worst.outcome == :bounded(total)
+  var sum = fraction(Number(0))
+  for share in shares { sum = sum.add(fraction(share.size)) }
+  expect is_about_at_most(sum, fraction(total)) and is_about_at_most(fraction(total), sum)
+}
+
+test "a report's figures agree, and its lowest precision has the same bound by itself" (seed: u32) {
+  var rng = random.new(seed)
+  case = if each(false, true) { model.branching_case(edit rng) } else { model.wide_case(edit rng) }
+
+  small = Effort { digits: 30, max_boxes: 3 }
+  found = analyze(routine.parse(case.text("absolute 0.01")), 6, small)
+  expect_agreement(found)
+  :found(precision, bound) = found.sweep.lowest else return
+  again = analyze(routine.parse(model.Case { ..case, precision }.text("absolute 0.01")), 6, small)
+  expect again.absolute.worst.outcome == :bounded(bound)
+  for _ in 0..10 {
+    expect_within(model.Case { ..case, precision }.run(edit rng), :absolute, bound)
+  }
+}
+
 // Holds some runs of a routine against its analysis. Returns false if it gets no bound.
 fn check_case(case: model.Case, edit rng: random.Rng) -> Bool {
   found = analyze(routine.parse(case.text()), 5, Effort { digits: 30, max_boxes: 6 })
+  expect_agreement(found)
   if case.span() is some(span) {
     expect found.range is not none and found.absolute.worst.outcome is :bounded(_)
     expect span.has_zero() or found.relative.worst.outcome is :bounded(_)

@@ -36,7 +36,7 @@ fn Fraction.neg(self) -> Fraction { Fraction { top: @top.neg(), bottom: @bottom 
 
 pub fn Fraction.abs(self) -> Fraction { Fraction { top: @top.abs(), bottom: @bottom } }
 
-fn Fraction.add(self, other: Fraction) -> Fraction {
+pub fn Fraction.add(self, other: Fraction) -> Fraction {
   Fraction(@top.mul(other.bottom).add(other.top.mul(@bottom)), @bottom.mul(other.bottom))
 }
 
@@ -114,6 +114,16 @@ pub fn cramped_case(edit rng: Rng) -> Case {
   case = random_case(edit rng)
   low = pick(edit rng, [-8, -5, -4, -3, -2, -1, -1, 0, 1])
   Case { ..case, exponents: (low, max(low, pick(edit rng, [-1, 0, 1, 2, 3, 4, 6, 9]))) }
+}
+
+// A routine whose inputs each run over nine powers of ten.
+pub fn wide_case(edit rng: Rng) -> Case {
+  var case = random_case(edit rng)
+  for edit line in case.lines {
+    if line is :input(_, _, exponent, digits) { line = :input(1, 1_000_000_000, exponent, digits) }
+  }
+
+  case
 }
 
 // A routine with up to four branches, which mostly compare a value with one that it can take.
