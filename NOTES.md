@@ -25,6 +25,8 @@
 12. `--rows` never changes the report's opening summary, a figure in an entry that's shown, or the
     verdict's exit code.
 13. A list that's cut short always ends with a row that counts the rest, even if that's one entry.
+14. No absolute bound is above the relative bound times the result's largest size, beyond the
+    rounding of printed figures, and the listed roundings add up to their bound.
 
 ## Other rules
 
@@ -45,6 +47,8 @@
   matters to the final result.
 - The roundings that add most are listed, for the goal's kind of error, or for the absolute error if
   that kind has no bound. Near zero, a square root is charged with its operand's error.
+- If the absolute bound comes from the relative one, so do its list of roundings and the ranges in
+  that list's heading.
 - The same operation on the same operands is one rounding, and is listed at its first line.
 - A value that the result doesn't depend on isn't analyzed, even if it divides by zero.
 - The truth and the calculator each run their own arm. A hazard of the true values only counts where

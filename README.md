@@ -149,8 +149,9 @@ src/taylor.stet) and a separate absolute and relative error term for each roundi
 (src/errors.stet). With exponents, it also carries how small each value can be without being zero
 (src/underflow.stet). With branches, it works out which steps may run (src/flow.stet) and what the
 wrong arm would add (src/choices.stet). It then cuts the box where the bound is worst, until that's
-within about 5% of the bound at a single spot (src/search.stet). All of that is in decimal
-arithmetic that rounds outward.
+within about 5% of the bound at a single spot (src/search.stet). If the relative bound times the
+result's largest size is less than the absolute bound, it takes that one's place (src/bounds.stet).
+All of that is in decimal arithmetic that rounds outward.
 
 ## What's proved, and what's tested
 
@@ -206,6 +207,7 @@ Only tested:
   fractions are held against the bounds. The printed bounds of nine typical routines and eleven long
   ones, all without exponents, are held against Python's decimal module, and have to be within 8 and
   16 times the worst error that's seen.
+- That no absolute bound is above the relative bound times the result's largest size.
 - Which roundings are marked `(may underflow)`, and the place that's given for an overflow.
 - That a comparison of exact values isn't listed, that a hazard doesn't count in an arm that isn't
   taken, and the order and places in the list of comparisons. Random routines with up to four

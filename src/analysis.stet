@@ -1,5 +1,5 @@
 // Everything that the report says about a routine.
-import ./bounds { Case, bound_error, proves, worst_case }
+import ./bounds { Bounds, Case, bound_both, proves, worst_case }
 import ./boxes { InputBox }
 import ./cancellation { Cancellation, cancellations }
 import ./formula { Formula }
@@ -11,9 +11,10 @@ import ./meaning { Run, is_bound, is_range }
 import ./number { Number }
 import ./ranges { Obstacle }
 import ./routine { Routine }
-import ./search { Effort, Search }
+import ./search { Effort, Finding, Search }
 import ./survey { Slip, place_of, slips }
 import ./sweep { Sweep, sweep }
+import ./terms { term_digits }
 
 // How much one step's rounding adds to a bound.
 pub data Share { step: Size, size: Number, may_underflow: Bool }
@@ -52,7 +53,9 @@ pub fn analyze(routine: Routine, highest: Precision, effort: Effort) -> Analysis
     is_bound(routine.formula, routine.machine, routine.goal.measure(), routine.goal.limit().real())
   }
 
-  claim if succeeds { result.sweep.lowest.is_right(routine, highest, effort) }
+  claim if succeeds and result.sweep.lowest is not :untested {
+    result.range is some(range) and result.sweep.lowest.is_right(routine, range, highest, effort)
+  }
 
   // A comparison that the report leaves out is never decided the other way.
   claim if succeeds and result.slips is some(listed) {
@@ -82,8 +85,8 @@ pub fn analyze(routine: Routine, highest: Precision, effort: Effort) -> Analysis
     }
   }
 
-  absolute = bound_error(formula, machine, :absolute, goal, effort)
-  relative = bound_error(formula, machine, :relative, goal, effort)
+  found = bound_both(formula, machine, goal, range, effort)
+  Bounds { absolute, relative, .. } = found
   for_goal = if goal.measure() == :absolute { absolute } else { relative }
   lists_slips = formula.has_branch() and absolute.worst.outcome is :bounded(_)
   Analysis {
@@ -91,9 +94,9 @@ pub fn analyze(routine: Routine, highest: Precision, effort: Effort) -> Analysis
     absolute,
     relative,
     meets_goal: proves(for_goal, goal),
-    sweep: sweep(routine, for_goal, highest, effort),
-    breakdown: breakdown_of(for_goal, routine, goal.measure(), effort)
-      else breakdown_of(absolute, routine, :absolute, effort),
+    sweep: sweep(routine, range, for_goal, highest, effort),
+    breakdown: breakdown_of(found, routine, goal.measure(), range, effort)
+      else breakdown_of(found, routine, :absolute, range, effort),
     cancellations: cancellations(formula, machine, effort),
     slips: if lists_slips { slips(formula, machine, effort) } else { none },
   }
@@ -157,9 +160,29 @@ fn upper_bound_in(box: InputBox, formula: Formula, effort: Effort, end: End) -> 
   if end == :low { range.neg().high } else { range.high }
 }
 
-fn breakdown_of(search: Search, routine: Routine, measure: Measure, effort: Effort) -> Breakdown? {
-  :bounded(total) = search.worst.outcome else return none
-  box = search.worst.box
+fn breakdown_of(
+  found: Bounds,
+  routine: Routine,
+  measure: Measure,
+  range: Interval,
+  effort: Effort,
+) -> Breakdown? {
+  Finding { box, outcome } = if measure == :absolute {
+    found.absolute.worst
+  } else {
+    found.relative.worst
+  }
+
+  :bounded(total) = outcome else return none
+  if measure == :absolute and found.is_scaled {
+    var shares = (try breakdown_of(found, routine, :relative, range, effort)).shares
+    for edit share in shares {
+      share.size = share.size.mul(range.magnitude(), term_digits, :ceiling)
+    }
+
+    return Breakdown { measure, box, total, shares }
+  }
+
   Case { errors, terms } = worst_case(
     box, routine.formula, routine.machine, measure, effort,
   ) catch Obstacle(_) {

@@ -65,18 +65,22 @@ fn expect_agreement(found: Analysis) {
   expect is_about_at_most(sum, fraction(total)) and is_about_at_most(fraction(total), sum)
 }
 
+fn analyze_roughly(case: model.Case) -> Analysis {
+  analyze(routine.parse(case.text("absolute 0.01")), 6, Effort { digits: 30, max_boxes: 3 })
+}
+
 test "a report's figures agree, and its lowest precision has the same bound by itself" (seed: u32) {
   var rng = random.new(seed)
   case = if each(false, true) { model.branching_case(edit rng) } else { model.wide_case(edit rng) }
 
-  small = Effort { digits: 30, max_boxes: 3 }
-  found = analyze(routine.parse(case.text("absolute 0.01")), 6, small)
+  found = analyze_roughly(case)
   expect_agreement(found)
   :found(precision, bound) = found.sweep.lowest else return
-  again = analyze(routine.parse(model.Case { ..case, precision }.text("absolute 0.01")), 6, small)
-  expect again.absolute.worst.outcome == :bounded(bound)
-  for _ in 0..10 {
-    expect_within(model.Case { ..case, precision }.run(edit rng), :absolute, bound)
+  lowest = model.Case { ..case, precision }
+  expect analyze_roughly(lowest).absolute.worst.outcome == :bounded(bound)
+  for _ in 0..10 { expect_within(lowest.run(edit rng), :absolute, bound) }
+  if precision > 1 {
+    expect not analyze_roughly(model.Case { ..case, precision: precision - 1 }).meets_goal
   }
 }
 
@@ -142,9 +146,10 @@ test "a subtraction is listed just when its operand's own report shows an error"
 }
 
 test "an absolute goal is proved if the relative bound and the result's size prove it" {
+  set_time_limit(120s)
   inputs = "input a in [1e-99, 1e99] digits 10; input b in [1e-99, 1e99] digits 10"
   parsed = routine_of("precision 14; goal absolute 1e-10; {inputs}; y = a/(a + b)")
-  found = analyze(parsed, 14, Effort { digits: 30, max_boxes: 100 })
+  found = analyze(parsed, 14, Effort { digits: 30, max_boxes: 600 })
   expect found.meets_goal
   expect found.sweep.lowest is :found(precision, _) and precision <= 12
 }

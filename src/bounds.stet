@@ -1,19 +1,98 @@
 // The guaranteed bound on a formula's error at one precision.
+import parallel
 import ./boxes { InputBox }
 import ./errors { Errors, errors_over }
 import ./formula { Formula }
 import ./goal { Goal, Measure }
+import ./interval { Interval }
 import ./machine { Machine }
-import ./math/real
-import ./meaning { Run, is_bound }
+import ./math/real { Real, whole }
+import ./meaning { Run, is_bound, is_range }
+import ./number { Number, OutOfRange }
 import ./ranges
-import ./search { Effort, Search }
-import ./terms { Terms }
+import ./search { Effort, Finding, Search }
+import ./terms { Terms, term_digits }
 
 pub fn proves(search: Search, goal: Goal) -> Bool {
   claim result == (search.worst.outcome is :bounded(bound) and goal.allows(bound))
 
   search.worst.outcome.is_within(goal.limit())
+}
+
+// `is_scaled` says that the absolute bound is the relative one times the result's largest size.
+pub data Bounds { absolute: Search, relative: Search, is_scaled: Bool = false }
+
+// `range` is that of the true result. Over wide ranges, the search for an absolute bound may stay
+// far above what the relative bound implies.
+pub fn bound_both(
+  formula: Formula,
+  machine: Machine,
+  goal: Goal,
+  range: Interval,
+  effort: Effort,
+) -> Bounds {
+  claim if succeeds and result.relative.worst.outcome is :bounded(bound) {
+    is_bound(formula, machine, :relative, bound.real())
+  }
+
+  claim if succeeds
+      and is_range(formula, range.low.real(), range.high.real())
+      and result.absolute.worst.outcome is :bounded(bound) {
+    is_bound(formula, machine, :absolute, bound.real())
+  }
+
+  (absolute, relative) = parallel.both_complete(
+    () => bound_error(formula, machine, :absolute, goal, effort),
+    () => bound_error(formula, machine, :relative, goal, effort),
+  )
+  if relative.worst.outcome is :bounded(part)
+      and scaled(part, range) is some(bound)
+      and not absolute.worst.outcome.is_within(bound) {
+    worst = Finding { box: relative.worst.box, outcome: :bounded(bound) }
+    return Bounds { absolute: Search { ..absolute, worst }, relative, is_scaled: true }
+  }
+
+  Bounds { absolute, relative }
+}
+
+// Returns the most that `part` of a value in the range can be, unless that's beyond a Number.
+fn scaled(part: Number, range: Interval) -> Number? {
+  claim if result is some(bound) {
+    every run: Run {
+      if range.holds(run.true_result()) and run.is_within(:relative, part.real()) {
+        run.is_within(:absolute, bound.real())
+      }
+    }
+  } by {
+    (error, x, size) = (run.error(), run.true_result(), range.magnitude())
+    number.compare_with_product(result else part, part, size)
+    real.within_by_size(error.div(x), part.real())
+    real.product_is_within(error.div(x), part.real(), x, size.real())
+    real.div_undoes_mul(error, x)
+    real.within_by_size(error, part.real().mul(size.real()))
+  }
+
+  part.mul(range.magnitude(), term_digits, :ceiling) catch OutOfRange {} { return none }
+}
+
+// Returns the goal's kind of bound, as `bound_both` would.
+pub fn bound_for_goal(
+  formula: Formula,
+  machine: Machine,
+  goal: Goal,
+  range: Interval,
+  effort: Effort,
+) -> Search {
+  claim if succeeds
+      and is_range(formula, range.low.real(), range.high.real())
+      and result.worst.outcome is :bounded(bound) {
+    is_bound(formula, machine, goal.measure(), bound.real())
+  }
+
+  match goal.measure() {
+    :absolute => bound_both(formula, machine, goal, range, effort).absolute
+    :relative => bound_error(formula, machine, :relative, goal, effort)
+  }
 }
 
 pub fn bound_error(

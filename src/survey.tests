@@ -54,6 +54,7 @@ test "no run of a random routine has a slip that isn't listed" (seed: u32) {
 }
 
 test "random routines often have slips to be listed" {
+  set_time_limit(120s)
   var rng = random.new(1), slipping = 0
   for _ in 0..50 {
     if check_list(model.branching_case(edit rng), edit rng) { slipping += 1 }

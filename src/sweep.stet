@@ -2,10 +2,11 @@
 //
 // More digits don't always mean less error, since a constant may happen to round well. So the
 // precisions are tested in order, and not by bisection.
-import ./bounds { bound_error, error_in, proves }
+import ./bounds { bound_for_goal, error_in, proves }
 import ./boxes { InputBox }
+import ./interval { Interval }
 import ./machine { Machine, Precision }
-import ./meaning { is_bound }
+import ./meaning { is_bound, is_range }
 import ./number { Number }
 import ./ranges { Obstacle }
 import ./routine { Routine }
@@ -21,7 +22,13 @@ pub data Sweep { lowest: Lowest, ran_out_of_boxes: Bool = false }
 
 // Whether the precision that's named has that bound, which meets the goal, and each lower one was
 // tested and failed.
-pub spec fn Lowest.is_right(self, routine: Routine, highest: Precision, effort: Effort) -> Bool {
+pub spec fn Lowest.is_right(
+  self,
+  routine: Routine,
+  range: Interval,
+  highest: Precision,
+  effort: Effort,
+) -> Bool {
   match self {
     :found(precision, bound) => precision <= highest
       and routine.goal.allows(bound)
@@ -31,24 +38,24 @@ pub spec fn Lowest.is_right(self, routine: Routine, highest: Precision, effort: 
         routine.goal.measure(),
         bound.real(),
       )
-      and all_fail_below(routine, precision, effort)
-    :none_up_to(last) => last == highest and all_fail_below(routine, highest + 1, effort)
+      and all_fail_below(routine, range, precision, effort)
+    :none_up_to(last) => last == highest and all_fail_below(routine, range, highest + 1, effort)
     :untested => true
   }
 }
 
-spec fn all_fail_below(routine: Routine, end: Int, effort: Effort) -> Bool {
+spec fn all_fail_below(routine: Routine, range: Interval, end: Int, effort: Effort) -> Bool {
   every precision: Precision {
     if precision < end {
-      fails_test(routine, Machine { ..routine.machine, precision }, effort)
+      fails_test(routine, range, Machine { ..routine.machine, precision }, effort)
     }
   }
 }
 
 // Whether a search doesn't prove the goal, or the bound at one spot in the ranges already misses
 // it.
-spec fn fails_test(routine: Routine, machine: Machine, effort: Effort) -> Bool {
-  search_proves(routine, machine, effort) == false or any spot: InputBox {
+spec fn fails_test(routine: Routine, range: Interval, machine: Machine, effort: Effort) -> Bool {
+  search_proves(routine, range, machine, effort) == false or any spot: InputBox {
     boxes.is_inside(spot, ranges.whole_box(routine.formula))
       and boxes.is_tiny(spot) returns true
       and misses_goal_at(spot, routine, machine, effort) returns true
@@ -56,28 +63,31 @@ spec fn fails_test(routine: Routine, machine: Machine, effort: Effort) -> Bool {
 }
 
 // Only claims call this. To them it's none unless the search comes to an end.
-pub fn search_proves(routine: Routine, machine: Machine, effort: Effort) -> Bool? {
-  found = bound_error(
-    routine.formula,
-    machine,
-    routine.goal.measure(),
-    routine.goal,
-    effort,
-  ) catch _ {
+pub fn search_proves(routine: Routine, range: Interval, machine: Machine, effort: Effort) -> Bool? {
+  found = bound_for_goal(routine.formula, machine, routine.goal, range, effort) catch _ {
     return none
   }
 
   proves(found, routine.goal)
 }
 
-// `working` is the search that was made for the goal at the routine's own precision.
-pub fn sweep(routine: Routine, working: Search, highest: Precision, effort: Effort) -> Sweep {
-  proved require search_proves(routine, routine.machine, effort) == proves(working, routine.goal)
+// `range` is that of the true result, and `working` is the search that was made for the goal at the
+// routine's own precision.
+pub fn sweep(
+  routine: Routine,
+  range: Interval,
+  working: Search,
+  highest: Precision,
+  effort: Effort,
+) -> Sweep {
+  proved require is_range(routine.formula, range.low.real(), range.high.real())
+  proved require search_proves(routine, range, routine.machine, effort)
+    == proves(working, routine.goal)
   proved require if working.worst.outcome is :bounded(bound) {
     is_bound(routine.formula, routine.machine, routine.goal.measure(), bound.real())
   }
 
-  claim if succeeds { result.lowest.is_right(routine, highest, effort) }
+  claim if succeeds { result.lowest.is_right(routine, range, highest, effort) }
   claim if succeeds {
     (result.lowest is :untested) == ran_out_on_true_values(working)
   }
@@ -91,7 +101,7 @@ pub fn sweep(routine: Routine, working: Search, highest: Precision, effort: Effo
   // A spot that was worst at one precision usually rules out the next too, without a search.
   var suspect = boxes.tiny_part(working.sample.box), ran_out_of_boxes = false
   for precision in 1..highest + 1 {
-    invariant all_fail_below(routine, precision, effort)
+    invariant all_fail_below(routine, range, precision, effort)
 
     trial = Machine { ..machine, precision }
     if not boxes.is_tiny(suspect) { panic("cutting can't improve on a spot") }
@@ -101,7 +111,7 @@ pub fn sweep(routine: Routine, working: Search, highest: Precision, effort: Effo
     found = if trial == machine {
       working
     } else {
-      bound_error(formula, trial, goal.measure(), goal, effort)
+      bound_for_goal(formula, trial, goal, range, effort)
     }
 
     if proves(found, goal) and found.worst.outcome is :bounded(bound) {

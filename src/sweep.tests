@@ -4,14 +4,17 @@ import ./notation
 
 const effort = Effort { digits: 40, max_boxes: 20 }
 
+// Holds the result of any routine here, so that the sweep can be tried where no range is found.
+const any_result = Interval.plus_or_minus(Number(1, 9999))
+
 fn search_at(routine: Routine, precision: Precision) -> Search {
   machine = Machine { ..routine.machine, precision }
-  bound_error(routine.formula, machine, routine.goal.measure(), routine.goal, effort)
+  bound_for_goal(routine.formula, machine, routine.goal, any_result, effort)
 }
 
 fn lowest_for(lines: Str) -> Text {
   parsed = routine.parse(lines.replace(";", "\n"))
-  match sweep(parsed, search_at(parsed, parsed.machine.precision), 15, effort).lowest {
+  match sweep(parsed, any_result, search_at(parsed, parsed.machine.precision), 15, effort).lowest {
     :found(precision, bound) => "{precision}: {notation.write_bound(bound)}"
     :none_up_to(highest) => "none up to {highest}"
     :untested => "untested"
@@ -34,7 +37,7 @@ test "no lower precision would have proved a random routine's goal" (seed: u32) 
   parsed = routine.parse(case.text(goal))
   first =
     [1, 2, 3, 4, 5, 6].first_where(precision => proves(search_at(parsed, precision), parsed.goal))
-  match sweep(parsed, search_at(parsed, parsed.machine.precision), 6, effort).lowest {
+  match sweep(parsed, any_result, search_at(parsed, parsed.machine.precision), 6, effort).lowest {
     :found(precision, _) => expect first == precision
     :none_up_to(_) | :untested => expect first is none
   }
