@@ -410,6 +410,26 @@ test "comparisons of exact values go the same way" with scenarios {
     """)
 }
 
+test "a sum stays exact after a difference has run through zero" with scenarios {
+  typed = "in [1, 2] digits 10"
+  lines = each(
+    "input x in [1, 360] digits 10; a = x - 180; y = if(a + 90 < 90, 1, 2)",
+    "input a {typed}; input b {typed}; input c {typed}; y = if(a - b + c < 1.5, 1, 2)",
+  )
+  expect_report("precision 14; goal 10 digits; {lines}", 0, """
+    y at 14 digits, rounding half-even
+      True result       within [1, 2]
+      Absolute error    at most 0
+      Relative error    at most 0
+      Goal              10 digits (relative error at most 5e-11): proved
+      Lowest precision  10 digits (0 hidden), with relative error at most 0
+
+    No subtraction was found to magnify error.
+
+    Every comparison goes the same way on the calculator.
+    """)
+}
+
 test "an underflow can lead to the wrong arm" with scenarios {
   lines = "precision 4; exponents [-9, 9]; goal absolute 0.1; t = 1e-6*1e-6; y = if(t > 0, 1, 3)"
   expect_report(lines, 1, """
