@@ -146,12 +146,13 @@ has neither ending.
 
 For a box of inputs, it carries a range for each step's true value (src/ranges.stet, narrowed by
 src/taylor.stet) and a separate absolute and relative error term for each rounding
-(src/errors.stet). With exponents, it also carries how small each value can be without being zero
-(src/underflow.stet). With branches, it works out which steps may run (src/flow.stet) and what the
-wrong arm would add (src/choices.stet). It then cuts the box where the bound is worst, until that's
-within about 5% of the bound at a single spot (src/search.stet). If the relative bound times the
-result's largest size is less than the absolute bound, it takes that one's place (src/bounds.stet).
-All of that is in decimal arithmetic that rounds outward.
+(src/errors.stet). It follows how many digits each value has and where they end, since a step whose
+answer fits doesn't round (src/exactness.stet). With exponents, it also carries how small each value
+can be without being zero (src/underflow.stet). With branches, it works out which steps may run
+(src/flow.stet) and what the wrong arm would add (src/choices.stet). It then cuts the box where the
+bound is worst, until that's within about 5% of the bound at a single spot (src/search.stet). If the
+relative bound times the result's largest size is less than the absolute bound, it takes that one's
+place (src/bounds.stet). All of that is in decimal arithmetic that rounds outward.
 
 ## What's proved, and what's tested
 

@@ -112,7 +112,7 @@ fn outcome_register(take range: Interval) -> Register {
     decimals.has_length_by(1, 0, 0)
   }
 
-  Register { range, length: 0, least_order: none, is_constant: false }
+  Register { range, length: 0, last_place: none, least_order: none, is_constant: false }
 }
 
 // `mine` is the range of the arms that the calculator may take.

@@ -799,7 +799,15 @@ fn Trace.store(self, operation: Operation, answer: Interval) -> Held {
     prove is_as_known(near, least_order)
   }
 
-  register = Register(stored.range, stored.length, held_order, is_constant)
+  is_kept = stored.change.absolute.is_zero()
+  last_place = if is_kept { @computed.answer_place(operation, @digits) } else { none }
+  prove every x: Real, held: Real {
+    if is_kept and stored.change.allows(x, held) { held == x }
+  } by {
+    real.sub_undoes_add(held, x)
+  }
+
+  register = Register(stored.range, stored.length, last_place, held_order, is_constant)
   Held { register, change: stored.change, may_underflow }
 }
 

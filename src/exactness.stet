@@ -7,7 +7,7 @@ import ./machine { is_as_known }
 import ./math/decimals { ends_by, has_length }
 import ./math/real { Real, whole }
 import ./meaning { answer_of, are_short_enough }
-import ./number { Digits, Number }
+import ./number { Digits, Exponent, Number, max_exponent }
 import ./ranges { Obstacle }
 
 // A value of length n is a whole number that's within 10^n of zero, times a power of ten. So a
@@ -23,10 +23,17 @@ pub fn length_of(value: Number) -> Length {
   length
 }
 
+// A last place of n says that a value is a multiple of 10^n. Unlike a length, it still limits the
+// digits of a later sum when the value's range runs through zero.
+pub spec fn ends_as_known(x: Real, last_place: Exponent?) -> Bool {
+  if last_place is some(place) { ends_by(x, place) } else { true }
+}
+
 // What the calculator holds after each step so far.
 pub data Registers {
   ranges: List<Interval> = [],
   lengths: List<Length> = [],
+  last_places: List<Exponent?> = [],
   least_orders: List<Int?> = [],  // as in underflow.stet, or none if there are no exponents
   is_constant: List<Bool> = [],
   obstacles: List<Obstacle?> = [],  // nothing else is known of a step that has one
@@ -35,6 +42,7 @@ pub data Registers {
 // Whether the registers are right about the first of these values.
 pub spec fn Registers.hold(self, values: [Real]) -> Bool {
   @lengths.size == @ranges.size
+    and @last_places.size == @ranges.size
     and @least_orders.size == @ranges.size
     and @obstacles.size == @ranges.size
     and @ranges.size <= values.size
@@ -42,6 +50,7 @@ pub spec fn Registers.hold(self, values: [Real]) -> Bool {
       if @obstacles[at] is none {
         @ranges[at].holds(values[at])
           and has_length(values[at], @lengths[at])
+          and ends_as_known(values[at], @last_places[at])
           and is_as_known(values[at], @least_orders[at])
       }
     }
@@ -52,28 +61,41 @@ pub inline spec fn Registers.know(self, values: [Real], step: Int) -> Bool {
 }
 
 // What the calculator holds after one step.
-pub data Register { range: Interval, length: Length, least_order: Int?, is_constant: Bool }
+pub data Register {
+  range: Interval,
+  length: Length,
+  last_place: Exponent?,
+  least_order: Int?,
+  is_constant: Bool,
+}
 
 pub spec fn Register.holds(self, x: Real) -> Bool {
-  @range.holds(x) and has_length(x, @length) and is_as_known(x, @least_order)
+  @range.holds(x)
+    and has_length(x, @length)
+    and ends_as_known(x, @last_place)
+    and is_as_known(x, @least_order)
 }
 
 pub fn Register.new(
   take range: Interval,
   length: Length,
+  last_place: Exponent?,
   least_order: Int?,
   is_constant: Bool,
 ) -> Register {
   claim if succeeds {
     every x: Real {
-      if (old range).holds(x) and has_length(x, length) and is_as_known(x, least_order) {
+      if (old range).holds(x)
+          and has_length(x, length)
+          and ends_as_known(x, last_place)
+          and is_as_known(x, least_order) {
         result.holds(x)
       }
     }
   }
 
   shortest = if is_constant and range.is_point() { length_of(range.low) } else { length }
-  Register { range, length: shortest, least_order, is_constant }
+  Register { range, length: shortest, last_place, least_order, is_constant }
 }
 
 pub fn Registers.push(edit self, take register: Register) {
@@ -85,9 +107,10 @@ pub fn Registers.push(edit self, take register: Register) {
     }
   }
 
-  Register { range, length, least_order, is_constant } = take register
+  Register { range, length, last_place, least_order, is_constant } = take register
   @ranges.push(range)
   @lengths.push(length)
+  @last_places.push(last_place)
   @least_orders.push(least_order)
   @is_constant.push(is_constant)
   @obstacles.push(none)
@@ -102,6 +125,7 @@ pub fn Registers.skip(edit self, take obstacle: Obstacle) {
 
   @ranges.push(Interval.whole(0))
   @lengths.push(0)
+  @last_places.push(none)
   @least_orders.push(none)
   @is_constant.push(false)
   @obstacles.push(obstacle)
@@ -128,6 +152,7 @@ pub fn Registers.either(self, first: Size, second: Size, take range: Interval) -
   Register {
     range,
     length: max(@lengths[first], @lengths[second]),
+    last_place: @shared_place(first, second),
     least_order,
     is_constant: first == second and @is_constant[first],
   }
@@ -185,7 +210,6 @@ fn Registers.quotient_length(self, left: Size, right: Size, digits: Digits) -> L
     }
   } by {
     length = result else 0
-    prove has_length(whole(1).div(values[right]), length - @lengths[left])
     decimals.length_of_product(
       values[left],
       @lengths[left],
@@ -194,9 +218,22 @@ fn Registers.quotient_length(self, left: Size, right: Size, digits: Digits) -> L
     )
   }
 
-  if not @is_constant[right] { return none }
-  reciprocal = Interval.whole(1).div(@ranges[right], digits)
-  if reciprocal.is_point() { @lengths[left] + length_of(reciprocal.low) } else { none }
+  @lengths[left] + length_of(try @reciprocal(right, digits))
+}
+
+// Returns one over a constant, if that's a decimal.
+fn Registers.reciprocal(self, step: Size, digits: Digits) -> Number? {
+  claim if succeeds and result is some(inverse) {
+    every values: List<Real> {
+      if @know(values, step) { values[step].inverse() == inverse.real() }
+    }
+  } by {
+    prove whole(1).div(values[step]) == values[step].inverse()
+  }
+
+  if not @is_constant[step] { return none }
+  range = Interval.whole(1).div(@ranges[step], digits)
+  if range.is_point() { range.low } else { none }
 }
 
 // This does for a difference too.
@@ -215,7 +252,7 @@ fn Registers.sum_length(self, left: Size, right: Size, answer: Interval) -> Leng
 
   proof decimals.length_of_zero(0)
   if answer.is_zero() { return 0 }
-  last_place = min(try @last_place(left), try @last_place(right))
+  last_place = try @shared_place(left, right)
   size = answer.magnitude()
   top = size.ceiling_order()
   prove every values: List<Real>, sum: Real {
@@ -234,19 +271,79 @@ fn Registers.sum_length(self, left: Size, right: Size, answer: Interval) -> Leng
   max(top - last_place, 0)
 }
 
-// Returns a power of ten that the step's value is always a multiple of. Near zero there's none.
-fn Registers.last_place(self, step: Size) -> Int? {
-  claim if result is some(place) {
-    every values: List<Real>, finer: Int {
-      if @know(values, step) and finer <= place { ends_by(values[step], finer) }
+// Returns a last place for the step's answer before it's rounded, if its operands show one.
+pub fn Registers.answer_place(self, operation: Operation, digits: Digits) -> Exponent? {
+  claim if succeeds and result is some(place) {
+    every inputs: List<Real>, values: List<Real> {
+      if @hold(values) and can_run(operation, @obstacles, values) {
+        ends_by(answer_of(operation, inputs, values), place)
+      }
     }
   } by {
-    place = result else 0
-    decimals.short_number_ends_by(values[step], max(@lengths[step], 1), place)
-    decimals.ends_by_finer_place(values[step], place, finer)
+    last = result else 0
+    if operation is :unary(_, x) { decimals.place_of_neg(values[x], last) }
+    if operation is :binary(:add | :subtract, x, y) {
+      decimals.place_of_sum(values[x], values[y], last)
+    }
+
+    if operation is :binary(:multiply | :divide, x, y) {
+      first = @last_place(x) else 0
+      factor = if operation is :binary(:divide, _, _) { values[y].inverse() } else { values[y] }
+      decimals.place_of_product(values[x], first, factor, last - first)
+    }
   }
 
-  range = @ranges[step]
-  if range.has_zero() { return none }
-  range.least_magnitude().order() + 1 - max(@lengths[step], 1)
+  match operation {
+    :input(_) | :constant(_) | :unary(:sqrt, _) | :compare(_) | :choose(_) => none
+    :unary(:negate | :abs, operand) => @last_place(operand)
+    :binary(:add | :subtract, left, right) => @shared_place(left, right)
+    :binary(:multiply, left, right) =>
+      Exponent.of((try @last_place(left)) + (try @last_place(right)))
+    :binary(:divide, left, right) =>
+      Exponent.of((try @last_place(left)) + place_of(try @reciprocal(right, digits)))
+  }
+}
+
+fn place_of(value: Number) -> Exponent {
+  claim if succeeds { ends_by(value.real(), result) }
+
+  shortest = value.without_trailing_zeros()
+  proof decimals.multiple_ends_by(shortest.mantissa.value(), shortest.exponent, shortest.exponent)
+  proof unfold shortest.real()
+  shortest.exponent
+}
+
+// Returns a last place that does for both steps.
+fn Registers.shared_place(self, first: Size, second: Size) -> Exponent? {
+  claim if result is some(place) {
+    every values: List<Real>, step: Size {
+      if (step == first or step == second) and @know(values, step) { ends_by(values[step], place) }
+    }
+  } by {
+    decimals.ends_by_finer_place(values[step], @last_place(step) else 0, result else 0)
+  }
+
+  min(try @last_place(first), try @last_place(second))
+}
+
+// Returns the last place that a step has from its operands, or from its length if that says more.
+fn Registers.last_place(self, step: Size) -> Exponent? {
+  claim if result is some(place) {
+    every values: List<Real> {
+      if @know(values, step) { ends_by(values[step], place) }
+    }
+  } by {
+    last = result else 0
+    decimals.multiple_ends_by(0, last, last)
+    if result != @last_places[step] and not @ranges[step].is_zero() {
+      decimals.short_number_ends_by(values[step], max(@lengths[step], 1), last)
+    }
+  }
+
+  (range, carried) = (@ranges[step], @last_places[step])
+  if range.is_zero() { return max_exponent }
+  if range.has_zero() { return carried }
+  by_length =
+    Exponent.of(range.least_magnitude().order() + 1 - max(@lengths[step], 1)) else return carried
+  if carried is some(place) { max(place, by_length) } else { by_length }
 }

@@ -236,14 +236,18 @@ pub proof fn length_of_product(x: Real, x_length: Int, y: Real, y_length: Int) {
   }
 }
 
+pub proof fn place_of_neg(x: Real, place: Int) {
+  require ends_by(x, place)
+  claim ends_by(x.neg(), place)
+
+  multiple_ends_by(0, place, place)
+  place_of_sum(whole(0), x, place)
+}
+
 // A sum has no digits beyond its operands' last place.
-pub proof fn length_of_sum(x: Real, y: Real, place: Int, top: Int) {
-  spec length = max(top - place, 0)
-
+pub proof fn place_of_sum(x: Real, y: Real, place: Int) {
   require ends_by(x, place), ends_by(y, place)
-
-  claim if x.add(y).abs().is_at_most(decimal_of(1, top)) { has_length(x.add(y), length) }
-  claim if x.sub(y).abs().is_at_most(decimal_of(1, top)) { has_length(x.sub(y), length) }
+  claim ends_by(x.add(y), place), ends_by(x.sub(y), place)
 
   prove every a: Whole, b: Whole {
     if x == decimal_of(a.value, place) and y == decimal_of(b.value, place) {
@@ -254,7 +258,31 @@ pub proof fn length_of_sum(x: Real, y: Real, place: Int, top: Int) {
     add(a.value, b.value, place)
     add(a.value, -b.value, place)
   }
+}
 
+pub proof fn place_of_product(x: Real, x_place: Int, y: Real, y_place: Int) {
+  require ends_by(x, x_place), ends_by(y, y_place)
+  claim ends_by(x.mul(y), x_place + y_place)
+
+  prove every a: Whole, b: Whole {
+    if x == decimal_of(a.value, x_place) and y == decimal_of(b.value, y_place) {
+      ends_by(x.mul(y), x_place + y_place)
+    }
+  } by {
+    multiply(a.value, x_place, b.value, y_place)
+    multiple_ends_by(a.value * b.value, x_place + y_place, x_place + y_place)
+  }
+}
+
+pub proof fn length_of_sum(x: Real, y: Real, place: Int, top: Int) {
+  spec length = max(top - place, 0)
+
+  require ends_by(x, place), ends_by(y, place)
+
+  claim if x.add(y).abs().is_at_most(decimal_of(1, top)) { has_length(x.add(y), length) }
+  claim if x.sub(y).abs().is_at_most(decimal_of(1, top)) { has_length(x.sub(y), length) }
+
+  place_of_sum(x, y, place)
   raise_exponent(1, top, place + length)
   length_of_multiple(x.add(y), place, length)
   length_of_multiple(x.sub(y), place, length)
