@@ -519,6 +519,35 @@ test "a branch can protect a root" with scenarios {
   })
 }
 
+const gap = "input a in [1, 2] digits 10; input b in [1, 2] digits 10; d = a - b"
+
+test "a margin protects a divisor that two inputs feed, but only if it leaves zero out"
+    with scenarios {
+  with_tool(() => {
+    (margin, exit_code, bound) =
+      each(("1e-9", 0, "at most 5e-6"), ("-1e-9", 1, "no bound: 1/d on line 6 may divide by zero"))
+    lines = "precision 14; goal absolute 1; {gap}; y = if(d > {margin}, 1/d, 0)"
+    done = run_command("", input: lines.replace(";", "\n"))
+    expect done.exit_code == exit_code and done.stdout.contains("Absolute error    {bound}")
+  })
+}
+
+test "a guarded quotient can be compared" with scenarios {
+  lines = "precision 14; goal absolute 0.1; {gap}; y = if(d > 1e-9, if(1/d > 0.5, 1, 3), 2)"
+  expect_report(lines, 0, """
+    y at 14 digits, rounding half-even
+      True result       within [1, 2]
+      Absolute error    at most 0
+      Relative error    at most 0
+      Goal              absolute error at most 0.1: proved
+      Lowest precision  10 digits, with absolute error at most 0
+
+    No subtraction was found to magnify error.
+
+    Every comparison goes the same way on the calculator.
+    """)
+}
+
 test "the wrong arm is harmless if the arms meet, and otherwise no precision helps" with scenarios {
   with_tool(() => {
     start = "input x in [1, 5]; t = x/3"
