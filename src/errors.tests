@@ -203,3 +203,17 @@ test "no run of a routine that branches is outside its bounds" (seed: u32) {
     _ = check_bounds(model.branching_case(edit rng), 30, edit rng)
   }
 }
+
+test "no run of a routine with guarded quotients is outside its bounds" (seed: u32) {
+  var rng = random.new(seed)
+  for _ in 0..3 { _ = check_bounds(model.guarded_case(edit rng), 30, edit rng) }
+}
+
+test "those routines often get bounds to be checked against" {
+  var rng = random.new(1), bounded = 0
+  for _ in 0..100 {
+    if check_bounds(model.guarded_case(edit rng), 30, edit rng) { bounded += 1 }
+  }
+
+  expect bounded >= 20
+}

@@ -81,6 +81,51 @@ test "a root can't rely on a comparison that doesn't protect it" {
   expect bound_with_d("y = if(d < 0.1, sqrt(-d), 0)") == "exact negative_root in sqrt(-d)"
 }
 
+// Each d is zero all along a line or a curve, and the box is never cut.
+fn bound_with_gap(lines: Str) -> Text {
+  kind = each(" digits 4", "")
+  d = each("a - b", "a*b - 2", "if(a < 1.5, a, 1.5) - b")
+  bound_of("input a in [1, 2]{kind}; input b in [1, 2]{kind}; d = {d}; q = 1/d; {lines}")
+}
+
+test "a margin protects a step, however many inputs feed it" {
+  branch = each(
+    "if(d > 0.01, q, 0)",
+    "if(d >= 0.01, q, 0)",
+    "if(0.01 > d, 0, a/(2*d*d))",
+    "if(d <= -0.01, q, 0)",
+    "if(-0.01 <= d, 0, q)",
+    "if(-d > 0.01, q, 0)",
+    "if(abs(d) > 0.01, q, 0)",
+    "if(abs(d) < 0.01, 0, 1/sqrt(abs(d)))",
+    "if(d > 0.01, q, if(d < -0.01, q, 0))",
+    "if(d > a/100, q, 0)",
+    "if(d < 0.1, 1/(d - 0.11), 0)",
+    "if(d > 0.01, q, 0) + if(abs(a - 2*b) > 0.01, 1/(a - 2*b), 0)",
+    "if(abs(d) < 0.001, d*1e6*1e6, 0)",
+  )
+  expect not bound_with_gap("y = {branch}").contains(" in ")
+}
+
+test "a margin doesn't protect a step that it lets run at zero" {
+  branch = each(
+    "if(d > -0.01, q, 0)",
+    "if(d >= 0, q, 0)",
+    "if(d > 0.01, 0, q)",
+    "if(abs(d) < 0.01, q, 0)",
+    "if(a > 1.01, q, 0)",
+    "if(d > 0.01, q, 0) + q",
+    "if(d > 0.01, q, if(d < 0.001, q, 0))",
+  )
+  expect bound_with_gap("y = {branch}") == "exact zero_divisor in 1/d"
+}
+
+test "margins that can't all be met leave a bound" {
+  inputs = ["a", "b", "c"].map(name => "input {name} in [1, 2]{each(" digits 4", "")}").join("; ")
+  quotients = ["a - b", "b - c", "c - a"].map(d => "if({d} > 0.01, 1/({d}), 0)").join(" + ")
+  expect not bound_of("{inputs}; y = {quotients} + ((a - b) + (b - c) + (c - a))").contains(" in ")
+}
+
 test "a root's true operand may be negative where only the calculator takes it" {
   expect bound_of("d = -u - 4e-6; y = if(d >= 0, sqrt(d), 0)") == "0.00633"
 }

@@ -151,6 +151,28 @@ pub fn branching_case(edit rng: Rng) -> Case {
   case
 }
 
+// A routine that divides by values of two inputs, in arms whose comparisons may keep those from
+// zero.
+pub fn guarded_case(edit rng: Rng) -> Case {
+  var case = if rng.below(3) == 0 { cramped_case(edit rng) } else { random_case(edit rng) }
+  input = random_input(edit rng, 2 + rng.below(3))
+  case.lines = [input, input]
+  for _ in 0..=rng.below(3) {
+    last = case.lines.size - 1
+    case.lines.extend([:operator(rng.below(last), "-", last), :call("abs", last + 1)])
+    divisor = last + 1 + rng.below(2)
+    left = max(divisor, last + 1 + rng.below(2))
+    case.add_threshold(left, edit rng)
+    right = case.lines.size - 1
+    case.lines.push(:operator(rng.below(right), "/", divisor))
+    (yes, no) = if rng.below(3) > 0 { (right + 1, last) } else { (last, right + 1) }
+    symbol = ["<", "<=", ">", ">="][rng.below(4)]
+    case.lines.push(:branch(Branch { left, symbol, right, yes, no }))
+  }
+
+  case
+}
+
 // Adds zero, or a constant that's near one of a line's values. A minus sign is a step, so it gets a
 // line of its own.
 fn Case.add_threshold(edit self, line: Size, edit rng: Rng) {

@@ -53,6 +53,11 @@ test "no run of a random routine has a slip that isn't listed" (seed: u32) {
   _ = check_list(model.branching_case(edit rng), edit rng)
 }
 
+test "no run of a routine with guarded quotients has a slip that isn't listed" (seed: u32) {
+  var rng = random.new(seed)
+  _ = check_list(model.guarded_case(edit rng), edit rng)
+}
+
 test "random routines often have slips to be listed" {
   set_time_limit(120s)
   var rng = random.new(1), slipping = 0
