@@ -135,9 +135,12 @@ has neither ending.
 - With one input the boxes close in to 20 digits, so arms that meet at an angle, at a listed
   comparison, aren't proved to more than about 18.
 - An arm is analyzed up to its comparison's tie and a rounding beyond, and only a root's own hazard
-  relies on the comparison. So `if(x < 1e50, x*x, x)` may overflow at 1e100, and
-  `if(d > 0, 1/d, 0)` may divide by zero. Leave a margin that's more than the compared value's
-  error, as in `x < 1e49` or `d > 1e-9`.
+  relies on the tie. So `if(x < 1e50, x*x, x)` may overflow at 1e100, and `if(d > 0, 1/d, 0)` may
+  divide by zero. Leave a margin that's more than the compared value's error, as in `x < 1e49`,
+  `d > 1e-9` or `abs(d) > 1e-9`.
+- If several inputs feed a guarded value, compare that value itself, or its `abs`. With `d = a - b`,
+  `d > 1e-9` protects `1/d` and `1/(2*d)`, but `a > b + 1e-9` doesn't. Where more than six such
+  margins meet at the same inputs, counting two for an `abs`, there may be no bound.
 - Where more than three comparisons make values jump at the same inputs, the rest are taken to give
   anything between their arms. `x < 0` and `x >= 0` aren't known to be opposites either, so write a
   comparison the same way each time.
@@ -149,8 +152,9 @@ src/taylor.stet) and a separate absolute and relative error term for each roundi
 (src/errors.stet). It follows how many digits each value has and where they end, since a step whose
 answer fits doesn't round (src/exactness.stet). With exponents, it also carries how small each value
 can be without being zero (src/underflow.stet). With branches, it works out which steps may run
-(src/flow.stet) and what the wrong arm would add (src/choices.stet). It then cuts the box where the
-bound is worst, until that's within about 5% of the bound at a single spot (src/search.stet). If the
+(src/flow.stet) and what the wrong arm would add (src/choices.stet). It takes a box in two cases
+where a value jumps, or where a guarded value meets its margin. It then cuts the box where the bound
+is worst, until that's within about 5% of the bound at a single spot (src/search.stet). If the
 relative bound times the result's largest size is less than the absolute bound, it takes that one's
 place (src/bounds.stet). All of that is in decimal arithmetic that rounds outward.
 
@@ -212,7 +216,9 @@ Only tested:
 - Which roundings are marked `(may underflow)`, and the place that's given for an overflow.
 - That a comparison of exact values isn't listed, that a hazard doesn't count in an arm that isn't
   taken, and the order and places in the list of comparisons. Random routines with up to four
-  branches are run on the calculator of fractions too.
+  branches, and ones with guarded quotients, are run on the calculator of fractions too.
+- That a margin protects its step however many inputs feed it, and that sums which fit in the
+  calculator's digits have no error.
 - That a full search wouldn't have proved a precision which one spot ruled out, or any precision
   when none is tested.
 - Each rounding's share of a bound, and the list of subtractions. That list is the worst that a

@@ -28,8 +28,11 @@ fn Trace.compared(self, at: Size, comparison: Comparison, plain: Interval) -> En
   }
 
   exact = @exact[at]
-  outcomes = @own_outcomes(at, comparison, plain)
-    else return Entry { register: outcome_register(exact), errors: no_errors(exact) }
+  outcomes = @own_outcomes(at, comparison, plain) else return Entry {
+    register: outcome_register(exact.intersect(plain)),
+    errors: no_errors(exact),
+  }
+
   mine = as_assumed(@assumed, at, outcomes)
   Entry { register: outcome_register(mine), errors: errors_between(at, exact, mine) }
 }

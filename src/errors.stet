@@ -7,7 +7,7 @@
 // then one for each measure of its rounding.
 import ./boxes
 import ./exactness { Length, Register, Registers }
-import ./flow { Assumption, Flow, are_kept, as_assumed, can_run, max_assumptions }
+import ./flow { Assumption, Flow, are_kept, as_assumed, can_run }
 import ./formula { Choice, Comparison, Formula, Operation }
 import ./interval { Interval }
 import ./machine { Machine, is_as_known }
@@ -242,9 +242,11 @@ fn traces(
   trace = trace_of(formula, box, machine, digits, truth, assumed)
 
   // An exact comparison already goes the truth's way.
-  jumps = trace.flow().jumps().filter(condition => not trace.is_exact[condition])
-  if assumed.size < max_assumptions and jumps.first() is some(condition) {
-    (yes, no) = flow.both_ways(assumed, condition)
+  forks = trace.flow()
+    .forks(assumed, digits)
+    .filter(fork => not (fork is :comparison(condition) and trace.is_exact[condition]))
+  if forks.first() is some(fork) {
+    (yes, no) = flow.both_ways(assumed, fork)
     return traces(formula, box, machine, digits, truth, yes)
       + traces(formula, box, machine, digits, truth, no)
   }
@@ -377,6 +379,7 @@ fn Trace.advance(edit self, at: Size, operation: Operation, take entry: Entry) {
     step_is_recorded(old self, self, (old entry).errors, run, noise, more, at)
   }
 
+  entry.register.range = flow.within_cuts(@assumed, at, entry.register.range)
   Entry { register, errors, may_underflow } = take entry
   @computed.push(register)
   @record(at, operation, errors)

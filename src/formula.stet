@@ -95,8 +95,8 @@ pub fn Formula.always_runs(self) -> List<Bool> {
   is_needed
 }
 
-// Returns the formula whose result is the step at `last`, with only the steps and inputs it uses.
-pub fn Formula.leading_to(self, last: Size) -> Formula {
+// Returns whether the step at `last` depends on each step up to and including itself.
+pub fn Formula.used_by(self, last: Size) -> List<Bool> {
   var is_used = List.filled(last + 1, false)
   is_used[last] = true
   for at in reverse 0..=last {
@@ -105,6 +105,12 @@ pub fn Formula.leading_to(self, last: Size) -> Formula {
     }
   }
 
+  is_used
+}
+
+// Returns the formula whose result is the step at `last`, with only the steps and inputs it uses.
+pub fn Formula.leading_to(self, last: Size) -> Formula {
+  is_used = @used_by(last)
   var inputs = List<Input>(), steps = List<Step>(), moved_to = List<Size>()
   for at, step in @steps[..=last] {
     moved_to.push(steps.size)

@@ -107,10 +107,15 @@ pub fn Interval.hull(self, other: Interval) -> Interval {
   Interval { low: lesser(@low, other.low), high: greater(@high, other.high) }
 }
 
-// Combines two ranges that are known to hold the same value.
+// Combines two ranges that are known to hold the same value. They can only be apart in a case of a
+// box that no input is in (flow.stet), where any range is right, so then this keeps the first.
 pub fn Interval.intersect(take self, other: Interval) -> Interval {
-  claim every x: Real { result.holds(x) == ((old self).holds(x) and other.holds(x)) }
+  spec are_apart = old @high.value() < other.low.value() or other.high.value() < old @low.value()
+  claim every x: Real {
+    result.holds(x) == ((old self).holds(x) and (other.holds(x) or are_apart))
+  }
 
+  if @is_apart_from(other) { return self }
   Interval(greater(@low, other.low), lesser(@high, other.high))
 }
 

@@ -1,6 +1,6 @@
 // The range of each step of a formula, when its inputs range over a box.
 import ./boxes { InputBox }
-import ./flow { Assumption, Flow, all_hold, are_kept, as_assumed, max_assumptions }
+import ./flow { Assumption, Flow, all_hold, are_kept, as_assumed }
 import ./formula { Choice, Comparison, Formula, Operation, Relation }
 import ./interval { Interval }
 import ./math/real { Real, Unknowns, whole }
@@ -254,8 +254,8 @@ pub fn truths(
   }
 
   truth = exact_ranges(formula, box, digits, assumed)
-  if assumed.size < max_assumptions and truth.flow(formula).jumps().first() is some(condition) {
-    (yes, no) = flow.both_ways(assumed, condition)
+  if truth.flow(formula).forks(assumed, digits).first() is some(fork) {
+    (yes, no) = flow.both_ways(assumed, fork)
     return truths(formula, box, digits, yes) + truths(formula, box, digits, no)
   }
 
@@ -408,7 +408,7 @@ fn Known.advance(
     @models.push(model)
   }
 
-  @ranges.push(range)
+  @ranges.push(flow.within_cuts(assumed, @ranges.size, range))
   @obstacles.push(none)
   @gaps.push(gap)
 }
