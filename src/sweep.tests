@@ -1,4 +1,5 @@
 import random
+import sim
 import ./model
 import ./notation
 
@@ -41,4 +42,15 @@ test "no lower precision would have proved a random routine's goal" (seed: u32) 
     :found(precision, _) => expect first == precision
     :none_up_to(_) | :untested => expect first is none
   }
+}
+
+type Tenths = Int where 11 <= it <= 89
+
+// A search at each of these precisions would take several times this test's limit.
+test "a wrong arm that no precision avoids is only searched for once" (tenths: Tenths) {
+  side = sim.one_of(["x", "x/3*2.9", "sqrt(x*x + 0.1)"])
+  comparison = "{side} {sim.one_of(["<", "<=", ">", ">="])} {tenths}e-1"
+  start = "precision 14\ngoal {sim.one_of(["absolute 1e-3", "3 digits"])}\ninput x in [1, 10]"
+  parsed = routine.parse("{start}\ny = x + if({comparison}, 1, 2)")
+  expect sweep(parsed, any_result, search_at(parsed, 14), 1000, effort).lowest == :none_up_to(1000)
 }
