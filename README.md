@@ -60,7 +60,8 @@ that the routine misses the goal, since a bound assumes that every rounding goes
 
 A routine with a few inputs and a few dozen operations takes about a second. One with 300 operations
 took 15 seconds, one with 499 branches took 70, and one with 30 inputs took 90, which fewer boxes
-would shorten.
+would shorten. A CORDIC sine of 14 rounds took 12 seconds for a typed angle. Many comparisons that
+may go the other way cost far more: without `digits`, ten rounds took 95.
 
 ## The file
 

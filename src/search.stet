@@ -208,12 +208,7 @@ fn dive(
     if futile_rounds == max_futile_rounds or boxes.is_tiny(here.box) { break }
 
     before = copy here.outcome
-    for side in 0..here.box.size {
-      cut = boxes.cut_point(here.box[side]) else continue
-      (low, high) = boxes.halves(here.box, side, cut)
-      here = worst_of(parallel.map([low, high], half => find(half, measure)))
-    }
-
+    here = worse_halves(here, measure)
     is_futile = here.outcome is :bounded(_)
       and not here.outcome.improves_on(before)
       and here.box.all(range => boxes.is_narrow(range))
@@ -222,6 +217,29 @@ fn dive(
   }
 
   worse_of(point, here)
+}
+
+// Keeps the worse half of each side in turn.
+fn worse_halves(
+  take here: Finding,
+  measure: pure fn(InputBox) -> Number fails Obstacle | OutOfRange,
+) -> Finding {
+  for side in 0..here.box.size {
+    cut = boxes.cut_point(here.box[side]) else continue
+    (low, high) = boxes.halves(here.box, side, cut)
+    here = worst_of(parallel.map([low, high], half => find(half, measure)))
+  }
+
+  here
+}
+
+// Follows a finding down to a tiny box, even where a dive would stop since its bound won't improve.
+pub fn worst_spot(
+  take here: Finding,
+  measure: pure fn(InputBox) -> Number fails Obstacle | OutOfRange,
+) -> InputBox {
+  while not boxes.is_tiny(here.box) { here = worse_halves(here, measure) }
+  here.box
 }
 
 fn worst_point(

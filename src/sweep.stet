@@ -122,7 +122,13 @@ pub fn sweep(
       ran_out_of_boxes = true
     }
 
-    suspect = boxes.tiny_part(found.sample.box)
+    // If a wrong arm is to blame, only the tie itself rules out every precision. More digits keep
+    // the calculator's slips closer to it.
+    finest = Machine { ..machine, precision: highest }
+    suspect = search.worst_spot(
+      found.sample,
+      box => error_in(box, formula, finest, goal.measure(), effort).total,
+    )
   }
 
   Sweep { lowest: :none_up_to(highest), ran_out_of_boxes }

@@ -34,7 +34,12 @@ test lowest_for {
 test "no lower precision would have proved a random routine's goal" (seed: u32) {
   var rng = random.new(seed)
   goal = ["2 digits", "absolute 0.001"][rng.below(2)]
-  case = if each(false, true) { model.cramped_case(edit rng) } else { model.random_case(edit rng) }
+  case = match each(0..3) {
+    0 => model.random_case(edit rng)
+    1 => model.cramped_case(edit rng)
+    else => model.branching_case(edit rng)
+  }
+
   parsed = routine.parse(case.text(goal))
   first =
     [1, 2, 3, 4, 5, 6].first_where(precision => proves(search_at(parsed, precision), parsed.goal))
