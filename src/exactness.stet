@@ -227,8 +227,6 @@ fn Registers.reciprocal(self, step: Size, digits: Digits) -> Number? {
     every values: List<Real> {
       if @know(values, step) { values[step].inverse() == inverse.real() }
     }
-  } by {
-    prove whole(1).div(values[step]) == values[step].inverse()
   }
 
   if not @is_constant[step] { return none }
@@ -300,16 +298,14 @@ pub fn Registers.answer_place(self, operation: Operation, digits: Digits) -> Exp
     :binary(:multiply, left, right) =>
       Exponent.of((try @last_place(left)) + (try @last_place(right)))
     :binary(:divide, left, right) =>
-      Exponent.of((try @last_place(left)) + place_of(try @reciprocal(right, digits)))
+      Exponent.of((try @last_place(left)) + last_place_of(try @reciprocal(right, digits)))
   }
 }
 
-fn place_of(value: Number) -> Exponent {
+fn last_place_of(value: Number) -> Exponent {
   claim if succeeds { ends_by(value.real(), result) }
 
   shortest = value.without_trailing_zeros()
-  proof decimals.multiple_ends_by(shortest.mantissa.value(), shortest.exponent, shortest.exponent)
-  proof unfold shortest.real()
   shortest.exponent
 }
 
@@ -334,7 +330,6 @@ fn Registers.last_place(self, step: Size) -> Exponent? {
     }
   } by {
     last = result else 0
-    decimals.multiple_ends_by(0, last, last)
     if result != @last_places[step] and not @ranges[step].is_zero() {
       decimals.short_number_ends_by(values[step], max(@lengths[step], 1), last)
     }

@@ -355,11 +355,6 @@ pub fn within_cuts(assumed: [Assumption], step: Size, take range: Interval) -> I
   }
 
   for assumption in assumed {
-    invariant every values: List<Real> {
-      x = item(values, step)
-      if are_kept(assumed, values) and (old range).holds(x) { range.holds(x) }
-    }
-
     if assumption.fork is :cut(cut_step, edge) and cut_step == step and range.has(edge) {
       range = if assumption.holds { Interval(edge, range.high) } else { Interval(range.low, edge) }
     }

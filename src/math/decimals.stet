@@ -270,7 +270,6 @@ pub proof fn place_of_product(x: Real, x_place: Int, y: Real, y_place: Int) {
     }
   } by {
     multiply(a.value, x_place, b.value, y_place)
-    multiple_ends_by(a.value * b.value, x_place + y_place, x_place + y_place)
   }
 }
 
