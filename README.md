@@ -142,9 +142,9 @@ has neither ending.
 - If several inputs feed a guarded value, compare that value itself, or its `abs`. With `d = a - b`,
   `d > 1e-9` protects `1/d` and `1/(2*d)`, but `a > b + 1e-9` doesn't. Where more than six such
   margins meet at the same inputs, counting two for an `abs`, there may be no bound.
-- Where more than three comparisons make values jump at the same inputs, the rest are taken to give
-  anything between their arms. `x < 0` and `x >= 0` aren't known to be opposites either, so write a
-  comparison the same way each time.
+- Where more than three comparisons make values jump at the same inputs, counting those margins, the
+  rest are taken to give anything between their arms. `x < 0` and `x >= 0` aren't known to be
+  opposites either, so write a comparison the same way each time.
 
 ## How it works
 

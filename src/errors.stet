@@ -52,7 +52,7 @@ type Trace {
   box: [Interval],
   machine: Machine,
   digits: Digits,
-  assumed: List<Assumption>,  // of the calculator's comparisons
+  assumed: List<Assumption>,  // of the calculator's values
   truth: read Truth,
   exact: [Interval],  // the truth's ranges
   last_uses: List<Size>,
