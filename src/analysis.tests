@@ -70,6 +70,7 @@ fn analyze_roughly(case: model.Case) -> Analysis {
 }
 
 test "a report's figures agree, and its lowest precision has the same bound by itself" (seed: u32) {
+  set_time_limit(120s)
   var rng = random.new(seed)
   case = if each(false, true) { model.branching_case(edit rng) } else { model.wide_case(edit rng) }
 

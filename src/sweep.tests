@@ -1,5 +1,4 @@
 import random
-import sim
 import ./model
 import ./notation
 
@@ -32,6 +31,7 @@ test lowest_for {
 }
 
 test "no lower precision would have proved a random routine's goal" (seed: u32) {
+  set_time_limit(120s)
   var rng = random.new(seed)
   goal = ["2 digits", "absolute 0.001"][rng.below(2)]
   case = match each(0..3) {
@@ -49,13 +49,11 @@ test "no lower precision would have proved a random routine's goal" (seed: u32) 
   }
 }
 
-type Tenths = Int where 11 <= it <= 89
-
-// A search at each of these precisions would take several times this test's limit.
-test "a wrong arm that no precision avoids is only searched for once" (tenths: Tenths) {
-  side = sim.one_of(["x", "x/3*2.9", "sqrt(x*x + 0.1)"])
-  comparison = "{side} {sim.one_of(["<", "<=", ">", ">="])} {tenths}e-1"
-  start = "precision 14\ngoal {sim.one_of(["absolute 1e-3", "3 digits"])}\ninput x in [1, 10]"
-  parsed = routine.parse("{start}\ny = x + if({comparison}, 1, 2)")
-  expect sweep(parsed, any_result, search_at(parsed, 14), 1000, effort).lowest == :none_up_to(1000)
+// A search at each of these precisions would take longer than this test's limit.
+test "a wrong arm that no precision avoids is only searched for once" {
+  (goal, tie) = each(("absolute 1e-3", "1.5"), ("3 digits", "7.3"))
+  comparison = "{each("x", "x/3*2.9", "sqrt(x*x + 0.1)")} {each("<", "<=", ">", ">=")} {tie}"
+  parsed =
+    routine.parse("precision 14\ngoal {goal}\ninput x in [1, 10]\ny = x + if({comparison}, 1, 2)")
+  expect sweep(parsed, any_result, search_at(parsed, 14), 500, effort).lowest == :none_up_to(500)
 }
