@@ -272,16 +272,19 @@ pub fn both_ways(assumed: [Assumption], fork: Fork) -> (List<Assumption>, List<A
   (assumed + [Assumption { fork, holds: true }], assumed + [Assumption { fork, holds: false }])
 }
 
-// Each fork doubles the work, so a case that has made this many makes no more of that kind. A cut
-// is allowed further, since there's no bound without it.
+// Each fork doubles the work, so only a case's first few may be at jumps. Cuts have a limit of
+// their own, since there's no bound without them.
 const max_forks_for_jump = 3
-const max_forks_for_cut = 6
+const max_cuts = 6
 
-// Returns the forks that may help a case which has these assumptions, with the most urgent first.
+// Returns the forks that may help a case which has these assumptions. Jumps come first, since the
+// gap between two arms may be all that brings a value near an obstacle.
 pub fn Flow.forks(self, assumed: [Assumption], digits: Digits) -> List<Fork> {
   if not @formula.has_branch() { return [] }
-  if assumed.size < max_forks_for_cut and @cut_at_margin(digits) is some(cut) { return [cut] }
-  if assumed.size < max_forks_for_jump { @jumps() } else { [] }
+  var found = if assumed.size < max_forks_for_jump { @jumps() } else { List<Fork>() }
+  cuts = assumed.count(each => each.fork is :cut(_, _))
+  if cuts < max_cuts and @cut_at_margin(digits) is some(cut) { found.push(cut) }
+  found
 }
 
 // Returns the comparisons at which a value jumps between two arms that are apart, as a sign does

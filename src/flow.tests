@@ -120,6 +120,13 @@ test "a margin doesn't protect a step that it lets run at zero" {
   expect bound_with_gap("y = {branch}").ends_with(" zero_divisor in 1/d")
 }
 
+test "a margin that doesn't help leaves a jump to keep a divisor from zero" {
+  inputs = "input b in [2.09, 2.11] digits 3; input c in [1.99, 2] digits 3"
+  divisor = "e = c - b; d = if(-e > 0.1, 1/(1.5*e), b)*c - 0.5"
+  expect not bound_of("{inputs}; {divisor}; y = if({each("-d < 0.1", "abs(d) < 9")}, 1/d, 0)")
+    .contains(" in ")
+}
+
 test "margins that can't all be met leave a bound" {
   inputs = ["a", "b", "c"].map(name => "input {name} in [1, 2]{each(" digits 4", "")}").join("; ")
   quotients = ["a - b", "b - c", "c - a"].map(d => "if({d} > 0.01, 1/({d}), 0)").join(" + ")
