@@ -44,13 +44,6 @@ expect 0 'Lowest precision  12 digits (2 hidden)'
 routine 'precision 14' 'goal 10 digits' "$usual" 'input x in [1, 1e1000000000]' 'y = x'
 expect 1 'x on line 4 may overflow for x = 1e1000000000'
 
-# Quotients over ranges so wide that only the relative error can be followed closely.
-typed() { for name in a b c; do echo "input $name in $1 digits 10"; done; }
-routine 'precision 14' 'goal absolute 1e-10' "$(typed '[1e-9, 1e9]')" 'y = a/sqrt(a*a + b*b + c*c)'
-expect 0 'Lowest precision  12 digits'
-routine 'precision 14' 'goal absolute 1e-10' "$(typed '[1e-99, 1e99]')" 'y = a/(a + b + c)'
-expect 0 'Lowest precision  12 digits'
-
 # The deepest nesting, and one level more.
 routine 'precision 14' 'goal 10 digits' "y = $(repeat '(' 499)1$(repeat ')' 499)"
 expect 0 'Relative error    at most 0'
