@@ -20,6 +20,32 @@ test "the exit code says whether the goal is proved" with scenarios {
   })
 }
 
+test "a file whose lines end with CR LF can round a half up" with scenarios {
+  expected = """
+    y at 1 digit, rounding half-up
+      True result       within [2, 2]
+      Absolute error    at most 1
+      Relative error    at most 0.5 (0 good digits)
+      Goal              absolute error at most 0.1: not proved
+      Lowest precision  2 digits, with absolute error at most 0
+
+    Roundings that add most to the absolute bound
+      share  at most  line  rounding of
+       100%  1           5  2.5
+
+    Subtractions that magnify error
+      digits lost  factor  line  operation  worst seen near
+              0.7  5          5  2.5 - 2
+    """
+  with_tool(() => {
+    scenarios.write_file(
+      "half.txt",
+      "# A tie goes up.\r\nprecision 1\r\nrounding half-up\r\ngoal absolute 0.1\r\ny = 1/(2.5 - 2)\r\n",
+    )
+    expect run_command("half.txt") == CommandResult { exit_code: 1, stdout: "{expected}\n" }
+  })
+}
+
 test "each kind of obstacle is explained" with scenarios {
   with_tool(() => {
     expect report_on("input x in [0, 1]; y = x * x - 0.5").contains(
@@ -36,6 +62,32 @@ test "each kind of obstacle is explained" with scenarios {
   })
 }
 
+test "a value that the result doesn't use isn't analyzed" with scenarios {
+  lines = "precision 14; goal 10 digits; input x in [1, 2] digits 10; q = 1/(x - 1); y = x*10"
+  expect_report(lines, 0, """
+    y at 14 digits, rounding half-even
+      True result       within [10, 20]
+      Absolute error    at most 0
+      Relative error    at most 0
+      Goal              10 digits (relative error at most 5e-11): proved
+      Lowest precision  10 digits (0 hidden), with relative error at most 0
+
+    No subtraction was found to magnify error.
+    """)
+}
+
+test "a zero between two typed values leaves no range, and no lists" with scenarios {
+  lines = "precision 14; goal 10 digits; input x in [0, 1] digits 10; y = 1/(3*x - 1)"
+  expect_report(lines, 1, """
+    y at 14 digits, rounding half-even
+      True result       no range found
+      Absolute error    no bound: 1/(3*x - 1) on line 4 may divide by zero for x in [0.333333, 0.333334]
+      Relative error    no bound: 1/(3*x - 1) on line 4 may divide by zero for x in [0.333333, 0.333334]
+      Goal              10 digits (relative error at most 5e-11): not proved
+      Lowest precision  none tested, since rounding isn't what prevents a bound
+    """)
+}
+
 test "the lowest precision is the first at which the command itself proves the goal"
     with scenarios {
   with_tool(() => {
@@ -49,6 +101,28 @@ test "the lowest precision is the first at which the command itself proves the g
     expect report_on("y = 1 / 0")
       .contains("none tested, since rounding isn't what prevents a bound\n")
   })
+}
+
+test "--max-precision limits the precisions that are tested" with scenarios {
+  expect_report(
+    "precision 4; goal relative 1e-6; y = 2/3",
+    1,
+    """
+      y at 4 digits, rounding half-even
+        True result       within [0.666666, 0.666667]
+        Absolute error    at most 3.34e-5
+        Relative error    at most 5.01e-5 (3 good digits)
+        Goal              relative error at most 1e-6: not proved
+        Lowest precision  none up to 5 digits proves the goal
+
+      Roundings that add most to the relative bound
+        share  at most  line  rounding of
+         100%  5.01e-5     3  2/3
+
+      No subtraction was found to magnify error.
+      """,
+    "--max-precision 5",
+  )
 }
 
 test "constants are read exactly" with scenarios {
@@ -85,6 +159,7 @@ test "a setting that's mistyped as a value exits with 2" with scenarios {
   with_tool(() => {
     (lines, message) = each(
       ("input x in [1000, 2000] digits 10\ny = sqrt(x*x + 1) - x\nprecision = 5", "5:1: precision"),
+      ("input goal in [1, 2]\ny = goal/3", "3:7: goal"),
       ("rounding = 1\ny = 1/3", "3:1: rounding"),
     )
     expect run_command("", input: "precision 14\ngoal 10 digits\n{lines}\n") == CommandResult {
@@ -111,6 +186,27 @@ test "a safe formula is bounded over all the numbers that a calculator holds" wi
     text = report_on("input x in [-1e99, 1e99]; y = 1 / (x * x + x + 1)")
     expect text.contains("Lowest precision  10 digits (2 hidden)")
   })
+}
+
+test "a capped absolute bound has the relative bound's roundings" with scenarios {
+  set_time_limit(120s)
+  wide = "in [1e-99, 1e99] digits 10"
+  lines = "precision 14; goal absolute 1e-10; input a {wide}; input b {wide}; y = a/(a + b)"
+  expect_report(lines, 0, """
+    y at 14 digits, rounding half-even
+      True result       within [9.99999e-199, 1.6]
+      Absolute error    at most 1.61e-13 (more --boxes may improve on this)
+      Relative error    at most 1.01e-13 (12 good digits)
+      Goal              absolute error at most 1e-10: proved
+      Lowest precision  12 digits, with absolute error at most 1.61e-11
+
+    Roundings that add most to the absolute bound, which is worst for a in [1e-99, 1e99], b in [1e-99, 1e99]
+      share  at most   line  rounding of
+        50%  8.01e-14     5  a + b
+        50%  8.01e-14     5  a/(a + b)
+
+    No subtraction was found to magnify error.
+    """)
 }
 
 test "a routine that enough digits would serve isn't called hopeless" with scenarios {
@@ -289,6 +385,24 @@ test "a result that underflows has no good digits at any precision" with scenari
       "  Lowest precision  none up to 40 digits proves the goal",
     ]
   })
+}
+
+test "an underflow is charged to its step's rounding" with scenarios {
+  lines = "{calculator}; input x in [1e-99, 1e-60] digits 10; y = x*x"
+  expect_report(lines, 1, """
+    y at 14 digits, rounding half-even, exponents [-99, 99]
+      True result       within [1e-198, 1e-120]
+      Absolute error    at most 1e-120
+      Relative error    at most 1 (0 good digits)
+      Goal              10 digits (relative error at most 5e-11): not proved
+      Lowest precision  none up to 40 digits proves the goal
+
+    Roundings that add most to the relative bound, which is worst for x in [1e-99, 1e-60]
+      share  at most  line  rounding of
+       100%  1           5  x*x (may underflow)
+
+    No subtraction was found to magnify error.
+    """)
 }
 
 test "a root of what always underflows isn't proved" with scenarios {
@@ -530,6 +644,26 @@ test "a margin protects a divisor that two inputs feed, but only if it leaves ze
     done = run_command("", input: lines.replace(";", "\n"))
     expect done.exit_code == exit_code and done.stdout.contains("Absolute error    {bound}")
   })
+}
+
+test "a margin on a divisor's size protects both of its signs" with scenarios {
+  lines = "precision 14; goal absolute 1; {gap}; y = if(abs(d) > 1e-9, 1/d, 0)"
+  expect_report(lines, 0, """
+    y at 14 digits, rounding half-even
+      True result       within [-1e9, 1e9]
+      Absolute error    at most 5e-6
+      Relative error    no bound: the true result may be zero for a = 1.5, b = 1.5
+      Goal              absolute error at most 1: proved
+      Lowest precision  10 digits, with absolute error at most 0.05
+
+    Roundings that add most to the absolute bound, which is worst for a in [1, 2], b in [1, 2]
+      share  at most  line  rounding of
+       100%  5e-6        6  1/d
+
+    No subtraction was found to magnify error.
+
+    Every comparison goes the same way on the calculator.
+    """)
 }
 
 test "a guarded quotient can be compared" with scenarios {
