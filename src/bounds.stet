@@ -1,7 +1,7 @@
 // The guaranteed bound on a formula's error at one precision.
 import parallel
 import ./boxes { InputBox }
-import ./errors { Errors, errors_over }
+import ./errors { CaseErrors, StepErrors, errors_over }
 import ./formula { Formula }
 import ./goal { Goal, Measure }
 import ./interval { Interval }
@@ -134,7 +134,7 @@ pub fn error_in(
 }
 
 // One case of a box, with its terms for the measure that's wanted.
-pub data Case { errors: Errors, terms: Terms }
+pub data Case { errors: CaseErrors, terms: Terms }
 
 pub fn worst_case(
   box: InputBox,
@@ -152,13 +152,15 @@ pub fn worst_case(
   }
 
   cases = errors_over(formula, box, machine, effort.digits)
-  var worst = 0, most = terms_of(cases[0], formula, measure, effort)
+  var worst = 0, most = terms_of(cases[0].of_result, formula, measure, effort)
   for at in 1..cases.size {
     invariant every run: Run, done: Size {
-      if done < at and cases[done].cover(run) { run.is_within(measure, most.total.real()) }
+      if done < at and cases[done].of_result.cover(run) {
+        run.is_within(measure, most.total.real())
+      }
     }
 
-    terms = terms_of(cases[at], formula, measure, effort)
+    terms = terms_of(cases[at].of_result, formula, measure, effort)
     if most.total.is_below(terms.total) {
       worst = at
       most = terms
@@ -168,7 +170,7 @@ pub fn worst_case(
   Case { errors: cases[worst], terms: most }
 }
 
-fn terms_of(found: Errors, formula: Formula, measure: Measure, effort: Effort) -> Terms {
+fn terms_of(found: StepErrors, formula: Formula, measure: Measure, effort: Effort) -> Terms {
   claim if succeeds {
     every run: Run {
       if found.cover(run) { run.is_within(measure, result.total.real()) }

@@ -6,7 +6,7 @@
 part of errors
 
 // `plain` is the range that the comparison has by the calculator's ranges of its sides.
-fn Trace.compared(self, at: Size, comparison: Comparison, plain: Interval) -> Entry {
+fn Trace.compared(self, at: Size, comparison: Comparison, plain: Interval) -> TracedStep {
   claim if succeeds { result.is_complete(@exact, at) }
   claim if succeeds {
     every run: Run, noise: Unknowns {
@@ -20,21 +20,21 @@ fn Trace.compared(self, at: Size, comparison: Comparison, plain: Interval) -> En
     prove my_x == whole(0) or my_x == whole(1)
     prove result.register.holds(my_x)
     prove if result.errors is some(errors) { errors.describe_next(noise, x, my_x) }
-    entry_describes(result, run, noise, at)
+    traced_step_describes(result, run, noise, at)
   }
 
   if not @can_measure(at, [comparison.left, comparison.right]) {
-    return Entry { register: outcome_register(as_assumed(@assumed, at, plain)), errors: none }
+    return TracedStep { register: outcome_register(as_assumed(@assumed, at, plain)), errors: none }
   }
 
   exact = @exact[at]
-  outcomes = @own_outcomes(at, comparison, plain) else return Entry {
+  outcomes = @own_outcomes(at, comparison, plain) else return TracedStep {
     register: outcome_register(exact.intersect(plain)),
     errors: no_errors(exact),
   }
 
   mine = as_assumed(@assumed, at, outcomes)
-  Entry { register: outcome_register(mine), errors: errors_between(at, exact, mine) }
+  TracedStep { register: outcome_register(mine), errors: errors_between(at, exact, mine) }
 }
 
 // Returns the comparison's range on the calculator, or none if it always goes the truth's way.
@@ -68,7 +68,7 @@ fn Trace.own_outcomes(self, at: Size, comparison: Comparison, plain: Interval) -
   ranges.outcomes(relation, gap.add(error.range(), @digits))
 }
 
-fn no_errors(exact: Interval) -> Errors {
+fn no_errors(exact: Interval) -> StepErrors {
   claim identical(result.exact, exact) and result.is_complete()
   claim every noise: Unknowns, x: Real {
     if exact.holds(x) { result.describe_next(noise, x, x) }
@@ -76,7 +76,7 @@ fn no_errors(exact: Interval) -> Errors {
     prove result.describe(padded(noise), x, x)
   }
 
-  Errors {
+  StepErrors {
     exact,
     absolute: Terms.zero(),
     relative: if exact.has_zero() { none } else { Terms.zero() },
@@ -119,7 +119,7 @@ fn outcome_register(take range: Interval) -> Register {
 }
 
 // `mine` is the range of the arms that the calculator may take.
-fn Trace.chosen(self, at: Size, choice: Choice, mine: Interval) -> Entry {
+fn Trace.chosen(self, at: Size, choice: Choice, mine: Interval) -> TracedStep {
   claim if succeeds { result.is_complete(@exact, at) }
   claim if succeeds {
     every run: Run, noise: Unknowns {
@@ -128,22 +128,24 @@ fn Trace.chosen(self, at: Size, choice: Choice, mine: Interval) -> Entry {
   } by {
     step_follows(self, run, noise, at)
     prove @computed.know(run.computed, chosen_arm(choice, run.computed))
-    entry_describes(result, run, noise, at)
+    traced_step_describes(result, run, noise, at)
   }
 
   (first, second) = ranges.arms(choice, @computed.ranges[choice.condition])
-  Entry {
-    register: @computed.either(first, second, mine),
-    errors: @errors_of_choice(at, choice, mine),
-  }
+  register = @computed.either(first, second, mine)
+  found = @errors_of_choice(at, choice, mine) else return TracedStep { register, errors: none }
+  TracedStep { register, errors: found.errors, stand_ins: found.stand_ins }
 }
 
-fn Trace.errors_of_choice(self, at: Size, choice: Choice, mine: Interval) -> Errors? {
-  claim if succeeds and result is some(errors) { errors.is_complete_at(@exact, at) }
-  claim if succeeds and result is some(errors) {
+// A choice doesn't round, so any terms of its own stand in for those of earlier steps.
+data ChoiceErrors { errors: StepErrors, stand_ins: List<StandIn> = [] }
+
+fn Trace.errors_of_choice(self, at: Size, choice: Choice, mine: Interval) -> ChoiceErrors? {
+  claim if succeeds and result is some(found) { found.errors.is_complete_at(@exact, at) }
+  claim if succeeds and result is some(found) {
     every run: Run, noise: Unknowns {
       if @is_at(run, noise, at, :choose(choice), mine) {
-        errors.describe_next(noise, item(run.exact, at), item(run.computed, at))
+        found.errors.describe_next(noise, item(run.exact, at), item(run.computed, at))
       }
     }
   } by {
@@ -155,7 +157,10 @@ fn Trace.errors_of_choice(self, at: Size, choice: Choice, mine: Interval) -> Err
   if not @can_measure(at, [choice.condition]) { return none }
   (first, second) = ranges.arms(choice, @computed.ranges[choice.condition])
   if @can_measure(at, [first, second]) and @detour(at, choice) is some(detour) {
-    if first == second { return @errors_of_arm(at, first, detour) }
+    if first == second {
+      return ChoiceErrors { errors: @errors_of_arm(at, first, detour) }
+    }
+
     return @errors_of_either(at, first, second, detour)
   }
 
@@ -165,7 +170,7 @@ fn Trace.errors_of_choice(self, at: Size, choice: Choice, mine: Interval) -> Err
     terms: @absolute[choice.condition],
   }
 
-  errors_between(at, @exact[at], mine).standing_in([stand_in])
+  ChoiceErrors { errors: errors_between(at, @exact[at], mine), stand_ins: [stand_in] }
 }
 
 // Returns the true value of the calculator's arm, less that of the truth's.
@@ -199,7 +204,7 @@ fn Trace.detour(self, at: Size, choice: Choice) -> Terms? {
   if slip.is_zero() { slip } else { slip.times(try @truth.gaps[at]) }
 }
 
-fn Trace.errors_of_arm(self, at: Size, arm: Size, detour: Terms) -> Errors {
+fn Trace.errors_of_arm(self, at: Size, arm: Size, detour: Terms) -> StepErrors {
   claim if succeeds { result.is_complete_at(@exact, at) }
   claim if succeeds {
     every run: Run, noise: Unknowns, x: Real {
@@ -216,16 +221,22 @@ fn Trace.errors_of_arm(self, at: Size, arm: Size, detour: Terms) -> Errors {
   exact = @exact[at]
   absolute = @absolute[arm].plus(detour)
   relative = if detour.is_zero() { @relative[arm] } else { none }
-  Errors { exact, absolute, relative: tighter_relative(relative, absolute, exact) }
+  StepErrors { exact, absolute, relative: tighter_relative(relative, absolute, exact) }
 }
 
 // No run has the roundings of both arms, so one term stands in for those of the worse.
-fn Trace.errors_of_either(self, at: Size, first: Size, second: Size, detour: Terms) -> Errors {
-  claim if succeeds { result.is_complete_at(@exact, at) }
+fn Trace.errors_of_either(
+  self,
+  at: Size,
+  first: Size,
+  second: Size,
+  detour: Terms,
+) -> ChoiceErrors {
+  claim if succeeds { result.errors.is_complete_at(@exact, at) }
   claim if succeeds {
     every run: Run, noise: Unknowns, arm: Size, x: Real {
       if (arm == first or arm == second) and @takes_arm(run, noise, at, arm, detour, x) {
-        result.describe_next(noise, x, run.computed[arm])
+        result.errors.describe_next(noise, x, run.computed[arm])
       }
     }
   }
@@ -243,17 +254,8 @@ fn Trace.errors_of_either(self, at: Size, first: Size, second: Size, detour: Ter
     stand_ins.push(StandIn { source: Source { step: at, kind: :relative }, terms })
   }
 
-  with_own(at, @exact[at], detour, absolute.total, relative?.total).standing_in(stand_ins)
-}
-
-fn Errors.standing_in(take self, take stand_ins: List<StandIn>) -> Errors {
-  claim identical(result.exact, old @exact), identical(result.relative, old @relative)
-  claim every noise: Unknowns, x: Real, my_x: Real {
-    if (old self).describe_next(noise, x, my_x) { result.describe_next(noise, x, my_x) }
-  }
-
-  @stand_ins = stand_ins
-  self
+  errors = with_own(at, @exact[at], detour, absolute.total, relative?.total)
+  ChoiceErrors { errors, stand_ins }
 }
 
 fn worse(a: Terms, b: Terms) -> Terms {
@@ -270,19 +272,19 @@ fn worse(a: Terms, b: Terms) -> Terms {
 
 // Later steps may undo what the wrong arm did, as when a value is scaled and then scaled back.
 // Terms don't cancel that well, so then the result's two ranges give the better bound.
-fn Trace.after_slip(self, take errors: Errors) -> Errors {
+fn Trace.after_slip(self, take errors: StepErrors) -> CaseErrors {
   require @is_measured[@formula.steps.size - 1]
 
-  claim if succeeds and (old errors).is_complete() { result.is_complete() }
+  claim if succeeds and (old errors).is_complete() { result.of_result.is_complete() }
   claim if succeeds {
     every run: Run, noise: Unknowns {
       if @is_right(run, noise, @formula.steps.size) and (old errors).cover(run) {
-        result.cover(run)
+        result.of_result.cover(run)
       }
     }
   }
 
-  slip = @first_slip() else return errors
+  slip = @first_slip() else return @as_traced(errors)
   end = @formula.steps.size
   direct = errors_between(end, errors.exact, @computed.ranges[end - 1])
   prove every run: Run, noise: Unknowns {
@@ -299,13 +301,17 @@ fn Trace.after_slip(self, take errors: Errors) -> Errors {
   }
 
   twice = direct.absolute.total.mul(Number(2), term_digits, :ceiling)
-  if errors.absolute.total.is_at_most(twice) { return errors }
+  if errors.absolute.total.is_at_most(twice) { return @as_traced(errors) }
   stand_in = StandIn {
     source: Source { step: end, kind: :absolute },
     terms: Terms.single(Source { step: slip, kind: :absolute }, Number(1)),
   }
 
-  Errors { ..direct, underflows: errors.underflows, stand_ins: [stand_in] }
+  CaseErrors { of_result: direct, underflows: @underflows, stand_ins: [stand_in] }
+}
+
+fn Trace.as_traced(self, take errors: StepErrors) -> CaseErrors {
+  CaseErrors { of_result: errors, underflows: @underflows, stand_ins: @stand_ins }
 }
 
 // Returns the first comparison that the calculator decides the other way throughout this case.
@@ -324,7 +330,7 @@ fn Trace.first_slip(self) -> Size? {
 }
 
 // Returns the errors of a step of which only the two ranges are known.
-fn errors_between(at: Size, exact: Interval, mine: Interval) -> Errors {
+fn errors_between(at: Size, exact: Interval, mine: Interval) -> StepErrors {
   claim if succeeds { identical(result.exact, exact) and result.is_complete() }
   claim if succeeds {
     every noise: Unknowns, x: Real, my_x: Real {
@@ -348,7 +354,7 @@ fn with_own(
   take carried: Terms,
   own: Number,
   part: Number? = none,
-) -> Errors {
+) -> StepErrors {
   claim if succeeds { identical(result.exact, exact) and result.is_complete() }
   claim if succeeds {
     every noise: Unknowns, x: Real, between: Real, my_x: Real {
@@ -372,5 +378,5 @@ fn with_own(
 
   absolute = absolute_with_rounding(carried, at, own)
   relative = part.map(size => Terms.single(Source { step: at, kind: :relative }, size))
-  Errors { exact, absolute, relative: tighter_relative(relative, absolute, exact) }
+  StepErrors { exact, absolute, relative: tighter_relative(relative, absolute, exact) }
 }

@@ -21,21 +21,21 @@ import ./underflow
 
 part choices, proofs/errors
 
-// The result's true range, and its error. The absolute error is the computed value minus the true
-// one, and the relative error is that over the true value, so it's none if the true value may be
-// zero.
+// A step's true range, and its error. The absolute error is the computed value minus the true one,
+// and the relative error is that over the true value, so it's none if the true value may be zero.
 //
 // Both are carried, since working out either from the other loses much over a wide range.
-pub data Errors {
-  exact: Interval,
-  absolute: Terms,
-  relative: Terms?,
-  underflows: List<Size> = [],    // the steps that may underflow, which only `errors_over` fills in
-  stand_ins: List<StandIn> = [],  // a step's own, or from `errors_over`, all of them
+pub data StepErrors { exact: Interval, absolute: Terms, relative: Terms? }
+
+// The result's errors in one case of a box, with what's needed to say which steps they come from.
+pub data CaseErrors {
+  of_result: StepErrors,
+  underflows: List<Size>,    // the steps that may underflow
+  stand_ins: List<StandIn>,  // for the result's terms that aren't roundings
 }
 
 // Whether the range and the totals are right about a run's result.
-pub spec fn Errors.cover(self, run: Run) -> Bool {
+pub spec fn StepErrors.cover(self, run: Run) -> Bool {
   (truth, error) = (run.true_result(), run.error())
   @exact.holds(truth)
     and error.is_within(@absolute.total.real())
@@ -72,26 +72,28 @@ pub fn errors_over(
   box: [Interval],
   machine: Machine,
   digits: Digits,
-) -> List<Errors> {
+) -> List<CaseErrors> {
   claim if succeeds {
     every run: Run {
       if boxes.holds(box, run.inputs) and run.follows(formula, machine) {
-        run.is_safe(formula, machine) and any case in result { case.cover(run) }
+        run.is_safe(formula, machine) and any case in result { case.of_result.cover(run) }
       }
     }
   }
 
   claim if succeeds {
-    every case in result { (case.relative is none) == case.exact.holds(whole(0)) }
+    every case in result {
+      (case.of_result.relative is none) == case.of_result.exact.holds(whole(0))
+    }
   }
 
   truths = ranges.truths(formula, box, digits)
-  var cases = List<Errors>()
+  var cases = List<CaseErrors>()
   for at, truth in truths {
-    invariant every case in cases { case.is_complete() }
+    invariant every case in cases { case.of_result.is_complete() }
     invariant every run: Run, done: Size {
       if done < at and is_run_in(run, box, formula, machine, truths[done]) {
-        run.is_safe(formula, machine) and any case in cases { case.cover(run) }
+        run.is_safe(formula, machine) and any case in cases { case.of_result.cover(run) }
       }
     }
 
@@ -107,27 +109,27 @@ fn errors_given(
   box: [Interval],
   machine: Machine,
   digits: Digits,
-) -> List<Errors> {
+) -> List<CaseErrors> {
   claim if succeeds {
-    every case in result { case.is_complete() }
+    every case in result { case.of_result.is_complete() }
   }
 
   claim if succeeds {
     every run: Run {
       if is_run_in(run, box, formula, machine, truth) {
-        run.is_safe(formula, machine) and any case in result { case.cover(run) }
+        run.is_safe(formula, machine) and any case in result { case.of_result.cover(run) }
       }
     }
   }
 
   truth.check(formula, digits)
   all = traces(formula, box, machine, digits, truth)
-  var cases = List<Errors>()
+  var cases = List<CaseErrors>()
   for at, trace in all {
-    invariant cases.size == at and every case in cases { case.is_complete() }
+    invariant cases.size == at and every case in cases { case.of_result.is_complete() }
     invariant every run: Run, done: Size {
       if done < at and all[done].explains(run, formula.steps.size) {
-        run.is_safe_on(formula, machine) and cases[done].cover(run)
+        run.is_safe_on(formula, machine) and cases[done].of_result.cover(run)
       }
     }
 
@@ -301,7 +303,7 @@ fn trace_of(
       }
     }
 
-    entry = trace.entry_for(at, step.operation) catch e {
+    traced = trace.next_step(at, step.operation) catch e {
       obstacle = match e {
         Obstacle(met) => met
         OutOfRange(_) => ranges.out_of_range(at, :computed)
@@ -312,7 +314,7 @@ fn trace_of(
       continue
     }
 
-    trace.advance(at, step.operation, entry)
+    trace.advance(at, step.operation, traced)
   }
 
   trace
@@ -331,7 +333,7 @@ fn Trace.check(self) {
   @flow().check(@digits)
 }
 
-fn Trace.result(self) -> Errors {
+fn Trace.result(self) -> StepErrors {
   claim if @is_complete() and @relative.size == @formula.steps.size { result.is_complete() }
   claim every run: Run, noise: Unknowns {
     if @is_right(run, noise, @formula.steps.size) { result.cover(run) }
@@ -341,13 +343,7 @@ fn Trace.result(self) -> Errors {
 
   last = @formula.steps.size - 1
   if not @is_measured[last] { panic("the result has a range in both worlds") }
-  Errors {
-    exact: @exact[last],
-    absolute: @absolute[last],
-    relative: @relative[last],
-    underflows: @underflows,
-    stand_ins: @stand_ins,
-  }
+  StepErrors { exact: @exact[last], absolute: @absolute[last], relative: @relative[last] }
 }
 
 fn Trace.flow(self) -> Flow {
@@ -359,31 +355,32 @@ fn Trace.flow(self) -> Flow {
   }
 }
 
-fn Trace.advance(edit self, at: Size, operation: Operation, take entry: Entry) {
+fn Trace.advance(edit self, at: Size, operation: Operation, take traced: TracedStep) {
   proved require at < @formula.steps.size and identical(operation, @formula.steps[at].operation)
   claim if (old self).is_for(old @formula, old @machine, at)
-      and (old entry).is_complete(@exact, at) {
+      and (old traced).is_complete(@exact, at) {
     @is_for(old @formula, old @machine, at + 1)
   }
 
   claim every run: Run, noise: Unknowns, more: Unknowns {
     if (old self).is_right(run, noise, at)
         and is_harmless(operation, run, @machine, at)
-        and (old entry).is_complete(@exact, at)
-        and (old entry).describes_with(run, noise, more, at) {
+        and (old traced).is_complete(@exact, at)
+        and (old traced).describes_with(run, noise, more, at) {
       @is_right(run, more, at + 1)
     }
   } by {
-    // The entry covers this step, and the earlier ones hold with more noise.
+    // This step is as it was traced, and the earlier ones hold with more noise.
     step_follows(old self, run, noise, at)
-    step_is_recorded(old self, self, (old entry).errors, run, noise, more, at)
+    step_is_recorded(old self, self, (old traced).errors, run, noise, more, at)
   }
 
-  entry.register.range = flow.within_cuts(@assumed, at, entry.register.range)
-  Entry { register, errors, may_underflow } = take entry
+  traced.register.range = flow.within_cuts(@assumed, at, traced.register.range)
+  TracedStep { register, errors, may_underflow, stand_ins } = take traced
   @computed.push(register)
   @record(at, operation, errors)
   if may_underflow { @underflows.push(at) }
+  @stand_ins.append(stand_ins)
 }
 
 fn Trace.skip(edit self, at: Size, operation: Operation, take obstacle: Obstacle) {
@@ -404,7 +401,7 @@ fn Trace.skip(edit self, at: Size, operation: Operation, take obstacle: Obstacle
   @record(at, operation, none)
 }
 
-fn Trace.record(edit self, at: Size, operation: Operation, take errors: Errors?) {
+fn Trace.record(edit self, at: Size, operation: Operation, take errors: StepErrors?) {
   claim @has_recorded(old self, at, old errors)
 
   @forget_operands(at, operation)
@@ -413,7 +410,6 @@ fn Trace.record(edit self, at: Size, operation: Operation, take errors: Errors?)
   if take errors is some(found) {
     @relative.push(found.relative)
     @absolute.push(found.absolute)
-    @stand_ins.append(found.stand_ins)
   } else {
     @relative.push(none)
     @absolute.push(Terms.zero())
@@ -431,9 +427,14 @@ fn Trace.can_measure(self, at: Size, operands: [Size]) -> Bool {
 }
 
 // All that a trace learns of one step.
-data Entry { register: Register, errors: Errors?, may_underflow: Bool = false }
+data TracedStep {
+  register: Register,
+  errors: StepErrors?,
+  may_underflow: Bool = false,
+  stand_ins: List<StandIn> = [],
+}
 
-fn Trace.entry_for(self, at: Size, operation: Operation) -> Entry {
+fn Trace.next_step(self, at: Size, operation: Operation) -> TracedStep {
   proved require at < @formula.steps.size and identical(operation, @formula.steps[at].operation)
   claim if succeeds { result.is_complete(@exact, at) }
   claim if succeeds {
@@ -458,7 +459,7 @@ fn Trace.entry_for(self, at: Size, operation: Operation) -> Entry {
   }
 }
 
-fn Trace.rounded(self, at: Size, operation: Operation, unrounded: Interval) -> Entry {
+fn Trace.rounded(self, at: Size, operation: Operation, unrounded: Interval) -> TracedStep {
   proved require meaning.is_rounded(operation)
   claim if succeeds { result.is_complete(@exact, at) }
   claim if succeeds {
@@ -473,8 +474,8 @@ fn Trace.rounded(self, at: Size, operation: Operation, unrounded: Interval) -> E
   }
 
   if not @can_measure(at, operation.operands()) {
-    Held { register, may_underflow, .. } = @store(operation, unrounded)
-    return Entry { register, errors: none, may_underflow }
+    StoredAnswer { register, may_underflow, .. } = @store(operation, unrounded)
+    return TracedStep { register, errors: none, may_underflow }
   }
 
   prove every run: Run, noise: Unknowns {
@@ -490,30 +491,30 @@ fn Trace.rounded(self, at: Size, operation: Operation, unrounded: Interval) -> E
 
   carried = @carried(at, operation, unrounded)
   answer = carried.narrow(unrounded, @digits)
-  Held { register, change, may_underflow } = @store(operation, answer)
+  StoredAnswer { register, change, may_underflow } = @store(operation, answer)
   spec incoming = carried
   errors = carried.with_rounding(at, answer, change)
   spec found = errors
-  entry = Entry { register, errors, may_underflow }
+  traced = TracedStep { register, errors, may_underflow }
   prove every run: Run, noise: Unknowns, next: Real {
     if @is_at(run, noise, at, operation, unrounded)
         and incoming.describe(extended(noise, next), item(run.exact, at), run.answer(operation)) {
-      not @machine.overflows(item(run.computed, at)) and entry.describes(run, noise, at)
+      not @machine.overflows(item(run.computed, at)) and traced.describes(run, noise, at)
     }
   } by {
     step_follows(self, run, noise, at)
     prove answer.holds(run.answer(operation))
-    prove entry.register.holds(run.computed[at])
+    prove traced.register.holds(run.computed[at])
     prove not @machine.overflows(run.computed[at])
     rounding_ends_step(found, noise, next, run.exact[at], run.computed[at])
-    entry_describes(entry, run, noise, at)
+    traced_step_describes(traced, run, noise, at)
   }
 
-  entry
+  traced
 }
 
 // Returns the errors that a step has from its operands, before its own rounding.
-fn Trace.carried(self, at: Size, operation: Operation, unrounded: Interval) -> Errors {
+fn Trace.carried(self, at: Size, operation: Operation, unrounded: Interval) -> StepErrors {
   claim if succeeds { at < @exact.size and identical(result.exact, @exact[at]) }
   claim if succeeds {
     every run: Run, noise: Unknowns {
@@ -530,7 +531,7 @@ fn Trace.carried(self, at: Size, operation: Operation, unrounded: Interval) -> E
   }
 
   exact = @exact[at]
-  Errors {
+  StepErrors {
     exact,
     absolute: @carried_absolute(at, operation, unrounded),
     relative: if exact.has_zero() { none } else { @carried_relative(at, operation) },
@@ -538,7 +539,7 @@ fn Trace.carried(self, at: Size, operation: Operation, unrounded: Interval) -> E
 }
 
 // A computed value is no further from the true range than its errors allow.
-fn Errors.narrow(self, computed: Interval, digits: Digits) -> Interval {
+fn StepErrors.narrow(self, computed: Interval, digits: Digits) -> Interval {
   claim if succeeds {
     every noise: Unknowns, x: Real, my_x: Real {
       if @describe(noise, x, my_x) and computed.holds(my_x) { result.holds(my_x) }
@@ -568,7 +569,7 @@ fn Errors.narrow(self, computed: Interval, digits: Digits) -> Interval {
 data Change { absolute: Number, relative: Number }
 
 // Adds the step's own rounding.
-fn Errors.with_rounding(take self, at: Size, answer: Interval, change: Change) -> Errors {
+fn StepErrors.with_rounding(take self, at: Size, answer: Interval, change: Change) -> StepErrors {
   claim if succeeds {
     identical(result.exact, old @exact)
       and (result.relative is none) == result.exact.holds(whole(0))
@@ -584,12 +585,12 @@ fn Errors.with_rounding(take self, at: Size, answer: Interval, change: Change) -
     }
   }
 
-  Errors { exact, absolute, relative, .. } = take self
+  StepErrors { exact, absolute, relative } = take self
   new_absolute = absolute_with_rounding(absolute, at, change.absolute)
   new_relative = relative.map(carried => relative_with_rounding(carried, at, answer, change))
   spec loose = new_relative
   tight = tighter_relative(new_relative, new_absolute, exact)
-  found = Errors { exact, absolute: new_absolute, relative: tight }
+  found = StepErrors { exact, absolute: new_absolute, relative: tight }
   prove every noise: Unknowns, x: Real, my_x: Real, rounded: Real {
     if noise.values.size == 3 * at + 1
         and (old self).describe(noise, x, my_x)
@@ -757,9 +758,9 @@ fn tighter_relative(take relative: Terms?, absolute: Terms, exact: Interval) -> 
 }
 
 // The calculator's register for an answer, and the most that putting it there changes it.
-data Held { register: Register, change: Change, may_underflow: Bool }
+data StoredAnswer { register: Register, change: Change, may_underflow: Bool }
 
-fn Trace.store(self, operation: Operation, answer: Interval) -> Held {
+fn Trace.store(self, operation: Operation, answer: Interval) -> StoredAnswer {
   spec at = @computed.ranges.size
   claim if succeeds {
     every run: Run {
@@ -811,18 +812,18 @@ fn Trace.store(self, operation: Operation, answer: Interval) -> Held {
   }
 
   register = Register(stored.range, stored.length, last_place, held_order, is_constant)
-  Held { register, change: stored.change, may_underflow }
+  StoredAnswer { register, change: stored.change, may_underflow }
 }
 
-// What the calculator makes of an answer, and the most that this differs from it.
-data Stored { range: Interval, length: Length, change: Change }
+// The range and length of an answer once it's rounded, and the most that this changes it.
+data RoundedRange { range: Interval, length: Length, change: Change }
 
 fn round_answer(
   calculator: Machine,
   answer: Interval,
   length: Length?,
   is_constant: Bool,
-) -> Stored {
+) -> RoundedRange {
   claim if succeeds {
     every x: Real, rounded: Real {
       if answer.holds(x)
@@ -841,7 +842,11 @@ fn round_answer(
 
   relative = calculator.relative_error()
   if length is some(short) and short <= calculator.precision {
-    return Stored { range: answer, length: short, change: Change { absolute: Number(0), relative } }
+    return RoundedRange {
+      range: answer,
+      length: short,
+      change: Change { absolute: Number(0), relative },
+    }
   }
 
   range = calculator.round(answer)
@@ -852,11 +857,11 @@ fn round_answer(
     most
   }
 
-  Stored { range, length: calculator.precision, change: Change { absolute, relative } }
+  RoundedRange { range, length: calculator.precision, change: Change { absolute, relative } }
 }
 
 // An answer that underflows is lost altogether.
-fn Stored.with_underflow(self, calculator: Machine, answer: Interval) -> Stored {
+fn RoundedRange.with_underflow(self, calculator: Machine, answer: Interval) -> RoundedRange {
   claim every x: Real, rounded: Real {
     if answer.holds(x) and calculator.rounds(x, rounded) and @describes(x, rounded) {
       result.describes(x, calculator.after_underflow(rounded))
@@ -873,7 +878,7 @@ fn Stored.with_underflow(self, calculator: Machine, answer: Interval) -> Stored 
     real.within_by_size(x, x.abs())
   }
 
-  Stored { range: calculator.flush(@range), length: @length, change: @change.either(loss) }
+  RoundedRange { range: calculator.flush(@range), length: @length, change: @change.either(loss) }
 }
 
 fn Change.either(self, other: Change) -> Change {

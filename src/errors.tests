@@ -13,7 +13,7 @@ fn absolute_error(lines: Str) -> Text {
   }
 
   described = cases.map(
-    errors => errors.absolute.by_step(errors.stand_ins)
+    errors => errors.of_result.absolute.by_step(errors.stand_ins)
       .map((at, size) => "{formula.steps[at].text}: {notation.write_bound(size)}")
       .join(", ")
   )
@@ -100,7 +100,7 @@ fn relative_error(lines: Str) -> Text? {
   machine = Machine { precision: 10, rounding: :half_even }
   [errors] =
     errors_over(formula, ranges.whole_box(formula), machine, 30) else panic("there's no branch")
-  notation.write_bound((try errors.relative).total)
+  notation.write_bound((try errors.of_result.relative).total)
 }
 
 test "a relative bound is tight over a range of any width" {
@@ -124,10 +124,10 @@ test "there's no relative bound where the true result may be zero" {
   expect relative_error("input x in [-1, 1] digits 10; y = x + 2") == "5e-10"
 }
 
-fn covers(errors: Errors, run: model.Run, formula: Formula) -> Bool {
+fn covers(errors: CaseErrors, run: model.Run, formula: Formula) -> Bool {
   exact = run.exact else panic("there's a bound, but no true result")
   error = run.error() else panic("there's a bound, but the calculator fails")
-  if errors.relative is some(relative) {
+  if errors.of_result.relative is some(relative) {
     if exact.top.is_zero() { return false }
     if not error.is_at_most(fraction(relative.total).mul(exact.abs())) { return false }
   }
@@ -136,7 +136,8 @@ fn covers(errors: Errors, run: model.Run, formula: Formula) -> Bool {
     if run.underflows.has(step.line) and not errors.underflows.has(at) { return false }
   }
 
-  exact.is_in(errors.exact) and error.is_at_most(fraction(errors.absolute.total))
+  exact.is_in(errors.of_result.exact)
+    and error.is_at_most(fraction(errors.of_result.absolute.total))
 }
 
 // Holds some runs of a routine against its bounds. Returns false if it has none.
@@ -148,7 +149,10 @@ fn check_bounds(case: model.Case, digits: Digits, edit rng: random.Rng) -> Bool 
     return false
   }
 
-  if case.span()?.has_zero() == false { expect cases.all(errors => errors.relative is not none) }
+  if case.span()?.has_zero() == false {
+    expect cases.all(errors => errors.of_result.relative is not none)
+  }
+
   for _ in 0..10 {
     run = case.run(edit rng)
     expect cases.any(errors => covers(errors, run, parsed.formula))

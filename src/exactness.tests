@@ -37,6 +37,6 @@ test "a routine that fits in fixed point has no error, whatever its values' sign
   machine = Machine { precision: digits + lines.count("*"), rounding: :half_even }
   formula = formula_of(lines)
   for case in errors_over(formula, ranges.whole_box(formula), machine, 50) {
-    expect case.absolute.is_zero()
+    expect case.of_result.absolute.is_zero()
   }
 }

@@ -10,14 +10,14 @@ spec fn holds_with_one_more(errors: Terms, noise: Unknowns, error: Real) -> Bool
   any next: Real { errors.hold(extended(noise, next), error) }
 }
 
-spec fn Errors.describe(self, noise: Unknowns, x: Real, my_x: Real) -> Bool {
+spec fn StepErrors.describe(self, noise: Unknowns, x: Real, my_x: Real) -> Bool {
   @exact.holds(x)
     and @absolute.hold(noise, my_x.sub(x))
     and if @relative is some(relative) { holds_relative(relative, noise, x, my_x) } else { true }
 }
 
 // A rounding adds two unknowns, one for each way to measure it.
-spec fn Errors.describe_with_more(self, noise: Unknowns, x: Real, my_x: Real) -> Bool {
+spec fn StepErrors.describe_with_more(self, noise: Unknowns, x: Real, my_x: Real) -> Bool {
   any more: Unknowns {
     extends(more, noise) and more.values.size == noise.values.size + 2 and @describe(more, x, my_x)
   }
@@ -33,7 +33,7 @@ spec fn is_rounding(answer: Interval, change: Change, x: Real, rounded: Real) ->
   answer.holds(x) and change.allows(x, rounded)
 }
 
-spec fn Stored.describes(self, x: Real, held: Real) -> Bool {
+spec fn RoundedRange.describes(self, x: Real, held: Real) -> Bool {
   @range.holds(held) and has_length(held, @length) and @change.allows(x, held)
 }
 
@@ -74,13 +74,15 @@ spec fn Trace.is_ready(self, run: Run, noise: Unknowns, at: Int, operation: Oper
     }
 }
 
-inline spec fn Errors.is_complete(self) -> Bool { (@relative is none) == @exact.holds(whole(0)) }
+inline spec fn StepErrors.is_complete(self) -> Bool {
+  (@relative is none) == @exact.holds(whole(0))
+}
 
-spec fn Errors.is_complete_at(self, exact: [Interval], at: Int) -> Bool {
+spec fn StepErrors.is_complete_at(self, exact: [Interval], at: Int) -> Bool {
   0 <= at and at < exact.size and identical(@exact, exact[at]) and @is_complete()
 }
 
-spec fn Entry.is_complete(self, exact: [Interval], at: Int) -> Bool {
+spec fn TracedStep.is_complete(self, exact: [Interval], at: Int) -> Bool {
   if @errors is some(errors) { errors.is_complete_at(exact, at) } else { true }
 }
 
@@ -129,43 +131,49 @@ spec fn padded(noise: Unknowns) -> Unknowns {
   extended(extended(extended(noise, whole(0)), whole(0)), whole(0))
 }
 
-spec fn Errors.describe_next(self, noise: Unknowns, x: Real, my_x: Real) -> Bool {
+spec fn StepErrors.describe_next(self, noise: Unknowns, x: Real, my_x: Real) -> Bool {
   any more: Unknowns { is_next(more, noise) and @describe(more, x, my_x) }
 }
 
-proof fn rounding_ends_step(errors: Errors, noise: Unknowns, next: Real, x: Real, my_x: Real) {
+proof fn rounding_ends_step(errors: StepErrors, noise: Unknowns, next: Real, x: Real, my_x: Real) {
   require errors.describe_with_more(extended(noise, next), x, my_x)
   claim errors.describe_next(noise, x, my_x)
 }
 
-spec fn Entry.describes(self, run: Run, noise: Unknowns, at: Int) -> Bool {
+spec fn TracedStep.describes(self, run: Run, noise: Unknowns, at: Int) -> Bool {
   any more: Unknowns { @describes_with(run, noise, more, at) }
 }
 
-spec fn Entry.describes_with(self, run: Run, noise: Unknowns, more: Unknowns, at: Int) -> Bool {
+spec fn TracedStep.describes_with(
+  self,
+  run: Run,
+  noise: Unknowns,
+  more: Unknowns,
+  at: Int,
+) -> Bool {
   (x, my_x) = (item(run.exact, at), item(run.computed, at))
   is_next(more, noise)
     and @register.holds(my_x)
     and if @errors is some(errors) { errors.describe(more, x, my_x) } else { true }
 }
 
-proof fn entry_describes(entry: Entry, run: Run, noise: Unknowns, at: Int) {
+proof fn traced_step_describes(traced: TracedStep, run: Run, noise: Unknowns, at: Int) {
   spec x = item(run.exact, at)
   spec my_x = item(run.computed, at)
 
-  require entry.register.holds(my_x)
-  require if entry.errors is some(errors) { errors.describe_next(noise, x, my_x) }
+  require traced.register.holds(my_x)
+  require if traced.errors is some(errors) { errors.describe_next(noise, x, my_x) }
 
-  claim entry.describes(run, noise, at)
+  claim traced.describes(run, noise, at)
 
-  if entry.errors is some(errors) {
+  if traced.errors is some(errors) {
     prove every more: Unknowns {
       if is_next(more, noise) and errors.describe(more, x, my_x) {
-        entry.describes_with(run, noise, more, at)
+        traced.describes_with(run, noise, more, at)
       }
     }
   } else {
-    prove entry.describes_with(run, noise, padded(noise), at)
+    prove traced.describes_with(run, noise, padded(noise), at)
   }
 }
 
@@ -214,7 +222,7 @@ spec fn Trace.keeps_live_steps(self, before: Trace, at: Int) -> Bool {
   }
 }
 
-spec fn Trace.has_recorded(self, before: Trace, at: Int, errors: Errors?) -> Bool {
+spec fn Trace.has_recorded(self, before: Trace, at: Int, errors: StepErrors?) -> Bool {
   @absolute.size == before.absolute.size + 1
     and @relative.size == before.relative.size + 1
     and @keeps_live_steps(before, at)
@@ -330,7 +338,7 @@ proof fn operand_is_known(trace: Trace, run: Run, noise: Unknowns, at: Int, oper
 proof fn step_is_recorded(
   before: Trace,
   after: Trace,
-  errors: Errors?,
+  errors: StepErrors?,
   run: Run,
   noise: Unknowns,
   more: Unknowns,
@@ -370,7 +378,7 @@ proof fn step_is_recorded(
   unfold after.is_right(run, more, at + 1)
 }
 
-proof fn totals_cover(errors: Errors, run: Run, noise: Unknowns) {
+proof fn totals_cover(errors: StepErrors, run: Run, noise: Unknowns) {
   require errors.describe(noise, run.true_result(), item(run.computed, run.computed.size - 1))
   claim errors.cover(run)
 
