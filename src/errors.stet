@@ -6,18 +6,18 @@
 // In the claims, each step adds three unknowns to the noise (terms.stet): one for a steep root, and
 // then one for each measure of its rounding.
 import ./boxes
-import ./exactness { Length, Register, Registers }
+import ./exactness { Register, Registers }
 import ./flow { Assumption, Flow, are_kept, as_assumed, can_run }
 import ./formula { Choice, Comparison, Formula, Operation }
 import ./interval { Interval }
-import ./machine { Machine, is_as_known }
-import ./math/decimals { has_length }
+import ./machine { Machine }
+import ./math/decimals
 import ./math/real { Real, Unknowns, whole }
 import ./meaning { Run, answer_of, chosen_arm, divides_by_zero, item, outcome_of, runs }
-import ./number { Digits, Number, OutOfRange, greater, lesser }
+import ./number { Digits, Number, OutOfRange, lesser }
 import ./ranges { Obstacle, Truth }
+import ./storing { Change, StoredAnswer, store }
 import ./terms { Source, StandIn, Terms, extended, extends, term_digits }
-import ./underflow
 
 part choices, proofs/errors
 
@@ -474,7 +474,8 @@ fn Trace.rounded(self, at: Size, operation: Operation, unrounded: Interval) -> T
   }
 
   if not @can_measure(at, operation.operands()) {
-    StoredAnswer { register, may_underflow, .. } = @store(operation, unrounded)
+    StoredAnswer { register, may_underflow, .. } =
+      store(operation, unrounded, @computed, @formula, @machine, @digits)
     return TracedStep { register, errors: none, may_underflow }
   }
 
@@ -491,7 +492,8 @@ fn Trace.rounded(self, at: Size, operation: Operation, unrounded: Interval) -> T
 
   carried = @carried(at, operation, unrounded)
   answer = carried.narrow(unrounded, @digits)
-  StoredAnswer { register, change, may_underflow } = @store(operation, answer)
+  StoredAnswer { register, change, may_underflow } =
+    store(operation, answer, @computed, @formula, @machine, @digits)
   spec incoming = carried
   errors = carried.with_rounding(at, answer, change)
   spec found = errors
@@ -564,9 +566,6 @@ fn StepErrors.narrow(self, computed: Interval, digits: Digits) -> Interval {
 
   computed.intersect(near).intersect(in_proportion)
 }
-
-// The most that a step's own rounding changes its answer, outright and as a part of that answer.
-data Change { absolute: Number, relative: Number }
 
 // Adds the step's own rounding.
 fn StepErrors.with_rounding(take self, at: Size, answer: Interval, change: Change) -> StepErrors {
@@ -754,145 +753,6 @@ fn tighter_relative(take relative: Terms?, absolute: Terms, exact: Interval) -> 
     relative
   } else {
     absolute.over(exact)
-  }
-}
-
-// The calculator's register for an answer, and the most that putting it there changes it.
-data StoredAnswer { register: Register, change: Change, may_underflow: Bool }
-
-fn Trace.store(self, operation: Operation, answer: Interval) -> StoredAnswer {
-  spec at = @computed.ranges.size
-  claim if succeeds {
-    every run: Run {
-      if @computed.hold(run.computed)
-          and at < run.computed.size
-          and run.computed.size == @formula.steps.size
-          and boxes.holds(@box, run.inputs)
-          and meaning.are_short_enough(@formula, run.inputs)
-          and can_run(operation, @computed.obstacles, run.computed)
-          and answer.holds(run.answer(operation))
-          and @machine.stores(run.answer(operation), run.computed[at]) {
-        result.register.holds(run.computed[at])
-          and not @machine.overflows(run.computed[at])
-          and result.change.allows(run.answer(operation), run.computed[at])
-      }
-    }
-  }
-
-  is_constant = @computed.gives_constant(@formula, operation)
-  length = @computed.answer_length(@formula, operation, answer, @digits)
-  rounded = round_answer(@machine, answer, length, is_constant)
-  least_order = underflow.answer_order(@computed, operation)
-  may_underflow = @machine.may_underflow(rounded.range, least_order)
-  stored = if may_underflow { rounded.with_underflow(@machine, answer) } else { rounded }
-  if @machine.may_overflow(stored.range) {
-    fail ranges.overflow(@computed.ranges.size, stored.range)
-  }
-
-  held_order = @machine.held_order(stored.range, least_order)
-  prove every x: Real, near: Real {
-    if answer.holds(x)
-        and @machine.rounds(x, near)
-        and (if length is some(count) { has_length(x, count) } else { true })
-        and is_as_known(x, least_order) {
-      held = @machine.after_underflow(near)
-      stored.describes(x, held) and is_as_known(held, held_order) and not @machine.overflows(held)
-    }
-  } by {
-    machine.keeps_least_order(@machine, x, near, least_order else 0)
-    prove is_as_known(near, least_order)
-  }
-
-  is_kept = stored.change.absolute.is_zero()
-  last_place = if is_kept { @computed.answer_place(operation, @digits) } else { none }
-  prove every x: Real, held: Real {
-    if is_kept and stored.change.allows(x, held) { held == x }
-  } by {
-    real.sub_undoes_add(held, x)
-  }
-
-  register = Register(stored.range, stored.length, last_place, held_order, is_constant)
-  StoredAnswer { register, change: stored.change, may_underflow }
-}
-
-// The range and length of an answer once it's rounded, and the most that this changes it.
-data RoundedRange { range: Interval, length: Length, change: Change }
-
-fn round_answer(
-  calculator: Machine,
-  answer: Interval,
-  length: Length?,
-  is_constant: Bool,
-) -> RoundedRange {
-  claim if succeeds {
-    every x: Real, rounded: Real {
-      if answer.holds(x)
-          and calculator.rounds(x, rounded)
-          and (if length is some(count) { has_length(x, count) } else { true }) {
-        result.describes(x, rounded)
-      }
-    }
-  } by {
-    machine.shortens(calculator, x, rounded)
-    if length is some(count) and count <= calculator.precision {
-      decimals.lengthen(x, count, calculator.precision)
-      machine.keeps_short(calculator, x, rounded)
-    }
-  }
-
-  relative = calculator.relative_error()
-  if length is some(short) and short <= calculator.precision {
-    return RoundedRange {
-      range: answer,
-      length: short,
-      change: Change { absolute: Number(0), relative },
-    }
-  }
-
-  range = calculator.round(answer)
-  most = calculator.absolute_error(answer)
-  absolute = if is_constant {
-    lesser(most, range.sub(answer, term_digits).magnitude())
-  } else {
-    most
-  }
-
-  RoundedRange { range, length: calculator.precision, change: Change { absolute, relative } }
-}
-
-// An answer that underflows is lost altogether.
-fn RoundedRange.with_underflow(self, calculator: Machine, answer: Interval) -> RoundedRange {
-  claim every x: Real, rounded: Real {
-    if answer.holds(x) and calculator.rounds(x, rounded) and @describes(x, rounded) {
-      result.describes(x, calculator.after_underflow(rounded))
-    }
-  } by {
-    decimals.length_of_zero(@length)
-  }
-
-  loss = Change { absolute: calculator.underflow_error(answer), relative: Number(1) }
-  prove every x: Real {
-    if x.neg().is_within(loss.absolute.real()) { loss.allows(x, whole(0)) }
-  } by {
-    decimals.of_whole(1)
-    real.within_by_size(x, x.abs())
-  }
-
-  RoundedRange { range: calculator.flush(@range), length: @length, change: @change.either(loss) }
-}
-
-fn Change.either(self, other: Change) -> Change {
-  claim every x: Real, held: Real {
-    if @allows(x, held) or other.allows(x, held) { result.allows(x, held) }
-  } by {
-    // The result is as large as each of the two.
-    larger_change_allows(self, result, x, held)
-    larger_change_allows(other, result, x, held)
-  }
-
-  Change {
-    absolute: greater(@absolute, other.absolute),
-    relative: greater(@relative, other.relative),
   }
 }
 

@@ -23,18 +23,8 @@ spec fn StepErrors.describe_with_more(self, noise: Unknowns, x: Real, my_x: Real
   }
 }
 
-spec fn Change.allows(self, x: Real, held: Real) -> Bool {
-  @relative.value() >= 0
-    and held.sub(x).is_within(@absolute.real())
-    and held.sub(x).is_within(@relative.real().mul(x.abs()))
-}
-
 spec fn is_rounding(answer: Interval, change: Change, x: Real, rounded: Real) -> Bool {
   answer.holds(x) and change.allows(x, rounded)
-}
-
-spec fn RoundedRange.describes(self, x: Real, held: Real) -> Bool {
-  @range.holds(held) and has_length(held, @length) and @change.allows(x, held)
 }
 
 // Whether the trace is right about one step of a run.
@@ -383,18 +373,6 @@ proof fn totals_cover(errors: StepErrors, run: Run, noise: Unknowns) {
   claim errors.cover(run)
 
   terms.within_total(errors.absolute, noise, run.error())
-}
-
-proof fn larger_change_allows(change: Change, larger: Change, x: Real, held: Real) {
-  require change.absolute.value() <= larger.absolute.value()
-  require change.relative.value() <= larger.relative.value()
-  claim if change.allows(x, held) { larger.allows(x, held) }
-
-  (part, larger_part) = (change.relative.real(), larger.relative.real())
-  real.abs_is_size(x)
-  real.multiply_both(part, larger_part, x.abs())
-  real.negate_both(part.mul(x.abs()), larger_part.mul(x.abs()))
-  real.negate_both(change.absolute.real(), larger.absolute.real())
 }
 
 proof fn rounding_rule(part: Real, x: Real, my_x: Real, rounded: Real) {
