@@ -1,16 +1,17 @@
 // The guaranteed bound on a formula's error at one precision.
 import parallel
 import ./boxes { InputBox }
-import ./errors { CaseErrors, StepErrors, errors_over }
+import ./errors { CaseErrors, errors_over }
 import ./formula { Formula }
 import ./goal { Goal, Measure }
 import ./interval { Interval }
 import ./machine { Machine }
-import ./math/real { Real, whole }
+import ./math/real
 import ./meaning { Run, is_bound, is_range }
 import ./number { Number, OutOfRange }
 import ./ranges
 import ./search { Effort, Finding, Search }
+import ./step_errors { StepErrors }
 import ./terms { Terms, term_digits }
 
 pub fn proves(search: Search, goal: Goal) -> Bool {

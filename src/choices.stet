@@ -30,7 +30,7 @@ fn Trace.compared(self, at: Size, comparison: Comparison, plain: Interval) -> Tr
   exact = @exact[at]
   outcomes = @own_outcomes(at, comparison, plain) else return TracedStep {
     register: outcome_register(exact.intersect(plain)),
-    errors: no_errors(exact),
+    errors: step_errors.no_errors(exact),
   }
 
   mine = as_assumed(@assumed, at, outcomes)
@@ -66,21 +66,6 @@ fn Trace.own_outcomes(self, at: Size, comparison: Comparison, plain: Interval) -
   if plain.is_point() { return plain }
   gap = @truth.gaps[at] else panic("a comparison has a gap")
   ranges.outcomes(relation, gap.add(error.range(), @digits))
-}
-
-fn no_errors(exact: Interval) -> StepErrors {
-  claim identical(result.exact, exact) and result.is_complete()
-  claim every noise: Unknowns, x: Real {
-    if exact.holds(x) { result.describe_next(noise, x, x) }
-  } by {
-    prove result.describe(padded(noise), x, x)
-  }
-
-  StepErrors {
-    exact,
-    absolute: Terms.zero(),
-    relative: if exact.has_zero() { none } else { Terms.zero() },
-  }
 }
 
 // Whether this compares an input with zero. Only an underflow can change an input's sign.
@@ -254,7 +239,7 @@ fn Trace.errors_of_either(
     stand_ins.push(StandIn { source: Source { step: at, kind: :relative }, terms })
   }
 
-  errors = with_own(at, @exact[at], detour, absolute.total, relative?.total)
+  errors = step_errors.with_own(at, @exact[at], detour, absolute.total, relative?.total)
   ChoiceErrors { errors, stand_ins }
 }
 
@@ -296,7 +281,7 @@ fn Trace.after_slip(self, take errors: StepErrors) -> CaseErrors {
     prove every more: Unknowns {
       if direct.describe(more, run.true_result(), run.computed[end - 1]) { direct.cover(run) }
     } by {
-      totals_cover(direct, run, more)
+      step_errors.totals_cover(direct, run, more)
     }
   }
 
@@ -327,56 +312,4 @@ fn Trace.first_slip(self) -> Size? {
   }
 
   none
-}
-
-// Returns the errors of a step of which only the two ranges are known.
-fn errors_between(at: Size, exact: Interval, mine: Interval) -> StepErrors {
-  claim if succeeds { identical(result.exact, exact) and result.is_complete() }
-  claim if succeeds {
-    every noise: Unknowns, x: Real, my_x: Real {
-      if noise.values.size == 3 * at and exact.holds(x) and mine.holds(my_x) {
-        result.describe_next(noise, x, my_x)
-      }
-    }
-  } by {
-    prove x.sub(x) == whole(0)
-    real.sub_undoes_add(my_x, x)
-  }
-
-  with_own(at, exact, Terms.zero(), mine.sub(exact, term_digits).magnitude())
-}
-
-// Adds a term of the step's own to the error that it carries. `part` limits their sum as a part of
-// the true value, if that's known.
-fn with_own(
-  at: Size,
-  exact: Interval,
-  take carried: Terms,
-  own: Number,
-  part: Number? = none,
-) -> StepErrors {
-  claim if succeeds { identical(result.exact, exact) and result.is_complete() }
-  claim if succeeds {
-    every noise: Unknowns, x: Real, between: Real, my_x: Real {
-      if noise.values.size == 3 * at
-          and exact.holds(x)
-          and (old carried).hold(noise, between.sub(x))
-          and my_x.sub(between).is_within(own.real())
-          and (if part is some(size) { my_x.sub(x).div(x).is_within(size.real()) } else { true }) {
-        result.describe_next(noise, x, my_x)
-      }
-    }
-  } by {
-    first = extended(noise, whole(0))
-    second = extended(first, my_x.sub(between).div(own.real()))
-    limit = if part is some(size) { size.real() } else { whole(0) }
-    more = extended(second, my_x.sub(x).div(x).div(limit))
-    prove (old carried).hold(first, between.sub(x))
-    prove result.absolute.hold(second, my_x.sub(x))
-    prove is_next(more, noise) and result.describe(more, x, my_x)
-  }
-
-  absolute = absolute_with_rounding(carried, at, own)
-  relative = part.map(size => Terms.single(Source { step: at, kind: :relative }, size))
-  StepErrors { exact, absolute, relative: tighter_relative(relative, absolute, exact) }
 }

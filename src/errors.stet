@@ -14,36 +14,22 @@ import ./machine { Machine }
 import ./math/decimals
 import ./math/real { Real, Unknowns, whole }
 import ./meaning { Run, answer_of, chosen_arm, divides_by_zero, item, outcome_of, runs }
-import ./number { Digits, Number, OutOfRange, lesser }
+import ./number { Digits, Number, OutOfRange }
 import ./ranges { Obstacle, Truth }
-import ./storing { Change, StoredAnswer, store }
-import ./terms { Source, StandIn, Terms, extended, extends, term_digits }
+import ./step_errors {
+  StepErrors, errors_between, holds_relative, holds_with_one_more, is_next, padded,
+  tighter_relative,
+}
+import ./storing { StoredAnswer, store }
+import ./terms { Source, StandIn, Terms, extended, term_digits }
 
 part choices, proofs/errors
-
-// A step's true range, and its error. The absolute error is the computed value minus the true one,
-// and the relative error is that over the true value, so it's none if the true value may be zero.
-//
-// Both are carried, since working out either from the other loses much over a wide range.
-pub data StepErrors { exact: Interval, absolute: Terms, relative: Terms? }
 
 // The result's errors in one case of a box, with what's needed to say which steps they come from.
 pub data CaseErrors {
   of_result: StepErrors,
   underflows: List<Size>,    // the steps that may underflow
   stand_ins: List<StandIn>,  // for the result's terms that aren't roundings
-}
-
-// Whether the range and the totals are right about a run's result.
-pub spec fn StepErrors.cover(self, run: Run) -> Bool {
-  (truth, error) = (run.true_result(), run.error())
-  @exact.holds(truth)
-    and error.is_within(@absolute.total.real())
-    and if @relative is some(relative) {
-      truth != whole(0) and error.div(truth).is_within(relative.total.real())
-    } else {
-      true
-    }
 }
 
 // `truth`, `exact` and `last_uses` cover every step, and the other lists grow a step at a time.
@@ -338,7 +324,7 @@ fn Trace.result(self) -> StepErrors {
   claim every run: Run, noise: Unknowns {
     if @is_right(run, noise, @formula.steps.size) { result.cover(run) }
   } by {
-    totals_cover(result, run, noise)
+    step_errors.totals_cover(result, run, noise)
   }
 
   last = @formula.steps.size - 1
@@ -508,7 +494,7 @@ fn Trace.rounded(self, at: Size, operation: Operation, unrounded: Interval) -> T
     prove answer.holds(run.answer(operation))
     prove traced.register.holds(run.computed[at])
     prove not @machine.overflows(run.computed[at])
-    rounding_ends_step(found, noise, next, run.exact[at], run.computed[at])
+    step_errors.rounding_ends_step(found, noise, next, run.exact[at], run.computed[at])
     traced_step_describes(traced, run, noise, at)
   }
 
@@ -540,173 +526,6 @@ fn Trace.carried(self, at: Size, operation: Operation, unrounded: Interval) -> S
   }
 }
 
-// A computed value is no further from the true range than its errors allow.
-fn StepErrors.narrow(self, computed: Interval, digits: Digits) -> Interval {
-  claim if succeeds {
-    every noise: Unknowns, x: Real, my_x: Real {
-      if @describe(noise, x, my_x) and computed.holds(my_x) { result.holds(my_x) }
-    }
-  }
-
-  near = @exact.add(@absolute.range(), digits)
-  prove every noise: Unknowns, x: Real, my_x: Real {
-    if @describe(noise, x, my_x) { near.holds(my_x) }
-  } by {
-    real.sub_undoes_add(my_x, x)
-  }
-
-  relative = @relative else return computed.intersect(near)
-  ratio = ratio_of(relative, digits)
-  in_proportion = @exact.mul(ratio, digits)
-  prove every noise: Unknowns, x: Real, my_x: Real {
-    if @describe(noise, x, my_x) { in_proportion.holds(my_x) }
-  } by {
-    real.div_undoes_mul(my_x, x)
-  }
-
-  computed.intersect(near).intersect(in_proportion)
-}
-
-// Adds the step's own rounding.
-fn StepErrors.with_rounding(take self, at: Size, answer: Interval, change: Change) -> StepErrors {
-  claim if succeeds {
-    identical(result.exact, old @exact)
-      and (result.relative is none) == result.exact.holds(whole(0))
-  }
-
-  claim if succeeds {
-    every noise: Unknowns, x: Real, my_x: Real, rounded: Real {
-      if noise.values.size == 3 * at + 1
-          and (old self).describe(noise, x, my_x)
-          and is_rounding(answer, change, my_x, rounded) {
-        result.describe_with_more(noise, x, rounded)
-      }
-    }
-  }
-
-  StepErrors { exact, absolute, relative } = take self
-  new_absolute = absolute_with_rounding(absolute, at, change.absolute)
-  new_relative = relative.map(carried => relative_with_rounding(carried, at, answer, change))
-  spec loose = new_relative
-  tight = tighter_relative(new_relative, new_absolute, exact)
-  found = StepErrors { exact, absolute: new_absolute, relative: tight }
-  prove every noise: Unknowns, x: Real, my_x: Real, rounded: Real {
-    if noise.values.size == 3 * at + 1
-        and (old self).describe(noise, x, my_x)
-        and is_rounding(answer, change, my_x, rounded) {
-      found.describe_with_more(noise, x, rounded)
-    }
-  } by {
-    more = extended(noise, rounded.sub(my_x).div(change.absolute.real()))
-    prove found.absolute.hold(more, rounded.sub(x))
-    prove if old @relative is some(carried) { holds_relative(carried, more, x, my_x) }
-    prove every next: Real {
-      if loose is some(given) and given.hold(extended(more, next), rounded.sub(x).div(x)) {
-        found.describe_with_more(noise, x, rounded)
-      }
-    } by {
-      last = extended(more, next)
-      prove found.absolute.hold(last, rounded.sub(x))
-    }
-
-    if loose is some(given) {
-      prove holds_with_one_more(given, more, rounded.sub(x).div(x))
-    } else {
-      last = extended(more, whole(0))
-      prove extends(last, noise) and found.describe(last, x, rounded)
-    }
-  }
-
-  found
-}
-
-fn absolute_with_rounding(take carried: Terms, at: Size, error: Number) -> Terms {
-  claim if succeeds {
-    every noise: Unknowns, x: Real, my_x: Real, rounded: Real {
-      if noise.values.size == 3 * at + 1
-          and (old carried).hold(noise, my_x.sub(x))
-          and rounded.sub(my_x).is_within(error.real()) {
-        result.hold(extended(noise, rounded.sub(my_x).div(error.real())), rounded.sub(x))
-      }
-    }
-  } by {
-    real.differences_chain(rounded, my_x, x)
-  }
-
-  carried.plus(Terms.single(Source { step: at, kind: :absolute }, error))
-}
-
-fn relative_with_rounding(carried: Terms, at: Size, answer: Interval, change: Change) -> Terms {
-  claim if succeeds {
-    every noise: Unknowns, x: Real, my_x: Real, rounded: Real {
-      if noise.values.size == 3 * at + 2
-          and holds_relative(carried, noise, x, my_x)
-          and is_rounding(answer, change, my_x, rounded) {
-        holds_with_one_more(result, noise, rounded.sub(x).div(x))
-      }
-    }
-  } by {
-    if change.absolute.is_zero() { real.sub_undoes_add(rounded, my_x) }
-  }
-
-  if change.absolute.is_zero() { return carried }
-  part = relative_rounding(answer, change)
-  own = Terms.single(Source { step: at, kind: :relative }, part)
-    .times(ratio_of(carried, term_digits))
-  sum = carried.plus(own)
-  prove every noise: Unknowns, x: Real, my_x: Real, rounded: Real {
-    if noise.values.size == 3 * at + 2
-        and holds_relative(carried, noise, x, my_x)
-        and is_rounding(answer, change, my_x, rounded) {
-      holds_with_one_more(sum, noise, rounded.sub(x).div(x))
-    }
-  } by {
-    actual = rounded.sub(my_x).div(my_x)
-    more = extended(noise, actual.div(part.real()))
-    prove own.hold(more, actual.mul(my_x.div(x)))
-    rounding_rule(change.relative.real(), x, my_x, rounded)
-    prove sum.hold(more, rounded.sub(x).div(x))
-  }
-
-  sum
-}
-
-// Returns the most that the rounding changes the answer, as a part of it.
-fn relative_rounding(answer: Interval, change: Change) -> Number {
-  claim if succeeds {
-    every x: Real, rounded: Real {
-      if is_rounding(answer, change, x, rounded) { rounded.sub(x).div(x).is_within(result.real()) }
-    }
-  } by {
-    real.within_by_size(rounded.sub(x), change.relative.real().mul(x.abs()))
-    real.quotient_is_within(rounded.sub(x), x, change.relative.real())
-  }
-
-  if answer.has_zero() { return change.relative }
-  lesser(change.relative, as_part_of(answer, change.absolute))
-}
-
-// Returns the most that `error` is of any value in the range, which mustn't have zero.
-fn as_part_of(range: Interval, error: Number) -> Number {
-  claim if succeeds {
-    every x: Real, change: Real {
-      if range.holds(x) and change.is_within(error.real()) {
-        change.div(x).is_within(result.real())
-      }
-    }
-  } by {
-    least = range.least_magnitude()
-    real.within_by_size(change, error.real())
-    real.abs_is_size(change)
-    number.compare_with_product(error, result, least)
-    prove result.value() >= 0
-    real.multiply_both(least.real(), x.abs(), result.real())
-    real.quotient_is_within(change, x, result.real())
-  }
-
-  error.div(range.least_magnitude(), term_digits, :ceiling)
-}
-
 // Keeping every step's terms would take memory in proportion to the square of their number.
 fn Trace.forget_operands(edit self, at: Size, operation: Operation) {
   claim @absolute.size == old @absolute.size, @relative.size == old @relative.size
@@ -717,42 +536,6 @@ fn Trace.forget_operands(edit self, at: Size, operation: Operation) {
       @absolute[operand] = Terms.zero()
       @relative[operand] = none
     }
-  }
-}
-
-// The range of the computed value over the true one, given the relative error.
-fn ratio_of(relative: Terms, digits: Digits) -> Interval {
-  claim if succeeds {
-    every noise: Unknowns, x: Real, computed: Real {
-      if holds_relative(relative, noise, x, computed) { result.holds(computed.div(x)) }
-    }
-  } by {
-    ratio_from_error(x, computed)
-  }
-
-  Interval.whole(1).add(relative.range(), digits)
-}
-
-// Returns the smaller of `relative` and the relative error that follows from `absolute`.
-fn tighter_relative(take relative: Terms?, absolute: Terms, exact: Interval) -> Terms? {
-  claim if succeeds and result is some(tighter) {
-    every noise: Unknowns, error: Real, x: Real {
-      if exact.holds(x)
-          and absolute.hold(noise, error)
-          and (if old relative is some(given) { given.hold(noise, error.div(x)) } else { true }) {
-        tighter.hold(noise, error.div(x))
-      }
-    }
-  }
-
-  claim if succeeds { (result is none) == exact.holds(whole(0)) }
-
-  if exact.has_zero() { return none }
-  implied = as_part_of(exact, absolute.total)
-  if relative is some(terms) and terms.total.is_at_most(implied) {
-    relative
-  } else {
-    absolute.over(exact)
   }
 }
 
@@ -863,7 +646,8 @@ fn Trace.ratio(self, step: Size) -> Interval {
   }
 
   relative = @relative[step] else panic("the step's true value isn't zero")
-  @computed.ranges[step].div(@exact[step], term_digits).intersect(ratio_of(relative, term_digits))
+  @computed.ranges[step].div(@exact[step], term_digits)
+    .intersect(step_errors.ratio_of(relative, term_digits))
 }
 
 // Returns an operand's error over `sum`, which is the true value of that operand plus `other`.

@@ -2,31 +2,6 @@
 // starts with `my` is the calculator's value, and the same name without it is the true one.
 part of errors
 
-spec fn holds_relative(relative: Terms, noise: Unknowns, x: Real, my_x: Real) -> Bool {
-  x != whole(0) and relative.hold(noise, my_x.sub(x).div(x))
-}
-
-spec fn holds_with_one_more(errors: Terms, noise: Unknowns, error: Real) -> Bool {
-  any next: Real { errors.hold(extended(noise, next), error) }
-}
-
-spec fn StepErrors.describe(self, noise: Unknowns, x: Real, my_x: Real) -> Bool {
-  @exact.holds(x)
-    and @absolute.hold(noise, my_x.sub(x))
-    and if @relative is some(relative) { holds_relative(relative, noise, x, my_x) } else { true }
-}
-
-// A rounding adds two unknowns, one for each way to measure it.
-spec fn StepErrors.describe_with_more(self, noise: Unknowns, x: Real, my_x: Real) -> Bool {
-  any more: Unknowns {
-    extends(more, noise) and more.values.size == noise.values.size + 2 and @describe(more, x, my_x)
-  }
-}
-
-spec fn is_rounding(answer: Interval, change: Change, x: Real, rounded: Real) -> Bool {
-  answer.holds(x) and change.allows(x, rounded)
-}
-
 // Whether the trace is right about one step of a run.
 spec fn Trace.knows(self, run: Run, noise: Unknowns, step: Int) -> Bool {
   0 <= step
@@ -64,14 +39,6 @@ spec fn Trace.is_ready(self, run: Run, noise: Unknowns, at: Int, operation: Oper
     }
 }
 
-inline spec fn StepErrors.is_complete(self) -> Bool {
-  (@relative is none) == @exact.holds(whole(0))
-}
-
-spec fn StepErrors.is_complete_at(self, exact: [Interval], at: Int) -> Bool {
-  0 <= at and at < exact.size and identical(@exact, exact[at]) and @is_complete()
-}
-
 spec fn TracedStep.is_complete(self, exact: [Interval], at: Int) -> Bool {
   if @errors is some(errors) { errors.is_complete_at(exact, at) } else { true }
 }
@@ -106,28 +73,6 @@ inline spec fn is_run_in(
 spec fn is_harmless(operation: Operation, run: Run, machine: Machine, at: Int) -> Bool {
   not divides_by_zero(operation, run.computed)
     and not (meaning.is_rounded(operation) and machine.overflows(item(run.computed, at)))
-}
-
-inline spec fn is_next(more: Unknowns, noise: Unknowns) -> Bool {
-  extends(more, noise) and more.values.size == noise.values.size + 3
-}
-
-// The noise after a step that has none of its own.
-spec fn padded(noise: Unknowns) -> Unknowns {
-  opaque
-
-  claim is_next(result, noise)
-
-  extended(extended(extended(noise, whole(0)), whole(0)), whole(0))
-}
-
-spec fn StepErrors.describe_next(self, noise: Unknowns, x: Real, my_x: Real) -> Bool {
-  any more: Unknowns { is_next(more, noise) and @describe(more, x, my_x) }
-}
-
-proof fn rounding_ends_step(errors: StepErrors, noise: Unknowns, next: Real, x: Real, my_x: Real) {
-  require errors.describe_with_more(extended(noise, next), x, my_x)
-  claim errors.describe_next(noise, x, my_x)
 }
 
 spec fn TracedStep.describes(self, run: Run, noise: Unknowns, at: Int) -> Bool {
@@ -368,23 +313,6 @@ proof fn step_is_recorded(
   unfold after.is_right(run, more, at + 1)
 }
 
-proof fn totals_cover(errors: StepErrors, run: Run, noise: Unknowns) {
-  require errors.describe(noise, run.true_result(), item(run.computed, run.computed.size - 1))
-  claim errors.cover(run)
-
-  terms.within_total(errors.absolute, noise, run.error())
-}
-
-proof fn rounding_rule(part: Real, x: Real, my_x: Real, rounded: Real) {
-  require rounded.sub(my_x).is_within(part.mul(my_x.abs()))
-  claim rounded.sub(x).div(x)
-    == my_x.sub(x).div(x).add(rounded.sub(my_x).div(my_x).mul(my_x.div(x)))
-
-  real.ratios_chain(rounded.sub(my_x), my_x, x)
-  real.distribute(rounded.sub(my_x), my_x.sub(x), x.inverse())
-  real.differences_chain(rounded, my_x, x)
-}
-
 proof fn sum_rule(x: Real, my_x: Real, y: Real, my_y: Real) {
   claim my_x.add(my_y).sub(x.add(y)) == my_x.sub(x).add(my_y.sub(y))
   claim my_x.sub(my_y).sub(x.sub(y)) == my_y.sub(y).neg().add(my_x.sub(x))
@@ -497,16 +425,6 @@ proof fn any_root_rule(x: Real, my_x: Real, limit: Real, root: Real) {
   real.within_by_size(x.sqrt(), root)
 }
 
-proof fn ratio_from_error(x: Real, my_x: Real) {
-  require x != whole(0)
-  claim my_x.sub(x).div(x) == my_x.div(x).sub(whole(1))
-  claim whole(1).add(my_x.sub(x).div(x)) == my_x.div(x)
-
-  real.inverse_inverts(x)
-  real.distribute(my_x, x.neg(), x.inverse())
-  real.sub_undoes_add(my_x.div(x), whole(1))
-}
-
 proof fn relative_neg_rule(x: Real, my_x: Real) {
   require x != whole(0)
   claim my_x.neg().sub(x.neg()).div(x.neg()) == my_x.sub(x).div(x)
@@ -520,8 +438,8 @@ proof fn relative_abs_rule(x: Real, my_x: Real) {
   claim my_x.abs().sub(x.abs()).div(x.abs()) == my_x.div(x).abs().sub(whole(1))
 
   real.abs_is_size(x)
-  ratio_from_error(x, my_x)
-  ratio_from_error(x.abs(), my_x.abs())
+  step_errors.ratio_from_error(x, my_x)
+  step_errors.ratio_from_error(x.abs(), my_x.abs())
   real.div_undoes_mul(my_x, x)
   real.abs_of_product(my_x.div(x), x)
   real.div_undoes_mul(my_x.div(x).abs(), x.abs())
@@ -535,8 +453,8 @@ proof fn relative_root_rule(x: Real, my_x: Real) {
   root = my_x.div(x).sqrt()
   real.root_of_quotient(my_x, x)
   real.sqrt_is_root(my_x.div(x))
-  ratio_from_error(x, my_x)
-  ratio_from_error(x.sqrt(), my_x.sqrt())
+  step_errors.ratio_from_error(x, my_x)
+  step_errors.ratio_from_error(x.sqrt(), my_x.sqrt())
   real.difference_of_squares(root, whole(1))
   real.add_to_both(whole(0), root, whole(1))
   real.div_undoes_mul(root.sub(whole(1)), root.add(whole(1)))
@@ -569,9 +487,9 @@ proof fn relative_product_rule(x: Real, my_x: Real, y: Real, my_y: Real) {
 
   real.inverse_of_product(x, y)
   real.regroup_product(my_x, my_y, x.inverse(), y.inverse())
-  ratio_from_error(x, my_x)
-  ratio_from_error(y, my_y)
-  ratio_from_error(x.mul(y), my_x.mul(my_y))
+  step_errors.ratio_from_error(x, my_x)
+  step_errors.ratio_from_error(y, my_y)
+  step_errors.ratio_from_error(x.mul(y), my_x.mul(my_y))
   product_rule(whole(1), my_x.div(x), whole(1), my_y.div(y))
 }
 
