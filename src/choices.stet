@@ -3,7 +3,7 @@
 // A comparison's value is 1 or 0, so its error is 1 or -1 if the calculator decides it the other
 // way. A choice has the error of the arm that the calculator takes, plus its comparison's error
 // times the gap between the arms' true values.
-part of errors
+part of trace
 
 // `plain` is the range that the comparison has by the calculator's ranges of its sides.
 fn Trace.compared(self, at: Size, comparison: Comparison, plain: Interval) -> TracedStep {
@@ -253,63 +253,4 @@ fn worse(a: Terms, b: Terms) -> Terms {
   }
 
   if a.total.is_below(b.total) { b } else { a }
-}
-
-// Later steps may undo what the wrong arm did, as when a value is scaled and then scaled back.
-// Terms don't cancel that well, so then the result's two ranges give the better bound.
-fn Trace.after_slip(self, take errors: StepErrors) -> CaseErrors {
-  require @is_measured[@formula.steps.size - 1]
-
-  claim if succeeds and (old errors).is_complete() { result.of_result.is_complete() }
-  claim if succeeds {
-    every run: Run, noise: Unknowns {
-      if @is_right(run, noise, @formula.steps.size) and (old errors).cover(run) {
-        result.of_result.cover(run)
-      }
-    }
-  }
-
-  slip = @first_slip() else return @as_traced(errors)
-  end = @formula.steps.size
-  direct = errors_between(end, errors.exact, @computed.ranges[end - 1])
-  prove every run: Run, noise: Unknowns {
-    if @is_right(run, noise, end) and errors.cover(run) { direct.cover(run) }
-  } by {
-    flows_hold(self, run, noise, end)
-    prove @has_run(run, end - 1)
-    prove direct.describe_next(noise, run.true_result(), run.computed[end - 1])
-    prove every more: Unknowns {
-      if direct.describe(more, run.true_result(), run.computed[end - 1]) { direct.cover(run) }
-    } by {
-      step_errors.totals_cover(direct, run, more)
-    }
-  }
-
-  twice = direct.absolute.total.mul(Number(2), term_digits, :ceiling)
-  if errors.absolute.total.is_at_most(twice) { return @as_traced(errors) }
-  stand_in = StandIn {
-    source: Source { step: end, kind: :absolute },
-    terms: Terms.single(Source { step: slip, kind: :absolute }, Number(1)),
-  }
-
-  CaseErrors { of_result: direct, underflows: @underflows, stand_ins: [stand_in] }
-}
-
-fn Trace.as_traced(self, take errors: StepErrors) -> CaseErrors {
-  CaseErrors { of_result: errors, underflows: @underflows, stand_ins: @stand_ins }
-}
-
-// Returns the first comparison that the calculator decides the other way throughout this case.
-fn Trace.first_slip(self) -> Size? {
-  if not @formula.has_branch() { return none }
-  for at, may_run in @flow().may_run() {
-    if may_run
-        and @formula.steps[at].operation is :compare(_)
-        and @is_measured[at]
-        and @exact[at].is_apart_from(@computed.ranges[at]) {
-      return at
-    }
-  }
-
-  none
 }

@@ -8,7 +8,12 @@ import ./samples { formula_of }
 fn absolute_error(lines: Str) -> Text {
   formula = formula_of(lines)
   machine = Machine { precision: 4, rounding: :half_even }
-  cases = errors_over(formula, ranges.whole_box(formula), machine, 30) catch Obstacle(obstacle) {
+  cases = errors_over(
+    formula,
+    ranges.whole_box(formula),
+    machine,
+    30,
+  ) catch ranges.Obstacle(obstacle) {
     return "{obstacle.world} {obstacle.hazard} in {formula.steps[obstacle.step].text}"
   }
 
@@ -190,7 +195,7 @@ test "those routines often overflow, and often get bounds in spite of an underfl
   for _ in 0..200 {
     parsed = routine.parse(model.cramped_case(edit rng).text())
     box = ranges.whole_box(parsed.formula)
-    cases = errors_over(parsed.formula, box, parsed.machine, 30) catch Obstacle(obstacle) {
+    cases = errors_over(parsed.formula, box, parsed.machine, 30) catch ranges.Obstacle(obstacle) {
       if obstacle.hazard == :overflow { overflowing += 1 }
       continue
     }

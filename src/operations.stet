@@ -2,7 +2,7 @@
 //
 // No step drops a higher-order term. Each rule is an identity between the true and the computed
 // values, which is then evaluated over their ranges.
-part of errors
+part of trace
 
 // Returns the errors that a step has from its operands, before its own rounding.
 fn Trace.carried(self, at: Size, operation: Operation, unrounded: Interval) -> StepErrors {

@@ -1,6 +1,6 @@
 // The algebra behind the rules that carry errors. A name that starts with `my` is the calculator's
 // value, and the same name without it is the true one.
-part of errors
+part of trace
 
 proof fn sum_rule(x: Real, my_x: Real, y: Real, my_y: Real) {
   claim my_x.add(my_y).sub(x.add(y)) == my_x.sub(x).add(my_y.sub(y))

@@ -1,6 +1,6 @@
 // What a trace knows of a run. A name that starts with `my` is the calculator's value, and the same
 // name without it is the true one.
-part of errors
+part of trace
 
 // Whether the trace is right about one step of a run.
 spec fn Trace.knows(self, run: Run, noise: Unknowns, step: Int) -> Bool {
@@ -60,7 +60,7 @@ spec fn Trace.is_for(self, formula: Formula, machine: Machine, count: Int) -> Bo
 }
 
 // Whether a run is in this case of the box.
-inline spec fn is_run_in(
+pub inline spec fn is_run_in(
   run: Run,
   box: [Interval],
   formula: Formula,
@@ -172,11 +172,11 @@ spec fn Trace.has_recorded(self, before: Trace, at: Int, errors: StepErrors?) ->
 }
 
 // Whether some noise makes the trace right about the first `count` steps of a run.
-spec fn Trace.explains(self, run: Run, count: Int) -> Bool {
+pub spec fn Trace.explains(self, run: Run, count: Int) -> Bool {
   any noise: Unknowns { @is_right(run, noise, count) }
 }
 
-spec fn Trace.is_right(self, run: Run, noise: Unknowns, count: Int) -> Bool {
+pub spec fn Trace.is_right(self, run: Run, noise: Unknowns, count: Int) -> Bool {
   opaque
 
   is_run_in(run, @box, @formula, @machine, @truth)
@@ -205,7 +205,7 @@ inline spec fn Trace.has_size(self, count: Int) -> Bool {
 }
 
 // What the trace remembers of a step even after it has forgotten its terms.
-spec fn Trace.has_run(self, run: Run, step: Int) -> Bool {
+pub spec fn Trace.has_run(self, run: Run, step: Int) -> Bool {
   0 <= step
     and step < @formula.steps.size
     and step < @is_exact.size
@@ -217,7 +217,7 @@ spec fn Trace.has_run(self, run: Run, step: Int) -> Bool {
     and (not @is_exact[step] or item(run.computed, step) == item(run.exact, step))
 }
 
-proof fn flows_hold(trace: Trace, run: Run, noise: Unknowns, count: Int) {
+pub proof fn flows_hold(trace: Trace, run: Run, noise: Unknowns, count: Int) {
   require trace.is_right(run, noise, count)
   claim boxes.holds(trace.box, run.inputs), trace.has_size(count), noise.values.size == 3 * count
   claim trace.computed.hold(run.computed), trace.truth.holds(trace.formula, run.exact)
