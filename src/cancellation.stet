@@ -4,7 +4,6 @@
 // is a diagnosis and not a bound: it reports the worst case that a search came across.
 import ./bounds { bound_error, error_in, proves }
 import ./boxes { InputBox, Spot }
-import ./errors { surveys }
 import ./formula { Formula, Input }
 import ./goal { Goal }
 import ./interval { Interval }
@@ -12,7 +11,7 @@ import ./machine { Machine }
 import ./number { Digits, Number, greater }
 import ./ranges { Obstacle, Truth }
 import ./search { Effort, Finding, Search }
-import ./survey { place_of }
+import ./survey { place_of, surveys }
 
 // `factor` is none if the operands cancel completely. `box` has a range for each of `inputs`.
 pub data Cancellation { step: Size, factor: Number?, inputs: List<Input>, box: InputBox }

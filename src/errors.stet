@@ -4,7 +4,7 @@ import ./formula { Formula }
 import ./interval { Interval }
 import ./machine { Machine }
 import ./math/real { Unknowns, whole }
-import ./meaning { Run, item, runs }
+import ./meaning { Run }
 import ./number { Digits, Number }
 import ./ranges { Truth }
 import ./step_errors { StepErrors, errors_between }
@@ -150,82 +150,4 @@ fn first_slip(trace: Trace) -> Size? {
   }
 
   none
-}
-
-// What may happen at each step, in one case of a box.
-pub data Survey {
-  truth: Truth,
-  truth_runs: List<Bool>,
-  calculator_runs: List<Bool>,
-  is_exact: List<Bool>,
-  underflows: List<Size>,
-}
-
-pub spec fn Survey.covers(self, formula: Formula, run: Run) -> Bool {
-  size = formula.steps.size
-  @truth_runs.size == size
-    and @calculator_runs.size == size
-    and @is_exact.size == size
-    and (every at in 0..size {
-      if runs(formula, run.exact, at) { @truth_runs[at] }
-    })
-    and (every at in 0..size {
-      if runs(formula, run.computed, at) { @calculator_runs[at] }
-    })
-    and every at in 0..size {
-      if @is_exact[at] { item(run.computed, at) == item(run.exact, at) }
-    }
-}
-
-// No hazard prevents these, in a formula that has a branch.
-pub fn surveys(
-  formula: Formula,
-  box: [Interval],
-  machine: Machine,
-  digits: Digits,
-) -> List<Survey> {
-  claim if succeeds {
-    every run: Run {
-      if boxes.holds(box, run.inputs) and run.follows(formula, machine) {
-        any case in result { case.covers(formula, run) }
-      }
-    }
-  }
-
-  truths = ranges.truths(formula, box, digits)
-  var cases = List<Survey>()
-  for at, truth in truths {
-    invariant every run: Run, done: Size {
-      if done < at and is_run_in(run, box, formula, machine, truths[done]) {
-        any case in cases { case.covers(formula, run) }
-      }
-    }
-
-    more = traces(formula, box, machine, digits, truth).map(trace => survey_of(trace))
-    prove every run: Run {
-      if is_run_in(run, box, formula, machine, truth) {
-        any case in more { case.covers(formula, run) }
-      }
-    }
-
-    cases.append(more)
-  }
-
-  cases
-}
-
-fn survey_of(trace: Trace) -> Survey {
-  claim every run: Run, noise: Unknowns {
-    if trace.is_right(run, noise, trace.formula.steps.size) { result.covers(trace.formula, run) }
-  } by {
-    flows_hold(trace, run, noise, trace.formula.steps.size)
-  }
-
-  Survey {
-    truth: trace.truth,
-    truth_runs: trace.truth.flow(trace.formula).may_run(),
-    calculator_runs: trace.flow().may_run(),
-    is_exact: trace.is_exact,
-    underflows: trace.underflows,
-  }
 }

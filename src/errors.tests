@@ -1,19 +1,15 @@
 import random
 import ./model { fraction }
-import ./routine
 import ./notation
+import ./ranges { Obstacle }
+import ./routine
 import ./samples { formula_of }
 
 // Describes the absolute error at 4 digits, with what each step adds to it in each case.
 fn absolute_error(lines: Str) -> Text {
   formula = formula_of(lines)
   machine = Machine { precision: 4, rounding: :half_even }
-  cases = errors_over(
-    formula,
-    ranges.whole_box(formula),
-    machine,
-    30,
-  ) catch ranges.Obstacle(obstacle) {
+  cases = errors_over(formula, ranges.whole_box(formula), machine, 30) catch Obstacle(obstacle) {
     return "{obstacle.world} {obstacle.hazard} in {formula.steps[obstacle.step].text}"
   }
 
@@ -195,7 +191,7 @@ test "those routines often overflow, and often get bounds in spite of an underfl
   for _ in 0..200 {
     parsed = routine.parse(model.cramped_case(edit rng).text())
     box = ranges.whole_box(parsed.formula)
-    cases = errors_over(parsed.formula, box, parsed.machine, 30) catch ranges.Obstacle(obstacle) {
+    cases = errors_over(parsed.formula, box, parsed.machine, 30) catch Obstacle(obstacle) {
       if obstacle.hazard == :overflow { overflowing += 1 }
       continue
     }

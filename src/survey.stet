@@ -1,12 +1,14 @@
-// Searches a box for inputs at which something may happen at a step, as a hazard is searched for.
+// Surveys what may happen at each step in a box, and searches for the inputs at which it does.
 import ./boxes { InputBox }
-import ./errors { Survey, surveys }
 import ./formula { Formula }
+import ./interval { Interval }
 import ./machine { Machine }
-import ./meaning { Run, never_slips }
+import ./math/real { Unknowns }
+import ./meaning { Run, item, never_slips, runs }
 import ./number { Digits, Number }
-import ./ranges { Obstacle }
+import ./ranges { Obstacle, Truth }
 import ./search { Effort }
+import ./trace { Trace, flows_hold, is_run_in, traces }
 
 // A slip is when the truth and the calculator both reach a comparison, and decide it differently.
 pub data Slip { step: Size, box: InputBox }
@@ -102,5 +104,83 @@ fn may_happen(event: Event, step: Size, formula: Formula, survey: Survey) -> Boo
     :inexact_operand => (in_truth or on_calculator)
       and formula.steps[step].operation.operands().any(operand => not survey.is_exact[operand])
     :underflow => on_calculator and survey.underflows.has(step)
+  }
+}
+
+// What may happen at each step, in one case of a box.
+pub data Survey {
+  truth: Truth,
+  truth_runs: List<Bool>,
+  calculator_runs: List<Bool>,
+  is_exact: List<Bool>,
+  underflows: List<Size>,
+}
+
+pub spec fn Survey.covers(self, formula: Formula, run: Run) -> Bool {
+  size = formula.steps.size
+  @truth_runs.size == size
+    and @calculator_runs.size == size
+    and @is_exact.size == size
+    and (every at in 0..size {
+      if runs(formula, run.exact, at) { @truth_runs[at] }
+    })
+    and (every at in 0..size {
+      if runs(formula, run.computed, at) { @calculator_runs[at] }
+    })
+    and every at in 0..size {
+      if @is_exact[at] { item(run.computed, at) == item(run.exact, at) }
+    }
+}
+
+// No hazard prevents these, in a formula that has a branch.
+pub fn surveys(
+  formula: Formula,
+  box: [Interval],
+  machine: Machine,
+  digits: Digits,
+) -> List<Survey> {
+  claim if succeeds {
+    every run: Run {
+      if boxes.holds(box, run.inputs) and run.follows(formula, machine) {
+        any case in result { case.covers(formula, run) }
+      }
+    }
+  }
+
+  truths = ranges.truths(formula, box, digits)
+  var cases = List<Survey>()
+  for at, truth in truths {
+    invariant every run: Run, done: Size {
+      if done < at and is_run_in(run, box, formula, machine, truths[done]) {
+        any case in cases { case.covers(formula, run) }
+      }
+    }
+
+    more = traces(formula, box, machine, digits, truth).map(trace => survey_of(trace))
+    prove every run: Run {
+      if is_run_in(run, box, formula, machine, truth) {
+        any case in more { case.covers(formula, run) }
+      }
+    }
+
+    cases.append(more)
+  }
+
+  cases
+}
+
+fn survey_of(trace: Trace) -> Survey {
+  claim every run: Run, noise: Unknowns {
+    if trace.is_right(run, noise, trace.formula.steps.size) { result.covers(trace.formula, run) }
+  } by {
+    flows_hold(trace, run, noise, trace.formula.steps.size)
+  }
+
+  Survey {
+    truth: trace.truth,
+    truth_runs: trace.truth.flow(trace.formula).may_run(),
+    calculator_runs: trace.flow().may_run(),
+    is_exact: trace.is_exact,
+    underflows: trace.underflows,
   }
 }
