@@ -1,5 +1,5 @@
 // Everything that the report says about a routine.
-import ./bounds { Bounds, Case, bound_both, proves, worst_case }
+import ./bounds { Bound, Bounds, Case, bound_both, worst_case }
 import ./boxes { InputBox }
 import ./cancellation { Cancellation, cancellations }
 import ./formula { Formula }
@@ -11,10 +11,9 @@ import ./meaning { Run, is_bound, is_range }
 import ./number { Number }
 import ./ranges { Obstacle }
 import ./routine { Routine }
-import ./search { Effort, Finding, Search }
+import ./search { Effort, Search }
 import ./survey { Slip, place_of, slips }
 import ./sweep { Sweep, sweep }
-import ./terms { term_digits }
 
 // How much one step's rounding adds to a bound.
 pub data Share { step: Size, size: Number, may_underflow: Bool }
@@ -24,8 +23,7 @@ pub data Breakdown { measure: Measure, box: InputBox, total: Number, shares: Lis
 
 pub data Analysis {
   range: Interval?,  // of the true result
-  absolute: Search,
-  relative: Search,
+  bounds: Bounds,
   meets_goal: Bool,
   sweep: Sweep,
   breakdown: Breakdown? = none,
@@ -36,11 +34,11 @@ pub data Analysis {
 // `highest` is the highest precision to test.
 pub fn analyze(routine: Routine, highest: Precision, effort: Effort) -> Analysis {
   // Each bound holds over the routine's whole ranges, at its own precision and rounding.
-  claim if succeeds and result.absolute.worst.outcome is :bounded(bound) {
+  claim if succeeds and result.bounds.absolute.outcome is :bounded(bound) {
     is_bound(routine.formula, routine.machine, :absolute, bound.real())
   }
 
-  claim if succeeds and result.relative.worst.outcome is :bounded(bound) {
+  claim if succeeds and result.bounds.relative.outcome is :bounded(bound) {
     is_bound(routine.formula, routine.machine, :relative, bound.real())
   }
 
@@ -65,38 +63,41 @@ pub fn analyze(routine: Routine, highest: Precision, effort: Effort) -> Analysis
   // Precisions only go untested if the formula may have no true result, or for want of boxes. And
   // then the report says if more boxes might help.
   claim if succeeds and result.sweep.lowest is :untested {
-    result.sweep.ran_out_of_boxes or result.range is none and not result.absolute.ran_out_of_boxes
+    result.sweep.ran_out_of_boxes
+      or result.range is none and not result.bounds.absolute.search.ran_out_of_boxes
   }
 
   // The verdict follows from the bound that's reported beside it.
   claim if succeeds {
-    reported = if routine.goal.measure() == :absolute { result.absolute } else { result.relative }
-    result.meets_goal == (reported.worst.outcome is :bounded(bound) and routine.goal.allows(bound))
+    reported = if routine.goal.measure() == :absolute {
+      result.bounds.absolute
+    } else {
+      result.bounds.relative
+    }
+
+    result.meets_goal == (reported.outcome is :bounded(bound) and routine.goal.allows(bound))
   }
 
   Routine { formula, machine, goal, .. } = routine
   range = result_range(formula, effort) catch Undefined { search } {
     return Analysis {
       range: none,
-      absolute: search,
-      relative: search,
+      bounds: Bounds { absolute: Bound(search, :absolute), relative: Bound(search, :relative) },
       meets_goal: false,
       sweep: Sweep { lowest: :untested, ran_out_of_boxes: search.ran_out_of_boxes },
     }
   }
 
   found = bound_both(formula, machine, goal, range, effort)
-  Bounds { absolute, relative, .. } = found
-  for_goal = if goal.measure() == :absolute { absolute } else { relative }
-  lists_slips = formula.has_branch() and absolute.worst.outcome is :bounded(_)
+  for_goal = found.of(goal.measure())
+  lists_slips = formula.has_branch() and found.absolute.outcome is :bounded(_)
   Analysis {
     range,
-    absolute,
-    relative,
-    meets_goal: proves(for_goal, goal),
+    bounds: found,
+    meets_goal: for_goal.proves(goal),
     sweep: sweep(routine, range, for_goal, highest, effort),
-    breakdown: breakdown_of(found, routine, goal.measure(), range, effort)
-      else breakdown_of(found, routine, :absolute, range, effort),
+    breakdown: breakdown_of(found, routine, goal.measure(), effort)
+      else breakdown_of(found, routine, :absolute, effort),
     cancellations: cancellations(formula, machine, effort),
     slips: if lists_slips { slips(formula, machine, effort) } else { none },
   }
@@ -160,43 +161,29 @@ fn upper_bound_in(box: InputBox, formula: Formula, effort: Effort, end: End) -> 
   if end == :low { range.neg().high } else { range.high }
 }
 
-fn breakdown_of(
-  found: Bounds,
-  routine: Routine,
-  measure: Measure,
-  range: Interval,
-  effort: Effort,
-) -> Breakdown? {
-  Finding { box, outcome } = if measure == :absolute {
-    found.absolute.worst
-  } else {
-    found.relative.worst
-  }
-
+fn breakdown_of(found: Bounds, routine: Routine, measure: Measure, effort: Effort) -> Breakdown? {
+  Bound { outcome, box, basis, .. } = found.of(measure)
   :bounded(total) = outcome else return none
-  if measure == :absolute and found.is_scaled {
-    var shares = (try breakdown_of(found, routine, :relative, range, effort)).shares
-    for edit share in shares {
-      share.size = share.size.mul(range.magnitude(), term_digits, :ceiling)
-    }
+  shares = shares_in(box, routine, basis.measure(), effort)
+    .map(share => Share { ..share, size: basis.convert(share.size) })
+  Breakdown { measure, box, total, shares }
+}
 
-    return Breakdown { measure, box, total, shares }
-  }
-
-  Case { errors, terms } = worst_case(
-    box, routine.formula, routine.machine, measure, effort,
-  ) catch Obstacle(_) {
+// Returns them with the largest first, for a box that has a bound.
+fn shares_in(box: InputBox, routine: Routine, measure: Measure, effort: Effort) -> List<Share> {
+  Routine { formula, machine, .. } = routine
+  Case { errors, terms } = worst_case(box, formula, machine, measure, effort) catch Obstacle(_) {
     panic("the search found a bound for this box")
   }
 
   // The box may reach past the inputs for which an arm runs.
-  always_runs = routine.formula.always_runs()
+  always_runs = formula.always_runs()
   underflows = errors.underflows.filter(
     step => always_runs[step]
-      or place_of(:underflow, step, box, routine.formula, routine.machine, effort) is not none
+      or place_of(:underflow, step, box, formula, machine, effort) is not none
   )
   var shares = terms.by_step(errors.stand_ins)
     .map((step, size) => Share { step, size, may_underflow: underflows.has(step) })
   shares.sort_with((a, b) => b.size.is_below(a.size))
-  Breakdown { measure, box, total, shares }
+  shares
 }

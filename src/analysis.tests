@@ -6,8 +6,8 @@ const effort = Effort { digits: 30, max_boxes: 200 }
 
 fn routine_of(lines: Str) -> Routine { routine.parse(lines.replace(";", "\n")) }
 
-fn bound_of(search: Search) -> Text {
-  match search.worst.outcome {
+fn bound_of(found: Bound) -> Text {
+  match found.outcome {
     :bounded(bound) => notation.write_bound(bound)
     :blocked(obstacle) => "{obstacle.world} {obstacle.hazard}"
   }
@@ -25,8 +25,8 @@ test "a zero anywhere in the range leaves only an absolute bound" {
   formula = each("x", "x - 1", "3 * x - 1", "x * x - 0.5", "(3 * x - 1) * (3 * x - 1)", "x - x")
   found =
     analyze(routine_of("precision 10; goal 1 digit; input x in [0, 1]; y = {formula}"), 1, effort)
-  expect bound_of(found.relative) == "exact zero_result"
-  expect found.absolute.worst.outcome.is_within(Number(1, -7))
+  expect bound_of(found.bounds.relative) == "exact zero_result"
+  expect found.bounds.absolute.outcome.is_within(Number(1, -7))
   expect not found.meets_goal and found.breakdown?.measure == :absolute
 }
 
@@ -52,14 +52,14 @@ fn is_about_at_most(a: model.Fraction, b: model.Fraction) -> Bool {
 
 // Holds the figures of an analysis against each other.
 fn expect_agreement(found: Analysis) {
-  if found.relative.worst.outcome is :bounded(part) and found.range is some(range) {
-    :bounded(bound) = found.absolute.worst.outcome else panic("there's only a relative bound")
+  if found.bounds.relative.outcome is :bounded(part) and found.range is some(range) {
+    :bounded(bound) = found.bounds.absolute.outcome else panic("there's only a relative bound")
     expect is_about_at_most(fraction(bound), fraction(part).mul(fraction(range.magnitude())))
   }
 
   Breakdown { measure, total, shares, .. } = found.breakdown else return
-  reported = if measure == :absolute { found.absolute } else { found.relative }
-  expect reported.worst.outcome == :bounded(total)
+  reported = if measure == :absolute { found.bounds.absolute } else { found.bounds.relative }
+  expect reported.outcome == :bounded(total)
   var sum = fraction(Number(0))
   for share in shares { sum = sum.add(fraction(share.size)) }
   expect is_about_at_most(sum, fraction(total)) and is_about_at_most(fraction(total), sum)
@@ -78,7 +78,7 @@ test "a report's figures agree, and its lowest precision has the same bound by i
   expect_agreement(found)
   :found(precision, bound) = found.sweep.lowest else return
   lowest = model.Case { ..case, precision }
-  expect analyze_roughly(lowest).absolute.worst.outcome == :bounded(bound)
+  expect analyze_roughly(lowest).bounds.absolute.outcome == :bounded(bound)
   for _ in 0..10 { expect_within(lowest.run(edit rng), :absolute, bound) }
   if precision > 1 {
     expect not analyze_roughly(model.Case { ..case, precision: precision - 1 }).meets_goal
@@ -90,21 +90,21 @@ fn check_case(case: model.Case, edit rng: random.Rng) -> Bool {
   found = analyze(routine.parse(case.text()), 5, Effort { digits: 30, max_boxes: 6 })
   expect_agreement(found)
   if case.span() is some(span) {
-    expect found.range is not none and found.absolute.worst.outcome is :bounded(_)
-    expect span.has_zero() or found.relative.worst.outcome is :bounded(_)
+    expect found.range is not none and found.bounds.absolute.outcome is :bounded(_)
+    expect span.has_zero() or found.bounds.relative.outcome is :bounded(_)
   }
 
   for _ in 0..10 {
     run = case.run(edit rng)
     if found.range is some(range) { expect run.exact?.is_in(range) == true }
-    if found.absolute.worst.outcome is :bounded(bound) { expect_within(run, :absolute, bound) }
-    if found.relative.worst.outcome is :bounded(bound) { expect_within(run, :relative, bound) }
+    if found.bounds.absolute.outcome is :bounded(bound) { expect_within(run, :absolute, bound) }
+    if found.bounds.relative.outcome is :bounded(bound) { expect_within(run, :relative, bound) }
     if found.sweep.lowest is :found(precision, bound) {
       expect_within(model.Case { ..case, precision }.run(edit rng), :relative, bound)
     }
   }
 
-  found.absolute.worst.outcome is :bounded(_)
+  found.bounds.absolute.outcome is :bounded(_)
 }
 
 test "no run of a random routine is outside what's reported" (seed: u32) {
@@ -159,7 +159,8 @@ test "a search settles when the bound is worst along an edge where a value gains
   inputs = "input b in [100, 101] digits 10; input c in [1, 9] digits 10"
   parsed = routine_of("precision 14; goal 10 digits; {inputs}; y = 1 / (sqrt(b * b - c) + b)")
   found = analyze(parsed, 1, Effort { digits: 30, max_boxes: 100 })
-  expect not found.absolute.ran_out_of_boxes and not found.relative.ran_out_of_boxes
+  expect not found.bounds.absolute.search.ran_out_of_boxes
+    and not found.bounds.relative.search.ran_out_of_boxes
 }
 
 test "the true result's range is tight, even where the error bounds needed no cuts" {
@@ -178,8 +179,8 @@ test "a hazard in the formula itself isn't blamed on rounding" {
     1,
     effort,
   )
-  expect bound_of(found.absolute) == "exact zero_divisor"
-  expect bound_of(found.relative) == "exact zero_divisor"
+  expect bound_of(found.bounds.absolute) == "exact zero_divisor"
+  expect bound_of(found.bounds.relative) == "exact zero_divisor"
 }
 
 test "a wrong arm does no harm if a later step undoes it" {

@@ -10,21 +10,59 @@ import ./math/real
 import ./meaning { Run, is_bound, is_range }
 import ./number { Number, OutOfRange }
 import ./ranges
-import ./search { Effort, Finding, Search }
+import ./search { Effort, Outcome, Search }
 import ./step_errors { StepErrors }
 import ./terms { Terms, term_digits }
 
-pub fn proves(search: Search, goal: Goal) -> Bool {
-  claim result == (search.worst.outcome is :bounded(bound) and goal.allows(bound))
+// Where a bound comes from. It's mostly the search for its own measure. But an absolute bound is
+// capped by the relative one times the result's largest size.
+pub type Basis = searched(Measure) | relative_times(size: Number)
 
-  search.worst.outcome.is_within(goal.limit())
+// The measure of the terms that make up the bound.
+pub fn Basis.measure(self) -> Measure {
+  match self {
+    :searched(measure) => measure
+    :relative_times(_) => :relative
+  }
 }
 
-// `is_scaled` says that the absolute bound is the relative one times the result's largest size.
-pub data Bounds { absolute: Search, relative: Search, is_scaled: Bool = false }
+// Returns what some or all of those terms add to the bound, given their own total.
+pub fn Basis.convert(self, total: Number) -> Number {
+  match self {
+    :searched(_) => total
+    :relative_times(size) => total.mul(size, term_digits, :ceiling)
+  }
+}
 
-// `range` is that of the true result. Over wide ranges, the search for an absolute bound may stay
-// far above what the relative bound implies.
+// A bound on one measure of the error, or what prevents one.
+pub data Bound {
+  outcome: Outcome,
+  box: InputBox,  // where it's worst
+  basis: Basis,
+  search: Search,  // for the bound's own measure, even if the cap did better
+}
+
+// Returns the bound that a search for this measure found.
+pub fn Bound.new(take search: Search, measure: Measure) -> Bound {
+  Bound { outcome: search.worst.outcome, box: search.worst.box, basis: :searched(measure), search }
+}
+
+pub fn Bound.proves(self, goal: Goal) -> Bool {
+  claim result == (@outcome is :bounded(bound) and goal.allows(bound))
+
+  @outcome.is_within(goal.limit())
+}
+
+pub data Bounds { absolute: Bound, relative: Bound }
+
+pub fn Bounds.of(self, measure: Measure) -> read Bound {
+  match measure {
+    :absolute => @absolute
+    :relative => @relative
+  }
+}
+
+// `range` is that of the true result.
 pub fn bound_both(
   formula: Formula,
   machine: Machine,
@@ -32,13 +70,13 @@ pub fn bound_both(
   range: Interval,
   effort: Effort,
 ) -> Bounds {
-  claim if succeeds and result.relative.worst.outcome is :bounded(bound) {
+  claim if succeeds and result.relative.outcome is :bounded(bound) {
     is_bound(formula, machine, :relative, bound.real())
   }
 
   claim if succeeds
       and is_range(formula, range.low.real(), range.high.real())
-      and result.absolute.worst.outcome is :bounded(bound) {
+      and result.absolute.outcome is :bounded(bound) {
     is_bound(formula, machine, :absolute, bound.real())
   }
 
@@ -46,34 +84,46 @@ pub fn bound_both(
     () => bound_error(formula, machine, :absolute, goal, effort),
     () => bound_error(formula, machine, :relative, goal, effort),
   )
-  if relative.worst.outcome is :bounded(part)
-      and scaled(part, range) is some(bound)
-      and not absolute.worst.outcome.is_within(bound) {
-    worst = Finding { box: relative.worst.box, outcome: :bounded(bound) }
-    return Bounds { absolute: Search { ..absolute, worst }, relative, is_scaled: true }
-  }
-
-  Bounds { absolute, relative }
+  Bounds { absolute: capped(absolute, relative, range), relative }
 }
 
-// Returns the most that `part` of a value in the range can be, unless that's beyond a Number.
-fn scaled(part: Number, range: Interval) -> Number? {
-  claim if result is some(bound) {
-    every run: Run {
-      if range.holds(run.true_result()) and run.is_within(:relative, part.real()) {
-        run.is_within(:absolute, bound.real())
-      }
+// Over wide ranges, the search for an absolute bound may stay far above what the relative bound
+// implies. `range` is that of the true result.
+fn capped(take absolute: Bound, relative: Bound, range: Interval) -> Bound {
+  claim every run: Run {
+    if range.holds(run.true_result())
+        and (old absolute).holds(run, :absolute)
+        and relative.holds(run, :relative) {
+      result.holds(run, :absolute)
+    }
+  }
+
+  claim if result.outcome is :bounded(_) {
+    (old absolute).outcome is :bounded(_) or relative.outcome is :bounded(_)
+  }
+
+  :bounded(part) = relative.outcome else return absolute
+  basis = Basis.relative_times(range.magnitude())
+  cap = basis.convert(part) catch OutOfRange {} { return absolute }
+  if absolute.outcome.is_within(cap) { return absolute }
+  prove every run: Run {
+    if range.holds(run.true_result()) and run.is_within(:relative, part.real()) {
+      run.is_within(:absolute, cap.real())
     }
   } by {
     (error, x, size) = (run.error(), run.true_result(), range.magnitude())
-    number.compare_with_product(result else part, part, size)
+    number.compare_with_product(cap, part, size)
     real.within_by_size(error.div(x), part.real())
     real.product_is_within(error.div(x), part.real(), x, size.real())
     real.div_undoes_mul(error, x)
     real.within_by_size(error, part.real().mul(size.real()))
   }
 
-  part.mul(range.magnitude(), term_digits, :ceiling) catch OutOfRange {} { return none }
+  Bound { outcome: :bounded(cap), box: relative.box, basis, search: absolute.search }
+}
+
+spec fn Bound.holds(self, run: Run, measure: Measure) -> Bool {
+  if @outcome is :bounded(bound) { run.is_within(measure, bound.real()) } else { true }
 }
 
 // Returns the goal's kind of bound, as `bound_both` would.
@@ -83,17 +133,17 @@ pub fn bound_for_goal(
   goal: Goal,
   range: Interval,
   effort: Effort,
-) -> Search {
+) -> Bound {
   claim if succeeds
       and is_range(formula, range.low.real(), range.high.real())
-      and result.worst.outcome is :bounded(bound) {
+      and result.outcome is :bounded(bound) {
     is_bound(formula, machine, goal.measure(), bound.real())
   }
 
-  match goal.measure() {
-    :absolute => bound_both(formula, machine, goal, range, effort).absolute
-    :relative => bound_error(formula, machine, :relative, goal, effort)
-  }
+  // Nothing caps a relative bound, so it doesn't need the other search.
+  measure = goal.measure()
+  if measure == :relative { return bound_error(formula, machine, measure, goal, effort) }
+  bound_both(formula, machine, goal, range, effort).of(measure)
 }
 
 pub fn bound_error(
@@ -102,18 +152,19 @@ pub fn bound_error(
   measure: Measure,
   goal: Goal,
   effort: Effort,
-) -> Search {
-  claim if succeeds and result.worst.outcome is :bounded(bound) {
+) -> Bound {
+  claim if succeeds and result.outcome is :bounded(bound) {
     is_bound(formula, machine, measure, bound.real())
   }
 
   target = if goal.measure() == measure { some(goal.limit()) } else { none }
   options = search.Options { max_boxes: effort.max_boxes, target }
-  search.maximize(
+  found = search.maximize(
     ranges.whole_box(formula),
     options,
     box => error_in(box, formula, machine, measure, effort).total,
   )
+  Bound(found, measure)
 }
 
 pub fn error_in(

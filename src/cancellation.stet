@@ -2,7 +2,7 @@
 //
 // When a difference is n times smaller than its operands, their relative errors grow n times. This
 // is a diagnosis and not a bound: it reports the worst case that a search came across.
-import ./bounds { bound_error, error_in, proves }
+import ./bounds { bound_error, error_in }
 import ./boxes { InputBox, Spot }
 import ./formula { Formula, Input }
 import ./goal { Goal }
@@ -64,7 +64,7 @@ fn is_exact(formula: Formula, step: Size, machine: Machine, effort: Effort) -> B
   middle = boxes.point_in(ranges.whole_box(part), :middle)
   error = error_in(middle, part, machine, :absolute, effort) catch Obstacle(_) { return false }
   no_error = Goal.at_most(:absolute, Number(0))
-  error.is_zero() and proves(bound_error(part, machine, :absolute, no_error, effort), no_error)
+  error.is_zero() and bound_error(part, machine, :absolute, no_error, effort).proves(no_error)
 }
 
 fn worst_cancellation(subject: Subject, step: Size, effort: Effort) -> Cancellation? {

@@ -1,6 +1,7 @@
 // Words an analysis for the people who wrote the routine.
 import unicode
 import ./analysis { Analysis, Breakdown }
+import ./bounds { Bound }
 import ./boxes { InputBox }
 import ./cancellation { Cancellation }
 import ./formula { Formula, Input, Step }
@@ -11,7 +12,6 @@ import ./notation { write, write_bound }
 import ./number { Number }
 import ./ranges { Hazard, World }
 import ./routine { Routine }
-import ./search { Search }
 import ./survey { Slip }
 import ./sweep { Sweep }
 
@@ -46,8 +46,8 @@ fn summary(routine: Routine, found: Analysis) -> Text {
 
   rows: List<List<Text>> = [
     ["True result", range],
-    ["Absolute error", bound_text(found.absolute, formula, _ => "")],
-    ["Relative error", bound_text(found.relative, formula, bound => digits_note(bound))],
+    ["Absolute error", bound_text(found.bounds.absolute, formula, _ => "")],
+    ["Relative error", bound_text(found.bounds.relative, formula, bound => digits_note(bound))],
     ["Goal", "{goal_text(goal)}: {verdict}"],
     ["Lowest precision", sweep_text(found.sweep, goal)],
   ]
@@ -76,19 +76,19 @@ fn goal_text(goal: Goal) -> Text {
 }
 
 fn bound_text(
-  search: Search,
+  found: Bound,
   formula: Formula,
   note: fn(Number) -> Text fails number.OutOfRange,
 ) -> Text {
-  text = match search.worst.outcome {
+  text = match found.outcome {
     :bounded(bound) => "at most {write_bound(bound)}{note(bound)}"
     :blocked(obstacle) => {
       hazard = hazard_text(obstacle.hazard, obstacle.world, formula.steps[obstacle.step])
-      "no bound: {hazard}{place(" for ", formula.inputs, search.worst.box)}"
+      "no bound: {hazard}{place(" for ", formula.inputs, found.box)}"
     }
   }
 
-  with_advice(text, search.ran_out_of_boxes)
+  with_advice(text, found.search.ran_out_of_boxes)
 }
 
 fn with_advice(text: Str, ran_out_of_boxes: Bool) -> Text {

@@ -1,18 +1,23 @@
 import ./analysis { Share }
-import ./search { Finding }
+import ./bounds { Bounds }
+import ./goal { Measure }
+import ./search { Finding, Search }
 import ./samples { number_of }
 
-fn bounded_by(bound: Str) -> Search {
+fn bounded_by(bound: Str, measure: Measure) -> Bound {
   found = Finding { box: [], outcome: :bounded(number_of(bound)) }
-  Search { worst: found, sample: found, pieces: [found], ran_out_of_boxes: false }
+  Bound(Search { worst: found, sample: found, pieces: [found], ran_out_of_boxes: false }, measure)
+}
+
+fn bounds_of(absolute: Str, relative: Str) -> Bounds {
+  Bounds { absolute: bounded_by(absolute, :absolute), relative: bounded_by(relative, :relative) }
 }
 
 // Each number is just past a short one, so rounding it to the nearest would narrow it.
 test "each figure is rounded outward, and is printed beside its own label" {
   found = Analysis {
     range: Interval(number_of("1.9999999999"), number_of("3.0000000001")),
-    absolute: bounded_by("1.0000000001e-7"),
-    relative: bounded_by("5.0000000001e-8"),
+    bounds: bounds_of(absolute: "1.0000000001e-7", relative: "5.0000000001e-8"),
     meets_goal: false,
     sweep: Sweep { lowest: :found(12, number_of("4.0000000001e-11")) },
   }
@@ -36,8 +41,7 @@ fn sections_of(size: Size, max_entries: Int?) -> List<Text> {
   shares = List.filled_by(size, step => Share { step, size: Number(1), may_underflow: step == 1 })
   found = Analysis {
     range: Interval.whole(2),
-    absolute: bounded_by("100"),
-    relative: bounded_by("50"),
+    bounds: bounds_of(absolute: "100", relative: "50"),
     meets_goal: false,
     sweep: Sweep { lowest: :none_up_to(40) },
     breakdown: Breakdown { measure: :absolute, box: [], total: Number(100), shares },

@@ -2,7 +2,7 @@
 //
 // More digits don't always mean less error, since a constant may happen to round well. So the
 // precisions are tested in order, and not by bisection.
-import ./bounds { bound_for_goal, error_in, proves }
+import ./bounds { Bound, bound_for_goal, error_in }
 import ./boxes { InputBox }
 import ./interval { Interval }
 import ./machine { Machine, Precision }
@@ -10,7 +10,7 @@ import ./meaning { is_bound, is_range }
 import ./number { Number }
 import ./ranges { Obstacle }
 import ./routine { Routine }
-import ./search { Effort, Search }
+import ./search { Effort }
 
 pub type Lowest =
   | found(Precision, bound: Number)
@@ -68,22 +68,22 @@ pub fn search_proves(routine: Routine, range: Interval, machine: Machine, effort
     return none
   }
 
-  proves(found, routine.goal)
+  found.proves(routine.goal)
 }
 
-// `range` is that of the true result, and `working` is the search that was made for the goal at the
+// `range` is that of the true result, and `working` is the bound that was found for the goal at the
 // routine's own precision.
 pub fn sweep(
   routine: Routine,
   range: Interval,
-  working: Search,
+  working: Bound,
   highest: Precision,
   effort: Effort,
 ) -> Sweep {
   proved require is_range(routine.formula, range.low.real(), range.high.real())
   proved require search_proves(routine, range, routine.machine, effort)
-    == proves(working, routine.goal)
-  proved require if working.worst.outcome is :bounded(bound) {
+    == working.proves(routine.goal)
+  proved require if working.outcome is :bounded(bound) {
     is_bound(routine.formula, routine.machine, routine.goal.measure(), bound.real())
   }
 
@@ -99,7 +99,7 @@ pub fn sweep(
   if ran_out_on_true_values(working) { return Sweep { lowest: :untested, ran_out_of_boxes: true } }
 
   // A spot that was worst at one precision usually rules out the next too, without a search.
-  var suspect = boxes.tiny_part(working.sample.box), ran_out_of_boxes = false
+  var suspect = boxes.tiny_part(working.search.sample.box), ran_out_of_boxes = false
   for precision in 1..highest + 1 {
     invariant all_fail_below(routine, range, precision, effort)
 
@@ -114,11 +114,11 @@ pub fn sweep(
       bound_for_goal(formula, trial, goal, range, effort)
     }
 
-    if proves(found, goal) and found.worst.outcome is :bounded(bound) {
+    if found.proves(goal) and found.outcome is :bounded(bound) {
       return Sweep { lowest: :found(precision, bound), ran_out_of_boxes }
     }
 
-    if found.ran_out_of_boxes and found.sample.outcome.is_within(goal.limit()) {
+    if found.search.ran_out_of_boxes and found.search.sample.outcome.is_within(goal.limit()) {
       ran_out_of_boxes = true
     }
 
@@ -126,7 +126,7 @@ pub fn sweep(
     // the calculator's slips closer to it.
     finest = Machine { ..machine, precision: highest }
     suspect = search.worst_spot(
-      found.sample,
+      found.search.sample,
       box => error_in(box, formula, finest, goal.measure(), effort).total,
     )
   }
@@ -135,8 +135,8 @@ pub fn sweep(
 }
 
 // Each other precision would only spend its boxes on the same obstacle.
-fn ran_out_on_true_values(found: Search) -> Bool {
-  found.ran_out_of_boxes and found.worst.outcome is :blocked(obstacle) and obstacle.world == :exact
+fn ran_out_on_true_values(found: Bound) -> Bool {
+  found.search.ran_out_of_boxes and found.outcome is :blocked(obstacle) and obstacle.world == :exact
 }
 
 fn misses_goal_at(spot: InputBox, routine: Routine, machine: Machine, effort: Effort) -> Bool {
