@@ -1,5 +1,5 @@
 // Everything that the report says about a routine.
-import ./bounds { Bound, Bounds, Case, bound_both, worst_case }
+import ./bounds { Bound, Bounds, Case, Problem, worst_case }
 import ./boxes { InputBox }
 import ./cancellation { Cancellation, cancellations }
 import ./formula { Formula }
@@ -52,7 +52,8 @@ pub fn analyze(routine: Routine, highest: Precision, effort: Effort) -> Analysis
   }
 
   claim if succeeds and result.sweep.lowest is not :untested {
-    result.range is some(range) and result.sweep.lowest.is_right(routine, range, highest, effort)
+    result.range is some(range)
+      and result.sweep.lowest.is_right(Problem(routine, range, effort), highest)
   }
 
   // A comparison that the report leaves out is never decided the other way.
@@ -88,14 +89,15 @@ pub fn analyze(routine: Routine, highest: Precision, effort: Effort) -> Analysis
     }
   }
 
-  found = bound_both(formula, machine, goal, range, effort)
+  problem = Problem(routine, range, effort)
+  found = problem.bound_both(machine)
   for_goal = found.of(goal.measure())
   lists_slips = formula.has_branch() and found.absolute.outcome is :bounded(_)
   Analysis {
     range,
     bounds: found,
     meets_goal: for_goal.proves(goal),
-    sweep: sweep(routine, range, for_goal, highest, effort),
+    sweep: sweep(problem, for_goal, highest),
     breakdown: breakdown_of(found, routine, goal.measure(), effort)
       else breakdown_of(found, routine, :absolute, effort),
     cancellations: cancellations(formula, machine, effort),

@@ -10,6 +10,7 @@ import ./math/real
 import ./meaning { Run, is_bound, is_range }
 import ./number { Number, OutOfRange }
 import ./ranges
+import ./routine { Routine }
 import ./search { Effort, Outcome, Search }
 import ./step_errors { StepErrors }
 import ./terms { Terms, term_digits }
@@ -62,29 +63,35 @@ pub fn Bounds.of(self, measure: Measure) -> read Bound {
   }
 }
 
-// `range` is that of the true result.
-pub fn bound_both(
-  formula: Formula,
-  machine: Machine,
-  goal: Goal,
-  range: Interval,
-  effort: Effort,
-) -> Bounds {
+// All that a routine's bounds depend on, apart from the calculator's precision.
+pub type Problem {
+  pub readonly routine: Routine,
+  pub readonly effort: Effort,
+  range: Interval,  // of the true result
+}
+  claim is_range(@routine.formula, @range.low.real(), @range.high.real())
+
+pub fn Problem.new(take routine: Routine, take range: Interval, effort: Effort) -> Problem {
+  proved require is_range(routine.formula, range.low.real(), range.high.real())
+
+  Problem { routine, effort, range }
+}
+
+pub fn Problem.bound_both(self, machine: Machine) -> Bounds {
   claim if succeeds and result.relative.outcome is :bounded(bound) {
-    is_bound(formula, machine, :relative, bound.real())
+    is_bound(@routine.formula, machine, :relative, bound.real())
   }
 
-  claim if succeeds
-      and is_range(formula, range.low.real(), range.high.real())
-      and result.absolute.outcome is :bounded(bound) {
-    is_bound(formula, machine, :absolute, bound.real())
+  claim if succeeds and result.absolute.outcome is :bounded(bound) {
+    is_bound(@routine.formula, machine, :absolute, bound.real())
   }
 
+  Routine { formula, goal, .. } = @routine
   (absolute, relative) = parallel.both_complete(
-    () => bound_error(formula, machine, :absolute, goal, effort),
-    () => bound_error(formula, machine, :relative, goal, effort),
+    () => bound_error(formula, machine, :absolute, goal, @effort),
+    () => bound_error(formula, machine, :relative, goal, @effort),
   )
-  Bounds { absolute: capped(absolute, relative, range), relative }
+  Bounds { absolute: capped(absolute, relative, @range), relative }
 }
 
 // Over wide ranges, the search for an absolute bound may stay far above what the relative bound
@@ -127,23 +134,17 @@ spec fn Bound.holds(self, run: Run, measure: Measure) -> Bool {
 }
 
 // Returns the goal's kind of bound, as `bound_both` would.
-pub fn bound_for_goal(
-  formula: Formula,
-  machine: Machine,
-  goal: Goal,
-  range: Interval,
-  effort: Effort,
-) -> Bound {
-  claim if succeeds
-      and is_range(formula, range.low.real(), range.high.real())
-      and result.outcome is :bounded(bound) {
-    is_bound(formula, machine, goal.measure(), bound.real())
+pub fn Problem.bound_for_goal(self, machine: Machine) -> Bound {
+  claim if succeeds and result.outcome is :bounded(bound) {
+    is_bound(@routine.formula, machine, @routine.goal.measure(), bound.real())
   }
 
-  // Nothing caps a relative bound, so it doesn't need the other search.
+  Routine { formula, goal, .. } = @routine
   measure = goal.measure()
-  if measure == :relative { return bound_error(formula, machine, measure, goal, effort) }
-  bound_both(formula, machine, goal, range, effort).of(measure)
+
+  // Nothing caps a relative bound, so it doesn't need the other search.
+  if measure == :relative { return bound_error(formula, machine, measure, goal, @effort) }
+  @bound_both(machine).of(measure)
 }
 
 pub fn bound_error(

@@ -2,15 +2,14 @@
 //
 // More digits don't always mean less error, since a constant may happen to round well. So the
 // precisions are tested in order, and not by bisection.
-import ./bounds { Bound, bound_for_goal, error_in }
+import ./bounds { Bound, Problem, error_in }
 import ./boxes { InputBox }
-import ./interval { Interval }
 import ./machine { Machine, Precision }
-import ./meaning { is_bound, is_range }
+import ./meaning { is_bound }
 import ./number { Number }
 import ./ranges { Obstacle }
 import ./routine { Routine }
-import ./search { Effort }
+import ./search
 
 pub type Lowest =
   | found(Precision, bound: Number)
@@ -22,13 +21,8 @@ pub data Sweep { lowest: Lowest, ran_out_of_boxes: Bool = false }
 
 // Whether the precision that's named has that bound, which meets the goal, and each lower one was
 // tested and failed.
-pub spec fn Lowest.is_right(
-  self,
-  routine: Routine,
-  range: Interval,
-  highest: Precision,
-  effort: Effort,
-) -> Bool {
+pub spec fn Lowest.is_right(self, problem: Problem, highest: Precision) -> Bool {
+  routine = problem.routine
   match self {
     :found(precision, bound) => precision <= highest
       and routine.goal.allows(bound)
@@ -38,56 +32,45 @@ pub spec fn Lowest.is_right(
         routine.goal.measure(),
         bound.real(),
       )
-      and all_fail_below(routine, range, precision, effort)
-    :none_up_to(last) => last == highest and all_fail_below(routine, range, highest + 1, effort)
+      and all_fail_below(problem, precision)
+    :none_up_to(last) => last == highest and all_fail_below(problem, highest + 1)
     :untested => true
   }
 }
 
-spec fn all_fail_below(routine: Routine, range: Interval, end: Int, effort: Effort) -> Bool {
+spec fn all_fail_below(problem: Problem, end: Int) -> Bool {
   every precision: Precision {
     if precision < end {
-      fails_test(routine, range, Machine { ..routine.machine, precision }, effort)
+      fails_test(problem, Machine { ..problem.routine.machine, precision })
     }
   }
 }
 
 // Whether a search doesn't prove the goal, or the bound at one spot in the ranges already misses
 // it.
-spec fn fails_test(routine: Routine, range: Interval, machine: Machine, effort: Effort) -> Bool {
-  search_proves(routine, range, machine, effort) == false or any spot: InputBox {
-    boxes.is_inside(spot, ranges.whole_box(routine.formula))
+spec fn fails_test(problem: Problem, machine: Machine) -> Bool {
+  search_proves(problem, machine) == false or any spot: InputBox {
+    boxes.is_inside(spot, ranges.whole_box(problem.routine.formula))
       and boxes.is_tiny(spot) returns true
-      and misses_goal_at(spot, routine, machine, effort) returns true
+      and misses_goal_at(spot, problem, machine) returns true
   }
 }
 
 // Only claims call this. To them it's none unless the search comes to an end.
-pub fn search_proves(routine: Routine, range: Interval, machine: Machine, effort: Effort) -> Bool? {
-  found = bound_for_goal(routine.formula, machine, routine.goal, range, effort) catch _ {
-    return none
-  }
-
-  found.proves(routine.goal)
+pub fn search_proves(problem: Problem, machine: Machine) -> Bool? {
+  found = problem.bound_for_goal(machine) catch _ { return none }
+  found.proves(problem.routine.goal)
 }
 
-// `range` is that of the true result, and `working` is the bound that was found for the goal at the
-// routine's own precision.
-pub fn sweep(
-  routine: Routine,
-  range: Interval,
-  working: Bound,
-  highest: Precision,
-  effort: Effort,
-) -> Sweep {
-  proved require is_range(routine.formula, range.low.real(), range.high.real())
-  proved require search_proves(routine, range, routine.machine, effort)
-    == working.proves(routine.goal)
+// `working` is the bound that was found for the goal at the routine's own precision.
+pub fn sweep(problem: Problem, working: Bound, highest: Precision) -> Sweep {
+  spec routine = problem.routine
+  proved require search_proves(problem, routine.machine) == working.proves(routine.goal)
   proved require if working.outcome is :bounded(bound) {
     is_bound(routine.formula, routine.machine, routine.goal.measure(), bound.real())
   }
 
-  claim if succeeds { result.lowest.is_right(routine, range, highest, effort) }
+  claim if succeeds { result.lowest.is_right(problem, highest) }
   claim if succeeds {
     (result.lowest is :untested) == ran_out_on_true_values(working)
   }
@@ -95,25 +78,20 @@ pub fn sweep(
   claim if succeeds and result.lowest is :untested { result.ran_out_of_boxes }
   claim if succeeds and result.lowest is :found(_, bound) { routine.goal.allows(bound) }
 
-  Routine { formula, machine, goal, .. } = routine
+  Routine { formula, machine, goal, .. } = problem.routine
   if ran_out_on_true_values(working) { return Sweep { lowest: :untested, ran_out_of_boxes: true } }
 
   // A spot that was worst at one precision usually rules out the next too, without a search.
   var suspect = boxes.tiny_part(working.search.sample.box), ran_out_of_boxes = false
   for precision in 1..highest + 1 {
-    invariant all_fail_below(routine, range, precision, effort)
+    invariant all_fail_below(problem, precision)
 
     trial = Machine { ..machine, precision }
     if not boxes.is_tiny(suspect) { panic("cutting can't improve on a spot") }
 
     // allow(slow-guard): checking the spot costs far less than measuring it
-    if trial != machine and misses_goal_at(suspect, routine, trial, effort) { continue }
-    found = if trial == machine {
-      working
-    } else {
-      bound_for_goal(formula, trial, goal, range, effort)
-    }
-
+    if trial != machine and misses_goal_at(suspect, problem, trial) { continue }
+    found = if trial == machine { working } else { problem.bound_for_goal(trial) }
     if found.proves(goal) and found.outcome is :bounded(bound) {
       return Sweep { lowest: :found(precision, bound), ran_out_of_boxes }
     }
@@ -127,7 +105,7 @@ pub fn sweep(
     finest = Machine { ..machine, precision: highest }
     suspect = search.worst_spot(
       found.search.sample,
-      box => error_in(box, formula, finest, goal.measure(), effort).total,
+      box => error_in(box, formula, finest, goal.measure(), problem.effort).total,
     )
   }
 
@@ -139,18 +117,13 @@ fn ran_out_on_true_values(found: Bound) -> Bool {
   found.search.ran_out_of_boxes and found.outcome is :blocked(obstacle) and obstacle.world == :exact
 }
 
-fn misses_goal_at(spot: InputBox, routine: Routine, machine: Machine, effort: Effort) -> Bool {
-  require boxes.is_inside(spot, ranges.whole_box(routine.formula))
+fn misses_goal_at(spot: InputBox, problem: Problem, machine: Machine) -> Bool {
+  require boxes.is_inside(spot, ranges.whole_box(problem.routine.formula))
 
-  error = error_in(
-    spot,
-    routine.formula,
-    machine,
-    routine.goal.measure(),
-    effort,
-  ) catch Obstacle(_) {
+  Routine { formula, goal, .. } = problem.routine
+  error = error_in(spot, formula, machine, goal.measure(), problem.effort) catch Obstacle(_) {
     return true
   }
 
-  routine.goal.limit().is_below(error.total)
+  goal.limit().is_below(error.total)
 }

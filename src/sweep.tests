@@ -1,6 +1,8 @@
 import random
+import ./interval { Interval }
 import ./model
 import ./notation
+import ./search { Effort }
 
 const effort = Effort { digits: 40, max_boxes: 20 }
 
@@ -9,12 +11,17 @@ const any_result = Interval.plus_or_minus(Number(1, 9999))
 
 fn bound_at(routine: Routine, precision: Precision) -> Bound {
   machine = Machine { ..routine.machine, precision }
-  bound_for_goal(routine.formula, machine, routine.goal, any_result, effort)
+  Problem(routine, any_result, effort).bound_for_goal(machine)
+}
+
+fn lowest_up_to(highest: Precision, routine: Routine) -> Lowest {
+  working = bound_at(routine, routine.machine.precision)
+  sweep(Problem(routine, any_result, effort), working, highest).lowest
 }
 
 fn lowest_for(lines: Str) -> Text {
   parsed = routine.parse(lines.replace(";", "\n"))
-  match sweep(parsed, any_result, bound_at(parsed, parsed.machine.precision), 15, effort).lowest {
+  match lowest_up_to(15, parsed) {
     :found(precision, bound) => "{precision}: {notation.write_bound(bound)}"
     :none_up_to(highest) => "none up to {highest}"
     :untested => "untested"
@@ -43,7 +50,7 @@ test "no lower precision would have proved a random routine's goal" (seed: u32) 
   parsed = routine.parse(case.text(goal))
   first =
     [1, 2, 3, 4, 5, 6].first_where(precision => bound_at(parsed, precision).proves(parsed.goal))
-  match sweep(parsed, any_result, bound_at(parsed, parsed.machine.precision), 6, effort).lowest {
+  match lowest_up_to(6, parsed) {
     :found(precision, _) => expect first == precision
     :none_up_to(_) | :untested => expect first is none
   }
@@ -55,5 +62,5 @@ test "a wrong arm that no precision avoids is only searched for once" {
   comparison = "{each("x", "x/3*2.9", "sqrt(x*x + 0.1)")} {each("<", "<=", ">", ">=")} {tie}"
   parsed =
     routine.parse("precision 14\ngoal {goal}\ninput x in [1, 10]\ny = x + if({comparison}, 1, 2)")
-  expect sweep(parsed, any_result, bound_at(parsed, 14), 500, effort).lowest == :none_up_to(500)
+  expect lowest_up_to(500, parsed) == :none_up_to(500)
 }
