@@ -18,8 +18,8 @@ pub data CaseErrors {
   stand_ins: List<StandIn>,  // for the result's terms that aren't roundings
 }
 
-// Returns the errors in each case of the box (flow.stet). `digits` is the analyzer's own precision.
-// Fails with an Obstacle if there's no bound.
+// Returns the errors in each case of the box (forks.stet). `digits` is the analyzer's own
+// precision. Fails with an Obstacle if there's no bound.
 pub fn errors_over(
   formula: Formula,
   box: [Interval],

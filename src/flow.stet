@@ -4,12 +4,12 @@
 // an obstacle is left without a range, as are those that need it. That only stands in the way of a
 // bound if the step may run.
 import ./boxes
-import ./formula { Choice, Comparison, Formula, Operation }
+import ./formula { Choice, Formula, Operation }
 import ./interval { Interval }
 import ./machine { Machine }
 import ./math/real { Real, whole }
 import ./meaning { Run, answer_of, divides_by_zero, is_defined, item, needs, outcome_of, runs }
-import ./number { Digits, Number, OutOfRange }
+import ./number { Digits, Number }
 import ./ranges { Obstacle, World }
 
 part proofs/flow
@@ -100,7 +100,7 @@ pub fn Flow.next_range(self, operation: Operation, box: [Interval], digits: Digi
 }
 
 // Whether a comparison may go either way.
-fn Flow.is_open(self, condition: Size) -> Bool {
+pub fn Flow.is_open(self, condition: Size) -> Bool {
   @may_go(condition, true, none) and @may_go(condition, false, none)
 }
 
@@ -242,143 +242,4 @@ fn Flow.check_step(self, at: Size, digits: Digits) {
   if @ranges[square].low.sign() < 0 and @may_run(square)[at] {
     fail ranges.negative_root(at, @world, @ranges[square], digits)
   }
-}
-
-// A box is taken in two cases by the way that a comparison goes, or by the side of an edge that a
-// step's value is on.
-pub type Fork = comparison(Size) | cut(step: Size, edge: Number)
-
-// One case of a box is the inputs at which some forks go a given way. For a cut, `holds` says that
-// the value is at least the edge, and otherwise it's at most that.
-pub data Assumption { fork: Fork, holds: Bool }
-
-pub spec fn are_kept(assumed: [Assumption], values: [Real]) -> Bool {
-  every assumption in assumed { assumption.is_kept(values) }
-}
-
-spec fn Assumption.is_kept(self, values: [Real]) -> Bool {
-  match @fork {
-    :comparison(condition) => goes(values, condition, @holds)
-    :cut(step, edge) if @holds => edge.real().is_at_most(item(values, step))
-    :cut(step, edge) => item(values, step).is_at_most(edge.real())
-  }
-}
-
-pub fn both_ways(assumed: [Assumption], fork: Fork) -> (List<Assumption>, List<Assumption>) {
-  claim every values: List<Real> {
-    if are_kept(assumed, values) { are_kept(result.0, values) or are_kept(result.1, values) }
-  }
-
-  (assumed + [Assumption { fork, holds: true }], assumed + [Assumption { fork, holds: false }])
-}
-
-// Each fork doubles the work, so only a case's first few may be at jumps. Cuts have a limit of
-// their own, since there's no bound without them.
-const max_forks_for_jump = 3
-const max_cuts = 6
-
-// Returns the forks that may help a case which has these assumptions. Jumps come first, since the
-// gap between two arms may be all that brings a value near an obstacle.
-pub fn Flow.forks(self, assumed: [Assumption], digits: Digits) -> List<Fork> {
-  if not @formula.has_branch() { return [] }
-  var found = if assumed.size < max_forks_for_jump { @jumps() } else { List<Fork>() }
-  cuts = assumed.count(each => each.fork is :cut(_, _))
-  if cuts < max_cuts and @cut_at_margin(digits) is some(cut) { found.push(cut) }
-  found
-}
-
-// Returns the comparisons at which a value jumps between two arms that are apart, as a sign does
-// between -1 and 1. A range for both has all that's between them, however the box is cut, so such a
-// box is better taken in two cases.
-fn Flow.jumps(self) -> List<Fork> {
-  var found = List<Fork>()
-  for at, may_run in @may_run() {
-    :choose(Choice { condition, yes, no }) = @formula.steps[at].operation else continue
-    if not may_run or @obstacles[at] is not none or not @is_open(condition) { continue }
-    if @ranges[yes].is_apart_from(@ranges[no]) { found.push(:comparison(condition)) }
-  }
-
-  found
-}
-
-// Returns a cut that may keep an obstacle out of a guarded arm, as 1e-9 does for d in
-// if(d > 1e-9, 1/d, 0). If one input feeds d, the search can cut that instead. But if d is a - b, a
-// box along a = b has both zero and the margin in it until it's narrower than the margin.
-fn Flow.cut_at_margin(self, digits: Digits) -> Fork? {
-  if @obstacles.all(obstacle => obstacle is none) { return none }
-  may_run = @may_run()
-  running = List.filled_by(may_run.size, at => at).filter(at => may_run[at])
-  feeds_obstacle = @formula.used_by(try running.first_where(at => @obstacles[at] is not none))
-  for at in running {
-    :compare(comparison) = @formula.steps[at].operation else continue
-    if @obstacles[at] is not none or not @is_open(at) { continue }
-    for (step, edge) in @margins(comparison, digits) {
-      if feeds_obstacle.get(step) == true
-          and @ranges[step].low.is_below(edge)
-          and edge.is_below(@ranges[step].high)
-          and @formula.leading_to(step).inputs.size > 1 {
-        return :cut(step, edge)
-      }
-    }
-  }
-
-  none
-}
-
-// Returns steps, each with an edge beyond which it may settle the comparison.
-fn Flow.margins(self, comparison: Comparison, digits: Digits) -> List<(Size, Number)> {
-  var found = List<(Size, Number)>()
-  Comparison { relation, left, right } = comparison
-  sliver = Interval.plus_or_minus(Number(1, -digits))
-  for (side, other) in [(left, right), (right, left)] {
-    // A tie goes with the values on one side of it, so the edge for the others is just past it.
-    tie_goes_low = (relation is :above | :at_most) == (side == left)
-    tie = @ranges[other]
-    past = tie.add(tie.mul(sliver, digits), digits) catch OutOfRange {} { continue }
-    (low, high) = if tie_goes_low { (tie.low, past.high) } else { (past.low, tie.high) }
-
-    // A guard mostly keeps out the values that are nearer to zero.
-    for edge in if low.sign() > 0 { [low, high] } else { [high, low] } {
-      if @formula.steps[side].operation is :unary(:abs | :negate, operand) {
-        found.extend([(operand, edge.neg()), (operand, edge)])
-      } else {
-        found.push((side, edge))
-      }
-    }
-  }
-
-  found
-}
-
-// Narrows a step's range to its part in one case of a box.
-pub fn within_cuts(assumed: [Assumption], step: Size, take range: Interval) -> Interval {
-  claim every values: List<Real> {
-    x = item(values, step)
-    if are_kept(assumed, values) and (old range).holds(x) { result.holds(x) }
-  }
-
-  for assumption in assumed {
-    if assumption.fork is :cut(cut_step, edge) and cut_step == step and range.has(edge) {
-      range = if assumption.holds { Interval(edge, range.high) } else { Interval(range.low, edge) }
-    }
-  }
-
-  range
-}
-
-// Returns a comparison's range in one case of a box, given its range in all of the box.
-pub fn as_assumed(assumed: [Assumption], condition: Size, take range: Interval) -> Interval {
-  claim every values: List<Real> {
-    x = item(values, condition)
-    if are_kept(assumed, values) and (x == whole(0) or x == whole(1)) and (old range).holds(x) {
-      result.holds(x)
-    }
-  }
-
-  if not range.is_point()
-      and assumed.first_where(each => each.fork == :comparison(condition)) is some(found) {
-    return Interval.whole(if found.holds { 1 } else { 0 })
-  }
-
-  range
 }

@@ -108,7 +108,7 @@ pub fn Interval.hull(self, other: Interval) -> Interval {
 }
 
 // Combines two ranges that are known to hold the same value. They can only be apart in a case of a
-// box that no input is in (flow.stet), where any range is right, so then this keeps the first.
+// box that no input is in (forks.stet), where any range is right, so then this keeps the first.
 pub fn Interval.intersect(take self, other: Interval) -> Interval {
   spec are_apart = old @high.value() < other.low.value() or other.high.value() < old @low.value()
   claim every x: Real {

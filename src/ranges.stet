@@ -1,6 +1,7 @@
 // The range of each step of a formula, when its inputs range over a box.
 import ./boxes { InputBox }
-import ./flow { Assumption, Flow, all_hold, are_kept, as_assumed }
+import ./flow { Flow, all_hold }
+import ./forks { Assumption, are_kept, as_assumed }
 import ./formula { Choice, Comparison, Formula, Operation, Relation }
 import ./interval { Interval }
 import ./math/real { Real, Unknowns, whole }
@@ -254,8 +255,8 @@ pub fn truths(
   }
 
   truth = exact_ranges(formula, box, digits, assumed)
-  if truth.flow(formula).forks(assumed, digits).first() is some(fork) {
-    (yes, no) = flow.both_ways(assumed, fork)
+  if forks.worth_trying(truth.flow(formula), assumed, digits).first() is some(fork) {
+    (yes, no) = forks.both_ways(assumed, fork)
     return truths(formula, box, digits, yes) + truths(formula, box, digits, no)
   }
 
@@ -408,7 +409,7 @@ fn Known.advance(
     @models.push(model)
   }
 
-  @ranges.push(flow.within_cuts(assumed, @ranges.size, range))
+  @ranges.push(forks.within_margins(assumed, @ranges.size, range))
   @obstacles.push(none)
   @gaps.push(gap)
 }

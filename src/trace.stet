@@ -2,7 +2,8 @@
 // records what it holds and how far that is from the truth.
 import ./boxes
 import ./exactness { Register, Registers }
-import ./flow { Assumption, Flow, are_kept, as_assumed, can_run }
+import ./flow { Flow, can_run }
+import ./forks { Assumption, are_kept, as_assumed }
 import ./formula { Choice, Comparison, Formula, Operation }
 import ./interval { Interval }
 import ./machine { Machine }
@@ -65,11 +66,10 @@ pub fn traces(
   trace = trace_of(formula, box, machine, digits, truth, assumed)
 
   // An exact comparison already goes the truth's way.
-  forks = trace.flow()
-    .forks(assumed, digits)
+  useful = forks.worth_trying(trace.flow(), assumed, digits)
     .filter(fork => not (fork is :comparison(condition) and trace.is_exact[condition]))
-  if forks.first() is some(fork) {
-    (yes, no) = flow.both_ways(assumed, fork)
+  if useful.first() is some(fork) {
+    (yes, no) = forks.both_ways(assumed, fork)
     return traces(formula, box, machine, digits, truth, yes)
       + traces(formula, box, machine, digits, truth, no)
   }
@@ -196,7 +196,7 @@ fn Trace.advance(edit self, at: Size, operation: Operation, take traced: TracedS
     step_is_recorded(old self, self, (old traced).errors, run, noise, more, at)
   }
 
-  traced.register.range = flow.within_cuts(@assumed, at, traced.register.range)
+  traced.register.range = forks.within_margins(@assumed, at, traced.register.range)
   TracedStep { register, errors, may_underflow, stand_ins } = take traced
   @computed.push(register)
   @record(at, operation, errors)

@@ -23,7 +23,7 @@ spec fn keeps_order(operation: Operation, values: [Real], value: Real) -> Bool {
   }
 }
 
-inline spec fn goes(values: [Real], condition: Int, holds: Bool) -> Bool {
+pub inline spec fn goes(values: [Real], condition: Int, holds: Bool) -> Bool {
   (item(values, condition) != whole(0)) == holds
 }
 
