@@ -29,7 +29,7 @@ fn Trace.compared(self, at: Size, comparison: Comparison, plain: Interval) -> Tr
 
   exact = @exact[at]
   outcomes = @own_outcomes(at, comparison, plain) else return TracedStep {
-    register: outcome_register(exact.intersect(plain)),
+    register: outcome_register(exact.intersect_or_keep(plain)),
     errors: step_errors.no_errors(exact),
   }
 

@@ -107,16 +107,27 @@ pub fn Interval.hull(self, other: Interval) -> Interval {
   Interval { low: lesser(@low, other.low), high: greater(@high, other.high) }
 }
 
+// Returns the values that are in both ranges, or none if the ranges are apart.
+pub fn Interval.intersect(self, other: Interval) -> Interval? {
+  claim every x: Real {
+    (result is some(both) and both.holds(x)) == (@holds(x) and other.holds(x))
+  }
+
+  claim (result is none) == (@high.value() < other.low.value() or other.high.value() < @low.value())
+
+  if @is_apart_from(other) { return none }
+  Interval { low: greater(@low, other.low), high: lesser(@high, other.high) }
+}
+
 // Combines two ranges that are known to hold the same value. They can only be apart in a case of a
 // box that no input is in (forks.stet), where any range is right, so then this keeps the first.
-pub fn Interval.intersect(take self, other: Interval) -> Interval {
+pub fn Interval.intersect_or_keep(take self, other: Interval) -> Interval {
   spec are_apart = old @high.value() < other.low.value() or other.high.value() < old @low.value()
   claim every x: Real {
     result.holds(x) == ((old self).holds(x) and (other.holds(x) or are_apart))
   }
 
-  if @is_apart_from(other) { return self }
-  Interval(greater(@low, other.low), lesser(@high, other.high))
+  @intersect(other) else self
 }
 
 // Moves each value that's below `floor` up to it.

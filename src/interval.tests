@@ -39,7 +39,16 @@ test "results are no wider than they must be" {
   expect "{between(-1, 2).div(between(-4, -2), 9)}" == "[-1, 0.5]"
   expect "{between(-3, 2).square(9)}" == "[0, 9]"
   expect "{between(2, 9).sqrt(9).widened(3)}" == "[1.41, 3]"
-  expect "{between(-3, 2).intersect(between(1, 5))}" == "[1, 2]"
+  expect between(-3, 2).intersect(between(1, 5))?.text() == "[1, 2]"
+  expect "{between(-3, 2).intersect_or_keep(between(1, 5))}" == "[1, 2]"
+}
+
+test "ranges that touch have an intersection, and those that are apart have none" {
+  expect between(1, 2).intersect(between(2, 5))?.text() == "[2, 2]"
+
+  apart = each(between(3, 5), between(-1, 0))
+  expect between(1, 2).intersect(apart) is none
+  expect "{between(1, 2).intersect_or_keep(apart)}" == "[1, 2]"
 }
 
 test "a range that only touches zero has it" {

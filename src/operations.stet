@@ -137,7 +137,7 @@ fn Trace.ratio(self, step: Size) -> Interval {
 
   relative = @relative[step] else panic("the step's true value isn't zero")
   @computed.ranges[step].div(@exact[step], term_digits)
-    .intersect(step_errors.ratio_of(relative, term_digits))
+    .intersect_or_keep(step_errors.ratio_of(relative, term_digits))
 }
 
 // Returns an operand's error over `sum`, which is the true value of that operand plus `other`.

@@ -405,7 +405,7 @@ fn Known.advance(
       prove operands_hold(operation, @ranges, run.exact)
     }
 
-    range = range.intersect(model.range())
+    range = range.intersect_or_keep(model.range())
     @models.push(model)
   }
 
@@ -472,7 +472,7 @@ fn Known.gap(self, left: Size, right: Size, digits: Digits) -> Interval {
   if @is_point {
     plain
   } else {
-    plain.intersect(@models[right].neg().add(@models[left]).range())
+    plain.intersect_or_keep(@models[right].neg().add(@models[left]).range())
   }
 }
 
@@ -549,7 +549,7 @@ pub fn weight(part: Interval, other: Interval, sum: Interval, digits: Digits) ->
   // 1 / (1 + other / part) is the same, and stays narrow over a wide range as it has `part` once.
   one = Interval.whole(1)
   inverse = one.add(other.div(part, digits), digits)
-  if inverse.has_zero() { direct } else { direct.intersect(one.div(inverse, digits)) }
+  if inverse.has_zero() { direct } else { direct.intersect_or_keep(one.div(inverse, digits)) }
 }
 
 proof fn weights_agree(x: Real, y: Real) {

@@ -44,7 +44,7 @@ pub fn StepErrors.narrow(self, computed: Interval, digits: Digits) -> Interval {
     real.sub_undoes_add(my_x, x)
   }
 
-  relative = @relative else return computed.intersect(near)
+  relative = @relative else return computed.intersect_or_keep(near)
   ratio = ratio_of(relative, digits)
   in_proportion = @exact.mul(ratio, digits)
   prove every noise: Unknowns, x: Real, my_x: Real {
@@ -53,7 +53,7 @@ pub fn StepErrors.narrow(self, computed: Interval, digits: Digits) -> Interval {
     real.div_undoes_mul(my_x, x)
   }
 
-  computed.intersect(near).intersect(in_proportion)
+  computed.intersect_or_keep(near).intersect_or_keep(in_proportion)
 }
 
 // Adds the step's own rounding.
