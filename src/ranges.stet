@@ -12,8 +12,7 @@ import ./taylor { Model }
 // Whether a value is the formula's own, or what the calculator gets for it.
 pub type World = exact | computed
 
-// `sought` is whatever survey.stet is looking for, and never stands in the way of an error bound.
-pub type Hazard = zero_divisor | negative_root | zero_result | overflow | out_of_range | sought
+pub type Hazard = zero_divisor | negative_root | zero_result | overflow | out_of_range
 
 // What couldn't be ruled out at a step, so that a box has no bound. `spread` is the width of the
 // range that's at fault, or its largest size if it overflows. That shows whether a narrower box

@@ -124,7 +124,6 @@ fn hazard_text(hazard: Hazard, world: World, step: Step) -> Text {
     :zero_result => "the true result may be zero"
     :overflow => "{cause}{subject} may overflow"
     :out_of_range => "{subject} may be too large or too small to analyze"
-    :sought => panic("only a survey seeks anything")
   }
 }
 

@@ -9,7 +9,21 @@ import ./math/real { Real }
 import ./number { Digits, Number, OutOfRange }
 import ./ranges { Obstacle }
 
-pub type Outcome = bounded(Number) | blocked(Obstacle)
+// What keeps a box from having a bound, at some step. Its spread shrinks as a narrower box comes
+// closer to ruling it out, which is how a search closes in on it.
+pub trait Blocker: Copy + Owned {
+  step(self) -> Size
+  spread(self) -> Number
+  with_spread(self, take spread: Number) -> Self
+}
+
+pub Obstacle is Blocker {
+  fn step(self) -> Size { @step }
+  fn spread(self) -> Number { @spread }
+  fn with_spread(self, take spread: Number) -> Obstacle { Obstacle { ..self, spread } }
+}
+
+pub type Outcome<B = Obstacle> = bounded(Number) | blocked(B)
 
 pub spec fn Outcome.is_bounded_by(self, limit: Number) -> Bool {
   self is :bounded(bound) and bound.value() <= limit.value()
@@ -21,26 +35,25 @@ pub fn Outcome.is_within(self, limit: Number) -> Bool {
   self is :bounded(bound) and bound.is_at_most(limit)
 }
 
-// Of two obstacles, the worse is at the earlier step, or else has the wider range.
-fn Outcome.is_worse_than(self, other: Outcome) -> Bool {
+// Of two blockers, the worse is at the earlier step, or else has the wider range.
+fn Outcome.is_worse_than<B: Blocker>(self, other: Outcome<B>) -> Bool {
   match (self, other) {
     (:bounded(a), :bounded(b)) => b.is_below(a)
     (:bounded(_), :blocked(_)) => false
     (:blocked(_), :bounded(_)) => true
-    (:blocked(a), :blocked(b)) => if a.step == b.step {
-      b.spread.is_below(a.spread)
+    (:blocked(a), :blocked(b)) => if a.step() == b.step() {
+      b.spread().is_below(a.spread())
     } else {
-      a.step < b.step
+      a.step() < b.step()
     }
   }
 }
 
 // Whether this is better than `before` by enough to show that a cut helped.
-fn Outcome.improves_on(self, before: Outcome) -> Bool {
-  with_margin: Outcome = match self {
+fn Outcome.improves_on<B: Blocker>(self, before: Outcome<B>) -> Bool {
+  with_margin: Outcome<B> = match self {
     :bounded(bound) => :bounded(plus_percent(bound, 1))
-    :blocked(obstacle) =>
-      :blocked(Obstacle { ..obstacle, spread: plus_percent(obstacle.spread, 1) })
+    :blocked(blocker) => :blocked(blocker.with_spread(plus_percent(blocker.spread(), 1)))
   }
 
   before.is_worse_than(with_margin)
@@ -50,7 +63,25 @@ fn plus_percent(value: Number, percent: Int) -> Number {
   value.mul(Number(100 + value.sign() * percent, -2), 9, :ceiling)
 }
 
-pub data Finding { box: InputBox, outcome: Outcome }
+pub data Finding<B = Obstacle> { box: InputBox, outcome: Outcome<B> }
+
+// Whether the finding's bound, if it has one, is what `judge` gives for its own box.
+pub spec fn Finding.is_judged_by(
+  self,
+  judge: pure fn(InputBox) -> Outcome<B> fails OutOfRange,
+) -> Bool {
+  :bounded(bound) = @outcome else return true
+  judged_bound(@box, judge) is some(measured) and identical(measured, bound)
+}
+
+// Only claims call this. To them it's none if `judge` panics, so a bound shows that it didn't.
+fn judged_bound<B>(
+  box: InputBox,
+  judge: pure fn(InputBox) -> Outcome<B> fails OutOfRange,
+) -> Number? {
+  outcome = judge(box) catch _ { return none }
+  if outcome is :bounded(bound) { bound } else { none }
+}
 
 // Whether the finding's bound, if it has one, is what `measure` gives for its own box.
 pub spec fn Finding.is_measured_by(
@@ -70,11 +101,11 @@ fn bound_for(
 }
 
 // `futile` lists the sides that have been cut since the piece's outcome last improved.
-data Piece { found: Finding, depth: Int, futile: List<Int> }
+data Piece<B> { found: Finding<B>, depth: Int, futile: List<Int> }
 
 // A blocked piece is followed down before its neighbors, since one that stays blocked ends the
 // search.
-fn is_more_urgent(a: Piece, b: Piece) -> Bool {
+fn is_more_urgent<B: Blocker>(a: Piece<B>, b: Piece<B>) -> Bool {
   if a.found.outcome is :blocked(_) and b.found.outcome is :blocked(_) { return a.depth > b.depth }
   a.found.outcome.is_worse_than(b.found.outcome)
 }
@@ -90,18 +121,18 @@ pub data Options {
   negligible: Number? = none,
 }
 
-pub data Search {
-  worst: Finding,
+pub data Search<B = Obstacle> {
+  worst: Finding<B>,
   // The worst point or tiny box that was tried. No amount of cutting would improve on it.
-  sample: Finding,
-  pieces: List<Finding>,
+  sample: Finding<B>,
+  pieces: List<Finding<B>>,
   ran_out_of_boxes: Bool,
 }
 
 // A bound is tight enough when it's within this percentage of the sample's.
 const tight_percent = 5
 
-fn is_settled(worst: Outcome, sample: Outcome, options: Options) -> Bool {
+fn is_settled<B: Blocker>(worst: Outcome<B>, sample: Outcome<B>, options: Options) -> Bool {
   :bounded(least) = sample else return true
   if options.target is some(target) and least.is_at_most(target) and not worst.is_within(target) {
     return false
@@ -135,8 +166,43 @@ pub fn maximize(
     every found in result.pieces { found.outcome.is_bounded_by(bound) }
   }
 
-  var pieces = Heap<Piece>(), sample = find(boxes.point_in(whole, :middle), measure)
-  pieces.push(Piece { found: find(whole, measure), depth: 0, futile: [] }, is_more_urgent)
+  find_worst(whole, options, box => outcome_of(box, measure))
+}
+
+fn outcome_of(
+  box: InputBox,
+  measure: pure fn(InputBox) -> Number fails Obstacle | OutOfRange,
+) -> Outcome {
+  bound = measure(box) catch Obstacle(obstacle) { return :blocked(obstacle) }
+  :bounded(bound)
+}
+
+// Does the same for any kind of blocker, which `judge` returns.
+pub fn find_worst<B: Blocker>(
+  whole: InputBox,
+  options: Options,
+  judge: pure fn(InputBox) -> Outcome<B> fails OutOfRange,
+) -> Search<B> {
+  // Every input is in some piece.
+  claim if succeeds {
+    every inputs: List<Real> {
+      if boxes.holds(whole, inputs) {
+        any found in result.pieces { boxes.holds(found.box, inputs) }
+      }
+    }
+  }
+
+  claim if succeeds {
+    every found in result.pieces { found.is_judged_by(judge) }
+  }
+
+  // There's only a bound if every piece has one, and none of theirs is above it.
+  claim if succeeds and result.worst.outcome is :bounded(bound) {
+    every found in result.pieces { found.outcome.is_bounded_by(bound) }
+  }
+
+  var pieces = Heap<Piece<B>>(), sample = find(boxes.point_in(whole, :middle), judge)
+  pieces.push(Piece { found: find(whole, judge), depth: 0, futile: [] }, is_more_urgent)
   var ran_out_of_boxes = false, next_dive = 1
   loop {
     invariant every inputs: List<Real> {
@@ -145,20 +211,20 @@ pub fn maximize(
       }
     }
 
-    invariant every piece in pieces.items() { piece.found.is_measured_by(measure) }
+    invariant every piece in pieces.items() { piece.found.is_judged_by(judge) }
 
     worst = pieces.peek() else panic("there's always a piece")
 
     // A dive costs as much as many cuts, so there's one each time that the boxes double.
     if pieces.size >= next_dive {
-      sample = worse_of(sample, dive(worst.found, measure))
+      sample = worse_of(sample, dive(worst.found, judge))
       next_dive *= 2
     }
 
     if is_settled(worst.found.outcome, sample.outcome, options) { break }
     ran_out_of_boxes = pieces.size >= options.max_boxes
     if ran_out_of_boxes { break }
-    (low, high) = split(worst, measure) else {
+    (low, high) = split(worst, judge) else {
       sample = worse_of(sample, worst.found)
       break
     }
@@ -172,22 +238,19 @@ pub fn maximize(
   Search { worst, sample, pieces: findings, ran_out_of_boxes }
 }
 
-fn find(
+fn find<B: Owned>(
   take box: InputBox,
-  measure: pure fn(InputBox) -> Number fails Obstacle | OutOfRange,
-) -> Finding {
+  judge: pure fn(InputBox) -> Outcome<B> fails OutOfRange,
+) -> Finding<B> {
   claim if succeeds {
-    identical(result.box, old box) and result.is_measured_by(measure)
+    identical(result.box, old box) and result.is_judged_by(judge)
   }
 
-  bound = measure(box) catch Obstacle(obstacle) {
-    return Finding { box, outcome: :blocked(obstacle) }
-  }
-
-  Finding { box, outcome: :bounded(bound) }
+  outcome = judge(box)
+  Finding { box, outcome }
 }
 
-pub fn worse_of(take a: Finding, take b: Finding) -> Finding {
+pub fn worse_of<B: Blocker>(take a: Finding<B>, take b: Finding<B>) -> Finding<B> {
   if b.outcome.is_worse_than(a.outcome) { b } else { a }
 }
 
@@ -198,36 +261,36 @@ const max_futile_rounds = 12
 // Looks for the worst spot in a box, by keeping the worse half of each side in turn. It mostly ends
 // at a point. But along an edge where a value gains a digit, even a tiny box has the errors of both
 // sides, and so is worse than any of its points.
-fn dive(
-  start: Finding,
-  measure: pure fn(InputBox) -> Number fails Obstacle | OutOfRange,
-) -> Finding {
-  var here = copy start, point = worst_point(start.box, measure), futile_rounds = 0
+fn dive<B: Blocker>(
+  start: Finding<B>,
+  judge: pure fn(InputBox) -> Outcome<B> fails OutOfRange,
+) -> Finding<B> {
+  var here = copy start, point = worst_point(start.box, judge), futile_rounds = 0
   loop {
     if point.outcome is :blocked(_) or not point.outcome.improves_on(here.outcome) { return point }
     if futile_rounds == max_futile_rounds or boxes.is_tiny(here.box) { break }
 
     before = copy here.outcome
-    here = worse_halves(here, measure)
+    here = worse_halves(here, judge)
     is_futile = here.outcome is :bounded(_)
       and not here.outcome.improves_on(before)
       and here.box.all(range => boxes.is_narrow(range))
     futile_rounds = if is_futile { futile_rounds + 1 } else { 0 }
-    point = worse_of(point, worst_point(here.box, measure))
+    point = worse_of(point, worst_point(here.box, judge))
   }
 
   worse_of(point, here)
 }
 
 // Keeps the worse half of each side in turn.
-fn worse_halves(
-  take here: Finding,
-  measure: pure fn(InputBox) -> Number fails Obstacle | OutOfRange,
-) -> Finding {
+fn worse_halves<B: Blocker>(
+  take here: Finding<B>,
+  judge: pure fn(InputBox) -> Outcome<B> fails OutOfRange,
+) -> Finding<B> {
   for side in 0..here.box.size {
     cut = boxes.cut_point(here.box[side]) else continue
     (low, high) = boxes.halves(here.box, side, cut)
-    here = worst_of(parallel.map([low, high], half => find(half, measure)))
+    here = worst_of(parallel.map([low, high], half => find(half, judge)))
   }
 
   here
@@ -238,18 +301,18 @@ pub fn worst_spot(
   take here: Finding,
   measure: pure fn(InputBox) -> Number fails Obstacle | OutOfRange,
 ) -> InputBox {
-  while not boxes.is_tiny(here.box) { here = worse_halves(here, measure) }
+  while not boxes.is_tiny(here.box) { here = worse_halves(here, box => outcome_of(box, measure)) }
   here.box
 }
 
-fn worst_point(
+fn worst_point<B: Blocker>(
   box: InputBox,
-  measure: pure fn(InputBox) -> Number fails Obstacle | OutOfRange,
-) -> Finding {
-  worst_of(parallel.map(Spot.all, spot => find(boxes.point_in(box, spot), measure)))
+  judge: pure fn(InputBox) -> Outcome<B> fails OutOfRange,
+) -> Finding<B> {
+  worst_of(parallel.map(Spot.all, spot => find(boxes.point_in(box, spot), judge)))
 }
 
-fn worst_of(findings: [Finding]) -> Finding {
+fn worst_of<B: Blocker>(findings: [Finding<B>]) -> Finding<B> {
   require findings.size > 0
 
   claim if result.outcome is :bounded(bound) {
@@ -265,12 +328,12 @@ fn worst_of(findings: [Finding]) -> Finding {
 }
 
 // Returns none if the piece is too small to cut.
-fn split(
-  piece: Piece,
-  measure: pure fn(InputBox) -> Number fails Obstacle | OutOfRange,
-) -> (Piece, Piece)? {
+fn split<B: Blocker>(
+  piece: Piece<B>,
+  judge: pure fn(InputBox) -> Outcome<B> fails OutOfRange,
+) -> (Piece<B>, Piece<B>)? {
   claim if succeeds and result is some((low, high)) {
-    low.found.is_measured_by(measure) and high.found.is_measured_by(measure)
+    low.found.is_judged_by(judge) and high.found.is_judged_by(judge)
   }
 
   claim if succeeds and result is some((low, high)) {
@@ -285,28 +348,28 @@ fn split(
   cuts = List.filled_by(box.size, side => boxes.cut_point(box[side]))
   cuttable = List.filled_by(box.size, side => side).filter(side => cuts[side] is not none)
   untried = cuttable.filter(side => not piece.futile.has(side))
-  side = try most_telling(box, if untried.is_empty() { cuttable } else { untried }, measure)
+  side = try most_telling(box, if untried.is_empty() { cuttable } else { untried }, judge)
   futile = if untried.is_empty() { [side] } else { piece.futile + [side] }
   (low, high) = boxes.halves(box, side, try cuts[side])
-  (below, above) = parallel.both_complete(() => find(low, measure), () => find(high, measure))
+  (below, above) = parallel.both_complete(() => find(low, judge), () => find(high, judge))
   (piece.child(below, futile), piece.child(above, futile))
 }
 
-fn Piece.child(self, take found: Finding, futile: [Int]) -> Piece {
+fn Piece.child<B: Blocker>(self, take found: Finding<B>, futile: [Int]) -> Piece<B> {
   has_improved = found.outcome.improves_on(@found.outcome)
   Piece { found, depth: @depth + 1, futile: if has_improved { [] } else { futile } }
 }
 
 // Returns the side whose width matters most: the one that gives the best outcome if it's a point.
-fn most_telling(
+fn most_telling<B: Blocker>(
   box: InputBox,
   sides: [Int],
-  measure: pure fn(InputBox) -> Number fails Obstacle | OutOfRange,
+  judge: pure fn(InputBox) -> Outcome<B> fails OutOfRange,
 ) -> Int? {
   if sides.size <= 1 { return sides.first() }
   outcomes = parallel.map(
     sides,
-    side => find(boxes.with_side(box, side, boxes.spot_in(box[side], :middle)), measure).outcome,
+    side => find(boxes.with_side(box, side, boxes.spot_in(box[side], :middle)), judge).outcome,
   )
   var best = 0
   for at, outcome in outcomes {

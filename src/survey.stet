@@ -7,7 +7,7 @@ import ./math/real { Unknowns }
 import ./meaning { Run, item, never_slips, runs }
 import ./number { Digits, Number }
 import ./ranges { Obstacle, Truth }
-import ./search { Effort }
+import ./search { Blocker, Effort, Outcome }
 import ./trace { Trace, flows_hold, is_run_in, traces }
 
 // A slip is when the truth and the calculator both reach a comparison, and decide it differently.
@@ -62,7 +62,7 @@ pub fn place_of(
   }
 
   options = search.Options { max_boxes: effort.max_boxes }
-  found = search.maximize(
+  found = search.find_worst(
     whole,
     options,
     box => rule_out(event, step, box, formula, machine, effort.digits),
@@ -70,7 +70,17 @@ pub fn place_of(
   if found.worst.outcome is :blocked(_) { found.worst.box } else { none }
 }
 
-// Returns a bound of zero for the search, or fails with an Obstacle for it to close in on.
+// An event that couldn't be ruled out in a box. `spread` is the width of the range that it turns
+// on.
+data Suspicion { step: Size, spread: Number }
+
+Suspicion is Blocker {
+  fn step(self) -> Size { @step }
+  fn spread(self) -> Number { @spread }
+  fn with_spread(self, take spread: Number) -> Suspicion { Suspicion { ..self, spread } }
+}
+
+// Returns a bound of zero for the search, or a Suspicion for it to close in on.
 fn rule_out(
   event: Event,
   step: Size,
@@ -78,8 +88,8 @@ fn rule_out(
   formula: Formula,
   machine: Machine,
   digits: Digits,
-) -> Number {
-  claim if succeeds and event == :slip and step < formula.steps.size {
+) -> Outcome<Suspicion> {
+  claim if succeeds and result is :bounded(_) and event == :slip and step < formula.steps.size {
     every run: Run {
       if boxes.holds(box, run.inputs) and run.follows(formula, machine) {
         not run.slips_at(formula, step)
@@ -87,14 +97,18 @@ fn rule_out(
     }
   }
 
-  for survey in surveys(formula, box, machine, digits) {
+  cases = surveys(formula, box, machine, digits) catch Obstacle(met) {
+    return :blocked(Suspicion { step: met.step, spread: met.spread })
+  }
+
+  for survey in cases {
     if may_happen(event, step, formula, survey) {
       range = survey.truth.gaps[step] else survey.truth.ranges[step]
-      fail Obstacle { hazard: :sought, step, world: :computed, spread: range.width(digits) }
+      return :blocked(Suspicion { step, spread: range.width(digits) })
     }
   }
 
-  Number(0)
+  :bounded(Number(0))
 }
 
 fn may_happen(event: Event, step: Size, formula: Formula, survey: Survey) -> Bool {
