@@ -9,7 +9,7 @@ import ./interval { Interval }
 import ./machine { Machine }
 import ./math/real { Real, whole }
 import ./meaning { Run, answer_of, divides_by_zero, is_defined, item, needs, outcome_of, runs }
-import ./number { Digits, Number }
+import ./number { Digits, Number, OutOfRange }
 import ./ranges { Obstacle, World }
 
 part proofs/flow
@@ -97,6 +97,27 @@ pub fn Flow.next_range(self, operation: Operation, box: [Interval], digits: Digi
       @range_given(yes, condition, true).hull(@range_given(no, condition, false))
     else => ranges.next_range(operation, @ranges, box, @world, digits)
   }
+}
+
+// Calls `advance` for the step at `at`, and returns any obstacle for which that step has to be
+// skipped. Without a branch every step runs, so then this fails with the obstacle instead.
+pub inline fn try_step(
+  formula: Formula,
+  at: Size,
+  world: World,
+  advance: fn() fails Obstacle | OutOfRange,
+) -> Obstacle? {
+  advance() catch e {
+    obstacle = match e {
+      Obstacle(met) => met
+      OutOfRange(_) => ranges.out_of_range(at, world)
+    }
+
+    if not formula.has_branch() { fail obstacle }
+    return obstacle
+  }
+
+  none
 }
 
 // Whether a comparison may go either way.

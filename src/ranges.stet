@@ -287,15 +287,11 @@ fn exact_ranges(formula: Formula, box: [Interval], digits: Digits, assumed: [Ass
     invariant every done in 0..at { formula.steps[done].operation.uses_only_before(done) }
 
     if step.operation.operands().any(operand => operand >= at) { panic("the steps are in order") }
-    known.advance(formula, step.operation, box, digits, assumed) catch e {
-      obstacle = match e {
-        Obstacle(met) => met
-        OutOfRange(_) => out_of_range(at, :exact)
-      }
+    met = flow.try_step(formula, at, :exact, () => {
+      known.advance(formula, step.operation, box, digits, assumed)
+    })
 
-      if not formula.has_branch() { fail obstacle }
-      known.skip(obstacle, digits)
-    }
+    if take met is some(obstacle) { known.skip(obstacle, digits) }
   }
 
   Truth { ranges: known.ranges, obstacles: known.obstacles, gaps: known.gaps }

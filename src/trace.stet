@@ -124,18 +124,12 @@ fn trace_of(
       }
     }
 
-    traced = trace.next_step(at, step.operation) catch e {
-      obstacle = match e {
-        Obstacle(met) => met
-        OutOfRange(_) => ranges.out_of_range(at, :computed)
-      }
+    met = flow.try_step(formula, at, :computed, () => {
+      traced = trace.next_step(at, step.operation)
+      trace.advance(at, step.operation, traced)
+    })
 
-      if not formula.has_branch() { fail obstacle }
-      trace.skip(at, step.operation, obstacle)
-      continue
-    }
-
-    trace.advance(at, step.operation, traced)
+    if take met is some(obstacle) { trace.skip(at, step.operation, obstacle) }
   }
 
   trace
