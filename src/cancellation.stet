@@ -24,23 +24,10 @@ pub fn cancellations(formula: Formula, machine: Machine, effort: Effort) -> List
   var found = List<Cancellation>()
   always_runs = formula.always_runs()
   for at, step in formula.steps {
-    :binary(:add | :subtract, left, right) = step.operation else continue
-    subject = if always_runs[at] {
-      part = formula.leading_to(at)
-      Subject { step: part.steps.size - 1, formula: part, machine }
-    } else {
-      Subject { formula: copy formula, step: at, machine }
-    }
-
+    if step.operation is not :binary(:add | :subtract, _, _) { continue }
+    subject = Subject(formula, at, if always_runs[at] { :always } else { :in_arm }, machine)
     cancellation = worst_cancellation(subject, at, effort) else continue
-    may_carry_error = if always_runs[at] {
-      not is_exact(formula, left, machine, effort) or not is_exact(formula, right, machine, effort)
-    } else {
-      place_of(:inexact_operand, at, ranges.whole_box(formula), formula, machine, effort)
-        is not none
-    }
-
-    if may_carry_error { found.push(cancellation) }
+    if subject.may_carry_error(effort) { found.push(cancellation) }
   }
 
   found.sort_with((a, b) => match (a.factor, b.factor) {
@@ -52,11 +39,50 @@ pub fn cancellations(formula: Formula, machine: Machine, effort: Effort) -> List
   found
 }
 
-// A subtraction, in as much of the formula as bears on it. One that always runs is the last step.
-// One in an arm has the whole formula, whose later steps decide where it runs.
-data Subject { formula: Formula, step: Size, machine: Machine }
+type Runs = always | in_arm
 
-// Subtracting exact values is harmless, however much cancels.
+// A subtraction, in as much of the formula as bears on it. Only its own methods ask when it runs.
+data Subject { formula: Formula, step: Size, runs: Runs, machine: Machine }
+
+// One that always runs only needs the steps that lead to it. One in an arm has the whole formula,
+// whose later steps decide where it runs.
+fn Subject.new(formula: Formula, step: Size, runs: Runs, machine: Machine) -> Subject {
+  match runs {
+    :always => {
+      part = formula.leading_to(step)
+      Subject { step: part.steps.size - 1, formula: part, runs, machine }
+    }
+    :in_arm => Subject { formula, step, runs, machine }
+  }
+}
+
+// Returns the true ranges in those cases of the box where the subtraction may run.
+fn Subject.truths_in(self, box: InputBox, digits: Digits) -> List<Truth> {
+  match @runs {
+    :always => ranges.truths(@formula, box, digits)
+    :in_arm => surveys(@formula, box, @machine, digits)
+      .filter(
+        case => case.truth_runs[@step]
+          or case.calculator_runs[@step] and case.truth.obstacles[@step] is none
+      )
+      .map(case => case.truth)
+  }
+}
+
+// Whether an operand may be inexact where the subtraction runs. Subtracting exact values is
+// harmless, however much cancels.
+fn Subject.may_carry_error(self, effort: Effort) -> Bool {
+  Subject { formula, step, runs, machine } = self
+  match runs {
+    :always => formula.steps[step].operation.operands()
+      .any(operand => not is_exact(formula, operand, machine, effort))
+    :in_arm => {
+      whole = ranges.whole_box(formula)
+      place_of(:inexact_operand, step, whole, formula, machine, effort) is not none
+    }
+  }
+}
+
 fn is_exact(formula: Formula, step: Size, machine: Machine, effort: Effort) -> Bool {
   part = formula.leading_to(step)
 
@@ -105,20 +131,11 @@ fn search_in(whole: InputBox, subject: Subject, effort: Effort) -> Search {
 
 // Returns how many times larger an operand of the step can be than its result, where it may run.
 fn magnification(subject: Subject, box: InputBox, digits: Digits) -> Number {
-  Subject { formula, step, machine } = subject
-  truths = if step == formula.steps.size - 1 {
-    ranges.truths(formula, box, digits)
-  } else {
-    surveys(formula, box, machine, digits)
-      .filter(
-        case => case.truth_runs[step]
-          or case.calculator_runs[step] and case.truth.obstacles[step] is none
-      )
-      .map(case => case.truth)
+  var most = Number(0)
+  for truth in subject.truths_in(box, digits) {
+    most = greater(most, factor_in(truth, subject, box, digits))
   }
 
-  var most = Number(0)
-  for truth in truths { most = greater(most, factor_in(truth, subject, box, digits)) }
   most
 }
 
@@ -164,8 +181,13 @@ fn is_thin(side: Interval, finest: Int) -> Bool {
   side.width(1).ceiling_order() <= yardstick - sliver_digits
 }
 
+// A side that's this many powers of ten narrower than its input's range is as small as about ten
+// halvings make it, so the search is closing in on something there. This can't be much larger,
+// since a range whose ends already agree to 15 digits is only cut until they agree to 20.
+const small_part_digits = 3
+
 fn is_small_part(side: Interval, whole: Interval) -> Bool {
-  not side.is_point() and side.width(1).order() + 3 <= whole.width(1).order()
+  not side.is_point() and side.width(1).order() + small_part_digits <= whole.width(1).order()
 }
 
 // The least power of ten that the formula's numbers suggest for an input. A large one counts as
