@@ -1,10 +1,9 @@
 import random
 import ./model { fraction }
 import ./notation
+import ./samples { routine_of }
 
 const effort = Effort { digits: 30, max_boxes: 200 }
-
-fn routine_of(lines: Str) -> Routine { routine.parse(lines.replace(";", "\n")) }
 
 fn bound_of(found: Bound) -> Text {
   match found.outcome {

@@ -186,7 +186,7 @@ test "no run on a calculator with few exponents is outside its bounds" (seed: u3
   _ = check_bounds(model.cramped_case(edit rng), 30, edit rng)
 }
 
-test "those routines often overflow, and often get bounds in spite of an underflow" {
+test "routines with few exponents often overflow, and often get bounds in spite of an underflow" {
   var rng = random.new(1), overflowing = 0, underflowing = 0
   for _ in 0..200 {
     parsed = routine.parse(model.cramped_case(edit rng).text())
@@ -214,7 +214,7 @@ test "no run of a routine with guarded quotients is outside its bounds" (seed: u
   for _ in 0..3 { _ = check_bounds(model.guarded_case(edit rng), 30, edit rng) }
 }
 
-test "those routines often get bounds to be checked against" {
+test "routines with guarded quotients often get bounds to be checked against" {
   var rng = random.new(1), bounded = 0
   for _ in 0..100 {
     if check_bounds(model.guarded_case(edit rng), 30, edit rng) { bounded += 1 }

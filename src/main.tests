@@ -1,15 +1,23 @@
 // These tests run the real main on a simulated machine.
 import server/scenarios { CommandResult, run_command }
+import ./samples { file_of }
 
+const ten_digits = "precision 10; goal 8 digits"
 const product = "precision 10\ngoal 9 digits\ninput x in [1, 9] digits 10\ny = x * x\n"
 
 fn with_tool(scene: fn()) {
   scenarios.run(main, autostart: false, files: [("in", product)], scene)
 }
 
-// Returns the report on a formula whose lines are separated by semicolons.
-fn report_on(lines: Str, arguments: Str = "") -> Text {
-  run_command(arguments, input: "precision 10\ngoal 8 digits\n{lines.replace(";", "\n")}").stdout
+// Runs the tool on a routine whose lines are separated by semicolons.
+fn run_on(lines: Str, arguments: Str = "") -> CommandResult {
+  run_command(arguments, input: file_of(lines))
+}
+
+fn expect_report(lines: Str, exit_code: u8, expected: Str, arguments: Str = "") {
+  with_tool(() => {
+    expect run_on(lines, arguments) == CommandResult { exit_code, stdout: "{expected}\n" }
+  })
 }
 
 test "the exit code says whether the goal is proved" with scenarios {
@@ -48,16 +56,16 @@ test "a file whose lines end with CR LF can round a half up" with scenarios {
 
 test "each kind of obstacle is explained" with scenarios {
   with_tool(() => {
-    expect report_on("input x in [0, 1]; y = x * x - 0.5").contains(
+    expect run_on("{ten_digits}; input x in [0, 1]; y = x * x - 0.5").stdout.contains(
       "Relative error    no bound: the true result may be zero for x in [0.707106, 0.707107]\n"
     )
-    expect report_on("input x in [-1, 1]; y = 1 / x")
+    expect run_on("{ten_digits}; input x in [-1, 1]; y = 1 / x").stdout
       .contains("Absolute error    no bound: 1 / x on line 4 may divide by zero for x = 0\n")
-    expect report_on("y = sqrt(-1)")
+    expect run_on("{ten_digits}; y = sqrt(-1)").stdout
       .contains("sqrt(-1) on line 3 may be the root of a negative number\n")
-    expect report_on("y = 1 / (1 + 1e-12 - 1)")
+    expect run_on("{ten_digits}; y = 1 / (1 + 1e-12 - 1)").stdout
       .contains("no bound: after rounding, 1 / (1 + 1e-12 - 1) on line 3 may divide by zero\n")
-    expect report_on("x = 1e999999999; y = x * x")
+    expect run_on("{ten_digits}; x = 1e999999999; y = x * x").stdout
       .contains("x * x on line 4 may be too large or too small to analyze\n")
   })
 }
@@ -91,14 +99,14 @@ test "a zero between two typed values leaves no range, and no lists" with scenar
 test "the lowest precision is the first at which the command itself proves the goal"
     with scenarios {
   with_tool(() => {
-    formula = "input x in [1, 1e6] digits 10; y = sqrt(x + 1) - sqrt(x)"
-    expect report_on(formula).contains("Lowest precision  16 digits (8 hidden), with relative")
-    expect report_on(formula, "-p 16").contains("5e-9): proved")
-    expect report_on(formula, "-p 15").contains("5e-9): not proved")
-    expect report_on(formula, "--max-precision 15")
+    lines = "{ten_digits}; input x in [1, 1e6] digits 10; y = sqrt(x + 1) - sqrt(x)"
+    expect run_on(lines).stdout.contains("Lowest precision  16 digits (8 hidden), with relative")
+    expect run_on(lines, "-p 16").stdout.contains("5e-9): proved")
+    expect run_on(lines, "-p 15").stdout.contains("5e-9): not proved")
+    expect run_on(lines, "--max-precision 15").stdout
       .contains("none up to 15 digits proves the goal\n")
-    expect report_on("y = 0").contains("none up to 40 digits proves the goal\n")
-    expect report_on("y = 1 / 0")
+    expect run_on("{ten_digits}; y = 0").stdout.contains("none up to 40 digits proves the goal\n")
+    expect run_on("{ten_digits}; y = 1 / 0").stdout
       .contains("none tested, since rounding isn't what prevents a bound\n")
   })
 }
@@ -127,7 +135,7 @@ test "--max-precision limits the precisions that are tested" with scenarios {
 
 test "constants are read exactly" with scenarios {
   with_tool(() => {
-    text = report_on("y = 0.1 + 0.2 - 0.3")
+    text = run_on("{ten_digits}; y = 0.1 + 0.2 - 0.3").stdout
     expect text.contains("True result       within [0, 0]\n  Absolute error    at most 0\n")
     expect text.contains("no bound: the true result may be zero\n")
   })
@@ -135,9 +143,9 @@ test "constants are read exactly" with scenarios {
 
 test "a bound that was cut short says so" with scenarios {
   with_tool(() => {
-    formula = "input x in [1, 100]; y = (x + 1) / (x + 2) - 0.5"
-    expect report_on(formula, "--boxes 2").contains("more --boxes")
-    expect not report_on(formula).contains("more --boxes")
+    lines = "{ten_digits}; input x in [1, 100]; y = (x + 1) / (x + 2) - 0.5"
+    expect run_on(lines, "--boxes 2").stdout.contains("more --boxes")
+    expect not run_on(lines).stdout.contains("more --boxes")
   })
 }
 
@@ -183,7 +191,7 @@ test "the README's example gives the whole report that it shows" with scenarios 
 test "a safe formula is bounded over all the numbers that a calculator holds" with scenarios {
   set_time_limit(120s)
   with_tool(() => {
-    text = report_on("input x in [-1e99, 1e99]; y = 1 / (x * x + x + 1)")
+    text = run_on("{ten_digits}; input x in [-1e99, 1e99]; y = 1 / (x * x + x + 1)").stdout
     expect text.contains("Lowest precision  10 digits (2 hidden)")
   })
 }
@@ -212,18 +220,20 @@ test "a capped absolute bound has the relative bound's roundings" with scenarios
 test "a routine that enough digits would serve isn't called hopeless" with scenarios {
   set_time_limit(120s)
   with_tool(() => {
-    tiny = "input x in [1e-99, 1e-98]; y = sqrt(1 + x) - 1"
-    expect report_on(tiny, "-p 120").contains("5e-9): proved")
-    expect report_on(tiny).contains("Lowest precision  none up to 40 digits proves the goal\n")
+    tiny = "{ten_digits}; input x in [1e-99, 1e-98]; y = sqrt(1 + x) - 1"
+    expect run_on(tiny, "-p 120").stdout.contains("5e-9): proved")
+    expect run_on(tiny).stdout.contains("Lowest precision  none up to 40 digits proves the goal\n")
 
-    wide = "input x in [1, 1e9]; y = {each("", "1 / ")}(sqrt(x + 1) - sqrt(x))"
-    expect report_on(wide, "--boxes 10").lines()[5].ends_with("(more --boxes may improve on this)")
+    wide = "{ten_digits}; input x in [1, 1e9]; y = {each("", "1 / ")}(sqrt(x + 1) - sqrt(x))"
+    expect run_on(wide, "--boxes 10").stdout
+      .lines()[5]
+      .ends_with("(more --boxes may improve on this)")
   })
 }
 
 test "the first line gives the exponents, at any precision" with scenarios {
   with_tool(() => {
-    expect report_on("y = 1; exponents [-99, 99]", "-p 3").lines()[0]
+    expect run_on("{ten_digits}; y = 1; exponents [-99, 99]", "-p 3").stdout.lines()[0]
       == "y at 3 digits, rounding half-even, exponents [-99, 99]"
   })
 }
@@ -254,13 +264,6 @@ test "a mistake in the exponents exits with 2" with scenarios {
 
 const calculator = "precision 14; goal 10 digits; exponents [-99, 99]"
 const short_calculator = "precision 4; goal 3 digits; exponents [-99, 99]"
-
-fn expect_report(lines: Str, exit_code: u8, expected: Str, arguments: Str = "") {
-  with_tool(() => {
-    expect run_command(arguments, input: lines.replace(";", "\n"))
-      == CommandResult { exit_code, stdout: "{expected}\n" }
-  })
-}
 
 test "a step that overflows leaves no bound, though the result would fit" with scenarios {
   lines = "{calculator}; input x in [1e50, 1e50] digits 10; y = x*x/4"
@@ -332,10 +335,10 @@ test "an overflow is found at either end of a range, and only if the result need
     with scenarios {
   with_tool(() => {
     (range, end) = each(("[1, 1e99]", "1e99"), ("[-1e50, 1]", "-1e50"))
-    start = "exponents [-99, 99]; input x in {range} digits 10; y = sqrt(x*x + 1)"
+    start = "{ten_digits}; exponents [-99, 99]; input x in {range} digits 10; y = sqrt(x*x + 1)"
     reason = "no bound: after rounding, x*x on line 5 may overflow for x = {end}\n"
-    expect report_on(start).count(reason) == 2
-    expect report_on("{start}; z = -x").contains("Absolute error    at most ")
+    expect run_on(start).stdout.count(reason) == 2
+    expect run_on("{start}; z = -x").stdout.contains("Absolute error    at most ")
   })
 }
 
@@ -371,14 +374,10 @@ test "a constant that rounds up to the least size doesn't underflow" with scenar
     """)
 }
 
-fn report_by_calculator(lines: Str) -> Text {
-  run_command("", input: "{calculator}; {lines}".replace(";", "\n")).stdout
-}
-
 test "a result that underflows has no good digits at any precision" with scenarios {
   with_tool(() => {
     start = "input x in {each("[1e-99, 1e-60]", "[-1e-60, -1e-99]")} digits 10"
-    expect report_by_calculator("{start}; y = x*x").lines()[2..6] == [
+    expect run_on("{calculator}; {start}; y = x*x").stdout.lines()[2..6] == [
       "  Absolute error    at most 1e-120",
       "  Relative error    at most 1 (0 good digits)",
       "  Goal              10 digits (relative error at most 5e-11): not proved",
@@ -407,10 +406,10 @@ test "an underflow is charged to its step's rounding" with scenarios {
 
 test "a root of what always underflows isn't proved" with scenarios {
   with_tool(() => {
-    text = report_on(
-      "exponents [-99, 99]; input x in [1e-99, 1e-60] digits 10; y = sqrt(x*x + x*x)",
+    text = run_on(
+      "{ten_digits}; exponents [-99, 99]; input x in [1e-99, 1e-60] digits 10; y = sqrt(x*x + x*x)",
       "--boxes 20",
-    )
+    ).stdout
     expect text.contains("Absolute error    at most 1.42e-60\n")
     expect text.contains("not proved\n  Lowest precision  none up to 40 digits proves the goal\n")
   })
@@ -419,7 +418,8 @@ test "a root of what always underflows isn't proved" with scenarios {
 test "a harmless underflow doesn't stop a goal from being proved" with scenarios {
   with_tool(() => {
     sine = "input x in [1e-98, 0.785] digits 10; s = x*x; y = x*(1 - s/6*(1 - s/20))"
-    expect report_by_calculator(sine).contains("5e-11): proved\n  Lowest precision  12 digits")
+    expect run_on("{calculator}; {sine}").stdout
+      .contains("5e-11): proved\n  Lowest precision  12 digits")
 
     limit = each(99, 1_000_000_000)
     start = "precision 14\ngoal absolute 1e-12\nexponents [-{limit}, {limit}]"
@@ -430,21 +430,21 @@ test "a harmless underflow doesn't stop a goal from being proved" with scenarios
 
 test "a rounding is marked if it may underflow in the heading's ranges" with scenarios {
   with_tool(() => {
-    expect report_by_calculator("input x in [1e-99, 1e-60] digits 10; y = x*x")
+    expect run_on("{calculator}; input x in [1e-99, 1e-60] digits 10; y = x*x").stdout
       .contains("   100%  1           5  x*x (may underflow)\n")
 
-    text = report_by_calculator("y = 1e-100 + 1e-90/3")
+    text = run_on("{calculator}; y = 1e-100 + 1e-90/3").stdout
     expect text.contains("4  1e-100 (may underflow)\n") and text.contains("4  1e-90/3\n")
 
     // x*x underflows near zero, but the error is worst at the other end.
-    far = report_by_calculator("input x in [0, 0.99] digits 10; y = 1/(1 - x*x) + x")
+    far = run_on("{calculator}; input x in [0, 0.99] digits 10; y = 1/(1 - x*x) + x").stdout
     expect far.contains("  x*x\n") and not far.contains("underflow")
   })
 }
 
 test "an exact difference stays exact, though its range runs through zero" with scenarios {
   with_tool(() => {
-    expect report_by_calculator("input x in [0.5, 2] digits 10; y = x - 1")
+    expect run_on("{calculator}; input x in [0.5, 2] digits 10; y = x - 1").stdout
       .contains("Absolute error    at most 0\n")
   })
 }
@@ -621,15 +621,11 @@ test "a branch can avoid a cancellation" with scenarios {
   })
 }
 
-fn report_for_absolute(limit: Str, lines: Str) -> Text {
-  start = "precision 14; exponents [-99, 99]; goal absolute {limit}"
-  run_command("", input: "{start}; {lines}".replace(";", "\n")).stdout
-}
-
 test "a branch can protect a root" with scenarios {
   with_tool(() => {
     lines = "input x in [1, 2] digits 10; d = 2 - x*x; y = if(d >= 0, sqrt(d), 0)"
-    expect report_for_absolute("1e-5", lines).contains("1e-5: proved\n")
+    expect run_on("precision 14; exponents [-99, 99]; goal absolute 1e-5; {lines}").stdout
+      .contains("1e-5: proved\n")
   })
 }
 
@@ -641,7 +637,7 @@ test "a margin protects a divisor that two inputs feed, but only if it leaves ze
     (margin, exit_code, bound) =
       each(("1e-9", 0, "at most 5e-6"), ("-1e-9", 1, "no bound: 1/d on line 6 may divide by zero"))
     lines = "precision 14; goal absolute 1; {gap}; y = if(d > {margin}, 1/d, 0)"
-    done = run_command("", input: lines.replace(";", "\n"))
+    done = run_on(lines)
     expect done.exit_code == exit_code and done.stdout.contains("Absolute error    {bound}")
   })
 }
@@ -684,12 +680,12 @@ test "a guarded quotient can be compared" with scenarios {
 
 test "the wrong arm is harmless if the arms meet, and otherwise no precision helps" with scenarios {
   with_tool(() => {
-    start = "input x in [1, 5]; t = x/3"
+    start = "precision 14; exponents [-99, 99]; goal absolute 1e-12; input x in [1, 5]; t = x/3"
     list = "\nComparisons that may go the other way\n  t < 1 on line 6 for x in [2.99999, 3]\n"
-    meeting = report_for_absolute("1e-12", "{start}; y = if(t < 1, t, 2 - t)")
+    meeting = run_on("{start}; y = if(t < 1, t, 2 - t)").stdout
     expect meeting.contains("1e-12: proved\n") and meeting.ends_with(list)
 
-    apart = report_for_absolute("1e-12", "{start}; y = if(t < 1, t, t - 1)")
+    apart = run_on("{start}; y = if(t < 1, t, t - 1)").stdout
     expect apart.contains("Absolute error    at most 1.01\n") and apart.ends_with(list)
     expect apart.contains("none up to 40 digits proves the goal\n")
   })
@@ -849,7 +845,10 @@ test "--rows leaves the sentences for empty lists alone" with scenarios {
 test "--rows never cuts the list of comparisons" with scenarios {
   with_tool(() => {
     start = "a = if(1/3 > 0.3333333333, 1, 2); b = if(2/3 < 0.6666666667, 1, 2)"
-    text = report_on("{start}; y = a + b + if(1/9 > 0.1111111111, 1, 2)", "--rows {each(1..=3)}")
+    text = run_on(
+      "{ten_digits}; {start}; y = a + b + if(1/9 > 0.1111111111, 1, 2)",
+      "--rows {each(1..=3)}",
+    ).stdout
     expect text.lines().last_items(4) == [
       "Comparisons that may go the other way",
       "  1/3 > 0.3333333333 on line 3",
@@ -917,7 +916,7 @@ test "showing a vanishingly small share doesn't change the verdict" with scenari
     start = "precision 14; goal absolute 1; exponents [-1e9, 1e9]; input x in [-1, 1]"
     lines = "{start}; y = x*1e-10/3 + x*1e600000000{each("/3", "/3/7/9/11/13")}"
     arguments = "--boxes 20 {each("", "--rows 1", "--rows 99")}"
-    done = run_command(arguments, input: lines.replace(";", "\n"))
+    done = run_on(lines, arguments)
     expect done.exit_code == 1 and done.stdout.contains("Roundings that add most")
   })
 }

@@ -2,6 +2,7 @@ import random
 import ./interval { Interval }
 import ./model
 import ./notation
+import ./samples { routine_of }
 import ./search { Effort }
 
 const effort = Effort { digits: 40, max_boxes: 20 }
@@ -20,7 +21,7 @@ fn lowest_up_to(highest: Precision, routine: Routine) -> Lowest {
 }
 
 fn lowest_for(lines: Str) -> Text {
-  parsed = routine.parse(lines.replace(";", "\n"))
+  parsed = routine_of(lines)
   match lowest_up_to(15, parsed) {
     :found(precision, bound) => "{precision}: {notation.write_bound(bound)}"
     :none_up_to(highest) => "none up to {highest}"
