@@ -1,22 +1,9 @@
 #!/bin/sh
 # Runs the built program on routines that are at its limits, or far larger than a calculator's.
 set -eu
-
-# Analyzes the file `routine` with any options in $3, and checks the exit code and a piece of the
-# output.
-expect() {
-  code=0
-  "$PROGRAM" routine ${3-} > out 2>&1 || code=$?
-  if [ "$code" != "$1" ] || ! grep -qF -- "$2" out; then
-    echo "expected exit code $1 and '$2', but got $code:"
-    cat out
-    exit 1
-  fi
-}
+. "$(dirname "$0")/helpers.sh"
 
 repeat() { printf "%0${2}d" 0 | sed "s/0/$1/g"; }
-
-routine() { printf '%s\n' "$@" > routine; }
 
 # The highest precision.
 routine 'precision 1000' 'goal 900 digits' 'input x in [1, 1e10]' 'y = sqrt(x + 1) - sqrt(x)'
